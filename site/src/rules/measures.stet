@@ -1,0 +1,118 @@
+// Amounts that can be measured in a kitchen. The page works in microliters, and everything that it
+// tells the cook to measure is a Measure, which has no way to say 0.37 cups, or nothing, or less.
+
+import ./ingredients { Ingredient }
+
+pub const teaspoon = 5_000
+pub const tablespoon = 15_000
+pub const cup = 240_000
+
+pub type Volume = Int where it >= 0
+pub type Units = cups | metric
+
+type Positive = Int where it >= 1
+type QuarterTeaspoons = Int where 1 <= it <= 11
+type UpToTwo = Int where 0 <= it <= 2
+type OneToThree = Int where 1 <= it <= 3
+type OddTablespoons = Int where -1 <= it <= 2
+type MultipleOfFive = Int where it >= 5 and it % 5 == 0
+
+pub type Measure =
+  | eighth_teaspoon
+  | teaspoons(quarters: QuarterTeaspoons)
+  | tablespoons(count: OneToThree, and_teaspoons: UpToTwo)
+  | quarter_cups(count: Positive, and_tablespoons: OddTablespoons)
+  | third_cups(count: Positive)
+  | milliliters(MultipleOfFive)
+  | grams(MultipleOfFive)
+
+pub fn Measure.volume(self, ingredient: Ingredient) -> Volume {
+  claim result > 0
+
+  match self {
+    :eighth_teaspoon => teaspoon / 8
+    :teaspoons(quarters) => quarters * (teaspoon / 4)
+    :tablespoons(count, teaspoons) => count * tablespoon + teaspoons * teaspoon
+    :quarter_cups(count, tablespoons) => count * (cup / 4) + tablespoons * tablespoon
+    :third_cups(count) => count * (cup / 3)
+    :milliliters(count) => count * 1000
+    :grams(count) => volume_of(count * 1000, ingredient)
+  }
+}
+
+pub fn volume_of(milligrams: Volume, ingredient: Ingredient) -> Volume {
+  milligrams * 240 / ingredient.cup
+}
+
+pub fn milligrams_in(volume: Volume, ingredient: Ingredient) -> Volume {
+  volume * ingredient.cup / 240
+}
+
+// Rounds a volume to something that can be measured. Metric cooks use spoons for small amounts too.
+pub fn nearest(volume: Volume, ingredient: Ingredient, units: Units) -> Measure {
+  spec error = (result.volume(ingredient) - volume).abs()
+  claim error <= teaspoon / 8 or error * 5 <= volume
+
+  if units == :cups { return by_spoon_or_cup(volume) }
+  if is_poured(ingredient) {
+    return if volume < 50_000 { by_spoon_or_cup(volume) } else { :milliliters(to_five(volume)) }
+  }
+
+  milligrams = milligrams_in(volume, ingredient)
+  if milligrams < 20_000 { by_spoon_or_cup(volume) } else { :grams(to_five(milligrams)) }
+}
+
+fn by_spoon_or_cup(volume: Volume) -> Measure {
+  if volume < teaspoon * 3 / 16 { return :eighth_teaspoon }
+  quarters = rounded(volume, teaspoon / 4)
+  if quarters < 12 { return :teaspoons(quarters) }
+  teaspoons = rounded(volume, teaspoon)
+  if teaspoons < 12 { return :tablespoons(teaspoons / 3, teaspoons % 3) }
+
+  // A third of a cup is one scoop, so it's preferred whenever it's within a teaspoon.
+  thirds = rounded(volume, cup / 3)
+  if thirds % 3 != 0 and (thirds * (cup / 3) - volume).abs() < teaspoon {
+    return :third_cups(thirds)
+  }
+
+  tablespoons = rounded(volume, tablespoon)
+  quarter_cups = (tablespoons + 1) / 4
+  :quarter_cups(quarter_cups, tablespoons - quarter_cups * 4)
+}
+
+fn rounded(amount: Volume, step: Positive) -> Int { (amount + step / 2) / step }
+
+fn to_five(thousandths: Volume) -> Int { rounded(thousandths, 5000) * 5 }
+
+fn is_poured(ingredient: Ingredient) -> Bool {
+  ingredient.kind is :milk | :buttermilk | :cream | :liquid | :oil or ingredient.liquid > 90
+}
+
+pub fn Measure.words(self) -> Text {
+  match self {
+    :eighth_teaspoon => "⅛ tsp"
+    :teaspoons(quarters) => "{in_quarters(quarters)} tsp"
+    :tablespoons(count, 0) => "{count} tbsp"
+    :tablespoons(count, teaspoons) => "{count} tbsp + {teaspoons} tsp"
+    :quarter_cups(count, tablespoons) => {
+      cups = "{in_quarters(count)} {if count > 4 { "cups" } else { "cup" }}"
+      match tablespoons {
+        -1 => "{cups} minus 1 tbsp"
+        0 => cups
+        else => "{cups} + {tablespoons} tbsp"
+      }
+    }
+    :third_cups(count) => {
+      "{mixed_number(count, ["", "⅓", "⅔"])} {if count > 3 { "cups" } else { "cup" }}"
+    }
+    :milliliters(count) => "{count} ml"
+    :grams(count) => "{count} g"
+  }
+}
+
+fn in_quarters(count: Positive) -> Text { mixed_number(count, ["", "¼", "½", "¾"]) }
+
+fn mixed_number(count: Positive, fractions: [Str]) -> Text {
+  (whole, fraction) = (count / fractions.size, fractions[count % fractions.size])
+  if whole == 0 { "{fraction}" } else { "{whole}{fraction}" }
+}
