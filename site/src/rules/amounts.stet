@@ -1,0 +1,140 @@
+// Reads amounts the way that recipes write them, such as "1½ cups" or "2 (8 oz) packages".
+
+import ./ingredients { Ingredient }
+import ./measures { Units, Volume, cup, tablespoon, teaspoon, volume_of }
+import ./numbers
+import ./tokens { Read, Token, text_at }
+
+pub type Dimension = volume | weight | count
+
+// The size is in microliters, milligrams or thousandths of a thing. Spoons belong to neither system
+// of units, since every cook uses them.
+pub data Amount { size: Volume, dimension: Dimension, units: Units? = none }
+
+// This is 100 liters or kilograms. Anything larger is a slip of the keyboard.
+const largest = 100_000_000
+
+table unit(word: Str) -> Amount? {
+  "pinch" or "pinches" or "dash"         => Amount { size: teaspoon / 16, dimension: :volume }
+  "t" or "tsp" or "tsps" or "teaspoon" or "teaspoons" => Amount { size: teaspoon, dimension: :volume }
+  "tbsp" or "tbsps" or "tbs" or "tb" or "tbl" or "tablespoon" or "tablespoons" => Amount { size: tablespoon, dimension: :volume }
+  "c" or "cup" or "cups"                 => customary(cup, :volume)
+  "stick" or "sticks"                    => customary(cup / 2, :volume)
+  "fl" or "fluid"                        => customary(cup / 8, :volume)
+  "pint" or "pints" or "pt"              => customary(cup * 2, :volume)
+  "quart" or "quarts" or "qt"            => customary(cup * 4, :volume)
+  "oz" or "ounce" or "ounces"            => customary(28_350, :weight)
+  "lb" or "lbs" or "pound" or "pounds"   => customary(453_600, :weight)
+  "ml" or "milliliters" or "millilitres" => metric(1000, :volume)
+  "cl"                                   => metric(10_000, :volume)
+  "dl"                                   => metric(100_000, :volume)
+  "l" or "liter" or "liters" or "litre" or "litres" => metric(1_000_000, :volume)
+  "g" or "gr" or "gram" or "grams"       => metric(1000, :weight)
+  "kg" or "kilo" or "kilos"              => metric(1_000_000, :weight)
+  "dozen"                                => Amount { size: 12_000, dimension: :count }
+  _                                      => none
+}
+
+fn customary(size: Volume, dimension: Dimension) -> Amount {
+  Amount { size, dimension, units: :cups }
+}
+
+fn metric(size: Volume, dimension: Dimension) -> Amount {
+  Amount { size, dimension, units: :metric }
+}
+
+const containers: List<Text> = [
+  "can", "cans", "tin", "tins", "package", "packages", "pkg", "carton", "cartons", "tub", "tubs",
+  "block", "blocks", "jar", "jars", "container", "containers", "bag", "bags",
+]
+
+// Reads the amount that starts at a token, with anything after it that only says it again.
+pub fn read_amount(tokens: [Token], at: Size) -> Read<Amount>? {
+  first = try read_simple(tokens, at)
+  whole = if first.value.dimension == :count {
+    with_size_of_each(tokens, first)
+  } else {
+    with_second_part(tokens, first)
+  }
+
+  if whole.value.size > largest { return none }
+  Read { value: whole.value, end: past(tokens, past_restatement(tokens, whole.end), ["of"]) }
+}
+
+// Reads a number and its unit, if it has one.
+fn read_simple(tokens: [Token], at: Size) -> Read<Amount>? {
+  number = try numbers.read_number(tokens, at)
+  unit_at =
+    past(tokens, number.end, ["-", "a", "of", "heaped", "heaping", "level", "scant", "generous"])
+  one = unit(text_at(tokens, unit_at))
+    else return Read { value: Amount { size: number.value, dimension: :count }, end: number.end }
+
+  size = one.size * number.value / 1000
+  if size > largest { return none }
+  Read {
+    value: Amount { ..one, size },
+    end: past(tokens, unit_at + 1, [".", "oz", "ounce", "ounces"]),
+  }
+}
+
+// "2 (8 oz) packages" and "2 cans (8 oz each)" are both 16 oz.
+fn with_size_of_each(tokens: [Token], count: Read<Amount>) -> Read<Amount> {
+  size_at = past(tokens, count.end, containers + ["(", "x"])
+  each_one = read_simple(tokens, size_at) else return count
+  if each_one.value.dimension == :count { return count }
+  Read {
+    value: Amount { ..each_one.value, size: each_one.value.size * count.value.size / 1000 },
+    end: past(tokens, each_one.end, containers + ["each", ")"]),
+  }
+}
+
+// Takes in the rest of "1 cup plus 2 tbsp", "1 cup minus 1 tbsp" or "1 lb 4 oz".
+fn with_second_part(tokens: [Token], first: Read<Amount>) -> Read<Amount> {
+  (sign, second_at) = match text_at(tokens, first.end) {
+    "plus" | "+" | "and" => (1, first.end + 1)
+    "minus" | "less" => (-1, first.end + 1)
+    _ if text_at(tokens, first.end + 1) == "oz" and first.value.units == :cups => (1, first.end)
+    else => return first
+  }
+
+  second = read_simple(tokens, second_at) else return first
+  size = first.value.size + sign * second.value.size
+  if second.value.dimension != first.value.dimension or size <= 0 { return first }
+  Read { value: Amount { ..first.value, size }, end: second.end }
+}
+
+// Skips the second amount in "1 cup (240 ml)" or "200g/7oz".
+fn past_restatement(tokens: [Token], at: Size) -> Size {
+  if text_at(tokens, at) is not "(" | "/" { return at }
+  again = read_simple(tokens, past(tokens, at + 1, ["about"])) else return at
+  if text_at(tokens, at) == "/" { return again.end }
+  closing = tokens[again.end..].find_where(token => token.text == ")") else return at
+  again.end + closing + 1
+}
+
+fn past(tokens: [Token], start: Size, skipped: [Text]) -> Size {
+  var at = start
+  while at < tokens.size and skipped.has(tokens[at].text) { at += 1 }
+  at
+}
+
+// This is none for a count of something that has no usual size, such as "1 can milk".
+pub fn Amount.volume(self, ingredient: Ingredient) -> Volume? {
+  volume = match @dimension {
+    :volume => @size
+    :weight => volume_of(@size, ingredient)
+    :count => @size * (try volume_of_one(ingredient)) / 1000
+  }
+
+  if volume > 0 { volume } else { none }
+}
+
+pub const large_egg = 50_000
+
+table volume_of_one(ingredient: Ingredient) -> Volume? {
+  :egg       => large_egg
+  :egg_yolk  => 17_000
+  :egg_white => 33_000
+  :banana    => cup / 2
+  _          => none
+}

@@ -1,0 +1,85 @@
+import ./measures { nearest }
+import ./tokens { tokenize }
+
+fn volume(text: Str, ingredient: Ingredient = :water) -> Volume? {
+  (try read_amount(tokenize(text), 0)).value.volume(ingredient)
+}
+
+fn rest(text: Str) -> Text? {
+  tokens = tokenize(text)
+  text_at(tokens, (try read_amount(tokens, 0)).end)
+}
+
+test "a cup and a half can be written in many ways" {
+  written = each(
+    "1 1/2 cups",
+    "1½ cups",
+    "1 ½ c.",
+    "1-1/2 cups",
+    "1.5 cups",
+    "1,5 cups",
+    "1 1\u{2044}2 Cups",
+    "one and a half cups",
+    "360ml",
+    "12 fl oz",
+    "3 sticks",
+    "1 cup plus 8 tbsp",
+    "1½–2 cups",
+    "1½ cups (360 ml)",
+    "360ml/12 fl oz",
+    "2 x 180 ml cartons",
+    ".36 l",
+  )
+
+  expect volume("{written} milk") == 360_000
+  expect rest("{written} milk") == "milk"
+}
+
+test "a capital T is a tablespoon, and a small one a teaspoon" {
+  expect volume("2 T milk") == 30_000 and volume("2 t milk") == 10_000
+}
+
+test "weights and counts depend on the ingredient" {
+  expect volume("227 g", :butter) == cup
+  expect volume("1 lb 4 oz") == 567_000
+  expect volume("1,000 g") == 1_000_000
+  expect volume("2 (8 oz) packages") == 453_600 and volume("2 cans (8 oz each)") == 453_600
+  expect volume("3 eggs", :egg) == 150_000 and volume("half an egg", :egg) == 25_000
+  expect volume("a dozen eggs", :egg) == 600_000
+  expect volume("1 can milk", :milk) is none
+}
+
+test "what only looks like an amount isn't read as one" {
+  written = each(
+    "2% milk",
+    "half-and-half",
+    "a few eggs",
+    "0 cups",
+    "1/0 cup",
+    "11/2 cups",
+    "999999 kg",
+    "99999999999999999999 cups",
+    "",
+    ".",
+    "milk",
+  )
+
+  expect read_amount(tokenize(written), 0) is none
+}
+
+// Thirds are read to three places, so the two volumes may differ by a three-thousandth of a cup.
+test "every measure that the page writes reads back as the same amount" (
+  tenths: u16,
+  units: Units,
+) {
+  ingredient = each(Ingredient.water, :plant_butter, :flaxseed)
+  measure = nearest(Int(tenths) * 100, ingredient, units)
+  read_back = volume(measure.words(), ingredient) else panic("it wasn't read")
+  expect (read_back - measure.volume(ingredient)).abs()
+    <= if measure is :third_cups(_) { 80 } else { 0 }
+}
+
+test "any text can be read without a panic" (text: Text) {
+  tokens = tokenize(text)
+  for at in 0..tokens.size { _ = read_amount(tokens, at) }
+}

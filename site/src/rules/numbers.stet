@@ -1,0 +1,77 @@
+// Reads the number in an amount, in thousandths.
+
+import ./tokens { Read, Token, text_at }
+
+const spelled: List<Text> = [
+  "one", "two", "three", "four", "five", "six", "seven", "eight", "nine", "ten", "eleven", "twelve",
+]
+
+// A range such as "2 to 3" is read as its lower end.
+pub fn read_number(tokens: [Token], at: Size) -> Read<Size>? {
+  low = try read_mixed(tokens, at)
+  if low.value == 0 or text_at(tokens, low.end) == "%" { return none }
+  if text_at(tokens, low.end) is "-" | "to" | "or"
+      and read_mixed(tokens, low.end + 1) is some(high) {
+    return Read { value: low.value, end: high.end }
+  }
+
+  low
+}
+
+// Reads a number with any fraction that follows it, as in "1 1/2", "1-1/2" or "one and a half".
+fn read_mixed(tokens: [Token], at: Size) -> Read<Size>? {
+  (word, next) = (text_at(tokens, at), text_at(tokens, at + 1))
+  if word is "a" | "an" {
+    if next == "half" { return Read { value: 500, end: at + 2 } }
+    if next is "few" | "couple" | "little" | "bit" { return none }
+    return Read { value: 1000, end: at + 1 }
+  }
+
+  if word == "half" and next is not "and" | "-" | "&" { return Read { value: 500, end: at + 1 } }
+  if fraction(word) is some(value) { return Read { value, end: at + 1 } }
+
+  whole = try decimal(word)
+  if next == "and" and text_at(tokens, at + 2) == "a" and text_at(tokens, at + 3) == "half" {
+    return Read { value: whole + 500, end: at + 4 }
+  }
+
+  fraction_at = if next is "-" | "and" | "&" { at + 2 } else { at + 1 }
+  part = fraction(text_at(tokens, fraction_at)) else return Read { value: whole, end: at + 1 }
+  Read { value: whole + part, end: fraction_at + 1 }
+}
+
+// A top-heavy fraction is refused, since "11/2" is nearly always 1 1/2 with its space missing.
+fn fraction(word: Str) -> Size? {
+  (top, some(bottom)) = spelled_with_stroke(word).cut('/') else return none
+  (numerator, denominator) = (try digits(top), try digits(bottom))
+  if numerator < denominator { (numerator * 1000 + denominator / 2) / denominator } else { none }
+}
+
+table spelled_with_stroke(word: Str) -> Str {
+  "¼" => "1/4"
+  "½" => "1/2"
+  "¾" => "3/4"
+  "⅓" => "1/3"
+  "⅔" => "2/3"
+  "⅛" => "1/8"
+  "⅜" => "3/8"
+  "⅝" => "5/8"
+  "⅞" => "7/8"
+  _   => word
+}
+
+// A comma separates the thousands in "1,000", and is a decimal point in "1,5" and "0,125".
+fn decimal(word: Str) -> Size? {
+  if word.is_empty() or word is "." | "," { return none }
+  if spelled.find_where(name => name == word) is some(index) { return (index + 1) * 1000 }
+  (before, after) = word.cut(',')
+  is_thousands = after?.size == 3 and before != "0"
+  plain = word.replace(",", if is_thousands { "" } else { "." })
+  (whole, places) = plain.cut('.')
+  (try digits("0{whole}")) * 1000 + (try digits((places else "").pad_end(3, '0').first_bytes(3)))
+}
+
+fn digits(word: Str) -> Size? {
+  if word.size > 6 { return none }
+  Size.of(try word.parse_digits(10))
+}

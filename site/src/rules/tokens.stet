@@ -1,0 +1,70 @@
+// Cuts a line of a recipe into words, numbers and punctuation.
+
+import text_search
+
+// `text` has no capitals or accents. `start` and `end` are the token's place in the line.
+pub data Token { text: Text, start: Size, end: Size }
+
+// Something that was read, and the position of the first token after it.
+pub data Read<T> { value: T, end: Size }
+
+pub fn Token.is_word(self) -> Bool { @text.char_list().any(is_letter) }
+
+pub fn tokenize(line: Str) -> List<Token> {
+  chars = line.char_list()
+  var tokens = List<Token>(), at = 0, start = 0
+  while at < chars.size {
+    next = token_end(chars, at)
+    var written = ""
+    for char in chars[at..next] { written.push_char(char) }
+    if not is_gap(chars[at]) {
+      tokens.push(Token { text: plain(written), start, end: start + written.size })
+    }
+
+    (at, start) = (next, start + written.size)
+  }
+
+  tokens
+}
+
+// The text of the token at a position, which is empty past either end.
+pub fn text_at(tokens: [Token], at: Int) -> Text { tokens.get(at)?.text else "" }
+
+fn token_end(chars: [Char], start: Size) -> Size {
+  var end = start + 1
+  if is_letter(chars[start]) {
+    while end < chars.size and is_letter(chars[end]) { end += 1 }
+  } else if is_in_number(chars, start) and chars[start] is '0'..='9' | '.' {
+    while end < chars.size and is_in_number(chars, end) { end += 1 }
+  }
+
+  end
+}
+
+// A number may have a point, a comma or a stroke in it, as long as a digit comes next.
+fn is_in_number(chars: [Char], at: Size) -> Bool {
+  chars[at].is_digit()
+    or (chars[at] is '.' | ',' | '/' | '\u{2044}' and chars.get(at + 1) is some('0'..='9'))
+}
+
+fn is_letter(char: Char) -> Bool {
+  char is 'a'..='z' | 'A'..='Z' | 'À'..='Ö' | 'Ø'..='\u{1FFF}' | '\u{3040}'..='\u{D7FF}'
+}
+
+fn is_gap(char: Char) -> Bool {
+  char is ' ' | '\t' | '\r' | '\n' | '\u{A0}' | '\u{2000}'..='\u{200D}'
+}
+
+// A capital T is kept apart from a small one, since it's three times as much.
+fn plain(written: Str) -> Text {
+  match written {
+    "T" => "tbsp"
+    "–" | "—" | "‑" => "-"
+    "×" => "x"
+    else => if is_letter(written.char_list()[0]) {
+      text_search.fold(written)
+    } else {
+      written.replace("\u{2044}", "/")
+    }
+  }
+}
