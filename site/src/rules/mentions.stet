@@ -1,0 +1,72 @@
+// Finds the ingredients that a text names.
+
+import ./ingredients { Ingredient }
+import ./tokens { Token, tokenize }
+import ./vocabulary
+
+// `first` and `last` are positions among the tokens.
+pub data Mention { ingredient: Ingredient, first: Size, last: Size }
+
+const by_name = index_names()
+const plain_stems = Set.of(stems(tokenize(vocabulary.plain_words)))
+
+// No name has more tokens than this, counting its hyphens.
+const longest_name = 7
+
+pub fn names_of(ingredient: Ingredient) -> List<Text> {
+  others = vocabulary.other_names(ingredient).split(',').list().map(name => "{name.trim()}")
+  ["{ingredient.label}"] + others.filter(name => not name.is_empty())
+}
+
+fn index_names() -> Map<Text, Ingredient> {
+  var index = Map<Text, Ingredient>()
+  for ingredient in Ingredient.all {
+    // Only the cook can say that she has checked something.
+    if ingredient == :checked { continue }
+    for name in names_of(ingredient) { index[stems(tokenize(name)).join(" ")] = ingredient }
+  }
+
+  index
+}
+
+pub fn find_mentions(tokens: [Token]) -> List<Mention> {
+  var found = List<Mention>(), at = 0
+  while at < tokens.size {
+    if longest_at(tokens, at) is some(mention) {
+      found.push(mention)
+      at = mention.last
+    }
+
+    at += 1
+  }
+
+  found
+}
+
+fn longest_at(tokens: [Token], first: Size) -> Mention? {
+  if not tokens[first].is_word() { return none }
+  for last in reverse first..min(first + longest_name, tokens.size) {
+    if not tokens[last].is_word() { continue }
+    if by_name.get(stems(tokens[first..last + 1]).join(" ")) is some(ingredient) {
+      return Mention { ingredient, first, last }
+    }
+  }
+
+  none
+}
+
+pub fn is_plain_word(token: Token) -> Bool { plain_stems.has(stem(token.text)) }
+
+fn stems(tokens: [Token]) -> List<Text> {
+  tokens.filter(token => token.text != "-").map(token => stem(token.text))
+}
+
+// Gives a word and its plural one spelling, which needn't be a real one.
+fn stem(word: Str) -> Text {
+  if word == "&" { return "and" }
+
+  // "3 whites" are eggs, but "white sugar" isn't.
+  if word == "whites" { return "whites" }
+  singular = word.trim_suffix("s").trim_suffix("e")
+  if singular.strip_suffix("y") is some(start) { "{start}i" } else { "{singular}" }
+}
