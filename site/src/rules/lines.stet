@@ -1,0 +1,129 @@
+// Reads one line of an ingredient list.
+
+import ./amounts { Amount, read_amount }
+import ./foods { Food }
+import ./ingredients { Ingredient }
+import ./measures { Volume }
+import ./mentions { Mention, find_mentions, is_plain_word }
+import ./mixtures { is_allowed }
+import ./tokens { Token, text_at, tokenize }
+
+pub data Line {
+  // The cook's answers about a line are filed under its key.
+  key: Text,
+  text: Text,
+  // This is the text without its amount.
+  name: Text,
+  amount: Amount?,
+  ingredient: Ingredient?,
+  // These are named too, as the milk is in "mashed potato, made with milk".
+  others: List<Ingredient>,
+  // These words might change what the line is, as "nuggets" does in "chicken nuggets".
+  unknown_words: List<Text>,
+  // It's for greasing, frying or serving, so it isn't part of the mixture.
+  is_on_the_side: Bool,
+}
+
+pub fn read_line(text: Str, key: Str) -> Line {
+  tokens = tokenize(text)
+  found = find_amount(tokens)
+  mentions = find_mentions(tokens)
+  main = main_mention(tokens, mentions)
+  name = if found is some(place) { without(text, tokens, place) } else { "{text}" }
+  Line {
+    key,
+    text,
+    name,
+    amount: found?.amount,
+    ingredient: main?.ingredient,
+    others: mentions.filter(mention => mention != main).map(mention => mention.ingredient),
+    unknown_words: unknown_words(name),
+    is_on_the_side: is_on_the_side(tokens),
+  }
+}
+
+pub fn Line.volume(self) -> Volume? { (try @amount).volume(try @ingredient) }
+
+pub fn Line.needs_replacing(self, avoided: [Food]) -> Bool {
+  @ingredient is some(ingredient) and not is_allowed(ingredient, avoided)
+}
+
+// The avoided things that a line names in passing. Replacing "butter or margarine" deals with both.
+pub fn Line.stowaways(self, avoided: [Food]) -> List<Ingredient> {
+  replaced_kind = if @needs_replacing(avoided) { @ingredient?.kind } else { none }
+  @others.filter(other => not is_allowed(other, avoided) and other.kind != replaced_kind)
+}
+
+pub fn Line.is_understood(self) -> Bool { @ingredient is not none and @unknown_words.is_empty() }
+
+// The cook knows better than the vocabulary what a line is.
+pub fn Line.corrected_to(self, ingredient: Ingredient) -> Line {
+  Line { ..self, ingredient, others: [], unknown_words: [] }
+}
+
+data PlacedAmount { amount: Amount, start: Size, end: Size }
+
+// An amount usually starts its line, but it may come later, as in "Butter, 100 g" or "Eggs: 2".
+fn find_amount(tokens: [Token]) -> PlacedAmount? {
+  for start, token in tokens {
+    if token.text is "with" | "plus" | "for" | "into" | "to" | "or" { return none }
+    found = read_amount(tokens, start) else continue
+    if start == 0 or found.value.dimension != :count or found.end == tokens.size {
+      return PlacedAmount { amount: found.value, start, end: found.end }
+    }
+  }
+
+  none
+}
+
+const separators = ascii_set(" ,:-(")
+
+fn without(text: Str, tokens: [Token], place: PlacedAmount) -> Text {
+  before = text[..tokens[place.start].start].trim_end_chars(separators)
+  after = text[tokens[place.end - 1].end..].trim_prefix(")")
+  "{"{before}{after}".trim_chars(separators)}"
+}
+
+// A line is about the first thing that it names. Where names run together, the last one says what
+// that is, so "vanilla yogurt" is yogurt and "chicken stock" is stock.
+fn main_mention(tokens: [Token], mentions: [Mention]) -> Mention? {
+  var main = try mentions.first()
+  for next in mentions[1..] {
+    between = tokens[main.last + 1..next.first]
+    if not between.all(token => token.text == "-") { break }
+
+    // "Garlic cloves" are still garlic.
+    if next.ingredient != :seasoning { main = next }
+  }
+
+  main
+}
+
+// What follows a comma or a bracket says how to prepare a thing, so it needn't be understood.
+fn unknown_words(name: Str) -> List<Text> {
+  tokens = tokenize(name)
+  mentions = find_mentions(tokens)
+  var unknown = List<Text>()
+  for at, token in tokens {
+    is_named = mentions.any(mention => mention.first <= at <= mention.last)
+    is_past_name = mentions.any(mention => mention.last < at)
+    if is_past_name and token.text is "," | "(" | "for" | "to" | "at" { break }
+    if token.is_word() and not is_named and not is_plain_word(token) {
+      unknown.push(name[token.start..token.end])
+    }
+  }
+
+  unknown
+}
+
+const side_uses: List<Text> = ["serve", "taste", "fry", "grease", "brush", "glaze", "boil", "cover"]
+
+fn is_on_the_side(tokens: [Token]) -> Bool {
+  for at, token in tokens {
+    if token.text == "for" or (token.text == "to" and side_uses.has(text_at(tokens, at + 1))) {
+      return true
+    }
+  }
+
+  false
+}

@@ -1,0 +1,40 @@
+fn line(text: Str) -> Line { read_line(text, "") }
+
+test "a line has an amount, a name and an ingredient" {
+  butter = line("1/2 cup (1 stick) of unsalted butter, softened")
+  expect (butter.ingredient, butter.volume()) == (some(Ingredient.butter), some(120_000))
+  expect butter.name == "unsalted butter, softened" and butter.is_understood()
+}
+
+test "the amount may come after the name" {
+  expect line(each("Milk, 250 ml", "Milk: 250ml", "Milk (250 ml)")).volume() == 250_000
+  expect line(each("Milk, 250 ml", "Milk (250 ml)")).name == "Milk"
+  expect line("Eggs: 2").volume() == 100_000
+  expect line("butter, cut into 1 oz pieces").amount is none
+}
+
+test "where names run together, the last says what the line is" {
+  expect line("1 cup vanilla yogurt").ingredient == :yogurt
+  expect line("2 cups chicken stock").ingredient == :stock
+  expect line("2 garlic cloves").ingredient == :vegetables
+  expect line("butter or oil").ingredient == :butter
+}
+
+test "an avoided food that's named in passing is noticed" {
+  mash = line("2 cups mashed potato (made with milk)")
+  expect not mash.needs_replacing([:dairy]) and mash.stowaways([:dairy]) == [:milk]
+  expect line("2 tbsp peanut oil").stowaways([:peanuts]) == [:peanuts]
+  expect line("2 eggs and milk").stowaways([:egg, :dairy]) == [:milk]
+  expect line("1 cup butter or margarine").stowaways([:dairy]).is_empty()
+}
+
+test "a line isn't understood just because one of its words is" {
+  expect line("12 chicken nuggets").unknown_words == ["nuggets"]
+  expect not line("1 sachet Dream Whip").is_understood()
+  expect line("1 large onion, whizzed to a pulp").is_understood()
+}
+
+test "what's for the pan or the table is on the side" {
+  expect line(each("2 tbsp oil, for frying", "1 cup milk, to serve")).is_on_the_side
+  expect not line("1 cup milk, warmed to 110F").is_on_the_side
+}

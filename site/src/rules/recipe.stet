@@ -1,0 +1,98 @@
+// Reads a whole ingredient list, which may be in parts such as a cake and its frosting.
+
+import ./amounts { read_amount }
+import ./ingredients { Ingredient, Kind }
+import ./lines { Line, read_line }
+import ./measures { Units }
+import ./mentions { find_mentions }
+import ./tokens { tokenize }
+
+// Each part is cooked in its own way and balanced by itself. The first may have no heading.
+pub data Part { heading: Text, lines: List<Line> }
+pub data Recipe { parts: List<Part>, units: Units }
+
+// `corrections` has what the cook has said that a line is, by its key.
+pub fn read_recipe(text: Str, corrections: Map<Text, Ingredient> = Map()) -> Recipe {
+  var parts: List<Part> = [Part { heading: "", lines: [] }]
+  var times_seen = Map<Text, Int>()
+  for written in text.lines() {
+    (heading, rest) = cut_heading(without_bullet(written))
+    if heading is some(words) { parts.push(Part { heading: words, lines: [] }) }
+    edit part = parts[parts.size - 1]
+    for piece in split_line(rest) {
+      // A key doesn't depend on a line's position, so answers survive edits to other lines.
+      place = "{part.heading}/{piece}"
+      times_seen.get_or_insert(place, 0) += 1
+      line = read_line(piece, "{place}/{times_seen[place]}")
+      part.lines.push(
+        if corrections.get(line.key) is some(is_really) {
+          line.corrected_to(is_really)
+        } else {
+          line
+        }
+      )
+    }
+  }
+
+  parts.retain(part => not part.lines.is_empty())
+  Recipe { units: usual_units(parts), parts }
+}
+
+pub fn Recipe.lines(self) -> List<Line> { @parts.flat_map(part => part.lines) }
+
+pub fn Part.has(self, ingredient: Ingredient) -> Bool {
+  @lines.any(line => line.ingredient == ingredient)
+}
+
+pub fn Part.has_kind(self, kind: Kind) -> Bool { @lines.any(line => line.ingredient?.kind == kind) }
+
+fn usual_units(parts: [Part]) -> Units {
+  units = parts.flat_map(part => part.lines.filter_map(line => line.amount?.units))
+  if units.count(each_one => each_one == :metric) * 2 > units.size { :metric } else { :cups }
+}
+
+fn without_bullet(written: Str) -> Str {
+  line = written.trim()
+  for bullet in ["-", "*", "•", "–", "·", "▢", "☐"] {
+    if line.strip_prefix(bullet) is some(rest) { return rest.trim() }
+  }
+
+  (number, some(rest)) = line.cut_text(". ") else return line
+  if number.parse_digits(10) is none { line } else { rest.trim() }
+}
+
+// "Frosting:" and "For the frosting" are headings, and "For the glaze: 1 egg" starts with one.
+fn cut_heading(line: Str) -> (Str?, Str) {
+  lower = line.lower_ascii()
+  if lower is "ingredients" | "ingredients:" { return (none, "") }
+  if line.bytes.first() is some('0'..='9') { return (none, line) }
+  (before, after) = line.cut(':')
+  is_heading = match after {
+    some(rest) => rest.is_blank() or lower.starts_with("for ")
+    none => lower.starts_with("for the ") and not line.bytes.any(byte => byte is '0'..='9' | ',')
+  }
+
+  if is_heading { (before.trim(), (after else "").trim()) } else { (none, line) }
+}
+
+// "2 eggs plus 1 yolk" is two lines, but "1 cup buttermilk, or 1 cup milk plus 1 tbsp vinegar" is
+// one.
+fn split_line(line: Str) -> List<Str> {
+  if line.is_blank() { return [] }
+  tokens = tokenize(line)
+  var pieces = List<Str>(), first = 0
+  for at, token in tokens {
+    if token.text is "(" | "or" { break }
+    if token.text is not "and" | "plus" | "with" | "+" | "&" | "," | ";" { continue }
+    if read_amount(tokens, at + 1) is none { continue }
+    if find_mentions(tokens[first..at]).is_empty() or find_mentions(tokens[at..]).is_empty() {
+      continue
+    }
+
+    pieces.push(line[tokens[first].start..token.start].trim().trim_suffix(","))
+    first = at + 1
+  }
+
+  pieces.push(line[(tokens.get(first) else return pieces).start..])
+  pieces
+}

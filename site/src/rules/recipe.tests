@@ -1,0 +1,44 @@
+fn outline(text: Str) -> List<Text> {
+  read_recipe(text).parts
+    .map(part => "{part.heading}: {part.lines.map(line => line.text).join(" / ")}")
+}
+
+test "headings divide a recipe into parts" {
+  text =
+    "Ingredients\n- 2 eggs\n\n2. 1 cup flour\nFrosting:\n• butter\nEmpty:\nFor the glaze: 1 egg"
+  expect outline(text) == [": 2 eggs / 1 cup flour", "Frosting: butter", "For the glaze: 1 egg"]
+  expect outline(each("", " \n ", "Only a heading:")).is_empty()
+}
+
+test "two measured things on a line are read separately" {
+  expect outline("2 eggs, plus 1 yolk") == [": 2 eggs / 1 yolk"]
+  expect outline("1 egg beaten with 1 tbsp milk") == [": 1 egg beaten / 1 tbsp milk"]
+  expect outline("1 cup plus 2 tbsp milk") == [": 1 cup plus 2 tbsp milk"]
+  expect read_recipe("1 cup buttermilk, or 1 cup milk plus 1 tbsp vinegar").lines().size == 1
+}
+
+test "a recipe is metric if most of its cups and weights are" {
+  expect read_recipe("200 g flour\n1 tsp salt\n1 tsp sugar\n2 eggs").units == :metric
+  expect read_recipe("200 g flour\n1 cup milk\n1 stick butter").units == :cups
+}
+
+test "a correction applies to one line, even where two read the same" {
+  text = "1 cup spread\n1 cup spread"
+  key = read_recipe(text).lines()[1].key
+  corrected =
+    read_recipe("2 eggs\n{text}", Map.of([key], each_key => (each_key, Ingredient.margarine)))
+  expect corrected.lines().map(line => line.ingredient)
+    == [some(Ingredient.egg), none, some(Ingredient.margarine)]
+}
+
+const scraps: List<Text> = [
+  "1", "½", "1/2", "cup", "g", "egg", "milk", "half", "and", "a", "plus", "for", "the", "or", "é",
+  "(", ")", ",", ":", "-", "/", ".", "\n", " ", " ", " ",
+]
+
+test "any jumble of recipe words can be read, and no two lines share a key" (picks: List<u8>) {
+  lines = read_recipe(picks.map(pick => scraps[pick % scraps.size]).join(each("", " "))).lines()
+  expect Set.of(lines.map(line => line.key)).size == lines.size
+}
+
+test "any text can be read" (text: Text) { _ = read_recipe(text) }
