@@ -1,0 +1,56 @@
+// The jobs that an ingredient can do, and the roles that decide what can stand in for it.
+
+pub table Job | label: Str         | if_lost: Str {
+  bind        | "Binds"            | "It won't hold together as well, so handle it gently."
+  lift        | "Lifts"            | "It will rise less, and be denser."
+  moisten     | "Moistens"         | "It will be drier."
+  flavor      | "Flavors"          | "It will taste plainer, so be generous with the seasoning."
+  enrich      | "Enriches"         | "It will be leaner and less tender."
+  set         | "Sets"             | "It won't set, and will stay runny."
+  foam        | "Whips"            | "There's nothing to whip, so it won't be airy."
+  brown       | "Browns"           | "The top will be pale and matte."
+  sour        | "Adds tang"        | "It will lack its tang."
+  flake       | "Makes flakes"     | "It will be crumbly, not flaky."
+  blend       | "Keeps it blended" | "It will separate, so whisk it just before serving."
+  melt        | "Melts"            | "There will be no melted, stretchy layer."
+  grease      | "Stops sticking"   | "It may stick, so use a nonstick pan or baking paper."
+  sweeten     | "Sweetens"         | "It will be much less sweet."
+  body        | "Gives body"       | "A real part of the dish will be missing."
+}
+
+// Liquid and fat are only balanced for what goes into a mixture. A glaze or a topping can be as
+// wet as it likes, and water would ruin a frosting or a foam.
+pub table Role      | is_mixed_in: Bool {
+  egg_in_batter     | true
+  egg_in_patties    | true
+  egg_in_custard    | true
+  egg_dish          | false
+  egg_foam          | false
+  egg_in_dressing   | false
+  egg_pieces        | false
+  glaze             | false
+  coating           | false
+  baking_fat        | true
+  melted_fat        | true
+  pan_fat           | false
+  frosting_fat      | false
+  finishing_fat     | false
+  milk              | true
+  sour_milk         | true
+  pouring_cream     | true
+  whipped_cream     | false
+  yogurt_in_mixture | true
+  creamy_topping    | false
+  soft_cheese       | false
+  cheese            | false
+  condensed_milk    | false
+  chocolate         | false
+  pasta             | false
+  flour             | false
+  crumbs            | false
+  unknown           | false
+}
+
+// What one line does in its recipe. `reason` explains that to the cook, and `suits_fruit` is true
+// in a sweet batter, where a banana wouldn't be out of place.
+pub data Task { role: Role, jobs: List<Job>, reason: Text, suits_fruit: Bool = false }

@@ -1,0 +1,53 @@
+import ./recipe { read_recipe }
+
+// The task of the first line in a list.
+fn first_task(text: Str, dish: Dish, handling: Handling) -> Task {
+  part = read_recipe(text).parts[0]
+  var answers = Answers {}
+  answers.dishes[""] = dish
+  answers.handlings[part.lines[0].key] = handling
+  task_of(part.lines[0], part, answers) else panic("a question is unanswered")
+}
+
+test "the same egg does different jobs in different dishes" {
+  expect first_task("2 eggs", :cake, :stirred).jobs == [:bind, :lift, :moisten]
+  expect first_task("2 eggs", :patties, :stirred).jobs == [:bind, :moisten]
+  expect first_task("2 eggs", :custard, :stirred).jobs == [:set, :enrich]
+  expect first_task("2 eggs", :eggs, :stirred).jobs == [:set, :flavor]
+  expect first_task("2 eggs", :bread, :brushed).jobs == [:brown]
+  expect first_task("2 egg whites", :airy, :whipped).jobs == [:foam]
+  expect first_task("2 egg yolks", :cake, :stirred).jobs == [:bind, :moisten, :enrich]
+}
+
+test "an egg lifts a pancake, but not a crêpe" {
+  expect first_task("1 egg\n1 tsp baking powder", :griddle, :stirred).jobs.has(:lift)
+  expect not first_task("1 egg\n1 cup flour", :griddle, :stirred).jobs.has(:lift)
+}
+
+test "buttermilk lifts only if there's soda to set off" {
+  expect first_task("buttermilk\nbaking soda", :cake, :stirred).jobs == [:moisten, :sour, :lift]
+  expect first_task("buttermilk\nbaking powder", :cake, :stirred).jobs == [:moisten, :sour]
+}
+
+test "what butter does depends on how it goes in" {
+  expect first_task("butter", :cake, :creamed).jobs == [:enrich, :lift, :flavor]
+  expect first_task("butter", :uncooked, :creamed).jobs == [:body, :flavor]
+  expect first_task("butter", :cake, :melted).jobs == [:enrich, :flavor]
+  expect first_task("butter", :pastry, :rubbed).jobs == [:flake, :enrich, :flavor]
+  expect first_task("butter", :cake, :greasing).jobs == [:grease]
+}
+
+test "fruit suits a sweet batter, but not a savory one or a sweetened meatball" {
+  expect first_task("1 egg\nsugar", :cake, :stirred).suits_fruit
+  expect not first_task("1 egg\nsalt", :cake, :stirred).suits_fruit
+  expect not first_task("1 egg\nsugar", :patties, :stirred).suits_fruit
+}
+
+test "everything has a job, and no job twice" (
+  ingredient: Ingredient,
+  handling: Handling,
+  dish: Dish,
+) {
+  jobs = work_out(ingredient, handling, dish, Part { heading: "", lines: [] }).jobs
+  expect not jobs.is_empty() and Set.of(jobs).size == jobs.size
+}
