@@ -1,5 +1,4 @@
-// A swap is one way to do some of an ingredient's jobs. egg_swaps.stet and dairy_swaps.stet list
-// them, best first.
+// A swap is one way to do some of an ingredient's jobs. catalog.stet finds those for a role.
 
 import ./amounts { large_egg }
 import ./foods { Food }
