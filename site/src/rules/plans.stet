@@ -1,0 +1,88 @@
+// Chooses the swaps for one line, combining them where one can't do every job.
+
+import ./cupboard { Cupboard }
+import ./jobs { Job }
+import ./swaps { Swap }
+
+pub data Plan { swaps: List<Swap>, lost: List<Job> }
+
+pub fn Plan.covers(self, job: Job) -> Bool { @swaps.any(swap => swap.jobs.has(job)) }
+
+// Every job is covered by one of the swaps or listed as lost, and none is both.
+pub spec fn Plan.accounts_for(self, jobs: [Job]) -> Bool {
+  @lost == jobs.filter(job => not @covers(job))
+}
+
+// `options` come best first.
+pub fn choose(jobs: [Job], options: [Swap], cupboard: Cupboard) -> Plan {
+  claim result.accounts_for(jobs)
+  claim every swap in result.swaps { options.has(swap) and cupboard.can_make(swap) }
+
+  // The original is replaced once, and not twice over.
+  claim result.swaps.count(swap => swap.rank != :helper) <= 1
+
+  // A job isn't given up on if a helper could do it, and no other main swap would lose fewer.
+  claim every job in result.lost { not is_helped(job, options, cupboard) }
+  claim every swap in options { loses_no_more_than(result, swap, jobs, options, cupboard) }
+
+  var best = completed([], jobs, options, cupboard)
+  for at, swap in options {
+    invariant every job in best.lost { not is_helped(job, options, cupboard) }
+    invariant every tried in options[..at] {
+      loses_no_more_than(best, tried, jobs, options, cupboard)
+    }
+
+    if swap.rank == :helper or not cupboard.can_make(swap) { continue }
+    plan = completed([swap], jobs, options, cupboard)
+    if drawbacks(plan, cupboard) < drawbacks(best, cupboard) { best = plan }
+  }
+
+  best
+}
+
+spec fn is_helped(job: Job, options: [Swap], cupboard: Cupboard) -> Bool {
+  options.any(swap => swap.rank == :helper and cupboard.can_make(swap) and swap.jobs.has(job))
+}
+
+spec fn loses_no_more_than(
+  plan: Plan,
+  main: Swap,
+  jobs: [Job],
+  options: [Swap],
+  cupboard: Cupboard,
+) -> Bool {
+  if main.rank == :helper or not cupboard.can_make(main) { return true }
+  plan.lost.size
+    <= jobs.count(job => not main.jobs.has(job) and not is_helped(job, options, cupboard))
+}
+
+// Losing a job is worse than making do, and making do is worse than another question.
+fn drawbacks(plan: Plan, cupboard: Cupboard) -> (Int, Bool, Bool) {
+  main =
+    plan.swaps.first_where(swap => swap.rank != :helper) else return (plan.lost.size, true, true)
+  (plan.lost.size, main.rank == :makeshift, cupboard.needs_asking(main))
+}
+
+// Adds a helper for each job that's still undone, trying first those that she's known to have.
+fn completed(main: List<Swap>, jobs: [Job], options: [Swap], cupboard: Cupboard) -> Plan {
+  claim every job in result.lost { not is_helped(job, options, cupboard) }
+  claim every swap in main {
+    result.lost.size
+      <= jobs.count(job => not swap.jobs.has(job) and not is_helped(job, options, cupboard))
+  }
+
+  helpers = options.filter(swap => swap.rank == :helper and cupboard.can_make(swap))
+  var plan = Plan { swaps: main, lost: [] }
+  for at, job in jobs {
+    invariant every swap in main { plan.swaps.has(swap) }
+    invariant every done in jobs[..at] {
+      plan.covers(done) or not is_helped(done, options, cupboard)
+    }
+
+    if plan.covers(job) { continue }
+    able = helpers.filter(swap => swap.jobs.has(job))
+    if able.min_by(swap => cupboard.needs_asking(swap)) is some(helper) { plan.swaps.push(helper) }
+  }
+
+  Plan { ..plan, lost: jobs.filter(job => not plan.covers(job)) }
+}
