@@ -1,0 +1,31 @@
+import ./cooking { Answers, Dish, Handling }
+import ./cupboard { Cupboard }
+import ./foods { Food }
+import ./ingredients { Ingredient }
+import ./recipe { Recipe, read_recipe }
+import ./rewrite { RewrittenPart, rewrite }
+
+// Says that every part is one dish, and that eggs and milk are stirred in.
+pub fn answers_for(recipe: Recipe, dish: Dish, butter: Handling = :melted) -> Answers {
+  Answers {
+    dishes: Map.of(recipe.parts, part => (part.heading, dish)),
+    handlings: Map.of(
+      recipe.lines(),
+      line => (line.key, if line.ingredient?.kind == :butter { butter } else { Handling.stirred }),
+    ),
+  }
+}
+
+pub fn holding(has: [Ingredient], avoided: List<Food> = [:egg, :dairy]) -> Cupboard {
+  Cupboard { avoided, stock: Map.of(has, ingredient => (ingredient, true)) }
+}
+
+pub fn rewritten(
+  text: Str,
+  dish: Dish,
+  cupboard: Cupboard,
+  butter: Handling = :melted,
+) -> List<RewrittenPart> {
+  recipe = read_recipe(text)
+  rewrite(recipe, answers_for(recipe, dish, butter: butter), cupboard)
+}

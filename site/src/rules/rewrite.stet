@@ -1,0 +1,163 @@
+// Rewrites a recipe: replaces each avoided line, and then balances the fat and the liquid.
+
+import ./balance { Adjustment, Item, Quantity, Standing, Substance, find_adjustment, total }
+import ./catalog { swaps_for }
+import ./cooking { Answers, Dish }
+import ./cupboard { Cupboard }
+import ./foods { Food }
+import ./jobs { Task }
+import ./lines { Line }
+import ./measures { Units, cup, nearest }
+import ./mixtures { is_allowed }
+import ./plans { Plan, choose }
+import ./recipe { Part, Recipe }
+import ./swaps { Portion }
+import ./tasks { task_of, unknown_task }
+
+pub data Replacement { task: Task, plan: Plan }
+
+// The milligrams of a substance in the recipe as it was, after the swaps, and after balancing.
+pub data Tally { substance: Substance, original: Int, swapped: Int, balanced: Int }
+
+pub data RewrittenPart {
+  part: Part,
+  // There's one of these for each line, which is none if the line is kept.
+  replacements: List<Replacement?>,
+  // This is everything in the new recipe that the table knows.
+  items: List<Item>,
+  adjustments: List<Adjustment>,
+  tallies: List<Tally>,
+}
+
+pub fn rewrite(recipe: Recipe, answers: Answers, cupboard: Cupboard) -> List<RewrittenPart> {
+  claim result.size == recipe.parts.size
+  claim every at, done in result { done.part == recipe.parts[at] }
+  claim every done in result {
+    done.is_safe(cupboard) and done.accounts_for_jobs(answers, cupboard.avoided)
+  }
+
+  recipe.parts.map(part => rewrite_part(part, answers, cupboard, recipe.units))
+}
+
+// Nothing in the new recipe contains an avoided food, and each thing is either in the cupboard or
+// was on the same line of the old recipe.
+pub spec fn RewrittenPart.is_safe(self, cupboard: Cupboard) -> Bool {
+  @items.all(item => belongs(item, @part, cupboard))
+}
+
+spec fn belongs(item: Item, part: Part, cupboard: Cupboard) -> Bool {
+  is_her_own =
+    item.line is some(at) and at < part.lines.size and part.lines[at].ingredient == item.ingredient
+  is_allowed(item.ingredient, cupboard.avoided)
+    and (is_her_own or cupboard.can_use(item.ingredient))
+}
+
+// Just the lines with an avoided food are replaced, and each of their jobs is covered or lost.
+pub spec fn RewrittenPart.accounts_for_jobs(self, answers: Answers, avoided: [Food]) -> Bool {
+  if @replacements.size != @part.lines.size { return false }
+  every at, line in @part.lines {
+    match @replacements[at] {
+      none => not line.needs_replacing(avoided)
+      some(done) => line.needs_replacing(avoided)
+        and done.plan.accounts_for((task_of(line, @part, answers) else unknown_task()).jobs)
+    }
+  }
+}
+
+fn rewrite_part(part: Part, answers: Answers, cupboard: Cupboard, units: Units) -> RewrittenPart {
+  claim result.part == part and result.is_safe(cupboard)
+  claim result.accounts_for_jobs(answers, cupboard.avoided)
+
+  replacements = part.lines.map(line => replacement_for(line, part, answers, cupboard))
+  (originals, swapped) =
+    before_and_after(part, replacements, answers.dish(part), cupboard.avoided, units)
+
+  // The fat goes first, since more or less butter means more or less water too.
+  var items = copy swapped, adjustments = List<Adjustment>()
+  for substance in [Substance.fat, :liquid] {
+    found =
+      find_adjustment(items, substance, total(originals, substance), cupboard, units) else continue
+    if found.at is some(at) { items[at] = found.becomes } else { items.push(found.becomes) }
+    adjustments.push(found)
+  }
+
+  tallies = Substance.all.map(substance => Tally {
+    substance,
+    original: total(originals, substance),
+    swapped: total(swapped, substance),
+    balanced: total(items, substance),
+  })
+
+  RewrittenPart { part, replacements, items, adjustments, tallies }
+}
+
+fn replacement_for(line: Line, part: Part, answers: Answers, cupboard: Cupboard) -> Replacement? {
+  if not line.needs_replacing(cupboard.avoided) { return none }
+  task = task_of(line, part, answers) else unknown_task()
+  Replacement { plan: choose(task.jobs, swaps_for(task), cupboard), task }
+}
+
+// Lists what was in a part, and what's in it once the swaps are made.
+fn before_and_after(
+  part: Part,
+  replacements: [Replacement?],
+  dish: Dish?,
+  avoided: [Food],
+  units: Units,
+) -> (List<Item>, List<Item>) {
+  var before = List<Item>(), after = List<Item>()
+  for at, line in part.lines {
+    ingredient = line.ingredient else continue
+    quantity: Quantity = if line.volume() is some(volume) {
+      :as_written(volume)
+    } else {
+      :as_needed
+    }
+
+    if replacements[at] is some(done) {
+      standing: Standing = if done.task.role.is_mixed_in { :fixed } else { :set_aside }
+      before.push(Item { line: at, ingredient, quantity, standing })
+      after.append(items_for(done, line, at, units))
+    } else {
+      kept = Item { line: at, ingredient, quantity, standing: standing_of(line, dish, avoided) }
+      before.push(kept)
+      after.push(kept)
+    }
+  }
+
+  (before, after)
+}
+
+fn items_for(done: Replacement, line: Line, at: Size, units: Units) -> List<Item> {
+  done.plan.swaps.flat_map(swap => {
+    standing: Standing = if not done.task.role.is_mixed_in {
+      :set_aside
+    } else if swap.portions.size == 1 {
+      :adjustable
+    } else {
+      :fixed
+    }
+
+    swap.portions.map(portion => Item {
+      line: at,
+      ingredient: portion.ingredient,
+      quantity: scaled(portion, line, units),
+      standing,
+    })
+  })
+}
+
+fn scaled(portion: Portion, line: Line, units: Units) -> Quantity {
+  original = line.volume() else return :as_needed
+  :measured(nearest(original * portion.per_cup / cup, portion.ingredient, units))
+}
+
+// A line is only changed if the page is sure what it is, and that it goes in the mixture. With
+// meatballs or fritters, the oil is for the pan and the stock for the sauce.
+fn standing_of(line: Line, dish: Dish?, avoided: [Food]) -> Standing {
+  if line.is_on_the_side or (dish == :patties and line.ingredient?.kind is not some(:milk | :egg)) {
+    return :set_aside
+  }
+
+  if line.is_understood() and line.stowaways(avoided).is_empty() { :adjustable } else { :fixed }
+}

@@ -1,0 +1,67 @@
+import ./helpers { holding, rewritten }
+
+// Lists what the page has measured, which leaves out the lines that are as the cook wrote them.
+fn measured(done: RewrittenPart) -> List<Text> {
+  done.items.filter_map(item => match item.quantity {
+    :measured(measure) => some("{measure.words()} {item.ingredient.label}")
+    else => none
+  })
+}
+
+fn grams(tally: Tally) -> (Int, Int, Int) {
+  (tally.original / 1000, tally.swapped / 1000, tally.balanced / 1000)
+}
+
+// Three eggs hold 114 g of liquid and 15 g of fat, and a cup of milk 215 g and 7 g. Three flax eggs
+// hold 135 g and 9 g. So about a teaspoon of oil is added, and 24 ml of milk is taken away.
+test "flax eggs are wetter and leaner than eggs, so the milk and the oil change" {
+  cupboard = holding([:flaxseed, :baking_powder, :oil], avoided: [:egg])
+  done = rewritten("3 eggs\n1 cup milk\n1 tbsp oil\n2 cups flour", :cake, cupboard)[0]
+  expect measured(done) == [
+    "3 tbsp ground flaxseed",
+    "½ cup + 1 tbsp water",
+    "1½ tsp baking powder",
+    "¾ cup + 2 tbsp milk",
+    "1 tbsp + 1 tsp vegetable oil",
+  ]
+  expect done.tallies.map(grams) == [(328, 349, 322), (35, 29, 33)]
+}
+
+// 200 g of butter holds 32 g of water.
+test "oil lacks butter's water, which is added back" {
+  done = rewritten("200 g butter\n300 g flour", :cookies, holding([:oil]))[0]
+  expect measured(done) == ["175 ml vegetable oil", "2 tbsp water"]
+  expect done.replacements[0]?.plan.lost == [:flavor]
+}
+
+test "each part is balanced by itself" {
+  done = rewritten("1 cup butter\nSyrup:\n1 cup water", :cake, holding([:oil]))
+  expect measured(done[0]).last() == "2 tbsp + 1 tsp water" and measured(done[1]).is_empty()
+}
+
+test "no water is added to a frosting" {
+  done = rewritten(
+    "1 cup butter\n3 cups icing sugar",
+    :uncooked,
+    holding([:coconut_oil]),
+    butter: :creamed,
+  )[0]
+  expect measured(done) == ["¾ cup + 1 tbsp coconut oil"]
+}
+
+test "a line that's on the side, half understood or partly avoided is never adjusted" {
+  other = each("1 cup water, for the steamer", "1 cup rose water", "1 cup coconut water")
+  done = rewritten("1 cup butter\n{other}", :cake, holding([:oil], avoided: [:dairy, :coconut]))[0]
+  expect done.adjustments.all(change => change.at != some(1))
+  expect done.items.first_where(item => item.line == some(1))?.quantity == :as_written(cup)
+}
+
+test "a line with no amount gets a replacement with none" {
+  done = rewritten("butter, for the tin", :cake, holding([:oil]), butter: :greasing)[0]
+  expect done.items.map(item => (item.ingredient, item.quantity)) == [(:oil, :as_needed)]
+}
+
+test "a mixture that has no stand-in is left out, and its job is lost" {
+  done = rewritten("2 tbsp pesto", :simmered, holding([:oil]))[0]
+  expect done.items.is_empty() and done.replacements[0]?.plan.lost == [:body]
+}
