@@ -1,0 +1,90 @@
+// The second half of the interview, which asks about the cupboard one item at a time.
+//
+// It works out the best recipe that the cupboard might still allow, and asks about the first thing
+// in it that's in doubt. So it never asks about anything that it wouldn't use.
+
+import ./cooking { Answers }
+import ./catalog { swaps_for }
+import ./cupboard { Cupboard }
+import ./foods { Food }
+import ./ingredients { Ingredient }
+import ./jobs { Job, Task }
+import ./mixtures { is_allowed }
+import ./plans { choose }
+import ./recipe { Recipe }
+import ./rewrite { RewrittenPart, rewrite }
+
+pub data Question { ingredient: Ingredient, purpose: Purpose }
+
+pub type Purpose = stand_in(original: Text, jobs: List<Job>) | balance
+
+// A recipe's staples are taken to be in the cupboard, unless she has said otherwise. That doesn't
+// go for things like bananas, of which she may have just enough.
+pub fn cupboard_for(recipe: Recipe, avoided: List<Food>, stock: Map<Ingredient, Bool>) -> Cupboard {
+  claim result.avoided == avoided and not result.is_hopeful
+
+  var known = copy stock
+  for line in recipe.lines() {
+    ingredient = line.ingredient else continue
+    if is_staple(ingredient)
+        and line.is_understood()
+        and line.others.is_empty()
+        and not known.has(ingredient) {
+      known[ingredient] = true
+    }
+  }
+
+  Cupboard { avoided, stock: known }
+}
+
+fn is_staple(ingredient: Ingredient) -> Bool {
+  ingredient.kind is :oil | :milk | :flour
+    or ingredient is :baking_powder | :baking_soda | :sugar | :cornstarch | :vinegar
+}
+
+pub fn next_question(recipe: Recipe, answers: Answers, cupboard: Cupboard) -> Question? {
+  // She's never asked twice, or asked for something that she couldn't eat.
+  claim if result is some(question) {
+    cupboard.is_unasked(question.ingredient) and is_allowed(question.ingredient, cupboard.avoided)
+  }
+
+  for done in rewrite(recipe, answers, Cupboard { ..cupboard, is_hopeful: true }) {
+    for item in done.items {
+      if not cupboard.is_unasked(item.ingredient) { continue }
+      purpose = purpose_of(item.ingredient, item.line, done) else continue
+      return Question { ingredient: item.ingredient, purpose }
+    }
+  }
+
+  none
+}
+
+// This is none for a line that's kept, since that's hers already.
+fn purpose_of(ingredient: Ingredient, line: Size?, done: RewrittenPart) -> Purpose? {
+  at = line else return :balance
+  replacement = try done.replacements[at]
+  swap = try replacement.plan.swaps.first_where(
+    swap => swap.portions.any(portion => portion.ingredient == ingredient)
+  )
+  :stand_in(done.part.lines[at].text, replacement.task.jobs.filter(job => swap.jobs.has(job)))
+}
+
+// The shortest shopping list that would get a lost job back. It's empty if nothing allowed would.
+pub fn would_restore(job: Job, task: Task, cupboard: Cupboard) -> List<Ingredient> {
+  claim every ingredient in result { is_allowed(ingredient, cupboard.avoided) }
+
+  options = swaps_for(task)
+  var best = List<Ingredient>()
+  for swap in options {
+    if not swap.jobs.has(job) or not swap.is_allowed(cupboard.avoided) { continue }
+    missing = swap.portions
+      .map(portion => portion.ingredient)
+      .filter(ingredient => not cupboard.has(ingredient))
+    var restocked = copy cupboard
+    for ingredient in missing { restocked.stock[ingredient] = true }
+    is_shorter = best.is_empty() or missing.size < best.size
+    if is_shorter and choose(task.jobs, options, restocked).covers(job) { best = missing }
+  }
+
+  best
+}
