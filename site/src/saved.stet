@@ -1,0 +1,29 @@
+// The page's state, which is kept in the browser.
+
+import storage
+import widgets/toasts
+import ./rules/foods { Food }
+import ./rules/kitchen { Card, Kitchen }
+
+live slot = storage.slot("kitchen", Kitchen {})
+
+pub live avoided = @slot.value.avoided
+pub live cards = @slot.value.cards
+
+pub fn set_avoided(food: Food, is_avoided: Bool) {
+  @slot.change(it => it.set_avoided(food, is_avoided))
+}
+
+pub fn add_card(card: Card) -> Int { @slot.change(it => it.add(card)) }
+
+// Another tab may have removed the card, and then there's nothing to change.
+pub fn change_card(id: Int, change: pure fn(edit Card)) {
+  @slot.change(it => if edit it.card(id) is some(card) { change(edit card) })
+}
+
+pub action remove_card(card: Card) {
+  overlap if running
+
+  @slot.change(it => it.cards.retain(other => other.id != card.id))
+  if await toasts.show_with_button("Removed {card.name()}.", "Undo") { _ = add_card(card) }
+}

@@ -1,0 +1,52 @@
+// The first step, where the cook enters a recipe and sees how it's been read.
+
+import ../parts/diet { DietPicker }
+import ../parts/layout { Layout }
+import ../parts/steps { Steps }
+import ../rules/kitchen { Card }
+import ../saved
+
+view Editor(id: Int) at "/recipes/{id}" in Layout {
+  <Steps id={id}>
+    view children(card) {
+      <div class="spread">
+        <Fields card={card}/>
+      </div>
+    }
+  </Steps>
+}
+
+view Fields(card: Card) {
+  <section class="fields">
+    <h1>"What are you making?"</h1>
+    <label>
+      "Name"
+      <input
+        value={card.title}
+        placeholder="Grandma's apple cake"
+        on.input={saved.change_card(card.id, it => it.title = copy value)}
+      />
+    </label>
+    <label>
+      "Ingredients"
+      <textarea
+        aria-label="Ingredients"
+        class="ingredients"
+        value={card.ingredients}
+        placeholder="2 eggs\n1/2 cup butter\n250 ml milk"
+        on.input={saved.change_card(card.id, it => it.ingredients = copy value)}
+      ></textarea>
+      <small>
+        "One to a line, as they're written. A line such as “Frosting:” starts a new part."
+      </small>
+    </label>
+    <label>
+      "Method, if you'd like it rewritten too"
+      <textarea
+        value={card.method}
+        on.input={saved.change_card(card.id, it => it.method = copy value)}
+      ></textarea>
+    </label>
+    <DietPicker/>
+  </section>
+}
