@@ -19,6 +19,7 @@
 
 body { background: var(--table); }
 h1, h2, h3, p { margin: 0; }
+h1, h2, h3 { font-family: var(--font-heading); }
 h1 { font-size: clamp(1.6rem, 3vw, 2.1rem); line-height: 1.15; }
 h2 { font-size: 1.35rem; }
 
@@ -46,7 +47,7 @@ h1:focus-visible { outline: none; }
 }
 
 .bare { margin: 0; padding: 0; list-style: none; }
-.bare > li { margin: 0; }
+:where(.bare > li) { margin: 0; }
 
 @media (width < 52rem) {
   .spread { grid-template-columns: minmax(0, 1fr); }
@@ -55,3 +56,7 @@ h1:focus-visible { outline: none; }
 @media print {
   body { background: none; }
 }
+
+dialog h2 { margin-bottom: 1rem; overflow-wrap: anywhere; }
+dialog [role=combobox] { width: 100%; }
+dialog [role=listbox] { height: 16rem; overflow: auto; }

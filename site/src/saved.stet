@@ -3,6 +3,7 @@
 import storage
 import widgets/toasts
 import ./rules/foods { Food }
+import ./rules/ingredients { Ingredient }
 import ./rules/kitchen { Card, Kitchen }
 
 live slot = storage.slot("kitchen", Kitchen {})
@@ -19,6 +20,14 @@ pub fn add_card(card: Card) -> Int { @slot.change(it => it.add(card)) }
 // Another tab may have removed the card, and then there's nothing to change.
 pub fn change_card(id: Int, change: pure fn(edit Card)) {
   @slot.change(it => if edit it.card(id) is some(card) { change(edit card) })
+}
+
+// With none, the line goes back to how the page reads it.
+pub fn correct_line(id: Int, key: Str, ingredient: Ingredient?) {
+  change_card(id, card => match ingredient {
+    some(is_really) => card.corrections[key] = is_really
+    none => _ = card.corrections.swap_remove(key)
+  })
 }
 
 pub action remove_card(card: Card) {

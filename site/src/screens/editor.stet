@@ -2,6 +2,7 @@
 
 import ../parts/diet { DietPicker }
 import ../parts/layout { Layout }
+import ../parts/reading { Reading }
 import ../parts/steps { Steps }
 import ../rules/kitchen { Card }
 import ../saved
@@ -11,6 +12,10 @@ view Editor(id: Int) at "/recipes/{id}" in Layout {
     view children(card) {
       <div class="spread">
         <Fields card={card}/>
+        <section class="sheet-of-paper">
+          <h2>"How it reads"</h2>
+          <Reading card={card}/>
+        </section>
       </div>
     }
   </Steps>

@@ -1,0 +1,46 @@
+// Sentences about lines and ingredients, which several screens share.
+
+import ./foods { Food }
+import ./ingredients { Ingredient }
+import ./lines { Line }
+import ./mixtures { contains, way_in }
+
+// Joins words as in "egg, soy and gluten".
+pub fn listed(words: [Text], last_joint: Str = "and") -> Text {
+  if words.size <= 1 { return words.join("") }
+  "{words[..words.size - 1].join(", ")} {last_joint} {words[words.size - 1]}"
+}
+
+pub fn labels(ingredients: [Ingredient]) -> Text {
+  listed(ingredients.map(each_one => "{each_one.label}"))
+}
+
+// Says which avoided foods an ingredient has, and where any hidden ones are.
+pub fn why_avoided(ingredient: Ingredient, avoided: [Food]) -> Text {
+  foods = avoided.filter(food => contains(ingredient, food)).map(food => {
+    source = way_in(ingredient, food).last() else return "{food.noun}"
+    if source.label == food.noun { "{food.noun}" } else { "{food.noun} ({source.label})" }
+  })
+
+  "{if ingredient.food is none { "Often has" } else { "Contains" }} {listed(foods)}"
+}
+
+// What the cook has to check for herself about a line, if anything.
+pub fn warning(line: Line, avoided: [Food]) -> Text? {
+  stowaways = line.stowaways(avoided)
+  if not stowaways.is_empty() {
+    return "This line also names {labels(stowaways)}. Leave that out, or give it a line of its own to have it replaced."
+  }
+
+  if line.needs_replacing(avoided) { return none }
+  if line.ingredient is none {
+    return "This isn't in the ingredient table, so check its label."
+  }
+
+  if line.ingredient == :checked {
+    return "Only you have checked this, so look again if your diet changes."
+  }
+
+  if line.is_understood() { return none }
+  "The table doesn't know “{line.unknown_words.join(" ")}”, so check its label."
+}

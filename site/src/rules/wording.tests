@@ -1,0 +1,13 @@
+import ./lines { read_line }
+
+test "the reason for avoiding something says where a hidden food is" {
+  expect why_avoided(:butter, [:egg, :dairy]) == "Contains dairy"
+  expect why_avoided(:breadcrumbs, [:egg, :dairy]) == "Often has dairy (milk powder)"
+  expect why_avoided(:curd, [:egg, :dairy]) == "Often has egg and dairy (butter)"
+}
+
+test "a kept line goes without a warning only if all of it is known to be allowed" {
+  expect warning(read_line("2 cups flour", ""), [:dairy]) is none
+  doubtful = each("1 box Bisquick", "12 chicken nuggets", "2 cups potato, mashed with milk")
+  expect warning(read_line(doubtful, ""), [:dairy]) is not none
+}
