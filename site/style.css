@@ -46,6 +46,18 @@ h1:focus-visible { outline: none; }
   overflow-wrap: anywhere;
 }
 
+.question { display: grid; justify-items: start; gap: .75rem; overflow-wrap: anywhere; }
+.eyebrow { color: var(--primary-text); font-weight: 600; }
+.lead { color: var(--muted-foreground); font-size: 1.1rem; }
+
+@media (prefers-reduced-motion: no-preference) {
+  .question { animation: arrive .25s ease-out; }
+}
+
+@keyframes arrive {
+  from { opacity: .3; translate: 0 .5rem; }
+}
+
 .bare { margin: 0; padding: 0; list-style: none; }
 :where(.bare > li) { margin: 0; }
 

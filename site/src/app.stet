@@ -2,6 +2,7 @@ import calls { CallError }
 import ./parts/layout { Layout }
 import ./screens/editor
 import ./screens/home
+import ./screens/how_cooked
 
 view NotFound(error: CallError) at else in Layout {
   <title>"Not found"</title>

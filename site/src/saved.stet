@@ -2,6 +2,7 @@
 
 import storage
 import widgets/toasts
+import ./rules/cooking { Dish, Handling }
 import ./rules/foods { Food }
 import ./rules/ingredients { Ingredient }
 import ./rules/kitchen { Card, Kitchen }
@@ -22,12 +23,21 @@ pub fn change_card(id: Int, change: pure fn(edit Card)) {
   @slot.change(it => if edit it.card(id) is some(card) { change(edit card) })
 }
 
-// With none, the line goes back to how the page reads it.
+// For these three, none takes back what the cook said.
 pub fn correct_line(id: Int, key: Str, ingredient: Ingredient?) {
-  change_card(id, card => match ingredient {
-    some(is_really) => card.corrections[key] = is_really
-    none => _ = card.corrections.swap_remove(key)
-  })
+  change_card(id, card => put_or_remove(edit card.corrections, key, ingredient))
+}
+
+pub fn answer_dish(id: Int, heading: Str, dish: Dish?) {
+  change_card(id, card => put_or_remove(edit card.answers.dishes, heading, dish))
+}
+
+pub fn answer_handling(id: Int, key: Str, handling: Handling?) {
+  change_card(id, card => put_or_remove(edit card.answers.handlings, key, handling))
+}
+
+fn put_or_remove<T: Copy + Owned>(edit answers: Map<Text, T>, key: Str, answer: T?) {
+  if answer is some(given) { answers[key] = given } else { _ = answers.swap_remove(key) }
 }
 
 pub action remove_card(card: Card) {

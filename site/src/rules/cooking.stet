@@ -66,6 +66,12 @@ pub fn Answers.handling(self, line: Line, dish: Dish) -> Handling? {
   if choices.has(given) { given } else { none }
 }
 
+// The same, but only where the cook had a choice.
+pub fn Answers.chosen_handling(self, line: Line, part: Part) -> Handling? {
+  dish = try @dish(part)
+  if handlings(try line.ingredient?.kind, dish).size > 1 { @handling(line, dish) } else { none }
+}
+
 pub type Question = dish(heading: Text) | handling(line: Line, choices: List<Handling>)
 
 pub fn next_question(recipe: Recipe, avoided: [Food], answers: Answers) -> Question? {

@@ -1,20 +1,26 @@
 // The first step, where the cook enters a recipe and sees how it's been read.
 
+import icons { Icon }
 import ../parts/diet { DietPicker }
 import ../parts/layout { Layout }
 import ../parts/reading { Reading }
-import ../parts/steps { Steps }
+import ../parts/steps { Steps, address }
 import ../rules/kitchen { Card }
 import ../saved
 
 view Editor(id: Int) at "/recipes/{id}" in Layout {
-  <Steps id={id}>
+  <Steps id={id} step={:recipe}>
     view children(card) {
       <div class="spread">
         <Fields card={card}/>
         <section class="sheet-of-paper">
           <h2>"How it reads"</h2>
           <Reading card={card}/>
+          if not card.recipe().parts.is_empty() {
+            <a class="button primary large" href={address(id, :cooking)}>
+              "Start the interview"<Icon name={icons.arrow_right}/>
+            </a>
+          }
         </section>
       </div>
     }

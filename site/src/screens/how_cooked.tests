@@ -1,0 +1,44 @@
+import test_tabs { css, open_tab }
+
+with test_tabs
+
+test "each part and each avoided line is asked about in turn, and its jobs are shown" {
+  tab = open_tab("/")
+  tab.click("Birthday cake")
+  tab.click("Start the interview")
+  tab.click("Baked until it rises")
+  expect tab.texts(css("h1")) == ["What do you do with the butter?"] and tab.is_focused(css("h1"))
+  tab.click("Beaten with sugar")
+  tab.click("Stirred or beaten in")
+  expect tab.texts(css(".eyebrow")) == ["For the frosting"]
+  tab.click("Not cooked at all")
+  tab.click("Beaten with sugar")
+  expect tab.texts(css(".finding .chips"))
+    == ["Enriches Lifts Flavors", "Binds Lifts Moistens", "Moistens Enriches", "Gives body Flavors"]
+  expect tab.is_visible("Now we know what has to be replaced.")
+}
+
+test "changing an answer changes the jobs" {
+  tab = open_tab("/")
+  tab.click("Dairy")
+  tab.click("Nana's buttermilk pancakes")
+  tab.click("Start the interview")
+  tab.click("Poured onto a hot pan")
+  tab.click("Stirred or beaten in")
+  expect tab.texts(css(".chips li")) == ["Binds", "Lifts", "Moistens"]
+  tab.click("Change the answer “Poured onto a hot pan”")
+  tab.click("Baked flat or dense")
+  expect tab.texts(css(".chips li")) == ["Binds", "Moistens"]
+  tab.click("Change the answer “Stirred or beaten in”")
+  tab.click("Brushed on top")
+  expect tab.texts(css(".chips li")) == ["Browns"]
+}
+
+test "there's no interview to start until there's an ingredient" {
+  tab = open_tab("/")
+  tab.click("Enter a recipe")
+  expect not tab.is_visible("Start the interview")
+  tab.type("Ingredients", "2 cups flour")
+  tab.click("Start the interview")
+  expect tab.is_visible("There's nothing to ask.")
+}
