@@ -10,11 +10,22 @@ import ./rules/kitchen { Card, Kitchen }
 live slot = storage.slot("kitchen", Kitchen {})
 
 pub live avoided = @slot.value.avoided
+pub live stock = @slot.value.stock
 pub live cards = @slot.value.cards
 
 pub fn set_avoided(food: Food, is_avoided: Bool) {
   @slot.change(it => it.set_avoided(food, is_avoided))
 }
+
+// With none, she'll be asked about the ingredient again.
+pub fn set_stock(ingredient: Ingredient, has_it: Bool?) {
+  @slot.change(it => match has_it {
+    some(answer) => it.stock[ingredient] = answer
+    none => it.stock.retain((other, _) => other != ingredient)
+  })
+}
+
+pub fn forget_stock() { @slot.change(it => it.stock.clear()) }
 
 pub fn add_card(card: Card) -> Int { @slot.change(it => it.add(card)) }
 

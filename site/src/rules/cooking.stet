@@ -12,7 +12,7 @@ pub table Dish | label: Str                      | examples: Str {
   pastry       | "Rolled or patted, then baked"  | "Pie crust, scones, biscuits"
   bread        | "Kneaded and left to rise"      | "Rolls, buns, brioche"
   griddle      | "Poured onto a hot pan"         | "Pancakes, waffles, crêpes"
-  patties      | "Shaped or coated, then cooked" | "Meatballs, fritters, cutlets"
+  patties      | "Shaped or coated by hand"      | "Meatballs, fritters, cutlets"
   simmered     | "Simmered, fried or roasted"    | "Soups, sauces, mash, casseroles"
   custard      | "Cooked gently until it sets"   | "Custard, pudding, pumpkin pie"
   eggs         | "Cooked as an egg dish"         | "Quiche, omelet, scramble"

@@ -8,6 +8,8 @@ pub data Plan { swaps: List<Swap>, lost: List<Job> }
 
 pub fn Plan.covers(self, job: Job) -> Bool { @swaps.any(swap => swap.jobs.has(job)) }
 
+pub fn Plan.swap_for(self, job: Job) -> Swap? { @swaps.first_where(swap => swap.jobs.has(job)) }
+
 // Every job is covered by one of the swaps or listed as lost, and none is both.
 pub spec fn Plan.accounts_for(self, jobs: [Job]) -> Bool {
   @lost == jobs.filter(job => not @covers(job))

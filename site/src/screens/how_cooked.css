@@ -9,6 +9,7 @@
 .choice {
   display: flex;
   align-items: center;
+  justify-content: start;
   gap: .8rem;
   padding: .75rem .9rem;
   border: 1px solid var(--border);

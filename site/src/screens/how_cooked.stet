@@ -3,7 +3,7 @@
 import icons { Icon }
 import ../parts/job_chips { JobChips }
 import ../parts/layout { Layout }
-import ../parts/steps { Steps }
+import ../parts/steps { Steps, address }
 import ../rules/cooking { Dish, Handling, next_question }
 import ../rules/kitchen { Card }
 import ../rules/lines { Line }
@@ -91,6 +91,9 @@ view Finished(id: Int, has_avoided: Bool) {
     <p class="lead">
       "Each of these jobs needs something to do it. Next, let's see what you have."
     </p>
+    <a class="button primary large" href={address(id, :cupboard)}>
+      "Open the cupboard"<Icon name={icons.arrow_right}/>
+    </a>
   } else {
     <h1>"There's nothing to ask."</h1>
     <p class="lead">"None of the lines is an ingredient that you avoid."</p>
@@ -147,6 +150,6 @@ table emoji(dish: Dish) -> Str {
   :simmered => "🍲"
   :custard  => "🍮"
   :eggs     => "🍳"
-  :airy     => "🍥"
+  :airy     => "☁️"
   :uncooked => "🥣"
 }
