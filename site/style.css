@@ -13,7 +13,13 @@
   --herb-wash: light-dark(#e7f2e2, #243426);
   --amber: light-dark(#805300, #f0c36a);
   --amber-wash: light-dark(#fcefcd, #3b2f17);
+  --water: light-dark(#2f6f9f, #86bde6);
+  --water-wash: light-dark(#e6f0f7, #1f2f3b);
   --paprika-wash: light-dark(#fbe7de, #41261c);
+  --ruling: light-dark(#d5e3ee, #39434b);
+  --plank: light-dark(#c79a62, #6b4d2c);
+  --glass: light-dark(#e3eeee, #a9b8b8);
+  --outline: light-dark(#4a3626, #0f0c0a);
   --lifted: 0 1px 2px #3a200d14, 0 10px 28px -10px #3a200d40;
 }
 

@@ -8,6 +8,7 @@ pub table Step | label: Str {
   recipe       | "Your recipe"
   cooking      | "How it's cooked"
   cupboard     | "What you have"
+  result       | "Your new recipe"
 }
 
 pub fn address(id: Int, step: Step) -> Href {
@@ -15,6 +16,7 @@ pub fn address(id: Int, step: Step) -> Href {
     :recipe => "/recipes/{id}"
     :cooking => "/recipes/{id}/cooking"
     :cupboard => "/recipes/{id}/cupboard"
+    :result => "/recipes/{id}/new"
   }
 }
 

@@ -97,6 +97,7 @@ view Finished(id: Int, has_avoided: Bool) {
   } else {
     <h1>"There's nothing to ask."</h1>
     <p class="lead">"None of the lines is an ingredient that you avoid."</p>
+    <a class="button primary large" href={address(id, :result)}>"See the recipe"</a>
   }
 }
 

@@ -21,7 +21,6 @@ header { display: flex; align-items: center; justify-content: space-between; }
 
 /* A plank is drawn across each row, just under the jars. */
 .shelves {
-  --plank: light-dark(#c79a62, #6b4d2c);
   display: grid;
   grid-template-columns: repeat(auto-fill, minmax(5.4rem, 1fr));
   grid-auto-rows: 8rem;

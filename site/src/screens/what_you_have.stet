@@ -4,7 +4,7 @@ import icons { Icon }
 import ../parts/coverage { Coverage }
 import ../parts/jar { Jar }
 import ../parts/layout { Layout }
-import ../parts/steps { Steps }
+import ../parts/steps { Steps, address }
 import ../rules/cupboard { Cupboard }
 import ../rules/ingredients { Ingredient }
 import ../rules/kitchen { Card }
@@ -41,6 +41,9 @@ view Interview(card: Card) {
           <div class="question">
             <h1 tabindex="-1" autofocus>"That's all the questions."</h1>
             <p class="lead">"Nothing else in your cupboard would cover more of the jobs."</p>
+            <a class="button primary large" href={address(card.id, :result)}>
+              "See the recipe"<Icon name={icons.arrow_right}/>
+            </a>
           </div>
         }
         if @answered.last() is some(last) {

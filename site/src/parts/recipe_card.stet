@@ -1,0 +1,46 @@
+// The rewritten recipe, drawn as an index card.
+
+import ../rules/kitchen { Card }
+import ../rules/rewrite { RewrittenPart }
+import ../rules/rows { Row, rows }
+import ../rules/wording { listed }
+import ../saved
+import ./notes { Warning }
+
+pub view RecipeCard(card: Card, parts: [RewrittenPart]) {
+  <article class="sheet-of-paper recipe">
+    <header>
+      <h1>{card.name()}</h1>
+      if not saved.avoided.is_empty() {
+        <p>"Rewritten to avoid {listed(saved.avoided.map(food => "{food.noun}"))}"</p>
+      }
+    </header>
+    for index, done in parts key index {
+      if not done.part.heading.is_empty() { <h2>{done.part.heading}</h2> }
+      <ul class="bare">
+        for at, row in rows(done, saved.avoided) key at { <IngredientRow row={row}/> }
+      </ul>
+    }
+  </article>
+}
+
+view IngredientRow(row: Row) {
+  <li class="ingredient is-{row.change.name}">
+    <div>
+      for at, entry in row.entries key at {
+        <p class="entry">
+          if not entry.amount.is_empty() { <b>"{entry.amount} "</b> }{entry.name}
+        </p>
+      }
+      if row.change == :left_out { <p class="entry">"Leave it out"</p> }
+    </div>
+    match row.change {
+      :kept => {}
+      :added => <small class="was">"added for balance"</small>
+      :adjusted => <small class="was">"adjusted from " <del>{row.was}</del></small>
+      :replaced | :left_out => <small class="was">"was " <del>{row.was}</del></small>
+    }
+    if not row.tips.is_empty() { <small class="tip">{row.tips.join(" ")}</small> }
+    if row.warning is some(text) { <Warning text={text}/> }
+  </li>
+}

@@ -1,0 +1,30 @@
+import ./helpers { holding, rewritten }
+
+test "an effect that two lines share is said once" {
+  parts = rewritten("1 cup milk\nSauce:\n1 cup milk", :cake, holding([:oat_milk]))
+  expect differences(parts) == ["Oat milk is slightly sweeter than milk."]
+}
+
+test "a balance that falls short is owned up to" {
+  parts = rewritten("Dough:\n2 eggs\n2 cups flour", :cookies, holding([:silken_tofu]))
+  expect differences(parts)[1..] == [
+    "Dough: The mixture is wetter than the original, so it may spread more and take longer to cook.",
+    "Dough: There's less fat than in the original, so it will be less tender, and won't keep as long.",
+  ]
+}
+
+test "a batter with more than three eggs gets a caution" {
+  eggs = each(3, 4)
+  said = differences(rewritten("{eggs} eggs", :cake, holding([:flaxseed])))
+  expect said.any(sentence => sentence.contains("small batch")) == (eggs == 4)
+}
+
+test "each lost job is listed with what would bring it back" {
+  cupboard = holding([:oil, :flaxseed])
+  parts = rewritten("1 cup butter\n1 egg", :cake, cupboard)
+  expect job_count(parts) == 5
+  expect losses(parts, cupboard) == [
+    Loss { original: "1 cup butter", job: :flavor, remedy: [:plant_butter] },
+    Loss { original: "1 egg", job: :lift, remedy: [:egg_replacer] },
+  ]
+}

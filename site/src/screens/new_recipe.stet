@@ -1,0 +1,69 @@
+// The last step, which has the rewritten recipe and what to expect from it.
+
+import ../parts/coverage { Coverage }
+import ../parts/layout { Layout }
+import ../parts/recipe_card { RecipeCard }
+import ../parts/steps { Steps, address }
+import ../rules/differences { Loss, differences, job_count, losses }
+import ../rules/kitchen { Card }
+import ../rules/rewrite { rewrite }
+import ../rules/stocktaking { cupboard_for, next_question }
+import ../rules/wording { labels }
+import ../saved
+
+view NewRecipe(id: Int) at "/recipes/{id}/new" in Layout {
+  <Steps id={id} step={:result}>
+    view children(card) { <Result card={card}/> }
+  </Steps>
+}
+
+view Result(card: Card) {
+  live recipe = card.recipe()
+  live cupboard = cupboard_for(@recipe, saved.avoided, saved.stock)
+  live parts = rewrite(@recipe, card.answers, @cupboard)
+  live lost = losses(@parts, @cupboard)
+  live jobs = job_count(@parts)
+
+  if next_question(@recipe, card.answers, @cupboard) is not none {
+    <p class="unfinished">
+      "This uses only what you've said that you have, and there may be something better. "
+      <a href={address(card.id, :cupboard)}>"Go on with the cupboard"</a>
+    </p>
+  }
+  <div class="spread">
+    <RecipeCard card={card} parts={@parts}/>
+    <div class="margin">
+      if @jobs == 0 {
+        <p class="lead">
+          "None of the lines needed replacing, so the ingredients are as you wrote them."
+        </p>
+      } else {
+        <Expectations lost={@lost} others={differences(@parts)}/>
+        <section>
+          <h2>"{@jobs - @lost.size} of {@jobs.with_noun("job", "jobs")} covered"</h2>
+          <Coverage parts={@parts} is_final={true}/>
+        </section>
+      }
+    </div>
+  </div>
+}
+
+view Expectations(lost: [Loss], others: [Text]) {
+  <section>
+    <h2>"What to expect"</h2>
+    for index, loss in lost key index {
+      <p class="loss">
+        <strong>"Lost: “{loss.job.label.lower_ascii()}”, from {loss.original}. "</strong>
+        {loss.job.if_lost}
+        if not loss.remedy.is_empty() { " With {labels(loss.remedy)}, you'd get it back." }
+      </p>
+    }
+    if not others.is_empty() {
+      <ul class="differences">
+        for sentence in others { <li>{sentence}</li> }
+      </ul>
+    } else if lost.is_empty() {
+      <p>"It should turn out much as it always has."</p>
+    }
+  </section>
+}

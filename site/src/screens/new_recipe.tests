@@ -1,0 +1,81 @@
+import test_tabs { BrowserTab, css }
+import ./helpers { at_cupboard, own_only, stirred_into_cake }
+
+with test_tabs
+
+// The butter holds 18 g of liquid and 92 g of fat, the eggs 76 g and 10 g, and the water 240 g.
+// The 105 ml of oil holds 95 g of fat, and the flax eggs 90 g of liquid and 6 g of fat.
+fn loaf() -> BrowserTab {
+  tab = at_cupboard(
+    "1 stick butter, melted\n2 eggs\n1 cup water\n2 cups flour",
+    ["Baked until it rises", "Melted or stirred in", "Stirred or beaten in"],
+    method: "Butter a tin.\nBeat the eggs into the butter.\nServe with cream.",
+  )
+
+  _ = own_only(tab, ["vegetable oil", "ground flaxseed", "baking powder"])
+  tab.click("See the recipe")
+  tab
+}
+
+test "the new recipe has measured replacements, and keeps the other lines as they were" {
+  tab = loaf()
+  expect tab.texts(css(".entry")) == [
+    "½ cup minus 1 tbsp vegetable oil",
+    "2 tbsp ground flaxseed",
+    "¼ cup + 2 tbsp water",
+    "1 tsp baking powder",
+    "1 cup water",
+    "2 cups flour",
+  ]
+  expect tab.texts(css(".was")) == ["was 1 stick butter, melted", "was 2 eggs"]
+}
+
+test "each job is shown as covered or lost, with the differences to expect" {
+  tab = loaf()
+  expect tab.is_visible("4 of 5 jobs covered")
+  expect tab.texts(css(".job")) == [
+    "Enriches vegetable oil",
+    "Flavors lost",
+    "Binds flax egg",
+    "Lifts baking powder",
+    "Moistens flax egg",
+  ]
+  expect tab.texts(css(".loss")) == [
+    "Lost: “flavors”, from 1 stick butter, melted. It will taste plainer, so be generous with the seasoning. With dairy-free butter, you'd get it back.",
+  ]
+  expect tab.count(css(".differences li")) == 3
+}
+
+// Two eggs hold 76 g of liquid and half a cup of applesauce 107 g, so 2 tbsp of water has to go.
+test "a liquid is cut back, and fat is added, when the replacement is wetter and leaner" {
+  tab = at_cupboard("2 eggs\n1/2 cup warm water\n1 cup sugar", stirred_into_cake)
+  _ = own_only(tab, ["applesauce", "vegetable oil"])
+  tab.click("See the recipe")
+  expect tab.texts(css(".is-adjusted"))
+    == ["¼ cup + 2 tbsp warm water adjusted from 1/2 cup warm water"]
+  expect tab.texts(css(".is-added"))
+    == ["2¼ tsp vegetable oil added for balance Add it with the other wet ingredients."]
+}
+
+test "a stricter diet takes a replacement out of a recipe that's already finished" {
+  tab = at_cupboard("250 ml milk", ["Baked until it rises"])
+  _ = own_only(tab, ["soy milk"])
+  tab.click("See the recipe")
+  expect tab.texts(css(".entry")) == ["250 ml soy milk"] and tab.count(css(".unfinished")) == 0
+  tab.click("Your recipe")
+  tab.click("Soy")
+  tab.click("Your new recipe")
+  expect tab.texts(css(".entry")) == ["225 ml water"]
+  tab.click("Go on with the cupboard")
+  expect tab.texts(css("h1")) == ["Do you have any oat milk?"]
+}
+
+test "what has no stand-in is left out, and what isn't known keeps its warning" {
+  tab = at_cupboard("2 tbsp pesto\n1 sachet Sazón", ["Simmered, fried or roasted"])
+  tab.click("See the recipe")
+  expect tab.texts(css(".ingredient")) == [
+    "Leave it out was 2 tbsp pesto",
+    "1 sachet Sazón This isn't in the ingredient table, so check its label.",
+  ]
+  expect tab.is_visible("0 of 1 job covered")
+}
