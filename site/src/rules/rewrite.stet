@@ -17,7 +17,13 @@ import ./tasks { task_of, unknown_task }
 pub data Replacement { task: Task, plan: Plan }
 
 // The milligrams of a substance in the recipe as it was, after the swaps, and after balancing.
-pub data Tally { substance: Substance, original: Int, swapped: Int, balanced: Int }
+pub data Tally {
+  substance: Substance,
+  original: Int,
+  swapped: Int,
+  balanced: Int,
+  adjustment: Adjustment?,
+}
 
 pub data RewrittenPart {
   part: Part,
@@ -25,7 +31,6 @@ pub data RewrittenPart {
   replacements: List<Replacement?>,
   // This is everything in the new recipe that the table knows.
   items: List<Item>,
-  adjustments: List<Adjustment>,
   tallies: List<Tally>,
 }
 
@@ -37,6 +42,11 @@ pub fn rewrite(recipe: Recipe, answers: Answers, cupboard: Cupboard) -> List<Rew
   }
 
   recipe.parts.map(part => rewrite_part(part, answers, cupboard, recipe.units))
+}
+
+pub fn RewrittenPart.has_new_mixture(self) -> Bool {
+  is_measured = @tallies.any(tally => tally.original > 0)
+  is_measured and @replacements.any(replacement => replacement?.task.role.is_mixed_in == true)
 }
 
 // Nothing in the new recipe contains an avoided food, and each thing is either in the cupboard or
@@ -73,12 +83,12 @@ fn rewrite_part(part: Part, answers: Answers, cupboard: Cupboard, units: Units) 
     before_and_after(part, replacements, answers.dish(part), cupboard.avoided, units)
 
   // The fat goes first, since more or less butter means more or less water too.
-  var items = copy swapped, adjustments = List<Adjustment>()
+  var items = copy swapped, adjustments = Map<Substance, Adjustment>()
   for substance in [Substance.fat, :liquid] {
     found =
       find_adjustment(items, substance, total(originals, substance), cupboard, units) else continue
     if found.at is some(at) { items[at] = found.becomes } else { items.push(found.becomes) }
-    adjustments.push(found)
+    adjustments[substance] = found
   }
 
   tallies = Substance.all.map(substance => Tally {
@@ -86,9 +96,10 @@ fn rewrite_part(part: Part, answers: Answers, cupboard: Cupboard, units: Units) 
     original: total(originals, substance),
     swapped: total(swapped, substance),
     balanced: total(items, substance),
+    adjustment: adjustments.get(substance),
   })
 
-  RewrittenPart { part, replacements, items, adjustments, tallies }
+  RewrittenPart { part, replacements, items, tallies }
 }
 
 fn replacement_for(line: Line, part: Part, answers: Answers, cupboard: Cupboard) -> Replacement? {

@@ -52,7 +52,7 @@ test "no water is added to a frosting" {
 test "a line that's on the side, half understood or partly avoided is never adjusted" {
   other = each("1 cup water, for the steamer", "1 cup rose water", "1 cup coconut water")
   done = rewritten("1 cup butter\n{other}", :cake, holding([:oil], avoided: [:dairy, :coconut]))[0]
-  expect done.adjustments.all(change => change.at != some(1))
+  expect done.tallies.all(tally => tally.adjustment?.at != some(1))
   expect done.items.first_where(item => item.line == some(1))?.quantity == :as_written(cup)
 }
 

@@ -100,6 +100,7 @@ test "a replaced line becomes exactly its swaps' portions, and none is cut by mu
       expect items.map(item => item.ingredient) == portions.map(portion => portion.ingredient)
     }
 
-    expect done.adjustments.all(change => change.becomes.volume() * 5 >= change.was * 2)
+    adjustments = done.tallies.filter_map(tally => tally.adjustment)
+    expect adjustments.all(change => change.becomes.volume() * 5 >= change.was * 2)
   }
 }

@@ -1,8 +1,10 @@
 // Sentences about lines and ingredients, which several screens share.
 
+import ./balance { Adjustment }
 import ./foods { Food }
 import ./ingredients { Ingredient }
 import ./lines { Line }
+import ./measures { Units, nearest }
 import ./mixtures { contains, way_in }
 
 // Joins words as in "egg, soy and gluten".
@@ -23,6 +25,13 @@ pub fn why_avoided(ingredient: Ingredient, avoided: [Food]) -> Text {
   })
 
   "{if ingredient.food is none { "Often has" } else { "Contains" }} {listed(foods)}"
+}
+
+pub fn adjustment_words(change: Adjustment, units: Units) -> Text {
+  (ingredient, gain) = (change.becomes.ingredient, change.becomes.volume() - change.was)
+  amount = nearest(gain.abs(), ingredient, units).words()
+  if change.at is none { return "{amount} {ingredient.label} added" }
+  "{amount} {if gain > 0 { "more" } else { "less" }} {ingredient.label}"
 }
 
 // What the cook has to check for herself about a line, if anything.

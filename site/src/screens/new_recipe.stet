@@ -1,5 +1,6 @@
 // The last step, which has the rewritten recipe and what to expect from it.
 
+import ../parts/balance_chart { BalanceChart }
 import ../parts/coverage { Coverage }
 import ../parts/layout { Layout }
 import ../parts/recipe_card { RecipeCard }
@@ -22,6 +23,7 @@ view Result(card: Card) {
   live cupboard = cupboard_for(@recipe, saved.avoided, saved.stock)
   live parts = rewrite(@recipe, card.answers, @cupboard)
   live lost = losses(@parts, @cupboard)
+  live mixtures = @parts.filter(done => done.has_new_mixture())
   live jobs = job_count(@parts)
 
   if next_question(@recipe, card.answers, @cupboard) is not none {
@@ -39,6 +41,14 @@ view Result(card: Card) {
         </p>
       } else {
         <Expectations lost={@lost} others={differences(@parts)}/>
+        if not @mixtures.is_empty() {
+          <section>
+            <h2>"Liquid and fat"</h2>
+            for index, done in @mixtures key index {
+              <BalanceChart done={done} units={@recipe.units}/>
+            }
+          </section>
+        }
         <section>
           <h2>"{@jobs - @lost.size} of {@jobs.with_noun("job", "jobs")} covered"</h2>
           <Coverage parts={@parts} is_final={true}/>

@@ -28,6 +28,10 @@ test "the new recipe has measured replacements, and keeps the other lines as the
     "2 cups flour",
   ]
   expect tab.texts(css(".was")) == ["was 1 stick butter, melted", "was 2 eggs"]
+  expect tab.texts(css(".tally")) == [
+    "Liquid Not adjusted Original 334 g New recipe 330 g",
+    "Fat Not adjusted Original 102 g New recipe 101 g",
+  ]
 }
 
 test "each job is shown as covered or lost, with the differences to expect" {
@@ -55,6 +59,11 @@ test "a liquid is cut back, and fat is added, when the replacement is wetter and
     == ["¼ cup + 2 tbsp warm water adjusted from 1/2 cup warm water"]
   expect tab.texts(css(".is-added"))
     == ["2¼ tsp vegetable oil added for balance Add it with the other wet ingredients."]
+  expect tab.texts(css(".tally")) == [
+    "Liquid 2 tbsp less water Original 196 g Swapped 227 g New recipe 197 g",
+    "Fat 2¼ tsp vegetable oil added Original 10 g Swapped 0 g New recipe 10 g",
+  ]
+  expect tab.attribute(css(".is-liquid .bar:nth-of-type(1) .fill"), "style") == "width: 86%;"
 }
 
 test "a stricter diet takes a replacement out of a recipe that's already finished" {
