@@ -13,10 +13,20 @@ pub view BalanceChart(done: RewrittenPart, units: Units) {
       <figure class="tally is-{tally.substance.name}">
         <figcaption>
           <strong>{tally.substance.label}</strong>
-          <span>{if tally.adjustment is some(change) { adjustment_words(change, units) } else { "Not adjusted" }}</span>
+          <span>
+            {
+              if tally.adjustment is some(change) {
+                adjustment_words(change, units)
+              } else {
+                "Not adjusted"
+              }
+            }
+          </span>
         </figcaption>
         <Bar label="Original" amount={tally.original} longest={longest} is_faint={true}/>
-        if tally.adjustment is not none { <Bar label="Swapped" amount={tally.swapped} longest={longest} is_faint={true}/> }
+        if tally.adjustment is not none {
+          <Bar label="Swapped" amount={tally.swapped} longest={longest} is_faint={true}/>
+        }
         <Bar label="New recipe" amount={tally.balanced} longest={longest}/>
       </figure>
     }

@@ -1,6 +1,7 @@
 // The rewritten recipe, drawn as an index card.
 
 import ../rules/kitchen { Card }
+import ../rules/method { Piece, rewrite_method }
 import ../rules/rewrite { RewrittenPart }
 import ../rules/rows { Row, rows }
 import ../rules/wording { listed }
@@ -8,6 +9,8 @@ import ../saved
 import ./notes { Warning }
 
 pub view RecipeCard(card: Card, parts: [RewrittenPart]) {
+  live steps = rewrite_method(card.method, parts, saved.avoided)
+
   <article class="sheet-of-paper recipe">
     <header>
       <h1>{card.name()}</h1>
@@ -21,7 +24,23 @@ pub view RecipeCard(card: Card, parts: [RewrittenPart]) {
         for at, row in rows(done, saved.avoided) key at { <IngredientRow row={row}/> }
       </ul>
     }
+    if not @steps.is_empty() {
+      <h2>"Method"</h2>
+      <ol class="method">
+        for index, pieces in @steps key index { <li><Step pieces={pieces}/></li> }
+      </ol>
+    }
   </article>
+}
+
+view Step(pieces: [Piece]) {
+  for index, piece in pieces key index {
+    match piece {
+      :plain(words) => "{words}"
+      :reworded(words) => <mark>{words}</mark>
+      :forbidden(words) => <strong class="forbidden"><del>{words}</del>" (leave this out)"</strong>
+    }
+  }
 }
 
 view IngredientRow(row: Row) {

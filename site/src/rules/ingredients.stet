@@ -151,7 +151,8 @@ pub table Ingredient | label: Str | kind: Kind | food: Food? | cup: Grams | liqu
   chocolate           | "chocolate"                          | :chocolate      | none       | 170 | 0   | 0
   hazelnut_spread     | "chocolate hazelnut spread"          | :other          | none       | 296 | 0   | 0
   caramel             | "caramel or toffee"                  | :other          | none       | 300 | 0   | 0
-  custard             | "custard or ice cream"               | :other          | none       | 200 | 0   | 0
+  custard             | "custard"                            | :other          | none       | 200 | 0   | 0
+  ice_cream           | "ice cream"                          | :other          | none       | 140 | 0   | 0
   curd                | "lemon curd"                         | :other          | none       | 300 | 0   | 0
   pasta               | "dried pasta"                        | :pasta          | none       | 100 | 0   | 0
   rice_noodles        | "rice noodles"                       | :pasta          | none       | 100 | 0   | 0

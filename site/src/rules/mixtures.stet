@@ -35,7 +35,7 @@ pub table parts(mixture: Ingredient) -> List<Ingredient> {
   :chocolate                                => [:cocoa, :sugar, :milk_powder, :soybeans]
   :hazelnut_spread                          => [:chocolate, :nuts]
   :caramel                                  => [:sugar, :butter, :cream]
-  :custard                                  => [:milk, :cream, :egg_yolk, :sugar]
+  :custard or :ice_cream                    => [:milk, :cream, :egg_yolk, :sugar]
   :curd                                     => [:lemon_juice, :sugar, :egg, :butter]
   :pasta                                    => [:wheat]
   :rice_noodles                             => [:rice]

@@ -51,7 +51,7 @@ fn usual_units(parts: [Part]) -> Units {
   if units.count(each_one => each_one == :metric) * 2 > units.size { :metric } else { :cups }
 }
 
-fn without_bullet(written: Str) -> Str {
+pub fn without_bullet(written: Str) -> Str {
   line = written.trim()
   for bullet in ["-", "*", "•", "–", "·", "▢", "☐"] {
     if line.strip_prefix(bullet) is some(rest) { return rest.trim() }

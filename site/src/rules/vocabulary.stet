@@ -108,7 +108,9 @@ pub table other_names(ingredient: Ingredient) -> Str {
   :chocolate           => "milk chocolate"
   :hazelnut_spread     => "nutella"
   :caramel             => "caramel, toffee, butterscotch, dulce de leche, fudge, buttercream"
-  :custard             => "custard, ice cream, pudding, eggnog"
+  :custard             => "pudding, eggnog"
+  :ice_cream           => "gelato"
+  :butter              => "buttered"
   :curd                => "hollandaise"
   :pasta               => "pasta, spaghetti, macaroni, penne, rigatoni, linguine, fusilli, orzo"
   :egg_pasta           => "noodle, egg noodle, fresh pasta, tagliatelle, fettuccine, pappardelle, lasagna, lasagne"

@@ -88,3 +88,11 @@ test "what has no stand-in is left out, and what isn't known keeps its warning" 
   ]
   expect tab.is_visible("0 of 1 job covered")
 }
+
+test "the method names the replacements" {
+  expect loaf().texts(css(".method li")) == [
+    "Grease a tin.",
+    "Beat the flax egg into the vegetable oil.",
+    "Serve with cream (leave this out).",
+  ]
+}
