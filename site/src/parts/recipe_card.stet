@@ -4,7 +4,7 @@ import ../rules/kitchen { Card }
 import ../rules/method { Piece, rewrite_method }
 import ../rules/rewrite { RewrittenPart }
 import ../rules/rows { Row, rows }
-import ../rules/wording { listed }
+import ../rules/wording { diet_words }
 import ../saved
 import ./notes { Warning }
 
@@ -14,9 +14,7 @@ pub view RecipeCard(card: Card, parts: [RewrittenPart]) {
   <article class="sheet-of-paper recipe">
     <header>
       <h1>{card.name()}</h1>
-      if not saved.avoided.is_empty() {
-        <p>"Rewritten to avoid {listed(saved.avoided.map(food => "{food.noun}"))}"</p>
-      }
+      <p>{diet_words(saved.avoided)}</p>
     </header>
     for index, done in parts key index {
       if not done.part.heading.is_empty() { <h2>{done.part.heading}</h2> }

@@ -10,6 +10,8 @@ import ./stocktaking { would_restore }
 // A job that nothing does any more. `remedy` is what she could buy to get it back.
 pub data Loss { original: Text, job: Job, remedy: List<Ingredient> }
 
+pub fn Loss.title(self) -> Text { "Lost: “{@job.label.lower_ascii()}”, from {@original}." }
+
 pub fn losses(parts: [RewrittenPart], cupboard: Cupboard) -> List<Loss> {
   var found = List<Loss>()
   for done in parts {

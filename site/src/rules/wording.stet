@@ -17,6 +17,18 @@ pub fn labels(ingredients: [Ingredient]) -> Text {
   listed(ingredients.map(each_one => "{each_one.label}"))
 }
 
+pub fn avoided_words(avoided: [Food], last_joint: Str = "and") -> Text {
+  listed(avoided.map(food => "{food.noun}"), last_joint: last_joint)
+}
+
+pub fn diet_words(avoided: [Food]) -> Text {
+  if avoided.is_empty() {
+    "No foods are being avoided"
+  } else {
+    "Rewritten to avoid {avoided_words(avoided)}"
+  }
+}
+
 // Says which avoided foods an ingredient has, and where any hidden ones are.
 pub fn why_avoided(ingredient: Ingredient, avoided: [Food]) -> Text {
   foods = avoided.filter(food => contains(ingredient, food)).map(food => {

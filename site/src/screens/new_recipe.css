@@ -6,10 +6,12 @@ section { display: grid; gap: .8rem; break-inside: avoid; }
 .loss { background: var(--paprika-wash); font-size: .92rem; }
 .loss strong { display: block; color: var(--primary-text); }
 
+.actions { margin-top: 1.25rem; }
+
 .differences { margin: 0; padding-left: 1.1rem; }
 .differences li { margin-block: 0 .4rem; }
 .differences li::marker { color: var(--primary-text); }
 
 @media print {
-  .unfinished { display: none; }
+  .unfinished, .actions { display: none; }
 }

@@ -1,5 +1,7 @@
 // The last step, which has the rewritten recipe and what to expect from it.
 
+import icons { Icon }
+import widgets/toasts
 import ../parts/balance_chart { BalanceChart }
 import ../parts/coverage { Coverage }
 import ../parts/layout { Layout }
@@ -7,6 +9,7 @@ import ../parts/recipe_card { RecipeCard }
 import ../parts/steps { Steps, address }
 import ../rules/differences { Loss, differences, job_count, losses }
 import ../rules/kitchen { Card }
+import ../rules/plain_text { plain_text }
 import ../rules/rewrite { rewrite }
 import ../rules/stocktaking { cupboard_for, next_question }
 import ../rules/wording { labels }
@@ -33,7 +36,18 @@ view Result(card: Card) {
     </p>
   }
   <div class="spread">
-    <RecipeCard card={card} parts={@parts}/>
+    <div>
+      <RecipeCard card={card} parts={@parts}/>
+      <div class="row actions">
+        <button class="primary" on.click={Window.print()}>
+          <Icon name={icons.printer}/>"Print"
+        </button>
+        <button on.click={copy_recipe(plain_text(card, @parts, @cupboard))}>
+          <Icon name={icons.clipboard}/>"Copy as text"
+        </button>
+        <a class="end" href="/">"Back to the recipe box"</a>
+      </div>
+    </div>
     <div class="margin">
       if @jobs == 0 {
         <p class="lead">
@@ -58,12 +72,22 @@ view Result(card: Card) {
   </div>
 }
 
+action copy_recipe(text: Text) {
+  skip if running
+
+  if await Clipboard.write(text) {
+    toasts.show("Copied the recipe.", kind: :success)
+  } else {
+    toasts.show("This browser wouldn't copy it.", kind: :error)
+  }
+}
+
 view Expectations(lost: [Loss], others: [Text]) {
   <section>
     <h2>"What to expect"</h2>
     for index, loss in lost key index {
       <p class="loss">
-        <strong>"Lost: “{loss.job.label.lower_ascii()}”, from {loss.original}. "</strong>
+        <strong>"{loss.title()} "</strong>
         {loss.job.if_lost}
         if not loss.remedy.is_empty() { " With {labels(loss.remedy)}, you'd get it back." }
       </p>

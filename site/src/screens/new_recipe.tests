@@ -96,3 +96,28 @@ test "the method names the replacements" {
     "Serve with cream (leave this out).",
   ]
 }
+
+test "the copy has everything that's needed to cook from it" {
+  tab = at_cupboard("1 egg\n1 box Bisquick", stirred_into_cake, method: "Add the egg.")
+  _ = own_only(tab, ["ground flaxseed"])
+  tab.click("See the recipe")
+  tab.click("Copy as text")
+  expect tab.copied() == """
+    Untitled recipe
+    Rewritten to avoid egg and dairy
+
+    Ingredients
+    - 1 tbsp ground flaxseed, and 3 tbsp water (was 1 egg)
+      Stir the ground flaxseed into the water, and wait 10 minutes for it to gel.
+    - 1 box Bisquick
+      This isn't in the ingredient table, so check its label.
+
+    Method
+    1. Add the flax egg.
+
+    What to expect
+    - Lost: “lifts”, from 1 egg. It will rise less, and be denser.
+    - Flax leaves brown flecks and a faintly nutty taste.
+    - The mixture is wetter than the original, so it may spread more and take longer to cook.
+    """
+}

@@ -11,7 +11,7 @@ import ../rules/kitchen { Card }
 import ../rules/mixtures { is_allowed, parts }
 import ../rules/rewrite { rewrite }
 import ../rules/stocktaking { Question, cupboard_for, next_question }
-import ../rules/wording { listed }
+import ../rules/wording { avoided_words, listed }
 import ../saved
 
 view WhatYouHave(id: Int) at "/recipes/{id}/cupboard" in Layout {
@@ -88,7 +88,7 @@ view Asking(question: Question, on.answer: Bool) {
           :balance => "It would make up for the fat that's been lost."
         }
         if not parts(@ingredient).is_empty() {
-          " Check that your brand has no {listed(saved.avoided.map(food => "{food.noun}"), last_joint: "or")}."
+          " Check that your brand has no {avoided_words(saved.avoided, last_joint: "or")}."
         }
       </p>
     </div>

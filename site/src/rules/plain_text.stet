@@ -1,0 +1,45 @@
+// The rewritten recipe as plain text, to paste into a message or a notebook.
+
+import ./cupboard { Cupboard }
+import ./differences { differences, losses }
+import ./kitchen { Card }
+import ./method { rewrite_method, step_words }
+import ./rewrite { RewrittenPart }
+import ./rows { Row, rows }
+import ./wording { diet_words }
+
+pub fn plain_text(card: Card, parts: [RewrittenPart], cupboard: Cupboard) -> Text {
+  avoided = cupboard.avoided
+  var blocks: List<Text> = [block(card.name(), [diet_words(avoided)])]
+  for done in parts {
+    heading = if done.part.heading.is_empty() { "Ingredients" } else { done.part.heading }
+    blocks.push(block(heading, rows(done, avoided).flat_map(row_lines)))
+  }
+
+  var steps = List<Text>()
+  for index, pieces in rewrite_method(card.method, parts, avoided) {
+    steps.push("{index + 1}. {step_words(pieces)}")
+  }
+
+  if not steps.is_empty() { blocks.push(block("Method", steps)) }
+
+  lost = losses(parts, cupboard).map(loss => "{loss.title()} {loss.job.if_lost}")
+  expected = (lost + differences(parts)).map(sentence => "- {sentence}")
+  if not expected.is_empty() { blocks.push(block("What to expect", expected)) }
+  blocks.join("\n\n")
+}
+
+fn block(heading: Str, lines: [Text]) -> Text { "{heading}\n{lines.join("\n")}" }
+
+fn row_lines(row: Row) -> List<Text> {
+  amounts = row.entries.map(entry => entry.words()).join(", and ")
+  first = match row.change {
+    :kept => "- {amounts}"
+    :added => "- {amounts} (added for balance)"
+    :adjusted | :replaced => "- {amounts} (was {row.was})"
+    :left_out => "- Leave out: {row.was}"
+  }
+
+  notes = if row.warning is some(text) { row.tips + [text] } else { row.tips }
+  [first] + notes.map(note => "  {note}")
+}
