@@ -6,32 +6,37 @@ import ./ingredients { Ingredient }
 import ./jobs { Job }
 import ./rewrite { RewrittenPart, Tally }
 import ./stocktaking { would_restore }
+import ./wording { listed }
 
-// A job that nothing does any more. `remedy` is what she could buy to get it back.
-pub data Loss { original: Text, job: Job, remedy: List<Ingredient> }
+// A job that nothing does any more, for one line or several. `remedy` is what she could buy to get
+// it back.
+pub data Loss { originals: List<Text>, job: Job, remedy: List<Ingredient> }
 
-pub fn Loss.title(self) -> Text { "Lost: “{@job.label.lower_ascii()}”, from {@original}." }
+pub fn Loss.title(self) -> Text {
+  "Lost: the {@job.noun} from {listed(@originals.map(text => "“{text}”"))}."
+}
 
 pub fn losses(parts: [RewrittenPart], cupboard: Cupboard) -> List<Loss> {
-  var found = List<Loss>()
+  var originals_of = Map<(Job, List<Ingredient>), List<Text>>()
   for done in parts {
     for at, line in done.part.lines {
       replacement = done.replacements[at] else continue
       for job in replacement.plan.lost {
-        found.push(Loss {
-          original: line.text,
-          job,
-          remedy: would_restore(job, replacement.task, cupboard),
-        })
+        remedy = would_restore(job, replacement.task, cupboard)
+        originals_of.get_or_insert((job, remedy), []).push(line.text)
       }
     }
   }
 
-  found
+  originals_of.map((key, originals) => Loss { originals, job: key.0, remedy: key.1 })
 }
 
-pub fn job_count(parts: [RewrittenPart]) -> Int {
-  parts.sum(done => done.replacements.sum(replacement => replacement?.task.jobs.size else 0))
+pub data Score { jobs: Int, covered: Int }
+
+pub fn score(parts: [RewrittenPart]) -> Score {
+  replacements = parts.flat_map(done => done.replacements.filter_map(replacement => replacement))
+  jobs = replacements.sum(replacement => replacement.task.jobs.size)
+  Score { jobs, covered: jobs - replacements.sum(replacement => replacement.plan.lost.size) }
 }
 
 // These are the differences apart from lost jobs, each said once.

@@ -21,10 +21,10 @@ test "a batter with more than three eggs gets a caution" {
 
 test "each lost job is listed with what would bring it back" {
   cupboard = holding([:oil, :flaxseed])
-  parts = rewritten("1 cup butter\n1 egg", :cake, cupboard)
-  expect job_count(parts) == 5
+  parts = rewritten("1 cup butter\n1 egg\n1 tbsp ghee", :cake, cupboard)
+  expect score(parts) == Score { jobs: 7, covered: 4 }
   expect losses(parts, cupboard) == [
-    Loss { original: "1 cup butter", job: :flavor, remedy: [:plant_butter] },
-    Loss { original: "1 egg", job: :lift, remedy: [:egg_replacer] },
+    Loss { originals: ["1 cup butter", "1 tbsp ghee"], job: :flavor, remedy: [:plant_butter] },
+    Loss { originals: ["1 egg"], job: :lift, remedy: [:egg_replacer] },
   ]
 }

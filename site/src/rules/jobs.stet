@@ -1,21 +1,21 @@
 // The jobs that an ingredient can do, and the roles that decide what can stand in for it.
 
-pub table Job | label: Str         | if_lost: Str {
-  bind        | "Binds"            | "It won't hold together as well, so handle it gently."
-  lift        | "Lifts"            | "It will rise less, and be denser."
-  moisten     | "Moistens"         | "It will be drier."
-  flavor      | "Flavors"          | "It will taste plainer, so be generous with the seasoning."
-  enrich      | "Enriches"         | "It will be leaner and less tender."
-  set         | "Sets"             | "It won't set, and will stay runny."
-  foam        | "Whips"            | "There's nothing to whip, so it won't be airy."
-  brown       | "Browns"           | "The top will be pale and matte."
-  sour        | "Adds tang"        | "It will lack its tang."
-  flake       | "Makes flakes"     | "It will be crumbly, not flaky."
-  blend       | "Keeps it blended" | "It will separate, so whisk it just before serving."
-  melt        | "Melts"            | "There will be no melted, stretchy layer."
-  grease      | "Stops sticking"   | "It may stick, so use a nonstick pan or baking paper."
-  sweeten     | "Sweetens"         | "It will be much less sweet."
-  body        | "Gives body"       | "A real part of the dish will be missing."
+pub table Job | label: Str         | noun: Str    | if_lost: Str {
+  bind        | "Binds"            | "binding"    | "It won't hold together as well, so handle it gently."
+  lift        | "Lifts"            | "lift"       | "It will rise less, and be denser."
+  moisten     | "Moistens"         | "moisture"   | "It will be drier."
+  flavor      | "Flavors"          | "flavor"     | "It will taste plainer."
+  enrich      | "Enriches"         | "richness"   | "It will be leaner and less tender."
+  set         | "Sets"             | "thickening" | "It won't set, and will stay runny."
+  foam        | "Whips"            | "foam"       | "There's nothing to whip, so it won't be airy."
+  brown       | "Browns"           | "browning"   | "The top will be pale and matte."
+  sour        | "Adds tang"        | "tang"       | "It will lack its tang."
+  flake       | "Makes flakes"     | "flakiness"  | "It will be crumbly, not flaky."
+  blend       | "Keeps it blended" | "blending"   | "It will separate, so whisk it just before serving."
+  melt        | "Melts"            | "melt"       | "There will be no melted, stretchy layer."
+  grease      | "Stops sticking"   | "greasing"   | "It may stick, so use a nonstick pan or baking paper."
+  sweeten     | "Sweetens"         | "sweetness"  | "It will be much less sweet."
+  body        | "Gives body"       | "body"       | "A real part of the dish will be missing."
 }
 
 // Liquid and fat are only balanced for what goes into a mixture. A glaze or a topping can be as

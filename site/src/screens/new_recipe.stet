@@ -7,7 +7,7 @@ import ../parts/coverage { Coverage }
 import ../parts/layout { Layout }
 import ../parts/recipe_card { RecipeCard }
 import ../parts/steps { Steps, address }
-import ../rules/differences { Loss, differences, job_count, losses }
+import ../rules/differences { Loss, differences, losses, score }
 import ../rules/kitchen { Card }
 import ../rules/plain_text { plain_text }
 import ../rules/rewrite { rewrite }
@@ -25,9 +25,8 @@ view Result(card: Card) {
   live recipe = card.recipe()
   live cupboard = cupboard_for(@recipe, saved.avoided, saved.stock)
   live parts = rewrite(@recipe, card.answers, @cupboard)
-  live lost = losses(@parts, @cupboard)
   live mixtures = @parts.filter(done => done.has_new_mixture())
-  live jobs = job_count(@parts)
+  live coverage = score(@parts)
 
   if next_question(@recipe, card.answers, @cupboard) is not none {
     <p class="unfinished">
@@ -49,12 +48,12 @@ view Result(card: Card) {
       </div>
     </div>
     <div class="margin">
-      if @jobs == 0 {
+      if @coverage.jobs == 0 {
         <p class="lead">
           "None of the lines needed replacing, so the ingredients are as you wrote them."
         </p>
       } else {
-        <Expectations lost={@lost} others={differences(@parts)}/>
+        <Expectations lost={losses(@parts, @cupboard)} others={differences(@parts)}/>
         if not @mixtures.is_empty() {
           <section>
             <h2>"Liquid and fat"</h2>
@@ -64,7 +63,7 @@ view Result(card: Card) {
           </section>
         }
         <section>
-          <h2>"{@jobs - @lost.size} of {@jobs.with_noun("job", "jobs")} covered"</h2>
+          <h2>"{@coverage.covered} of {@coverage.jobs.with_noun("job", "jobs")} covered"</h2>
           <Coverage parts={@parts} is_final={true}/>
         </section>
       }

@@ -45,7 +45,7 @@ test "each job is shown as covered or lost, with the differences to expect" {
     "Moistens flax egg",
   ]
   expect tab.texts(css(".loss")) == [
-    "Lost: “flavors”, from 1 stick butter, melted. It will taste plainer, so be generous with the seasoning. With dairy-free butter, you'd get it back.",
+    "Lost: the flavor from “1 stick butter, melted”. It will taste plainer. With dairy-free butter, you'd get it back.",
   ]
   expect tab.count(css(".differences li")) == 3
 }
@@ -116,7 +116,7 @@ test "the copy has everything that's needed to cook from it" {
     1. Add the flax egg.
 
     What to expect
-    - Lost: “lifts”, from 1 egg. It will rise less, and be denser.
+    - Lost: the lift from “1 egg”. It will rise less, and be denser.
     - Flax leaves brown flecks and a faintly nutty taste.
     - The mixture is wetter than the original, so it may spread more and take longer to cook.
     """
