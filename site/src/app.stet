@@ -3,6 +3,7 @@ import ./parts/layout { Layout }
 import ./screens/editor
 import ./screens/home
 import ./screens/how_cooked
+import ./screens/ingredient_table
 import ./screens/new_recipe
 import ./screens/what_you_have
 

@@ -22,6 +22,9 @@
 .name { font: 700 1.15rem var(--font-heading); }
 .name :global(svg) { color: var(--primary-text); }
 
+.table-link { font-size: .92rem; }
+.table-link:hover { color: var(--primary-text); }
+
 main { min-height: calc(100dvh - 12rem); }
 
 footer {
