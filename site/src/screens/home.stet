@@ -2,7 +2,11 @@ import icons { Icon }
 import router
 import ../parts/diet { DietPicker }
 import ../parts/layout { Layout }
+import ../parts/showcase { Showcase }
+import ../parts/steps { Step, address }
+import ../rules/cooking
 import ../rules/kitchen { Card }
+import ../rules/stocktaking
 import ../samples { samples }
 import ../saved
 
@@ -22,6 +26,7 @@ view Home() at "/" in Layout {
         "Enter a recipe"<Icon name={icons.arrow_right}/>
       </button>
     </div>
+    <Showcase/>
   </section>
   if not @cards.is_empty() {
     <section>
@@ -46,9 +51,29 @@ view Home() at "/" in Layout {
 
 fn open(card: Card) { router.push("/recipes/{saved.add_card(card)}") }
 
+// A saved recipe opens at the first step that still needs something from the cook.
+fn next_step(card: Card) -> Step {
+  recipe = card.recipe()
+  if recipe.parts.is_empty() { return :recipe }
+  if cooking.next_question(recipe, saved.avoided, card.answers) is not none { return :cooking }
+  cupboard = stocktaking.cupboard_for(recipe, saved.avoided, saved.stock)
+  if stocktaking.next_question(recipe, card.answers, cupboard) is none {
+    :result
+  } else {
+    :cupboard
+  }
+}
+
 view SavedCard(card: Card) {
+  live step = next_step(card)
+
   <li class="tile saved">
-    <a href="/recipes/{card.id}"><strong>{card.name()}</strong></a>
+    <a href={address(card.id, @step)}>
+      <strong>{card.name()}</strong>
+      <small class="muted">
+        {if @step == :result { "Ready to cook" } else { "Next: {@step.label.lower_ascii()}" }}
+      </small>
+    </a>
     <button
       class="ghost icon small"
       aria-label="Remove {card.name()}"
