@@ -48,10 +48,9 @@ pub fn Line.needs_replacing(self, avoided: [Food]) -> Bool {
   @ingredient is some(ingredient) and not is_allowed(ingredient, avoided)
 }
 
-// The avoided things that a line names in passing. Replacing "butter or margarine" deals with both.
+// The avoided things that a line names in passing.
 pub fn Line.stowaways(self, avoided: [Food]) -> List<Ingredient> {
-  replaced_kind = if @needs_replacing(avoided) { @ingredient?.kind } else { none }
-  @others.filter(other => not is_allowed(other, avoided) and other.kind != replaced_kind)
+  @others.filter(other => not is_allowed(other, avoided))
 }
 
 pub fn Line.is_understood(self) -> Bool { @ingredient is not none and @unknown_words.is_empty() }
@@ -81,22 +80,34 @@ const separators = ascii_set(" ,:-(")
 fn without(text: Str, tokens: [Token], place: PlacedAmount) -> Text {
   before = text[..tokens[place.start].start].trim_end_chars(separators)
   after = text[tokens[place.end - 1].end..].trim_prefix(")")
-  "{"{before}{after}".trim_chars(separators)}"
+  without_second_amount("{before}{after}".trim_chars(separators))
+}
+
+// The bracket in "1 cup milk (240 ml)" would be wrong once the milk had been adjusted.
+fn without_second_amount(name: Str) -> Text {
+  (before, some(rest)) = name.cut('(') else return name
+  (inside, some(after)) = rest.cut(')') else return name
+  if find_amount(tokenize(inside)) is none { name } else { "{before.trim_end()}{after}" }
 }
 
 // A line is about the first thing that it names. Where names run together, the last one says what
-// that is, so "vanilla yogurt" is yogurt and "chicken stock" is stock.
+// that is, so "vanilla Greek yogurt" is yogurt and "chicken stock" is stock.
 fn main_mention(tokens: [Token], mentions: [Mention]) -> Mention? {
   var main = try mentions.first()
   for next in mentions[1..] {
     between = tokens[main.last + 1..next.first]
-    if not between.all(token => token.text == "-") { break }
+    if not between.all(is_adjective) { break }
 
     // "Garlic cloves" are still garlic.
     if next.ingredient != :seasoning { main = next }
   }
 
   main
+}
+
+fn is_adjective(token: Token) -> Bool {
+  is_joint = token.text is "and" | "&" | "or" | "of" | "plus" | "such" | "as"
+  token.text == "-" or (is_plain_word(token) and not is_joint)
 }
 
 // What follows a comma or a bracket says how to prepare a thing, so it needn't be understood.

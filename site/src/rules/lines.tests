@@ -6,6 +6,11 @@ test "a line has an amount, a name and an ingredient" {
   expect butter.name == "unsalted butter, softened" and butter.is_understood()
 }
 
+test "a name doesn't keep a second amount, which an adjustment would make wrong" {
+  expect line("1 cup milk (240 ml), warmed").name == "milk, warmed"
+  expect line("1 cup milk (any kind)").name == "milk (any kind)"
+}
+
 test "the amount may come after the name" {
   expect line(each("Milk, 250 ml", "Milk: 250ml", "Milk (250 ml)")).volume() == 250_000
   expect line(each("Milk, 250 ml", "Milk (250 ml)")).name == "Milk"
@@ -15,6 +20,7 @@ test "the amount may come after the name" {
 
 test "where names run together, the last says what the line is" {
   expect line("1 cup vanilla yogurt").ingredient == :yogurt
+  expect line("1 cup whole-milk Greek yogurt").ingredient == :yogurt
   expect line("2 cups chicken stock").ingredient == :stock
   expect line("2 garlic cloves").ingredient == :vegetables
   expect line("butter or oil").ingredient == :butter
@@ -24,13 +30,14 @@ test "an avoided food that's named in passing is noticed" {
   mash = line("2 cups mashed potato (made with milk)")
   expect not mash.needs_replacing([:dairy]) and mash.stowaways([:dairy]) == [:milk]
   expect line("2 tbsp peanut oil").stowaways([:peanuts]) == [:peanuts]
-  expect line("2 eggs and milk").stowaways([:egg, :dairy]) == [:milk]
-  expect line("1 cup butter or margarine").stowaways([:dairy]).is_empty()
 }
 
 test "a line isn't understood just because one of its words is" {
   expect line("12 chicken nuggets").unknown_words == ["nuggets"]
   expect not line("1 sachet Dream Whip").is_understood()
+  expect not line(
+    each("1 cup vanilla icing", "2 cups mashed potatoes", "1 cup vanilla chips", "1 bouillon cube")
+  ).is_understood()
   expect line("1 large onion, whizzed to a pulp").is_understood()
 }
 

@@ -5,7 +5,7 @@ import ./ingredients { Ingredient, Kind }
 import ./lines { Line, read_line }
 import ./measures { Units }
 import ./mentions { find_mentions }
-import ./tokens { tokenize }
+import ./tokens { text_at, tokenize }
 
 // Each part is cooked in its own way and balanced by itself. The first may have no heading.
 pub data Part { heading: Text, lines: List<Line> }
@@ -19,11 +19,14 @@ pub fn read_recipe(text: Str, corrections: Map<Text, Ingredient> = Map()) -> Rec
     (heading, rest) = cut_heading(without_bullet(written))
     if heading is some(words) { parts.push(Part { heading: words, lines: [] }) }
     edit part = parts[parts.size - 1]
-    for piece in split_line(rest) {
+    for (piece, is_mixed_with_last) in split_line(rest) {
       // A key doesn't depend on a line's position, so answers survive edits to other lines.
       place = "{part.heading}/{piece}"
       times_seen.get_or_insert(place, 0) += 1
-      line = read_line(piece, "{place}/{times_seen[place]}")
+      var line = read_line(piece, "{place}/{times_seen[place]}")
+
+      // The water in "1 egg beaten with 1 tbsp water" goes wherever the egg does.
+      if is_mixed_with_last { line.is_on_the_side = true }
       part.lines.push(
         if corrections.get(line.key) is some(is_really) {
           line.corrected_to(is_really)
@@ -77,10 +80,11 @@ fn cut_heading(line: Str) -> (Str?, Str) {
 
 // "2 eggs plus 1 yolk" is two lines, but "1 cup buttermilk, or 1 cup milk plus 1 tbsp vinegar" is
 // one.
-fn split_line(line: Str) -> List<Str> {
+// Each piece comes with whether it followed the word "with".
+fn split_line(line: Str) -> List<(Str, Bool)> {
   if line.is_blank() { return [] }
   tokens = tokenize(line)
-  var pieces = List<Str>(), first = 0
+  var pieces = List<(Str, Bool)>(), first = 0
   for at, token in tokens {
     if token.text is "(" | "or" { break }
     if token.text is not "and" | "plus" | "with" | "+" | "&" | "," | ";" { continue }
@@ -89,10 +93,12 @@ fn split_line(line: Str) -> List<Str> {
       continue
     }
 
-    pieces.push(line[tokens[first].start..token.start].trim().trim_suffix(","))
+    piece = line[tokens[first].start..token.start].trim().trim_suffix(",")
+    pieces.push((piece, text_at(tokens, first - 1) == "with"))
     first = at + 1
   }
 
-  pieces.push(line[(tokens.get(first) else return pieces).start..])
+  last = tokens.get(first) else return pieces
+  pieces.push((line[last.start..], text_at(tokens, first - 1) == "with"))
   pieces
 }

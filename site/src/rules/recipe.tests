@@ -13,6 +13,7 @@ test "headings divide a recipe into parts" {
 test "two measured things on a line are read separately" {
   expect outline("2 eggs, plus 1 yolk") == [": 2 eggs / 1 yolk"]
   expect outline("1 egg beaten with 1 tbsp milk") == [": 1 egg beaten / 1 tbsp milk"]
+  expect read_recipe("1 egg beaten with 1 tbsp water").lines()[1].is_on_the_side
   expect outline("1 cup plus 2 tbsp milk") == [": 1 cup plus 2 tbsp milk"]
   expect read_recipe("1 cup buttermilk, or 1 cup milk plus 1 tbsp vinegar").lines().size == 1
 }

@@ -20,12 +20,12 @@ pub table other_names(ingredient: Ingredient) -> Str {
   :ricotta             => "ricotta, ricotta cheese, cottage cheese, quark"
   :cheese              => """
     cheddar, mozzarella, gruyere, emmental, gouda, feta, brie, provolone, monterey jack, paneer,
-    halloumi, gorgonzola, stilton, fontina, queso, velveeta, burrata, colby, goat cheese
+    halloumi, gorgonzola, stilton, fontina, queso, velveeta, burrata, colby, swiss, goat cheese
     """
   :parmesan            => "parmesan cheese, parmigiano, reggiano, pecorino, romano, romano cheese, grana padano, asiago"
   :milk_powder         => "powdered milk, dry milk, dried milk, malted milk, milk solids, buttermilk powder"
   :casein              => "caseinate"
-  :stock               => "broth, bouillon"
+  :stock               => "broth"
   :juice               => "orange juice, apple juice, pineapple juice, cider"
   :coffee              => "coffee, tea, espresso"
   :wine                => "wine, rum, brandy, sherry, whiskey, bourbon, vodka"
@@ -53,6 +53,7 @@ pub table other_names(ingredient: Ingredient) -> Str {
   :flaxseed            => "flax, flaxseed, flax seed, linseed, flax egg"
   :chia                => "chia, chia egg"
   :seeds               => "sesame, tahini, sunflower seed, poppy seed, pumpkin seed"
+  :sugar               => "icing sugar"
   :syrup               => "syrup, honey, maple syrup, corn syrup, molasses, treacle, agave, jam"
   :baking_soda         => "bicarbonate of soda, bicarbonate, bicarb, soda"
   :yeast               => "sourdough starter"
@@ -66,7 +67,7 @@ pub table other_names(ingredient: Ingredient) -> Str {
     sage, parsley, cilantro, dill, mint, chive, bay, tarragon, mace, saffron, italian seasoning
     """
   :mustard             => "dijon"
-  :banana              => "banana"
+  :banana              => "banana, mashed banana"
   :applesauce          => "apple sauce"
   :pumpkin             => "pumpkin"
   :fruit               => """
@@ -78,7 +79,7 @@ pub table other_names(ingredient: Ingredient) -> Str {
     onion, shallot, scallion, leek, garlic, carrot, celery, potato, tomato, tomato sauce, passata,
     mushroom, spinach, kale, cabbage, lettuce, butter lettuce, broccoli, cauliflower, zucchini,
     courgette, eggplant, aubergine, squash, butternut, corn, cream style corn, cucumber, beet,
-    bell pepper, jalapeno, olive, caper, pickle, asparagus
+    bell pepper, jalapeno, olive, caper, pickle, swiss chard, asparagus
     """
   :meat                => """
     meat, fish, beef, pork, lamb, veal, chicken, turkey, bacon, ham, pancetta, steak, salmon, tuna,
@@ -102,10 +103,10 @@ pub table other_names(ingredient: Ingredient) -> Str {
   :plant_cream_cheese  => "vegan cream cheese"
   :creamer             => "creamer"
   :mayonnaise          => "mayo, aioli, miracle whip, salad cream, tartar sauce"
-  :egg_free_mayonnaise => "vegan mayonnaise, vegan mayo"
+  :egg_free_mayonnaise => "vegan mayonnaise, vegan mayo, egg free mayo"
   :creamy_dressing     => "ranch, ranch dressing, caesar dressing"
-  :plant_chocolate     => "vegan chocolate"
-  :chocolate           => "milk chocolate"
+  :plant_chocolate     => "vegan chocolate, vegan chocolate chip, dairy free chocolate chip"
+  :chocolate           => "milk chocolate, chocolate chip, hot cocoa"
   :hazelnut_spread     => "nutella"
   :caramel             => "caramel, toffee, butterscotch, dulce de leche, fudge, buttercream"
   :custard             => "pudding, eggnog"
@@ -118,7 +119,7 @@ pub table other_names(ingredient: Ingredient) -> Str {
   :bread               => "toast, bun, crouton, cracker, saltine, flour tortilla"
   :breadcrumbs         => "bread crumb"
   :panko               => "panko, panko breadcrumb, panko bread crumb"
-  :rich_baking         => "cookie, cake, brioche, challah, biscuit, ladyfinger, croissant, wafer"
+  :rich_baking         => "cookie, cake, graham cracker, brioche, challah, biscuit, ladyfinger, croissant, wafer"
   :pastry              => "pastry, pie crust, pie shell, pie dough"
   :cream_soup          => "cream of mushroom soup, cream of chicken soup, cream of celery soup"
   :soy_sauce           => "soya sauce"
@@ -134,12 +135,12 @@ pub const plain_words = """
   range fresh freshly frozen dried dry canned tinned raw ripe overripe very cold warm hot lukewarm
   boiling ice iced room temperature soft softened melted cooled chilled beaten whisked sifted packed
   lightly firmly finely roughly thinly coarsely chopped diced minced sliced grated shredded crushed
-  ground mashed cubed peeled toasted flaked desiccated crumbled cooked uncooked boiled hard drained
+  ground cubed peeled toasted flaked desiccated crumbled cooked uncooked boiled hard drained
   squeezed smoked lean boneless skinless salted unsalted sweetened unsweetened plain strong full low
   reduced fat semi sweet semisweet bittersweet dark light white brown black red green yellow golden
-  granulated caster superfine powdered icing confectioner demerara kosher sea table pure virgin
-  neutral cooking baking instant active quick old fashioned greek natural sharp mature swiss blue
+  granulated caster superfine powdered confectioner demerara kosher sea table pure virgin
+  neutral cooking baking instant active quick old fashioned greek natural sharp mature heavy blue
   italian flat baby spring russet wholemeal elbow extract essence powder paste puree zest juice rind
-  peel leaf leaves sprig stalk rib head bunch handful knob splash pinch slice piece chunk chip flake
+  peel leaf leaves sprig stalk rib head bunch handful knob splash pinch slice piece chunk crumb flake
   stick sheet can tin package packet envelope jar breast thigh fillet chop mince cup s
   """

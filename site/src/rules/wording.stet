@@ -48,12 +48,12 @@ pub fn adjustment_words(change: Adjustment, units: Units) -> Text {
 
 // What the cook has to check for herself about a line, if anything.
 pub fn warning(line: Line, avoided: [Food]) -> Text? {
+  if line.needs_replacing(avoided) { return warning_if_replaced(line) }
   stowaways = line.stowaways(avoided)
   if not stowaways.is_empty() {
     return "This line also names {labels(stowaways)}. Leave that out, or give it a line of its own to have it replaced."
   }
 
-  if line.needs_replacing(avoided) { return none }
   if line.ingredient is none {
     return "This isn't in the ingredient table, so check its label."
   }
@@ -64,4 +64,12 @@ pub fn warning(line: Line, avoided: [Food]) -> Text? {
 
   if line.is_understood() { return none }
   "The table doesn't know “{line.unknown_words.join(" ")}”, so check its label."
+}
+
+// Replacing "butter or margarine" deals with both, but replacing "butter and sugar" loses the
+// sugar.
+fn warning_if_replaced(line: Line) -> Text? {
+  dropped = line.others.filter(other => other.kind != line.ingredient?.kind)
+  if dropped.is_empty() { return none }
+  "This whole line is replaced, though it also names {labels(dropped)}. If that's a separate ingredient, give it a line of its own."
 }

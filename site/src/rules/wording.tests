@@ -11,3 +11,12 @@ test "a kept line goes without a warning only if all of it is known to be allowe
   doubtful = each("1 box Bisquick", "12 chicken nuggets", "2 cups potato, mashed with milk")
   expect warning(read_line(doubtful, ""), [:dairy]) is not none
 }
+
+test "a replaced line warns of anything else that goes with it" {
+  expect warning(read_line("1 cup butter or margarine", ""), [:dairy]) is none
+  expect warning(read_line("2 eggs and milk", ""), [:egg, :dairy])?.contains("also names milk")
+    == true
+  expect warning(read_line("butter and sugar, for the top", ""), [:dairy])
+      ?.contains("also names sugar")
+    == true
+}
