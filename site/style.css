@@ -8,7 +8,8 @@
   --radius: .7rem;
 
   --table: light-dark(#faf4e8, #1b1714);
-  --paper: light-dark(#fffefb, #26211d);
+  --background: light-dark(#fffefb, #26211d);
+  --paper: var(--background);
   --herb: light-dark(#2c6a3a, #93d3a0);
   --herb-wash: light-dark(#e7f2e2, #243426);
   --amber: light-dark(#805300, #f0c36a);

@@ -54,3 +54,33 @@ test "an unknown address leads home" {
   tab.click("Go to your recipes")
   expect tab.is_visible("Enter a recipe")
 }
+
+test "every screen fits a phone" {
+  tab = open_tab("/")
+  tab.resize(360, 740)
+  for step in [
+    "Aunt Morag's scones",
+    "Start the interview",
+    "Rolled or patted, then baked",
+    "Rubbed or cut in cold",
+    "Stirred or beaten in",
+    "Brushed on top",
+    "Open the cupboard",
+    "Yes, I do",
+    "Your new recipe",
+    "Ingredient table",
+  ] {
+    expect not tab.overflows_horizontally(css("html"))
+    tab.click(step)
+  }
+
+  expect not tab.overflows_horizontally(css("html"))
+}
+
+test "no amount of clicking about makes the page panic" {
+  set_time_limit(120s)
+  tab = open_tab("/")
+  tab.click(each("Birthday cake", "Sunday meatballs"))
+  tab.click("Start the interview")
+  tab.run_random_steps(80)
+}

@@ -84,14 +84,14 @@ fn cut_heading(line: Str) -> (Str?, Str) {
 fn split_line(line: Str) -> List<(Str, Bool)> {
   if line.is_blank() { return [] }
   tokens = tokenize(line)
+  mentions = find_mentions(tokens)
   var pieces = List<(Str, Bool)>(), first = 0
   for at, token in tokens {
     if token.text is "(" | "or" { break }
     if token.text is not "and" | "plus" | "with" | "+" | "&" | "," | ";" { continue }
     if read_amount(tokens, at + 1) is none { continue }
-    if find_mentions(tokens[first..at]).is_empty() or find_mentions(tokens[at..]).is_empty() {
-      continue
-    }
+    is_after_name = mentions.any(mention => first <= mention.first < at)
+    if not is_after_name or not mentions.any(mention => mention.first > at) { continue }
 
     piece = line[tokens[first].start..token.start].trim().trim_suffix(",")
     pieces.push((piece, text_at(tokens, first - 1) == "with"))

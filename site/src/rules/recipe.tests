@@ -38,6 +38,7 @@ const scraps: List<Text> = [
 ]
 
 test "any jumble of recipe words can be read, and no two lines share a key" (picks: List<u8>) {
+  set_time_limit(120s)
   lines = read_recipe(picks.map(pick => scraps[pick % scraps.size]).join(each("", " "))).lines()
   expect Set.of(lines.map(line => line.key)).size == lines.size
 }

@@ -27,6 +27,7 @@ h1 em { display: block; color: var(--primary-text); }
   position: relative;
   display: flex;
   align-items: center;
+  justify-content: start;
   gap: .85rem;
   margin: 0;
   padding: 1rem;

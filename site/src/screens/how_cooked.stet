@@ -56,7 +56,7 @@ view DishQuestion(card: Card, heading: Str) {
       <Choice
         label={dish.label}
         examples={dish.examples}
-        on.click={saved.answer_dish(card.id, heading, dish)}
+        on.pick={saved.answer_dish(card.id, heading, dish)}
       >
         <span class="emoji" aria-hidden="true">{emoji(dish)}</span>
       </Choice>
@@ -72,14 +72,20 @@ view HandlingQuestion(id: Int, line: Line, choices: [Handling]) {
       <Choice
         label={handling.label}
         examples={handling.examples}
-        on.click={saved.answer_handling(id, line.key, handling)}
+        on.pick={saved.answer_handling(id, line.key, handling)}
       />
     }
   </div>
 }
 
-view Choice(label: Str, examples: Str, children: view(), ...button) {
-  <button class="plain choice" aria-label={label} aria-description={examples} ...>
+// The second half of a double click would land on the next question, so it's ignored.
+view Choice(label: Str, examples: Str, children: view(), on.pick) {
+  <button
+    class="plain choice"
+    aria-label={label}
+    aria-description={examples}
+    on.click={if event.click_count < 2 { on.pick() }}
+  >
     children()
     <span><strong>{label}</strong><small>{examples}</small></span>
   </button>

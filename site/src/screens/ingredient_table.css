@@ -3,3 +3,4 @@ section { display: grid; grid-template-columns: minmax(0, 1fr); gap: 1.25rem; ma
 strong { font-weight: 600; }
 small { display: block; max-width: 24rem; color: var(--muted-foreground); font-size: .8rem; white-space: normal; }
 .words { white-space: normal; }
+.sheet-of-paper { grid-template-columns: minmax(0, 1fr); overflow-wrap: normal; }

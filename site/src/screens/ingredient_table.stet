@@ -1,7 +1,7 @@
 // The ingredient table, for a cook or her dietitian to check the page's facts against.
 
 import fields
-import extra/data_table { DataTable }
+import extra/data_table
 import ../parts/diet { DietPicker }
 import ../parts/layout { Layout }
 import ../rules/foods { Food }
@@ -47,16 +47,23 @@ view IngredientTable() at "/ingredients" in Layout {
       "the common ones might have, but only the label can tell you about yours."
     </p>
     <DietPicker/>
-    <DataTable table={@table} label="Ingredients">
-      view cell(entry, field) {
-        match field {
-          "name" => <div><strong>{entry.name}</strong><small>{entry.other_names}</small></div>
-          "verdict" => <span class="badge" class.danger={entry.verdict == "Avoid"}>
-            {entry.verdict}
-          </span>
-          else => <span class="words">{@table.cell_text(entry, field)}</span>
+    <div class="sheet-of-paper">
+      <div class="row">
+        <data_table.Search table={@table}/>
+        <data_table.Filter table={@table} field="verdict"/>
+      </div>
+      <data_table.Table table={@table} label="Ingredients">
+        view cell(entry, field) {
+          match field {
+            "name" => <div><strong>{entry.name}</strong><small>{entry.other_names}</small></div>
+            "verdict" => <span class="badge" class.danger={entry.verdict == "Avoid"}>
+              {entry.verdict}
+            </span>
+            else => <span class="words">{@table.cell_text(entry, field)}</span>
+          }
         }
-      }
-    </DataTable>
+      </data_table.Table>
+      <data_table.Footer table={@table}/>
+    </div>
   </section>
 }

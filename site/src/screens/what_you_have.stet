@@ -72,7 +72,8 @@ view Interview(card: Card) {
   </div>
 }
 
-// The buttons stay in place from one question to the next, so that they keep the focus.
+// The buttons stay in place from one question to the next, so that they keep the focus. A double
+// click on Yes counts once, or she'd be given a recipe with something that she hasn't got.
 view Asking(question: Question, on.answer: Bool) {
   live ingredient = question.ingredient
 
@@ -94,7 +95,7 @@ view Asking(question: Question, on.answer: Bool) {
     </div>
   </div>
   <div class="answers">
-    <button class="primary large" autofocus on.click={on.answer(true)}>
+    <button class="primary large" autofocus on.click={if event.click_count < 2 { on.answer(true) }}>
       <Icon name={icons.check}/>"Yes, I do"
     </button>
     <button class="large" on.click={on.answer(false)}><Icon name={icons.x}/>"No"</button>

@@ -50,3 +50,9 @@ test "a line that's added later has to be asked about before the cupboard opens"
   tab.click("Answer that first")
   expect tab.texts(css("h1")) == ["What do you do with the butter?"]
 }
+
+test "a double click on Yes answers one question" {
+  tab = at_cupboard("1 egg", stirred_into_cake)
+  tab.double_click("Yes, I do")
+  expect tab.texts(css("h1")) == ["Do you have any baking powder?"]
+}
