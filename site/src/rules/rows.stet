@@ -2,6 +2,7 @@
 
 import ./balance { Item }
 import ./foods { Food }
+import ./jobs { Role }
 import ./lines { Line }
 import ./rewrite { Replacement, RewrittenPart }
 import ./wording { warning }
@@ -55,12 +56,22 @@ fn own_row(line: Line, items: [Item]) -> Row {
 }
 
 fn replaced_row(line: Line, replacement: Replacement, items: [Item]) -> Row {
+  tips = [purpose(replacement.task.role)] + replacement.plan.swaps.map(swap => swap.how)
   Row {
     change: if items.is_empty() { :left_out } else { :replaced },
     entries: items.map(entry),
     was: line.text,
-    tips: replacement.plan.swaps.map(swap => swap.how).filter(how => not how.is_empty()),
+    tips: if items.is_empty() { [] } else { tips.filter(tip => not tip.is_empty()) },
   }
+}
+
+// The words that said so were on the line that's been struck out.
+table purpose(role: Role) -> Text {
+  :glaze => "This is for brushing on top."
+  :coating => "This is for dipping."
+  :pan_fat => "This is for the pan."
+  :finishing_fat => "This goes on at the end."
+  _ => ""
 }
 
 fn entry(item: Item) -> Entry {

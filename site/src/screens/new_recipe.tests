@@ -121,3 +121,12 @@ test "the copy has everything that's needed to cook from it" {
     - The mixture is wetter than the original, so it may spread more and take longer to cook.
     """
 }
+
+test "a glaze says what it's for, and stays out of the balance" {
+  tab = at_cupboard("1 egg, to glaze\n1 cup water", ["Kneaded and left to rise", "Brushed on top"])
+  _ = own_only(tab, ["soy milk"])
+  tab.click("See the recipe")
+  expect tab.texts(css(".entry")) == ["3 tbsp + 1 tsp soy milk", "1 cup water"]
+  expect tab.texts(css(".tip")) == ["This is for brushing on top."]
+    and tab.count(css(".tally")) == 0
+}
