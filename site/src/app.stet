@@ -7,7 +7,7 @@ import ./screens/ingredient_table
 import ./screens/new_recipe
 import ./screens/what_you_have
 
-view NotFound(error: CallError) at else in Layout {
+view NotFound(_: CallError) at else in Layout {
   <title>"Not found"</title>
   <p class="empty">"There's no such page. " <a href="/">"Go to your recipes"</a></p>
 }

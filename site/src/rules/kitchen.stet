@@ -27,6 +27,12 @@ pub fn Card.is_blank(self) -> Bool {
   @title.is_blank() and @ingredients.is_blank() and @method.is_blank()
 }
 
+// A card that was emptied still has its answers, which mustn't pass to a new recipe.
+fn Card.can_stand_for(self, new: Card) -> Bool {
+  has_same_words = @title == new.title and @ingredients == new.ingredients and @method == new.method
+  has_same_words and (not new.is_blank() or @answers == new.answers)
+}
+
 pub data Kitchen is Json {
   avoided: List<Food> = [:egg, :dairy],
   stock: Map<Ingredient, Bool> = Map(),
@@ -45,11 +51,10 @@ pub fn Kitchen.set_avoided(edit self, food: Food, is_avoided: Bool) {
 // Returns the card's id. A card that has the same words is reused, so that opening a sample twice,
 // or starting a recipe and leaving it blank, doesn't fill the box with copies.
 pub fn Kitchen.add(edit self, card: Card) -> Int {
-  same = @cards.first_where(
-    other => (other.title, other.ingredients, other.method)
-      == (card.title, card.ingredients, card.method)
-  )
-  if same is some(found) { return found.id }
+  for other in @cards {
+    if other.can_stand_for(card) { return other.id }
+  }
+
   @cards.push(Card { ..card, id: @next_id })
   @next_id += 1
   @next_id - 1

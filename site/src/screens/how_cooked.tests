@@ -1,4 +1,5 @@
 import test_tabs { css, open_tab }
+import ./helpers { at_cupboard }
 
 with test_tabs
 
@@ -41,4 +42,15 @@ test "there's no interview to start until there's an ingredient" {
   tab.type("Ingredients", "2 cups flour")
   tab.click("Start the interview")
   expect tab.is_visible("There's nothing to ask.")
+}
+
+test "a new recipe doesn't inherit the answers of one that was emptied" {
+  tab = at_cupboard("1 cup milk", ["Baked until it rises"])
+  tab.click("Your recipe")
+  tab.type("Ingredients", "")
+  tab.visit("/")
+  tab.click("Enter a recipe")
+  tab.type("Ingredients", "1 cup milk")
+  tab.click("Start the interview")
+  expect tab.texts(css("h1")) == ["How is it cooked?"]
 }
