@@ -41,6 +41,8 @@ pub fn rewrite(recipe: Recipe, answers: Answers, cupboard: Cupboard) -> List<Rew
     done.is_safe(cupboard) and done.accounts_for_jobs(answers, cupboard.avoided)
   }
 
+  claim every done in result { has_portions(done.items, done.replacements) }
+
   recipe.parts.map(part => rewrite_part(part, answers, cupboard, recipe.units))
 }
 
@@ -74,17 +76,37 @@ pub spec fn RewrittenPart.accounts_for_jobs(self, answers: Answers, avoided: [Fo
   }
 }
 
+// Every ingredient of every chosen swap is in the new recipe, so a covered job really is done.
+spec fn has_portions(items: [Item], replacements: [Replacement?]) -> Bool {
+  every at, replacement in replacements {
+    if replacement is some(done) {
+      every swap in done.plan.swaps {
+        every portion in swap.portions { has_item(items, at, portion) }
+      }
+    }
+  }
+}
+
+spec fn has_item(items: [Item], at: Int, portion: Portion) -> Bool {
+  items.any(
+    item => item.line is some(line) and line == at and item.ingredient == portion.ingredient
+  )
+}
+
 fn rewrite_part(part: Part, answers: Answers, cupboard: Cupboard, units: Units) -> RewrittenPart {
   claim result.part == part and result.is_safe(cupboard)
   claim result.accounts_for_jobs(answers, cupboard.avoided)
+  claim has_portions(result.items, result.replacements)
 
   replacements = part.lines.map(line => replacement_for(line, part, answers, cupboard))
-  (originals, swapped) =
-    before_and_after(part, replacements, answers.dish(part), cupboard.avoided, units)
+  (originals, swapped) = before_and_after(part, replacements, answers.dish(part), cupboard, units)
 
   // The fat goes first, since more or less butter means more or less water too.
   var items = copy swapped, adjustments = Map<Substance, Adjustment>()
   for substance in [Substance.fat, :liquid] {
+    invariant every item in items { belongs(item, part, cupboard) }
+    invariant has_portions(items, replacements)
+
     found =
       find_adjustment(items, substance, total(originals, substance), cupboard, units) else continue
     if found.at is some(at) { items[at] = found.becomes } else { items.push(found.becomes) }
@@ -103,9 +125,16 @@ fn rewrite_part(part: Part, answers: Answers, cupboard: Cupboard, units: Units) 
 }
 
 fn replacement_for(line: Line, part: Part, answers: Answers, cupboard: Cupboard) -> Replacement? {
+  claim is_usable(result, line, cupboard)
+
   if not line.needs_replacing(cupboard.avoided) { return none }
   task = task_of(line, part, answers) else unknown_task()
   Replacement { plan: choose(task.jobs, swaps_for(task), cupboard), task }
+}
+
+spec fn is_usable(replacement: Replacement?, line: Line, cupboard: Cupboard) -> Bool {
+  done = replacement else return not line.needs_replacing(cupboard.avoided)
+  line.ingredient is not none and done.plan.swaps.all(swap => cupboard.can_make(swap))
 }
 
 // Lists what was in a part, and what's in it once the swaps are made.
@@ -113,11 +142,19 @@ fn before_and_after(
   part: Part,
   replacements: [Replacement?],
   dish: Dish?,
-  avoided: [Food],
+  cupboard: Cupboard,
   units: Units,
 ) -> (List<Item>, List<Item>) {
+  proved require replacements.size == part.lines.size
+  proved require every at, line in part.lines { is_usable(replacements[at], line, cupboard) }
+  claim every item in result.1 { belongs(item, part, cupboard) }
+  claim has_portions(result.1, replacements)
+
   var before = List<Item>(), after = List<Item>()
   for at, line in part.lines {
+    invariant every item in after { belongs(item, part, cupboard) }
+    invariant has_portions(after, replacements[..at])
+
     ingredient = line.ingredient else continue
     quantity: Quantity = if line.volume() is some(volume) {
       :as_written(volume)
@@ -130,7 +167,13 @@ fn before_and_after(
       before.push(Item { line: at, ingredient, quantity, standing })
       after.append(items_for(done, line, at, units))
     } else {
-      kept = Item { line: at, ingredient, quantity, standing: standing_of(line, dish, avoided) }
+      kept = Item {
+        line: at,
+        ingredient,
+        quantity,
+        standing: standing_of(line, dish, cupboard.avoided),
+      }
+
       before.push(kept)
       after.push(kept)
     }
@@ -140,6 +183,14 @@ fn before_and_after(
 }
 
 fn items_for(done: Replacement, line: Line, at: Size, units: Units) -> List<Item> {
+  claim every item in result {
+    done.plan.swaps.any(swap => swap.portions.any(portion => portion.ingredient == item.ingredient))
+  }
+
+  claim every swap in done.plan.swaps {
+    every portion in swap.portions { has_item(result, at, portion) }
+  }
+
   done.plan.swaps.flat_map(swap => {
     standing: Standing = if not done.task.role.is_mixed_in {
       :set_aside

@@ -67,11 +67,11 @@ fn replaced_row(line: Line, replacement: Replacement, items: [Item]) -> Row {
 
 // The words that said so were on the line that's been struck out.
 table purpose(role: Role) -> Text {
-  :glaze => "This is for brushing on top."
-  :coating => "This is for dipping."
-  :pan_fat => "This is for the pan."
+  :glaze         => "This is for brushing on top."
+  :coating       => "This is for dipping."
+  :pan_fat       => "This is for the pan."
   :finishing_fat => "This goes on at the end."
-  _ => ""
+  _              => ""
 }
 
 fn entry(item: Item) -> Entry {
