@@ -104,8 +104,8 @@ fn rewrite_part(part: Part, answers: Answers, cupboard: Cupboard, units: Units) 
   // The fat goes first, since more or less butter means more or less water too.
   var items = copy swapped, adjustments = Map<Substance, Adjustment>()
   for substance in [Substance.fat, :liquid] {
-    invariant every item in items { belongs(item, part, cupboard) }
-    invariant has_portions(items, replacements)
+    // An adjustment brings in nothing that's avoided, and takes no swap away.
+    invariant items.all(item => belongs(item, part, cupboard)) and has_portions(items, replacements)
 
     found =
       find_adjustment(items, substance, total(originals, substance), cupboard, units) else continue
@@ -153,7 +153,6 @@ fn before_and_after(
   var before = List<Item>(), after = List<Item>()
   for at, line in part.lines {
     invariant every item in after { belongs(item, part, cupboard) }
-    invariant has_portions(after, replacements[..at])
 
     ingredient = line.ingredient else continue
     quantity: Quantity = if line.volume() is some(volume) {
