@@ -35,3 +35,10 @@ test "any text comes through unchanged when nothing is avoided" (method: Text) {
   steps = rewrite_method(method, [], []).map(step => step_words(step))
   expect steps.all(step => method.contains(step))
 }
+
+test "an ingredient that was replaced in two ways isn't given just one of their names" {
+  cupboard = holding([:plant_butter, :oil])
+  parts = rewritten("butter", :cake, cupboard) + rewritten("butter", :cake, holding([:oil]))
+  expect step_words(rewrite_method("Add the butter", parts, [:dairy])[0])
+    == "Add the butter replacement"
+}

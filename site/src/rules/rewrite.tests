@@ -65,3 +65,9 @@ test "a mixture that has no stand-in is left out, and its job is lost" {
   done = rewritten("2 tbsp pesto", :simmered, holding([:oil]))[0]
   expect done.items.is_empty() and done.replacements[0]?.plan.lost == [:body]
 }
+
+// Two eggs hold 10 g of fat, and the chickpea paste none.
+test "the oil that meatballs are fried in isn't used to make up their fat" {
+  done = rewritten("2 eggs\n3 tbsp olive oil", :patties, holding([:chickpea_flour]))[0]
+  expect measured(done) == ["¼ cup + 2 tbsp chickpea flour", "¼ cup + 2 tbsp water"]
+}

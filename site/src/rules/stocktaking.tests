@@ -104,3 +104,8 @@ test "a replaced line becomes exactly its swaps' portions, and none is cut by mu
     expect adjustments.all(change => change.becomes.volume() * 5 >= change.was * 2)
   }
 }
+
+test "peanut oil in a recipe isn't taken to mean that she has vegetable oil" {
+  expect cupboard_for(read_recipe("1 tbsp oil"), [:peanuts], Map()).has(:oil)
+  expect not cupboard_for(read_recipe("1 tbsp peanut oil"), [:peanuts], Map()).has(:oil)
+}

@@ -1,3 +1,4 @@
+import ./balance { Item }
 import ./lines { read_line }
 
 test "the reason for avoiding something says where a hidden food is" {
@@ -19,4 +20,18 @@ test "a replaced line warns of anything else that goes with it" {
   expect warning(read_line("butter and sugar, for the top", ""), [:dairy])
       ?.contains("also names sugar")
     == true
+}
+
+test "an adjustment is put as more or less of something" {
+  becomes = Item {
+    line: 0,
+    ingredient: :oat_milk,
+    quantity: :measured(:quarter_cups(2, 0)),
+    standing: :adjustable,
+  }
+
+  expect adjustment_words(Adjustment { at: 0, was: 90_000, becomes }, :cups)
+    == "2 tbsp more oat milk"
+  expect adjustment_words(Adjustment { at: 0, was: 180_000, becomes }, :metric)
+    == "60 ml less oat milk"
 }
