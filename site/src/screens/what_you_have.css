@@ -1,5 +1,8 @@
 .counter { display: grid; gap: 2rem; }
-.asking { box-shadow: var(--lifted); }
+
+/* The card doesn't shrink after the last question, or one click too many would land on the shelves. */
+.asking { align-content: start; min-height: 21rem; box-shadow: var(--lifted); }
+.finished { align-content: center; min-height: 15.5rem; }
 
 /* The height is reserved so that Yes and No don't move under the pointer. */
 .offer {

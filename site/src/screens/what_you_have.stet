@@ -38,7 +38,7 @@ view Interview(card: Card) {
         if @question is some(asked) {
           <Asking question={asked} on.answer={answer(asked.ingredient, value)}/>
         } else {
-          <div class="question">
+          <div class="question finished">
             <h1 tabindex="-1" autofocus>"That's all the questions."</h1>
             <p class="lead">"Nothing else in your cupboard would cover more of the jobs."</p>
             <a class="button primary large" href={address(card.id, :result)}>
