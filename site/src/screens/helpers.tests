@@ -25,3 +25,11 @@ pub fn own_only(tab: BrowserTab, owned: [Str]) -> List<Text> {
 }
 
 pub const stirred_into_cake: List<Str> = ["Baked until it rises", "Stirred or beaten in"]
+
+// Goes through the whole interview, and ends on the new recipe.
+pub fn at_recipe(ingredients: Str, answers: [Str], owned: [Str], method: Str = "") -> BrowserTab {
+  tab = at_cupboard(ingredients, answers, method: method)
+  _ = own_only(tab, owned)
+  tab.click("See the recipe")
+  tab
+}

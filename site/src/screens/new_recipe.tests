@@ -1,5 +1,5 @@
 import test_tabs { BrowserTab, css }
-import ./helpers { at_cupboard, own_only, stirred_into_cake }
+import ./helpers { at_cupboard, at_recipe, own_only, stirred_into_cake }
 
 with test_tabs
 
@@ -129,4 +129,67 @@ test "a glaze says what it's for, and stays out of the balance" {
   expect tab.texts(css(".entry")) == ["3 tbsp + 1 tsp soy milk", "1 cup water"]
   expect tab.texts(css(".tip")) == ["This is for brushing on top."]
     and tab.count(css(".tally")) == 0
+}
+
+// The steps on the screen, which the copied text has to have too.
+fn steps(tab: BrowserTab) -> List<Text> {
+  shown = tab.texts(css(".method li"))
+  tab.click("Copy as text")
+  for at, step in shown {
+    expect tab.copied()?.contains("\n{at + 1}. {step}\n") == true
+  }
+
+  shown
+}
+
+test "a step that uses the whole of a line gives the list's amount" {
+  tab = at_recipe(
+    "4 eggs\n1 cup sugar\n2 cups flour\n1 tsp baking powder",
+    stirred_into_cake,
+    ["ripe banana"],
+    method: "Add 4 eggs. Bake for 40 minutes.",
+  )
+
+  expect steps(tab) == ["Add 1 cup ripe banana. Bake for 40 minutes."]
+}
+
+test "steps that divide a line divide its replacement in the same way" {
+  tab = at_recipe(
+    "8 oz macaroni\n3 cups shredded cheddar",
+    ["Simmered, fried or roasted", "Cooked until it melts"],
+    ["nutritional yeast"],
+    method: "Boil 8 oz macaroni.\nStir in 2 cups of the cheese.\nTop with the remaining 1 cup cheese.",
+  )
+
+  expect steps(tab) == [
+    "Boil 8 oz macaroni.",
+    "Stir in ⅔ cup of the nutritional yeast.",
+    "Top with the remaining ⅓ cup nutritional yeast.",
+  ]
+}
+
+test "a step follows a cut for balance, unless it asks for more than the line has" {
+  tab = at_recipe(
+    "2 eggs\n1/2 cup warm water\n1 cup sugar",
+    stirred_into_cake,
+    ["applesauce", "vegetable oil"],
+    method: "Beat the eggs with 1/2 cup warm water.\nStand the tin in 4 cups water.",
+  )
+
+  expect steps(tab) == [
+    "Beat the applesauce with ¼ cup + 2 tbsp warm water.",
+    "Stand the tin in 4 cups water (check the list).",
+  ]
+}
+
+test "a mixture says what it stands for, and a metric recipe's steps stay metric" {
+  tab = at_recipe(
+    "2 eggs\n200 g butter\n300 g flour",
+    ["Baked flat or dense", "Stirred or beaten in", "Melted or stirred in"],
+    ["ground flaxseed", "vegetable oil"],
+    method: "Add 2 eggs.\nStir in 80 g butter.",
+  )
+
+  expect tab.texts(css(".entry")).has("185 ml vegetable oil")
+  expect steps(tab) == ["Add the flax egg (in place of 2 eggs).", "Stir in 75 ml vegetable oil."]
 }
