@@ -1,5 +1,8 @@
 import ./cooking { Dish }
 import ./helpers { holding, rewritten }
+import ./measures { nearest }
+import ./recipe { read_recipe }
+import ./rows { rows }
 
 fn rewrite_words(method: Str, ingredients: Str, dish: Dish = :cake) -> List<Text> {
   cupboard = holding([:flaxseed, :coconut_oil, :oat_milk, :nutritional_yeast, :silken_tofu])
@@ -41,4 +44,61 @@ test "an ingredient that was replaced in two ways isn't given just one of their 
   parts = rewritten("butter", :cake, cupboard) + rewritten("butter", :cake, holding([:oil]))
   expect step_words(rewrite_method("Add the butter", parts, [:dairy])[0])
     == "Add the butter replacement"
+}
+
+table Staple | unit: Str | noun: Str {
+  eggs       | ""        | "eggs"
+  butter     | " tbsp"   | "butter"
+  cheddar    | " oz"     | "cheddar"
+  milk       | " cups"   | "milk"
+  cream      | " dl"     | "cream"
+  water      | " fl oz"  | "water"
+  oil        | " tsp"    | "oil"
+  sugar      | "00 g"    | "sugar"
+}
+
+table Link | words: Str {
+  nothing  | ""
+  of       | "of "
+  of_the   | "of the "
+  warm     | "warm "
+}
+
+type Few = Int where 1 <= it <= 8
+
+const stand_ins: List<Ingredient> = [
+  :flaxseed, :banana, :applesauce, :oil, :plant_butter, :oat_milk, :cashews, :nutritional_yeast,
+]
+
+// The list has `listed` units of a staple, and the step asks for `used` of them.
+data Drawn { staple: Staple, listed: Few, used: Few, link: Link, other: Staple, owns: [Bool; 8] }
+
+// The answer is worked out from the numbers that were drawn, without reading the step.
+test "a step's amount is its share of the list's, or else is marked as old" (drawn: Drawn) {
+  (unit, noun, link) = (drawn.staple.unit, drawn.staple.noun, drawn.link.words)
+  text = "{drawn.listed}{unit} {noun}\n3{drawn.other.unit} {drawn.other.noun}\n2 eggs\n1 cup honey"
+  owned = stand_ins.filter(one => stand_ins.find(one) is some(at) and drawn.owns[at])
+  cupboard = holding(owned, avoided: each([Food.egg].list(), [:egg, :dairy]))
+  parts = rewritten(text, :cake, cupboard)
+  asked = "{drawn.used}{unit} {link}{noun}"
+  step = step_words(rewrite_method("Add {asked} at 350°F.", parts, cupboard.avoided)[0])
+
+  all_rows = rows(parts[0], cupboard.avoided)
+  meant = [0, 1, 2].filter(at => parts[0].part.lines[at].text.ends_with(noun))
+  swap = parts[0].replacements[0]?.plan.swaps.first()
+  if meant.all(at => all_rows[at].change == :kept) {
+    expect step == "Add {asked} at 350°F."
+  } else if all_rows[0].change == :left_out {
+    expect step == "Add {asked} (leave this out) at 350°F."
+  } else if meant.size == 1 and drawn.used <= drawn.listed and (swap?.portions.size else 1) == 1 {
+    (entry, item) = (all_rows[0].entries[0], parts[0].items[0])
+    share = item.volume() * drawn.used / drawn.listed
+    rounded = nearest(share, item.ingredient, read_recipe(text).units).words()
+    amount = if drawn.used == drawn.listed { entry.amount } else { rounded }
+    expect step == "Add {amount} {link}{entry.name} at 350°F."
+  } else if swap is some(main) {
+    expect step == "Add the {main.name} (in place of {asked}) at 350°F."
+  } else {
+    expect step == "Add {asked} (check the list) at 350°F."
+  }
 }
