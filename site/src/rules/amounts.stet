@@ -43,7 +43,7 @@ fn metric(size: Volume, dimension: Dimension) -> Amount {
   Amount { size, dimension, units: :metric }
 }
 
-const containers: List<Text> = [
+pub const containers: List<Text> = [
   "can", "cans", "tin", "tins", "package", "packages", "pkg", "carton", "cartons", "tub", "tubs",
   "block", "blocks", "jar", "jars", "container", "containers", "bag", "bags",
 ]

@@ -105,7 +105,7 @@ fn main_mention(tokens: [Token], mentions: [Mention]) -> Mention? {
   main
 }
 
-fn is_adjective(token: Token) -> Bool {
+pub fn is_adjective(token: Token) -> Bool {
   is_joint = token.text is "and" | "&" | "or" | "of" | "plus" | "such" | "as"
   token.text == "-" or (is_plain_word(token) and not is_joint)
 }

@@ -30,6 +30,24 @@ pub fn tokenize(line: Str) -> List<Token> {
 // The text of the token at a position, which is empty past either end.
 pub fn text_at(tokens: [Token], at: Int) -> Text { tokens.get(at)?.text else "" }
 
+// The point in "1 c. butter" doesn't end a sentence, but the one in "to 180 C. Butter a tin" does.
+pub fn starts_sentence(line: Str, tokens: [Token], at: Size) -> Bool {
+  if text_at(tokens, at - 1) != "." { return text_at(tokens, at - 1) is "" | "!" | "?" }
+  if not shortened.has(text_at(tokens, at - 2)) { return true }
+  word = line[tokens[at].start..tokens[at].end]
+  has_one_capital = word[0] is 'A'..='Z' and word.get(1) is some('a'..='z')
+  has_one_capital and not proper_names.has(tokens[at].text)
+}
+
+const shortened: List<Text> = [
+  "c", "t", "tsp", "tsps", "tbsp", "tbsps", "tbs", "tb", "tbl", "fl", "oz", "lb", "lbs", "pt", "qt",
+  "pkg", "g", "gr", "kg", "ml",
+]
+
+const proper_names: List<Text> = [
+  "cheddar", "parmesan", "parmigiano", "romano", "swiss", "gruyere", "monterey", "greek", "crisco",
+]
+
 fn token_end(chars: [Char], start: Size) -> Size {
   var end = start + 1
   if is_letter(chars[start]) {

@@ -1,0 +1,151 @@
+// Reads the amount that a step of the method gives just before an ingredient's name.
+
+import ./amounts { Amount, containers, read_amount }
+import ./ingredients { Ingredient }
+import ./lines { is_adjective }
+import ./mentions { Mention }
+import ./tokens { Token, starts_sentence, text_at }
+
+// `amount` is none where it has no known size, as in "2 slices". The rest are places in the step:
+// the amount's own words, and the end of the name with any bracket that says the amount again.
+pub data StepAmount { amount: Amount?, start: Size, end: Size, phrase_end: Size }
+
+// It looks no further back than the token `from`. `own_words` describe the thing in the list, so
+// they may in a step too.
+pub fn amount_before(
+  step: Str,
+  tokens: [Token],
+  from: Size,
+  name: Mention,
+  own_words: [Text],
+) -> StepAmount? {
+  if made_things.has(text_at(tokens, name.last + 1)) { return none }
+  var first = name.first
+  while first > from and not starts_sentence(step, tokens, first) { first -= 1 }
+  before = with_fractions(tokens[first..name.first])
+  for start in 0..before.size {
+    found = read_amount(before, start) else continue
+    between = before[found.end..]
+    if not describes(between, own_words) { continue }
+
+    is_count = found.value.dimension == :count
+    is_portion = is_count and between.any(is_portion_word)
+    if is_count and not is_portion {
+      // Only eggs are counted, so "a cheese sauce" and "2 butter knives" aren't amounts.
+      if name.ingredient.kind != :egg { return none }
+
+      // "Half of the eggs" is as true of their replacement.
+      is_plural = tokens[name.last].text.ends_with("s")
+      if found.value.size < 1000 and (is_plural or between.any(word => word.text == "the")) {
+        return none
+      }
+    }
+
+    return StepAmount {
+      amount: if is_portion { none } else { found.value },
+      start: before[start].start,
+      end: before[start + own_size(before[start..], found.end - start) - 1].end,
+      phrase_end: tokens[phrase_last(tokens, name, found.value)].end,
+    }
+  }
+
+  none
+}
+
+// "1 cup of the milk mixture" isn't a cup of milk.
+const made_things: List<Text> = [
+  "mixture", "mix", "sauce", "batter", "dough", "filling", "topping", "frosting", "glaze", "bath",
+  "water",
+]
+
+// Makes one token of a fraction that's spelled out, such as "one-half" or "a quarter".
+fn with_fractions(tokens: [Token]) -> List<Token> {
+  var joined = List<Token>(), at = 0
+  while at < tokens.size {
+    last = if text_at(tokens, at + 1) == "-" { at + 2 } else { at + 1 }
+    if spelled_fraction(tokens[at].text, text_at(tokens, last)) is some(text) {
+      joined.push(Token { text, start: tokens[at].start, end: tokens[last].end })
+      at = last + 1
+    } else {
+      joined.push(tokens[at])
+      at += 1
+    }
+  }
+
+  joined
+}
+
+table spelled_fraction(top: Str, bottom: Str) -> Str? {
+  "one" or "a" | "half"                  => "1/2"
+  "one" or "a" | "third"                 => "1/3"
+  "one" or "a" | "quarter" or "fourth"   => "1/4"
+  "two"        | "thirds"                => "2/3"
+  "three"      | "quarters" or "fourths" => "3/4"
+  _            | _                       => none
+}
+
+// Whether these words only describe what comes next, as "of the cold, cubed" and "2%" do.
+fn describes(words: [Token], own_words: [Text]) -> Bool {
+  var is_aside = false
+  for at, word in words {
+    if word.text == "(" { is_aside = true }
+    is_percent = word.text == "%" or text_at(words, at + 1) == "%"
+    is_known = is_describing(word, own_words) or joins_adjectives(words, at)
+    if not (is_aside or is_percent or is_known) { return false }
+    if word.text == ")" { is_aside = false }
+  }
+
+  not is_aside
+}
+
+fn is_describing(word: Token, own_words: [Text]) -> Bool {
+  if word.text is "half" | "little" | "few" | "some" { return false }
+  word.text is "of" | "your" | "remaining" | "additional" | "well" | "cool" | "tepid" | "skim"
+    or word.text.ends_with("ed")
+    or word.text.ends_with("ly")
+    or is_adjective(word)
+    or is_portion_word(word)
+    or own_words.has(word.text)
+}
+
+// The "and" in "1 tsp zest and melted butter" starts a new thing.
+fn joins_adjectives(words: [Token], at: Size) -> Bool {
+  (before, after) = (text_at(words, at - 1), text_at(words, at + 1))
+  words[at].text is "," | "and" | "or"
+    and (before.ends_with("ed") or before is "cold" | "warm" | "hot" | "soft" | "large")
+    and after is not "" | "the"
+}
+
+fn is_portion_word(word: Token) -> Bool {
+  containers.has(word.text)
+    or word.text.trim_suffix("s") is "slice" | "piece" | "square" | "cube" | "pat" | "chunk"
+}
+
+// How many tokens give way to a new amount, where `size` of them were read as the old one. The
+// "an" of "half an egg" goes too, but "of" stays, and so does a temperature in a bracket.
+fn own_size(words: [Token], size: Size) -> Size {
+  if words.get(size) is some(next) and (next.text is "a" | "an" or is_portion_word(next)) {
+    return size + 1
+  }
+
+  for at in 1..size {
+    if words[at].text == "(" and text_at(words, at + 2) is "°" | "degrees" | "f" { return at }
+  }
+
+  if words[size - 1].text == "of" { size - 1 } else { size }
+}
+
+// The bracket in "1 cup milk (240 ml)" is the same amount, but the one in "water (45 C)" is far
+// from it.
+fn phrase_last(tokens: [Token], name: Mention, amount: Amount) -> Size {
+  if text_at(tokens, name.last + 1) != "(" { return name.last }
+  at = name.last + if text_at(tokens, name.last + 2) == "about" { 3 } else { 2 }
+  again = read_amount(tokens, at) else return name.last
+  is_same = is_about(amount, again.value, name.ingredient) == true
+  if is_same and text_at(tokens, again.end) == ")" { again.end } else { name.last }
+}
+
+fn is_about(one: Amount, other: Amount, ingredient: Ingredient) -> Bool? {
+  (first, second) = (try one.volume(ingredient), try other.volume(ingredient))
+  first <= second * 2 and second <= first * 2
+}
