@@ -43,6 +43,8 @@ These hold for every recipe as it has been read, every diet and every cupboard.
   whichever is more.
 - **No adjustment takes an amount below zero,** or even to zero. Each one also brings its liquid or
   fat closer to the original's, which is checked on every call: one that wouldn't isn't made.
+- **A share of one of the list's amounts is never more than that amount,** is rounded as above, and
+  is exactly that amount if it's the whole. Finding a step's line and its share is only tested.
 - **You're never asked** whether you have something that you avoid, or that you've answered for.
 
 ### Only tested
@@ -60,6 +62,31 @@ no kitchen has tried them, and brands differ, so read your labels. The page show
 
 It reads English, and can only avoid what it recognizes. It warns of an unknown word in an
 ingredient's name, but not of one after a comma or a bracket, or in the method.
+
+## Amounts in the method
+
+An amount just before the name of a replaced or adjusted ingredient becomes the same share of what
+the new list gives. "Of", "of the" and describing words such as "warm" may come between. Times,
+temperatures, pan sizes, other ingredients' amounts and shares such as "half the butter" stay.
+
+The page doesn't guess a share when the replacement is a mixture, when the line or the step has no
+usable amount, when the step asks for more than the line has, or when several lines could be meant.
+It writes "the flax egg (in place of 2 eggs)", or for an adjusted line, "4 cups water (check the
+list)". Two lines of one ingredient always count as several, whatever their amounts.
+
+**These ways of writing an amount aren't followed.** They stay as written and aren't marked, so go
+by the list:
+
+- After the name or away from it: "the milk (1 cup)", "add 1 cup of it", "the eggs, 2 at a time".
+- One amount for several things, "1 cup each of milk and water", or the first of two amounts for one
+  thing, "1 cup or 2 sticks butter". A range such as "2 to 3 tbsp" is followed, at its lower end.
+- Without a number and a unit that the page knows: "a few tbsp", "a knob of", "2 glasses of", "both
+  eggs". Only eggs are counted without a unit.
+- Before a name or a describing word that the page doesn't know: "100 g Stork", "1 cup Jersey milk".
+  It knows common kitchen words, those that end in -ed or -ly, and those on the ingredient's line.
+- Of something made from the ingredient: "1 cup of the milk mixture", "2 cups cheese sauce".
+- With a point and then a capital, "1 c. Milk", which is read as two sentences. Names such as
+  Parmesan are an exception.
 
 ## Where the brief was silent
 

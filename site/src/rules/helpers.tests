@@ -5,13 +5,20 @@ import ./ingredients { Ingredient }
 import ./recipe { Recipe, read_recipe }
 import ./rewrite { RewrittenPart, rewrite }
 
-// Says that every part is one dish, and that eggs and milk are stirred in.
+// Says that every part is one dish, that cheese melts, and that eggs and milk are stirred in.
 pub fn answers_for(recipe: Recipe, dish: Dish, butter: Handling = :melted) -> Answers {
   Answers {
     dishes: Map.of(recipe.parts, part => (part.heading, dish)),
     handlings: Map.of(
       recipe.lines(),
-      line => (line.key, if line.ingredient?.kind == :butter { butter } else { Handling.stirred }),
+      line => (
+        line.key,
+        match line.ingredient?.kind {
+          some(:butter) => butter
+          some(:cheese) => Handling.heated
+          else => Handling.stirred
+        },
+      ),
     ),
   }
 }

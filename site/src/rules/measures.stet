@@ -62,6 +62,28 @@ pub fn nearest(volume: Volume, ingredient: Ingredient, units: Units) -> Measure 
   if milligrams < 20_000 { by_spoon_or_cup(volume) } else { :grams(to_five(milligrams)) }
 }
 
+// The share of a measure that `part` is of `whole`.
+pub fn Measure.share(
+  self,
+  part: Volume,
+  whole: Volume,
+  ingredient: Ingredient,
+  units: Units,
+) -> Measure {
+  require 0 < part <= whole
+  spec exact = @volume(ingredient) * part / whole
+  spec error = (result.volume(ingredient) - exact).abs()
+  claim if part == whole { result == self }
+  claim error <= teaspoon / 8 or error * 5 <= exact
+
+  // Rounding never asks for more than there is.
+  claim result.volume(ingredient) <= @volume(ingredient)
+
+  if part == whole { return self }
+  measure = nearest(Int(i128(@volume(ingredient)) * part / whole), ingredient, units)
+  if measure.volume(ingredient) <= @volume(ingredient) { measure } else { self }
+}
+
 fn by_spoon_or_cup(volume: Volume) -> Measure {
   if volume < teaspoon * 3 / 16 { return :eighth_teaspoon }
   quarters = rounded(volume, teaspoon / 4)

@@ -1,52 +1,133 @@
-// Rewrites a recipe's method, so that it names the replacements.
+// Rewrites a recipe's method, so that it names the replacements and agrees with their amounts.
 
 import ./foods { Food }
 import ./ingredients { Ingredient }
 import ./mentions { Mention, find_mentions }
 import ./mixtures { is_allowed }
-import ./plans { Plan }
 import ./recipe { without_bullet }
 import ./rewrite { RewrittenPart }
-import ./tokens { Token, text_at, tokenize }
+import ./sources { Source, sources_meant, sources_named, sources_of }
+import ./step_amounts { StepAmount, amount_before }
+import ./tokens { Token, starts_sentence, text_at, tokenize }
 
 // A forbidden piece names something avoided that has no replacement in the ingredient list.
 pub type Piece = plain(Text) | reworded(Text) | forbidden(Text)
 
+// The pieces take the place of a step's words from `start` to `end`.
+data Edit { start: Size, end: Size, pieces: List<Piece> }
+
 pub fn rewrite_method(method: Str, parts: [RewrittenPart], avoided: [Food]) -> List<List<Piece>> {
+  sources = sources_of(parts)
   steps = method.lines().map(line => without_bullet(line)).filter(step => not step.is_blank())
-  steps.map(step => rewrite_step(step, parts, avoided))
+  steps.map(step => rewrite_step(step, sources, avoided))
 }
 
-fn rewrite_step(step: Str, parts: [RewrittenPart], avoided: [Food]) -> List<Piece> {
+fn rewrite_step(step: Str, sources: [Source], avoided: [Food]) -> List<Piece> {
   tokens = tokenize(step)
-  var pieces = List<Piece>(), done = 0
-  for mention in find_mentions(tokens) {
-    if is_allowed(mention.ingredient, avoided) { continue }
-    (start, end) = (tokens[mention.first].start, tokens[mention.last].end)
-    piece = reworded(step[start..end], mention, tokens, parts) else continue
-    pieces.extend([:plain(step[done..start]), piece])
-    done = end
+  var pieces = List<Piece>(), done = 0, unread = 0
+  for name in whole_names(tokens) {
+    change = edit_for(step, tokens, unread, name, sources, avoided) else continue
+    pieces.extend([Piece.plain(step[done..change.start])] + change.pieces)
+    (done, unread) = (change.end, tokens.partition_point(token => token.start < change.end))
   }
 
   pieces + [:plain(step[done..])]
 }
 
-// This is none where the words can stay as they are.
-fn reworded(words: Str, mention: Mention, tokens: [Token], parts: [RewrittenPart]) -> Piece? {
-  if as_verb(mention, tokens) is some(verb) { return :reworded(cased_like(words, verb)) }
-  plans = plans_for(mention.ingredient, parts)
-
-  // In "bake the cookies", those are the dish itself.
-  is_dish = mention.ingredient is :rich_baking | :bread | :pastry | :custard
-  if plans.is_empty() and is_dish { return none }
-  names = Set.of(plans.filter_map(plan => plan.swaps.first()?.name))
-  if names.is_empty() { return :forbidden(words) }
-  if names.size > 1 or plans.any(plan => plan.swaps.is_empty()) {
-    return :reworded("{words} replacement")
+// "Cheddar cheese" and "canola oil" each name one thing twice.
+fn whole_names(tokens: [Token]) -> List<Mention> {
+  var names = List<Mention>()
+  for next in find_mentions(tokens) {
+    if edit names.last() is some(name)
+        and name.ingredient == next.ingredient
+        and name.last + 1 == next.first {
+      name.last = next.last
+    } else {
+      names.push(next)
+    }
   }
 
-  :reworded(cased_like(words, plans[0].swaps[0].name))
+  names
 }
+
+// This is none where the words can stay as they are. The tokens before `unread` are dealt with.
+fn edit_for(
+  step: Str,
+  tokens: [Token],
+  unread: Size,
+  name: Mention,
+  sources: [Source],
+  avoided: [Food],
+) -> Edit? {
+  (start, end) = (tokens[name.first].start, tokens[name.last].end)
+  words = step[start..end]
+  is_avoided = not is_allowed(name.ingredient, avoided)
+  if is_avoided and as_verb(name, tokens) is some(verb) {
+    return Edit { start, end, pieces: [:reworded(cased_like(words, verb))] }
+  }
+
+  new_name = if is_avoided { new_name_for(words, name.ingredient, sources) } else { none }
+  if is_avoided and new_name is none {
+    // In "bake the cookies", those are the dish itself.
+    is_dish = name.ingredient is :rich_baking | :bread | :pastry | :custard
+    is_listed = sources_named(name.ingredient, sources).any(source => source.plan is not none)
+    if is_dish and not is_listed { return none }
+    return Edit { start, end, pieces: [:forbidden(words)] }
+  }
+
+  meant = sources_meant(name.ingredient, tokens[name.first].text, is_avoided, sources)
+  if not meant.any(source => source.is_changed()) { return none }
+  named: Piece = if new_name is some(new) {
+    :reworded(cased_like(words, new))
+  } else {
+    :plain(words)
+  }
+
+  given = amount_before(step, tokens, unread, name, meant.flat_map(source => source.own_words))
+    else return Edit { start, end, pieces: [named] }
+
+  // A line's new amount is no use beside the name of what was replaced.
+  if meant is [source]
+      and is_avoided == (source.plan is not none)
+      and source.share(given.amount, name.ingredient) is some(measure) {
+    amount: List<Piece> = [:reworded(measure.words()), :plain(step[given.end..start])]
+    return Edit { start: given.start, end: given.phrase_end, pieces: amount + [named] }
+  }
+
+  new = new_name
+    else return Edit { start, end, pieces: [named, :plain(" "), :reworded("(check the list)")] }
+  in_place_of(step, tokens, given, new)
+}
+
+// This is none if nothing in the list replaces it.
+fn new_name_for(words: Str, named: Ingredient, sources: [Source]) -> Text? {
+  plans = sources_named(named, sources).filter_map(source => source.plan)
+  names = Set.of(plans.filter_map(plan => plan.swaps.first()?.name))
+  if names.is_empty() { return none }
+  if names.size > 1 or plans.any(plan => plan.swaps.is_empty()) { return "{words} replacement" }
+  plans[0].swaps[0].name
+}
+
+// Gives a replacement no amount, and says what it stands for.
+fn in_place_of(step: Str, tokens: [Token], given: StepAmount, new_name: Str) -> Edit {
+  at = tokens.partition_point(token => token.start < given.start)
+  article = if starts_sentence(step, tokens, at) {
+    "The "
+  } else if determiners.has(text_at(tokens, at - 1)) {
+    ""
+  } else {
+    "the "
+  }
+
+  (start, end) = (given.start, given.phrase_end)
+  old_words = " (in place of {step[start..end]})"
+  Edit { start, end, pieces: [:plain(article), :reworded(new_name), :plain(old_words)] }
+}
+
+const determiners: List<Text> = [
+  "the", "your", "another", "other", "first", "next", "last", "remaining", "reserved", "extra",
+  "additional", "further",
+]
 
 // Nobody needs dairy to cream the sugar, and a pan can be greased with something else.
 fn as_verb(mention: Mention, tokens: [Token]) -> Str? {
@@ -62,24 +143,6 @@ fn as_verb(mention: Mention, tokens: [Token]) -> Str? {
     "butter" => "grease"
     else => none
   }
-}
-
-// A method is loose with names, and says "the eggs" for yolks or "the cheese" for parmesan.
-fn plans_for(named: Ingredient, parts: [RewrittenPart]) -> List<Plan> {
-  var exact = List<Plan>(), similar = List<Plan>()
-  for done in parts {
-    for at, line in done.part.lines {
-      replacement = done.replacements[at] else continue
-      listed = line.ingredient else continue
-      is_a_cheese = named == :cheese and listed.kind is :hard_cheese | :soft_cheese
-      if listed == named { exact.push(replacement.plan) }
-      if is_a_cheese or (listed.kind == named.kind and named.kind != :other) {
-        similar.push(replacement.plan)
-      }
-    }
-  }
-
-  if exact.is_empty() { similar } else { exact }
 }
 
 fn cased_like(model: Str, words: Str) -> Text {

@@ -102,3 +102,70 @@ test "a step's amount is its share of the list's, or else is marked as old" (dra
     expect step == "Add {asked} (check the list) at 350°F."
   }
 }
+
+fn one_step(
+  step: Str,
+  ingredients: Str,
+  owned: [Ingredient],
+  avoided: List<Food> = [:egg, :dairy],
+) -> Text {
+  cupboard = holding(owned, avoided: avoided)
+  step_words(rewrite_method(step, rewritten(ingredients, :cake, cupboard), avoided)[0])
+}
+
+test "a share is worked out across units, and the whole is exactly the list's amount" {
+  expect one_step("Melt 4 tbsp butter", "1 stick butter", [:plant_butter])
+    == "Melt ¼ cup dairy-free butter"
+  expect one_step("Melt 4 oz of butter", "1 stick butter", [:oil])
+    == "Melt ½ cup minus 1 tbsp of vegetable oil"
+  expect one_step("Add 5 tbsp + 1 tsp milk", "1/3 cup milk", [:oat_milk]) == "Add ⅓ cup oat milk"
+  expect one_step("Add 1 cup milk (240 ml).", "2 cups milk", [:oat_milk]) == "Add 1 cup oat milk."
+  expect one_step("Add 1 cup milk (45 C).", "2 cups milk", [:oat_milk])
+    == "Add 1 cup oat milk (45 C)."
+  expect one_step("Add 90000 eggs", "99999 eggs", [:silken_tofu]) == "Add 22500 cups silken tofu"
+}
+
+test "yolks and whites share out whole eggs" {
+  expect one_step("Beat 3 yolks, then 3 whites", "3 eggs", [:silken_tofu])
+    == "Beat ¼ cup silken tofu, then ½ cup silken tofu"
+  expect one_step("Beat 2 eggs", "4 yolks", [:silken_tofu]) == "Beat 2 tbsp + 2 tsp silken tofu"
+  expect one_step("Beat 2 whites", "4 yolks", [:silken_tofu])
+    == "Beat the silken tofu (in place of 2 whites)"
+}
+
+test "an amount isn't guessed at when the line has none, or several lines could be meant" {
+  list = each("butter", "1 knob butter", "1 cup butter\nFrosting:\n2 tbsp butter", "1 tbsp butter")
+  expect one_step("Add 2 tbsp soft butter.", list, [:oil])
+    == "Add the vegetable oil (in place of 2 tbsp soft butter)."
+}
+
+test "a cheese that's named is one line's, but plain cheese could be any" {
+  list = "3 cups cheddar\n1 cup {each("mozzarella", "parmesan")}"
+  expect one_step("Add 1 1/2 cups cheddar cheese, then 1 cup cheese", list, [:nutritional_yeast])
+    == "Add ½ cup nutritional yeast, then the nutritional yeast (in place of 1 cup cheese)"
+}
+
+test "what stands in for an old amount fits its sentence" {
+  expect one_step("2 eggs go in. Add the remaining 1 egg, or an egg.", "3 eggs", [:flaxseed])
+    == "The flax egg (in place of 2 eggs) go in. Add the remaining flax egg (in place of 1 egg), or the flax egg (in place of an egg)."
+}
+
+test "an adjusted line is followed under a looser name, but not under another thing's" {
+  cut = "¼ cup + 2 tbsp"
+  expect one_step(
+    "Add 1/2 cup milk",
+    "2 eggs\n1/2 cup skim milk\n1 cup sugar",
+    [:applesauce],
+    avoided: [:egg],
+  ) == "Add {cut} milk"
+  expect one_step(
+    "Add 1/2 cup chicken broth, and boil 1/2 cup water",
+    "2 eggs\n1/2 cup chicken stock\n1 cup sugar",
+    [:applesauce],
+  ) == "Add {cut} chicken broth, and boil 1/2 cup water"
+}
+
+test "an amount is marked if its line was replaced and the step's name for it wasn't" {
+  expect one_step("Add 1 cup milk", "1 cup soy milk", [:oat_milk], avoided: [:soy])
+    == "Add 1 cup milk (check the list)"
+}

@@ -32,6 +32,7 @@ pub data RewrittenPart {
   // This is everything in the new recipe that the table knows.
   items: List<Item>,
   tallies: List<Tally>,
+  units: Units,
 }
 
 pub fn rewrite(recipe: Recipe, answers: Answers, cupboard: Cupboard) -> List<RewrittenPart> {
@@ -121,7 +122,7 @@ fn rewrite_part(part: Part, answers: Answers, cupboard: Cupboard, units: Units) 
     adjustment: adjustments.get(substance),
   })
 
-  RewrittenPart { part, replacements, items, tallies }
+  RewrittenPart { part, replacements, items, tallies, units }
 }
 
 fn replacement_for(line: Line, part: Part, answers: Answers, cupboard: Cupboard) -> Replacement? {

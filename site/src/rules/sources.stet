@@ -1,0 +1,108 @@
+// Finds the lines of the ingredient list that a name in the method stands for.
+
+import ./amounts { Amount }
+import ./balance { Item }
+import ./ingredients { Ingredient }
+import ./lines { Line }
+import ./measures { Measure, Units, Volume }
+import ./mentions { find_mentions }
+import ./plans { Plan }
+import ./rewrite { RewrittenPart }
+import ./tokens { tokenize }
+
+// A line of the old list, and what became of it.
+pub data Source {
+  line: Line,
+  listed: Ingredient,
+  // These come before the name on the line, as "chicken" does in "chicken stock".
+  own_words: List<Text>,
+  // This is none if the line is kept.
+  plan: Plan?,
+  // This is the first thing that the new list has for the line, which the method names.
+  item: Item?,
+  units: Units,
+}
+
+pub fn sources_of(parts: [RewrittenPart]) -> List<Source> {
+  var sources = List<Source>()
+  for done in parts {
+    for at, line in done.part.lines {
+      listed = line.ingredient else continue
+      sources.push(Source {
+        line,
+        listed,
+        own_words: words_before_name(line),
+        plan: done.replacements[at]?.plan,
+        item: done.items.first_where(item => item.line == some(at)),
+        units: done.units,
+      })
+    }
+  }
+
+  sources
+}
+
+fn words_before_name(line: Line) -> List<Text> {
+  tokens = tokenize(line.name)
+  name = find_mentions(tokens).first_where(one => one.ingredient == line.ingredient) else return []
+  tokens[..name.first].map(token => token.text).filter(word => word is not "," | "and" | "or")
+}
+
+// A method is loose with names, and says "the eggs" for yolks or "the cheese" for parmesan.
+pub fn sources_named(named: Ingredient, sources: [Source]) -> List<Source> {
+  exact = sources.filter(source => source.listed == named)
+  if exact.is_empty() { sources.filter(source => is_like(source.listed, named)) } else { exact }
+}
+
+fn is_like(listed: Ingredient, named: Ingredient) -> Bool {
+  (named == :cheese and listed.kind is :hard_cheese | :soft_cheese)
+    or (named == :oil and listed == :coconut_oil)
+    or (listed.kind == named.kind and named.kind != :other)
+}
+
+// The lines that an amount could be drawn from. `word` is the first of the name in the step.
+pub fn sources_meant(
+  named: Ingredient,
+  word: Str,
+  is_avoided: Bool,
+  sources: [Source],
+) -> List<Source> {
+  // Any cheese could be "the cheese", but "the cheddar" isn't the mozzarella.
+  if word is "cheese" | "oil" {
+    return sources.filter(source => is_like(source.listed, named))
+  }
+
+  found = sources_named(named, sources)
+  if named == :cheese {
+    by_variety = found.filter(source => tokenize(source.line.name).any(one => one.text == word))
+    return if by_variety.is_empty() { found } else { by_variety }
+  }
+
+  // "The milk" may be oat milk, but "the water" isn't the stock.
+  if is_avoided or word is "milk" | "butter" { return found }
+  found.filter(source => source.listed == named)
+}
+
+// It was replaced, or adjusted for balance.
+pub fn Source.is_changed(self) -> Bool {
+  @plan is not none or @item?.quantity is some(:measured(_))
+}
+
+// What the new list has for an amount of the old line. It's none if that can't be worked out.
+pub fn Source.share(self, amount: Amount?, named: Ingredient) -> Measure? {
+  item = try @item
+  :measured(measure) = item.quantity else return none
+  if @plan is some(plan) and plan.swaps[0].portions.size > 1 { return none }
+  (part, whole) = (try @volume_asked(try amount, named), try @line.volume())
+
+  // Thirds are read to three places, so "5 tbsp + 1 tsp" has to pass for all of "1/3 cup".
+  is_all = (part - whole).abs() * 500 <= whole
+  if part > whole and not is_all { return none }
+  measure.share(if is_all { whole } else { part }, whole, item.ingredient, @units)
+}
+
+// A yolk is a part of a whole egg, and no part of a white.
+fn Source.volume_asked(self, amount: Amount, named: Ingredient) -> Volume? {
+  if named is not :egg_yolk | :egg_white { return amount.volume(@listed) }
+  if @listed == :egg or @listed == named { amount.volume(named) } else { none }
+}
