@@ -193,3 +193,53 @@ test "a mixture says what it stands for, and a metric recipe's steps stay metric
   expect tab.texts(css(".entry")).has("185 ml vegetable oil")
   expect steps(tab) == ["Add the flax egg (in place of 2 eggs).", "Stir in 75 ml vegetable oil."]
 }
+
+test "a line's second use is asked about, and its job is lost if nothing does it" {
+  tab = at_recipe(
+    "2 cups flour\n1 tbsp baking powder\n3/4 cup milk, plus 2 tbsp for brushing",
+    ["Rolled or patted, then baked", "Stirred or beaten in", "Brushed on top"],
+    [],
+  )
+
+  expect tab.texts(css(".entry"))
+    == ["2 cups flour", "1 tbsp baking powder", "⅔ cup water", "Leave it out"]
+  expect tab.texts(css(".loss strong")) == [
+    "Lost: the richness from “3/4 cup milk”.",
+    "Lost: the browning from “2 tbsp milk for brushing”.",
+  ]
+  expect tab.is_visible("1 of 3 jobs covered")
+}
+
+test "more for the pan gets a replacement of its own" {
+  tab = at_recipe(
+    "2 cups flour\n1 cup sugar\n1/2 cup butter (plus more for the pan)",
+    ["Baked until it rises", "Melted or stirred in", "Used to grease the pan"],
+    ["vegetable oil"],
+  )
+
+  expect tab.texts(css(".ingredient"))[2..] == [
+    "½ cup minus 1 tbsp vegetable oil was 1/2 cup butter",
+    "vegetable oil, as needed was more butter for the pan This is for the pan.",
+    "1 tbsp + 1 tsp water added for balance Add it with the other wet ingredients.",
+  ]
+  expect tab.texts(css(".job"))
+    == ["Enriches vegetable oil", "Flavors lost", "Stops sticking vegetable oil"]
+  expect tab.is_visible("2 of 3 jobs covered")
+  tab.click("Copy as text")
+  expect tab.copied()?.contains("- vegetable oil, as needed (was more butter for the pan)") == true
+}
+
+test "the first use of a kept line counts in the balance" {
+  tab = at_cupboard(
+    "2 eggs\n1/2 cup milk, plus more for brushing\n1 cup sugar\n2 cups flour",
+    stirred_into_cake,
+  )
+  tab.click("Your recipe")
+  tab.click("Dairy")
+  tab.click("What you have")
+  _ = own_only(tab, ["applesauce", "vegetable oil"])
+  tab.click("See the recipe")
+  expect tab.texts(css(".is-adjusted")) == ["⅓ cup milk adjusted from 1/2 cup milk"]
+  expect tab.texts(css(".is-kept")) == ["more milk for brushing", "1 cup sugar", "2 cups flour"]
+  expect tab.texts(css(".differences li")) == ["Applesauce makes it softer and a little sweeter."]
+}
