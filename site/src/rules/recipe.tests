@@ -1,3 +1,6 @@
+import ./foods { Food }
+import ./helpers { holding, rewritten }
+
 fn outline(text: Str) -> List<Text> {
   read_recipe(text).parts
     .map(part => "{part.heading}: {part.lines.map(line => line.text).join(" / ")}")
@@ -44,3 +47,59 @@ test "any jumble of recipe words can be read, and no two lines share a key" (pic
 }
 
 test "any text can be read" (text: Text) { _ = read_recipe(text) }
+
+table FirstUse | words: Str                        | name: Str {
+  milk         | "3/4 cup milk"                    | "milk"
+  two_parts    | "1 cup plus 2 tbsp milk"          | "milk"
+  restated     | "1/2 cup (1 stick) butter"        | "butter"
+  prepared     | "100 g unsalted butter, softened" | "unsalted butter"
+  either       | "1 cup butter or margarine"       | "butter or margarine"
+  name_first   | "Butter, 100 g"                   | "butter"
+  unmeasured   | "cream"                           | "cream"
+  after_eggs   | "2 eggs plus 1 yolk"              | "yolk"
+  kept         | "2 cups flour"                    | "flour"
+  unknown      | "100 g Stork"                     | "Stork"
+}
+
+table More | words: Str {
+  more     | "more"
+  extra    | "extra"
+  spoons   | "2 tbsp"
+  two_part | "1 tbsp + 1 tsp"
+  grams    | "15g"
+  one      | "1"
+}
+
+table Purpose | words: Str {
+  brushing    | "for brushing"
+  pan         | "for the pan"
+  pastry      | "for brushing the pastry"
+  serve       | "to serve"
+  thin        | "to thin"
+}
+
+table Joint | opening: Str | closing: Str {
+  comma     | ", plus "    | ""
+  bare      | " plus "     | ""
+  sign      | " + "        | ""
+  bracket   | " (plus "    | ")"
+  both      | " (+"        | ")"
+}
+
+data TwoUses { first: FirstUse, joint: Joint, more: More, purpose: Purpose }
+
+test "a line with two uses comes out as it would on two lines" (line: TwoUses) {
+  (first, more, purpose) = (line.first.words, line.more.words, line.purpose.words)
+  one = "{first}{line.joint.opening}{more} {purpose}{line.joint.closing}\n1 egg"
+  two = "{first}\n{more} {line.first.name} {purpose}\n1 egg"
+  cupboard = holding([:oil, :flaxseed], avoided: each([Food.egg].list(), [:egg, :dairy]))
+  (got, wanted) = (rewritten(one, :cake, cupboard)[0], rewritten(two, :cake, cupboard)[0])
+  expect got.part.lines.map(reading) == wanted.part.lines.map(reading)
+  expect got.replacements == wanted.replacements
+  expect got.items == wanted.items and got.tallies == wanted.tallies
+  expect Set.of(got.part.lines.map(each_one => each_one.key)).size == got.part.lines.size
+}
+
+fn reading(line: Line) -> (Ingredient?, Int?, List<Ingredient>, List<Text>, Bool) {
+  (line.ingredient, line.amount?.size, line.others, line.unknown_words, line.is_on_the_side)
+}
