@@ -49,7 +49,8 @@ These hold for every recipe as it has been read, every diet and every cupboard.
 
 ### Only tested
 
-- Reading a recipe: its amounts, its ingredients, and the warnings on lines that aren't understood.
+- Reading a recipe: its amounts, its ingredients, a line's second use, and the warnings on lines
+  that aren't understood.
 - Which jobs an ingredient has in each dish, how much of a swap is used, and that balancing makes
   the changes that it should. A cut stops at about half, and the page says if that falls well short.
 - That the interview loses no more jobs than a list of your whole cupboard would.
@@ -62,6 +63,17 @@ no kitchen has tried them, and brands differ, so read your labels. The page show
 
 It reads English, and can only avoid what it recognizes. It warns of an unknown word in an
 ingredient's name, but not of one after a comma or a bracket, or in the method.
+
+## A line with two uses
+
+"1/2 cup butter, plus more for the pan" is read as two lines, "1/2 cup butter" and "more butter for
+the pan". Each has its own question, jobs and replacement. A second use is "plus" or "+", then
+"more", "extra" or an amount, then a purpose that begins with "for" or "to", and it may be in
+brackets. "1 cup plus 2 tbsp milk" is one amount, and "plus more as needed" isn't a second use.
+
+A correction to the first use goes for the second too, unless that has its own. As on any line,
+there's no question where the dish allows one answer, so in a cake, milk "for brushing" is taken to
+be stirred in if it has to be replaced.
 
 ## Amounts in the method
 

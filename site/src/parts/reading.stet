@@ -67,7 +67,7 @@ view Correction(card: Card, line: Line, on.close) {
   })
 
   fn correct(ingredient: Ingredient?) {
-    saved.correct_line(card.id, line.key, ingredient)
+    saved.correct_line(card.id, line.correction_key, ingredient)
     on.close()
   }
 
@@ -86,7 +86,7 @@ view Correction(card: Card, line: Line, on.close) {
       view row(ingredient) { {ingredient.label} }
     </combobox.Combobox>
     <footer>
-      if card.corrections.has(line.key) {
+      if card.corrections.has(line.correction_key) {
         <button on.click={correct(none)}>"Undo my correction"</button>
       }
       <button on.click={on.close()}>"Cancel"</button>

@@ -112,7 +112,7 @@ fn past_restatement(tokens: [Token], at: Size) -> Size {
   again.end + closing + 1
 }
 
-fn past(tokens: [Token], start: Size, skipped: [Text]) -> Size {
+pub fn past(tokens: [Token], start: Size, skipped: [Text]) -> Size {
   var at = start
   while at < tokens.size and skipped.has(tokens[at].text) { at += 1 }
   at

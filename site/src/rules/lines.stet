@@ -11,6 +11,8 @@ import ./tokens { Token, text_at, tokenize }
 pub data Line {
   // The cook's answers about a line are filed under its key.
   key: Text,
+  // So is her correction, except that a first use's is filed under the whole of what she wrote.
+  correction_key: Text,
   text: Text,
   // This is the text without its amount.
   name: Text,
@@ -32,6 +34,7 @@ pub fn read_line(text: Str, key: Str) -> Line {
   name = if found is some(place) { without(text, tokens, place) } else { "{text}" }
   Line {
     key,
+    correction_key: key,
     text,
     name,
     amount: found?.amount,
@@ -92,7 +95,7 @@ fn without_second_amount(name: Str) -> Text {
 
 // A line is about the first thing that it names. Where names run together, the last one says what
 // that is, so "vanilla Greek yogurt" is yogurt and "chicken stock" is stock.
-fn main_mention(tokens: [Token], mentions: [Mention]) -> Mention? {
+pub fn main_mention(tokens: [Token], mentions: [Mention]) -> Mention? {
   var main = try mentions.first()
   for next in mentions[1..] {
     between = tokens[main.last + 1..next.first]

@@ -5,13 +5,14 @@ import ./ingredients { Ingredient, Kind }
 import ./lines { Line, read_line }
 import ./measures { Units }
 import ./mentions { find_mentions }
-import ./tokens { text_at, tokenize }
+import ./tokens { Token, text_at, tokenize }
+import ./uses { as_second_use, is_plus, read_opening, uses_in }
 
 // Each part is cooked in its own way and balanced by itself. The first may have no heading.
 pub data Part { heading: Text, lines: List<Line> }
 pub data Recipe { parts: List<Part>, units: Units }
 
-// `corrections` has what the cook has said that a line is, by its key.
+// `corrections` has what the cook has said that a line is, by its correction key.
 pub fn read_recipe(text: Str, corrections: Map<Text, Ingredient> = Map()) -> Recipe {
   var parts: List<Part> = [Part { heading: "", lines: [] }]
   var times_seen = Map<Text, Int>()
@@ -19,26 +20,43 @@ pub fn read_recipe(text: Str, corrections: Map<Text, Ingredient> = Map()) -> Rec
     (heading, rest) = cut_heading(without_bullet(written))
     if heading is some(words) { parts.push(Part { heading: words, lines: [] }) }
     edit part = parts[parts.size - 1]
-    for (piece, is_mixed_with_last) in split_line(rest) {
+
+    // A second use is whatever she has said that the first one is, unless it's corrected itself.
+    var correction: Ingredient? = none
+    for (piece, joint) in split_line(rest) {
       // A key doesn't depend on a line's position, so answers survive edits to other lines.
       place = "{part.heading}/{piece}"
       times_seen.get_or_insert(place, 0) += 1
-      var line = read_line(piece, "{place}/{times_seen[place]}")
+      key = "{place}/{times_seen[place]}"
 
-      // The water in "1 egg beaten with 1 tbsp water" goes wherever the egg does.
-      if is_mixed_with_last { line.is_on_the_side = true }
-      part.lines.push(
-        if corrections.get(line.key) is some(is_really) {
-          line.corrected_to(is_really)
-        } else {
-          line
-        }
-      )
+      // "2 tbsp for brushing the pastry" has been cut off already, since it names a food.
+      first = if is_plus(joint) { part.lines.last() } else { none }
+      words = first.map(line => as_second_use(piece, line) else "{piece}") else "{piece}"
+      if words == piece { correction = none }
+      correction = corrections.get(key) else correction
+      for use in read_uses(words, key) {
+        is_really = corrections.get(use.correction_key) else correction
+        var line = if is_really is some(ingredient) { use.corrected_to(ingredient) } else { use }
+
+        // The water in "1 egg beaten with 1 tbsp water" goes wherever the egg does.
+        if joint == "with" { line.is_on_the_side = true }
+        part.lines.push(line)
+      }
     }
   }
 
   parts.retain(part => not part.lines.is_empty())
   Recipe { units: usual_units(parts), parts }
+}
+
+// Each use has a key of its own, since an answer about the whole line could be about any of them.
+fn read_uses(words: Str, key: Str) -> List<Line> {
+  uses = uses_in(words)
+  if uses.size == 1 { return [read_line(words, key)] }
+  var lines = List<Line>()
+  for at, use in uses { lines.push(read_line(use, "{key}/use {at + 1}")) }
+  lines[0].correction_key = key
+  lines
 }
 
 pub fn Recipe.lines(self) -> List<Line> { @parts.flat_map(part => part.lines) }
@@ -80,25 +98,43 @@ fn cut_heading(line: Str) -> (Str?, Str) {
 
 // "2 eggs plus 1 yolk" is two lines, but "1 cup buttermilk, or 1 cup milk plus 1 tbsp vinegar" is
 // one.
-// Each piece comes with whether it followed the word "with".
-fn split_line(line: Str) -> List<(Str, Bool)> {
+// Each piece comes with the word before it, such as "with".
+fn split_line(line: Str) -> List<(Str, Text)> {
   if line.is_blank() { return [] }
   tokens = tokenize(line)
   mentions = find_mentions(tokens)
-  var pieces = List<(Str, Bool)>(), first = 0
+  var pieces = List<(Str, Text)>(), first = 0
   for at, token in tokens {
     if token.text is "(" | "or" { break }
     if token.text is not "and" | "plus" | "with" | "+" | "&" | "," | ";" { continue }
     if read_amount(tokens, at + 1) is none { continue }
     is_after_name = mentions.any(mention => first <= mention.first < at)
-    if not is_after_name or not mentions.any(mention => mention.first > at) { continue }
+    is_after_use = first < at
+      and is_plus(text_at(tokens, first - 1))
+      and read_opening(tokens[first..at]) is not none
+    if not (is_after_name or is_after_use) { continue }
+
+    // In "Butter, 100 g, plus more for the cake tin", the 100 g isn't of cake.
+    end = if token.text == "," { second_use_at(tokens, at) } else { tokens.size }
+    if not mentions.any(mention => at < mention.first < end) { continue }
 
     piece = line[tokens[first].start..token.start].trim().trim_suffix(",")
-    pieces.push((piece, text_at(tokens, first - 1) == "with"))
+    pieces.push((piece, text_at(tokens, first - 1)))
     first = at + 1
   }
 
   last = tokens.get(first) else return pieces
-  pieces.push((line[last.start..], text_at(tokens, first - 1) == "with"))
+  pieces.push((line[last.start..], text_at(tokens, first - 1)))
   pieces
+}
+
+// This is the end of the line if there's no second use after `from`.
+fn second_use_at(tokens: [Token], from: Size) -> Size {
+  for at in from..tokens.size {
+    if not is_plus(tokens[at].text) { continue }
+    opening = read_opening(tokens[at + 1..]) else continue
+    if opening.end == opening.purpose { return at }
+  }
+
+  tokens.size
 }

@@ -37,7 +37,7 @@ test "a correction applies to one line, even where two read the same" {
 
 const scraps: List<Text> = [
   "1", "½", "1/2", "cup", "g", "egg", "milk", "half", "and", "a", "plus", "for", "the", "or", "é",
-  "(", ")", ",", ":", "-", "/", ".", "\n", " ", " ", " ",
+  "(", ")", ",", ":", "-", "/", ".", "\n", " ", " ", " ", " plus more for ", "+ 1 to ",
 ]
 
 test "any jumble of recipe words can be read, and no two lines share a key" (picks: List<u8>) {
@@ -102,4 +102,53 @@ test "a line with two uses comes out as it would on two lines" (line: TwoUses) {
 
 fn reading(line: Line) -> (Ingredient?, Int?, List<Ingredient>, List<Text>, Bool) {
   (line.ingredient, line.amount?.size, line.others, line.unknown_words, line.is_on_the_side)
+}
+
+test "each use is written out with the ingredient's name" {
+  expect outline("3/4 cup milk, plus 2 tbsp for brushing")
+    == [": 3/4 cup milk / 2 tbsp milk for brushing"]
+  expect outline("1 cup (plus 2 tbsp (30 ml) for brushing) milk, warmed")
+    == [": 1 cup milk, warmed / 2 tbsp (30 ml) milk for brushing"]
+  expect outline("1 cup butter (cold, plus a little extra, melted, for the tin)")
+    == [": 1 cup butter (cold) / extra butter, melted, for the tin"]
+  expect outline("2 large eggs, plus 1 to glaze") == [": 2 large eggs / 1 large egg to glaze"]
+  expect outline("2 eggs (plus an extra 1 yolk for the top)") == [": 2 eggs / 1 yolk for the top"]
+  expect outline("1 cup butter, plus extra butter for greasing")
+    == [": 1 cup butter / extra butter for greasing"]
+  expect outline("1 egg, plus 1 for brushing, beaten with 1 tbsp water")
+    == [": 1 egg / 1 egg for brushing, beaten / 1 tbsp water"]
+  expect outline("2 tbsp butter for the sauce, plus more for the pan, plus 1 tbsp to serve")
+    == [": 2 tbsp butter for the sauce / more butter for the pan / 1 tbsp butter to serve"]
+}
+
+test "a plus that brings no second use leaves the line whole" {
+  line = each(
+    "1 cup plus 2 tbsp milk for the sauce",
+    "1 cup (2 sticks) plus 2 tbsp butter, for the crust",
+    "Milk: 1 cup plus 2 tbsp",
+    "1 cup milk, plus more as needed",
+    "1 cup buttermilk (or milk plus 1 tbsp vinegar to sour it)",
+    "plus more for the pan",
+  )
+
+  expect outline(line) == [": {line}"]
+}
+
+test "a correction to a line goes for both uses, but one to the second use stays there" {
+  text = "100 g Stork, plus {each("more for the pan", "20 g for the cake tin")}\n100 g Stork"
+  var corrections = Map<Text, Ingredient>()
+  corrections["/{text.lines()[0]}/1"] = :margarine
+  lines = read_recipe(text, corrections).lines()
+  expect lines.map(line => line.ingredient)
+    == [some(Ingredient.margarine), some(Ingredient.margarine), none]
+  corrections[lines[1].correction_key] = :oil
+  expect read_recipe(text, corrections).lines().map(line => line.ingredient)
+    == [some(Ingredient.margarine), some(Ingredient.oil), none]
+}
+
+test "a second use whose purpose names a food is corrected with the first too" {
+  corrections = Map.of(["/1 cup milk/1"], key => ("{key}", Ingredient.oat_milk))
+  lines = read_recipe("1 cup milk, plus 2 tbsp for the pastry\n1 egg", corrections).lines()
+  expect lines.map(line => line.ingredient)
+    == [some(Ingredient.oat_milk), some(Ingredient.oat_milk), some(Ingredient.egg)]
 }

@@ -31,3 +31,19 @@ test "a line that the table doesn't know is flagged, and can be corrected and pu
   tab.click("Undo my correction")
   expect tab.count(css(".why")) == 0 and tab.count(css(".caution")) == 1
 }
+
+// This is how the page saved a recipe when such a line was read as one.
+const saved_as_one_line = `{"avoided":["egg","dairy"],"stock":[],"next_id":2,"cards":[{"id":1,"title":"","ingredients":"100 g Stork, plus more for the pan","method":"","corrections":{"/100 g Stork, plus more for the pan/1":"margarine"},"answers":{"dishes":{"":"cake"},"handlings":{"/100 g Stork, plus more for the pan/1":"greasing"}}}]}`
+
+test "a saved line with two uses keeps its correction, and is asked about again" {
+  tab = open_tab("/")
+  tab.store(:local, "kitchen", saved_as_one_line)
+  tab.visit("/recipes/1")
+  expect tab.texts(css(".avoided .text")) == ["100 g Stork", "more Stork for the pan"]
+  tab.click("Start the interview")
+  expect tab.texts(css(".eyebrow")) == ["100 g Stork"]
+  tab.click("Your recipe")
+  tab.click("Change how “100 g Stork” is read")
+  tab.click("Undo my correction")
+  expect tab.count(css(".avoided")) == 0 and tab.count(css(".caution")) == 2
+}
