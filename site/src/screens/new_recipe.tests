@@ -243,3 +243,19 @@ test "the first use of a kept line counts in the balance" {
   expect tab.texts(css(".is-kept")) == ["more milk for brushing", "1 cup sugar", "2 cups flour"]
   expect tab.texts(css(".differences li")) == ["Applesauce makes it softer and a little sweeter."]
 }
+
+test "cream and butter are verbs on a card that leaves out the word the" {
+  tab = at_recipe(
+    "1 cup shortening\n1 cup sugar\n2 tbsp butter\n2 cups flour",
+    ["Baked flat or dense", "Melted or stirred in"],
+    ["vegetable oil"],
+    method: "Cream shortening and sugar.\nButter 2 loaf pans.\nButter baking dish.\nServe with cream.",
+  )
+
+  expect steps(tab) == [
+    "Beat shortening and sugar.",
+    "Grease 2 loaf pans.",
+    "Grease baking dish.",
+    "Serve with cream (leave this out).",
+  ]
+}
