@@ -169,3 +169,28 @@ test "an amount is marked if its line was replaced and the step's name for it wa
   expect one_step("Add 1 cup milk", "1 cup soy milk", [:oat_milk], avoided: [:soy])
     == "Add 1 cup milk (check the list)"
 }
+
+const card_words: List<Text> = [
+  "shortening", "2", "loaf", "pans", "baking", "dish", "9x13", "well", "and", "flour", "sugar",
+  "in", "large", "bowl", "½", "until", "light", "bottom", "of", "ramekins", "sides", "together",
+]
+
+test "cream and butter start a sentence as verbs, whatever they're done to" (
+  first: u8,
+  others: List<u8>,
+) {
+  object = ([first] + others.first_items(3).list())
+    .map(pick => "{card_words[pick % card_words.size]}")
+    .join(" ")
+  before = each("", "Step 1: ", "2) ", "Sift. ", "Heat to 180 C. ", "Be quick! ")
+  (verb, instead) = each(("Cream", "Beat"), ("Butter", "Grease"))
+  expect one_step("{before}{verb} {object}.", "1 cup butter", [:oil])
+    == "{before}{instead} {object}."
+}
+
+test "butter is never a verb where it's a thing to be added" {
+  before = each("Add", "Add 1 c.", "Add 16 Tbsp.", "Beat sugar and", "Mix flour,")
+  after = each("slowly", "to bowl", "and sugar", "together", "a little at a time")
+  expect one_step("{before} butter {after}.", "1 cup butter", [:plant_butter])
+    .ends_with(" dairy-free butter {after}.")
+}
