@@ -100,6 +100,14 @@ by the list:
 - With a point and then a capital, "1 c. Milk", which is read as two sentences. Names such as
   Parmesan are an exception.
 
+## "Cream" and "Butter" as verbs
+
+At the start of a sentence they're verbs, and become "Beat" and "Grease", unless the next thing is
+punctuation, "or", "is", "goes", "should", "must", "can", "may" or "will". So "Butter should be
+soft" comes out right, but "Butter and eggs should be cold" or "Cream makes it richer" is taken for
+an order. "Cream cheese" is always the cheese. Within a sentence they're verbs only in such phrases
+as "then butter a tin", and "and cream together" is always taken for one.
+
 ## Where the brief was silent
 
 - The table takes the careful view. Bread, margarine and chocolate count as dairy, and oats as

@@ -62,7 +62,7 @@ fn edit_for(
   (start, end) = (tokens[name.first].start, tokens[name.last].end)
   words = step[start..end]
   is_avoided = not is_allowed(name.ingredient, avoided)
-  if is_avoided and as_verb(name, tokens) is some(verb) {
+  if is_avoided and as_verb(step, tokens, name) is some(verb) {
     return Edit { start, end, pieces: [:reworded(cased_like(words, verb))] }
   }
 
@@ -130,18 +130,42 @@ const determiners: List<Text> = [
 ]
 
 // Nobody needs dairy to cream the sugar, and a pan can be greased with something else.
-fn as_verb(mention: Mention, tokens: [Token]) -> Str? {
-  word = text_at(tokens, mention.first)
+fn as_verb(step: Str, tokens: [Token], name: Mention) -> Str? {
+  word = text_at(tokens, name.first)
   if word == "buttered" { return "greased" }
-  before = text_at(tokens, mention.first - 1)
-  after = text_at(tokens, mention.last + 1)
-  is_clause_start = before is "" | "." | "," | ";" | ":" | "and" | "then" | "lightly" | "generously"
-  has_object = after is "the" | "a" | "an" | "together" | "two" | "your" | "butter" | "sugar"
-  if mention.first != mention.last or not is_clause_start or not has_object { return none }
-  match word {
-    "cream" => "beat"
-    "butter" => "grease"
-    else => none
+  if word is not "cream" | "butter" or name.first != name.last { return none }
+  is_verb = if opens_sentence(step, tokens, name.first) {
+    reads_as_order(tokens, name.first)
+  } else {
+    starts_clause(tokens, name.first)
+  }
+
+  if not is_verb { return none }
+  if word == "cream" { "beat" } else { "grease" }
+}
+
+// The same as starting one, but a step's number may come first, as in "2", "2)" or "Step 2:".
+fn opens_sentence(step: Str, tokens: [Token], at: Size) -> Bool {
+  is_after_number = at <= 3
+    and tokens[..at].all(token => token.text == "step" or not token.is_word())
+    and (text_at(tokens, at - 1) is ")" | ":" or step[tokens[at].start] is 'A'..='Z')
+  is_after_number or starts_sentence(step, tokens, at)
+}
+
+// Old cards leave out "the", so anything may follow but a sign that it's the sentence's subject.
+fn reads_as_order(tokens: [Token], at: Size) -> Bool {
+  text_at(tokens, at + 1) is not "" | "." | "," | ":" | ";" | "(" | "or" | "is" | "goes" | "should"
+    | "must" | "can" | "may" | "will"
+}
+
+// Within a sentence it takes more to be sure, as in "and cream the sugar".
+fn starts_clause(tokens: [Token], at: Size) -> Bool {
+  (before, after) = (text_at(tokens, at - 1), text_at(tokens, at + 1))
+  if before is not "," | ";" | ":" | "and" | "then" | "lightly" | "generously" { return false }
+  match after {
+    "together" => tokens[at].text == "cream"
+    "a" => text_at(tokens, at + 2) != "little"
+    else => after is "the" | "an" | "two" | "your" | "butter" | "sugar"
   }
 }
 

@@ -182,7 +182,7 @@ test "cream and butter start a sentence as verbs, whatever they're done to" (
   object = ([first] + others.first_items(3).list())
     .map(pick => "{card_words[pick % card_words.size]}")
     .join(" ")
-  before = each("", "Step 1: ", "2) ", "Sift. ", "Heat to 180 C. ", "Be quick! ")
+  before = each("", "Step 1: ", "2) ", "2 ", "Sift. ", "Heat to 180 C. ", "Be quick! ")
   (verb, instead) = each(("Cream", "Beat"), ("Butter", "Grease"))
   expect one_step("{before}{verb} {object}.", "1 cup butter", [:oil])
     == "{before}{instead} {object}."
@@ -193,4 +193,18 @@ test "butter is never a verb where it's a thing to be added" {
   after = each("slowly", "to bowl", "and sugar", "together", "a little at a time")
   expect one_step("{before} butter {after}.", "1 cup butter", [:plant_butter])
     .ends_with(" dairy-free butter {after}.")
+}
+
+test "a sentence may still be about the butter, or start with cream cheese" {
+  list = "1 cup butter\n8 oz cream cheese"
+  owned: List<Ingredient> = [:plant_butter, :plant_cream_cheese]
+  expect one_step(
+    "Butter should be soft. Cream cheese goes on top. Cream, if you like.",
+    list,
+    owned,
+  )
+    == "Dairy-free butter should be soft. Dairy-free cream cheese goes on top. Cream (leave this out), if you like."
+  expect one_step("heat to 180c. butter 2 tins", list, owned) == "heat to 180c. grease 2 tins"
+  expect one_step("Cream 1/2 c. butter. Cream butter and sugar.", list, owned)
+    == "Beat ½ cup dairy-free butter. Beat dairy-free butter and sugar."
 }

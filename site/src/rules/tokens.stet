@@ -33,7 +33,9 @@ pub fn text_at(tokens: [Token], at: Int) -> Text { tokens.get(at)?.text else "" 
 // The point in "1 c. butter" doesn't end a sentence, but the one in "to 180 C. Butter a tin" does.
 pub fn starts_sentence(line: Str, tokens: [Token], at: Size) -> Bool {
   if text_at(tokens, at - 1) != "." { return text_at(tokens, at - 1) is "" | "!" | "?" }
-  if not shortened.has(text_at(tokens, at - 2)) { return true }
+  (number, unit) = (text_at(tokens, at - 3), text_at(tokens, at - 2))
+  is_celsius = unit == "c" and (number is "°" | "degrees" or (number.to_int() else 0) >= 100)
+  if is_celsius or not shortened.has(unit) { return true }
   word = line[tokens[at].start..tokens[at].end]
   has_one_capital = word[0] is 'A'..='Z' and word.get(1) is some('a'..='z')
   has_one_capital and not proper_names.has(tokens[at].text)
