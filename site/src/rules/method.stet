@@ -110,7 +110,8 @@ fn new_name_for(words: Str, named: Ingredient, sources: [Source]) -> Text? {
 
 // Gives a replacement no amount, and says what it stands for.
 fn in_place_of(step: Str, tokens: [Token], given: StepAmount, new_name: Str) -> Edit {
-  at = tokens.partition_point(token => token.start < given.start)
+  var at = tokens.partition_point(token => token.start < given.start)
+  if text_at(tokens, at - 1) == "about" { at -= 1 }
   article = if starts_sentence(step, tokens, at) {
     "The "
   } else if determiners.has(text_at(tokens, at - 1)) {
@@ -119,7 +120,7 @@ fn in_place_of(step: Str, tokens: [Token], given: StepAmount, new_name: Str) -> 
     "the "
   }
 
-  (start, end) = (given.start, given.phrase_end)
+  (start, end) = (tokens[at].start, given.phrase_end)
   old_words = " (in place of {step[start..end]})"
   Edit { start, end, pieces: [:plain(article), :reworded(new_name), :plain(old_words)] }
 }

@@ -146,6 +146,8 @@ test "a cheese that's named is one line's, but plain cheese could be any" {
 }
 
 test "what stands in for an old amount fits its sentence" {
+  expect one_step("Add about 2 eggs", "2 eggs", [:flaxseed])
+    == "Add the flax egg (in place of about 2 eggs)"
   expect one_step("2 eggs go in. Add the remaining 1 egg, or an egg.", "3 eggs", [:flaxseed])
     == "The flax egg (in place of 2 eggs) go in. Add the remaining flax egg (in place of 1 egg), or the flax egg (in place of an egg)."
 }
@@ -207,4 +209,21 @@ test "a sentence may still be about the butter, or start with cream cheese" {
   expect one_step("heat to 180c. butter 2 tins", list, owned) == "heat to 180c. grease 2 tins"
   expect one_step("Cream 1/2 c. butter. Cream butter and sugar.", list, owned)
     == "Beat ½ cup dairy-free butter. Beat dairy-free butter and sugar."
+}
+
+const scraps: List<Text> = [
+  "1", "½", "a", "half", "cup", "c.", "g", "can", "of", "the", "about", "warm", "eggs", "milk",
+  "cheddar", "cheese", "Butter", "cream", "water", "(", ")", "(240 ml)", ",", ".", "%", "°", "-",
+  "é",
+]
+
+test "a bracket that names something else isn't dropped with the old amount" {
+  expect one_step("Add 1 cup milk (240 ml (1 cup cream))", "1 cup milk", [:oat_milk])
+    == "Add 1 cup oat milk (240 ml (1 cup cream (leave this out)))"
+}
+
+test "any jumble of method words can be rewritten" (picks: List<u8>) {
+  step = "Add {picks.map(pick => scraps[pick % scraps.size]).join(" ")}"
+  list = "2 eggs\n1 cup milk\n2 cups cheddar\n1 cup water\nbutter"
+  expect one_step(step, list, [:flaxseed, :oil, :nutritional_yeast]).starts_with("Add")
 }

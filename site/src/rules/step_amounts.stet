@@ -19,7 +19,7 @@ pub fn amount_before(
   name: Mention,
   own_words: [Text],
 ) -> StepAmount? {
-  if made_things.has(text_at(tokens, name.last + 1)) { return none }
+  if other_things.has(text_at(tokens, name.last + 1)) { return none }
   var first = name.first
   while first > from and not starts_sentence(step, tokens, first) { first -= 1 }
   before = with_fractions(tokens[first..name.first])
@@ -52,10 +52,10 @@ pub fn amount_before(
   none
 }
 
-// "1 cup of the milk mixture" isn't a cup of milk.
-const made_things: List<Text> = [
+// "1 cup of the milk mixture" isn't a cup of milk, and nor is "a 1-quart milk pan" a quart of it.
+const other_things: List<Text> = [
   "mixture", "mix", "sauce", "batter", "dough", "filling", "topping", "frosting", "glaze", "bath",
-  "water",
+  "water", "pan", "dish",
 ]
 
 // Makes one token of a fraction that's spelled out, such as "one-half" or "a quarter".
@@ -98,9 +98,15 @@ fn describes(words: [Token], own_words: [Text]) -> Bool {
   not is_aside
 }
 
+// A step uses these besides the vocabulary's plain words.
+const more_plain_words: List<Text> = [
+  "of", "your", "remaining", "leftover", "additional", "regular", "well", "cool", "tepid", "skim",
+  "steaming", "simmering", "scalding",
+]
+
 fn is_describing(word: Token, own_words: [Text]) -> Bool {
   if word.text is "half" | "little" | "few" | "some" { return false }
-  word.text is "of" | "your" | "remaining" | "additional" | "well" | "cool" | "tepid" | "skim"
+  more_plain_words.has(word.text)
     or word.text.ends_with("ed")
     or word.text.ends_with("ly")
     or is_adjective(word)
@@ -141,6 +147,9 @@ fn phrase_last(tokens: [Token], name: Mention, amount: Amount) -> Size {
   if text_at(tokens, name.last + 1) != "(" { return name.last }
   at = name.last + if text_at(tokens, name.last + 2) == "about" { 3 } else { 2 }
   again = read_amount(tokens, at) else return name.last
+
+  // A bracket within it could name something else.
+  if tokens[at..again.end].any(token => token.text == "(") { return name.last }
   is_same = is_about(amount, again.value, name.ingredient) == true
   if is_same and text_at(tokens, again.end) == ")" { again.end } else { name.last }
 }

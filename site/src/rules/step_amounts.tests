@@ -13,7 +13,16 @@ fn found(step: Str, own_words: [Text] = []) -> (Text, Int?)? {
 test "an amount is read however it's written, and whatever describes the thing" {
   amount =
     each("1/2 cup", "½ c.", "8 Tbsp.", "half a cup", "one-half cup", "120ml", "1/2 cup (4 fl oz)")
-  link = each("", "of ", "of the ", "scalded ", "2% ", "cold, well-shaken ", "warm (110°F) ")
+  link = each(
+    "",
+    "of ",
+    "of the ",
+    "scalded ",
+    "steaming ",
+    "2% ",
+    "cold, well-shaken ",
+    "warm (110°F) ",
+  )
   expect found("Beat 2 minutes, then add {amount} {link}milk.", own_words: ["shaken"])
     == some(("{amount}", some(120)))
 }
@@ -42,6 +51,7 @@ test "times, temperatures, shares and other things' amounts aren't the ingredien
     "Add one half of the eggs",
     "Add a little butter",
     "Set it in a water bath",
+    "Use a 1-quart milk pan",
     "Use 2 butter knives",
     "Add 1 cup sugar and butter",
     "Add 1 tsp zest and melted butter",
