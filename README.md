@@ -44,7 +44,8 @@ These hold for every recipe as it has been read, every diet and every cupboard.
 - **No adjustment takes an amount below zero,** or even to zero. Each one also brings its liquid or
   fat closer to the original's, which is checked on every call: one that wouldn't isn't made.
 - **A share of one of the list's amounts is never more than that amount,** is rounded as above, and
-  is exactly that amount if it's the whole. Finding a step's line and its share is only tested.
+  is exactly that amount if it's the whole. Which line a step means, how large a share it asks for,
+  and that the step shows the result are only tested.
 - **You're never asked** whether you have something that you avoid, or that you've answered for.
 
 ### Only tested
@@ -54,7 +55,7 @@ These hold for every recipe as it has been read, every diet and every cupboard.
 - Which jobs an ingredient has in each dish, how much of a swap is used, and that balancing makes
   the changes that it should. A cut stops at about half, and the page says if that falls well short.
 - That the interview loses no more jobs than a list of your whole cupboard would.
-- The reworded method, the copied text, and all that the screens show.
+- The reworded method and its amounts, the copied text, and all that the screens show.
 
 ### Neither
 
@@ -114,8 +115,8 @@ as "then butter a tin", and "and cream together" is always taken for one.
   gluten. If your brand is fine, correct the line to "something whose label I've checked".
 - Refined vegetable oil counts as free of soy, though shortening and mayonnaise don't.
 - An avoided ingredient that has no stand-in, such as pesto, is left out, and its job is lost.
-- Your own lines stay as you wrote them unless they're adjusted. A line with no usable amount gets
-  its replacement "as needed". A range such as "2 to 3" is read as its lower end.
+- Your own lines stay as you wrote them unless they're adjusted or have two uses. A line with no
+  usable amount gets its replacement "as needed". A range such as "2 to 3" is read as its lower end.
 - Each part of a recipe, such as a frosting, is asked about and balanced by itself. Glazes, foams,
   toppings and what's for the pan aren't balanced.
 - A cup is 240 ml, and an egg is 50 g. New amounts are metric if most of the recipe's are.
@@ -123,8 +124,10 @@ as "then butter a tin", and "and cream together" is always taken for one.
 ## The code
 
 site/src/rules has the rules, with no vars or views. Start at rewrite.stet, which calls tasks.stet
-for the jobs, plans.stet for the swaps and balance.stet for the liquid and fat. site/src/screens has
-a file for each address, site/src/parts has the views that they draw, and saved.stet has the state.
+for the jobs, plans.stet for the swaps and balance.stet for the liquid and fat. method.stet rewords
+the steps, with step_amounts.stet to read their amounts and sources.stet to find their lines.
+site/src/screens has a file for each address, site/src/parts has the views that they draw, and
+saved.stet has the state.
 
 The page uses Stet's look, icons, dialog, combobox, toasts and data table. It leaves three parts
 that might have fitted. The steps are links and not tabs, so that Back moves between them. The diet
