@@ -5,8 +5,8 @@ import ./ingredients { Ingredient, Kind }
 import ./lines { Line, read_line }
 import ./measures { Units }
 import ./mentions { find_mentions }
-import ./tokens { Token, text_at, tokenize }
-import ./uses { as_second_use, is_plus, read_opening, uses_in }
+import ./tokens { text_at, tokenize }
+import ./uses { as_use_of, is_plus, second_uses, uses_in }
 
 // Each part is cooked in its own way and balanced by itself. The first may have no heading.
 pub data Part { heading: Text, lines: List<Line> }
@@ -24,17 +24,14 @@ pub fn read_recipe(text: Str, corrections: Map<Text, Ingredient> = Map()) -> Rec
     // A second use is whatever she has said that the first one is, unless it's corrected itself.
     var correction: Ingredient? = none
     for (piece, joint) in split_line(rest) {
-      // A key doesn't depend on a line's position, so answers survive edits to other lines.
-      place = "{part.heading}/{piece}"
-      times_seen.get_or_insert(place, 0) += 1
-      key = "{place}/{times_seen[place]}"
+      key = next_key("{part.heading}/{piece}", edit times_seen)
 
       // "2 tbsp for brushing the pastry" has been cut off already, since it names a food.
       first = if is_plus(joint) { part.lines.last() } else { none }
-      words = first.map(line => as_second_use(piece, line) else "{piece}") else "{piece}"
+      words = if first is some(line) { as_use_of(piece, line) } else { "{piece}" }
       if words == piece { correction = none }
       correction = corrections.get(key) else correction
-      for use in read_uses(words, key) {
+      for use in read_uses(words, key, part.heading, edit times_seen) {
         is_really = corrections.get(use.correction_key) else correction
         var line = if is_really is some(ingredient) { use.corrected_to(ingredient) } else { use }
 
@@ -49,12 +46,17 @@ pub fn read_recipe(text: Str, corrections: Map<Text, Ingredient> = Map()) -> Rec
   Recipe { units: usual_units(parts), parts }
 }
 
+// A key doesn't depend on a line's position, so answers survive edits to other lines.
+fn next_key(place: Str, edit times_seen: Map<Text, Int>) -> Text {
+  times_seen.get_or_insert(place, 0) += 1
+  "{place}/{times_seen[place]}"
+}
+
 // Each use has a key of its own, since an answer about the whole line could be about any of them.
-fn read_uses(words: Str, key: Str) -> List<Line> {
+fn read_uses(words: Str, key: Str, heading: Str, edit times_seen: Map<Text, Int>) -> List<Line> {
   uses = uses_in(words)
   if uses.size == 1 { return [read_line(words, key)] }
-  var lines = List<Line>()
-  for at, use in uses { lines.push(read_line(use, "{key}/use {at + 1}")) }
+  var lines = uses.map(use => read_line(use, next_key("{heading}/{use}/use", edit times_seen)))
   lines[0].correction_key = key
   lines
 }
@@ -103,19 +105,19 @@ fn split_line(line: Str) -> List<(Str, Text)> {
   if line.is_blank() { return [] }
   tokens = tokenize(line)
   mentions = find_mentions(tokens)
+  pluses = second_uses(tokens, mentions)
   var pieces = List<(Str, Text)>(), first = 0
   for at, token in tokens {
     if token.text is "(" | "or" { break }
     if token.text is not "and" | "plus" | "with" | "+" | "&" | "," | ";" { continue }
     if read_amount(tokens, at + 1) is none { continue }
     is_after_name = mentions.any(mention => first <= mention.first < at)
-    is_after_use = first < at
-      and is_plus(text_at(tokens, first - 1))
-      and read_opening(tokens[first..at]) is not none
+    is_after_use =
+      pluses.any(plus => plus + 1 == first) and (read_amount(tokens, first)?.end else first) <= at
     if not (is_after_name or is_after_use) { continue }
 
     // In "Butter, 100 g, plus more for the cake tin", the 100 g isn't of cake.
-    end = if token.text == "," { second_use_at(tokens, at) } else { tokens.size }
+    end = pluses.first_where(plus => token.text == "," and plus > at) else tokens.size
     if not mentions.any(mention => at < mention.first < end) { continue }
 
     piece = line[tokens[first].start..token.start].trim().trim_suffix(",")
@@ -126,15 +128,4 @@ fn split_line(line: Str) -> List<(Str, Text)> {
   last = tokens.get(first) else return pieces
   pieces.push((line[last.start..], text_at(tokens, first - 1)))
   pieces
-}
-
-// This is the end of the line if there's no second use after `from`.
-fn second_use_at(tokens: [Token], from: Size) -> Size {
-  for at in from..tokens.size {
-    if not is_plus(tokens[at].text) { continue }
-    opening = read_opening(tokens[at + 1..]) else continue
-    if opening.end == opening.purpose { return at }
-  }
-
-  tokens.size
 }

@@ -152,3 +152,15 @@ test "a second use whose purpose names a food is corrected with the first too" {
   expect lines.map(line => line.ingredient)
     == [some(Ingredient.oat_milk), some(Ingredient.oat_milk), some(Ingredient.egg)]
 }
+
+test "a line with thousands of uses is read without delay" {
+  expect read_recipe("1 cup milk{" plus more for .".repeat(3000)}").lines().size == 3001
+  expect read_recipe(" plus more for .".repeat(3000)).lines().size == 1
+}
+
+test "an amount in two parts may still have a second use" {
+  expect outline("1 cup plus 2 tbsp milk for the sauce, plus more for brushing")
+    == [": 1 cup plus 2 tbsp milk for the sauce / more milk for brushing"]
+  expect outline("1 cup milk, plus 1 cup plus 2 tbsp for soaking")
+    == [": 1 cup milk / 1 cup plus 2 tbsp milk for soaking"]
+}

@@ -2,102 +2,111 @@
 // becomes "1/2 cup butter" and "more butter for the pan".
 
 import ./amounts { past, read_amount }
+import ./ingredients { Ingredient }
 import ./lines { Line, is_adjective, main_mention, read_line }
-import ./mentions { find_mentions }
+import ./mentions { Mention, find_mentions }
 import ./tokens { Token, text_at, tokenize }
 
 pub fn uses_in(line: Str) -> List<Text> {
-  var uses: List<Text> = [line], at = 0
-  while at < uses.size {
-    if cut_second_use(uses[at]) is some((first, second)) {
-      uses[at] = first
-      uses.push(second)
-    } else {
-      at += 1
-    }
-  }
+  tokens = tokenize(line)
+  if not tokens.any(token => is_plus(token.text)) { return [line] }
+  (first, others) = cut_at(line, tokens, second_uses(tokens, find_mentions(tokens)))
+  if others.is_empty() { return [line] }
+  name = short_name(read_line(first, "")) else return [line]
+  [first] + others.map(words => with_name(words, name))
+}
 
-  uses
+// Writes out a second use that has been cut from the line `first` already.
+pub fn as_use_of(words: Str, first: Line) -> Text {
+  is_unnamed = read_opening(tokenize(words)) is some(opening) and opening.named is none
+  if is_unnamed and short_name(first) is some(name) { with_name(words, name) } else { words }
 }
 
 pub fn is_plus(word: Str) -> Bool { word is "plus" | "+" }
 
+// The position of each "plus" that brings a second use.
+pub fn second_uses(tokens: [Token], mentions: [Mention]) -> List<Size> {
+  main = main_mention(tokens, mentions)
+  var found = List<Size>(), amount_end = 0
+  for at, token in tokens {
+    // The second plus in "plus 1 cup plus 2 tbsp for soaking" is part of the amount.
+    if not is_plus(token.text) or at < amount_end { continue }
+    opening = read_opening(tokens[at + 1..]) else continue
+
+    // What it names has to be named already. That leaves out "1 cup plus 2 tbsp milk for the sauce"
+    // and "buttermilk, or milk plus 1 tbsp vinegar to sour it".
+    if opening.named is some(named) {
+      earlier = main else continue
+      is_alike = named.kind == earlier.ingredient.kind and named.kind != :other
+      if earlier.first > at or not (is_alike or named == earlier.ingredient) { continue }
+    }
+
+    found.push(at)
+    amount_end = at + 1 + opening.end
+  }
+
+  found
+}
+
 const punctuation = ascii_set(" ,;-")
 
-fn cut_second_use(line: Str) -> (Text, Text)? {
-  tokens = tokenize(line)
-  var open = List<Size>()
+// Returns the line without its second uses, and the words of each. One that's in brackets ends
+// with them.
+fn cut_at(line: Str, tokens: [Token], pluses: [Size]) -> (Text, List<Text>) {
+  var first = "", others = List<Text>(), from = 0, depth = 0
+  var depth_of_use: Int? = none
   for at, token in tokens {
-    if token.text is "(" | "[" { open.push(at) }
-    if token.text is ")" | "]" { _ = open.pop() }
-    if not is_plus(token.text) or read_opening(tokens[at + 1..]) is none { continue }
+    is_closing = token.text is ")" | "]" and depth > 0
+    starts_use = pluses.get(pluses.partition_point(plus => plus < at)) == some(at)
+    if starts_use or (is_closing and depth_of_use == depth) {
+      words = line[from..token.start].trim_end_chars(punctuation)
+      if depth_of_use is none { first.add(words) } else { others.push(words.trim()) }
+      from = if starts_use { token.end } else { token.start }
+      depth_of_use = if starts_use { depth_of_use else depth } else { none }
+    }
 
-    // A use that's in brackets ends with them, and they go too if it's all that they hold.
-    closing = if open.is_empty() { none } else { closing_bracket(tokens[at..]) }
-    fills_brackets = open.last() == some(at - 1)
-    before = line[..if fills_brackets { tokens[at - 1].start } else { token.start }]
-    after = line[(if fills_brackets { closing?.end } else { closing?.start }) else line.size..]
-    first = "{before.trim_end_chars(punctuation)}{after}"
-    words = line[token.end..closing?.start else line.size].trim()
-    if as_second_use(words, read_line(first, "")) is some(second) { return (first, second) }
-  }
-
-  none
-}
-
-fn closing_bracket(tokens: [Token]) -> Token? {
-  var depth = 1
-  for token in tokens {
     if token.text is "(" | "[" { depth += 1 }
-    if token.text is ")" | "]" { depth -= 1 }
-    if depth == 0 { return token }
+    if is_closing { depth -= 1 }
   }
 
-  none
+  if depth_of_use is none { first.add(line[from..]) } else { others.push(line[from..].trim()) }
+  (first.replace(" ()", "").replace(" []", "").replace("()", ""), others)
 }
 
-// Writes out the words after "plus" as a line, if they're another use of what `first` is.
-pub fn as_second_use(words: Str, first: Line) -> Text? {
+// "2 tbsp for brushing" becomes "2 tbsp milk for brushing".
+fn with_name(words: Str, name: Str) -> Text {
   tokens = tokenize(words)
-  opening = try read_opening(tokens)
-  name = try short_name(first)
+  opening = read_opening(tokens) else return words
+  last = tokens[opening.end - 1]
   how_much = if opening.amount_start is some(start) {
-    words[tokens[start].start..tokens[opening.end - 1].end]
-  } else if tokens[opening.end - 1].text == "extra" {
+    words[tokens[start].start..last.end]
+  } else if last.text == "extra" {
     "extra"
   } else {
     "more"
   }
 
-  rest = words[tokens[opening.end - 1].end..]
-  between = tokens[opening.end..opening.purpose]
-  if main_mention(between, find_mentions(between)) is some(named) {
-    // The vinegar in "buttermilk, or milk plus 1 tbsp vinegar to sour it" is no second use.
-    kind = named.ingredient.kind
-    is_same =
-      named.ingredient == first.ingredient or (kind == first.ingredient?.kind and kind != :other)
-    return if is_same { "{how_much}{rest}" } else { none }
-  }
-
+  if opening.named is not none { return "{how_much}{words[last.end..]}" }
   is_one_egg = how_much is "1" | "one" and (name.ends_with("eggs") or name.ends_with("yolks"))
-  "{how_much} {if is_one_egg { name.trim_suffix("s") } else { name[..] }}{rest}"
+  "{how_much} {if is_one_egg { name.trim_suffix("s") } else { name }}{words[last.end..]}"
 }
 
-// These are positions among the tokens: of any amount, of what follows it or "more", and of the
-// "for" or "to".
-pub data Opening { amount_start: Size?, end: Size, purpose: Size }
+// `amount_start` and `end` are the positions of any amount, and of what follows it or "more".
+// `named` is an ingredient that's named before the purpose.
+data Opening { amount_start: Size?, end: Size, named: Ingredient? }
 
 const more_words: List<Text> = ["more", "extra", "additional", "another"]
 
 // Reads "more for", "2 tbsp to", "a little extra, melted, for" or "an extra 1 tbsp butter for".
-pub fn read_opening(tokens: [Token]) -> Opening? {
+fn read_opening(tokens: [Token]) -> Opening? {
   more_at = past(tokens, 0, ["a", "an", "little", "bit", "few", "some"])
   has_more = more_words.has(text_at(tokens, more_at))
   start = past(tokens, if has_more { more_at + 1 } else { 0 }, ["about"])
   amount = read_amount(tokens, start)
   if amount is none and not has_more { return none }
   end = if amount is some(found) { past(tokens, found.end, ["more", "extra"]) } else { more_at + 1 }
-  size = try tokens[end..].find_where(token => token.text is "for" | "to")
+  size = try tokens[end..].find_where(token => token.text is "for" | "to" or is_plus(token.text))
+  if is_plus(tokens[end + size].text) { return none }
   between = tokens[end..end + size]
   names = find_mentions(between)
   for at, token in between {
@@ -105,11 +114,14 @@ pub fn read_opening(tokens: [Token]) -> Opening? {
     if not (is_named or is_adjective(token) or token.text == ",") { return none }
   }
 
-  Opening { amount_start: if amount is none { none } else { start }, end, purpose: end + size }
+  Opening {
+    amount_start: if amount is none { none } else { start },
+    end,
+    named: main_mention(between, names)?.ingredient,
+  }
 }
 
-// A line's name without how it's prepared or what it's for. It's none if the line is only an
-// amount, as "1 cup" is in "1 cup plus 2 tbsp milk for the sauce".
+// A line's name without how it's prepared or what it's for. It's none if the line has no name.
 fn short_name(line: Line) -> Text? {
   tokens = tokenize(line.name)
   from = main_mention(tokens, find_mentions(tokens))?.last else 0
@@ -117,9 +129,6 @@ fn short_name(line: Line) -> Text? {
     token => token.text is "," | ";" | "(" | "[" | "for" | "to" or is_plus(token.text)
   )
   end = if size is some(found) { from + found } else { tokens.size }
-
-  // The name never has a "plus", which could be taken for yet another use.
-  last_plus = tokens[..end].find_last_where(token => is_plus(token.text)) else -1
-  words = tokens[past(tokens[..end], last_plus + 1, more_words)..end]
+  words = tokens[past(tokens[..end], 0, more_words)..end]
   line.name[(try words.first()).start..(try words.last()).end]
 }
