@@ -9,6 +9,7 @@ import ./cupboard { Cupboard }
 import ./foods { Food }
 import ./ingredients { Ingredient }
 import ./jobs { Job, Task }
+import ./lines { Line }
 import ./mixtures { is_allowed }
 import ./plans { choose }
 import ./recipe { Recipe }
@@ -23,6 +24,16 @@ pub type Purpose = stand_in(original: Text, jobs: List<Job>) | balance
 pub fn cupboard_for(recipe: Recipe, avoided: List<Food>, stock: Map<Ingredient, Bool>) -> Cupboard {
   claim result.avoided == avoided and not result.is_hopeful
 
+  // Her answers stand, so she's never taken to have something that she has said no to.
+  claim every ingredient, answer in stock { result.stock.get(ingredient) == answer }
+
+  // All that's added is a yes for each staple that a line plainly is.
+  claim every ingredient: Ingredient {
+    is_assumed = recipe.lines().any(line => is_plainly_staple(line, ingredient))
+    stock.has(ingredient)
+      or result.stock.get(ingredient) == if is_assumed { some(true) } else { none }
+  }
+
   var known = copy stock
   for line in recipe.lines() {
     ingredient = line.ingredient else continue
@@ -35,6 +46,11 @@ pub fn cupboard_for(recipe: Recipe, avoided: List<Food>, stock: Map<Ingredient, 
   }
 
   Cupboard { avoided, stock: known }
+}
+
+spec fn is_plainly_staple(line: Line, ingredient: Ingredient) -> Bool {
+  names_nothing_else = line.others.is_empty() and line.unknown_words.is_empty()
+  line.ingredient == ingredient and is_staple(ingredient) and names_nothing_else
 }
 
 fn is_staple(ingredient: Ingredient) -> Bool {

@@ -109,3 +109,10 @@ test "peanut oil in a recipe isn't taken to mean that she has vegetable oil" {
   expect cupboard_for(read_recipe("1 tbsp oil"), [:peanuts], Map()).has(:oil)
   expect not cupboard_for(read_recipe("1 tbsp peanut oil"), [:peanuts], Map()).has(:oil)
 }
+
+test "her no stands, even for a staple that the recipe has" {
+  stock = Map.of([Ingredient.oil], oil => (oil, false))
+  cupboard = cupboard_for(read_recipe("1 tbsp oil\n1 tsp baking powder\n2 bananas"), [], stock)
+  expect cupboard.stock.map((one, has_it) => (one, has_it))
+    == [(:oil, false), (:baking_powder, true)]
+}
