@@ -27,12 +27,17 @@ pub fn Cupboard.can_use(self, ingredient: Ingredient) -> Bool {
   claim if result { is_allowed(ingredient, @avoided) }
   claim if result and not @is_hopeful { ingredient == :water or @stock.get(ingredient) == true }
   claim if is_allowed(ingredient, @avoided) and @stock.get(ingredient) == true { result }
+  claim if ingredient == :water { result }
+  claim if result and ingredient != :water { @stock.get(ingredient) != false }
 
   is_allowed(ingredient, @avoided)
     and (@has(ingredient) or (@is_hopeful and @is_unasked(ingredient)))
 }
 
 pub fn Cupboard.can_make(self, swap: Swap) -> Bool {
+  // The claims on plans rely on this, and would all hold if nothing could be made.
+  claim result == every portion in swap.portions { @can_use(portion.ingredient) }
+
   swap.portions.all(portion => @can_use(portion.ingredient))
 }
 

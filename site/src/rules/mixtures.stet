@@ -73,6 +73,13 @@ pub proof fn allowed_all_the_way_down(ingredient: Ingredient, avoided: [Food]) {
   claim every part in parts(ingredient) { is_allowed(part, avoided) }
 }
 
+// And nothing is ruled out without one of those reasons.
+pub proof fn allowed_if_its_parts_are(ingredient: Ingredient, avoided: [Food]) {
+  require every food in avoided { ingredient.food != food }
+  require every part in parts(ingredient) { is_allowed(part, avoided) }
+  claim is_allowed(ingredient, avoided)
+}
+
 // Says how a food gets into an ingredient, as a chain of parts that ends at the food itself. The
 // chain is empty if the ingredient is that food, or doesn't contain it.
 pub fn way_in(ingredient: Ingredient, food: Food) -> List<Ingredient> {

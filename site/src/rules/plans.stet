@@ -6,29 +6,50 @@ import ./swaps { Swap }
 
 pub data Plan { swaps: List<Swap>, lost: List<Job> }
 
-pub fn Plan.covers(self, job: Job) -> Bool { @swaps.any(swap => swap.jobs.has(job)) }
+pub fn Plan.covers(self, job: Job) -> Bool {
+  claim result == any swap in @swaps { swap.jobs.has(job) }
 
-pub fn Plan.swap_for(self, job: Job) -> Swap? { @swaps.first_where(swap => swap.jobs.has(job)) }
+  @swaps.any(swap => swap.jobs.has(job))
+}
+
+// The page shows a job as lost just when this is none.
+pub fn Plan.swap_for(self, job: Job) -> Swap? {
+  claim if result is some(swap) {
+    @swaps.has(swap) and swap.jobs.has(job)
+  } else {
+    not @covers(job)
+  }
+
+  @swaps.first_where(swap => swap.jobs.has(job))
+}
 
 // Every job is covered by one of the swaps or listed as lost, and none is both.
 pub spec fn Plan.accounts_for(self, jobs: [Job]) -> Bool {
   @lost == jobs.filter(job => not @covers(job))
 }
 
+// The plan is made of the options that she can make, and gives up no job lightly.
+pub spec fn Plan.is_best_of(self, options: [Swap], jobs: [Job], cupboard: Cupboard) -> Bool {
+  is_possible = every swap in @swaps { options.has(swap) and cupboard.can_make(swap) }
+
+  // The original is replaced once, and not twice over.
+  has_one_main = @swaps.count(swap => swap.rank != :helper) <= 1
+
+  // A job isn't given up on if a helper could do it, and no other main swap would lose fewer.
+  uses_helpers = every job in @lost { not is_helped(job, options, cupboard) }
+  loses_fewest = every swap in options { loses_no_more_than(self, swap, jobs, options, cupboard) }
+  is_possible and has_one_main and uses_helpers and loses_fewest
+}
+
 // `options` come best first.
 pub fn choose(jobs: [Job], options: [Swap], cupboard: Cupboard) -> Plan {
   claim result.accounts_for(jobs)
-  claim every swap in result.swaps { options.has(swap) and cupboard.can_make(swap) }
-
-  // The original is replaced once, and not twice over.
-  claim result.swaps.count(swap => swap.rank != :helper) <= 1
-
-  // A job isn't given up on if a helper could do it, and no other main swap would lose fewer.
-  claim every job in result.lost { not is_helped(job, options, cupboard) }
-  claim every swap in options { loses_no_more_than(result, swap, jobs, options, cupboard) }
+  claim result.is_best_of(options, jobs, cupboard)
 
   var best = completed([], jobs, options, cupboard)
   for at, swap in options {
+    invariant every one in best.swaps { options.has(one) and cupboard.can_make(one) }
+    invariant best.swaps.count(one => one.rank != :helper) <= 1
     invariant every job in best.lost { not is_helped(job, options, cupboard) }
     invariant every tried in options[..at] {
       loses_no_more_than(best, tried, jobs, options, cupboard)
@@ -67,6 +88,11 @@ fn drawbacks(plan: Plan, cupboard: Cupboard) -> (Int, Bool, Bool) {
 
 // Adds a helper for each job that's still undone, trying first those that she's known to have.
 fn completed(main: List<Swap>, jobs: [Job], options: [Swap], cupboard: Cupboard) -> Plan {
+  claim every swap in result.swaps {
+    main.has(swap) or (options.has(swap) and cupboard.can_make(swap))
+  }
+
+  claim result.swaps.count(swap => swap.rank != :helper) == main.count(swap => swap.rank != :helper)
   claim every job in result.lost { not is_helped(job, options, cupboard) }
   claim every swap in main {
     result.lost.size

@@ -42,6 +42,7 @@ pub fn rewrite(recipe: Recipe, answers: Answers, cupboard: Cupboard) -> List<Rew
     done.is_safe(cupboard) and done.accounts_for_jobs(answers, cupboard.avoided)
   }
 
+  claim every done in result { done.has_best_plans(cupboard) }
   claim every done in result { has_portions(done.items, done.replacements) }
 
   recipe.parts.map(part => rewrite_part(part, answers, cupboard, recipe.units))
@@ -72,7 +73,17 @@ pub spec fn RewrittenPart.accounts_for_jobs(self, answers: Answers, avoided: [Fo
     match @replacements[at] {
       none => not line.needs_replacing(avoided)
       some(done) => line.needs_replacing(avoided)
-        and done.plan.accounts_for((task_of(line, @part, answers) else unknown_task()).jobs)
+        and done.task == (task_of(line, @part, answers) else unknown_task())
+        and done.plan.accounts_for(done.task.jobs)
+    }
+  }
+}
+
+// No job is given up lightly: each line has the best plan that its swaps and her cupboard allow.
+pub spec fn RewrittenPart.has_best_plans(self, cupboard: Cupboard) -> Bool {
+  every replacement in @replacements {
+    if replacement is some(done) {
+      done.plan.is_best_of(swaps_for(done.task), done.task.jobs, cupboard)
     }
   }
 }
@@ -97,6 +108,7 @@ spec fn has_item(items: [Item], at: Int, portion: Portion) -> Bool {
 fn rewrite_part(part: Part, answers: Answers, cupboard: Cupboard, units: Units) -> RewrittenPart {
   claim result.part == part and result.is_safe(cupboard)
   claim result.accounts_for_jobs(answers, cupboard.avoided)
+  claim result.has_best_plans(cupboard)
   claim has_portions(result.items, result.replacements)
 
   replacements = part.lines.map(line => replacement_for(line, part, answers, cupboard))
@@ -127,6 +139,9 @@ fn rewrite_part(part: Part, answers: Answers, cupboard: Cupboard, units: Units) 
 
 fn replacement_for(line: Line, part: Part, answers: Answers, cupboard: Cupboard) -> Replacement? {
   claim is_usable(result, line, cupboard)
+  claim if result is some(done) {
+    done.plan.is_best_of(swaps_for(done.task), done.task.jobs, cupboard)
+  }
 
   if not line.needs_replacing(cupboard.avoided) { return none }
   task = task_of(line, part, answers) else unknown_task()
