@@ -2,7 +2,7 @@
 
 import ./cupboard { Cupboard }
 import ./ingredients { Ingredient }
-import ./measures { Measure, Units, Volume, milligrams_in, nearest, volume_of }
+import ./measures { Measure, Units, Volume, is_rounded_from, milligrams_in, nearest, volume_of }
 
 // `filler` is what's added when the recipe has nothing that can be increased.
 pub table Substance | label: Str | filler: Ingredient {
@@ -55,7 +55,9 @@ pub fn find_adjustment(
   units: Units,
 ) -> Adjustment? {
   spec gap = target - total(items, substance)
-  claim if result is some(found) { found.is_safe_for(items, cupboard) }
+  claim if result is some(found) {
+    found.is_safe_for(items, cupboard) and found.is_modest(substance)
+  }
 
   // It never leaves the mixture further from its target than it was.
   claim if result is some(found) { (gap - found.gain(items, substance)).abs() < gap.abs() }
@@ -85,7 +87,19 @@ pub spec fn Adjustment.is_safe_for(self, items: [Item], cupboard: Cupboard) -> B
   at = @at else return @becomes.line is none and cupboard.can_use(@becomes.ingredient)
   at < items.size
     and items[at].standing == :adjustable
+    and @was == items[at].volume()
     and @becomes == Item { ..items[at], quantity: @becomes.quantity }
+}
+
+// All that's added is water or oil. All that's changed is a source of the substance that had an
+// amount, and a cut stops at half, before it's rounded.
+pub spec fn Adjustment.is_modest(self, substance: Substance) -> Bool {
+  if @at is none {
+    return @becomes.ingredient == substance.filler and @becomes.standing == :fixed
+  }
+
+  keeps_half = @becomes.volume() >= @was / 2 or is_rounded_from(@becomes.volume(), @was / 2)
+  is_source(@becomes.ingredient, substance) and @was > 0 and keeps_half
 }
 
 fn Adjustment.gain(self, items: [Item], substance: Substance) -> Int {
@@ -108,14 +122,18 @@ fn lever_for(items: [Item], substance: Substance, shortfall: Int) -> Size? {
   if is_lever(item, substance) and is_big_enough { at } else { none }
 }
 
-// A liquid has to be lean, or changing it would upset the fat, which is balanced first.
 fn is_lever(item: Item, substance: Substance) -> Bool {
-  is_source = match substance {
-    :liquid => item.ingredient.kind is :liquid | :milk | :buttermilk
-    :fat => item.ingredient.kind is :oil | :solid_fat | :butter
-  }
+  is_source(item.ingredient, substance)
+    and item.standing == :adjustable
+    and item.amount_of(substance) > 0
+}
 
-  is_source and item.standing == :adjustable and item.amount_of(substance) > 0
+// A liquid has to be lean, or changing it would upset the fat, which is balanced first.
+fn is_source(ingredient: Ingredient, substance: Substance) -> Bool {
+  match substance {
+    :liquid => ingredient.kind is :liquid | :milk | :buttermilk
+    :fat => ingredient.kind is :oil | :solid_fat | :butter
+  }
 }
 
 // A cut stops at half, since the item has a job of its own to do.

@@ -48,10 +48,15 @@ pub fn milligrams_in(volume: Volume, ingredient: Ingredient) -> Volume {
   volume * ingredient.cup / 240
 }
 
+// Rounding moves an amount by at most ⅛ tsp or a fifth, whichever is more.
+pub spec fn is_rounded_from(volume: Int, exact: Int) -> Bool {
+  error = (volume - exact).abs()
+  error <= teaspoon / 8 or error * 5 <= exact
+}
+
 // Rounds a volume to something that can be measured. Metric cooks use spoons for small amounts too.
 pub fn nearest(volume: Volume, ingredient: Ingredient, units: Units) -> Measure {
-  spec error = (result.volume(ingredient) - volume).abs()
-  claim error <= teaspoon / 8 or error * 5 <= volume
+  claim is_rounded_from(result.volume(ingredient), volume)
 
   if units == :cups { return by_spoon_or_cup(volume) }
   if is_poured(ingredient) {
@@ -72,9 +77,8 @@ pub fn Measure.share(
 ) -> Measure {
   require 0 < part <= whole
   spec exact = @volume(ingredient) * part / whole
-  spec error = (result.volume(ingredient) - exact).abs()
   claim if part == whole { result == self }
-  claim error <= teaspoon / 8 or error * 5 <= exact
+  claim is_rounded_from(result.volume(ingredient), exact)
 
   // Rounding never asks for more than there is.
   claim result.volume(ingredient) <= @volume(ingredient)

@@ -44,6 +44,7 @@ pub fn rewrite(recipe: Recipe, answers: Answers, cupboard: Cupboard) -> List<Rew
 
   claim every done in result { done.has_best_plans(cupboard) }
   claim every done in result { has_portions(done.items, done.replacements) }
+  claim every done in result { done.is_balanced_modestly() }
 
   recipe.parts.map(part => rewrite_part(part, answers, cupboard, recipe.units))
 }
@@ -88,6 +89,15 @@ pub spec fn RewrittenPart.has_best_plans(self, cupboard: Cupboard) -> Bool {
   }
 }
 
+// Each adjustment is a modest one, and leaves something to measure.
+pub spec fn RewrittenPart.is_balanced_modestly(self) -> Bool {
+  every tally in @tallies {
+    if tally.adjustment is some(change) {
+      change.is_modest(tally.substance) and change.becomes.volume() > 0
+    }
+  }
+}
+
 // Every ingredient of every chosen swap is in the new recipe, so a covered job really is done.
 spec fn has_portions(items: [Item], replacements: [Replacement?]) -> Bool {
   every at, replacement in replacements {
@@ -110,6 +120,7 @@ fn rewrite_part(part: Part, answers: Answers, cupboard: Cupboard, units: Units) 
   claim result.accounts_for_jobs(answers, cupboard.avoided)
   claim result.has_best_plans(cupboard)
   claim has_portions(result.items, result.replacements)
+  claim result.is_balanced_modestly()
 
   replacements = part.lines.map(line => replacement_for(line, part, answers, cupboard))
   (originals, swapped) = before_and_after(part, replacements, answers.dish(part), cupboard, units)
