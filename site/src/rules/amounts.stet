@@ -118,8 +118,18 @@ pub fn past(tokens: [Token], start: Size, skipped: [Text]) -> Size {
   at
 }
 
+pub spec fn Amount.microliters(self, ingredient: Ingredient) -> Int {
+  match @dimension {
+    :volume => @size
+    :weight => @size * 240 / ingredient.cup
+    :count => @size * (volume_of_one(ingredient) else 0) / 1000
+  }
+}
+
 // This is none for a count of something that has no usual size, such as "1 can milk".
 pub fn Amount.volume(self, ingredient: Ingredient) -> Volume? {
+  claim (result else 0) == @microliters(ingredient) and result != some(0)
+
   volume = match @dimension {
     :volume => @size
     :weight => volume_of(@size, ingredient)

@@ -20,7 +20,17 @@ pub type Standing = set_aside | fixed | adjustable
 // `line` is the position of the line that an item comes from, and none if it was added for balance.
 pub data Item { line: Size?, ingredient: Ingredient, quantity: Quantity, standing: Standing }
 
+pub spec fn Item.microliters(self) -> Int {
+  match @quantity {
+    :as_written(volume) => volume
+    :measured(measure) => measure.microliters(@ingredient)
+    :as_needed => 0
+  }
+}
+
 pub fn Item.volume(self) -> Volume {
+  claim result == @microliters()
+
   match @quantity {
     :as_written(volume) => volume
     :measured(measure) => measure.volume(@ingredient)
@@ -83,11 +93,11 @@ pub fn find_adjustment(
 // What's adjusted stays the same ingredient, and something of it is always left. What's added is
 // something that the cook may use.
 pub spec fn Adjustment.is_safe_for(self, items: [Item], cupboard: Cupboard) -> Bool {
-  if @becomes.quantity is not :measured(_) or @becomes.volume() <= 0 { return false }
+  if @becomes.quantity is not :measured(_) or @becomes.microliters() <= 0 { return false }
   at = @at else return @becomes.line is none and cupboard.can_use(@becomes.ingredient)
   at < items.size
     and items[at].standing == :adjustable
-    and @was == items[at].volume()
+    and @was == items[at].microliters()
     and @becomes == Item { ..items[at], quantity: @becomes.quantity }
 }
 
@@ -98,7 +108,8 @@ pub spec fn Adjustment.is_modest(self, substance: Substance) -> Bool {
     return @becomes.ingredient == substance.filler and @becomes.standing == :fixed
   }
 
-  keeps_half = @becomes.volume() >= @was / 2 or is_rounded_from(@becomes.volume(), @was / 2)
+  keeps_half =
+    @becomes.microliters() >= @was / 2 or is_rounded_from(@becomes.microliters(), @was / 2)
   is_source(@becomes.ingredient, substance) and @was > 0 and keeps_half
 }
 

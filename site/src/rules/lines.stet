@@ -45,7 +45,17 @@ pub fn read_line(text: Str, key: Str) -> Line {
   }
 }
 
-pub fn Line.volume(self) -> Volume? { (try @amount).volume(try @ingredient) }
+// This is 0 if the line has no usable amount.
+pub spec fn Line.microliters(self) -> Int {
+  (some(amount), some(ingredient)) = (@amount, @ingredient) else return 0
+  amount.microliters(ingredient)
+}
+
+pub fn Line.volume(self) -> Volume? {
+  claim (result else 0) == @microliters() and result != some(0)
+
+  (try @amount).volume(try @ingredient)
+}
 
 pub fn Line.needs_replacing(self, avoided: [Food]) -> Bool {
   @ingredient is some(ingredient) and not is_allowed(ingredient, avoided)

@@ -26,8 +26,21 @@ pub type Measure =
   | milliliters(MultipleOfFive)
   | grams(MultipleOfFive)
 
+// What a measure comes to in a kitchen. Claims use this, since a spec function can't overflow.
+pub spec fn Measure.microliters(self, ingredient: Ingredient) -> Int {
+  match self {
+    :eighth_teaspoon => 625
+    :teaspoons(quarters) => quarters * 1_250
+    :tablespoons(count, teaspoons) => count * 15_000 + teaspoons * 5_000
+    :quarter_cups(count, tablespoons) => count * 60_000 + tablespoons * 15_000
+    :third_cups(count) => count * 80_000
+    :milliliters(count) => count * 1_000
+    :grams(count) => count * 240_000 / ingredient.cup
+  }
+}
+
 pub fn Measure.volume(self, ingredient: Ingredient) -> Volume {
-  claim result > 0
+  claim result > 0 and result == @microliters(ingredient)
 
   match self {
     :eighth_teaspoon => teaspoon / 8
@@ -56,7 +69,7 @@ pub spec fn is_rounded_from(volume: Int, exact: Int) -> Bool {
 
 // Rounds a volume to something that can be measured. Metric cooks use spoons for small amounts too.
 pub fn nearest(volume: Volume, ingredient: Ingredient, units: Units) -> Measure {
-  claim is_rounded_from(result.volume(ingredient), volume)
+  claim is_rounded_from(result.microliters(ingredient), volume)
 
   if units == :cups { return by_spoon_or_cup(volume) }
   if is_poured(ingredient) {
@@ -76,12 +89,12 @@ pub fn Measure.share(
   units: Units,
 ) -> Measure {
   require 0 < part <= whole
-  spec exact = @volume(ingredient) * part / whole
+  spec exact = @microliters(ingredient) * part / whole
   claim if part == whole { result == self }
-  claim is_rounded_from(result.volume(ingredient), exact)
+  claim is_rounded_from(result.microliters(ingredient), exact)
 
   // Rounding never asks for more than there is.
-  claim result.volume(ingredient) <= @volume(ingredient)
+  claim result.microliters(ingredient) <= @microliters(ingredient)
 
   if part == whole { return self }
   measure = nearest(Int(i128(@volume(ingredient)) * part / whole), ingredient, units)

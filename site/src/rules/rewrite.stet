@@ -7,11 +7,11 @@ import ./cupboard { Cupboard }
 import ./foods { Food }
 import ./jobs { Task }
 import ./lines { Line }
-import ./measures { Units, cup, nearest }
+import ./measures { Units, cup, is_rounded_from, nearest }
 import ./mixtures { is_allowed }
 import ./plans { Plan, choose }
 import ./recipe { Part, Recipe }
-import ./swaps { Portion }
+import ./swaps { Portion, Swap }
 import ./tasks { task_of, unknown_task }
 
 pub data Replacement { task: Task, plan: Plan }
@@ -43,7 +43,7 @@ pub fn rewrite(recipe: Recipe, answers: Answers, cupboard: Cupboard) -> List<Rew
   }
 
   claim every done in result { done.has_best_plans(cupboard) }
-  claim every done in result { has_portions(done.items, done.replacements) }
+  claim every done in result { done.follows_lines() }
   claim every done in result { done.is_balanced_modestly() }
 
   recipe.parts.map(part => rewrite_part(part, answers, cupboard, recipe.units))
@@ -93,44 +93,148 @@ pub spec fn RewrittenPart.has_best_plans(self, cupboard: Cupboard) -> Bool {
 pub spec fn RewrittenPart.is_balanced_modestly(self) -> Bool {
   every tally in @tallies {
     if tally.adjustment is some(change) {
-      change.is_modest(tally.substance) and change.becomes.volume() > 0
+      change.is_modest(tally.substance) and change.becomes.microliters() > 0
     }
   }
 }
 
-// Every ingredient of every chosen swap is in the new recipe, so a covered job really is done.
-spec fn has_portions(items: [Item], replacements: [Replacement?]) -> Bool {
-  every at, replacement in replacements {
-    if replacement is some(done) {
-      every swap in done.plan.swaps {
-        every portion in swap.portions { has_item(items, at, portion) }
-      }
+// Nothing goes missing from the new recipe, and nothing gets in or changes without being reported.
+pub spec fn RewrittenPart.follows_lines(self) -> Bool {
+  changes = @tallies.filter_map(tally => tally.adjustment)
+  has_lines = every at, line in @part.lines {
+    stand_for(on_line(@items, at), line, @replacements[at], changes)
+  }
+
+  has_no_others = every item in @items {
+    if item.line is some(at) { at < @part.lines.size } else { is_added(item, changes) }
+  }
+
+  has_lines and has_no_others
+}
+
+pub spec fn on_line(items: [Item], at: Int) -> [Item] {
+  items.filter(item => item.line is some(line) and line == at)
+}
+
+// A kept line has its own ingredient. A replaced one has just the ingredients of its swaps, in
+// order.
+spec fn stand_for(
+  items: [Item],
+  line: Line,
+  replacement: Replacement?,
+  changes: [Adjustment],
+) -> Bool {
+  if replacement is some(done) { return are_portions(items, done.plan.swaps, line, changes) }
+  if line.ingredient is none { return items.is_empty() }
+  items.size == 1 and is_as_written(items[0], line, changes)
+}
+
+spec fn are_portions(items: [Item], swaps: [Swap], line: Line, changes: [Adjustment]) -> Bool {
+  portions = swaps.flat_map(swap => swap.portions)
+  items.size == portions.size
+    and every at, item in items { is_portion(item, portions[at], line, changes) }
+}
+
+// It has the line's amount, unless it was adjusted from that.
+spec fn is_as_written(item: Item, line: Line, changes: [Adjustment]) -> Bool {
+  if line.ingredient != item.ingredient { return false }
+  written = line.microliters()
+  if written == 0 { return item.quantity == :as_needed }
+  (item.quantity is :as_written(volume) and volume == written)
+    or (item.quantity is :measured(_)
+      and changes.any(change => change.becomes == item and change.was == written))
+}
+
+// It's in proportion to the line's amount, or was adjusted from something that is.
+spec fn is_portion(item: Item, portion: Portion, line: Line, changes: [Adjustment]) -> Bool {
+  if item.ingredient != portion.ingredient { return false }
+  written = line.microliters()
+  if written == 0 { return item.quantity == :as_needed }
+  exact = written * portion.per_cup / cup
+  item.quantity is :measured(_)
+    and (is_rounded_from(item.microliters(), exact)
+      or changes.any(change => change.becomes == item and is_rounded_from(change.was, exact)))
+}
+
+spec fn is_added(item: Item, changes: [Adjustment]) -> Bool {
+  item.quantity is :measured(_)
+    and changes.any(change => change.at is none and change.becomes == item)
+}
+
+// Balancing leaves an item as it is, or changes its amount once and says so.
+spec fn comes_from(item: Item, was: Item, changes: [Adjustment]) -> Bool {
+  item == was
+    or (item == Item { ..was, quantity: item.quantity }
+      and item.quantity is :measured(_)
+      and was.quantity != :as_needed
+      and changes.any(change => change.becomes == item and change.was == was.microliters()))
+}
+
+spec fn is_balanced_from(items: [Item], swapped: [Item], changes: [Adjustment]) -> Bool {
+  items.size >= swapped.size and every at, item in items {
+    if at < swapped.size {
+      comes_from(item, swapped[at], changes)
+    } else {
+      item.line is none and is_added(item, changes)
     }
   }
 }
 
-spec fn has_item(items: [Item], at: Int, portion: Portion) -> Bool {
-  items.any(
-    item => item.line is some(line) and line == at and item.ingredient == portion.ingredient
-  )
+proof fn balancing_keeps_lines(items: [Item], swapped: [Item], changes: [Adjustment], line: Int) {
+  require is_balanced_from(items, swapped, changes)
+  claim on_line(items, line).size == on_line(swapped, line).size
+  claim every at, item in on_line(items, line) {
+    comes_from(item, on_line(swapped, line)[at], changes)
+  }
+
+  if items.size > 0 {
+    balancing_keeps_lines(
+      items[..items.size - 1],
+      swapped[..min(swapped.size, items.size - 1)],
+      changes,
+      line,
+    )
+  }
 }
 
 fn rewrite_part(part: Part, answers: Answers, cupboard: Cupboard, units: Units) -> RewrittenPart {
   claim result.part == part and result.is_safe(cupboard)
   claim result.accounts_for_jobs(answers, cupboard.avoided)
   claim result.has_best_plans(cupboard)
-  claim has_portions(result.items, result.replacements)
+  claim result.follows_lines()
   claim result.is_balanced_modestly()
 
   replacements = part.lines.map(line => replacement_for(line, part, answers, cupboard))
   (originals, swapped) = before_and_after(part, replacements, answers.dish(part), cupboard, units)
 
-  // The fat goes first, since more or less butter means more or less water too.
-  var items = copy swapped, adjustments = Map<Substance, Adjustment>()
-  for substance in [Substance.fat, :liquid] {
-    // An adjustment brings in nothing that's avoided, and takes no swap away.
-    invariant items.all(item => belongs(item, part, cupboard)) and has_portions(items, replacements)
+  (items, tallies) = balanced(originals, swapped, cupboard, units)
+  spec changes = tallies.filter_map(tally => tally.adjustment)
+  prove every at, line in part.lines {
+    stand_for(on_line(items, at), line, replacements[at], changes)
+  } by {
+    balancing_keeps_lines(items, swapped, changes, at)
+  }
 
+  RewrittenPart { part, replacements, items, tallies, units }
+}
+
+fn balanced(
+  originals: [Item],
+  swapped: [Item],
+  cupboard: Cupboard,
+  units: Units,
+) -> (List<Item>, List<Tally>) {
+  claim is_balanced_from(result.0, swapped, result.1.filter_map(tally => tally.adjustment))
+  claim every item in result.0[swapped.size..] { cupboard.can_use(item.ingredient) }
+  claim every tally in result.1 {
+    if tally.adjustment is some(change) {
+      change.is_modest(tally.substance) and change.becomes.microliters() > 0
+    }
+  }
+
+  // The fat goes first, since more or less butter means more or less water too.
+  var items = swapped.list(), adjustments = Map<Substance, Adjustment>()
+  for substance in [Substance.fat, :liquid] {
     found =
       find_adjustment(items, substance, total(originals, substance), cupboard, units) else continue
     if found.at is some(at) { items[at] = found.becomes } else { items.push(found.becomes) }
@@ -145,7 +249,7 @@ fn rewrite_part(part: Part, answers: Answers, cupboard: Cupboard, units: Units) 
     adjustment: adjustments.get(substance),
   })
 
-  RewrittenPart { part, replacements, items, tallies, units }
+  (items, tallies)
 }
 
 fn replacement_for(line: Line, part: Part, answers: Answers, cupboard: Cupboard) -> Replacement? {
@@ -175,11 +279,18 @@ fn before_and_after(
   proved require replacements.size == part.lines.size
   proved require every at, line in part.lines { is_usable(replacements[at], line, cupboard) }
   claim every item in result.1 { belongs(item, part, cupboard) }
-  claim has_portions(result.1, replacements)
+  claim every item in result.1 { item.line is some(at) and at < part.lines.size }
+  claim every at, line in part.lines {
+    stand_for(on_line(result.1, at), line, replacements[at], [])
+  }
 
   var before = List<Item>(), after = List<Item>()
   for at, line in part.lines {
     invariant every item in after { belongs(item, part, cupboard) }
+    invariant every item in after { item.line is some(from) and from < at }
+    invariant every earlier in 0..at {
+      stand_for(on_line(after, earlier), part.lines[earlier], replacements[earlier], [])
+    }
 
     ingredient = line.ingredient else continue
     quantity: Quantity = if line.volume() is some(volume) {
@@ -213,11 +324,13 @@ fn items_for(done: Replacement, line: Line, at: Size, units: Units) -> List<Item
     done.plan.swaps.any(swap => swap.portions.any(portion => portion.ingredient == item.ingredient))
   }
 
-  claim every swap in done.plan.swaps {
-    every portion in swap.portions { has_item(result, at, portion) }
-  }
+  claim every item in result { item.line == some(at) }
+  claim stand_for(result, line, some(done), [])
 
-  done.plan.swaps.flat_map(swap => {
+  var items = List<Item>()
+  for index, swap in done.plan.swaps {
+    invariant are_portions(items, done.plan.swaps[..index], line, [])
+
     standing: Standing = if not done.task.role.is_mixed_in {
       :set_aside
     } else if swap.portions.size == 1 {
@@ -226,13 +339,15 @@ fn items_for(done: Replacement, line: Line, at: Size, units: Units) -> List<Item
       :fixed
     }
 
-    swap.portions.map(portion => Item {
+    items.append(swap.portions.map(portion => Item {
       line: at,
       ingredient: portion.ingredient,
       quantity: scaled(portion, line, units),
       standing,
-    })
-  })
+    }))
+  }
+
+  items
 }
 
 fn scaled(portion: Portion, line: Line, units: Units) -> Quantity {
