@@ -1,10 +1,14 @@
 // Puts a rewritten ingredient list into words.
 
 import ./balance { Item }
+import ./cooking { Answers }
+import ./cupboard { Cupboard }
 import ./foods { Food }
+import ./ingredients { Ingredient }
 import ./jobs { Role }
 import ./lines { Line }
-import ./rewrite { Replacement, RewrittenPart }
+import ./mixtures { is_allowed }
+import ./rewrite { Replacement, RewrittenPart, on_line }
 import ./wording { warning }
 
 pub type Change = kept | adjusted | replaced | left_out | added
@@ -23,8 +27,13 @@ pub data Row {
 pub fn Entry.words(self) -> Text { "{"{@amount} {@name}".trim()}" }
 
 pub fn rows(done: RewrittenPart, avoided: [Food]) -> List<Row> {
+  claim are_rows_of(result, done, avoided)
+
   var written = List<Row>()
   for at, line in done.part.lines {
+    invariant written.size == at
+    invariant every earlier, row in written { is_row_of(row, done, earlier, avoided) }
+
     items = done.items.filter(item => item.line == some(at))
     row = if done.replacements[at] is some(replacement) {
       replaced_row(line, replacement, items)
@@ -43,7 +52,88 @@ pub fn rows(done: RewrittenPart, avoided: [Food]) -> List<Row> {
   })
 }
 
+// Each line has a row, in order, and then so does each thing that was added for balance.
+pub spec fn are_rows_of(shown: [Row], done: RewrittenPart, avoided: [Food]) -> Bool {
+  (count, added) = (done.part.lines.size, done.items.filter(item => item.line is none))
+  shown.size == count + added.size and every at, row in shown {
+    if at < count {
+      is_row_of(row, done, at, avoided)
+    } else {
+      row.change == :added and row.entries.size == 1 and tells(row.entries[0], added[at - count])
+    }
+  }
+}
+
+spec fn is_row_of(row: Row, done: RewrittenPart, at: Int, avoided: [Food]) -> Bool {
+  if not (0 <= at < done.part.lines.size and at < done.replacements.size) { return false }
+  (line, items) = (done.part.lines[at], on_line(done.items, at))
+  has_warning = row.warning == warning(line, avoided)
+  has_warning and match done.replacements[at] {
+    some(replacement) => shows_swaps(row, line, replacement, items)
+    none => shows_her_own(row, line, items)
+  }
+}
+
+// It has each of the line's items and no others, and says how to prepare them.
+spec fn shows_swaps(row: Row, line: Line, replacement: Replacement, items: [Item]) -> Bool {
+  if row.was != line.text or row.entries.size != items.size { return false }
+  if items.is_empty() { return row.change == :left_out }
+  row.change == :replaced
+    and (every at, item in items { tells(row.entries[at], item) })
+    and every swap in replacement.plan.swaps { swap.how.is_empty() or row.tips.has(swap.how) }
+}
+
+// It's word for word what she wrote, or else has the adjusted amount beside the old line.
+spec fn shows_her_own(row: Row, line: Line, items: [Item]) -> Bool {
+  [only] = row.entries else return false
+  if items.size > 0 and items[0].quantity is :measured(measure) {
+    return row.change == :adjusted
+      and row.was == line.text
+      and only.amount == measure.words()
+      and only.name == line.name
+  }
+
+  row.change == :kept and only.amount.is_empty() and only.name == line.text
+}
+
+spec fn tells(shown: Entry, item: Item) -> Bool {
+  if item.quantity is :measured(measure) {
+    return shown.amount == measure.words() and shown.name == item.ingredient.label
+  }
+
+  shown.amount.is_empty() and shown.name == "{item.ingredient.label}, as needed"
+}
+
+// Given what `rewrite` and `rows` claim, a line with an avoided food is never shown as one to cook
+// with, and all that's written in its place, or added, is something that she can use.
+pub proof fn shows_nothing_avoided(
+  shown: [Row],
+  done: RewrittenPart,
+  answers: Answers,
+  cupboard: Cupboard,
+) {
+  require done.is_safe(cupboard) and done.accounts_for_jobs(answers, cupboard.avoided)
+  require done.follows_lines() and are_rows_of(shown, done, cupboard.avoided)
+  claim every at, row in shown { is_harmless(row, done.part.lines.get(at), cupboard) }
+}
+
+spec fn is_harmless(row: Row, line: Line?, cupboard: Cupboard) -> Bool {
+  if row.change is :kept | :adjusted {
+    return line is some(own)
+      and if own.ingredient is some(ingredient) { is_allowed(ingredient, cupboard.avoided) }
+  }
+
+  every shown in row.entries {
+    any ingredient: Ingredient {
+      cupboard.can_use(ingredient)
+        and (shown.name == ingredient.label or shown.name == "{ingredient.label}, as needed")
+    }
+  }
+}
+
 fn own_row(line: Line, items: [Item]) -> Row {
+  claim shows_her_own(result, line, items)
+
   if items.first()?.quantity is some(:measured(measure)) {
     return Row {
       change: :adjusted,
@@ -56,6 +146,8 @@ fn own_row(line: Line, items: [Item]) -> Row {
 }
 
 fn replaced_row(line: Line, replacement: Replacement, items: [Item]) -> Row {
+  claim shows_swaps(result, line, replacement, items)
+
   tips = [purpose(replacement.task.role)] + replacement.plan.swaps.map(swap => swap.how)
   Row {
     change: if items.is_empty() { :left_out } else { :replaced },

@@ -5,7 +5,7 @@ import ./foods { Food }
 import ./ingredients { Ingredient }
 import ./lines { Line }
 import ./measures { Units, nearest }
-import ./mixtures { contains, way_in }
+import ./mixtures { contains, is_allowed, way_in }
 
 // Joins words as in "egg, soy and gluten".
 pub fn listed(words: [Text], last_joint: Str = "and") -> Text {
@@ -48,6 +48,11 @@ pub fn adjustment_words(change: Adjustment, units: Units) -> Text {
 
 // What the cook has to check for herself about a line, if anything.
 pub fn warning(line: Line, avoided: [Food]) -> Text? {
+  // A line that's kept goes without a warning just when all of it is known to be allowed.
+  spec is_known = line.ingredient is not none | some(:checked) and line.unknown_words.is_empty()
+  spec names_nothing_avoided = every other in line.others { is_allowed(other, avoided) }
+  claim line.needs_replacing(avoided) or (result is none) == (is_known and names_nothing_avoided)
+
   if line.needs_replacing(avoided) { return warning_if_replaced(line) }
   stowaways = line.stowaways(avoided)
   if not stowaways.is_empty() {
