@@ -17,23 +17,85 @@ pub fn Loss.title(self) -> Text {
 }
 
 pub fn losses(parts: [RewrittenPart], cupboard: Cupboard) -> List<Loss> {
-  var originals_of = Map<(Job, List<Ingredient>), List<Text>>()
-  for done in parts {
-    for at, line in done.part.lines {
-      replacement = done.replacements[at] else continue
-      for job in replacement.plan.lost {
-        remedy = would_restore(job, replacement.task, cupboard)
-        originals_of.get_or_insert((job, remedy), []).push(line.text)
+  // Every lost job is listed with its line.
+  claim every done in parts {
+    every at, line in done.part.lines {
+      every job in lost_by(done, at) {
+        any loss in result { loss.job == job and loss.originals.has(line.text) }
       }
     }
+  }
+
+  // And nothing else is.
+  claim every loss in result {
+    not loss.originals.is_empty()
+      and every text in loss.originals { was_lost(loss.job, text, parts) }
+  }
+
+  lost = parts.flat_map(done => lost_in(done, cupboard))
+  var originals_of = Map<(Job, List<Ingredient>), List<Text>>()
+  for at, one in lost {
+    invariant every earlier in lost[..at] {
+      originals_of.get((earlier.job, earlier.remedy)) is some(originals)
+        and originals.has(earlier.original)
+    }
+
+    invariant every key, originals in originals_of {
+      not originals.is_empty() and every text in originals { was_lost(key.0, text, parts) }
+    }
+
+    originals_of.get_or_insert((one.job, one.remedy), []).push(one.original)
   }
 
   originals_of.map((key, originals) => Loss { originals, job: key.0, remedy: key.1 })
 }
 
+data LostJob { original: Text, job: Job, remedy: List<Ingredient> }
+
+fn lost_in(done: RewrittenPart, cupboard: Cupboard) -> List<LostJob> {
+  claim every at, line in done.part.lines {
+    every job in lost_by(done, at) {
+      result.any(one => one.job == job and one.original == line.text)
+    }
+  }
+
+  claim every one in result {
+    any at, line in done.part.lines { line.text == one.original and lost_by(done, at).has(one.job) }
+  }
+
+  var lost = List<LostJob>()
+  for at, line in done.part.lines {
+    replacement = done.replacements[at] else continue
+    lost.append(replacement.plan.lost.map(job => LostJob {
+      original: line.text,
+      job,
+      remedy: would_restore(job, replacement.task, cupboard),
+    }))
+  }
+
+  lost
+}
+
+spec fn lost_by(done: RewrittenPart, at: Int) -> [Job] {
+  if done.replacements.get(at) is some(some(replacement)) { replacement.plan.lost } else { [] }
+}
+
+spec fn was_lost(job: Job, text: Str, parts: [RewrittenPart]) -> Bool {
+  any done in parts {
+    any at, line in done.part.lines { line.text == text and lost_by(done, at).has(job) }
+  }
+}
+
 pub data Score { jobs: Int, covered: Int }
 
 pub fn score(parts: [RewrittenPart]) -> Score {
+  // With no jobs to count, the page says that nothing needed replacing, and lists no losses.
+  claim if result.jobs == 0 {
+    every done in parts {
+      every replacement in done.replacements { (replacement?.task.jobs.size else 0) == 0 }
+    }
+  }
+
   replacements = parts.flat_map(done => done.replacements.filter_map(replacement => replacement))
   jobs = replacements.sum(replacement => replacement.task.jobs.size)
   Score { jobs, covered: jobs - replacements.sum(replacement => replacement.plan.lost.size) }
@@ -41,6 +103,14 @@ pub fn score(parts: [RewrittenPart]) -> Score {
 
 // These are the differences apart from lost jobs, each said once.
 pub fn differences(parts: [RewrittenPart]) -> List<Text> {
+  claim every done in parts {
+    every replacement in done.replacements {
+      if replacement is some(made) {
+        every swap in made.plan.swaps { swap.effect.is_empty() or result.has(swap.effect) }
+      }
+    }
+  }
+
   var said = List<Text>()
   for done in parts {
     effects = done.replacements

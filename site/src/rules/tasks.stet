@@ -8,12 +8,17 @@ import ./recipe { Part }
 
 // This is none until the cook has answered the questions about the line.
 pub fn task_of(line: Line, part: Part, answers: Answers) -> Task? {
+  // With no jobs, a line could be left out and nothing be listed as lost.
+  claim if result is some(found) { not found.jobs.is_empty() }
+
   dish = try answers.dish(part)
   found = work_out(try line.ingredient, try answers.handling(line, dish), dish, part)
   Task { ..found, suits_fruit: dish is :cake | :cookies | :griddle and part.has_kind(:sweetener) }
 }
 
 pub fn unknown_task() -> Task {
+  claim not result.jobs.is_empty()
+
   task(
     :unknown,
     [:body],
