@@ -101,6 +101,13 @@ by the list:
 - With a point and then a capital, "1 c. Milk", which is read as two sentences. Names such as
   Parmesan are an exception.
 
+## Bread, cake, pastry and custard in the method
+
+These contain avoided foods, but in "bake the cookies" they're the dish itself. So unless the list
+has a line for one, its name stays in the step. After "with", or "serve … on" or "over", it's marked,
+as in "Serve with custard (check for egg and dairy)", unless "the" or another word that isn't a food
+or a describing word comes between. **Anywhere else it isn't marked,** as in "Pour eggnog over it".
+
 ## "Cream" and "Butter" as verbs
 
 At the start of a sentence they're verbs, and become "Beat" and "Grease", unless the next thing is

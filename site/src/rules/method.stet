@@ -2,13 +2,14 @@
 
 import ./foods { Food }
 import ./ingredients { Ingredient }
-import ./mentions { Mention, find_mentions }
-import ./mixtures { is_allowed }
+import ./mentions { Mention, find_mentions, is_plain_word }
+import ./mixtures { contains, is_allowed }
 import ./recipe { without_bullet }
 import ./rewrite { RewrittenPart }
 import ./sources { Source, sources_meant, sources_named, sources_of }
 import ./step_amounts { StepAmount, amount_before }
 import ./tokens { Token, starts_sentence, text_at, tokenize }
+import ./wording { avoided_words }
 
 // A forbidden piece names something avoided that has no replacement in the ingredient list.
 pub type Piece = plain(Text) | reworded(Text) | forbidden(Text)
@@ -71,8 +72,16 @@ fn edit_for(
     // In "bake the cookies", those are the dish itself.
     is_dish = name.ingredient is :rich_baking | :bread | :pastry | :custard
     is_listed = sources_named(name.ingredient, sources).any(source => source.plan is not none)
-    if is_dish and not is_listed { return none }
-    return Edit { start, end, pieces: [:forbidden(words)] }
+    if is_listed or not is_dish { return Edit { start, end, pieces: [:forbidden(words)] } }
+    if not is_served_with(step, tokens, name) { return none }
+
+    // It isn't struck out, since it may be another part of this recipe.
+    foods = avoided_words(avoided.filter(food => contains(name.ingredient, food)))
+    return Edit {
+      start,
+      end,
+      pieces: [:plain(words), :plain(" "), :reworded("(check for {foods})")],
+    }
   }
 
   meant = sources_meant(name.ingredient, tokens[name.first].text, is_avoided, sources)
@@ -98,6 +107,35 @@ fn edit_for(
     else return Edit { start, end, pieces: [named, :plain(" "), :reworded("(check the list)")] }
   in_place_of(step, tokens, given, new)
 }
+
+// "With custard" and "serve on toast" bring in something else, but "with the custard", "frosting on
+// cake" and "with a cookie cutter" don't.
+fn is_served_with(step: Str, tokens: [Token], name: Mention) -> Bool {
+  if tools.has(text_at(tokens, name.last + 1).trim_suffix("s")) { return false }
+  var first = name.first
+  while not starts_sentence(step, tokens, first) { first -= 1 }
+  before = tokens[first..name.first]
+  joint = before.find_last_where(token => token.text is "with" | "on" | "over") else return false
+  if before[joint].text != "with" and not before.any(token => token.text == "serve") {
+    return false
+  }
+
+  // Other things may be listed first, as in "with fruit or warm custard".
+  between = before[joint + 1..]
+  others = find_mentions(between)
+  for at, token in between {
+    is_named = others.any(other => other.first <= at <= other.last)
+    is_listing = token.text is "," | "-" or (is_plain_word(token) and token.text != "the")
+    if not (is_named or is_listing) { return false }
+  }
+
+  true
+}
+
+const tools: List<Text> = [
+  "cutter", "blender", "brush", "bag", "knife", "scoop", "sheet", "pan", "tin", "plate", "stand",
+  "tester",
+]
 
 // This is none if nothing in the list replaces it.
 fn new_name_for(words: Str, named: Ingredient, sources: [Source]) -> Text? {

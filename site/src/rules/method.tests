@@ -227,3 +227,24 @@ test "any jumble of method words can be rewritten" (picks: List<u8>) {
   list = "2 eggs\n1 cup milk\n2 cups cheddar\n1 cup water\nbutter"
   expect one_step(step, list, [:flaxseed, :oil, :nutritional_yeast]).starts_with("Add")
 }
+
+test "custard, bread or cookies that a dish is served with aren't taken for the dish" {
+  expect rewrite_words("Serve with custard.\nServe hot on toast.", "1 egg")
+    == ["Serve with custard (check for egg and dairy).", "Serve hot on toast (check for dairy)."]
+  expect rewrite_words("Top with nuts, crushed cookies or a few croutons", "1 egg") == [
+    "Top with nuts, crushed cookies (check for egg and dairy) or a few croutons (check for dairy)",
+  ]
+}
+
+test "the dish itself, and the tools that are named for it, aren't marked" {
+  step = each(
+    "Sprinkle with sugar and bake cookies.",
+    "Fill with the warm custard.",
+    "Serve hot. Pour syrup over cake.",
+    "Cut with a cookie cutter, and mix with a pastry blender.",
+    "Cover with remaining pastry.",
+    "Toast the nuts.",
+  )
+
+  expect rewrite_words(step, "1 egg") == [step]
+}
