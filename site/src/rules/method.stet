@@ -67,7 +67,14 @@ fn edit_for(
     return Edit { start, end, pieces: [:reworded(cased_like(words, verb))] }
   }
 
-  new_name = if is_avoided { new_name_for(words, name.ingredient, sources) } else { none }
+  meant = sources_meant(name.ingredient, tokens[name.first].text, is_avoided, sources)
+  is_changed = meant.any(source => source.is_changed())
+  new_name = if is_avoided and is_changed {
+    new_name_for(words, name.ingredient, sources)
+  } else {
+    none
+  }
+
   if is_avoided and new_name is none {
     // In "bake the cookies", those are the dish itself.
     is_dish = name.ingredient is :rich_baking | :bread | :pastry | :custard
@@ -84,8 +91,7 @@ fn edit_for(
     }
   }
 
-  meant = sources_meant(name.ingredient, tokens[name.first].text, is_avoided, sources)
-  if not meant.any(source => source.is_changed()) { return none }
+  if not is_changed { return none }
   named: Piece = if new_name is some(new) {
     :reworded(cased_like(words, new))
   } else {

@@ -248,3 +248,9 @@ test "the dish itself, and the tools that are named for it, aren't marked" {
 
   expect rewrite_words(step, "1 egg") == [step]
 }
+
+test "an avoided cheese is marked where it could be a kept line's, even if another is replaced" {
+  list = "1 cup vegan cheese or cheddar{each("", "\n1/2 cup parmesan")}"
+  expect one_step("Top with cheddar.", list, [:nutritional_yeast])
+    == "Top with cheddar (leave this out)."
+}
