@@ -1,7 +1,8 @@
 // The rewritten recipe, drawn as an index card.
 
+import ../rules/edits { Piece }
 import ../rules/kitchen { Card }
-import ../rules/method { Piece, rewrite_method }
+import ../rules/method { rewrite_method }
 import ../rules/rewrite { RewrittenPart }
 import ../rules/rows { Row, rows }
 import ../rules/wording { diet_words }

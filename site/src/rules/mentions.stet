@@ -30,6 +30,8 @@ fn index_names() -> Map<Text, Ingredient> {
 }
 
 pub fn find_mentions(tokens: [Token]) -> List<Mention> {
+  claim every mention in result { mention.first <= mention.last < tokens.size }
+
   var found = List<Mention>(), at = 0
   while at < tokens.size {
     if longest_at(tokens, at) is some(mention) {
@@ -44,6 +46,8 @@ pub fn find_mentions(tokens: [Token]) -> List<Mention> {
 }
 
 fn longest_at(tokens: [Token], first: Size) -> Mention? {
+  claim if result is some(mention) { mention.first <= mention.last < tokens.size }
+
   if not tokens[first].is_word() { return none }
   for last in reverse first..min(first + longest_name, tokens.size) {
     if not tokens[last].is_word() { continue }

@@ -1,44 +1,75 @@
 // Rewrites a recipe's method, so that it names the replacements and agrees with their amounts.
 
+import ./edits { Edit, Piece, edited }
 import ./foods { Food }
 import ./ingredients { Ingredient }
 import ./mentions { Mention, find_mentions, is_plain_word }
 import ./mixtures { contains, is_allowed }
 import ./recipe { without_bullet }
 import ./rewrite { RewrittenPart }
+import ./safe_steps {
+  comes_before, deals_with, deals_with_part, is_dealt_with, is_made_safe, is_new_name, is_spelled,
+  may_stay, takes_in,
+}
 import ./sources { Source, sources_meant, sources_named, sources_of }
 import ./step_amounts { StepAmount, amount_before }
-import ./tokens { Token, starts_sentence, text_at, tokenize }
+import ./tokens { Token, are_in_order, starts_sentence, text_at, tokenize }
 import ./wording { avoided_words }
 
-// A forbidden piece names something avoided that has no replacement in the ingredient list.
-pub type Piece = plain(Text) | reworded(Text) | forbidden(Text)
-
-// The pieces take the place of a step's words from `start` to `end`.
-data Edit { start: Size, end: Size, pieces: List<Piece> }
-
 pub fn rewrite_method(method: Str, parts: [RewrittenPart], avoided: [Food]) -> List<List<Piece>> {
+  claim result.size == steps_of(method).size
+  claim every at, step in steps_of(method) {
+    is_made_safe(result[at], step, sources_of(parts), avoided)
+  }
+
   sources = sources_of(parts)
-  steps = method.lines().map(line => without_bullet(line)).filter(step => not step.is_blank())
-  steps.map(step => rewrite_step(step, sources, avoided))
+  steps_of(method).map(step => rewrite_step(step, sources, avoided))
+}
+
+fn steps_of(method: Str) -> List<Str> {
+  method.lines().map(line => without_bullet(line)).filter(step => not step.is_blank())
 }
 
 fn rewrite_step(step: Str, sources: [Source], avoided: [Food]) -> List<Piece> {
+  claim is_made_safe(result, step, sources, avoided)
+
   tokens = tokenize(step)
-  var pieces = List<Piece>(), done = 0, unread = 0
-  for name in whole_names(tokens) {
+  names = whole_names(tokens)
+  var edits = List<Edit>(), unread = 0
+  for at, name in names {
+    invariant every earlier in names[..at] {
+      may_stay(earlier.ingredient, sources, avoided)
+        or is_dealt_with(earlier, edits, step, tokens, sources)
+    }
+
     change = edit_for(step, tokens, unread, name, sources, avoided) else continue
-    pieces.extend([Piece.plain(step[done..change.start])] + change.pieces)
-    (done, unread) = (change.end, tokens.partition_point(token => token.start < change.end))
+    unread = tokens.partition_point(token => token.start < change.end)
+    edits.push(change)
   }
 
-  pieces + [:plain(step[done..])]
+  prove every mention in find_mentions(tokens) {
+    may_stay(mention.ingredient, sources, avoided)
+      or is_dealt_with(mention, edits, step, tokens, sources)
+  } by {
+    if names.first_where(name => takes_in(name, mention)) is some(name) {
+      deals_with_part(name, mention, edits, step, tokens, sources)
+    }
+  }
+
+  edited(step, edits)
 }
 
 // "Cheddar cheese" and "canola oil" each name one thing twice.
 fn whole_names(tokens: [Token]) -> List<Mention> {
+  claim every name in result { name.first <= name.last < tokens.size }
+  claim every mention in find_mentions(tokens) { result.any(name => takes_in(name, mention)) }
+
   var names = List<Mention>()
-  for next in find_mentions(tokens) {
+  mentions = find_mentions(tokens)
+  for at, next in mentions {
+    invariant every name in names { name.first <= name.last < tokens.size }
+    invariant every mention in mentions[..at] { names.any(name => takes_in(name, mention)) }
+
     if edit names.last() is some(name)
         and name.ingredient == next.ingredient
         and name.last + 1 == next.first {
@@ -60,6 +91,11 @@ fn edit_for(
   sources: [Source],
   avoided: [Food],
 ) -> Edit? {
+  proved require are_in_order(tokens) and name.first <= name.last < tokens.size
+  claim may_stay(name.ingredient, sources, avoided)
+    or (result is some(change)
+      and deals_with(change, step, tokens[name.first].start, tokens[name.last].end, sources))
+
   (start, end) = (tokens[name.first].start, tokens[name.last].end)
   words = step[start..end]
   is_avoided = not is_allowed(name.ingredient, avoided)
@@ -106,6 +142,7 @@ fn edit_for(
       and is_avoided == (source.plan is not none)
       and source.share(given.amount, name.ingredient) is some(measure) {
     amount: List<Piece> = [:reworded(measure.words()), :plain(step[given.end..start])]
+    prove comes_before(step[given.end..start], start, step)
     return Edit { start: given.start, end: given.phrase_end, pieces: amount + [named] }
   }
 
@@ -145,6 +182,8 @@ const tools: List<Text> = [
 
 // This is none if nothing in the list replaces it.
 fn new_name_for(words: Str, named: Ingredient, sources: [Source]) -> Text? {
+  claim if result is some(new) { is_new_name(new, sources) }
+
   plans = sources_named(named, sources).filter_map(source => source.plan)
   names = Set.of(plans.filter_map(plan => plan.swaps.first()?.name))
   if names.is_empty() { return none }
@@ -215,6 +254,8 @@ fn starts_clause(tokens: [Token], at: Size) -> Bool {
 }
 
 fn cased_like(model: Str, words: Str) -> Text {
+  claim is_spelled(result, words)
+
   if model.get(0) is some('A'..='Z') { "{words[..1].upper_ascii()}{words[1..]}" } else { "{words}" }
 }
 

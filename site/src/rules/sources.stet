@@ -24,6 +24,18 @@ pub data Source {
 }
 
 pub fn sources_of(parts: [RewrittenPart]) -> List<Source> {
+  // So the method can only name a swap that the list has.
+  claim every source in result {
+    any done in parts {
+      any at, line in done.part.lines {
+        line == source.line
+          and line.ingredient == source.listed
+          and at < done.replacements.size
+          and source.plan == done.replacements[at]?.plan
+      }
+    }
+  }
+
   var sources = List<Source>()
   for done in parts {
     for at, line in done.part.lines {

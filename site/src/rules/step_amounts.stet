@@ -4,7 +4,7 @@ import ./amounts { Amount, containers, read_amount }
 import ./ingredients { Ingredient }
 import ./lines { is_adjective }
 import ./mentions { Mention }
-import ./tokens { Token, starts_sentence, text_at }
+import ./tokens { Token, are_in_order, starts_sentence, text_at }
 
 // `amount` is none where it has no known size, as in "2 slices". The rest are places in the step:
 // the amount's own words, and the end of the name with any bracket that says the amount again.
@@ -19,6 +19,13 @@ pub fn amount_before(
   name: Mention,
   own_words: [Text],
 ) -> StepAmount? {
+  proved require are_in_order(tokens) and name.first <= name.last < tokens.size
+
+  // From the amount to the end of the phrase takes in the whole name.
+  claim if result is some(given) {
+    given.start <= tokens[name.first].start and tokens[name.last].end <= given.phrase_end
+  }
+
   if other_things.has(text_at(tokens, name.last + 1)) { return none }
   var first = name.first
   while first > from and not starts_sentence(step, tokens, first) { first -= 1 }
@@ -60,6 +67,8 @@ const other_things: List<Text> = [
 
 // Makes one token of a fraction that's spelled out, such as "one-half" or "a quarter".
 fn with_fractions(tokens: [Token]) -> List<Token> {
+  claim every one in result { tokens.any(token => token.start == one.start) }
+
   var joined = List<Token>(), at = 0
   while at < tokens.size {
     last = if text_at(tokens, at + 1) == "-" { at + 2 } else { at + 1 }
@@ -144,6 +153,8 @@ fn own_size(words: [Token], size: Size) -> Size {
 // The bracket in "1 cup milk (240 ml)" is the same amount, but the one in "water (45 C)" is far
 // from it.
 fn phrase_last(tokens: [Token], name: Mention, amount: Amount) -> Size {
+  claim result >= name.last
+
   if text_at(tokens, name.last + 1) != "(" { return name.last }
   at = name.last + if text_at(tokens, name.last + 2) == "about" { 3 } else { 2 }
   again = read_amount(tokens, at) else return name.last

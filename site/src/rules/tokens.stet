@@ -10,10 +10,20 @@ pub data Read<T> { value: T, end: Size }
 
 pub fn Token.is_word(self) -> Bool { @text.char_list().any(is_letter) }
 
+pub spec fn are_in_order(tokens: [Token]) -> Bool {
+  every later, token in tokens {
+    token.start <= token.end and every earlier in 0..later { tokens[earlier].end <= token.start }
+  }
+}
+
 pub fn tokenize(line: Str) -> List<Token> {
+  claim are_in_order(result)
+
   chars = line.char_list()
   var tokens = List<Token>(), at = 0, start = 0
   while at < chars.size {
+    invariant are_in_order(tokens) and every token in tokens { token.end <= start }
+
     next = token_end(chars, at)
     var written = ""
     for char in chars[at..next] { written.push_char(char) }
