@@ -28,17 +28,17 @@ pub spec fn Plan.accounts_for(self, jobs: [Job]) -> Bool {
   @lost == jobs.filter(job => not @covers(job))
 }
 
-// The plan is made of the options that she can make, and gives up no job lightly.
-pub spec fn Plan.is_best_of(self, options: [Swap], jobs: [Job], cupboard: Cupboard) -> Bool {
+// She can make each of its swaps, and the original is replaced once, and not twice over.
+pub spec fn Plan.is_made_of(self, options: [Swap], cupboard: Cupboard) -> Bool {
   is_possible = every swap in @swaps { options.has(swap) and cupboard.can_make(swap) }
+  is_possible and @swaps.count(swap => swap.rank != :helper) <= 1
+}
 
-  // The original is replaced once, and not twice over.
-  has_one_main = @swaps.count(swap => swap.rank != :helper) <= 1
-
+pub spec fn Plan.is_best_of(self, options: [Swap], jobs: [Job], cupboard: Cupboard) -> Bool {
   // A job isn't given up on if a helper could do it, and no other main swap would lose fewer.
   uses_helpers = every job in @lost { not is_helped(job, options, cupboard) }
   loses_fewest = every swap in options { loses_no_more_than(self, swap, jobs, options, cupboard) }
-  is_possible and has_one_main and uses_helpers and loses_fewest
+  @is_made_of(options, cupboard) and uses_helpers and loses_fewest
 }
 
 // `options` come best first.
@@ -61,6 +61,32 @@ pub fn choose(jobs: [Job], options: [Swap], cupboard: Cupboard) -> Plan {
   }
 
   best
+}
+
+// Put from her side: whatever else she might have made with one main swap, she'd lose no less.
+pub proof fn no_plan_loses_fewer(
+  best: Plan,
+  other: Plan,
+  jobs: [Job],
+  options: [Swap],
+  cupboard: Cupboard,
+) {
+  require best.is_best_of(options, jobs, cupboard) and best.accounts_for(jobs)
+  require other.is_made_of(options, cupboard) and other.accounts_for(jobs)
+  claim best.lost.size <= other.lost.size
+
+  if other.swaps.first_where(swap => swap.rank != :helper) is some(main) {
+    prove every swap in other.swaps { swap.rank == :helper or swap == main }
+    prove loses_no_more_than(best, main, jobs, options, cupboard)
+    prove every job in jobs {
+      main.jobs.has(job) or is_helped(job, options, cupboard) or not other.covers(job)
+    }
+
+    prove jobs.count(job => not main.jobs.has(job) and not is_helped(job, options, cupboard))
+      <= jobs.count(job => not other.covers(job))
+  } else {
+    prove every job in jobs { not other.covers(job) or best.covers(job) }
+  }
 }
 
 spec fn is_helped(job: Job, options: [Swap], cupboard: Cupboard) -> Bool {

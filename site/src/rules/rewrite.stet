@@ -100,6 +100,7 @@ pub spec fn RewrittenPart.is_balanced_modestly(self) -> Bool {
 
 // Nothing goes missing from the new recipe, and nothing gets in or changes without being reported.
 pub spec fn RewrittenPart.follows_lines(self) -> Bool {
+  if @replacements.size != @part.lines.size { return false }
   changes = @tallies.filter_map(tally => tally.adjustment)
   has_lines = every at, line in @part.lines {
     stand_for(on_line(@items, at), line, @replacements[at], changes)
@@ -110,6 +111,23 @@ pub spec fn RewrittenPart.follows_lines(self) -> Bool {
   }
 
   has_lines and has_no_others
+}
+
+// So every ingredient of every chosen swap is in the new recipe, and a covered job really is done.
+pub proof fn has_every_portion(done: RewrittenPart, at: Size, made: Replacement) {
+  require done.follows_lines()
+    and at < done.part.lines.size
+    and done.replacements.get(at) == some(some(made))
+  claim every swap in made.plan.swaps {
+    every portion in swap.portions {
+      done.items.any(item => item.line == some(at) and item.ingredient == portion.ingredient)
+    }
+  }
+
+  portions = made.plan.swaps.flat_map(swap => swap.portions)
+  prove every index, portion in portions {
+    on_line(done.items, at)[index].ingredient == portion.ingredient
+  }
 }
 
 pub spec fn on_line(items: [Item], at: Int) -> [Item] {

@@ -13,7 +13,7 @@ import ./lines { Line }
 import ./mixtures { is_allowed }
 import ./plans { choose }
 import ./recipe { Recipe }
-import ./rewrite { RewrittenPart, rewrite }
+import ./rewrite { RewrittenPart, has_every_portion, rewrite }
 
 pub data Question { ingredient: Ingredient, purpose: Purpose }
 
@@ -64,19 +64,58 @@ pub fn next_question(recipe: Recipe, answers: Answers, cupboard: Cupboard) -> Qu
     cupboard.is_unasked(question.ingredient) and is_allowed(question.ingredient, cupboard.avoided)
   }
 
-  for done in rewrite(recipe, answers, Cupboard { ..cupboard, is_hopeful: true }) {
-    for item in done.items {
+  // The questions only stop once she has all that the best recipe left would bring in.
+  claim if result is none {
+    every done in rewrite(recipe, answers, Cupboard { ..cupboard, is_hopeful: true }) {
+      has_swaps_for(done, cupboard)
+    }
+  }
+
+  hoped_for = rewrite(recipe, answers, Cupboard { ..cupboard, is_hopeful: true })
+  for index, done in hoped_for {
+    invariant every earlier in hoped_for[..index] { has_swaps_for(earlier, cupboard) }
+
+    for position, item in done.items {
+      invariant every seen in done.items[..position] {
+        not (cupboard.is_unasked(seen.ingredient)
+          and is_from_swap(seen.ingredient, seen.line, done))
+      }
+
       if not cupboard.is_unasked(item.ingredient) { continue }
       purpose = purpose_of(item.ingredient, item.line, done) else continue
       return Question { ingredient: item.ingredient, purpose }
+    }
+
+    prove every at, replacement in done.replacements {
+      if replacement is some(made) {
+        every swap in made.plan.swaps { not cupboard.needs_asking(swap) }
+      }
+    } by {
+      if replacement is some(made) { has_every_portion(done, at, made) }
     }
   }
 
   none
 }
 
+spec fn has_swaps_for(done: RewrittenPart, cupboard: Cupboard) -> Bool {
+  every replacement in done.replacements {
+    if replacement is some(made) {
+      every swap in made.plan.swaps { cupboard.can_make(swap) }
+    }
+  }
+}
+
+spec fn is_from_swap(ingredient: Ingredient, line: Size?, done: RewrittenPart) -> Bool {
+  line is some(at)
+    and done.replacements.get(at) is some(some(made))
+    and made.plan.swaps.any(swap => swap.portions.any(portion => portion.ingredient == ingredient))
+}
+
 // This is none for a line that's kept, since that's hers already.
 fn purpose_of(ingredient: Ingredient, line: Size?, done: RewrittenPart) -> Purpose? {
+  claim if is_from_swap(ingredient, line, done) { result is not none }
+
   at = line else return :balance
   replacement = try done.replacements[at]
   swap = try replacement.plan.swaps.first_where(
