@@ -11,7 +11,7 @@ import ./ingredients { Ingredient }
 import ./jobs { Job, Task }
 import ./lines { Line }
 import ./mixtures { is_allowed }
-import ./plans { choose }
+import ./plans { choose, no_plan_loses_fewer }
 import ./recipe { Recipe }
 import ./rewrite { RewrittenPart, has_every_portion, rewrite }
 
@@ -96,6 +96,46 @@ pub fn next_question(recipe: Recipe, answers: Answers, cupboard: Cupboard) -> Qu
   }
 
   none
+}
+
+// Once the questions stop, no line loses more jobs than it would if she'd listed her whole
+// cupboard. The three parts are what `rewrite` gives for what's known, what's hoped for and what
+// she has.
+pub proof fn interview_loses_no_more(
+  given: RewrittenPart,
+  hoped: RewrittenPart,
+  best: RewrittenPart,
+  answers: Answers,
+  known: Cupboard,
+  whole: Cupboard,
+) {
+  require not whole.is_hopeful and whole.avoided == known.avoided
+  require every ingredient: Ingredient {
+    known.stock.get(ingredient) != false or whole.stock.get(ingredient) != true
+  }
+
+  require hoped.part == given.part and best.part == given.part
+  require is_planned(given, answers, known) and is_planned(best, answers, whole)
+  require is_planned(hoped, answers, Cupboard { ..known, is_hopeful: true })
+    and has_swaps_for(hoped, known)
+  claim every at in 0..given.part.lines.size {
+    (given.replacements[at]?.plan.lost.size else 0)
+      <= (best.replacements[at]?.plan.lost.size else 0)
+  } by {
+    if (given.replacements[at], hoped.replacements[at], best.replacements[at])
+        is (some(hers), some(hope), some(other)) {
+      (jobs, options) = (hers.task.jobs, swaps_for(hers.task))
+      no_plan_loses_fewer(hers.plan, hope.plan, jobs, options, known)
+      no_plan_loses_fewer(hope.plan, other.plan, jobs, options, Cupboard {
+        ..known,
+        is_hopeful: true,
+      })
+    }
+  }
+}
+
+spec fn is_planned(done: RewrittenPart, answers: Answers, cupboard: Cupboard) -> Bool {
+  done.accounts_for_jobs(answers, cupboard.avoided) and done.has_best_plans(cupboard)
 }
 
 spec fn has_swaps_for(done: RewrittenPart, cupboard: Cupboard) -> Bool {
