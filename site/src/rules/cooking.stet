@@ -72,9 +72,20 @@ pub fn Answers.chosen_handling(self, line: Line, part: Part) -> Handling? {
   if handlings(try line.ingredient?.kind, dish).size > 1 { @handling(line, dish) } else { none }
 }
 
+pub spec fn Answers.settle(self, line: Line, part: Part) -> Bool {
+  @dish(part) is some(dish) and @handling(line, dish) is not none
+}
+
 pub type Question = dish(heading: Text) | handling(line: Line, choices: List<Handling>)
 
 pub fn next_question(recipe: Recipe, avoided: [Food], answers: Answers) -> Question? {
+  // The questions stop just when every avoided line has the answers that its jobs depend on.
+  claim (result is none) == every part in recipe.parts {
+    every line in part.lines {
+      not line.needs_replacing(avoided) or answers.settle(line, part)
+    }
+  }
+
   for part in recipe.parts {
     for line in part.lines {
       ingredient = line.ingredient else continue

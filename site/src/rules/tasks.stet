@@ -8,6 +8,8 @@ import ./recipe { Part }
 
 // This is none until the cook has answered the questions about the line.
 pub fn task_of(line: Line, part: Part, answers: Answers) -> Task? {
+  claim (result is not none) == answers.settle(line, part)
+
   // With no jobs, a line could be left out and nothing be listed as lost.
   claim if result is some(found) { not found.jobs.is_empty() }
 

@@ -51,3 +51,41 @@ test "everything has a job, and no job twice" (
   jobs = work_out(ingredient, handling, dish, Part { heading: "", lines: [] }).jobs
   expect not jobs.is_empty() and Set.of(jobs).size == jobs.size
 }
+
+// Worked out from what each does in a kitchen. A job that's missing here would never be listed as
+// lost.
+test "each kind of dairy, and each mixture that has a stand-in, has its own jobs" {
+  cases: List<(Text, Dish, Handling, List<Job>)> = [
+    ("milk", :cake, :stirred, [:moisten, :enrich]),
+    ("skim milk", :cake, :stirred, [:moisten]),
+    ("milk", :patties, :dipped, [:bind]),
+    ("cream", :simmered, :stirred, [:moisten, :enrich]),
+    ("cream", :uncooked, :whipped, [:foam, :enrich]),
+    ("yogurt", :cake, :stirred, [:moisten, :sour]),
+    ("sour cream", :cake, :stirred, [:moisten, :sour, :enrich]),
+    ("yogurt", :uncooked, :stirred, [:body, :sour]),
+    ("sour cream", :simmered, :topping, [:body, :sour]),
+    ("mayonnaise", :uncooked, :stirred, [:body, :sour]),
+    ("cream cheese", :custard, :stirred, [:body, :enrich, :sour]),
+    ("cheddar", :simmered, :heated, [:melt, :flavor]),
+    ("cheddar", :simmered, :topping, [:flavor]),
+    ("parmesan", :simmered, :stirred, [:flavor]),
+    ("condensed milk", :custard, :stirred, [:body, :sweeten]),
+    ("chocolate", :cookies, :stirred, [:flavor, :body]),
+    ("self-rising flour", :cake, :stirred, [:body, :lift]),
+    ("butter", :simmered, :frying, [:grease, :flavor]),
+    ("butter", :simmered, :topping, [:enrich, :flavor]),
+    ("butter", :uncooked, :melted, [:bind, :enrich, :flavor]),
+    ("shortening", :pastry, :rubbed, [:flake, :enrich]),
+    ("egg", :bread, :stirred, [:moisten, :enrich]),
+    ("egg", :cookies, :stirred, [:bind, :moisten]),
+    ("egg", :uncooked, :stirred, [:blend, :enrich]),
+    ("egg", :simmered, :whole, [:body, :flavor]),
+    ("egg whites", :cake, :whipped, [:foam, :bind, :lift, :moisten]),
+    ("egg whites", :custard, :stirred, [:set]),
+  ]
+
+  for (text, dish, handling, jobs) in cases {
+    expect (text, dish, first_task(text, dish, handling).jobs) == (text, dish, jobs)
+  }
+}
