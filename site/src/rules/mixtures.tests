@@ -28,3 +28,39 @@ test "everything that's named for a food contains it" {
     }
   }
 }
+
+// Every proof goes by the table, so these are written out by hand, apart from it.
+const with_egg: List<Ingredient> = [
+  :egg, :egg_yolk, :egg_white, :mayonnaise, :creamy_dressing, :custard, :ice_cream, :curd,
+  :egg_pasta, :filled_pasta, :rich_baking,
+]
+
+const with_dairy: List<Ingredient> = [
+  :milk, :skim_milk, :evaporated_milk, :half_and_half, :cream, :buttermilk, :butter, :ghee, :yogurt,
+  :sour_cream, :cream_cheese, :ricotta, :cheese, :parmesan, :milk_powder, :whey, :casein,
+  :margarine, :creamer, :condensed_milk, :creamy_dressing, :chocolate, :hazelnut_spread, :caramel,
+  :custard, :ice_cream, :curd, :filled_pasta, :bread, :breadcrumbs, :rich_baking, :pastry,
+  :cream_soup, :pesto,
+]
+
+test "just these have egg, and just these have dairy" {
+  expect Ingredient.all.filter(one => contains(one, :egg)) == with_egg
+  expect Ingredient.all.filter(one => contains(one, :dairy)) == with_dairy
+}
+
+test "the stand-ins that hide another avoided food are known to" {
+  hidden: List<(Food, List<Ingredient>)> = [
+    (
+      :soy,
+      [:plant_butter, :shortening, :plant_cream_cheese, :egg_free_mayonnaise, :plant_chocolate],
+    ),
+    (:gluten, [:flour, :self_rising_flour, :pasta, :panko, :soy_sauce]),
+    (:tree_nuts, [:plant_cream_cheese]),
+    (:coconut, [:plant_butter, :plant_cheese, :plant_cream_cheese]),
+    (:pulses, [:plant_butter, :plant_cheese, :egg_free_mayonnaise]),
+  ]
+
+  for (food, ingredients) in hidden {
+    expect ingredients.filter(one => not contains(one, food)).is_empty()
+  }
+}

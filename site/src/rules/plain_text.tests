@@ -1,0 +1,76 @@
+import ./cooking { Dish, Handling }
+import ./foods { Food }
+import ./helpers { holding, rewritten }
+import ./ingredients { Ingredient }
+import ./mentions { names_of }
+import ./mixtures { contains, is_allowed }
+
+// The copied text of a cake, for someone who has nothing but water.
+fn copied(ingredients: Str, method: Str, food: Food) -> Text {
+  cupboard = holding([], avoided: [food])
+  plain_text(Card { ingredients, method }, rewritten(ingredients, :cake, cupboard), cupboard)
+}
+
+// The proofs start from the names that were found, so this starts from the words that she typed.
+test "whatever an avoided food is called, it's never passed on as something to use" {
+  food = each(Food.all)
+  for ingredient in Ingredient.all.filter(one => contains(one, food)) {
+    for name in names_of(ingredient) {
+      // A comma ends a name on a line.
+      if name.has(',') { continue }
+      text = copied("1 cup {name}\n2 cups potato, made with {name}", "Serve it with {name}.", food)
+      expect text.contains("(was 1 cup {name})") or text.contains("- Leave out: 1 cup {name}\n")
+      expect text.contains("made with {name}\n  This line also names {ingredient.label}.")
+      expect not text.contains("Serve it with {name}.")
+    }
+  }
+}
+
+const pantry_lines: List<Text> = [
+  "2 eggs",
+  "1 egg white",
+  "1/2 cup butter",
+  "butter, for the tin",
+  "1 cup milk",
+  "1 cup buttermilk",
+  "200 ml cream",
+  "1 cup cheddar",
+  "2 tbsp pesto",
+  "2 cups flour",
+  "1 cup sugar",
+  "1 tbsp oil",
+  "1/2 cup water",
+  "1 box Bisquick",
+  "Topping:",
+]
+
+data Drawn { picks: [u8; 5], dish: Dish, butter: Handling, owns: [Bool; 128] }
+
+test "the copy has every row, step, loss and difference" (drawn: Drawn) {
+  list = drawn.picks.map(pick => pantry_lines[pick % pantry_lines.size]).join("\n")
+  card = Card { ingredients: list, method: "Beat 1 egg into the milk.\nServe with ice cream." }
+  cupboard = holding(Ingredient.all.filter(one => drawn.owns[Int(one)]))
+  parts = rewritten(list, drawn.dish, cupboard, butter: drawn.butter)
+
+  // Each is looked for after the one before, so a repeated line has to be there twice.
+  var wanted = List<Text>()
+  for done in parts {
+    wanted.push(done.part.heading)
+    for row in rows(done, cupboard.avoided) {
+      if row.change == :left_out { wanted.push("Leave out: ") }
+      for entry in row.entries { wanted.extend([entry.amount, entry.name]) }
+      wanted.extend([row.was] + row.tips + [row.warning else ""])
+    }
+  }
+
+  wanted.extend(["\n1. Beat ", "\n2. Serve with ice cream (leave this out)."])
+  for loss in losses(parts, cupboard) {
+    wanted.extend(["Lost: the {loss.job.noun}"] + loss.originals + ["{loss.job.if_lost}"])
+  }
+
+  var rest = plain_text(card, parts, cupboard)
+  for words in (wanted + differences(parts)).filter(words => not words.is_empty()) {
+    expect rest.contains(words)
+    rest = "{rest.cut_text(words).1 else ""}"
+  }
+}
