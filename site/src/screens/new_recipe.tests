@@ -1,4 +1,9 @@
 import test_tabs { BrowserTab, css }
+import ../rules/helpers as rules { answers_for }
+import ../rules/ingredients { Ingredient }
+import ../rules/method { rewrite_method, step_words }
+import ../rules/recipe { read_recipe }
+import ../rules/rows { rows }
 import ./helpers { at_cupboard, at_recipe, own_only, stirred_into_cake }
 
 with test_tabs
@@ -258,4 +263,83 @@ test "cream and butter are verbs on a card that leaves out the word the" {
     "Grease baking dish.",
     "Serve with cream (leave this out).",
   ]
+}
+
+// It has two parts, a second use, something with no stand-in, and two lines that get a warning.
+const long_list = """
+  2 eggs
+  1/2 cup butter, plus more for the pan
+  1/2 cup water
+  1 cup sugar
+  1 box Bisquick
+  2 tbsp pesto
+  Sauce:
+  200 ml cream
+  2 cups potato, mashed with milk
+  """
+
+const long_method =
+  "Beat 1 egg with 2 tbsp butter.\nAdd the pesto and 100 ml cream.\nServe with custard."
+
+// No claim says what a view draws, so this joins the screen to the values that are proved.
+test "the screen has every row, job, loss and step of the rewrite" {
+  owned = each(
+    List<Ingredient>(),
+    [:applesauce, :oil, :rice_milk],
+    [:chia, :baking_soda, :vinegar, :olive_oil, :cashews],
+    Ingredient.all.list(),
+  )
+  answers = [
+    "Baked until it rises",
+    "Stirred or beaten in",
+    "Melted or stirred in",
+    "Melted or stirred in",
+    "Baked until it rises",
+    "Stirred or beaten in",
+  ]
+  tab = at_cupboard(long_list, answers, method: long_method)
+  asked = own_only(tab, owned.map(one => one.label))
+  tab.click("See the recipe")
+
+  recipe = read_recipe(long_list)
+  stock = Map.of(Ingredient.all.filter(one => asked.has(one.label)), one => (one, owned.has(one)))
+  cupboard = cupboard_for(recipe, [:egg, :dairy], stock)
+  parts = rewrite(recipe, answers_for(recipe, :cake), cupboard)
+  all_rows = parts.flat_map(done => rows(done, cupboard.avoided))
+  shown = tab.texts(css(".ingredient"))
+  expect shown.size == all_rows.size
+  for at, row in all_rows {
+    entries = row.entries.map(entry => "{entry.amount} {entry.name}").join(" ")
+    expect shown[at].starts_with(
+      if row.change == :left_out { "Leave it out" } else { entries.trim() }
+    )
+    expect ([row.was, row.warning else ""] + row.tips).all(words => shown[at].contains(words))
+  }
+
+  replaced = parts.flat_map(done => done.replacements.filter_map(replacement => replacement))
+  jobs = replaced.flat_map(
+    made => made.task.jobs.map(job => "{job.label} {made.plan.swap_for(job)?.name else "lost"}")
+  )
+  expect tab.texts(css(".job")) == jobs
+  expect tab.is_visible(
+    "{jobs.count(job => not job.ends_with(" lost"))} of {jobs.size} jobs covered"
+  )
+  expect tab.texts(css(".loss strong")) == losses(parts, cupboard).map(loss => loss.title())
+  expect tab.texts(css(".differences li")) == differences(parts)
+  expect steps(tab)
+    == rewrite_method(long_method, parts, cupboard.avoided).map(step => step_words(step))
+}
+
+test "a staple that she has run out of isn't used, though the recipe has it" {
+  tab = at_recipe(
+    "1/2 cup butter\n1 tbsp oil",
+    ["Baked until it rises", "Melted or stirred in"],
+    [],
+  )
+  expect tab.texts(css(".is-replaced .entry")) == ["½ cup minus 1 tbsp vegetable oil"]
+  tab.click("What you have")
+  tab.click("I have vegetable oil")
+  expect not own_only(tab, []).has("vegetable oil")
+  tab.click("See the recipe")
+  expect tab.texts(css(".is-left_out")) == ["Leave it out was 1/2 cup butter"]
 }
