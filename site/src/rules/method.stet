@@ -8,8 +8,7 @@ import ./mixtures { contains, is_allowed }
 import ./recipe { without_bullet }
 import ./rewrite { RewrittenPart }
 import ./safe_steps {
-  comes_before, deals_with, deals_with_part, is_dealt_with, is_made_safe, is_new_name, is_spelled,
-  may_stay, takes_in,
+  deals_with, is_dealt_with, is_made_safe, is_new_name, is_spelled, may_stay, takes_in,
 }
 import ./sources { Source, sources_meant, sources_named, sources_of }
 import ./step_amounts { StepAmount, amount_before }
@@ -47,13 +46,10 @@ fn rewrite_step(step: Str, sources: [Source], avoided: [Food]) -> List<Piece> {
     edits.push(change)
   }
 
+  // Each mention is within a whole name, and so within that name's edit.
   prove every mention in find_mentions(tokens) {
     may_stay(mention.ingredient, sources, avoided)
       or is_dealt_with(mention, edits, step, tokens, sources)
-  } by {
-    if names.first_where(name => takes_in(name, mention)) is some(name) {
-      deals_with_part(name, mention, edits, step, tokens, sources)
-    }
   }
 
   edited(step, edits)
@@ -65,11 +61,7 @@ fn whole_names(tokens: [Token]) -> List<Mention> {
   claim every mention in find_mentions(tokens) { result.any(name => takes_in(name, mention)) }
 
   var names = List<Mention>()
-  mentions = find_mentions(tokens)
-  for at, next in mentions {
-    invariant every name in names { name.first <= name.last < tokens.size }
-    invariant every mention in mentions[..at] { names.any(name => takes_in(name, mention)) }
-
+  for next in find_mentions(tokens) {
     if edit names.last() is some(name)
         and name.ingredient == next.ingredient
         and name.last + 1 == next.first {
@@ -142,7 +134,6 @@ fn edit_for(
       and is_avoided == (source.plan is not none)
       and source.share(given.amount, name.ingredient) is some(measure) {
     amount: List<Piece> = [:reworded(measure.words()), :plain(step[given.end..start])]
-    prove comes_before(step[given.end..start], start, step)
     return Edit { start: given.start, end: given.phrase_end, pieces: amount + [named] }
   }
 

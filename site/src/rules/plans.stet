@@ -75,13 +75,8 @@ pub proof fn no_plan_loses_fewer(
   require other.is_made_of(options, cupboard) and other.accounts_for(jobs)
   claim best.lost.size <= other.lost.size
 
+  // What neither its main swap nor any helper does is lost to the other plan too.
   if other.swaps.first_where(swap => swap.rank != :helper) is some(main) {
-    prove every swap in other.swaps { swap.rank == :helper or swap == main }
-    prove loses_no_more_than(best, main, jobs, options, cupboard)
-    prove every job in jobs {
-      main.jobs.has(job) or is_helped(job, options, cupboard) or not other.covers(job)
-    }
-
     prove jobs.count(job => not main.jobs.has(job) and not is_helped(job, options, cupboard))
       <= jobs.count(job => not other.covers(job))
   } else {

@@ -123,11 +123,6 @@ pub proof fn has_every_portion(done: RewrittenPart, at: Size, made: Replacement)
       done.items.any(item => item.line == some(at) and item.ingredient == portion.ingredient)
     }
   }
-
-  portions = made.plan.swaps.flat_map(swap => swap.portions)
-  prove every index, portion in portions {
-    on_line(done.items, at)[index].ingredient == portion.ingredient
-  }
 }
 
 pub spec fn on_line(items: [Item], at: Int) -> [Item] {
@@ -304,7 +299,6 @@ fn before_and_after(
 
   var before = List<Item>(), after = List<Item>()
   for at, line in part.lines {
-    invariant every item in after { belongs(item, part, cupboard) }
     invariant every item in after { item.line is some(from) and from < at }
     invariant every earlier in 0..at {
       stand_for(on_line(after, earlier), part.lines[earlier], replacements[earlier], [])

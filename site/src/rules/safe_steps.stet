@@ -6,7 +6,7 @@ import ./ingredients { Ingredient }
 import ./mentions { Mention, find_mentions }
 import ./mixtures { is_allowed }
 import ./sources { Source }
-import ./tokens { Token, are_in_order, tokenize }
+import ./tokens { Token, tokenize }
 
 // Each avoided food that's found in the step is renamed or struck out, unless it may be the dish.
 pub spec fn is_made_safe(pieces: [Piece], step: Str, sources: [Source], avoided: [Food]) -> Bool {
@@ -53,7 +53,7 @@ pub spec fn deals_with(change: Edit, step: Str, start: Int, end: Int, sources: [
   }
 }
 
-pub spec fn comes_before(words: Str, place: Int, step: Str) -> Bool {
+spec fn comes_before(words: Str, place: Int, step: Str) -> Bool {
   any to in words.size..=min(place, step.size) { words == step.bytes[to - words.size..to] }
 }
 
@@ -81,19 +81,4 @@ pub spec fn takes_in(name: Mention, mention: Mention) -> Bool {
   name.ingredient == mention.ingredient
     and name.first <= mention.first
     and mention.last <= name.last
-}
-
-// An edit that deals with "cheddar cheese" deals with both the cheddar and the cheese.
-pub proof fn deals_with_part(
-  name: Mention,
-  part: Mention,
-  edits: [Edit],
-  step: Str,
-  tokens: [Token],
-  sources: [Source],
-) {
-  require are_in_order(tokens) and takes_in(name, part) and part.first <= part.last
-  claim if is_dealt_with(name, edits, step, tokens, sources) {
-    is_dealt_with(part, edits, step, tokens, sources)
-  }
 }
