@@ -83,3 +83,17 @@ test "any text can be read without a panic" (text: Text) {
   tokens = tokenize(text)
   for at in 0..tokens.size { _ = read_amount(tokens, at) }
 }
+
+// A swap's amount is proved to follow the line's as it was read, so a wrong unit would pass unseen.
+test "each unit has its size" {
+  sizes: List<(Text, Int)> = [
+    ("1 pinch", 312), ("1 tsp", 5_000), ("1 tbsp", 15_000), ("1 fl oz", 30_000),
+    ("1 stick", 120_000), ("1 cup", 240_000), ("1 pint", 480_000), ("1 quart", 960_000),
+    ("1 ml", 1_000), ("1 cl", 10_000), ("1 dl", 100_000), ("1 l", 1_000_000), ("1 g", 1_000),
+    ("1 kg", 1_000_000), ("1 oz", 28_350), ("1 lb", 453_600),
+  ]
+
+  for (written, microliters) in sizes {
+    expect (written, volume(written)) == (written, some(microliters))
+  }
+}

@@ -49,3 +49,9 @@ test "a difference that nobody would notice is left" {
   expect change([item(:water, tablespoon)], :liquid, 3) == "nothing"
   expect change([item(:water, 4 * cup)], :liquid, 25) == "nothing"
 }
+
+test "any plain fat can give way, but of the liquids only a lean one" {
+  fat = each(Ingredient.plant_butter, :shortening, :olive_oil)
+  expect change([item(fat, cup)], :fat, -50).starts_with("use ¾ cup")
+  expect change([item(each(Ingredient.cream, :coconut_milk), cup)], :liquid, -50) == "nothing"
+}

@@ -1,4 +1,7 @@
-import ./helpers { holding, rewritten }
+import ./cooking { Handling }
+import ./helpers { answers_for, holding, rewritten }
+import ./ingredients { Ingredient }
+import ./recipe { read_recipe }
 
 // Lists what the page has measured, which leaves out the lines that are as the cook wrote them.
 fn measured(done: RewrittenPart) -> List<Text> {
@@ -70,4 +73,26 @@ test "a mixture that has no stand-in is left out, and its job is lost" {
 test "the oil that meatballs are fried in isn't used to make up their fat" {
   done = rewritten("2 eggs\n3 tbsp olive oil", :patties, holding([:chickpea_flour]))[0]
   expect measured(done) == ["¼ cup + 2 tbsp chickpea flour", "¼ cup + 2 tbsp water"]
+}
+
+test "what's stirred in is balanced, but not a foam, a topping or what's for the pan" {
+  (line, dish, handling, is_balanced): (Str, Dish, Handling, Bool) = each(
+    ("1 cup buttermilk", Dish.cake, Handling.stirred, true),
+    ("1 cup yogurt", :cake, :stirred, true),
+    ("1 cup cream", :simmered, :stirred, true),
+    ("1 cup butter", :cake, :creamed, true),
+    ("2 eggs", :patties, :stirred, true),
+    ("2 eggs", :custard, :stirred, true),
+    ("1 cup cream", :uncooked, :whipped, false),
+    ("2 egg whites", :airy, :whipped, false),
+    ("2 eggs", :patties, :dipped, false),
+    ("1 cup sour cream", :simmered, :topping, false),
+    ("1 cup butter", :simmered, :topping, false),
+    ("1 cup butter", :simmered, :frying, false),
+  )
+
+  recipe = read_recipe(line)
+  var answers = answers_for(recipe, dish)
+  answers.handlings[recipe.lines()[0].key] = handling
+  expect rewrite(recipe, answers, holding(Ingredient.all))[0].has_new_mixture() == is_balanced
 }

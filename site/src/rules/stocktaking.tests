@@ -1,5 +1,6 @@
 import ./cooking { Dish, Handling }
 import ./helpers { answers_for, holding }
+import ./jobs { Role }
 import ./recipe { read_recipe }
 
 // Answers every question truthfully, and returns what was asked with the cupboard that it ends on.
@@ -115,4 +116,24 @@ test "her no stands, even for a staple that the recipe has" {
   cupboard = cupboard_for(read_recipe("1 tbsp oil\n1 tsp baking powder\n2 bananas"), [], stock)
   expect cupboard.stock.map((one, has_it) => (one, has_it))
     == [(:oil, false), (:baking_powder, true)]
+}
+
+test "buying what it names does get a lost job back" (
+  role: Role,
+  left_out: List<Job>,
+  owns: [Bool; 128],
+) {
+  doable = swaps_for(Task { role, jobs: [], reason: "" }).flat_map(swap => swap.jobs)
+  task = Task {
+    role,
+    jobs: Job.all.filter(job => doable.has(job) and not left_out.has(job)),
+    reason: "",
+  }
+
+  owned = Ingredient.all.filter(ingredient => owns[Int(ingredient)])
+  for job in choose(task.jobs, swaps_for(task), holding(owned)).lost {
+    bought = would_restore(job, task, holding(owned))
+    expect bought.is_empty()
+      or choose(task.jobs, swaps_for(task), holding(owned + bought)).covers(job)
+  }
 }
