@@ -71,28 +71,40 @@ pub fn next_question(recipe: Recipe, answers: Answers, cupboard: Cupboard) -> Qu
     }
   }
 
-  hoped_for = rewrite(recipe, answers, Cupboard { ..cupboard, is_hopeful: true })
-  for index, done in hoped_for {
-    invariant every earlier in hoped_for[..index] { has_swaps_for(earlier, cupboard) }
+  for done in rewrite(recipe, answers, Cupboard { ..cupboard, is_hopeful: true }) {
+    if question_about(done, cupboard) is some(question) { return question }
+  }
 
-    for position, item in done.items {
-      invariant every seen in done.items[..position] {
-        not (cupboard.is_unasked(seen.ingredient)
-          and is_from_swap(seen.ingredient, seen.line, done))
-      }
+  none
+}
 
-      if not cupboard.is_unasked(item.ingredient) { continue }
-      purpose = purpose_of(item.ingredient, item.line, done) else continue
-      return Question { ingredient: item.ingredient, purpose }
+fn question_about(done: RewrittenPart, cupboard: Cupboard) -> Question? {
+  proved require done.follows_lines()
+  proved require done.has_best_plans(Cupboard { ..cupboard, is_hopeful: true })
+  claim if result is some(question) {
+    cupboard.is_unasked(question.ingredient)
+      and done.items.any(item => item.ingredient == question.ingredient)
+  } else {
+    has_swaps_for(done, cupboard)
+  }
+
+  for position, item in done.items {
+    invariant every seen in done.items[..position] {
+      not (cupboard.is_unasked(seen.ingredient) and is_from_swap(seen.ingredient, seen.line, done))
     }
 
-    prove every at, replacement in done.replacements {
-      if replacement is some(made) {
-        every swap in made.plan.swaps { not cupboard.needs_asking(swap) }
-      }
-    } by {
-      if replacement is some(made) { has_every_portion(done, at, made) }
+    if not cupboard.is_unasked(item.ingredient) { continue }
+    purpose = purpose_of(item.ingredient, item.line, done) else continue
+    return Question { ingredient: item.ingredient, purpose }
+  }
+
+  // Each ingredient of a swap is among the items, so none is still in doubt.
+  prove every at, replacement in done.replacements {
+    if replacement is some(made) {
+      every swap in made.plan.swaps { not cupboard.needs_asking(swap) }
     }
+  } by {
+    if replacement is some(made) { has_every_portion(done, at, made) }
   }
 
   none
