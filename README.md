@@ -27,35 +27,58 @@ Its screens have addresses such as /recipes/1, so a host should answer any path 
 
 ### Proved
 
-These hold for every recipe as it has been read, every diet and every cupboard.
+These hold for every recipe as it has been read, every diet and every cupboard, unless the page
+panics. They reach as far as the rows, losses and steps that a screen is given to draw.
 
 - **No replacement contains an avoided food, according to the ingredient table.** Nor does anything
   that's added for balance. That covers the parts of a mixture, and their parts, however deep.
-- **Only what you have is used.** Each thing that's brought in is water, or is on the page's list of
-  your cupboard. That list starts with your answers and the recipe's own staples, which is only
-  tested.
+- **Only what you have is used.** Each thing that's brought in is water, something that you've said
+  yes to, or a staple of this recipe that you haven't answered for. Your "No" always stands. Which
+  things count as staples is only tested.
 - **Every job is covered or listed as lost,** and never both. Each line that's read as an avoided
-  ingredient is dealt with, and every ingredient of a swap that covers a job is in the new recipe.
-- **A job isn't given up lightly.** A line gets at most one main swap, plus helpers such as baking
-  powder. No job is lost that a helper of yours could do, and no other main swap would lose fewer.
+  ingredient has at least one job. The list of losses has each lost job with its line, and no
+  others. Each swap's effect is among the differences. Which jobs a line has is only tested.
+- **A job isn't given up lightly.** Each avoided line of the recipe gets at most one main swap, plus
+  helpers such as baking powder. No other such plan, from that line's swaps and what you have, would
+  lose fewer jobs. Which swaps suit a line is only tested.
+- **Your other lines are kept, and a swap's amounts follow your line's.** A replaced line has just
+  its swaps' ingredients, in the catalog's proportions to its amount, or "as needed" if it has none.
+  Apart from rounding, nothing else is added or changed but by an adjustment that's recorded.
 - **Amounts can be measured.** The type that holds them has only spoons from ⅛ tsp, quarter and
   third cups, and multiples of 5 g or 5 ml. Rounding moves an amount by at most ⅛ tsp or a fifth,
-  whichever is more.
-- **No adjustment takes an amount below zero,** or even to zero. Each one also brings its liquid or
-  fat closer to the original's, which is checked on every call: one that wouldn't isn't made.
+  whichever is more. Putting a measure into words is only tested.
+- **No adjustment takes an amount below zero,** or even to zero. A cut stops at half, before it's
+  rounded, and all that's ever added is water or oil. Each adjustment also brings its liquid or fat
+  closer to its target, which is checked on every call: one that wouldn't isn't made. That the
+  target is the original's is only tested.
+- **The new list has a row for every line, and for each thing that's added.** A kept line is word
+  for word as it was read, an adjusted one has its new amount, and a replaced one has each of its
+  ingredients with its amount, and how to prepare them. A line that's read as an avoided ingredient
+  is never shown as kept. A kept line that names one in passing, or isn't understood, has a warning.
+- **An avoided food that's found in a step is renamed or struck out.** Its new name is that of a
+  swap in the list, ends in "replacement", or is "beat", "grease" or "greased". The old words may
+  follow, as "(in place of 2 eggs)". The exception is a name that may be the dish itself (see
+  below). Finding the names, picking the right swap or verb, and leaving the rest of the step alone
+  are only tested.
 - **A share of one of the list's amounts is never more than that amount,** is rounded as above, and
   is exactly that amount if it's the whole. Which line a step means, how large a share it asks for,
   and that the step shows the result are only tested.
 - **You're never asked** whether you have something that you avoid, or that you've answered for.
+  Once those questions stop, no line loses more jobs than if you'd listed your whole cupboard. The
+  questions on cooking stop just when every avoided line has its answers.
 
 ### Only tested
 
-- Reading a recipe: its amounts, its ingredients, a line's second use, and the warnings on lines
-  that aren't understood.
-- Which jobs an ingredient has in each dish, how much of a swap is used, and that balancing makes
-  the changes that it should. A cut stops at about half, and the page says if that falls well short.
-- That the interview loses no more jobs than a list of your whole cupboard would.
-- The reworded method and its amounts, the copied text, and all that the screens show.
+Besides what's named above:
+
+- Reading a recipe: its amounts, its ingredients and a line's second use. Each name that the page
+  knows for an avoided food is tried as a line, in passing on a line, and in a step.
+- That the table has eggs and dairy in the right ingredients, and that the catalog's proportions are
+  of a sensible size.
+- That balancing makes the changes that it should, and that the page says if it falls well short.
+- That buying what a loss suggests would get its job back.
+- All that the screens draw, the copied text, and saving your answers. The last screen and the copy
+  are compared with the proved rows, losses and steps.
 
 ### Neither
 
@@ -132,7 +155,8 @@ as "then butter a tin", and "and cream together" is always taken for one.
 
 site/src/rules has the rules, with no vars or views. Start at rewrite.stet, which calls tasks.stet
 for the jobs, plans.stet for the swaps and balance.stet for the liquid and fat. method.stet rewords
-the steps, with step_amounts.stet to read their amounts and sources.stet to find their lines.
+the steps, with step_amounts.stet to read their amounts and sources.stet to find their lines, and
+safe_steps.stet spells out what it claims. rows.stet and differences.stet have what you read.
 site/src/screens has a file for each address, site/src/parts has the views that they draw, and
 saved.stet has the state.
 
