@@ -1,14 +1,24 @@
 import test_tabs { BrowserTab, css, open_tab }
 
-// Enters a recipe and says how it's cooked, which leads to the cupboard.
-pub fn at_cupboard(ingredients: Str, answers: [Str], method: Str = "") -> BrowserTab {
+// Enters a recipe, and stays in the editor.
+pub fn at_editor(ingredients: Str, method: Str) -> BrowserTab {
   tab = open_tab("/")
   tab.click("Enter a recipe")
   tab.type("Ingredients", ingredients)
   tab.type("Method, if you'd like it rewritten too", method)
+  tab
+}
+
+fn say_how_cooked(tab: BrowserTab, answers: [Str]) {
   tab.click("Start the interview")
   for answer in answers { tab.click(answer) }
   tab.click("Open the cupboard")
+}
+
+// Enters a recipe and says how it's cooked, which leads to the cupboard.
+pub fn at_cupboard(ingredients: Str, answers: [Str], method: Str = "") -> BrowserTab {
+  tab = at_editor(ingredients, method)
+  say_how_cooked(tab, answers)
   tab
 }
 
@@ -26,10 +36,15 @@ pub fn own_only(tab: BrowserTab, owned: [Str]) -> List<Text> {
 
 pub const stirred_into_cake: List<Str> = ["Baked until it rises", "Stirred or beaten in"]
 
-// Goes through the whole interview, and ends on the new recipe.
-pub fn at_recipe(ingredients: Str, answers: [Str], owned: [Str], method: Str = "") -> BrowserTab {
-  tab = at_cupboard(ingredients, answers, method: method)
+// Goes from the editor through the whole interview, and ends on the new recipe.
+pub fn finish_interview(tab: BrowserTab, answers: [Str], owned: [Str]) {
+  say_how_cooked(tab, answers)
   _ = own_only(tab, owned)
   tab.click("See the recipe")
+}
+
+pub fn at_recipe(ingredients: Str, answers: [Str], owned: [Str], method: Str = "") -> BrowserTab {
+  tab = at_editor(ingredients, method)
+  finish_interview(tab, answers, owned)
   tab
 }

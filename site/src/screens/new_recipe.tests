@@ -4,7 +4,9 @@ import ../rules/ingredients { Ingredient }
 import ../rules/method { rewrite_method, step_words }
 import ../rules/recipe { read_recipe }
 import ../rules/rows { rows }
-import ./helpers { at_cupboard, at_recipe, own_only, stirred_into_cake }
+import ./helpers {
+  at_cupboard, at_editor, at_recipe, finish_interview, own_only, stirred_into_cake,
+}
 
 with test_tabs
 
@@ -342,4 +344,74 @@ test "a staple that she has run out of isn't used, though the recipe has it" {
   expect not own_only(tab, []).has("vegetable oil")
   tab.click("See the recipe")
   expect tab.texts(css(".is-left_out")) == ["Leave it out was 1/2 cup butter"]
+}
+
+test "a step's milk is her almond milk, and its amount follows the list" {
+  tab = at_recipe(
+    "2 eggs\n1 cup almond milk\n2 cups flour",
+    stirred_into_cake,
+    ["ground flaxseed"],
+    method: "Whisk the eggs and milk.\nAdd 1 cup milk.\nAdd 1/2 cup of the milk.",
+  )
+
+  expect tab.texts(css(".is-adjusted .entry")) == ["1 cup minus 1 tbsp almond milk"]
+  expect steps(tab) == [
+    "Whisk the flax egg and almond milk.",
+    "Add 1 cup minus 1 tbsp almond milk.",
+    "Add ½ cup of the almond milk.",
+  ]
+}
+
+test "a safe form is named as it is on her line, and butter is still a verb" {
+  tab = at_recipe(
+    "1 egg\n1/2 cup vegan butter, softened\n1 cup dairy-free chocolate chips\n2 cups flour",
+    ["Baked flat or dense", "Stirred or beaten in"],
+    ["ground flaxseed"],
+    method: "Melt the butter.\nFold in the chocolate chips.\nButter the pan.",
+  )
+
+  expect steps(tab)
+    == ["Melt the vegan butter.", "Fold in the dairy-free chocolate chips.", "Grease the pan."]
+}
+
+test "gluten-free flour is a form of flour, and coconut milk of milk" {
+  tab = at_editor(
+    "1 egg\n2 cups gluten-free flour\n1 can (400 ml) coconut milk",
+    "Sift the flour.\nAdd the milk.",
+  )
+
+  tab.click("Gluten")
+  finish_interview(tab, stirred_into_cake, ["ground flaxseed"])
+  expect steps(tab) == ["Sift the gluten-free flour.", "Add the coconut milk."]
+}
+
+fn correct(tab: BrowserTab, line: Str, ingredient: Ingredient) {
+  tab.click("Change how “{line}” is read")
+  tab.type("Search the ingredient table", ingredient.label)
+  tab.click(css("[role=option]", text: ingredient.label))
+}
+
+test "a corrected line gives its ingredient's name, and a food with no safe form is struck out" {
+  tab = at_editor(
+    "1 egg\n2 cups flour\n1 cup plant milk\n1 tsp cream of tartar\n1/2 cup shortening",
+    "Add the milk.\nServe with cream, butter or buttermilk.",
+  )
+
+  correct(tab, "1 cup plant milk", :oat_milk)
+  finish_interview(tab, stirred_into_cake, ["ground flaxseed"])
+  expect steps(tab) == [
+    "Add the oat milk.",
+    "Serve with cream (leave this out), butter (leave this out) or buttermilk (leave this out).",
+  ]
+}
+
+test "a step doesn't guess between two safe milks" {
+  tab = at_recipe(
+    "1 egg\n1 cup oat milk\n1 cup soy milk\n2 cups flour",
+    stirred_into_cake,
+    ["ground flaxseed"],
+    method: "Add the milk.",
+  )
+
+  expect steps(tab) == ["Add the milk (check the list)."]
 }
