@@ -1,7 +1,8 @@
 import ./cooking { Dish }
-import ./helpers { holding, rewritten }
+import ./helpers { answers_for, holding, rewritten }
 import ./measures { nearest }
 import ./recipe { read_recipe }
+import ./rewrite { rewrite }
 import ./rows { rows }
 
 fn rewrite_words(method: Str, ingredients: Str, dish: Dish = :cake) -> List<Text> {
@@ -253,4 +254,82 @@ test "an avoided cheese is marked where it could be a kept line's, even if anoth
   list = "1 cup vegan cheese or cheddar{each("", "\n1/2 cup parmesan")}"
   expect one_step("Top with cheddar.", list, [:nutritional_yeast])
     == "Top with cheddar (leave this out)."
+}
+
+// Rewrites a cake whose first line she may have corrected.
+fn corrected_cake(list: Str, first_is: Ingredient?, avoided: List<Food>) -> List<RewrittenPart> {
+  var corrections = Map<Text, Ingredient>()
+  if first_is is some(ingredient) {
+    corrections[read_recipe(list).lines()[0].correction_key] = ingredient
+  }
+
+  recipe = read_recipe(list, corrections)
+  cupboard = holding([:flaxseed, :oil, :nutritional_yeast], avoided: avoided)
+  rewrite(recipe, answers_for(recipe, :cake), cupboard)
+}
+
+// `word` is what a step would call the safe thing, and has the food in it.
+table SafeForm | written: Str                 | word: Str         | food: Food {
+  almond_milk  | "almond milk"                | "milk"            | :dairy
+  cashew_milk  | "cashew milk"                | "milk"            | :dairy
+  oat_milk     | "oat milk"                   | "milk"            | :dairy
+  rice_milk    | "rice milk"                  | "skim milk"       | :dairy
+  soy_milk     | "soymilk"                    | "milk"            | :dairy
+  coconut_milk | "coconut milk"               | "milk"            | :dairy
+  cream        | "coconut cream"              | "heavy cream"     | :dairy
+  butter       | "vegan butter"               | "butter"          | :dairy
+  margarine    | "dairy-free margarine"       | "margarine"       | :dairy
+  soy_yogurt   | "soya yoghurt"               | "yogurt"          | :dairy
+  yogurt       | "coconut yogurt"             | "yogurt"          | :dairy
+  cheese       | "vegan cheese"               | "cheese"          | :dairy
+  cheddar      | "dairy-free cheese"          | "cheddar"         | :dairy
+  cream_cheese | "vegan cream cheese"         | "cream cheese"    | :dairy
+  soft_cheese  | "vegan cream cheese"         | "cheese"          | :dairy
+  chips        | "dairy-free chocolate chips" | "chocolate chips" | :dairy
+  panko        | "panko"                      | "breadcrumbs"     | :dairy
+  mayonnaise   | "vegan mayo"                 | "mayonnaise"      | :egg
+  spaghetti    | "spaghetti"                  | "noodles"         | :egg
+  replacer     | "egg replacer"               | "egg"             | :egg
+  flax_egg     | "flax egg"                   | "egg"             | :egg
+  noodles      | "rice noodles"               | "pasta"           | :gluten
+  flour        | "gluten-free flour"          | "flour"           | :gluten
+  almond_flour | "almond flour"               | "flour"           | :gluten
+  gram_flour   | "gram flour"                 | "flour"           | :gluten
+}
+
+table Wording | before: Str | after: Str {
+  bare        | ""          | ""
+  described   | "warm "     | ""
+  prepared    | "organic "  | ", chilled"
+  remarked    | ""          | " (any brand)"
+}
+
+data SafeLine { wording: Wording, listed: Few, used: Few, link: Link, is_corrected: Bool }
+
+test "a step names the safe form that the list keeps, with the list's amount" (drawn: SafeLine) {
+  for form in SafeForm.all {
+    ingredient = read_recipe(form.written).lines()[0].ingredient else panic("it isn't known")
+    (written, name) = if drawn.is_corrected {
+      ("Acme {form.word}", ingredient.label)
+    } else {
+      ("{form.written}", form.written)
+    }
+
+    list = "{drawn.listed} cups {drawn.wording.before}{written}{drawn.wording.after}"
+    wet = if form.food == :egg { "" } else { "\n8 eggs" }
+    avoided: List<Food> = [:egg, form.food]
+    parts = corrected_cake(list + wet, if drawn.is_corrected { ingredient } else { none }, avoided)
+    (asked, link, item) = ("{drawn.used} cups", drawn.link.words, parts[0].items[0])
+    step = step_words(rewrite_method("Add {asked} {link}{form.word}.", parts, avoided)[0])
+    if item.quantity is not :measured(_) {
+      expect step == "Add {asked} {link}{name}."
+    } else if drawn.used > drawn.listed {
+      expect step == "Add {asked} {link}{name} (check the list)."
+    } else if drawn.used == drawn.listed {
+      expect step == "Add {rows(parts[0], avoided)[0].entries[0].amount} {link}{name}."
+    } else {
+      share = nearest(item.volume() * drawn.used / drawn.listed, ingredient, :cups)
+      expect step == "Add {share.words()} {link}{name}."
+    }
+  }
 }
