@@ -99,6 +99,35 @@ A correction to the first use goes for the second too, unless that has its own. 
 there's no question where the dish allows one answer, so in a cake, milk "for brushing" is taken to
 be stirred in if it has to be replaced.
 
+## Her own safe ingredients in the method
+
+If a step names an avoided food and the list keeps a safe form of it, the step takes that form's
+name from the line, in small letters and without words such as "warm". So "the milk" becomes "the
+almond milk". A corrected line gives its new ingredient's name. If kept lines with different names
+could be meant, the step says "the milk (check the list)". An avoided food with no line is struck out.
+
+**A line counts if it's that food or one of its forms below,** as it was written or as corrected.
+
+| A step's | May be the list's |
+|-|-|
+| milk or skim milk | milk, or skim, soy, oat, almond, rice or coconut milk |
+| cream | coconut cream or half-and-half |
+| butter or margarine | dairy-free butter |
+| yogurt | soy or coconut yogurt |
+| cheese, cream cheese, chocolate or mayonnaise | dairy-free or egg-free one. Plain "cheese" is any cheese |
+| egg | yolk, white, egg replacer, flax egg or chia egg |
+| flour | any flour |
+| pasta or noodles | dried pasta, egg pasta or rice noodles |
+| breadcrumbs | panko |
+
+**The limit is that nothing else counts,** however it sounds and whatever it's there for. "The
+butter" is struck out beside peanut butter, shortening or oil, and "the cream" beside coconut milk.
+Nor can the page tell uses apart, so "serve with milk" takes the batter's almond milk too.
+
+Of several lines, a step means those that have the most of its words in a row, so beside vegan butter
+and ghee, "the butter" is the vegan butter. Amounts never decide it. If a line that's replaced or left
+out fits as well as any, the step is renamed or struck out as if the kept one weren't there.
+
 ## Amounts in the method
 
 An amount just before the name of a replaced or adjusted ingredient becomes the same share of what
@@ -155,8 +184,9 @@ as "then butter a tin", and "and cream together" is always taken for one.
 
 site/src/rules has the rules, with no vars or views. Start at rewrite.stet, which calls tasks.stet
 for the jobs, plans.stet for the swaps and balance.stet for the liquid and fat. method.stet rewords
-the steps, with step_amounts.stet to read their amounts and sources.stet to find their lines, and
-safe_steps.stet spells out what it claims. rows.stet and differences.stet have what you read.
+the steps, with step_amounts.stet to read their amounts, and sources.stet and kept_lines.stet to find
+their lines. forms.stet has each food's forms, and safe_steps.stet spells out what's claimed of a
+step. rows.stet and differences.stet have what you read.
 site/src/screens has a file for each address, site/src/parts has the views that they draw, and
 saved.stet has the state.
 

@@ -24,6 +24,7 @@ pub data Line {
   unknown_words: List<Text>,
   // It's for greasing, frying or serving, so it isn't part of the mixture.
   is_on_the_side: Bool,
+  is_corrected: Bool = false,
 }
 
 pub fn read_line(text: Str, key: Str) -> Line {
@@ -70,7 +71,7 @@ pub fn Line.is_understood(self) -> Bool { @ingredient is not none and @unknown_w
 
 // The cook knows better than the vocabulary what a line is.
 pub fn Line.corrected_to(self, ingredient: Ingredient) -> Line {
-  Line { ..self, ingredient, others: [], unknown_words: [] }
+  Line { ..self, ingredient, others: [], unknown_words: [], is_corrected: true }
 }
 
 data PlacedAmount { amount: Amount, start: Size, end: Size }

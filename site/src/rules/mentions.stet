@@ -23,7 +23,7 @@ fn index_names() -> Map<Text, Ingredient> {
   for ingredient in Ingredient.all {
     // Only the cook can say that she has checked something.
     if ingredient == :checked { continue }
-    for name in names_of(ingredient) { index[stems(tokenize(name)).join(" ")] = ingredient }
+    for name in names_of(ingredient) { index[spelling(tokenize(name))] = ingredient }
   }
 
   index
@@ -51,7 +51,7 @@ fn longest_at(tokens: [Token], first: Size) -> Mention? {
   if not tokens[first].is_word() { return none }
   for last in reverse first..min(first + longest_name, tokens.size) {
     if not tokens[last].is_word() { continue }
-    if by_name.get(stems(tokens[first..last + 1]).join(" ")) is some(ingredient) {
+    if by_name.get(spelling(tokens[first..last + 1])) is some(ingredient) {
       return Mention { ingredient, first, last }
     }
   }
@@ -60,6 +60,9 @@ fn longest_at(tokens: [Token], first: Size) -> Mention? {
 }
 
 pub fn is_plain_word(token: Token) -> Bool { plain_stems.has(stem(token.text)) }
+
+// This is the same for words that differ only in capitals, accents, hyphens or plurals.
+pub fn spelling(tokens: [Token]) -> Text { stems(tokens).join(" ") }
 
 fn stems(tokens: [Token]) -> List<Text> {
   tokens.filter(token => token.text != "-").map(token => stem(token.text))

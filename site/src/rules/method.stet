@@ -3,7 +3,9 @@
 import ./edits { Edit, Piece, edited }
 import ./foods { Food }
 import ./ingredients { Ingredient }
-import ./mentions { Mention, find_mentions, is_plain_word }
+import ./kept_lines { kept_lines_meant, with_own_words }
+import ./measures { Measure }
+import ./mentions { Mention, find_mentions, is_plain_word, spelling }
 import ./mixtures { contains, is_allowed }
 import ./recipe { without_bullet }
 import ./rewrite { RewrittenPart }
@@ -95,6 +97,9 @@ fn edit_for(
     return Edit { start, end, pieces: [:reworded(cased_like(words, verb))] }
   }
 
+  kept = if is_avoided { kept_lines_meant(tokens, name, sources) } else { [] }
+  if not kept.is_empty() { return edit_for_kept(step, tokens, unread, name, kept) }
+
   meant = sources_meant(name.ingredient, tokens[name.first].text, is_avoided, sources)
   is_changed = meant.any(source => source.is_changed())
   new_name = if is_avoided and is_changed {
@@ -112,11 +117,7 @@ fn edit_for(
 
     // It isn't struck out, since it may be another part of this recipe.
     foods = avoided_words(avoided.filter(food => contains(name.ingredient, food)))
-    return Edit {
-      start,
-      end,
-      pieces: [:plain(words), :plain(" "), :reworded("(check for {foods})")],
-    }
+    return marked(start, end, :plain(words), "(check for {foods})")
   }
 
   if not is_changed { return none }
@@ -133,13 +134,52 @@ fn edit_for(
   if meant is [source]
       and is_avoided == (source.plan is not none)
       and source.share(given.amount, name.ingredient) is some(measure) {
-    amount: List<Piece> = [:reworded(measure.words()), :plain(step[given.end..start])]
-    return Edit { start: given.start, end: given.phrase_end, pieces: amount + [named] }
+    return with_new_amount(step, given, measure, start, named)
   }
 
-  new = new_name
-    else return Edit { start, end, pieces: [named, :plain(" "), :reworded("(check the list)")] }
+  new = new_name else return marked(start, end, named, "(check the list)")
   in_place_of(step, tokens, given, new)
+}
+
+// The step has an avoided food's name, but it means one of these kept lines.
+fn edit_for_kept(step: Str, tokens: [Token], unread: Size, name: Mention, kept: [Source]) -> Edit {
+  if Set.of(kept.map(source => spelling(tokenize(source.name())))).size == 1 {
+    return renamed(step, tokens, unread, with_own_words(tokens, unread, name, kept[0]), kept)
+  }
+
+  (start, end) = (tokens[name.first].start, tokens[name.last].end)
+  marked(start, end, :plain(step[start..end]), "(check the list)")
+}
+
+// The kept lines all have one name, which the step takes.
+fn renamed(step: Str, tokens: [Token], unread: Size, name: Mention, kept: [Source]) -> Edit {
+  (start, end) = (tokens[name.first].start, tokens[name.last].end)
+  named = Piece.reworded(cased_like(step[start..end], kept[0].name()))
+  plainly = Edit { start, end, pieces: [named] }
+  if not kept.any(source => source.is_changed()) { return plainly }
+  given = amount_before(step, tokens, unread, name, kept.flat_map(source => source.own_words))
+    else return plainly
+  if kept is [source] and source.share(given.amount, name.ingredient) is some(measure) {
+    return with_new_amount(step, given, measure, start, named)
+  }
+
+  marked(start, end, named, "(check the list)")
+}
+
+fn marked(start: Size, end: Size, named: Piece, mark: Str) -> Edit {
+  Edit { start, end, pieces: [named, :plain(" "), :reworded(mark)] }
+}
+
+// `start` is the name's, and the words between the amount and the name stay.
+fn with_new_amount(
+  step: Str,
+  given: StepAmount,
+  measure: Measure,
+  start: Size,
+  named: Piece,
+) -> Edit {
+  amount: List<Piece> = [:reworded(measure.words()), :plain(step[given.end..start])]
+  Edit { start: given.start, end: given.phrase_end, pieces: amount + [named] }
 }
 
 // "With custard" and "serve on toast" bring in something else, but "with the custard", "frosting on

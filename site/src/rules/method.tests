@@ -250,10 +250,9 @@ test "the dish itself, and the tools that are named for it, aren't marked" {
   expect rewrite_words(step, "1 egg") == [step]
 }
 
-test "an avoided cheese is marked where it could be a kept line's, even if another is replaced" {
+test "an avoided cheese takes the name of its kept line, even if another is replaced" {
   list = "1 cup vegan cheese or cheddar{each("", "\n1/2 cup parmesan")}"
-  expect one_step("Top with cheddar.", list, [:nutritional_yeast])
-    == "Top with cheddar (leave this out)."
+  expect one_step("Top with cheddar.", list, [:nutritional_yeast]) == "Top with vegan cheese."
 }
 
 // Rewrites a cake whose first line she may have corrected.
@@ -332,4 +331,88 @@ test "a step names the safe form that the list keeps, with the list's amount" (d
       expect step == "Add {share.words()} {link}{name}."
     }
   }
+}
+
+fn corrected_step(
+  step: Str,
+  list: Str,
+  first_is: Ingredient?,
+  avoided: List<Food> = [:egg, :dairy],
+) -> Text {
+  step_words(rewrite_method(step, corrected_cake(list, first_is, avoided), avoided)[0])
+}
+
+test "what only sounds like a food, or does its work, isn't a form of it" {
+  (line, word) = each(
+    ("cream of tartar", "cream"),
+    ("coconut milk", "cream"),
+    ("shortening or butter", "butter"),
+    ("peanut butter", "butter"),
+    ("butter beans", "butter"),
+    ("oat milk", "buttermilk"),
+    ("oat milk", "condensed milk"),
+    ("potato, mashed with milk", "milk"),
+    ("soy yogurt", "sour cream"),
+    ("vegan cream cheese", "cheddar"),
+    ("vegan mayo", "ranch"),
+  )
+
+  expect corrected_step("Add {word}.", "1 cup {line}", none) == "Add {word} (leave this out)."
+}
+
+test "a name that could as well mean a line that isn't kept goes with that line" {
+  (kept, other, word, becomes) = each(
+    ("oat milk", "milk", "milk", "water"),
+    ("coconut milk", "skim milk", "milk", "water"),
+    ("vegan butter", "butter", "butter", "vegetable oil"),
+    ("vegan margarine", "oleo", "margarine", "vegetable oil"),
+    ("vegan cheese", "parmesan", "cheese", "nutritional yeast"),
+    ("vegan cheese", "mozzarella", "cheddar", "nutritional yeast"),
+    ("vegan chocolate", "chocolate chips", "chocolate", "chocolate (leave this out)"),
+  )
+
+  list = each("1 cup {kept}\n1 cup {other}", "1 cup {other}\nTopping:\n1 cup {kept}")
+  expect corrected_step("Add the {word}.", list, none) == "Add the {becomes}."
+}
+
+test "a safe form isn't given the replacement of a line that fits the step less well" {
+  expect corrected_step("Melt the butter and ghee.", "1 cup vegan butter\n1 tbsp ghee", none)
+    == "Melt the vegan butter and vegetable oil."
+  expect corrected_step("Add the plant milk, then the milk.", "plant milk\n1 cup milk", :oat_milk)
+    == "Add the oat milk, then the water."
+}
+
+test "a form that she avoids too is never named, and may be what the step means" {
+  list = "1 cup coconut milk{each("", "\n1 cup oat milk")}"
+  expect corrected_step("Add the milk.", list, none, avoided: [:dairy, :coconut])
+    == "Add the milk (leave this out)."
+}
+
+test "kept lines of one name give that name, but an amount isn't shared out between them" {
+  list = "1 cup Oat Milk\nGlaze:\n2 tbsp warm oat-milk"
+  expect corrected_step("Milk is last. Add 1 cup milk.", list, none)
+    == "Oat milk is last. Add 1 cup oat milk."
+  expect corrected_step("Add 1 cup milk.", "4 eggs\n{list}", none)
+    == "Add 1 cup oat milk (check the list)."
+}
+
+test "neither an amount nor a describing word picks between two safe forms" {
+  expect corrected_step("Add 1 cup warm milk.", "1 cup warm oat milk\n2 cups soymilk", none)
+    == "Add 1 cup warm milk (check the list)."
+  expect corrected_step("Add the milk.", "1 cup Oatly\n2 cups soy milk", :oat_milk)
+    == "Add the milk (check the list)."
+}
+
+test "a corrected line's ingredient takes the place of the whole of her name for it" {
+  expect corrected_step("Add 1 cup warm plant milk.", "1 cup warm plant milk\n4 eggs", :oat_milk)
+    == "Add ¾ cup + 2 tbsp warm oat milk."
+  expect corrected_step("Vegan parmesan goes on.", "vegan parmesan", :plant_cheese)
+    == "Dairy-free cheese goes on."
+  expect corrected_step("Melt the butter.", "1 cup butter", :coconut_oil) == "Melt the coconut oil."
+  expect corrected_step("Add the milk.", "1 cup nut milk", :almond_milk) == "Add the almond milk."
+}
+
+test "a step's word for a food that she doesn't avoid stays, whatever form the list has" {
+  list = "1 cup almond milk{each("", "\n1 cup soy milk")}"
+  expect corrected_step("Add 1 cup milk.", list, none, avoided: [:egg]) == "Add 1 cup milk."
 }

@@ -6,6 +6,7 @@ import ./ingredients { Ingredient }
 import ./lines { Line }
 import ./measures { Measure, Units, Volume }
 import ./mentions { find_mentions }
+import ./naming { Naming, naming_of }
 import ./plans { Plan }
 import ./rewrite { RewrittenPart }
 import ./tokens { tokenize }
@@ -16,6 +17,7 @@ pub data Source {
   listed: Ingredient,
   // These come before the name on the line, as "chicken" does in "chicken stock".
   own_words: List<Text>,
+  naming: Naming,
   // This is none if the line is kept.
   plan: Plan?,
   // This is the first thing that the new list has for the line, which the method names.
@@ -44,6 +46,7 @@ pub fn sources_of(parts: [RewrittenPart]) -> List<Source> {
         line,
         listed,
         own_words: words_before_name(line),
+        naming: naming_of(line),
         plan: done.replacements[at]?.plan,
         item: done.items.first_where(item => item.line == some(at)),
         units: done.units,
@@ -66,7 +69,7 @@ pub fn sources_named(named: Ingredient, sources: [Source]) -> List<Source> {
   if exact.is_empty() { sources.filter(source => is_like(source.listed, named)) } else { exact }
 }
 
-fn is_like(listed: Ingredient, named: Ingredient) -> Bool {
+pub fn is_like(listed: Ingredient, named: Ingredient) -> Bool {
   (named == :cheese and listed.kind is :hard_cheese | :soft_cheese)
     or (named == :oil and listed == :coconut_oil)
     or (listed.kind == named.kind and named.kind != :other)
@@ -93,6 +96,11 @@ pub fn sources_meant(
   // "The milk" may be oat milk, but "the water" isn't the stock.
   if is_avoided or word is "milk" | "butter" { return found }
   found.filter(source => source.listed == named)
+}
+
+// What a step calls the line if it's kept.
+pub fn Source.name(self) -> Text {
+  if @line.is_corrected or @naming.read_as != @listed { @listed.label } else { @naming.name }
 }
 
 // It was replaced, or adjusted for balance.

@@ -1,0 +1,72 @@
+// Finds the kept lines that a step means by an avoided food's name, as "the milk" may mean her
+// almond milk.
+
+import ./forms { has_varieties, is_form_of }
+import ./mentions { Mention, is_plain_word }
+import ./naming { Naming }
+import ./sources { Source, is_like }
+import ./tokens { Token }
+
+// These are the lines that fit the name best. There are none if one of those isn't kept.
+pub fn kept_lines_meant(tokens: [Token], name: Mention, sources: [Source]) -> List<Source> {
+  possible = sources.filter(source => could_mean(tokens, name, source))
+  if possible.all(source => source.plan is not none) { return [] }
+  best = possible.map(source => fit(tokens, name, source)).max()
+  meant = possible.filter(source => fit(tokens, name, source) == best)
+  if meant.all(source => source.plan is none) { meant } else { [] }
+}
+
+fn could_mean(tokens: [Token], name: Mention, source: Source) -> Bool {
+  // A replaced line answers to any name of its kind, and any cheese to "the cheese".
+  is_loose = source.plan is not none or is_any_cheese(tokens, name)
+  (is_loose and is_like(source.listed, name.ingredient))
+    or is_form_of(source.listed, name.ingredient)
+    or is_named_by(source.naming, tokens, name)
+}
+
+// The line's own words are for the food that the step names, or for a form of it.
+fn is_named_by(naming: Naming, tokens: [Token], name: Mention) -> Bool {
+  (some(read_as), named) = (naming.read_as, name.ingredient) else return false
+  if is_any_cheese(tokens, name) { return is_like(read_as, named) }
+
+  // The table has almond flour under nuts, and a flax egg under flaxseed.
+  if named is :flour | :egg and naming.name.trim_suffix("s").ends_with(" {named.label}") {
+    return true
+  }
+
+  is_form_of(read_as, named)
+    and (not has_varieties(named) or naming.has(tokens[name.first..variety_end(tokens, name)]))
+}
+
+// The more of the step's words a line has, the better it fits. Another name for the same food is
+// worth one word.
+fn fit(tokens: [Token], name: Mention, source: Source) -> Size {
+  shared = source.naming.shared_end(tokens[..variety_end(tokens, name)])
+  is_same_food = is_any_cheese(tokens, name)
+    or is_named_by(source.naming, tokens, name)
+    or (is_form_of(source.listed, name.ingredient) and not has_varieties(name.ingredient))
+  if is_same_food { max(shared, 1) } else { shared }
+}
+
+fn is_any_cheese(tokens: [Token], name: Mention) -> Bool {
+  tokens[name.first].text is "cheese" | "cheeses"
+}
+
+// Where a name ends, but for a last word that says nothing more, as in "cheddar cheese".
+fn variety_end(tokens: [Token], name: Mention) -> Size {
+  if name.first < name.last and tokens[name.last].text == "cheese" { name.last } else { name.last + 1 }
+}
+
+// Takes in the words before a name that are part of it on a corrected line, so that "warm plant
+// milk" becomes "warm oat milk". It looks no further back than the token `from`.
+pub fn with_own_words(tokens: [Token], from: Size, name: Mention, source: Source) -> Mention {
+  claim result.first <= name.first and result.last == name.last
+
+  if not source.line.is_corrected { return name }
+  var first = name.first + 1 - max(source.naming.shared_end(tokens[from..name.first + 1]), 1)
+  while first < name.first and (is_plain_word(tokens[first]) or not tokens[first].is_word()) {
+    first += 1
+  }
+
+  Mention { ..name, first }
+}
