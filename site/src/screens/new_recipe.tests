@@ -415,3 +415,37 @@ test "a step doesn't guess between two safe milks" {
 
   expect steps(tab) == ["Add the milk (check the list)."]
 }
+
+test "a line whose label she has checked keeps its words and its amount in a step" {
+  tab = at_editor(
+    "1 egg\n2 cups flour\n1/2 cup margarine\n1/4 cup butter\n1 cup chocolate chips",
+    "Melt the margarine and butter.\nFold in 1 cup chocolate chips.",
+  )
+
+  correct(tab, "1/2 cup margarine", :checked)
+  correct(tab, "1 cup chocolate chips", :checked)
+  finish_interview(
+    tab,
+    ["Baked flat or dense", "Stirred or beaten in", "Melted or stirred in"],
+    ["ground flaxseed", "vegetable oil"],
+  )
+
+  expect steps(tab) == [
+    "Melt the margarine (the one you checked) and vegetable oil.",
+    "Fold in 1 cup chocolate chips (the one you checked).",
+  ]
+}
+
+test "a checked cheese is known by its variety, but plain cheese may be the replaced one" {
+  tab = at_editor(
+    "2 cups flour\n1 cup cheddar\n1/4 cup parmesan",
+    "Add the cheddar and parmesan.\nTop with the cheese.",
+  )
+
+  correct(tab, "1 cup cheddar", :checked)
+  finish_interview(tab, ["Baked until it rises"], ["nutritional yeast"])
+  expect steps(tab) == [
+    "Add the cheddar (the one you checked) and nutritional yeast.",
+    "Top with the nutritional yeast.",
+  ]
+}
