@@ -1,6 +1,7 @@
 import ./cooking { Dish }
 import ./helpers { answers_for, holding, rewritten }
 import ./measures { nearest }
+import ./mentions { names_of }
 import ./recipe { read_recipe }
 import ./rewrite { rewrite }
 import ./rows { rows }
@@ -416,3 +417,29 @@ test "a step's word for a food that she doesn't avoid stays, whatever form the l
   list = "1 cup almond milk{each("", "\n1 cup soy milk")}"
   expect corrected_step("Add 1 cup milk.", list, none, avoided: [:egg]) == "Add 1 cup milk."
 }
+
+// These are replaced, and there's one of each kind that a step's name could be mistaken for.
+const neighbors: List<Text> = [
+  "eggs", "yolks", "butter", "ghee", "milk", "skim milk", "cream", "evaporated milk", "yogurt",
+  "sour cream", "ricotta", "mascarpone", "gouda", "parmesan", "mayonnaise", "ranch",
+]
+
+data CheckedLine { name: u16, wording: Wording, used: Few, link: Link, neighbor: u8 }
+
+test "whatever she has checked is marked as that, whatever else is replaced" (drawn: CheckedLine) {
+  (ingredient, name) = avoidable_names[drawn.name % avoidable_names.size]
+  neighbor = neighbors[drawn.neighbor % neighbors.size]
+  var list = "2 cups {drawn.wording.before}{name}{drawn.wording.after}"
+  if read_recipe(neighbor).lines()[0].ingredient != ingredient and name != "cheese" {
+    list.add("\n1 cup {neighbor}")
+  }
+
+  asked = "Add {drawn.used} cups {drawn.link.words}{name}"
+  expect corrected_step("{asked}.", list, :checked, avoided: Food.all.list())
+    == "{asked} (the one you checked)."
+}
+
+// A comma ends a name on a line.
+const avoidable_names = Ingredient.all
+  .filter(one => not is_allowed(one, Food.all))
+  .flat_map(one => names_of(one).filter(name => not name.has(',')).map(name => (one, name)))
