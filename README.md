@@ -128,6 +128,17 @@ Of several lines, a step means those that have the most of its words in a row, s
 and ghee, "the butter" is the vegan butter. Amounts never decide it. If a line that's replaced or left
 out fits as well as any, the step is renamed or struck out as if the kept one weren't there.
 
+## A line whose label she has checked
+
+If a step names the avoided food that such a line names, its words and amount stay, as in "1 cup
+chocolate chips (the one you checked)". The line is found as above, and where words don't decide, a
+checked "milk" comes before "skim milk" or "oat milk". So with cheddar checked and parmesan replaced,
+"the cheddar" is marked, but "the cheese" is the parmesan's replacement.
+
+Checking a line doesn't cover another variety, such as feta for cheddar or walnuts for almonds, or a
+food in passing, as in "made without milk". It does cover both of "butter or margarine". A line with
+no name that the page knows, such as "100 g Stork", is never matched, so "the butter" is struck out.
+
 ## Amounts in the method
 
 An amount just before the name of a replaced or adjusted ingredient becomes the same share of what
@@ -159,6 +170,7 @@ These contain avoided foods, but in "bake the cookies" they're the dish itself. 
 has a line for one, its name stays in the step. After "with", or "serve … on" or "over", it's marked,
 as in "Serve with custard (check for egg and dairy)", unless "the" or another word that isn't a food
 or a describing word comes between. **Anywhere else it isn't marked,** as in "Pour eggnog over it".
+A checked line counts only under its own name, so a checked "cake mix" doesn't mark "bake the cake".
 
 ## "Cream" and "Butter" as verbs
 

@@ -25,6 +25,9 @@ table forms_of(named: Ingredient) -> List<Ingredient> {
 
 // "Mayo" is mayonnaise, but feta isn't cheddar, though each pair is one ingredient in the table.
 pub fn has_varieties(ingredient: Ingredient) -> Bool {
-  ingredient is :cheese | :parmesan | :ricotta | :nuts | :beans | :soybeans | :wheat | :caramel
-    | :curd | :rich_baking | :bread | :pastry | :custard
+  is_dish(ingredient) or ingredient is :cheese | :parmesan | :ricotta | :nuts | :beans | :soybeans
+    | :wheat | :caramel | :curd
 }
+
+// In "bake the cookies", those are the dish itself.
+pub fn is_dish(named: Ingredient) -> Bool { named is :rich_baking | :bread | :pastry | :custard }

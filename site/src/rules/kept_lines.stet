@@ -1,11 +1,11 @@
 // Finds the kept lines that a step means by an avoided food's name, as "the milk" may mean her
-// almond milk.
+// almond milk, or the milk whose label she has checked.
 
-import ./forms { has_varieties, is_form_of }
-import ./mentions { Mention, is_plain_word }
-import ./naming { Naming }
+import ./forms { has_varieties, is_dish, is_form_of }
+import ./mentions { Mention, is_plain_word, longest_at, names_a_tool, spelling }
+import ./naming { Naming, word_after }
 import ./sources { Source, is_like }
-import ./tokens { Token }
+import ./tokens { Token, tokenize }
 
 // These are the lines that fit the name best. There are none if one of those isn't kept.
 pub fn kept_lines_meant(tokens: [Token], name: Mention, sources: [Source]) -> List<Source> {
@@ -22,6 +22,7 @@ fn could_mean(tokens: [Token], name: Mention, source: Source) -> Bool {
   (is_loose and is_like(source.listed, name.ingredient))
     or is_form_of(source.listed, name.ingredient)
     or is_named_by(source.naming, tokens, name)
+    or (source.listed == :checked and is_also_named_by(source.naming, tokens, name))
 }
 
 // The line's own words are for the food that the step names, or for a form of it.
@@ -34,18 +35,45 @@ fn is_named_by(naming: Naming, tokens: [Token], name: Mention) -> Bool {
     return true
   }
 
-  is_form_of(read_as, named)
-    and (not has_varieties(named) or naming.has(tokens[name.first..variety_end(tokens, name)]))
+  if not is_form_of(read_as, named) { return false }
+  variety = tokens[name.first..variety_end(tokens, name)]
+
+  // "The cake" isn't her cake mix, and nor is "a bread knife" her bread.
+  if is_dish(named) {
+    return naming.has(variety) and not naming.goes_on and not names_a_tool(tokens, name)
+  }
+
+  not has_varieties(named)
+    or naming.has(variety)
+    or spelling(variety) == spelling(tokenize(named.label))
 }
 
-// The more of the step's words a line has, the better it fits. Another name for the same food is
-// worth one word.
-fn fit(tokens: [Token], name: Mention, source: Source) -> Size {
-  shared = source.naming.shared_end(tokens[..variety_end(tokens, name)])
+// She has checked the margarine in "butter or margarine" and the chocolate in "chocolate wafers",
+// but not the milk in "wafers, made without milk".
+fn is_also_named_by(naming: Naming, tokens: [Token], name: Mention) -> Bool {
+  naming.words.contains(" or {spelling(tokens[name.first..name.last + 1])} ")
+    or shared_word_after(naming, tokens, name) is not none
+}
+
+fn shared_word_after(naming: Naming, tokens: [Token], name: Mention) -> Size? {
+  at = try word_after(tokens, name)
+  if naming.has(tokens[name.first..at + 1]) { at } else { none }
+}
+
+// The more of the step's words a line has, the better it fits, and another name for the food is
+// worth one word. After that, plain milk fits "the milk" better than skim milk or hemp milk does.
+fn fit(tokens: [Token], name: Mention, source: Source) -> (Size, Bool) {
+  (naming, named) = (source.naming, name.ingredient)
   is_same_food = is_any_cheese(tokens, name)
-    or is_named_by(source.naming, tokens, name)
-    or (is_form_of(source.listed, name.ingredient) and not has_varieties(name.ingredient))
-  if is_same_food { max(shared, 1) } else { shared }
+    or is_named_by(naming, tokens, name)
+    or (is_form_of(source.listed, named) and not has_varieties(named))
+  var words = naming.shared_end(tokens[..variety_end(tokens, name)])
+  if is_same_food { words = max(words, 1) }
+  if shared_word_after(naming, tokens, name) is not none { words += 1 }
+
+  is_plain = source.listed == named
+    or (source.listed == :checked and naming.read_as == named and not naming.is_special)
+  (words, is_plain and not is_any_cheese(tokens, name))
 }
 
 fn is_any_cheese(tokens: [Token], name: Mention) -> Bool {
@@ -55,6 +83,12 @@ fn is_any_cheese(tokens: [Token], name: Mention) -> Bool {
 // Where a name ends, but for a last word that says nothing more, as in "cheddar cheese".
 fn variety_end(tokens: [Token], name: Mention) -> Size {
   if name.first < name.last and tokens[name.last].text == "cheese" { name.last } else { name.last + 1 }
+}
+
+// The last token of her words for a line, so that a mark comes after all of "chocolate chunks".
+pub fn last_own_word(tokens: [Token], name: Mention, source: Source) -> Size {
+  at = shared_word_after(source.naming, tokens, name) else return name.last
+  if longest_at(tokens, at) is none { at } else { name.last }
 }
 
 // Takes in the words before a name that are part of it on a corrected line, so that "warm plant

@@ -1,7 +1,7 @@
 // Finds the ingredients that a text names.
 
 import ./ingredients { Ingredient }
-import ./tokens { Token, tokenize }
+import ./tokens { Token, text_at, tokenize }
 import ./vocabulary
 
 // `first` and `last` are positions among the tokens.
@@ -45,7 +45,7 @@ pub fn find_mentions(tokens: [Token]) -> List<Mention> {
   found
 }
 
-fn longest_at(tokens: [Token], first: Size) -> Mention? {
+pub fn longest_at(tokens: [Token], first: Size) -> Mention? {
   claim if result is some(mention) { mention.first <= mention.last < tokens.size }
 
   if not tokens[first].is_word() { return none }
@@ -57,6 +57,16 @@ fn longest_at(tokens: [Token], first: Size) -> Mention? {
   }
 
   none
+}
+
+const tools: List<Text> = [
+  "cutter", "blender", "brush", "bag", "knife", "scoop", "sheet", "pan", "tin", "plate", "stand",
+  "tester",
+]
+
+// As "cookie" does in "cookie cutter".
+pub fn names_a_tool(tokens: [Token], name: Mention) -> Bool {
+  tools.has(text_at(tokens, name.last + 1).trim_suffix("s"))
 }
 
 pub fn is_plain_word(token: Token) -> Bool { plain_stems.has(stem(token.text)) }

@@ -2,10 +2,11 @@
 
 import ./edits { Edit, Piece, edited }
 import ./foods { Food }
+import ./forms { is_dish }
 import ./ingredients { Ingredient }
-import ./kept_lines { kept_lines_meant, with_own_words }
+import ./kept_lines { kept_lines_meant, last_own_word, with_own_words }
 import ./measures { Measure }
-import ./mentions { Mention, find_mentions, is_plain_word, spelling }
+import ./mentions { Mention, find_mentions, is_plain_word, names_a_tool, spelling }
 import ./mixtures { contains, is_allowed }
 import ./recipe { without_bullet }
 import ./rewrite { RewrittenPart }
@@ -109,10 +110,11 @@ fn edit_for(
   }
 
   if is_avoided and new_name is none {
-    // In "bake the cookies", those are the dish itself.
-    is_dish = name.ingredient is :rich_baking | :bread | :pastry | :custard
     is_listed = sources_named(name.ingredient, sources).any(source => source.plan is not none)
-    if is_listed or not is_dish { return Edit { start, end, pieces: [:forbidden(words)] } }
+    if is_listed or not is_dish(name.ingredient) {
+      return Edit { start, end, pieces: [:forbidden(words)] }
+    }
+
     if not is_served_with(step, tokens, name) { return none }
 
     // It isn't struck out, since it may be another part of this recipe.
@@ -143,12 +145,14 @@ fn edit_for(
 
 // The step has an avoided food's name, but it means one of these kept lines.
 fn edit_for_kept(step: Str, tokens: [Token], unread: Size, name: Mention, kept: [Source]) -> Edit {
-  if Set.of(kept.map(source => spelling(tokenize(source.name())))).size == 1 {
+  is_checked = kept.all(source => source.listed == :checked)
+  if not is_checked and Set.of(kept.map(source => spelling(tokenize(source.name())))).size == 1 {
     return renamed(step, tokens, unread, with_own_words(tokens, unread, name, kept[0]), kept)
   }
 
-  (start, end) = (tokens[name.first].start, tokens[name.last].end)
-  marked(start, end, :plain(step[start..end]), "(check the list)")
+  (start, end) = (tokens[name.first].start, tokens[last_own_word(tokens, name, kept[0])].end)
+  mark = if is_checked { "(the one you checked)" } else { "(check the list)" }
+  marked(start, end, :plain(step[start..end]), mark)
 }
 
 // The kept lines all have one name, which the step takes.
@@ -185,7 +189,7 @@ fn with_new_amount(
 // "With custard" and "serve on toast" bring in something else, but "with the custard", "frosting on
 // cake" and "with a cookie cutter" don't.
 fn is_served_with(step: Str, tokens: [Token], name: Mention) -> Bool {
-  if tools.has(text_at(tokens, name.last + 1).trim_suffix("s")) { return false }
+  if names_a_tool(tokens, name) { return false }
   var first = name.first
   while not starts_sentence(step, tokens, first) { first -= 1 }
   before = tokens[first..name.first]
@@ -205,11 +209,6 @@ fn is_served_with(step: Str, tokens: [Token], name: Mention) -> Bool {
 
   true
 }
-
-const tools: List<Text> = [
-  "cutter", "blender", "brush", "bag", "knife", "scoop", "sheet", "pan", "tin", "plate", "stand",
-  "tester",
-]
 
 // This is none if nothing in the list replaces it.
 fn new_name_for(words: Str, named: Ingredient, sources: [Source]) -> Text? {

@@ -434,12 +434,102 @@ test "whatever she has checked is marked as that, whatever else is replaced" (dr
     list.add("\n1 cup {neighbor}")
   }
 
-  asked = "Add {drawn.used} cups {drawn.link.words}{name}"
-  expect corrected_step("{asked}.", list, :checked, avoided: Food.all.list())
-    == "{asked} (the one you checked)."
+  // "Buttered" is always taken for the verb.
+  becomes = if name == "buttered" { "greased" } else { "{name} (the one you checked)" }
+  asked = "Add {drawn.used} cups {drawn.link.words}"
+  expect corrected_step("{asked}{name}.", list, :checked, avoided: Food.all.list())
+    == "{asked}{becomes}."
 }
 
 // A comma ends a name on a line.
 const avoidable_names = Ingredient.all
   .filter(one => not is_allowed(one, Food.all))
   .flat_map(one => names_of(one).filter(name => not name.has(',')).map(name => (one, name)))
+
+test "a checked line is known by another name for it, or by a looser one" {
+  (line, words) = each(
+    ("oleo", "margarine"),
+    ("heavy cream", "whipped cream"),
+    ("dark chocolate", "chocolate chips"),
+    ("chocolate chunks", "chocolate chunks"),
+    ("cheddar cheese", "cheddar"),
+    ("cheddar", "cheddar cheese"),
+    ("parmesan", "cheese"),
+    ("Parmigiano-Reggiano", "parmesan"),
+    ("oat milk", "milk"),
+    ("oat flour", "flour"),
+    ("gluten-free spaghetti", "pasta"),
+    ("butter or margarine", "margarine"),
+    ("cake mix", "cake mix"),
+    ("margarine, plus more for the pan", "margarine"),
+  )
+
+  expect corrected_step("Add the {words}.", "1 cup {line}", :checked, avoided: [:dairy, :gluten])
+    == "Add the {words} (the one you checked)."
+}
+
+test "what she hasn't checked is never said to be checked" {
+  (line, words) = each(
+    ("cheddar", "feta"),
+    ("cheddar cheese", "goat cheese"),
+    ("margarine", "butter"),
+    ("almond extract", "walnuts"),
+    ("chocolate wafers", "chocolate"),
+    ("wafers, made without milk", "milk"),
+    ("Stork", "butter"),
+  )
+
+  expect corrected_step("Add {words}.", "1 cup {line}", :checked, avoided: [:dairy, :tree_nuts])
+    == "Add {words} (leave this out)."
+}
+
+test "a checked line is meant just when it fits the step's words better than a replaced one" {
+  (checked, other, words, becomes) = each(
+    ("butter", "butter", "butter", "vegetable oil"),
+    ("oleo", "margarine", "oleo", "vegetable oil"),
+    ("cheddar", "mozzarella cheese", "cheddar cheese", "cheddar cheese (the one you checked)"),
+    ("cheddar", "mozzarella", "mozzarella", "nutritional yeast"),
+    ("cheddar cheese", "parmesan", "cheese", "nutritional yeast"),
+    ("cheddar cheese", "mozzarella", "cheeses", "nutritional yeast"),
+    ("vegan cheddar", "cheddar", "vegan cheddar", "vegan cheddar (the one you checked)"),
+    ("vegan cheddar", "cheddar", "cheddar", "nutritional yeast"),
+    ("milk", "skim milk", "milk", "milk (the one you checked)"),
+    ("milk", "skim milk", "skim milk", "water"),
+    ("chocolate chips", "chocolate", "chocolate chips", "chocolate chips (the one you checked)"),
+    ("chocolate chips", "chocolate", "chocolate", "chocolate (leave this out)"),
+    ("butter extract", "butter", "butter extract", "butter extract (the one you checked)"),
+  )
+
+  expect corrected_step("Add the {words}.", "1 cup {checked}\n1/2 cup {other}", :checked)
+    == "Add the {becomes}."
+}
+
+test "an amount doesn't pick the checked line over a replaced one" {
+  expect corrected_step("Add 1 cup of butter.", "1 cup of butter\n2 tbsp butter", :checked)
+    == "Add the vegetable oil (in place of 1 cup of butter)."
+}
+
+test "beside a safe form, a checked line is only meant if it has the plain name" {
+  expect corrected_step("Add the milk.", "1 cup whole milk\n1 cup coconut milk", :checked)
+    == "Add the milk (the one you checked)."
+  expect corrected_step("Add the milk.", "1 cup hemp milk\n1 cup oat milk", :checked)
+    == "Add the milk (check the list)."
+}
+
+test "a checked line brings no mark to the dish itself, to a tool or to a food that she may have" {
+  (line, step) = each(
+    ("1 box cake mix", "Bake the cake in a cake pan."),
+    ("12 graham crackers", "Chill the cake."),
+    ("4 slices bread", "Toast the nuts, and fetch a bread knife."),
+    ("1 cup flour", "Add 1 cup flour."),
+  )
+
+  expect corrected_step(step, line, :checked) == step
+}
+
+test "any jumble of method words can be rewritten beside a corrected line" (picks: List<u8>) {
+  words = picks.map(pick => scraps[pick % scraps.size])
+  list = "1 cup plant {words.first_items(5).join(" ")} milk\n2 eggs\n1 cup vegan cheese"
+  expect corrected_step("Add {words.join(" ")}", list, each(Ingredient.checked, :oat_milk))
+    .starts_with("Add")
+}

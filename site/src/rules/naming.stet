@@ -2,13 +2,17 @@
 
 import ./ingredients { Ingredient }
 import ./lines { Line, main_mention }
-import ./mentions { find_mentions, spelling }
-import ./tokens { Token, tokenize }
+import ./mentions { Mention, find_mentions, is_plain_word, spelling }
+import ./tokens { Token, text_at, tokenize }
 
 pub data Naming {
   // For "1 cup warm cashew milk" these are almond milk and "cashew milk".
   read_as: Ingredient?,
   name: Text,
+  // More than a describing word comes before the name, as in "hemp milk".
+  is_special: Bool,
+  // Another word follows the name, as in "cake mix".
+  goes_on: Bool,
   // This is the spelling of all of the line but its amount, with a space at each end.
   words: Text,
 }
@@ -17,9 +21,18 @@ pub fn naming_of(line: Line) -> Naming {
   tokens = tokenize(line.name)
   words = " {spelling(tokens)} "
   main = main_mention(tokens, find_mentions(tokens))
-    else return Naming { read_as: none, name: "", words }
+    else return Naming { read_as: none, name: "", is_special: false, goes_on: false, words }
   name = line.name[tokens[main.first].start..tokens[main.last].end].lower_ascii()
-  Naming { read_as: main.ingredient, name, words }
+  is_special = tokens[..main.first].any(token => token.is_word() and not is_plain_word(token))
+  Naming { read_as: main.ingredient, name, is_special, goes_on: word_after(tokens, main) is not none, words }
+}
+
+// The position of a word that may be more of the name, as "chunks" is in "chocolate chunks".
+pub fn word_after(tokens: [Token], name: Mention) -> Size? {
+  at = name.last + if text_at(tokens, name.last + 1) == "-" { 2 } else { 1 }
+  next = try tokens.get(at)
+  is_joint = next.text is "and" | "or" | "with" | "plus" | "for" | "to" | "at" | "in" | "on" | "as"
+  if next.is_word() and not is_joint { at } else { none }
 }
 
 pub fn Naming.has(self, phrase: [Token]) -> Bool { @words.contains(" {spelling(phrase)} ") }
