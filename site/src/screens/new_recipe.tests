@@ -449,3 +449,26 @@ test "a checked cheese is known by its variety, but plain cheese may be the repl
     "Top with the nutritional yeast.",
   ]
 }
+
+test "milk for brushing a cake is asked about, and is a glaze" {
+  tab = at_editor("2 cups flour\n1 tbsp baking powder\n3/4 cup milk, plus 2 tbsp for brushing", "")
+  tab.click("Start the interview")
+  tab.click("Baked until it rises")
+  expect tab.texts(css(".eyebrow")) == ["2 tbsp milk for brushing"]
+  tab.click("Brushed on top")
+  tab.click("Open the cupboard")
+  _ = own_only(tab, [])
+  tab.click("See the recipe")
+  expect tab.texts(css(".entry"))
+    == ["2 cups flour", "1 tbsp baking powder", "⅔ cup water", "Leave it out"]
+  lost: List<Text> = [
+    "Lost: the richness from “3/4 cup milk”.",
+    "Lost: the browning from “2 tbsp milk for brushing”.",
+  ]
+  expect tab.texts(css(".loss strong")) == lost
+
+  tab.click("Copy as text")
+  copied = tab.copied() else panic("nothing was copied")
+  expect copied.contains("- ⅔ cup water (was 3/4 cup milk)\n- Leave out: 2 tbsp milk for brushing")
+  expect lost.all(words => copied.contains(words))
+}
