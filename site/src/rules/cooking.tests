@@ -1,3 +1,5 @@
+import ./ingredients { Ingredient }
+import ./mixtures { is_allowed }
 import ./recipe { read_recipe }
 
 fn asked(text: Str, avoided: [Food], answers: Answers) -> Text {
@@ -26,4 +28,39 @@ test "an answer that no longer fits the dish is dropped" {
   expect asked("1 cup milk", [:dairy], answers) == "handling 1 cup milk"
   answers.dishes[""] = :cake
   expect answers.handling(read_recipe("1 cup milk").lines()[0], :cake) == :stirred
+}
+
+// What she's offered for a line. There's nothing if she isn't asked.
+fn offered(line: Str, dish: Dish) -> List<Handling> {
+  recipe = read_recipe(line)
+  answers = Answers { dishes: Map.of(recipe.parts, part => (part.heading, dish)) }
+  some(:handling(_, choices)) = next_question(recipe, Food.all, answers) else return []
+  choices
+}
+
+table Purpose | words: Str                  | is_brushing: Bool {
+  brushing    | " for brushing"             | true
+  to_brush    | ", to brush on the top"     | true
+  bracketed   | " (For Brushing)"           | true
+  serving     | " for serving"              | false
+  thinning    | ", to thin"                 | false
+  unbrushed   | ", with no need of a brush" | false
+}
+
+test "milk, buttermilk or cream for brushing can be brushed on any dish, and no more is asked" (
+  ingredient: Ingredient,
+  purpose: Purpose,
+) {
+  line = "2 tbsp {ingredient.label}"
+  for dish in Dish.all {
+    (usual, choices) = (offered(line, dish), offered(line + purpose.words, dish))
+    if purpose.is_brushing
+        and ingredient.kind is :milk | :buttermilk | :cream
+        and not is_allowed(ingredient, Food.all) {
+      expect choices.count(one => one == :brushed) == 1 and choices.has(:stirred)
+      expect usual.all(one => choices.has(one))
+    } else {
+      expect choices == usual
+    }
+  }
 }
