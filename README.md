@@ -95,11 +95,16 @@ the pan". Each has its own question, jobs and replacement. A second use is "plus
 "more", "extra" or an amount, then a purpose that begins with "for" or "to", and it may be in
 brackets. "1 cup plus 2 tbsp milk" is one amount, and "plus more as needed" isn't a second use.
 
-A correction to the first use goes for the second too, unless that has its own. As on any line,
-there's no question where the dish allows one answer, so in a cake, milk "for brushing" is taken to
-be stirred in if it has to be replaced.
+A correction to the first use goes for the second too, unless that has its own.
 
-## Her own safe ingredients in the method
+## Milk for brushing
+
+In any dish, if a line of milk, buttermilk or cream says "for brushing" or "to brush" and has to be
+replaced, you're asked how it goes in. Brushed on top, it's a glaze, and stays out of the balance.
+Other words, such as "to glaze", and a heading on a line of its own bring no new question, so in a
+cake that milk is taken to be stirred in.
+
+## Your own safe ingredients in the method
 
 If a step names an avoided food and the list keeps a safe form of it, the step takes that form's
 name from the line, in small letters and without words such as "warm". So "the milk" becomes "the
@@ -128,7 +133,7 @@ Of several lines, a step means those that have the most of its words in a row, s
 and ghee, "the butter" is the vegan butter. Amounts never decide it. If a line that's replaced or left
 out fits as well as any, the step is renamed or struck out as if the kept one weren't there.
 
-## A line whose label she has checked
+## A line whose label you've checked
 
 If a step names the avoided food that such a line names, its words and amount stay, as in "1 cup
 chocolate chips (the one you checked)". The line is found as above, and where words don't decide, a

@@ -55,12 +55,18 @@ pub table handlings(kind: Kind, dish: Dish) -> List<Handling> {
   _                     | _                 => [:stirred]
 }
 
+fn choices_for(line: Line, kind: Kind, dish: Dish) -> List<Handling> {
+  usual = handlings(kind, dish)
+  may_be_glaze = line.is_for_brushing and kind is :milk | :buttermilk | :cream
+  if may_be_glaze and not usual.has(:brushed) { usual + [:brushed] } else { usual }
+}
+
 pub fn Answers.dish(self, part: Part) -> Dish? { @dishes.get(part.heading) }
 
 // Nobody is asked a question that has one answer. An answer is dropped once it stops being one of
 // the choices, as when the cook changes her mind about the dish.
 pub fn Answers.handling(self, line: Line, dish: Dish) -> Handling? {
-  choices = handlings(try line.ingredient?.kind, dish)
+  choices = choices_for(line, try line.ingredient?.kind, dish)
   if choices.size == 1 { return choices[0] }
   given = try @handlings.get(line.key)
   if choices.has(given) { given } else { none }
@@ -69,7 +75,11 @@ pub fn Answers.handling(self, line: Line, dish: Dish) -> Handling? {
 // The same, but only where the cook had a choice.
 pub fn Answers.chosen_handling(self, line: Line, part: Part) -> Handling? {
   dish = try @dish(part)
-  if handlings(try line.ingredient?.kind, dish).size > 1 { @handling(line, dish) } else { none }
+  if choices_for(line, try line.ingredient?.kind, dish).size > 1 {
+    @handling(line, dish)
+  } else {
+    none
+  }
 }
 
 pub spec fn Answers.settle(self, line: Line, part: Part) -> Bool {
@@ -92,7 +102,7 @@ pub fn next_question(recipe: Recipe, avoided: [Food], answers: Answers) -> Quest
       if not line.needs_replacing(avoided) { continue }
       dish = answers.dish(part) else return :dish(part.heading)
       if answers.handling(line, dish) is none {
-        return :handling(line, handlings(ingredient.kind, dish))
+        return :handling(line, choices_for(line, ingredient.kind, dish))
       }
     }
   }

@@ -64,3 +64,22 @@ test "milk, buttermilk or cream for brushing can be brushed on any dish, and no 
     }
   }
 }
+
+test "milk is for brushing though its line is cut up, but not for the sake of another line" {
+  expect offered("2 tbsp milk mixed with 1 tsp sugar, for brushing", :cake) == [:stirred, :brushed]
+  expect offered("For brushing: 2 tbsp milk", :cake) == [:stirred, :brushed]
+  unasked = each(
+    "1 cup milk and 1 tbsp water for brushing",
+    "1 cup milk\n1 tbsp water for brushing",
+    "For brushing: 1 tbsp water\n1 cup milk",
+    "1 cup water with 1 cup milk, and 1 tbsp oil for brushing",
+  )
+
+  expect offered(unasked, :cake) == []
+}
+
+test "a second use for brushing doesn't bring a question about the first" {
+  answers = Answers { dishes: Map.of([""], heading => ("{heading}", Dish.cake)) }
+  line = "{each("", "1 cup water with ")}1 cup milk, plus more for brushing"
+  expect asked(line, [:dairy], answers) == "handling more milk for brushing"
+}

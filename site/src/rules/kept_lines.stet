@@ -82,7 +82,11 @@ fn is_any_cheese(tokens: [Token], name: Mention) -> Bool {
 
 // Where a name ends, but for a last word that says nothing more, as in "cheddar cheese".
 fn variety_end(tokens: [Token], name: Mention) -> Size {
-  if name.first < name.last and tokens[name.last].text == "cheese" { name.last } else { name.last + 1 }
+  if name.first < name.last and tokens[name.last].text == "cheese" {
+    name.last
+  } else {
+    name.last + 1
+  }
 }
 
 // The last token of her words for a line, so that a mark comes after all of "chocolate chunks".

@@ -24,6 +24,7 @@ pub data Line {
   unknown_words: List<Text>,
   // It's for greasing, frying or serving, so it isn't part of the mixture.
   is_on_the_side: Bool,
+  is_for_brushing: Bool,
   is_corrected: Bool = false,
 }
 
@@ -43,6 +44,7 @@ pub fn read_line(text: Str, key: Str) -> Line {
     others: mentions.filter(mention => mention != main).map(mention => mention.ingredient),
     unknown_words: unknown_words(name),
     is_on_the_side: is_on_the_side(tokens),
+    is_for_brushing: says_brushing(tokens),
   }
 }
 
@@ -146,6 +148,16 @@ const side_uses: List<Text> = ["serve", "taste", "fry", "grease", "brush", "glaz
 fn is_on_the_side(tokens: [Token]) -> Bool {
   for at, token in tokens {
     if token.text == "for" or (token.text == "to" and side_uses.has(text_at(tokens, at + 1))) {
+      return true
+    }
+  }
+
+  false
+}
+
+pub fn says_brushing(tokens: [Token]) -> Bool {
+  for at, token in tokens {
+    if (token.text, text_at(tokens, at + 1)) is ("for", "brushing") | ("to", "brush") {
       return true
     }
   }

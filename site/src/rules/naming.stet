@@ -24,7 +24,13 @@ pub fn naming_of(line: Line) -> Naming {
     else return Naming { read_as: none, name: "", is_special: false, goes_on: false, words }
   name = line.name[tokens[main.first].start..tokens[main.last].end].lower_ascii()
   is_special = tokens[..main.first].any(token => token.is_word() and not is_plain_word(token))
-  Naming { read_as: main.ingredient, name, is_special, goes_on: word_after(tokens, main) is not none, words }
+  Naming {
+    read_as: main.ingredient,
+    name,
+    is_special,
+    goes_on: word_after(tokens, main) is not none,
+    words,
+  }
 }
 
 // The position of a word that may be more of the name, as "chunks" is in "chocolate chunks".

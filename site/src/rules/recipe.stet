@@ -2,7 +2,7 @@
 
 import ./amounts { read_amount }
 import ./ingredients { Ingredient, Kind }
-import ./lines { Line, read_line }
+import ./lines { Line, read_line, says_brushing }
 import ./measures { Units }
 import ./mentions { find_mentions }
 import ./tokens { text_at, tokenize }
@@ -37,6 +37,15 @@ pub fn read_recipe(text: Str, corrections: Map<Text, Ingredient> = Map()) -> Rec
 
         // The water in "1 egg beaten with 1 tbsp water" goes wherever the egg does.
         if joint == "with" { line.is_on_the_side = true }
+
+        // The milk has been cut off from its purpose in "For brushing: milk", and in "milk with
+        // 1 tsp sugar, for brushing".
+        if heading is some(label) and says_brushing(tokenize(label)) { line.is_for_brushing = true }
+        is_mixed_with = joint == "with" and use.correction_key == key
+        if is_mixed_with and line.is_for_brushing and edit part.lines.last() is some(before) {
+          before.is_for_brushing = true
+        }
+
         part.lines.push(line)
       }
     }

@@ -96,3 +96,14 @@ test "what's stirred in is balanced, but not a foam, a topping or what's for the
   answers.handlings[recipe.lines()[0].key] = handling
   expect rewrite(recipe, answers, holding(Ingredient.all))[0].has_new_mixture() == is_balanced
 }
+
+test "what's brushed on is a glaze in any dish, and the mixture is as it would be without it" {
+  (dish, name) = (each(Dish.all), each("milk", "buttermilk", "cream"))
+  (mixture, cupboard) = ("2 eggs\n1/2 cup water", holding([:applesauce, :soy_milk]))
+  recipe = read_recipe("{mixture}\n1/4 cup {name} for brushing")
+  var answers = answers_for(recipe, dish)
+  answers.handlings[recipe.lines()[2].key] = :brushed
+  done = rewrite(recipe, answers, cupboard)[0]
+  expect done.replacements[2]?.task.jobs == [:brown] and measured(done).has("¼ cup soy milk")
+  expect done.tallies.map(grams) == rewritten(mixture, dish, cupboard)[0].tallies.map(grams)
+}

@@ -54,3 +54,18 @@ test "a new recipe doesn't inherit the answers of one that was emptied" {
   tab.click("Start the interview")
   expect tab.texts(css("h1")) == ["How is it cooked?"]
 }
+
+const saved_with_no_handling = `{"avoided":["egg","dairy"],"stock":[],"next_id":2,"cards":[{"id":1,"title":"","ingredients":"2 tbsp milk for brushing","method":"","corrections":{},"answers":{"dishes":{"":"cake"},"handlings":{}}}]}`
+
+test "a saved cake still opens, and she's asked about its milk for brushing" {
+  tab = open_tab("/")
+  tab.store(:local, "kitchen", saved_with_no_handling)
+  tab.visit("/recipes/1/new")
+  tab.click("Answer that first")
+  expect tab.texts(css(".choice strong")) == ["Stirred or beaten in", "Brushed on top"]
+  tab.click("Brushed on top")
+  expect tab.texts(css(".chips li")) == ["Browns"]
+  tab.click("Change the answer “Brushed on top”")
+  tab.click("Stirred or beaten in")
+  expect tab.texts(css(".chips li")) == ["Moistens", "Enriches"]
+}

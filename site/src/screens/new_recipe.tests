@@ -239,7 +239,7 @@ test "more for the pan gets a replacement of its own" {
 test "the first use of a kept line counts in the balance" {
   tab = at_cupboard(
     "2 eggs\n1/2 cup milk, plus more for brushing\n1 cup sugar\n2 cups flour",
-    stirred_into_cake,
+    stirred_into_cake + ["Brushed on top"],
   )
   tab.click("Your recipe")
   tab.click("Dairy")
