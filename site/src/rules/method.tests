@@ -533,3 +533,12 @@ test "any jumble of method words can be rewritten beside a corrected line" (pick
   expect corrected_step("Add {words.join(" ")}", list, each(Ingredient.checked, :oat_milk))
     .starts_with("Add")
 }
+
+test "what a line is for, or is made without, is no part of its name" {
+  step = "Grease the cake tin."
+  expect corrected_step(step, "{each("margarine", "Stork")}, for the cake tin", :checked) == step
+  expect corrected_step("Add an egg.", "wafers, made without milk or eggs", :checked)
+    == "Add an egg (leave this out)."
+  expect corrected_step("Melt the butter.", "vegan butter, for the butter sauce\nbutter", none)
+    == "Melt the vegetable oil."
+}
