@@ -441,6 +441,14 @@ test "whatever she has checked is marked as that, whatever else is replaced" (dr
     == "{asked}{becomes}."
 }
 
+test "a checked line's remark about any food changes no step" (pick: u16) {
+  (_, name) = avoidable_names[pick % avoidable_names.size]
+  remark = each("for the", "to line the", "made with salt or", "without salt or", "no salt or")
+  (step, avoided) = ("Add the {name} layer.", Food.all.list())
+  expect corrected_step(step, "1 cup sugar, {remark} {name} layer", :checked, avoided: avoided)
+    == corrected_step(step, "1 cup sugar", :checked, avoided: avoided)
+}
+
 // A comma ends a name on a line.
 const avoidable_names = Ingredient.all
   .filter(one => not is_allowed(one, Food.all))
