@@ -55,11 +55,16 @@ panics. They reach as far as the rows, losses and steps that a screen is given t
   for word as it was read, an adjusted one has its new amount, and a replaced one has each of its
   ingredients with its amount, and how to prepare them. A line that's read as an avoided ingredient
   is never shown as kept. A kept line that names one in passing, or isn't understood, has a warning.
-- **An avoided food that's found in a step is renamed or struck out.** Its new name is that of a
-  swap in the list, ends in "replacement", or is "beat", "grease" or "greased". The old words may
-  follow, as "(in place of 2 eggs)". The exception is a name that may be the dish itself (see
-  below). Finding the names, picking the right swap or verb, and leaving the rest of the step alone
-  are only tested.
+- **An avoided food that's found in a step is renamed, struck out or marked.** Unless it's matched to
+  a kept line, it's struck out, or its new name is that of a swap in the list, ends in "replacement",
+  or is "beat", "grease" or "greased". The old words may follow, as "(in place of 2 eggs)". The
+  exception is a name that may be the dish itself (see below). Finding the names, picking the right
+  swap or verb, and leaving the rest of the step alone are only tested.
+- **An avoided food's name that's matched to kept lines is never struck out or given a swap's name.**
+  It takes the name of one of those lines or one of those verbs, or else stays with a mark: "(the one
+  you checked)" if you've checked them all, and otherwise "(check the list)". A kept line's name is
+  that of an ingredient that you don't avoid, or words of yours that were read as one. Which lines
+  are matched, finding those words, and when to rename rather than mark are only tested.
 - **A share of one of the list's amounts is never more than that amount,** is rounded as above, and
   is exactly that amount if it's the whole. Which line a step means, how large a share it asks for,
   and that the step shows the result are only tested.
@@ -75,6 +80,7 @@ Besides what's named above:
   knows for an avoided food is tried as a line, in passing on a line, and in a step.
 - That the table has eggs and dairy in the right ingredients, and that the catalog's proportions are
   of a sensible size.
+- Which answers you're offered on how a line goes in, and that a glaze stays out of the balance.
 - That balancing makes the changes that it should, and that the page says if it falls well short.
 - That buying what a loss suggests would get its job back.
 - All that the screens draw, the copied text, and saving your answers. The last screen and the copy
@@ -109,7 +115,8 @@ cake that milk is taken to be stirred in.
 If a step names an avoided food and the list keeps a safe form of it, the step takes that form's
 name from the line, in small letters and without words such as "warm". So "the milk" becomes "the
 almond milk". A corrected line gives its new ingredient's name. If kept lines with different names
-could be meant, the step says "the milk (check the list)". An avoided food with no line is struck out.
+could be meant, the step says "the milk (check the list)". An avoided food with no line is struck
+out, and a word for a food that you don't avoid stays.
 
 **A line counts if it's that food or one of its forms below,** as it was written or as corrected.
 
@@ -119,7 +126,7 @@ could be meant, the step says "the milk (check the list)". An avoided food with 
 | cream | coconut cream or half-and-half |
 | butter or margarine | dairy-free butter |
 | yogurt | soy or coconut yogurt |
-| cheese, cream cheese, chocolate or mayonnaise | dairy-free or egg-free one. Plain "cheese" is any cheese |
+| cheese, cream cheese, chocolate or mayonnaise | dairy-free or egg-free kind. Plain "cheese" is any cheese |
 | egg | yolk, white, egg replacer, flax egg or chia egg |
 | flour | any flour |
 | pasta or noodles | dried pasta, egg pasta or rice noodles |
@@ -129,9 +136,10 @@ could be meant, the step says "the milk (check the list)". An avoided food with 
 butter" is struck out beside peanut butter, shortening or oil, and "the cream" beside coconut milk.
 Nor can the page tell uses apart, so "serve with milk" takes the batter's almond milk too.
 
-Of several lines, a step means those that have the most of its words in a row, so beside vegan butter
-and ghee, "the butter" is the vegan butter. Amounts never decide it. If a line that's replaced or left
-out fits as well as any, the step is renamed or struck out as if the kept one weren't there.
+Of several lines, a step means those that have the most of its words in a row, so beside vegan
+butter and ghee, "the butter" is the vegan butter. A line's amount or purpose never decides it. If a
+line that's replaced or left out fits as well as any, no kept line is matched, and the name is given
+a replacement's or struck out.
 
 ## A line whose label you've checked
 
@@ -140,7 +148,7 @@ chocolate chips (the one you checked)". The line is found as above, and where wo
 checked "milk" comes before "skim milk" or "oat milk". So with cheddar checked and parmesan replaced,
 "the cheddar" is marked, but "the cheese" is the parmesan's replacement.
 
-Checking a line doesn't cover another variety, such as feta for cheddar or walnuts for almonds, or a
+Checking a line doesn't cover a like food, such as feta for cheddar or butter for margarine, or a
 food in passing, as in "made without milk". It does cover both of "butter or margarine". A line with
 no name that the page knows, such as "100 g Stork", is never matched, so "the butter" is struck out.
 

@@ -9,6 +9,8 @@ import ./tokens { Token, tokenize }
 
 // These are the lines that fit the name best. There are none if one of those isn't kept.
 pub fn kept_lines_meant(tokens: [Token], name: Mention, sources: [Source]) -> List<Source> {
+  claim every source in result { source.plan is none and sources.has(source) }
+
   possible = sources.filter(source => could_mean(tokens, name, source))
   if possible.all(source => source.plan is not none) { return [] }
   best = possible.map(source => fit(tokens, name, source)).max()
@@ -48,10 +50,10 @@ fn is_named_by(naming: Naming, tokens: [Token], name: Mention) -> Bool {
     or spelling(variety) == spelling(tokenize(named.label))
 }
 
-// She has checked the margarine in "butter or margarine" and the chocolate in "chocolate wafers",
-// but not the milk in "wafers, made without milk".
+// She has checked the margarine in "butter or margarine" and the chocolate in "chocolate wafers".
 fn is_also_named_by(naming: Naming, tokens: [Token], name: Mention) -> Bool {
-  naming.words.contains(" or {spelling(tokens[name.first..name.last + 1])} ")
+  alternatives = naming.words.cut_text(" or ").1 else ""
+  " {alternatives}".contains(" {spelling(tokens[name.first..name.last + 1])} ")
     or shared_word_after(naming, tokens, name) is not none
 }
 
@@ -91,6 +93,8 @@ fn variety_end(tokens: [Token], name: Mention) -> Size {
 
 // The last token of her words for a line, so that a mark comes after all of "chocolate chunks".
 pub fn last_own_word(tokens: [Token], name: Mention, source: Source) -> Size {
+  claim result >= name.last
+
   at = shared_word_after(source.naming, tokens, name) else return name.last
   if longest_at(tokens, at) is none { at } else { name.last }
 }

@@ -10,9 +10,7 @@ import ./mentions { Mention, find_mentions, is_plain_word, names_a_tool, spellin
 import ./mixtures { contains, is_allowed }
 import ./recipe { without_bullet }
 import ./rewrite { RewrittenPart }
-import ./safe_steps {
-  deals_with, is_dealt_with, is_made_safe, is_new_name, is_spelled, may_stay, takes_in,
-}
+import ./safe_steps { is_made_safe, is_new_name, is_spelled, keeps, needs_no_edit, suits, takes_in }
 import ./sources { Source, sources_meant, sources_named, sources_of }
 import ./step_amounts { StepAmount, amount_before }
 import ./tokens { Token, are_in_order, starts_sentence, text_at, tokenize }
@@ -40,8 +38,8 @@ fn rewrite_step(step: Str, sources: [Source], avoided: [Food]) -> List<Piece> {
   var edits = List<Edit>(), unread = 0
   for at, name in names {
     invariant every earlier in names[..at] {
-      may_stay(earlier.ingredient, sources, avoided)
-        or is_dealt_with(earlier, edits, step, tokens, sources)
+      needs_no_edit(earlier, tokens, sources, avoided)
+        or edits.any(made => suits(made, earlier, step, tokens, sources))
     }
 
     change = edit_for(step, tokens, unread, name, sources, avoided) else continue
@@ -49,17 +47,11 @@ fn rewrite_step(step: Str, sources: [Source], avoided: [Food]) -> List<Piece> {
     edits.push(change)
   }
 
-  // Each mention is within a whole name, and so within that name's edit.
-  prove every mention in find_mentions(tokens) {
-    may_stay(mention.ingredient, sources, avoided)
-      or is_dealt_with(mention, edits, step, tokens, sources)
-  }
-
   edited(step, edits)
 }
 
 // "Cheddar cheese" and "canola oil" each name one thing twice.
-fn whole_names(tokens: [Token]) -> List<Mention> {
+pub fn whole_names(tokens: [Token]) -> List<Mention> {
   claim every name in result { name.first <= name.last < tokens.size }
   claim every mention in find_mentions(tokens) { result.any(name => takes_in(name, mention)) }
 
@@ -87,9 +79,8 @@ fn edit_for(
   avoided: [Food],
 ) -> Edit? {
   proved require are_in_order(tokens) and name.first <= name.last < tokens.size
-  claim may_stay(name.ingredient, sources, avoided)
-    or (result is some(change)
-      and deals_with(change, step, tokens[name.first].start, tokens[name.last].end, sources))
+  claim needs_no_edit(name, tokens, sources, avoided)
+    or (result is some(change) and suits(change, name, step, tokens, sources))
 
   (start, end) = (tokens[name.first].start, tokens[name.last].end)
   words = step[start..end]
@@ -145,18 +136,24 @@ fn edit_for(
 
 // The step has an avoided food's name, but it means one of these kept lines.
 fn edit_for_kept(step: Str, tokens: [Token], unread: Size, name: Mention, kept: [Source]) -> Edit {
-  is_checked = kept.all(source => source.listed == :checked)
-  if not is_checked and Set.of(kept.map(source => spelling(tokenize(source.name())))).size == 1 {
+  proved require are_in_order(tokens) and name.first <= name.last < tokens.size
+  claim keeps(result, step, tokens[name.first].start, tokens[name.last].end, kept)
+
+  names = Set.of(kept.map(source => spelling(tokenize(source.name()))))
+  if names.size == 1 and kept[0].listed != :checked {
     return renamed(step, tokens, unread, with_own_words(tokens, unread, name, kept[0]), kept)
   }
 
   (start, end) = (tokens[name.first].start, tokens[last_own_word(tokens, name, kept[0])].end)
+  is_checked = kept.all(source => source.listed == :checked)
   mark = if is_checked { "(the one you checked)" } else { "(check the list)" }
   marked(start, end, :plain(step[start..end]), mark)
 }
 
 // The kept lines all have one name, which the step takes.
 fn renamed(step: Str, tokens: [Token], unread: Size, name: Mention, kept: [Source]) -> Edit {
+  proved require are_in_order(tokens) and name.first <= name.last < tokens.size
+
   (start, end) = (tokens[name.first].start, tokens[name.last].end)
   named = Piece.reworded(cased_like(step[start..end], kept[0].name()))
   plainly = Edit { start, end, pieces: [named] }

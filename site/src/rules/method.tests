@@ -466,8 +466,10 @@ test "a checked line is known by another name for it, or by a looser one" {
     ("Parmigiano-Reggiano", "parmesan"),
     ("oat milk", "milk"),
     ("oat flour", "flour"),
+    ("measure-for-measure flour", "flour"),
     ("gluten-free spaghetti", "pasta"),
     ("butter or margarine", "margarine"),
+    ("butter (or soft margarine)", "margarine"),
     ("cake mix", "cake mix"),
     ("margarine, plus more for the pan", "margarine"),
   )
@@ -549,4 +551,30 @@ test "what a line is for, or is made without, is no part of its name" {
     == "Add an egg (leave this out)."
   expect corrected_step("Melt the butter.", "vegan butter, for the butter sauce\nbutter", none)
     == "Melt the vegetable oil."
+}
+
+// The proof takes a line's name as it was read, so this reads the new step afresh.
+test "whatever a step is renamed to, it names nothing that she avoids" (
+  line: u16,
+  word: u16,
+  correction: Ingredient?,
+  avoids: [Bool; 8],
+) {
+  avoided = Food.all.filter(food => avoids[Int(food)])
+  written = avoidable_names[line % avoidable_names.size].1
+  parts = corrected_cake("1 cup {written}", correction, avoided)
+  step = "Add {written}, {SafeForm.all[word % SafeForm.all.size].word}."
+  for piece in rewrite_method(step, parts, avoided)[0] {
+    :reworded(words) = piece else continue
+    if words.starts_with("(") { continue }
+    expect find_mentions(tokenize(words)).all(name => is_allowed(name.ingredient, avoided))
+  }
+}
+
+test "a mark doesn't take in a word that belongs to the next amount" {
+  expect corrected_step(
+    "Add butter about 2 eggs at a time",
+    "butter about room temperature\n4 eggs",
+    :checked,
+  ) == "Add butter (the one you checked) the flax egg (in place of about 2 eggs) at a time"
 }

@@ -13,12 +13,13 @@ pub data Naming {
   is_special: Bool,
   // Another word follows the name, as in "cake mix".
   goes_on: Bool,
-  // This is the spelling of all of the line but its amount, with a space at each end.
+  // This is the spelling of the line without its amount or a remark, with a space at each end.
   words: Text,
 }
 
 pub fn naming_of(line: Line) -> Naming {
-  tokens = tokenize(line.name)
+  all = tokenize(line.name)
+  tokens = all[..remark_start(all)]
   words = " {spelling(tokens)} "
   main = main_mention(tokens, find_mentions(tokens))
     else return Naming { read_as: none, name: "", is_special: false, goes_on: false, words }
@@ -33,11 +34,22 @@ pub fn naming_of(line: Line) -> Naming {
   }
 }
 
+// A remark is about something else, as in "margarine, for the cake tin". It follows the name, so
+// "cup-for-cup flour" has none, but the name may be unknown, as in "Stork, for the cake tin".
+fn remark_start(tokens: [Token]) -> Size {
+  first_known = find_mentions(tokens).first()?.first else 0
+  from = if tokens[..first_known].any(token => token.text == "the") { 0 } else { first_known }
+  size = tokens[from..].find_where(token => token.text is "for" | "to" | "with" | "without" | "no")
+    else return tokens.size
+  from + size
+}
+
 // The position of a word that may be more of the name, as "chunks" is in "chocolate chunks".
 pub fn word_after(tokens: [Token], name: Mention) -> Size? {
   at = name.last + if text_at(tokens, name.last + 1) == "-" { 2 } else { 1 }
   next = try tokens.get(at)
   is_joint = next.text is "and" | "or" | "with" | "plus" | "for" | "to" | "at" | "in" | "on" | "as"
+    | "about"
   if next.is_word() and not is_joint { at } else { none }
 }
 

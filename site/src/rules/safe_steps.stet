@@ -1,39 +1,93 @@
 // What method.stet claims of a step that it has rewritten. None of this runs.
 
+import ./cooking { Answers }
 import ./edits { Edit, Piece, is_edited }
 import ./foods { Food }
-import ./ingredients { Ingredient }
+import ./kept_lines { kept_lines_meant }
 import ./mentions { Mention, find_mentions }
+import ./method { whole_names }
 import ./mixtures { is_allowed }
-import ./sources { Source }
+import ./rewrite { RewrittenPart }
+import ./sources { Source, sources_of }
 import ./tokens { Token, tokenize }
 
-// Each avoided food that's found in the step is renamed or struck out, unless it may be the dish.
+// Each name that's found in the step is within a whole name, and that has the edit that it needs.
 pub spec fn is_made_safe(pieces: [Piece], step: Str, sources: [Source], avoided: [Food]) -> Bool {
   tokens = tokenize(step)
-  any edits: List<Edit> {
-    is_edited(pieces, step, edits) and every name in find_mentions(tokens) {
-      may_stay(name.ingredient, sources, avoided)
-        or is_dealt_with(name, edits, step, tokens, sources)
+  names = whole_names(tokens)
+  has_all = every mention in find_mentions(tokens) { names.any(name => takes_in(name, mention)) }
+  has_all and any edits: List<Edit> {
+    is_edited(pieces, step, edits) and every name in names {
+      needs_no_edit(name, tokens, sources, avoided)
+        or edits.any(change => suits(change, name, step, tokens, sources))
     }
   }
 }
 
-pub spec fn may_stay(named: Ingredient, sources: [Source], avoided: [Food]) -> Bool {
+// She doesn't avoid it, or it has no line and may be the dish.
+pub spec fn needs_no_edit(
+  name: Mention,
+  tokens: [Token],
+  sources: [Source],
+  avoided: [Food],
+) -> Bool {
+  named = name.ingredient
   is_replaced = sources.any(source => source.listed == named and source.plan is not none)
-  may_be_the_dish = named is :rich_baking | :bread | :pastry | :custard and not is_replaced
+  may_be_the_dish = named is :rich_baking | :bread | :pastry | :custard
+    and not is_replaced
+    and kept_lines_meant(tokens, name, sources).is_empty()
   may_be_the_dish or is_allowed(named, avoided)
 }
 
-pub spec fn is_dealt_with(
+// An avoided food is renamed or struck out, unless it's matched to lines that the list keeps.
+pub spec fn suits(
+  change: Edit,
   name: Mention,
-  edits: [Edit],
   step: Str,
   tokens: [Token],
   sources: [Source],
 ) -> Bool {
-  name.first <= name.last < tokens.size and any change in edits {
-    deals_with(change, step, tokens[name.first].start, tokens[name.last].end, sources)
+  if not (name.first <= name.last < tokens.size) { return false }
+  (start, end) = (tokens[name.first].start, tokens[name.last].end)
+  kept = kept_lines_meant(tokens, name, sources)
+  if kept.is_empty() {
+    deals_with(change, step, start, end, sources)
+  } else {
+    keeps(change, step, start, end, kept)
+  }
+}
+
+// Nothing is struck out, and no swap is named. The words take a kept line's name, or stay with a
+// mark, which says that she has checked it just when she has.
+pub spec fn keeps(change: Edit, step: Str, start: Int, end: Int, kept: [Source]) -> Bool {
+  if not (change.start <= start <= end <= change.end) { return false }
+  old_words = step.bytes[min(change.start, step.size)..min(change.end, step.size)]
+  is_checked = kept.all(source => source.listed == :checked)
+  match change.pieces {
+    [:reworded(new)] => is_kept_name(new, kept) or is_verb(new)
+    [:reworded(first), :plain(between), :reworded(last)] => (is_kept_name(last, kept)
+        and comes_before(between, start, step))
+      or (is_kept_name(first, kept) and between == " " and last == "(check the list)")
+    [:plain(words), :plain(gap), :reworded(mark)] => words == old_words
+      and gap == " "
+      and if is_checked { mark == "(the one you checked)" } else { mark == "(check the list)" }
+    else => false
+  }
+}
+
+spec fn is_kept_name(words: Str, kept: [Source]) -> Bool {
+  kept.any(source => source.listed != :checked and is_spelled(words, source.name()))
+}
+
+// Given what `rewrite` claims, a kept line's name is never that of something that she avoids.
+pub proof fn kept_names_are_allowed(parts: [RewrittenPart], answers: Answers, avoided: [Food]) {
+  require every done in parts { done.accounts_for_jobs(answers, avoided) }
+  claim every source in sources_of(parts) {
+    if source.plan is none {
+      is_allowed(source.listed, avoided)
+        and (source.name() == source.listed.label
+          or (source.name() == source.naming.name and source.naming.read_as == source.listed))
+    }
   }
 }
 
@@ -64,11 +118,11 @@ pub spec fn is_new_name(words: Str, sources: [Source]) -> Bool {
     source.plan is some(plan) and plan.swaps.any(swap => is_spelled(words, swap.name))
   }
 
-  is_swap
-    or is_spelled(words, "beat")
-    or is_spelled(words, "grease")
-    or is_spelled(words, "greased")
-    or words.ends_with(" replacement")
+  is_swap or is_verb(words) or words.ends_with(" replacement")
+}
+
+spec fn is_verb(words: Str) -> Bool {
+  is_spelled(words, "beat") or is_spelled(words, "grease") or is_spelled(words, "greased")
 }
 
 // They're the same, but for a capital at the start.
