@@ -145,7 +145,7 @@ a replacement's or struck out.
 
 If a step names the avoided food that such a line names, its words and amount stay, as in "1 cup
 chocolate chips (the one you checked)". The line is found as above, and where words don't decide, a
-checked "milk" comes before "skim milk" or "oat milk". So with cheddar checked and parmesan replaced,
+checked "milk" comes before "skim milk" or "oat milk". With cheddar checked and parmesan replaced,
 "the cheddar" is marked, but "the cheese" is the parmesan's replacement.
 
 Checking a line doesn't cover a like food, such as feta for cheddar or butter for margarine, or a

@@ -48,8 +48,8 @@ fn remark_start(tokens: [Token]) -> Size {
 pub fn word_after(tokens: [Token], name: Mention) -> Size? {
   at = name.last + if text_at(tokens, name.last + 1) == "-" { 2 } else { 1 }
   next = try tokens.get(at)
-  is_joint = next.text is "and" | "or" | "with" | "plus" | "for" | "to" | "at" | "in" | "on" | "as"
-    | "about"
+  is_joint =
+    next.text is "and" | "or" | "with" | "plus" | "for" | "to" | "at" | "in" | "on" | "as" | "about"
   if next.is_word() and not is_joint { at } else { none }
 }
 
