@@ -1,4 +1,5 @@
-import test_tabs { css, open_tab }
+import test_tabs { BrowserTab, css, open_tab }
+import ./helpers { at_editor, search_field, search_for }
 
 with test_tabs
 
@@ -46,4 +47,48 @@ test "a saved line with two uses keeps its correction, and is asked about again"
   tab.click("Change how “100 g Stork” is read")
   tab.click("Undo my correction")
   expect tab.count(css(".avoided")) == 0 and tab.count(css(".caution")) == 2
+}
+
+const stork = "100 g Stork"
+const checked_label = "something whose label I've checked"
+
+fn read_as(tab: BrowserTab) -> List<Text> { tab.texts(css(".line button")) }
+
+fn offered(tab: BrowserTab) -> List<Text> { tab.texts(css("[role=option]")) }
+
+test "typing an ingredient's name and Enter gives that ingredient" {
+  tab = at_editor(stork, "")
+  for name in [
+    "margarine", "butter", "cream", "cheese", "chocolate", "bread", "oat milk", "sugar",
+  ] {
+    search_for(tab, stork, name)
+    tab.press("enter")
+    expect read_as(tab) == [name]
+  }
+}
+
+test "names that begin with what's typed come before those that have it further in" {
+  tab = at_editor(stork, "")
+  search_for(tab, stork, "choc")
+  expect offered(tab)
+    == ["chocolate", "chocolate hazelnut spread", "dairy-free chocolate", checked_label]
+  tab.type(search_field, "marg")
+  expect offered(tab) == ["margarine", "dairy-free butter", checked_label]
+  tab.press("down")
+  tab.press("enter")
+  expect read_as(tab) == ["dairy-free butter"]
+}
+
+test "a name is found whatever its capitals, hyphens and plural" {
+  tab = at_editor(stork, "")
+  for (typed, label) in [
+    ("eggs", "egg"),
+    ("Chocolate chips", "chocolate"),
+    ("walnuts", "nuts"),
+    ("dairy free butter", "dairy-free butter"),
+  ] {
+    search_for(tab, stork, typed)
+    tab.press("enter")
+    expect read_as(tab) == [label]
+  }
 }

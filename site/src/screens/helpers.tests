@@ -9,6 +9,14 @@ pub fn at_editor(ingredients: Str, method: Str) -> BrowserTab {
   tab
 }
 
+pub const search_field = "Search the ingredient table"
+
+// Opens a line's correction box, and types in it.
+pub fn search_for(tab: BrowserTab, line: Str, typed: Str) {
+  tab.click("Change how “{line}” is read")
+  tab.type(search_field, typed)
+}
+
 fn say_how_cooked(tab: BrowserTab, answers: [Str]) {
   tab.click("Start the interview")
   for answer in answers { tab.click(answer) }

@@ -5,7 +5,7 @@ import ../rules/method { rewrite_method, step_words }
 import ../rules/recipe { read_recipe }
 import ../rules/rows { rows }
 import ./helpers {
-  at_cupboard, at_editor, at_recipe, finish_interview, own_only, stirred_into_cake,
+  at_cupboard, at_editor, at_recipe, finish_interview, own_only, search_for, stirred_into_cake,
 }
 
 with test_tabs
@@ -386,8 +386,7 @@ test "gluten-free flour is a form of flour, and coconut milk of milk" {
 }
 
 fn correct(tab: BrowserTab, line: Str, ingredient: Ingredient) {
-  tab.click("Change how “{line}” is read")
-  tab.type("Search the ingredient table", ingredient.label)
+  search_for(tab, line, ingredient.label)
   tab.click(css("[role=option]", text: ingredient.label))
 }
 
@@ -467,8 +466,25 @@ test "milk for brushing a cake is asked about, and is a glaze" {
   ]
   expect tab.texts(css(".loss strong")) == lost
 
+  text = copied(tab)
+  expect text.contains("- ⅔ cup water (was 3/4 cup milk)\n- Leave out: 2 tbsp milk for brushing")
+  expect lost.all(words => text.contains(words))
+}
+
+fn copied(tab: BrowserTab) -> Text {
   tab.click("Copy as text")
-  copied = tab.copied() else panic("nothing was copied")
-  expect copied.contains("- ⅔ cup water (was 3/4 cup milk)\n- Leave out: 2 tbsp milk for brushing")
-  expect lost.all(words => copied.contains(words))
+  tab.copied() else panic("nothing was copied")
+}
+
+test "a line that she has typed margarine for is replaced" {
+  tab = at_editor("100 g Stork\n200 g flour", "")
+  search_for(tab, "100 g Stork", "margarine")
+  tab.press("enter")
+  expect tab.texts(css(".line button")) == ["margarine", "flour"]
+  expect tab.texts(css(".why")) == ["Often has dairy (whey)."]
+  finish_interview(tab, ["Baked until it rises", "Melted or stirred in"], ["vegetable oil"])
+  expect tab.texts(css(".is-replaced")) == ["90 ml vegetable oil was 100 g Stork"]
+  text = copied(tab)
+  expect text.contains("- 90 ml vegetable oil (was 100 g Stork)\n- 200 g flour\n")
+  expect not text.contains("You've said") and not tab.screen().contains("You've said")
 }
