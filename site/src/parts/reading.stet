@@ -1,13 +1,12 @@
 // Shows how each line of a recipe has been read, and lets the cook put that right.
 
 import icons { Icon }
-import text_search
 import widgets/combobox
 import widgets/dialog
 import ../rules/ingredients { Ingredient }
 import ../rules/kitchen { Card }
 import ../rules/lines { Line }
-import ../rules/mentions { names_of }
+import ../rules/search { matches_for }
 import ../rules/wording { warning, why_avoided }
 import ../saved
 import ./notes { Warning }
@@ -61,10 +60,7 @@ view ReadLine(line: Line, on.correct) {
 
 view Correction(card: Card, line: Line, on.close) {
   var search = ""
-  live matches = Ingredient.all.filter(ingredient => {
-    ingredient == :checked
-      or names_of(ingredient).any(name => text_search.contains(name, @search.trim()))
-  })
+  live matches = matches_for(@search)
 
   fn correct(ingredient: Ingredient?) {
     saved.correct_line(card.id, line.correction_key, ingredient)

@@ -1,0 +1,54 @@
+fn plural(name: Str) -> Text {
+  if name.ends_with("s") { return name }
+  if name.ends_with("rry") { return "{name.trim_suffix("y")}ies" }
+  if name.ends_with("ato") or name.ends_with("ch") { "{name}es" } else { "{name}s" }
+}
+
+fn ways_to_type(name: Str) -> List<Text> {
+  [
+    name.upper_ascii(),
+    " {name} ",
+    name.replace("a", "â"),
+    name.replace("-", " "),
+    name.replace(" ", "-"),
+    plural(name),
+  ]
+}
+
+test "any name that the page knows finds its own ingredient first, however it's typed" {
+  for ingredient in Ingredient.all {
+    for name in names_of(ingredient) {
+      found = matches_for(name)
+      expect (name, found.first()) == (name, some(ingredient))
+      for typed in ways_to_type(name) { expect (typed, matches_for(typed)) == (typed, found) }
+    }
+  }
+}
+
+const plain_names =
+  Ingredient.all.map(one => names_of(one).map(name => text_search.fold(name).replace("-", " ")))
+
+// The three groups of matches, going by the letters alone. It's 3 if no name has the text.
+fn group(ingredient: Ingredient, typed: Str) -> Int {
+  names = plain_names[Int(ingredient)]
+  if names.has(typed) or names.has("{typed}s") { return 0 }
+  if names.any(name => name.starts_with(typed)) { return 1 }
+  if names.any(name => name.contains(typed)) { 2 } else { 3 }
+}
+
+test "each start of a name finds its ingredient, among the groups in their order" {
+  ingredient = each(Ingredient.all)
+  for name in plain_names[Int(ingredient)] {
+    for size in 1..=name.size {
+      typed = name[..size].trim()
+      found = matches_for(typed)
+      expect (typed, found.has(ingredient)) == (typed, true)
+
+      // A plural finds all that its singular does, which its letters don't show.
+      if typed.ends_with("s") { continue }
+      wanted = Ingredient.all.filter(one => one != :checked and group(one, typed) < 3)
+      expect (typed, found.filter(one => one != :checked))
+        == (typed, wanted.sorted_by(one => group(one, typed)))
+    }
+  }
+}
