@@ -94,6 +94,14 @@ no kitchen has tried them, and brands differ, so read your labels. The page show
 It reads English, and can only avoid what it recognizes. It warns of an unknown word in an
 ingredient's name, but not of one after a comma or a bracket, or in the method.
 
+## Correcting a line
+
+The box offers the ingredient that has just the name that you've typed, then those with a name that
+begins with it, and then those with a name that has it further in. Each group is in the table's
+order, and Enter takes the first match unless you've moved to another. Capitals, accents, hyphens
+and plurals don't matter. Only a word that the table has can be a plural, so "pas" is the start of
+"pasta".
+
 ## A line with two uses
 
 "1/2 cup butter, plus more for the pan" is read as two lines, "1/2 cup butter" and "more butter for

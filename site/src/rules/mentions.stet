@@ -79,7 +79,7 @@ fn stems(tokens: [Token]) -> List<Text> {
 }
 
 // Gives a word and its plural one spelling, which needn't be a real one.
-fn stem(word: Str) -> Text {
+pub fn stem(word: Str) -> Text {
   if word == "&" { return "and" }
 
   // "3 whites" are eggs, but "white sugar" isn't.

@@ -2,11 +2,59 @@
 
 import text_search
 import ./ingredients { Ingredient }
-import ./mentions { names_of }
+import ./mentions { names_of, stem }
+import ./tokens { tokenize }
 
-pub fn matches_for(typed: Str) -> List<Ingredient> {
-  Ingredient.all.filter(ingredient => {
-    ingredient == :checked
-      or names_of(ingredient).any(name => text_search.contains(name, typed.trim()))
-  })
+// How an ingredient's names fit what she has typed, from best to worst.
+type Fit = whole | start | inside | missing
+
+const table_words =
+  words_in(Ingredient.all.filter(one => one != :checked).flat_map(names_of).join(" "))
+
+const shortest_by_stem = index_words()
+const spelled_names = Ingredient.all.map(one => names_of(one).map(name => search_spelling(name)))
+
+pub fn matches_for(typed: Str) -> List<Ingredient> { ranked(search_spelling(typed)) }
+
+fn ranked(wanted: Str) -> List<Ingredient> {
+  claim every one: Ingredient {
+    result.has(one) == (one == :checked or fit(one, wanted) != :missing)
+  }
+
+  claim every later in 1..result.size {
+    Int(fit(result[later - 1], wanted)) <= Int(fit(result[later], wanted))
+  }
+
+  found = Ingredient.all.filter(one => one == :checked or fit(one, wanted) != :missing)
+  prove every one: Ingredient { Ingredient.all[Int(one)] == one }
+  found.sorted_by(one => Int(fit(one, wanted)))
+}
+
+fn fit(ingredient: Ingredient, wanted: Str) -> Fit {
+  names = spelled_names[Int(ingredient)]
+  if names.has(wanted) { return :whole }
+  if names.any(name => name.starts_with(wanted)) { return :start }
+  if names.any(name => name.contains(wanted)) { :inside } else { :missing }
+}
+
+// This is the same for names that differ only in capitals, accents, hyphens or plurals. Stems won't
+// do here as they do on a line, since the stem of "pie" begins "pineapple" too.
+fn search_spelling(text: Str) -> Text { words_in(text).map(word => singular(word)).join(" ") }
+
+fn words_in(text: Str) -> List<Text> {
+  tokenize(text_search.fold(text)).map(token => token.text).filter(word => word != "-")
+}
+
+// Turns "cherries", or as much of it as "cherri", into "cherry". The start of one of the table's
+// words is left alone, so that the "nute" of "Nutella" isn't taken for "nut".
+fn singular(word: Str) -> Text {
+  shortest = shortest_by_stem.get(stem(word)) else return word
+  if shortest == word or (word.ends_with("s") and shortest.size < word.size) { return shortest }
+  if table_words.any(other => other.starts_with(word)) { word } else { shortest }
+}
+
+fn index_words() -> Map<Text, Text> {
+  var index = Map<Text, Text>()
+  for word in table_words.sorted_by(word => word.size) { _ = index.get_or_insert(stem(word), word) }
+  index
 }
