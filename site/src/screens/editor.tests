@@ -92,3 +92,63 @@ test "a name is found whatever its capitals, hyphens and plural" {
     expect read_as(tab) == [label]
   }
 }
+
+const nothing_found = "Nothing in the table has that name."
+
+fn is_box_open(tab: BrowserTab) -> Bool { tab.count(css("dialog")) == 1 }
+
+test "Enter changes nothing in an empty box, or for a word that isn't found" {
+  tab = at_editor(stork, "")
+  tab.click("Change how “{stork}” is read")
+  tab.press("enter")
+  expect is_box_open(tab) and read_as(tab) == ["What is it?"] and not tab.is_visible(nothing_found)
+  tab.type(search_field, "margerine")
+  expect tab.is_visible(nothing_found) and offered(tab) == [checked_label]
+  tab.press("enter")
+  expect is_box_open(tab)
+  tab.click("Cancel")
+  expect tab.texts(css(".caution")) == ["This isn't in the ingredient table, so check its label."]
+  search_for(tab, stork, "checked")
+  expect not tab.is_visible(nothing_found)
+  tab.press("enter")
+  expect not is_box_open(tab) and read_as(tab) == [checked_label]
+}
+
+test "she can always choose a checked label, by mouse or by keyboard" {
+  tab = at_editor(stork, "")
+  search_for(tab, stork, each("", "margerine", "marg"))
+  if each(true, false) {
+    tab.click(css("[role=option]", text: checked_label))
+  } else {
+    tab.press("up")
+    tab.press("enter")
+  }
+
+  expect read_as(tab) == [checked_label]
+}
+
+test "with no match to start from, Down moves to the first choice" {
+  (typed, first) = each(("", "egg"), ("margerine", checked_label))
+  tab = at_editor(stork, "")
+  search_for(tab, stork, typed)
+  tab.press("down")
+  tab.press("enter")
+  expect read_as(tab) == [first]
+}
+
+test "Escape closes the box at once, whatever is in it" {
+  tab = at_editor(stork, "")
+  search_for(tab, stork, each("", "margerine", "marg"))
+  tab.press("escape")
+  expect not is_box_open(tab) and read_as(tab) == ["What is it?"]
+}
+
+test "the box's rows keep one height, however few there are" {
+  tab = at_editor(stork, "")
+  search_for(tab, stork, "")
+  height = tab.bounding_boxes(css("[role=option]"))[0].height
+  for typed in ["", "butter", "marg", "margerine"] {
+    tab.type(search_field, typed)
+    expect tab.bounding_boxes(css("[role=option]")).all(row => row.height == height)
+  }
+}
