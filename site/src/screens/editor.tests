@@ -1,4 +1,5 @@
 import test_tabs { BrowserTab, css, open_tab }
+import ../rules/ingredients { Ingredient }
 import ./helpers { at_editor, search_field, search_for }
 
 with test_tabs
@@ -112,6 +113,47 @@ test "Enter changes nothing in an empty box, or for a word that isn't found" {
   expect not tab.is_visible(nothing_found)
   tab.press("enter")
   expect not is_box_open(tab) and read_as(tab) == [checked_label]
+}
+
+table Unknown | before: Str | after: Str {
+  slip        | ""          | "q"
+  brand       | "Stork "    | ""
+  remark      | ""          | ", checked"
+}
+
+table Move | key: Str {
+  up       | "up"
+  down     | "down"
+}
+
+// A move doesn't outlast the text that it was made for.
+test "once she has typed something unknown, Enter picks nothing, whatever came before" (
+  earlier: Ingredient?,
+  moves: [Move?; 2],
+  meant: Ingredient?,
+  unknown: Unknown,
+) {
+  set_time_limit(120s)
+  tab = at_editor(stork, "")
+  search_for(tab, stork, earlier?.label else "marg")
+  for move in moves.filter_map(move => move) { tab.press(move.key) }
+  tab.type(search_field, meant.map(one => "{unknown.before}{one.label}{unknown.after}") else " ")
+  tab.press("enter")
+  expect is_box_open(tab) and read_as(tab) == ["What is it?"]
+  expect tab.is_visible(nothing_found) == (meant is not none)
+  expect tab.count(css("[aria-selected=true]")) == 0
+}
+
+// "Thin" is in "something", but she who types it hasn't said that she has checked anything.
+test "letters from inside the checked label's words never pick it" {
+  tab = at_editor(stork, "")
+  for start in 1..checked_label.size - 3 {
+    if not checked_label[start - 1..=start].bytes.all(letter => letter is 'a'..='z') { continue }
+    if not is_box_open(tab) { tab.click("Change how “{stork}” is read") }
+    tab.type(search_field, checked_label[start..start + 4])
+    tab.press("enter")
+    expect read_as(tab) != [checked_label]
+  }
 }
 
 test "she can always choose a checked label, by mouse or by keyboard" {
