@@ -102,6 +102,11 @@ order, and Enter takes the first match unless you've moved to another. Capitals,
 and plurals don't matter. Only a word that the table has can be a plural, so "pas" is the start of
 "pasta".
 
+When nothing matches, the box says so. Then, as in an empty box, Enter does nothing until you've
+moved to a choice. "Something whose label I've checked" is always on offer, but it's a match only if
+you type the start of that, or of "label I've checked", "I've checked" or "checked". So a stray
+"thin" doesn't pick it.
+
 ## A line with two uses
 
 "1/2 cup butter, plus more for the pan" is read as two lines, "1/2 cup butter" and "more butter for
@@ -226,4 +231,6 @@ saved.stet has the state.
 The page uses Stet's look, icons, dialog, combobox, toasts and data table. It leaves three parts
 that might have fitted. The steps are links and not tabs, so that Back moves between them. The diet
 is checkboxes and not a MultiSelect, so that all eight foods are in view. And the new recipe isn't a
-diff_view, since each changed line needs its own instructions and warnings.
+diff_view, since each changed line needs its own instructions and warnings. The correction box has
+the combobox's keys but draws its own field and list, since a Combobox that's always open always has
+an option ready for Enter.

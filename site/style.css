@@ -77,5 +77,3 @@ h1:focus-visible { outline: none; }
 }
 
 dialog h2 { margin-bottom: 1rem; overflow-wrap: anywhere; }
-dialog [role=combobox] { width: 100%; }
-dialog [role=listbox] { height: 16rem; overflow: auto; }

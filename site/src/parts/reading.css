@@ -11,3 +11,17 @@ li + li { margin-top: .2rem; }
 .line button :global(svg) { width: .8rem; height: .8rem; }
 
 .why { display: block; color: var(--primary-text); }
+
+[role=combobox] { width: 100%; margin: 0; }
+[role=status] { min-height: 1lh; margin-block: .35rem; font-size: .9rem; }
+
+[role=listbox] {
+  height: 16rem;
+  padding: .25rem;
+  overflow: auto;
+  border: 1px solid var(--border);
+  border-radius: var(--radius);
+}
+
+[role=option] { padding: .4rem .6rem; border-radius: .45rem; cursor: pointer; }
+[role=option]:hover { text-decoration: underline; }

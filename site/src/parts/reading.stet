@@ -6,7 +6,7 @@ import widgets/dialog
 import ../rules/ingredients { Ingredient }
 import ../rules/kitchen { Card }
 import ../rules/lines { Line }
-import ../rules/search { matches_for }
+import ../rules/search { choices_for, matches_for }
 import ../rules/wording { warning, why_avoided }
 import ../saved
 import ./notes { Warning }
@@ -59,9 +59,6 @@ view ReadLine(line: Line, on.correct) {
 }
 
 view Correction(card: Card, line: Line, on.close) {
-  var search = ""
-  live matches = matches_for(@search)
-
   fn correct(ingredient: Ingredient?) {
     saved.correct_line(card.id, line.correction_key, ingredient)
     on.close()
@@ -69,18 +66,7 @@ view Correction(card: Card, line: Line, on.close) {
 
   <dialog.Dialog aria-label="Correct a line" on.close={on.close()}>
     <h2>"What is “{line.text}”?"</h2>
-    <combobox.Combobox
-      aria-label="Search the ingredient table"
-      placeholder="Search the ingredient table"
-      autofocus
-      mode={:always_open}
-      text={@search}
-      options={@matches}
-      on.input={@search = value}
-      on.pick={correct(value)}
-    >
-      view row(ingredient) { {ingredient.label} }
-    </combobox.Combobox>
+    <IngredientSearch on.pick={correct(value)}/>
     <footer>
       if card.corrections.has(line.correction_key) {
         <button on.click={correct(none)}>"Undo my correction"</button>
@@ -88,4 +74,60 @@ view Correction(card: Card, line: Line, on.close) {
       <button on.click={on.close()}>"Cancel"</button>
     </footer>
   </dialog.Dialog>
+}
+
+// A Combobox that's always open has an option ready for Enter, even when nothing matches. So this
+// draws the field and the list itself, and leaves the keys to the widget.
+view IngredientSearch(on.pick: Ingredient) {
+  var search = ""
+  live has_match = not matches_for(@search).is_empty()
+  live offered = choices_for(@search)
+  live list = combobox.choices(
+    @offered,
+    mode: if @has_match { :always_open } else { :suggest },
+    on.pick: on.pick(value),
+  )
+
+  // This list never closes, so Escape is for the dialog.
+  <div on.keydown={if event.key != "Escape" { _ = @list.press(event) }}>
+    <input
+      role="combobox"
+      aria-label="Search the ingredient table"
+      aria-autocomplete="list"
+      aria-expanded="true"
+      aria-controls={@list.id}
+      aria-activedescendant={@list.active_id}
+      placeholder="Search the ingredient table"
+      autocomplete="off"
+      autofocus
+      value={@search}
+      on.input={
+        @search = value
+        @list.start_over()
+      }
+    />
+    <p role="status" class="muted">
+      if not @has_match and not @search.is_blank() { "Nothing in the table has that name." }
+    </p>
+
+    // The focus stays in the field, so that the keys go on working.
+    <div
+      id={@list.id}
+      role="listbox"
+      aria-label="Suggestions"
+      tabindex="-1"
+      on.mousedown.prevent={}
+    >
+      for at, ingredient in @offered key at {
+        <div
+          id={@list.option_id(at)}
+          role="option"
+          aria-selected={@list.active == some(at)}
+          on.click={@list.pick(at)}
+        >
+          {ingredient.label}
+        </div>
+      }
+    </div>
+  </div>
 }

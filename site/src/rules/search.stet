@@ -14,27 +14,45 @@ const table_words =
 const shortest_by_stem = index_words()
 const spelled_names = Ingredient.all.map(one => names_of(one).map(name => search_spelling(name)))
 
+const checked_endings =
+  ["label I've checked", "I've checked", "checked"].map(words => search_spelling(words))
+
+// What the box lists. Only a match may be picked without her moving to it.
+pub fn choices_for(typed: Str) -> List<Ingredient> {
+  claim result.has(:checked)
+
+  if typed.is_blank() { return Ingredient.all.list() }
+  matches = matches_for(typed)
+  if matches.has(:checked) { matches } else { matches + [:checked] }
+}
+
 pub fn matches_for(typed: Str) -> List<Ingredient> { ranked(search_spelling(typed)) }
 
 fn ranked(wanted: Str) -> List<Ingredient> {
-  claim every one: Ingredient {
-    result.has(one) == (one == :checked or fit(one, wanted) != :missing)
-  }
-
+  claim every one: Ingredient { result.has(one) == (fit(one, wanted) != :missing) }
   claim every later in 1..result.size {
     Int(fit(result[later - 1], wanted)) <= Int(fit(result[later], wanted))
   }
 
-  found = Ingredient.all.filter(one => one == :checked or fit(one, wanted) != :missing)
+  found = Ingredient.all.filter(one => fit(one, wanted) != :missing)
   prove every one: Ingredient { Ingredient.all[Int(one)] == one }
   found.sorted_by(one => Int(fit(one, wanted)))
 }
 
 fn fit(ingredient: Ingredient, wanted: Str) -> Fit {
+  if wanted.is_empty() { return :missing }
   names = spelled_names[Int(ingredient)]
   if names.has(wanted) { return :whole }
   if names.any(name => name.starts_with(wanted)) { return :start }
-  if names.any(name => name.contains(wanted)) { :inside } else { :missing }
+
+  // Stray letters, such as the "thin" of "something", don't say that she has checked a label.
+  is_inside = if ingredient == :checked {
+    checked_endings.any(ending => ending.starts_with(wanted))
+  } else {
+    names.any(name => name.contains(wanted))
+  }
+
+  if is_inside { :inside } else { :missing }
 }
 
 // This is the same for names that differ only in capitals, accents, hyphens or plurals. Stems won't

@@ -1,5 +1,5 @@
 fn plural(name: Str) -> Text {
-  if name.ends_with("s") { return name }
+  if name.ends_with("s") or name.ends_with("checked") { return name }
   if name.ends_with("rry") { return "{name.trim_suffix("y")}ies" }
   if name.ends_with("ato") or name.ends_with("ch") { "{name}es" } else { "{name}s" }
 }
@@ -52,3 +52,29 @@ test "each start of a name finds its ingredient, among the groups in their order
     }
   }
 }
+
+test "a name with a slip, a brand or a remark matches nothing, and only the checked label is offered" {
+  for name in Ingredient.all.flat_map(names_of) {
+    for typed in ["{name}qq", "Stork {name}", "{name}, checked"] {
+      expect (typed, matches_for(typed), choices_for(typed)) == (typed, [], [:checked])
+    }
+  }
+}
+
+test "a half-typed word isn't taken for another word's plural" {
+  cases: List<(Text, Ingredient)> = [
+    ("pie", :pastry),
+    ("pis", :nuts),
+    ("nute", :hazelnut_spread),
+    ("cherri", :fruit),
+    ("cream of T", :cream_of_tartar),
+  ]
+
+  for (typed, first) in cases {
+    expect (typed, matches_for(typed).first()) == (typed, some(first))
+  }
+}
+
+test "a stray key matches nothing" { expect matches_for(each("", " ", "-", "'")).is_empty() }
+
+test "any text can be searched for" (typed: Text) { _ = choices_for(typed) }

@@ -1,5 +1,4 @@
 import test_tabs { BrowserTab, css, open_tab }
-import ../rules/ingredients { Ingredient }
 import ./helpers { at_editor, search_field, search_for }
 
 with test_tabs
@@ -115,33 +114,22 @@ test "Enter changes nothing in an empty box, or for a word that isn't found" {
   expect not is_box_open(tab) and read_as(tab) == [checked_label]
 }
 
-table Unknown | before: Str | after: Str {
-  slip        | ""          | "q"
-  brand       | "Stork "    | ""
-  remark      | ""          | ", checked"
-}
-
-table Move | key: Str {
-  up       | "up"
-  down     | "down"
-}
-
 // A move doesn't outlast the text that it was made for.
-test "once she has typed something unknown, Enter picks nothing, whatever came before" (
-  earlier: Ingredient?,
-  moves: [Move?; 2],
-  meant: Ingredient?,
-  unknown: Unknown,
-) {
-  set_time_limit(120s)
+test "once she has typed something unknown, Enter picks nothing, whatever came before" {
   tab = at_editor(stork, "")
-  search_for(tab, stork, earlier?.label else "marg")
-  for move in moves.filter_map(move => move) { tab.press(move.key) }
-  tab.type(search_field, meant.map(one => "{unknown.before}{one.label}{unknown.after}") else " ")
-  tab.press("enter")
-  expect is_box_open(tab) and read_as(tab) == ["What is it?"]
-  expect tab.is_visible(nothing_found) == (meant is not none)
-  expect tab.count(css("[aria-selected=true]")) == 0
+  search_for(tab, stork, "")
+  moves = each("", "up", "down", "down down", "down up")
+  for earlier in ["", "egg", "marg", "checked", "Storky"] {
+    for typed in [" ", "margerine", "Stork butter", "milk, checked"] {
+      tab.type(search_field, earlier)
+      for key in moves.words() { tab.press(key) }
+      tab.type(search_field, typed)
+      tab.press("enter")
+      expect is_box_open(tab) and read_as(tab) == ["What is it?"]
+      expect tab.is_visible(nothing_found) == not typed.is_blank()
+      expect tab.count(css("[aria-selected=true]")) == 0
+    }
+  }
 }
 
 // "Thin" is in "something", but she who types it hasn't said that she has checked anything.
