@@ -1,9 +1,10 @@
 import ./cooking { Dish, Handling }
 import ./foods { Food }
-import ./helpers { holding, rewritten }
+import ./helpers { answers_for, holding, rewritten }
 import ./ingredients { Ingredient }
 import ./mentions { names_of }
 import ./mixtures { contains, is_allowed }
+import ./rewrite { rewrite }
 
 // The copied text of a cake, for someone who has nothing but water.
 fn copied(ingredients: Str, method: Str, food: Food) -> Text {
@@ -72,5 +73,30 @@ test "the copy has every row, step, loss and difference" (drawn: Drawn) {
   for words in (wanted + differences(parts)).filter(words => not words.is_empty()) {
     expect rest.contains(words)
     rest = "{rest.cut_text(words).1 else ""}"
+  }
+}
+
+// The claim on rows starts from the lines as they were read, so this starts from her correction.
+test "a line that she has corrected to anything is either swapped out, or says what it is" {
+  (words, uses) = each(("1 cup milk", 1), ("100 g Stork", 1), ("1 cup milk, plus more to serve", 2))
+  cupboard = holding([:applesauce, :oil])
+  for meant in Ingredient.all {
+    card = Card {
+      ingredients: "2 eggs\n{words}\n2 cups flour",
+      corrections: Map.of(["/{words}/1"], key => ("{key}", meant)),
+    }
+
+    parts = rewrite(card.recipe(), answers_for(card.recipe(), :cake), cupboard)
+    notes = plain_text(card, parts, cupboard)
+      .lines()
+      .filter(line => line.contains("You've said") or line.contains("Only you"))
+    note = if meant == :checked {
+      "  Only you have checked this, so look again if your diet changes."
+    } else {
+      "  You've said that this is {meant.label}."
+    }
+
+    count = if is_allowed(meant, cupboard.avoided) { uses } else { 0 }
+    expect (meant, notes.map(line => "{line}")) == (meant, List.filled(count, note))
   }
 }

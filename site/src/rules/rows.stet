@@ -15,11 +15,13 @@ pub type Change = kept | adjusted | replaced | left_out | added
 
 pub data Entry { amount: Text, name: Text }
 
-// `was` is the cook's own line, where that has changed. `tips` say how to prepare a replacement.
+// `was` is the cook's own line, where that has changed. `correction` is what she has said that her
+// words stand for. `tips` say how to prepare a replacement.
 pub data Row {
   change: Change,
   entries: List<Entry> = [],
   was: Text = "",
+  correction: Text? = none,
   tips: List<Text> = [],
   warning: Text? = none,
 }
@@ -59,7 +61,10 @@ pub spec fn are_rows_of(shown: [Row], done: RewrittenPart, avoided: [Food]) -> B
     if at < count {
       is_row_of(row, done, at, avoided)
     } else {
-      row.change == :added and row.entries.size == 1 and tells(row.entries[0], added[at - count])
+      row.change == :added
+        and row.correction is none
+        and row.entries.size == 1
+        and tells(row.entries[0], added[at - count])
     }
   }
 }
@@ -77,6 +82,7 @@ spec fn is_row_of(row: Row, done: RewrittenPart, at: Int, avoided: [Food]) -> Bo
 // It has each of the line's items and no others, and says how to prepare them.
 spec fn shows_swaps(row: Row, line: Line, replacement: Replacement, items: [Item]) -> Bool {
   if row.was != line.text or row.entries.size != items.size { return false }
+  if row.correction is not none { return false }
   if items.is_empty() { return row.change == :left_out }
   row.change == :replaced
     and (every at, item in items { tells(row.entries[at], item) })
@@ -86,6 +92,7 @@ spec fn shows_swaps(row: Row, line: Line, replacement: Replacement, items: [Item
 // It's word for word what she wrote, or else has the adjusted amount beside the old line.
 spec fn shows_her_own(row: Row, line: Line, items: [Item]) -> Bool {
   [only] = row.entries else return false
+  if not tells_correction(row, line) { return false }
   if items.size > 0 and items[0].quantity is :measured(measure) {
     return row.change == :adjusted
       and row.was == line.text
@@ -94,6 +101,15 @@ spec fn shows_her_own(row: Row, line: Line, items: [Item]) -> Bool {
   }
 
   row.change == :kept and only.amount.is_empty() and only.name == line.text
+}
+
+// Her words may name another food than the one that she means. A checked line has its warning.
+spec fn tells_correction(row: Row, line: Line) -> Bool {
+  if line.is_corrected and line.ingredient is some(meant) and meant != :checked {
+    return row.correction == "You've said that this is {meant.label}."
+  }
+
+  row.correction is none
 }
 
 spec fn tells(shown: Entry, item: Item) -> Bool {
