@@ -55,6 +55,9 @@ panics. They reach as far as the rows, losses and steps that a screen is given t
   for word as it was read, an adjusted one has its new amount, and a replaced one has each of its
   ingredients with its amount, and how to prepare them. A line that's read as an avoided ingredient
   is never shown as kept. A kept line that names one in passing, or isn't understood, has a warning.
+- **A kept or adjusted line that you've corrected says so,** as in "You've said that this is soy
+  milk." A checked line has its warning instead, and no other row has such a note. That your
+  correction reaches its line, and a second use of it, is only tested.
 - **An avoided food that's found in a step is renamed, struck out or marked.** Unless it's matched to
   a kept line, it's struck out, or its new name is that of a swap in the list, ends in "replacement",
   or is "beat", "grease" or "greased". The old words may follow, as "(in place of 2 eggs)". The

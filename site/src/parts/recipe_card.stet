@@ -59,6 +59,7 @@ view IngredientRow(row: Row) {
       :replaced | :left_out => <small class="was">"was " <del>{row.was}</del></small>
     }
     if not row.tips.is_empty() { <small class="tip">{row.tips.join(" ")}</small> }
+    if row.correction is some(text) { <small class="correction">{text}</small> }
     if row.warning is some(text) { <Warning text={text}/> }
   </li>
 }

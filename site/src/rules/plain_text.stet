@@ -40,6 +40,8 @@ fn row_lines(row: Row) -> List<Text> {
     :left_out => "- Leave out: {row.was}"
   }
 
-  notes = if row.warning is some(text) { row.tips + [text] } else { row.tips }
+  var notes = copy row.tips
+  if row.correction is some(text) { notes.push(text) }
+  if row.warning is some(text) { notes.push(text) }
   [first] + notes.map(note => "  {note}")
 }

@@ -150,15 +150,22 @@ spec fn is_harmless(row: Row, line: Line?, cupboard: Cupboard) -> Bool {
 fn own_row(line: Line, items: [Item]) -> Row {
   claim shows_her_own(result, line, items)
 
+  correction = correction_note(line)
   if items.first()?.quantity is some(:measured(measure)) {
     return Row {
       change: :adjusted,
       entries: [Entry { amount: measure.words(), name: line.name }],
       was: line.text,
+      correction,
     }
   }
 
-  Row { change: :kept, entries: [Entry { amount: "", name: line.text }] }
+  Row { change: :kept, entries: [Entry { amount: "", name: line.text }], correction }
+}
+
+fn correction_note(line: Line) -> Text? {
+  if not line.is_corrected or line.ingredient == :checked { return none }
+  "You've said that this is {try line.ingredient?.label}."
 }
 
 fn replaced_row(line: Line, replacement: Replacement, items: [Item]) -> Row {

@@ -499,7 +499,7 @@ test "an adjusted line says what she has corrected it to" {
     == ["1 cup minus 1 tbsp milk adjusted from 1 cup milk {said_soy_milk}"]
   expect tab.texts(css(".is-kept")) == ["2 cups flour"]
   expect copied(tab)
-    .contains("- 1 cup minus 1 tbsp milk (was 1 cup milk)\n  {said_soy_milk}\n- 2 cups flour\n-")
+    .contains("- 1 cup minus 1 tbsp milk (was 1 cup milk)\n  {said_soy_milk}\n- 2 cups flour\n\n")
   tab.set_printing(true)
   expect tab.is_visible(said_soy_milk) and not tab.is_visible("Print")
 }
