@@ -121,10 +121,10 @@ A correction to the first use goes for the second too, unless that has its own.
 
 ## Milk for brushing
 
-In any dish, if a line of milk, buttermilk or cream says "for brushing" or "to brush" and has to be
-replaced, you're asked how it goes in. Brushed on top, it's a glaze, and stays out of the balance.
-Other words, such as "to glaze", and a heading on a line of its own bring no new question, so in a
-cake that milk is taken to be stirred in.
+In any dish, if a line of milk, buttermilk or cream says "for brushing", "to brush", "for glazing"
+or "to glaze" and has to be replaced, you're asked how it goes in. Brushed on top, it's a glaze, and
+stays out of the balance. "For the glaze" is often an icing, so it brings no new question, and nor
+do other words or a heading on a line of its own. In a cake that milk is taken to be stirred in.
 
 ## Your own safe ingredients in the method
 

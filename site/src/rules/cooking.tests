@@ -42,6 +42,9 @@ table Purpose | words: Str                  | is_brushing: Bool {
   brushing    | " for brushing"             | true
   to_brush    | ", to brush on the top"     | true
   bracketed   | " (For Brushing)"           | true
+  to_glaze    | ", to glaze"                | true
+  glazing     | " for glazing"              | true
+  icing       | " for the glaze"            | false
   serving     | " for serving"              | false
   thinning    | ", to thin"                 | false
   unbrushed   | ", with no need of a brush" | false
@@ -68,10 +71,12 @@ test "milk, buttermilk or cream for brushing can be brushed on any dish, and no 
 test "milk is for brushing though its line is cut up, but not for the sake of another line" {
   expect offered("2 tbsp milk mixed with 1 tsp sugar, for brushing", :cake) == [:stirred, :brushed]
   expect offered("For brushing: 2 tbsp milk", :cake) == [:stirred, :brushed]
+  expect offered("For glazing: 2 tbsp milk", :cake) == [:stirred, :brushed]
   unasked = each(
     "1 cup milk and 1 tbsp water for brushing",
     "1 cup milk\n1 tbsp water for brushing",
     "For brushing: 1 tbsp water\n1 cup milk",
+    "For the glaze: 2 tbsp milk",
     "1 cup water with 1 cup milk, and 1 tbsp oil for brushing",
   )
 

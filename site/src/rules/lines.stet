@@ -155,9 +155,11 @@ fn is_on_the_side(tokens: [Token]) -> Bool {
   false
 }
 
+// "For the glaze" doesn't count, since that's often an icing.
 pub fn says_brushing(tokens: [Token]) -> Bool {
   for at, token in tokens {
-    if (token.text, text_at(tokens, at + 1)) is ("for", "brushing") | ("to", "brush") {
+    words = (token.text, text_at(tokens, at + 1))
+    if words is ("for", "brushing" | "glazing") | ("to", "brush" | "glaze") {
       return true
     }
   }

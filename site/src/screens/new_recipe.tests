@@ -449,11 +449,12 @@ test "a checked cheese is known by its variety, but plain cheese may be the repl
   ]
 }
 
-test "milk for brushing a cake is asked about, and is a glaze" {
-  tab = at_editor("2 cups flour\n1 tbsp baking powder\n3/4 cup milk, plus 2 tbsp for brushing", "")
+test "milk for brushing or glazing a cake is asked about, and is a glaze" {
+  purpose = each("for brushing", "to glaze", "for glazing")
+  tab = at_editor("2 cups flour\n1 tbsp baking powder\n3/4 cup milk, plus 2 tbsp {purpose}", "")
   tab.click("Start the interview")
   tab.click("Baked until it rises")
-  expect tab.texts(css(".eyebrow")) == ["2 tbsp milk for brushing"]
+  expect tab.texts(css(".eyebrow")) == ["2 tbsp milk {purpose}"]
   tab.click("Brushed on top")
   tab.click("Open the cupboard")
   _ = own_only(tab, [])
@@ -462,13 +463,20 @@ test "milk for brushing a cake is asked about, and is a glaze" {
     == ["2 cups flour", "1 tbsp baking powder", "⅔ cup water", "Leave it out"]
   lost: List<Text> = [
     "Lost: the richness from “3/4 cup milk”.",
-    "Lost: the browning from “2 tbsp milk for brushing”.",
+    "Lost: the browning from “2 tbsp milk {purpose}”.",
   ]
   expect tab.texts(css(".loss strong")) == lost
 
   text = copied(tab)
-  expect text.contains("- ⅔ cup water (was 3/4 cup milk)\n- Leave out: 2 tbsp milk for brushing")
+  expect text.contains("- ⅔ cup water (was 3/4 cup milk)\n- Leave out: 2 tbsp milk {purpose}")
   expect lost.all(words => text.contains(words))
+}
+
+test "milk for the glaze isn't asked about, since that's often an icing" {
+  tab = at_editor("2 cups flour\n1 tbsp baking powder\n3/4 cup milk\n2 tbsp milk for the glaze", "")
+  tab.click("Start the interview")
+  tab.click("Baked until it rises")
+  expect tab.is_visible("Open the cupboard") and not tab.is_visible("Brushed on top")
 }
 
 fn copied(tab: BrowserTab) -> Text {
