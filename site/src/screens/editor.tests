@@ -182,3 +182,11 @@ test "the box's rows keep one height, however few there are" {
     expect tab.bounding_boxes(css("[role=option]")).all(row => row.height == height)
   }
 }
+
+test "checking her margarine doesn't check the butter that's for the pan" {
+  tab = at_editor("1/2 cup margarine, plus extra butter for greasing", "")
+  search_for(tab, "1/2 cup margarine", "checked")
+  tab.press("enter")
+  expect read_as(tab) == [checked_label, "butter"]
+  expect tab.texts(css(".avoided .text")) == ["extra butter for greasing"]
+}
