@@ -153,6 +153,32 @@ test "a second use whose purpose names a food is corrected with the first too" {
     == [some(Ingredient.oat_milk), some(Ingredient.oat_milk), some(Ingredient.egg)]
 }
 
+// Checks the first use of a line, and returns what each use then is.
+fn with_first_checked(line: Str) -> List<Ingredient?> {
+  keys = [read_recipe(line).lines()[0].correction_key]
+  read_recipe(line, Map.of(keys, key => (key, Ingredient.checked)))
+    .lines()
+    .map(use => use.ingredient)
+}
+
+test "checking a line checks a second use that names no food" (line: TwoUses) {
+  if line.first == :after_eggs { return }
+  second = "{line.joint.opening}{line.more.words} {line.purpose.words}{line.joint.closing}"
+  expect with_first_checked(line.first.words + second).all(use => use == :checked)
+}
+
+test "checking a line never checks a second use that names another food" {
+  (joint, more) = (each(Joint.all), each(More.all))
+  foods = Ingredient.all.filter(one => one.kind is :egg | :butter | :milk | :cream | :cheese)
+  for first in foods {
+    for other in foods.filter(one => one.kind == first.kind and one != first) {
+      second = "{joint.opening}{more.words} {other.label} for the top{joint.closing}"
+      line = "1 cup {first.label}{second}"
+      expect (line, with_first_checked(line)) == (line, [some(Ingredient.checked), some(other)])
+    }
+  }
+}
+
 test "a line with thousands of uses is read without delay" {
   expect read_recipe("1 cup milk{" plus more for .".repeat(3000)}").lines().size == 3001
   expect read_recipe(" plus more for .".repeat(3000)).lines().size == 1
