@@ -31,7 +31,11 @@ pub fn read_recipe(text: Str, corrections: Map<Text, Ingredient> = Map()) -> Rec
       words = if first is some(line) { as_use_of(piece, line) } else { "{piece}" }
       if words == piece { correction = none }
       correction = corrections.get(key) else correction
-      for use in read_uses(words, key, part.heading, edit times_seen) {
+      uses = read_uses(words, key, part.heading, edit times_seen)
+      for use in uses {
+        // Checking the label on her margarine says nothing of "plus extra butter for the pan".
+        is_other_food = uses[0].ingredient is not none and use.ingredient != uses[0].ingredient
+        if correction == :checked and is_other_food { correction = none }
         is_really = corrections.get(use.correction_key) else correction
         var line = if is_really is some(ingredient) { use.corrected_to(ingredient) } else { use }
 
