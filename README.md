@@ -17,7 +17,7 @@ your browser.
 To work on it, with Node 22.15 or later:
 
     stet run --watch    # serves it at http://127.0.0.1:8080
-    stet test           # runs the tests, two of them in Chromium
+    stet test           # runs the tests, four of them in Chromium
     stet prove          # proves the claims
     stet release        # writes the site to site/dist
 
@@ -74,6 +74,8 @@ panics. They reach as far as the rows, losses and steps that a screen is given t
 - **You're never asked** whether you have something that you avoid, or that you've answered for.
   Once those questions stop, no line loses more jobs than if you'd listed your whole cupboard. The
   questions on cooking stop just when every avoided line has its answers.
+- **The correction box's matches come best first,** none that fits is missed, and "something whose
+  label I've checked" is always among its choices. How well a name fits is only tested.
 
 ### Only tested
 
@@ -81,6 +83,8 @@ Besides what's named above:
 
 - Reading a recipe: its amounts, its ingredients and a line's second use. Each name that the page
   knows for an avoided food is tried as a line, in passing on a line, and in a step.
+- That typing a name finds its ingredient first, which is tried for every name that the page knows.
+  That Enter takes that one, and picks nothing when there's no match.
 - That the table has eggs and dairy in the right ingredients, and that the catalog's proportions are
   of a sensible size.
 - Which answers you're offered on how a line goes in, and that a glaze stays out of the balance.
@@ -229,9 +233,9 @@ site/src/rules has the rules, with no vars or views. Start at rewrite.stet, whic
 for the jobs, plans.stet for the swaps and balance.stet for the liquid and fat. method.stet rewords
 the steps, with step_amounts.stet to read their amounts, and sources.stet and kept_lines.stet to find
 their lines. forms.stet has each food's forms, and safe_steps.stet spells out what's claimed of a
-step. rows.stet and differences.stet have what you read.
-site/src/screens has a file for each address, site/src/parts has the views that they draw, and
-saved.stet has the state.
+step. rows.stet and differences.stet have what you read, and search.stet has the correction
+box's matches. site/src/screens has a file for each address, site/src/parts has the views that they
+draw, and saved.stet has the state.
 
 The page uses Stet's look, icons, dialog, combobox, toasts and data table. It leaves three parts
 that might have fitted. The steps are links and not tabs, so that Back moves between them. The diet

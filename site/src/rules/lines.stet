@@ -159,9 +159,7 @@ fn is_on_the_side(tokens: [Token]) -> Bool {
 pub fn says_brushing(tokens: [Token]) -> Bool {
   for at, token in tokens {
     words = (token.text, text_at(tokens, at + 1))
-    if words is ("for", "brushing" | "glazing") | ("to", "brush" | "glaze") {
-      return true
-    }
+    if words is ("for", "brushing" | "glazing") | ("to", "brush" | "glaze") { return true }
   }
 
   false
