@@ -1,4 +1,5 @@
 import test_tabs { css, open_tab }
+import ./screens/helpers { at_editor, search_for }
 
 with test_tabs
 
@@ -26,6 +27,17 @@ test "blank recipes and samples that are opened twice don't pile up" {
   }
 
   expect tab.texts(css(".saved strong")) == ["Birthday cake"]
+}
+
+test "a new recipe has none of the corrections of one that was emptied" {
+  tab = at_editor("1 cup chocolate chips", "")
+  search_for(tab, "1 cup chocolate chips", "checked")
+  tab.press("enter")
+  tab.type("Ingredients", "")
+  tab.visit("/")
+  tab.click("Enter a recipe")
+  tab.type("Ingredients", "1 cup chocolate chips")
+  expect tab.texts(css(".avoided .text")) == ["1 cup chocolate chips"]
 }
 
 test "a removed recipe can be brought back" {
