@@ -51,6 +51,9 @@ pub fn Kitchen.set_avoided(edit self, food: Food, is_avoided: Bool) {
 // Returns the card's id. A card that has the same words is reused, so that opening a sample twice,
 // or starting a recipe and leaving it blank, doesn't fill the box with copies.
 pub fn Kitchen.add(edit self, card: Card) -> Int {
+  // A new recipe starts with nothing that she said of another.
+  claim if card.is_blank() { @cards.any(other => other == Card { ..card, id: result }) }
+
   for other in @cards {
     if other.can_stand_for(card) { return other.id }
   }
