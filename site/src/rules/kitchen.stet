@@ -27,10 +27,10 @@ pub fn Card.is_blank(self) -> Bool {
   @title.is_blank() and @ingredients.is_blank() and @method.is_blank()
 }
 
-// A card that was emptied still has its answers, which mustn't pass to a new recipe.
+// A card that was emptied still has its answers and corrections, which mustn't pass to a new recipe.
 fn Card.can_stand_for(self, new: Card) -> Bool {
-  has_same_words = @title == new.title and @ingredients == new.ingredients and @method == new.method
-  has_same_words and (not new.is_blank() or @answers == new.answers)
+  if new.is_blank() { return self == Card { ..new, id: @id } }
+  @title == new.title and @ingredients == new.ingredients and @method == new.method
 }
 
 pub data Kitchen is Json {
