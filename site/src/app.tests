@@ -50,6 +50,21 @@ test "a removed recipe can be brought back" {
   expect tab.texts(css(".saved strong")) == ["Sunday meatballs"]
 }
 
+test "a removed recipe comes back with its corrections, though its sample is open again" {
+  tab = open_tab("/")
+  tab.click("Birthday cake")
+  search_for(tab, "3/4 cup milk", "soy milk")
+  tab.press("enter")
+  tab.back()
+  tab.click("Remove Birthday cake")
+  tab.click(css(".sample", showing: "Birthday cake"))
+  tab.back()
+  tab.click("Undo")
+  tab.click(css(".saved:first-child a"))
+  tab.click("Your recipe")
+  expect tab.texts(css(".line button")).has("soy milk")
+}
+
 test "two tabs share the recipe box, and one can remove what the other is editing" {
   (first, second) = (open_tab("/"), open_tab("/"))
   first.click("Sunday meatballs")

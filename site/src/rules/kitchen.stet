@@ -27,7 +27,8 @@ pub fn Card.is_blank(self) -> Bool {
   @title.is_blank() and @ingredients.is_blank() and @method.is_blank()
 }
 
-// A card that was emptied still has its answers and corrections, which mustn't pass to a new recipe.
+// A card that was emptied still has its answers and corrections, which mustn't pass to a new
+// recipe.
 fn Card.can_stand_for(self, new: Card) -> Bool {
   if new.is_blank() { return self == Card { ..new, id: @id } }
   @title == new.title and @ingredients == new.ingredients and @method == new.method
