@@ -55,5 +55,7 @@ pub action remove_card(card: Card) {
   overlap if running
 
   @slot.change(it => it.cards.retain(other => other.id != card.id))
-  if await toasts.show_with_button("Removed {card.name()}.", "Undo") { _ = add_card(card) }
+  if await toasts.show_with_button("Removed {card.name()}.", "Undo") {
+    @slot.change(it => it.put_back(card))
+  }
 }

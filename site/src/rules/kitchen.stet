@@ -64,4 +64,11 @@ pub fn Kitchen.add(edit self, card: Card) -> Int {
   @next_id - 1
 }
 
+pub fn Kitchen.put_back(edit self, card: Card) {
+  // All that she had said of it comes back, and no other card is touched.
+  claim @cards == old @cards + [Card { ..card, id: old @next_id }]
+
+  _ = @add(card)
+}
+
 pub fn Kitchen.card(self, id: Int) -> edit Card? { @cards.first_where(card => card.id == id) }
