@@ -56,6 +56,6 @@ pub action remove_card(card: Card) {
 
   @slot.change(it => it.cards.retain(other => other.id != card.id))
   if await toasts.show_with_button("Removed {card.name()}.", "Undo") {
-    @slot.change(it => it.put_back(card))
+    @slot.change(it => it.put_in(card))
   }
 }

@@ -59,16 +59,17 @@ pub fn Kitchen.add(edit self, card: Card) -> Int {
     if other.can_stand_for(card) { return other.id }
   }
 
-  @cards.push(Card { ..card, id: @next_id })
-  @next_id += 1
+  @put_in(card)
   @next_id - 1
 }
 
-pub fn Kitchen.put_back(edit self, card: Card) {
-  // All that she had said of it comes back, and no other card is touched.
+// Undo uses this, since a card with the same words may not have her answers.
+pub fn Kitchen.put_in(edit self, card: Card) {
+  // All that she has said of it goes in, and no other card is touched.
   claim @cards == old @cards + [Card { ..card, id: old @next_id }]
 
-  _ = @add(card)
+  @cards.push(Card { ..card, id: @next_id })
+  @next_id += 1
 }
 
 pub fn Kitchen.card(self, id: Int) -> edit Card? { @cards.first_where(card => card.id == id) }
