@@ -190,3 +190,15 @@ test "checking her margarine doesn't check the butter that's for the pan" {
   expect read_as(tab) == [checked_label, "butter"]
   expect tab.texts(css(".avoided .text")) == ["extra butter for greasing"]
 }
+
+test "what she says of one food isn't said of another on the same line" {
+  (first, second, typed) = each(
+    ("1/2 cup margarine", "extra butter for greasing", "dairy-free butter"),
+    ("1 cup cheddar", "extra feta for the top", "checked"),
+  )
+
+  tab = at_editor("{first}, plus {second}", "")
+  search_for(tab, first, typed)
+  tab.press("enter")
+  expect tab.texts(css(".avoided .text")) == [second]
+}
