@@ -179,6 +179,37 @@ test "checking a line never checks a second use that names another food" {
   }
 }
 
+// These are all that a second use can name beside a first of the same kind.
+const alike: List<List<Text>> = [
+  ["butter", "margarine", "ghee", "vegan butter"],
+  ["milk", "skim milk", "soy milk"],
+  ["cheddar", "feta", "goat cheese", "mozzarella cheese"],
+  ["parmesan", "pecorino"],
+  ["chocolate", "vegan chocolate"],
+  ["walnuts", "almonds"],
+  ["ladyfingers", "wafers"],
+]
+
+test "any correction goes for a second use just when that names the same food" (
+  meant: Ingredient,
+  joint: Joint,
+  more: More,
+) {
+  for names in alike {
+    for first in names {
+      for other in names {
+        line = "1 cup {first}{joint.opening}{more.words} {other} for the top{joint.closing}"
+        keys = [read_recipe(line).lines()[0].correction_key]
+        second = read_recipe(line, Map.of(keys, key => (key, meant))).lines()[1]
+
+        // With an amount and a name, it's read as a line of its own, which she corrects by itself.
+        if first == other and more is not :more | :extra { continue }
+        expect (line, second.is_corrected) == (line, first == other)
+      }
+    }
+  }
+}
+
 test "a line with thousands of uses is read without delay" {
   expect read_recipe("1 cup milk{" plus more for .".repeat(3000)}").lines().size == 3001
   expect read_recipe(" plus more for .".repeat(3000)).lines().size == 1
