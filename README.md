@@ -121,9 +121,10 @@ the pan". Each has its own question, jobs and replacement. A second use is "plus
 "more", "extra" or an amount, then a purpose that begins with "for" or "to", and it may be in
 brackets. "1 cup plus 2 tbsp milk" is one amount, and "plus more as needed" isn't a second use.
 
-A correction to the first use goes for the second too, unless that has its own. But checking a label
-doesn't go for a second use that's read as another ingredient, as in "margarine, plus extra butter
-for the pan". The table has most cheeses as one ingredient, so there cheddar does cover feta.
+A correction to the first use goes for the second too, unless that has its own or names another
+food. So it doesn't reach the butter in "margarine, plus extra butter for the pan", or the feta in
+"cheddar, plus extra feta for the top". Describing words don't count, so dark chocolate does cover
+"extra white chocolate".
 
 ## Milk for brushing
 

@@ -1,5 +1,6 @@
 // What a line's own words call its ingredient, whatever she has corrected it to.
 
+import ./forms { has_varieties }
 import ./ingredients { Ingredient }
 import ./lines { Line, main_mention }
 import ./mentions { Mention, find_mentions, is_plain_word, spelling }
@@ -32,6 +33,20 @@ pub fn naming_of(line: Line) -> Naming {
     goes_on: word_after(tokens, main) is not none,
     words,
   }
+}
+
+// "Plus extra cheese" is more of her cheddar, but "plus extra feta" isn't, though the table has the
+// two as one ingredient. A first use that isn't known has only lent the second its name.
+pub fn is_more_of(second: Line, first: Line) -> Bool {
+  ingredient = first.ingredient else return true
+  (all, naming) = (tokenize(second.name), naming_of(first))
+  tokens = all[..remark_start(all)]
+  has_loose_label = ingredient == :cheese or not has_varieties(ingredient)
+  second.ingredient == ingredient and find_mentions(tokens).all(name => {
+    words = tokens[name.first..=name.last]
+    naming.has(words)
+      or (has_loose_label and spelling(words) == spelling(tokenize(ingredient.label)))
+  })
 }
 
 // A remark is about something else, as in "margarine, for the cake tin". It follows the name, so

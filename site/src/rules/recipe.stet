@@ -5,6 +5,7 @@ import ./ingredients { Ingredient, Kind }
 import ./lines { Line, read_line, says_brushing }
 import ./measures { Units }
 import ./mentions { find_mentions }
+import ./naming { is_more_of }
 import ./tokens { text_at, tokenize }
 import ./uses { as_use_of, is_plus, second_uses, uses_in }
 
@@ -33,9 +34,8 @@ pub fn read_recipe(text: Str, corrections: Map<Text, Ingredient> = Map()) -> Rec
       correction = corrections.get(key) else correction
       uses = read_uses(words, key, part.heading, edit times_seen)
       for use in uses {
-        // Checking the label on her margarine says nothing of "plus extra butter for the pan".
-        is_other_food = uses[0].ingredient is not none and use.ingredient != uses[0].ingredient
-        if correction == :checked and is_other_food { correction = none }
+        // What she says of her margarine doesn't go for "plus extra butter for the pan".
+        if correction is not none and not is_more_of(use, uses[0]) { correction = none }
         is_really = corrections.get(use.correction_key) else correction
         var line = if is_really is some(ingredient) { use.corrected_to(ingredient) } else { use }
 
