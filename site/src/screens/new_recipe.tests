@@ -547,3 +547,9 @@ test "a correction that was saved earlier gets its note" {
   tab.visit("/recipes/1/new")
   expect tab.texts(css(".ingredient")) == ["1 cup milk {said_soy_milk}"]
 }
+
+test "a line that's replaced says so if a word of its name isn't known" {
+  tab = at_recipe("1 tsp cream of tarter\n1 cup sugar", stirred_into_cake, ["canned coconut milk"])
+  doubt = "The table doesn't know “tarter”, so check that this line really is cream."
+  expect tab.texts(css(".is-replaced .caution")) == [doubt] and copied(tab).contains(doubt)
+}
