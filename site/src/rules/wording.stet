@@ -53,6 +53,12 @@ pub fn warning(line: Line, avoided: [Food]) -> Text? {
   spec names_nothing_avoided = every other in line.others { is_allowed(other, avoided) }
   claim line.needs_replacing(avoided) or (result is none) == (is_known and names_nothing_avoided)
 
+  // One that's replaced goes without just when nothing else goes with it, known or not.
+  spec names_one_kind = every other in line.others { other.kind == line.ingredient?.kind }
+  claim if line.needs_replacing(avoided) {
+    (result is none) == (line.unknown_words.is_empty() and names_one_kind)
+  }
+
   if line.needs_replacing(avoided) { return warning_if_replaced(line) }
   stowaways = line.stowaways(avoided)
   if not stowaways.is_empty() {
