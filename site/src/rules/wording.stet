@@ -59,7 +59,10 @@ pub fn warning(line: Line, avoided: [Food]) -> Text? {
     (result is none) == (line.unknown_words.is_empty() and names_one_kind)
   }
 
-  if line.needs_replacing(avoided) { return warning_if_replaced(line) }
+  if line.needs_replacing(avoided) and line.ingredient is some(ingredient) {
+    return warning_if_replaced(line, ingredient)
+  }
+
   stowaways = line.stowaways(avoided)
   if not stowaways.is_empty() {
     return "This line also names {labels(stowaways)}. Leave that out, or give it a line of its own to have it replaced."
@@ -79,8 +82,12 @@ pub fn warning(line: Line, avoided: [Food]) -> Text? {
 
 // Replacing "butter or margarine" deals with both, but replacing "butter and sugar" loses the
 // sugar.
-fn warning_if_replaced(line: Line) -> Text? {
-  dropped = line.others.filter(other => other.kind != line.ingredient?.kind)
-  if dropped.is_empty() { return none }
-  "This whole line is replaced, though it also names {labels(dropped)}. If that's a separate ingredient, give it a line of its own."
+fn warning_if_replaced(line: Line, ingredient: Ingredient) -> Text? {
+  dropped = line.others.filter(other => other.kind != ingredient.kind)
+  if not dropped.is_empty() {
+    return "This whole line is replaced, though it also names {labels(dropped)}. If that's a separate ingredient, give it a line of its own."
+  }
+
+  if line.is_understood() { return none }
+  "The table doesn't know “{line.unknown_words.join(" ")}”, so check that this line really is {ingredient.label}."
 }

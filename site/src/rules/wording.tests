@@ -22,6 +22,22 @@ test "a replaced line warns of anything else that goes with it" {
     == true
 }
 
+test "an ordinary line is replaced without a warning" {
+  line = each(
+    "2 large eggs, separated",
+    "3 eggs at room temperature",
+    "1 stick unsalted butter (very soft)",
+    "1 cup heavy whipping cream",
+    "1 (8 oz) package cream cheese",
+    "1 cup 2% milk",
+    "1 cup semi-sweet chocolate chips",
+    "2 cups shredded sharp cheddar cheese",
+    "more butter for the pan",
+  )
+
+  expect warning(read_line(line, ""), [:egg, :dairy]) is none
+}
+
 test "an adjustment is put as more or less of something" {
   becomes = Item {
     line: 0,
