@@ -221,3 +221,10 @@ test "an amount in two parts may still have a second use" {
   expect outline("1 cup milk, plus 1 cup plus 2 tbsp for soaking")
     == [": 1 cup milk / 1 cup plus 2 tbsp milk for soaking"]
 }
+
+fn volume_of_first(list: Str) -> Int? { read_recipe(list).lines()[0].volume() }
+
+test "a fraction that's spelled out is read as that fraction" {
+  expect volume_of_first("one-half cup butter") == 120_000
+  expect volume_of_first("a stick and a half of butter") == 180_000
+}
