@@ -35,6 +35,32 @@ test "a cup and a half can be written in many ways" {
   expect rest("{written} milk") == "milk"
 }
 
+table Fraction   | digits: Str | words: Str {
+  half           | "1/2"       | "one half"
+  a_half         | "1/2"       | "a half"
+  third          | "1/3"       | "one third"
+  a_quarter      | "1/4"       | "a quarter"
+  fourth         | "1/4"       | "one fourth"
+  two_thirds     | "2/3"       | "two thirds"
+  three_quarters | "3/4"       | "three quarters"
+  three_fourths  | "3/4"       | "three fourths"
+}
+
+test "an amount in words is the same as it is in digits" {
+  (fraction, unit) = (each(Fraction.all), each("cup", "sticks", "lb", "tsp"))
+  words = fraction.words.replace(" ", each(" ", "-"))
+  (whole, number) = each(("one", 1), ("Two", 2), ("3", 3))
+  for (written, digits) in [
+    ("{words} {unit}", "{fraction.digits} {unit}"),
+    ("{words} of a {unit} of", "{fraction.digits} {unit}"),
+    ("{whole} and {words} {unit}", "{number} {fraction.digits} {unit}"),
+    ("{whole} {unit} and {words} of", "{number} {fraction.digits} {unit}"),
+    ("{whole} cup and {words} {unit}", "{number} cup and {fraction.digits} {unit}"),
+  ] {
+    expect (written, volume("{written} milk")) == (written, volume("{digits} milk"))
+  }
+}
+
 test "a capital T is a tablespoon, and a small one a teaspoon" {
   expect volume("2 T milk") == 30_000 and volume("2 t milk") == 10_000
 }
