@@ -64,17 +64,27 @@ pub fn read_amount(tokens: [Token], at: Size) -> Read<Amount>? {
 // Reads a number and its unit, if it has one.
 fn read_simple(tokens: [Token], at: Size) -> Read<Amount>? {
   number = try numbers.read_number(tokens, at)
-  unit_at =
-    past(tokens, number.end, ["-", "a", "of", "heaped", "heaping", "level", "scant", "generous"])
-  one = unit(text_at(tokens, unit_at))
+  one = read_unit(tokens, number.end)
     else return Read { value: Amount { size: number.value, dimension: :count }, end: number.end }
-
-  size = one.size * number.value / 1000
+  part = fraction_after_unit(tokens, one.end)
+  size = one.value.size * (number.value + (part?.value else 0)) / 1000
   if size > largest { return none }
+  Read { value: Amount { ..one.value, size }, end: part?.end else one.end }
+}
+
+fn read_unit(tokens: [Token], from: Size) -> Read<Amount>? {
+  at = past(tokens, from, ["-", "a", "of", "heaped", "heaping", "level", "scant", "generous"])
   Read {
-    value: Amount { ..one, size },
-    end: past(tokens, unit_at + 1, [".", "oz", "ounce", "ounces"]),
+    value: try unit(text_at(tokens, at)),
+    end: past(tokens, at + 1, [".", "oz", "ounce", "ounces"]),
   }
+}
+
+// Reads the end of "a stick and a half". In "1 cup and a half teaspoon" it's a second amount.
+fn fraction_after_unit(tokens: [Token], at: Size) -> Read<Size>? {
+  if text_at(tokens, at) != "and" { return none }
+  part = try numbers.read_fraction(tokens, at + 1)
+  if read_unit(tokens, part.end) is none { part } else { none }
 }
 
 // "2 (8 oz) packages" and "2 cans (8 oz each)" are both 16 oz.

@@ -20,24 +20,36 @@ pub fn read_number(tokens: [Token], at: Size) -> Read<Size>? {
 
 // Reads a number with any fraction that follows it, as in "1 1/2", "1-1/2" or "one and a half".
 fn read_mixed(tokens: [Token], at: Size) -> Read<Size>? {
+  if read_fraction(tokens, at) is some(found) { return found }
   (word, next) = (text_at(tokens, at), text_at(tokens, at + 1))
   if word is "a" | "an" {
-    if next == "half" { return Read { value: 500, end: at + 2 } }
     if next is "few" | "couple" | "little" | "bit" { return none }
     return Read { value: 1000, end: at + 1 }
   }
 
   if word == "half" and next is not "and" | "-" | "&" { return Read { value: 500, end: at + 1 } }
-  if fraction(word) is some(value) { return Read { value, end: at + 1 } }
 
   whole = try decimal(word)
-  if next == "and" and text_at(tokens, at + 2) == "a" and text_at(tokens, at + 3) == "half" {
-    return Read { value: whole + 500, end: at + 4 }
-  }
+  part = read_fraction(tokens, if next is "-" | "and" | "&" { at + 2 } else { at + 1 })
+    else return Read { value: whole, end: at + 1 }
+  Read { value: whole + part.value, end: part.end }
+}
 
-  fraction_at = if next is "-" | "and" | "&" { at + 2 } else { at + 1 }
-  part = fraction(text_at(tokens, fraction_at)) else return Read { value: whole, end: at + 1 }
-  Read { value: whole + part, end: fraction_at + 1 }
+// Reads "1/4", "¼", "one-fourth" or "a quarter".
+pub fn read_fraction(tokens: [Token], at: Size) -> Read<Size>? {
+  word = text_at(tokens, at)
+  if fraction(word) is some(value) { return Read { value, end: at + 1 } }
+  last = if text_at(tokens, at + 1) == "-" { at + 2 } else { at + 1 }
+  Read { value: try fraction(try spelled_fraction(word, text_at(tokens, last))), end: last + 1 }
+}
+
+table spelled_fraction(top: Str, bottom: Str) -> Str? {
+  "one" or "a" | "half"                  => "1/2"
+  "one" or "a" | "third"                 => "1/3"
+  "one" or "a" | "quarter" or "fourth"   => "1/4"
+  "two"        | "thirds"                => "2/3"
+  "three"      | "quarters" or "fourths" => "3/4"
+  _            | _                       => none
 }
 
 // A top-heavy fraction is refused, since "11/2" is nearly always 1 1/2 with its space missing.

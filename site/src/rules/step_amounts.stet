@@ -29,7 +29,7 @@ pub fn amount_before(
   if other_things.has(text_at(tokens, name.last + 1)) { return none }
   var first = name.first
   while first > from and not starts_sentence(step, tokens, first) { first -= 1 }
-  before = with_fractions(tokens[first..name.first])
+  before = tokens[first..name.first]
   for start in 0..before.size {
     found = read_amount(before, start) else continue
     between = before[found.end..]
@@ -64,34 +64,6 @@ const other_things: List<Text> = [
   "mixture", "mix", "sauce", "batter", "dough", "filling", "topping", "frosting", "glaze", "bath",
   "water", "pan", "dish",
 ]
-
-// Makes one token of a fraction that's spelled out, such as "one-half" or "a quarter".
-fn with_fractions(tokens: [Token]) -> List<Token> {
-  claim every one in result { tokens.any(token => token.start == one.start) }
-
-  var joined = List<Token>(), at = 0
-  while at < tokens.size {
-    last = if text_at(tokens, at + 1) == "-" { at + 2 } else { at + 1 }
-    if spelled_fraction(tokens[at].text, text_at(tokens, last)) is some(text) {
-      joined.push(Token { text, start: tokens[at].start, end: tokens[last].end })
-      at = last + 1
-    } else {
-      joined.push(tokens[at])
-      at += 1
-    }
-  }
-
-  joined
-}
-
-table spelled_fraction(top: Str, bottom: Str) -> Str? {
-  "one" or "a" | "half"                  => "1/2"
-  "one" or "a" | "third"                 => "1/3"
-  "one" or "a" | "quarter" or "fourth"   => "1/4"
-  "two"        | "thirds"                => "2/3"
-  "three"      | "quarters" or "fourths" => "3/4"
-  _            | _                       => none
-}
 
 // Whether these words only describe what comes next, as "of the cold, cubed" and "2%" do.
 fn describes(words: [Token], own_words: [Text]) -> Bool {
