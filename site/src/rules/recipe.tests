@@ -228,3 +228,13 @@ test "a fraction that's spelled out is read as that fraction" {
   expect volume_of_first("one-half cup butter") == 120_000
   expect volume_of_first("a stick and a half of butter") == 180_000
 }
+
+test "a count, a size and a line's number aren't taken for one another" {
+  (line, plainly) = each(
+    ("1-8 oz package cream cheese", "8 oz cream cheese"),
+    ("3 (150 g) large eggs", "3 eggs"),
+    ("1) 2 eggs", "2 eggs"),
+  )
+
+  expect volume_of_first(line) == volume_of_first(plainly)
+}
