@@ -238,3 +238,45 @@ test "a count, a size and a line's number aren't taken for one another" {
 
   expect volume_of_first(line) == volume_of_first(plainly)
 }
+
+type Few = Int where 1 <= it <= 6
+type Ounces = Int where 2 <= it <= 32
+
+// The answers are worked out from the numbers that were drawn.
+test "however a line is numbered, packs come to their whole weight, and eggs to their count" (
+  place: Few,
+  count: Few,
+  ounces: Ounces,
+) {
+  start = each("", "- ", "{place}. ", "{place}) ", "{place})")
+  packs = if count == 1 { "package" } else { "packages" }
+  var amounts: List<Text> = [
+    "{count} ({ounces} oz) {packs}",
+    "{count} ({ounces} oz)",
+    "{count} {packs} ({ounces} oz each)",
+    "{count} x {ounces} oz",
+    "{count} {ounces}-ounce {packs}",
+    "{count}-{ounces} oz. {packs}",
+    "{count} - {ounces}oz {packs}",
+  ]
+  if ounces >= count * 4 { amounts.push("{count}-{ounces} oz") }
+  for amount in amounts {
+    read = read_recipe("{start}{amount} cream cheese").lines()[0].amount?.size
+    expect (amount, read) == (amount, some(count * ounces * 28_350))
+  }
+
+  for weight in ["", " ({count * 50} g)", " (50 g)", " (50 g each)", " x 50 g"] {
+    expect (weight, volume_of_first("{start}{count}{weight} eggs"))
+      == (weight, some(count * 50_000))
+  }
+}
+
+test "a range is still read as its lower end" {
+  (range, low) = each(
+    ("4-6 oz", "4 oz"),
+    ("6-8 oz tub", "6 oz"),
+    ("1-4 tbsp", "1 tbsp"),
+    ("1-1/2 lb tubs", "1.5 lb"),
+  )
+  expect volume_of_first("{range} ricotta") == volume_of_first("{low} ricotta")
+}
