@@ -9,7 +9,8 @@ pub type Dimension = volume | weight | count
 
 // The size is in microliters, milligrams or thousandths of a thing. Spoons belong to neither system
 // of units, since every cook uses them.
-pub data Amount { size: Volume, dimension: Dimension, units: Units? = none }
+// `things` is any count that came with the size, in thousandths.
+pub data Amount { size: Volume, dimension: Dimension, units: Units? = none, things: Volume? = none }
 
 // This is 100 liters or kilograms. Anything larger is a slip of the keyboard.
 const largest = 100_000_000
@@ -44,13 +45,13 @@ fn metric(size: Volume, dimension: Dimension) -> Amount {
 }
 
 pub const containers: List<Text> = [
-  "can", "cans", "tin", "tins", "package", "packages", "pkg", "carton", "cartons", "tub", "tubs",
-  "block", "blocks", "jar", "jars", "container", "containers", "bag", "bags",
+  "can", "cans", "tin", "tins", "package", "packages", "pkg", "pkgs", "carton", "cartons", "tub",
+  "tubs", "block", "blocks", "jar", "jars", "container", "containers", "bag", "bags",
 ]
 
 // Reads the amount that starts at a token, with anything after it that only says it again.
 pub fn read_amount(tokens: [Token], at: Size) -> Read<Amount>? {
-  first = try read_simple(tokens, at)
+  first = try (read_pack_count(tokens, at) else read_simple(tokens, at))
   whole = if first.value.dimension == :count {
     with_size_of_each(tokens, first)
   } else {
@@ -87,14 +88,41 @@ fn fraction_after_unit(tokens: [Token], at: Size) -> Read<Size>? {
   if read_unit(tokens, part.end) is none { part } else { none }
 }
 
+// "2-3 oz packages" and "1-8 oz" start with a count, but "2-3 oz" and "6-8 oz tub" are ranges.
+fn read_pack_count(tokens: [Token], at: Size) -> Read<Amount>? {
+  count = try text_at(tokens, at).to_int()
+  if not (1 <= count <= 12) or text_at(tokens, at + 1) != "-" { return none }
+  number = try numbers.read_number(tokens, at + 2)
+  one = try read_unit(tokens, number.end)
+
+  // "1-1/2 lb" is one number.
+  if number.value < 1000 { return none }
+  next = text_at(tokens, one.end)
+  is_packs = if containers.has(next) {
+    count == 1 or next.ends_with("s") or number.value >= count * 4000
+  } else {
+    one.value.dimension == :weight and number.value >= count * 4000
+  }
+
+  if not is_packs { return none }
+  Read { value: Amount { size: count * 1000, dimension: :count }, end: at + 2 }
+}
+
 // "2 (8 oz) packages" and "2 cans (8 oz each)" are both 16 oz.
 fn with_size_of_each(tokens: [Token], count: Read<Amount>) -> Read<Amount> {
   size_at = past(tokens, count.end, containers + ["(", "x"])
   each_one = read_simple(tokens, size_at) else return count
   if each_one.value.dimension == :count { return count }
+  end = past(tokens, each_one.end, containers + ["each", ")"])
+  is_loose_bracket = text_at(tokens, size_at - 1) == "("
+    and not tokens[count.end..end].any(token => containers.has(token.text))
   Read {
-    value: Amount { ..each_one.value, size: each_one.value.size * count.value.size / 1000 },
-    end: past(tokens, each_one.end, containers + ["each", ")"]),
+    value: Amount {
+      ..each_one.value,
+      size: each_one.value.size * count.value.size / 1000,
+      things: if is_loose_bracket { count.value.size } else { none },
+    },
+    end,
   }
 }
 
@@ -129,6 +157,7 @@ pub fn past(tokens: [Token], start: Size, skipped: [Text]) -> Size {
 }
 
 pub spec fn Amount.microliters(self, ingredient: Ingredient) -> Int {
+  if (@things, volume_of_one(ingredient)) is (some(count), some(one)) { return count * one / 1000 }
   match @dimension {
     :volume => @size
     :weight => @size * 240 / ingredient.cup
@@ -141,6 +170,8 @@ pub fn Amount.volume(self, ingredient: Ingredient) -> Volume? {
   claim (result else 0) == @microliters(ingredient) and result != some(0)
 
   volume = match @dimension {
+    // The weight in "3 (150 g) eggs" may be that of each or of all, but the count is sure.
+    _ if (@things, volume_of_one(ingredient)) is (some(count), some(one)) => count * one / 1000
     :volume => @size
     :weight => volume_of(@size, ingredient)
     :count => @size * (try volume_of_one(ingredient)) / 1000

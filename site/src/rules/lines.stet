@@ -29,11 +29,12 @@ pub data Line {
 }
 
 pub fn read_line(text: Str, key: Str) -> Line {
-  tokens = tokenize(text)
+  words = without_number(text)
+  tokens = tokenize(words)
   found = find_amount(tokens)
   mentions = find_mentions(tokens)
   main = main_mention(tokens, mentions)
-  name = if found is some(place) { without(text, tokens, place) } else { "{text}" }
+  name = if found is some(place) { without(words, tokens, place) } else { "{words}" }
   Line {
     key,
     correction_key: key,
@@ -74,6 +75,12 @@ pub fn Line.is_understood(self) -> Bool { @ingredient is not none and @unknown_w
 // The cook knows better than the vocabulary what a line is.
 pub fn Line.corrected_to(self, ingredient: Ingredient) -> Line {
   Line { ..self, ingredient, others: [], unknown_words: [], is_corrected: true }
+}
+
+// The 1 in "1) 2 eggs" isn't an amount.
+fn without_number(text: Str) -> Str {
+  (number, some(rest)) = text.cut(')') else return text
+  if number.parse_digits(10) is none { text } else { rest.trim() }
 }
 
 data PlacedAmount { amount: Amount, start: Size, end: Size }
