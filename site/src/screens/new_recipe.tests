@@ -553,3 +553,20 @@ test "a line that's replaced says so if a word of its name isn't known" {
   doubt = "The table doesn't know “tarter”, so check that this line really is cream."
   expect tab.texts(css(".is-replaced .caution")) == [doubt] and copied(tab).contains(doubt)
 }
+
+test "a replaced line says so if it has an amount that the replacement leaves out" {
+  tab = at_recipe("2 eggs (100 g) plus 1 yolk", stirred_into_cake, ["ground flaxseed"])
+  expect tab.texts(css(".caution")) == [
+    "The replacement doesn't count “1 yolk”. If that's more to go in, give it a line of its own.",
+  ]
+}
+
+test "an adjusted line has one amount, and keeps its temperature" {
+  (line, shown) = each(
+    ("1 cup warm water (110°F)", "¾ cup + 2 tbsp warm water (110°F)"),
+    ("1 cup water, 240 ml", "1 cup water, 240 ml"),
+  )
+
+  tab = at_recipe("4 eggs\n{line}", stirred_into_cake, ["ground flaxseed"])
+  expect tab.texts(css(".entry")).last() == shown
+}
