@@ -100,3 +100,47 @@ test "a line that she has corrected to anything is either swapped out, or says w
     expect (meant, notes.map(line => "{line}")) == (meant, List.filled(count, note))
   }
 }
+
+table Further | words: Str {
+  spoons      | "2 tbsp"
+  grams       | "30 g"
+  same_food   | "1/4 cup skim milk"
+  unknown     | "1 box Bisquick"
+  spelled     | "two tablespoons"
+}
+
+test "a replaced line's further amount gets a row or a warning, however it's joined on" {
+  (first, further) =
+    (each("1 cup milk", "1 cup (240 ml) milk", "1 cup milk (warm)"), each(Further.all))
+  for (opening, closing) in [
+    (" plus ", ""), (", plus ", ", divided"), (" + ", ""), (" and ", ""), (", ", ""), ("; ", ""),
+    (" (plus ", ")"), (" (+ ", ")"), (", less ", ""), (", plus an extra ", ""),
+  ] {
+    line = "{first}{opening}{further.words}{closing}"
+    shown = rows(rewritten(line, :cake, holding([:soy_milk]))[0], [:dairy])
+    is_told = shown.any(
+      row => row.was.starts_with(further.words) or row.warning?.contains("{further.words}”") == true
+    )
+    expect (line, is_told) == (line, true)
+  }
+}
+
+test "an adjusted line keeps every word but its amount, and no other measure stands beside it" {
+  (remark, name): (Str, Str?) = each(
+    (" (240 ml)", some("water")),
+    (" (about 8 fl oz)", some("water")),
+    (" (110°F)", some("water (110°F)")),
+    (" (40-45 C)", some("water (40-45 C)")),
+    (" (105 to 115 degrees)", some("water (105 to 115 degrees)")),
+    (" (a little warm)", some("water (a little warm)")),
+    (" (an hour off the boil)", some("water (an hour off the boil)")),
+    (", 110 degrees", some("water, 110 degrees")),
+    (", 240 ml", none),
+    (" (warm) (240 ml)", none),
+    (" (+ 2 tbsp)", none),
+  )
+
+  row = rows(rewritten("4 eggs\n1 cup water{remark}", :cake, holding([:flaxseed]))[0], [:egg])[1]
+  expect (row.change == :adjusted) == (name is not none) and row.warning is none
+  expect row.entries[0].name == (name else "1 cup water{remark}")
+}
