@@ -150,6 +150,13 @@ fn past_restatement(tokens: [Token], at: Size) -> Size {
   again.end + closing + 1
 }
 
+// Nobody measures 30 cups, so "45 C" is in Celsius.
+pub fn is_temperature(tokens: [Token], at: Size) -> Bool {
+  number = numbers.read_number(tokens, at) else return false
+  next = text_at(tokens, number.end)
+  next is "°" | "º" | "degrees" | "f" or (next == "c" and number.value >= 30_000)
+}
+
 pub fn past(tokens: [Token], start: Size, skipped: [Text]) -> Size {
   var at = start
   while at < tokens.size and skipped.has(tokens[at].text) { at += 1 }

@@ -1,6 +1,6 @@
 // Reads one line of an ingredient list.
 
-import ./amounts { Amount, read_amount }
+import ./amounts { Amount, is_temperature, past, read_amount }
 import ./foods { Food }
 import ./ingredients { Ingredient }
 import ./measures { Volume }
@@ -17,6 +17,8 @@ pub data Line {
   // This is the text without its amount.
   name: Text,
   amount: Amount?,
+  // This is more that's measured, as "2 tbsp" is in "1 cup milk plus 2 tbsp".
+  further_amount: Text?,
   ingredient: Ingredient?,
   // These are named too, as the milk is in "mashed potato, made with milk".
   others: List<Ingredient>,
@@ -41,9 +43,10 @@ pub fn read_line(text: Str, key: Str) -> Line {
     text,
     name,
     amount: found?.amount,
+    further_amount: if found is none { none } else { further_amount(name) },
     ingredient: main?.ingredient,
     others: mentions.filter(mention => mention != main).map(mention => mention.ingredient),
-    unknown_words: unknown_words(name),
+    unknown_words: unknown_words(without_bracket(name, is_temperature)),
     is_on_the_side: is_on_the_side(tokens),
     is_for_brushing: says_brushing(tokens),
   }
@@ -103,14 +106,49 @@ const separators = ascii_set(" ,:-(")
 fn without(text: Str, tokens: [Token], place: PlacedAmount) -> Text {
   before = text[..tokens[place.start].start].trim_end_chars(separators)
   after = text[tokens[place.end - 1].end..].trim_prefix(")")
-  without_second_amount("{before}{after}".trim_chars(separators))
+  without_bracket("{before}{after}".trim_chars(separators), is_measure)
+}
+
+// Drops the first bracket, if it starts with a figure of that sort.
+fn without_bracket(name: Str, is_dropped: fn([Token], Size) -> Bool) -> Text {
+  (before, some(rest)) = name.cut('(') else return name
+  (inside, some(after)) = rest.cut(')') else return name
+  tokens = tokenize(inside)
+  start = past(tokens, 0, ["about", "approx", "approximately", "around", "roughly", "~", "."])
+  if is_dropped(tokens, start) { "{before.trim_end()}{after}" } else { name }
 }
 
 // The bracket in "1 cup milk (240 ml)" would be wrong once the milk had been adjusted.
-fn without_second_amount(name: Str) -> Text {
-  (before, some(rest)) = name.cut('(') else return name
-  (inside, some(after)) = rest.cut(')') else return name
-  if find_amount(tokenize(inside)) is none { name } else { "{before.trim_end()}{after}" }
+fn is_measure(tokens: [Token], at: Size) -> Bool {
+  read_amount(tokens, at)?.value.dimension is some(:volume | :weight)
+    and not is_temperature(tokens, at)
+}
+
+// Its words run on to the next comma or bracket.
+fn further_amount(name: Str) -> Text? {
+  tokens = tokenize(name)
+  var read_to = 0
+  for at, token in tokens {
+    if at < read_to { continue }
+    found = read_amount(tokens, at) else continue
+    read_to = found.end
+    if not is_more(tokens, at, found.end) { continue }
+    stop = tokens[at..].first_where(other => other.text is "," | ";" | "(" | ")")
+    return name[token.start..(stop?.start else name.size)].trim()
+  }
+
+  none
+}
+
+// A choice, a size and a temperature aren't more to go in. A bare number needs a word to join it
+// on.
+fn is_more(tokens: [Token], at: Size, end: Size) -> Bool {
+  before = text_at(tokens, at - 1)
+  is_size = text_at(tokens, end) is "each" | "-" | "inch" | "cm" | "min" | "minutes"
+  if before is "or" | "into" or is_size or is_temperature(tokens, at) { return false }
+  is_measure(tokens, at)
+    or before is "plus" | "+" | "and" | "&" | "less" | "minus"
+    or (before is "," | ";" | "with" and not tokens[at].is_word())
 }
 
 // A line is about the first thing that it names. Where names run together, the last one says what

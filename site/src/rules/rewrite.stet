@@ -367,12 +367,13 @@ fn scaled(portion: Portion, line: Line, units: Units) -> Quantity {
   :measured(nearest(original * portion.per_cup / cup, portion.ingredient, units))
 }
 
-// A line is only changed if the page is sure what it is, and that it goes in the mixture. With
-// meatballs or fritters, the oil is for the pan and the stock for the sauce.
+// A line is only changed if the page is sure what it is and how much, and that it goes in the
+// mixture. With meatballs or fritters, the oil is for the pan and the stock for the sauce.
 fn standing_of(line: Line, dish: Dish?, avoided: [Food]) -> Standing {
   if line.is_on_the_side or (dish == :patties and line.ingredient?.kind is not some(:milk | :egg)) {
     return :set_aside
   }
 
-  if line.is_understood() and line.stowaways(avoided).is_empty() { :adjustable } else { :fixed }
+  is_sure = line.is_understood() and line.further_amount is none
+  if is_sure and line.stowaways(avoided).is_empty() { :adjustable } else { :fixed }
 }

@@ -56,7 +56,8 @@ pub fn warning(line: Line, avoided: [Food]) -> Text? {
   // One that's replaced goes without just when nothing else goes with it, known or not.
   spec names_one_kind = every other in line.others { other.kind == line.ingredient?.kind }
   claim if line.needs_replacing(avoided) {
-    (result is none) == (line.unknown_words.is_empty() and names_one_kind)
+    (result is none)
+      == (line.unknown_words.is_empty() and names_one_kind and line.further_amount is none)
   }
 
   if line.needs_replacing(avoided) and line.ingredient is some(ingredient) {
@@ -86,6 +87,10 @@ fn warning_if_replaced(line: Line, ingredient: Ingredient) -> Text? {
   dropped = line.others.filter(other => other.kind != ingredient.kind)
   if not dropped.is_empty() {
     return "This whole line is replaced, though it also names {labels(dropped)}. If that's a separate ingredient, give it a line of its own."
+  }
+
+  if line.further_amount is some(words) {
+    return "The replacement doesn't count “{words}”. If that's more to go in, give it a line of its own."
   }
 
   if line.is_understood() { return none }

@@ -33,6 +33,12 @@ test "an ordinary line is replaced without a warning" {
     "1 cup semi-sweet chocolate chips",
     "2 cups shredded sharp cheddar cheese",
     "more butter for the pan",
+    "1 cup warm (110°F) milk",
+    "1 cup milk (45 C)",
+    "2 eggs (about 50 g each), beaten with a fork",
+    "1/2 cup butter, cut into 1 oz pieces",
+    "1/2 cup butter, 1/2-inch cubes",
+    "1 cup butter, or 1 1/4 cups margarine",
   )
 
   expect warning(read_line(line, ""), [:egg, :dairy]) is none
