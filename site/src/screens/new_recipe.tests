@@ -570,3 +570,16 @@ test "an adjusted line has one amount, and keeps its temperature" {
   tab = at_recipe("4 eggs\n{line}", stirred_into_cake, ["ground flaxseed"])
   expect tab.texts(css(".entry")).last() == shown
 }
+
+test "cream that a cake is served with doesn't change the cake" {
+  tab = at_recipe(
+    "1/2 cup oil\n1 cup water\n2 cups flour\n1 cup cream, to serve",
+    stirred_into_cake,
+    ["canned coconut milk"],
+  )
+
+  expect tab.texts(css(".entry"))
+    == ["1/2 cup oil", "1 cup water", "2 cups flour", "1 cup canned coconut milk"]
+  expect tab.texts(css(".tip")) == ["This goes on at the end. Shake the can well."]
+  expect tab.count(css(".tally")) == 0
+}
