@@ -107,3 +107,28 @@ test "what's brushed on is a glaze in any dish, and the mixture is as it would b
   expect done.replacements[2]?.task.jobs == [:brown] and measured(done).has("¼ cup soy milk")
   expect done.tallies.map(grams) == rewritten(mixture, dish, cupboard)[0].tallies.map(grams)
 }
+
+table Serving | words: Str {
+  to_serve    | ", to serve"
+  serving     | " for serving"
+  garnish     | " (for garnish)"
+  drizzling   | ", for drizzling"
+  topping     | " for topping"
+  dipping     | ", for dipping"
+}
+
+data Served { serving: Serving, dish: Dish, handling: Handling, owns: [Bool; 128] }
+
+test "whatever is served with a dish, the mixture is as it would be without it" (drawn: Served) {
+  mixture = "2 eggs\n1/2 cup water\n1/4 cup oil"
+  cupboard = holding(Ingredient.all.filter(one => drawn.owns[Int(one)]))
+  alone = rewritten(mixture, drawn.dish, cupboard)[0]
+  for name in ["milk", "buttermilk", "cream", "yogurt", "butter", "egg yolk", "oat milk"] {
+    recipe = read_recipe("{mixture}\n1 cup {name}{drawn.serving.words}")
+    var answers = answers_for(recipe, drawn.dish)
+    answers.handlings[recipe.lines()[3].key] = drawn.handling
+    done = rewrite(recipe, answers, cupboard)[0]
+    expect (name, done.items.filter(item => item.line != some(3))) == (name, alone.items)
+    expect done.tallies.map(grams) == alone.tallies.map(grams)
+  }
+}
