@@ -53,4 +53,13 @@ pub table Role      | is_mixed_in: Bool {
 
 // What one line does in its recipe. `reason` explains that to the cook, and `suits_fruit` is true
 // in a sweet batter, where a banana wouldn't be out of place.
-pub data Task { role: Role, jobs: List<Job>, reason: Text, suits_fruit: Bool = false }
+pub data Task {
+  role: Role,
+  jobs: List<Job>,
+  reason: Text,
+  suits_fruit: Bool = false,
+  // Cream that's poured over a cake has the role of any cream, but isn't in the batter.
+  is_for_serving: Bool = false,
+}
+
+pub fn Task.is_mixed_in(self) -> Bool { @role.is_mixed_in and not @is_for_serving }

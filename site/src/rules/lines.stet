@@ -27,6 +27,7 @@ pub data Line {
   // It's for greasing, frying or serving, so it isn't part of the mixture.
   is_on_the_side: Bool,
   is_for_brushing: Bool,
+  is_for_serving: Bool,
   is_corrected: Bool = false,
 }
 
@@ -49,6 +50,7 @@ pub fn read_line(text: Str, key: Str) -> Line {
     unknown_words: unknown_words(without_bracket(name, is_temperature)),
     is_on_the_side: is_on_the_side(tokens),
     is_for_brushing: says_brushing(tokens),
+    is_for_serving: says_serving(tokenize(name)),
   }
 }
 
@@ -209,3 +211,20 @@ pub fn says_brushing(tokens: [Token]) -> Bool {
 
   false
 }
+
+// All of it has to be for that, which isn't so in "1 cup cream (save some for serving)".
+fn says_serving(name: [Token]) -> Bool {
+  at = name.find_where(token => token.text is "for" | "to") else return false
+  remark = name[..at].find_where(token => token.text is "," | "(" | "plus" | "+") else at
+  is_shared = name[remark..at].any(token => sharing_words.has(token.text))
+    or any place in remark..at { read_amount(name, place) is not none }
+  serving_words.has(text_at(name, at + 1)) and not is_shared
+}
+
+const serving_words: List<Text> = [
+  "serve", "serving", "garnish", "garnishing", "drizzle", "drizzling", "top", "topping", "dipping",
+]
+
+const sharing_words: List<Text> = [
+  "plus", "+", "more", "extra", "some", "little", "rest", "divided", "save", "reserve",
+]

@@ -45,3 +45,17 @@ test "what's for the pan or the table is on the side" {
   expect line(each("2 tbsp oil, for frying", "1 cup milk, to serve")).is_on_the_side
   expect not line("1 cup milk, warmed to 110F").is_on_the_side
 }
+
+test "a line is only for serving if all of it is" {
+  whole = each("1 cup cream, whipped, to serve", "more milk for serving", "half-and-half, to serve")
+  expect line(whole).is_for_serving
+  part = each(
+    "1 cup cream (save some for serving)",
+    "1 cup cream, 2 tbsp for drizzling",
+    "1 cup butter, half for topping",
+    "1 cup milk for the batter and for serving",
+    "1 cup milk plus a splash to serve",
+  )
+
+  expect not line(part).is_for_serving
+}

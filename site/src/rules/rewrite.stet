@@ -51,7 +51,7 @@ pub fn rewrite(recipe: Recipe, answers: Answers, cupboard: Cupboard) -> List<Rew
 
 pub fn RewrittenPart.has_new_mixture(self) -> Bool {
   is_measured = @tallies.any(tally => tally.original > 0)
-  is_measured and @replacements.any(replacement => replacement?.task.role.is_mixed_in == true)
+  is_measured and @replacements.any(replacement => replacement?.task.is_mixed_in() == true)
 }
 
 // Nothing in the new recipe contains an avoided food, and each thing is either in the cupboard or
@@ -312,7 +312,7 @@ fn before_and_after(
     }
 
     if replacements[at] is some(done) {
-      standing: Standing = if done.task.role.is_mixed_in { :fixed } else { :set_aside }
+      standing: Standing = if done.task.is_mixed_in() { :fixed } else { :set_aside }
       before.push(Item { line: at, ingredient, quantity, standing })
       after.append(items_for(done, line, at, units))
     } else {
@@ -343,7 +343,7 @@ fn items_for(done: Replacement, line: Line, at: Size, units: Units) -> List<Item
   for index, swap in done.plan.swaps {
     invariant are_portions(items, done.plan.swaps[..index], line, [])
 
-    standing: Standing = if not done.task.role.is_mixed_in {
+    standing: Standing = if not done.task.is_mixed_in() {
       :set_aside
     } else if swap.portions.size == 1 {
       :adjustable

@@ -171,7 +171,8 @@ fn correction_note(line: Line) -> Text? {
 fn replaced_row(line: Line, replacement: Replacement, items: [Item]) -> Row {
   claim shows_swaps(result, line, replacement, items)
 
-  tips = [purpose(replacement.task.role)] + replacement.plan.swaps.map(swap => swap.how)
+  tips = [purpose(replacement.task.role, replacement.task.is_for_serving)]
+    + replacement.plan.swaps.map(swap => swap.how)
   Row {
     change: if items.is_empty() { :left_out } else { :replaced },
     entries: items.map(entry),
@@ -181,12 +182,13 @@ fn replaced_row(line: Line, replacement: Replacement, items: [Item]) -> Row {
 }
 
 // The words that said so were on the line that's been struck out.
-table purpose(role: Role) -> Text {
-  :glaze         => "This is for brushing on top."
-  :coating       => "This is for dipping."
-  :pan_fat       => "This is for the pan."
-  :finishing_fat => "This goes on at the end."
-  _              => ""
+table purpose(role: Role, is_for_serving: Bool) -> Text {
+  :glaze         | _     => "This is for brushing on top."
+  :coating       | _     => "This is for dipping."
+  :pan_fat       | _     => "This is for the pan."
+  :finishing_fat | _     => "This goes on at the end."
+  _              | true  => "This isn't part of the mixture."
+  _              | false => ""
 }
 
 fn entry(item: Item) -> Entry {

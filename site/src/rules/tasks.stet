@@ -15,7 +15,11 @@ pub fn task_of(line: Line, part: Part, answers: Answers) -> Task? {
 
   dish = try answers.dish(part)
   found = work_out(try line.ingredient, try answers.handling(line, dish), dish, part)
-  Task { ..found, suits_fruit: dish is :cake | :cookies | :griddle and part.has_kind(:sweetener) }
+  Task {
+    ..found,
+    suits_fruit: dish is :cake | :cookies | :griddle and part.has_kind(:sweetener),
+    is_for_serving: line.is_for_serving,
+  }
 }
 
 pub fn unknown_task() -> Task {

@@ -580,6 +580,6 @@ test "cream that a cake is served with doesn't change the cake" {
 
   expect tab.texts(css(".entry"))
     == ["1/2 cup oil", "1 cup water", "2 cups flour", "1 cup canned coconut milk"]
-  expect tab.texts(css(".tip")) == ["This goes on at the end. Shake the can well."]
+  expect tab.texts(css(".tip")) == ["This isn't part of the mixture. Shake the can well."]
   expect tab.count(css(".tally")) == 0
 }
