@@ -202,3 +202,8 @@ test "what she says of one food isn't said of another on the same line" {
   tab.press("enter")
   expect tab.texts(css(".avoided .text")) == [second]
 }
+
+test "a line that lists an ingredient isn't lost as a heading" {
+  line = each("For the glaze ½ cup milk", "For the top a little butter", "For the pan - butter")
+  expect at_editor("2 cups flour\n{line}", "").texts(css(".avoided .text")) == [line]
+}
