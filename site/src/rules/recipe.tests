@@ -280,3 +280,30 @@ test "a range is still read as its lower end" {
   )
   expect volume_of_first("{range} ricotta") == volume_of_first("{low} ricotta")
 }
+
+test "a food with an amount is a line, whatever introduces it, and a food with none may head a part" {
+  (food, rest) = (each("butter", "egg", "pastry"), each("", "\n1 cup sugar"))
+  for amount in [
+    "1/2 cup", "½ cup", "¾", "two", "an ounce of", "a little", "some", "half a cup of",
+  ] {
+    for opening in [
+      "For the top ", "For the top, ", "For the top - ", "For the top: ", "For the top (",
+    ] {
+      list = "2 cups flour\n{opening}{amount} {food}{rest}"
+      expect (list, read_recipe(list).lines().get(1)?.needs_replacing([:egg, :dairy]))
+        == (list, some(true))
+    }
+  }
+
+  expect outline("{each("½ cup", "1/2 cup")} {food}:").size == 1
+  for heading in [
+    "For the {food}",
+    "For the {food} layer",
+    "For the no-bake {food} base",
+    "For the 9-inch {food} base:",
+    "A quick {food} sauce:",
+    "For the {food} (makes two)",
+  ] {
+    expect outline("{heading}\n1 cup sugar") == ["{heading.trim_suffix(":")}: 1 cup sugar"]
+  }
+}
