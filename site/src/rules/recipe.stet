@@ -6,7 +6,8 @@ import ./lines { Line, read_line, says_brushing }
 import ./measures { Units }
 import ./mentions { find_mentions }
 import ./naming { is_more_of }
-import ./tokens { text_at, tokenize }
+import ./numbers { read_fraction }
+import ./tokens { Token, text_at, tokenize }
 import ./uses { as_use_of, is_plus, second_uses, uses_in }
 
 // Each part is cooked in its own way and balanced by itself. The first may have no heading.
@@ -101,14 +102,30 @@ pub fn without_bullet(written: Str) -> Str {
 fn cut_heading(line: Str) -> (Str?, Str) {
   lower = line.lower_ascii()
   if lower is "ingredients" | "ingredients:" { return (none, "") }
-  if line.bytes.first() is some('0'..='9') { return (none, line) }
+  tokens = tokenize(line)
+  starts_with_figure = line.bytes.first() is some('0'..='9') or read_fraction(tokens, 0)?.end == 1
+  if starts_with_figure { return (none, line) }
   (before, after) = line.cut(':')
   is_heading = match after {
     some(rest) => rest.is_blank() or lower.starts_with("for ")
-    none => lower.starts_with("for the ") and not line.bytes.any(byte => byte is '0'..='9' | ',')
+    none => lower.starts_with("for the ")
+      and not line.bytes.any(byte => byte is '0'..='9' | ',')
+      and not lists_food(line, tokens)
   }
 
   if is_heading { (before.trim(), (after else "").trim()) } else { (none, line) }
+}
+
+// An amount or a dash comes before a food in "For the top a little butter" and "For the pan -
+// butter".
+fn lists_food(line: Str, tokens: [Token]) -> Bool {
+  food = find_mentions(tokens).last() else return false
+  for at, token in tokens[..food.first] {
+    is_dash = token.text == "-" and line[..token.start].ends_with(" ")
+    if is_dash or token.text is "a" | "some" or read_amount(tokens, at) is not none { return true }
+  }
+
+  false
 }
 
 // "2 eggs plus 1 yolk" is two lines, but "1 cup buttermilk, or 1 cup milk plus 1 tbsp vinegar" is
