@@ -56,3 +56,9 @@ test "a double click on Yes answers one question" {
   tab.double_click("Yes, I do")
   expect tab.texts(css("h1")) == ["Do you have any baking powder?"]
 }
+
+test "cooking spray isn't taken for a bottle of oil" {
+  tab = at_cupboard("1 cup butter\ncooking spray", ["Baked until it rises", "Melted or stirred in"])
+  expect own_only(tab, []).has("vegetable oil")
+  expect tab.texts(css(".job")) == ["Enriches lost", "Flavors lost"]
+}
