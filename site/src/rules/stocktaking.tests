@@ -1,6 +1,7 @@
 import ./cooking { Dish, Handling }
 import ./helpers { answers_for, holding }
 import ./jobs { Role }
+import ./mentions { names_of }
 import ./recipe { read_recipe }
 
 // Answers every question truthfully, and returns what was asked with the cupboard that it ends on.
@@ -109,6 +110,23 @@ test "a replaced line becomes exactly its swaps' portions, and none is cut by mu
 test "peanut oil in a recipe isn't taken to mean that she has vegetable oil" {
   expect cupboard_for(read_recipe("1 tbsp oil"), [:peanuts], Map()).has(:oil)
   expect not cupboard_for(read_recipe("1 tbsp peanut oil"), [:peanuts], Map()).has(:oil)
+}
+
+// Written out by hand, so that a name that's added to the table has to be thought about.
+const staple_names: List<Text> = [
+  "milk", "sweet milk", "skim milk", "skimmed milk", "nonfat milk", "fat free milk", "vinegar",
+  "vegetable oil", "oil", "canola", "rapeseed oil", "sunflower oil", "olive oil", "flour",
+  "all purpose flour", "bread flour", "cake flour", "pastry flour", "wheat flour", "cornstarch",
+  "cornflour", "corn starch", "sugar", "icing sugar", "baking soda", "bicarbonate of soda",
+  "bicarbonate", "bicarb", "soda", "baking powder", "self-rising flour", "self raising flour",
+  "gluten-free flour blend", "gluten free flour", "soy milk", "soya milk", "soymilk", "oat milk",
+  "almond milk", "rice milk",
+]
+
+test "she's only taken to have a staple under a name that does mean it" {
+  assumed = Ingredient.all.flat_map(names_of)
+    .filter(name => not cupboard_for(read_recipe("1 tbsp {name}"), [], Map()).stock.is_empty())
+  expect assumed == staple_names
 }
 
 test "her no stands, even for a staple that the recipe has" {
