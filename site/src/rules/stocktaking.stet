@@ -11,9 +11,12 @@ import ./ingredients { Ingredient }
 import ./jobs { Job, Task }
 import ./lines { Line }
 import ./mixtures { is_allowed }
+import ./naming { naming_of }
 import ./plans { choose, no_plan_loses_fewer }
 import ./recipe { Recipe }
 import ./rewrite { RewrittenPart, has_every_portion, rewrite }
+import ./tokens { tokenize }
+import ./vocabulary { look_alikes }
 
 pub data Question { ingredient: Ingredient, purpose: Purpose }
 
@@ -40,6 +43,7 @@ pub fn cupboard_for(recipe: Recipe, avoided: List<Food>, stock: Map<Ingredient, 
     if is_staple(ingredient)
         and line.is_understood()
         and line.others.is_empty()
+        and not names_look_alike(line)
         and not known.has(ingredient) {
       known[ingredient] = true
     }
@@ -50,7 +54,15 @@ pub fn cupboard_for(recipe: Recipe, avoided: List<Food>, stock: Map<Ingredient, 
 
 spec fn is_plainly_staple(line: Line, ingredient: Ingredient) -> Bool {
   names_nothing_else = line.others.is_empty() and line.unknown_words.is_empty()
-  line.ingredient == ingredient and is_staple(ingredient) and names_nothing_else
+  line.ingredient == ingredient
+    and is_staple(ingredient)
+    and names_nothing_else
+    and not names_look_alike(line)
+}
+
+fn names_look_alike(line: Line) -> Bool {
+  naming = naming_of(line)
+  not line.is_corrected and look_alikes.any(name => naming.has(tokenize(name)))
 }
 
 fn is_staple(ingredient: Ingredient) -> Bool {

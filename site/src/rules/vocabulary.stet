@@ -128,6 +128,11 @@ pub table other_names(ingredient: Ingredient) -> Str {
   _                    => ""
 }
 
+// These are filed under a staple, but having one isn't having that staple.
+pub const look_alikes: List<Text> = [
+  "cooking spray", "balsamic", "goat milk", "cashew milk", "nut milk",
+]
+
 // Words that can stand beside an ingredient's name without adding anything to it.
 pub const plain_words = """
   a an and of or the some few little more extra about plus optional such as x
