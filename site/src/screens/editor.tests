@@ -207,3 +207,9 @@ test "a line that lists an ingredient isn't lost as a heading" {
   line = each("For the glaze ½ cup milk", "For the top a little butter", "For the pan - butter")
   expect at_editor("2 cups flour\n{line}", "").texts(css(".avoided .text")) == [line]
 }
+
+test "fresh spaghetti and peanut butter cups don't pass as known and safe" {
+  tab = at_editor("500 g fresh spaghetti\n12 peanut butter cups", "")
+  expect tab.texts(css(".avoided .text")) == ["500 g fresh spaghetti"]
+  expect tab.texts(css(".caution")) == ["The table doesn't know “cups”, so check its label."]
+}
