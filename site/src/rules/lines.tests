@@ -1,3 +1,5 @@
+import ./mentions { names_of }
+
 fn line(text: Str) -> Line { read_line(text, "") }
 
 test "a line has an amount, a name and an ingredient" {
@@ -58,4 +60,20 @@ test "a line is only for serving if all of it is" {
   )
 
   expect not line(part).is_for_serving
+}
+
+test "any pasta is egg pasta just when it's said to be fresh" {
+  for name in names_of(:pasta) {
+    for fresh in ["fresh {name}", "Fresh thin {name}", "fresh or dried {name}", "{name} (fresh)"] {
+      expect (fresh, line("1 lb {fresh}").ingredient) == (fresh, some(Ingredient.egg_pasta))
+    }
+
+    for dried in ["{name}", "{name}, freshly cooked", "{name}, tossed with fresh basil"] {
+      expect (dried, line("1 lb {dried}").ingredient) == (dried, some(Ingredient.pasta))
+    }
+  }
+}
+
+test "cups of anything, after its name, are something else" (ingredient: Ingredient) {
+  expect not line("12 {ingredient.label} cups").is_understood()
 }
