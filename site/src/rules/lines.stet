@@ -45,7 +45,7 @@ pub fn read_line(text: Str, key: Str) -> Line {
     name,
     amount: found?.amount,
     further_amount: if found is none { none } else { further_amount(name) },
-    ingredient: main?.ingredient,
+    ingredient: main.map(named => meant_by(named, tokens, mentions)),
     others: mentions.filter(mention => mention != main).map(mention => mention.ingredient),
     unknown_words: unknown_words(without_bracket(name, is_temperature)),
     is_on_the_side: is_on_the_side(tokens),
@@ -166,6 +166,13 @@ pub fn main_mention(tokens: [Token], mentions: [Mention]) -> Mention? {
   }
 
   main
+}
+
+// "Fresh" adds nothing to most names, but fresh spaghetti has egg in it.
+fn meant_by(main: Mention, tokens: [Token], mentions: [Mention]) -> Ingredient {
+  fresh = tokens.find_where(token => token.text == "fresh") else return main.ingredient
+  is_said_of_it = fresh < main.first or mentions.all(other => other.first < fresh)
+  if main.ingredient == :pasta and is_said_of_it { :egg_pasta } else { main.ingredient }
 }
 
 pub fn is_adjective(token: Token) -> Bool {

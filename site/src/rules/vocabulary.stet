@@ -147,5 +147,5 @@ pub const plain_words = """
   neutral cooking baking instant active quick old fashioned greek natural sharp mature heavy blue
   italian flat baby spring russet wholemeal elbow extract essence powder paste puree zest juice rind
   peel leaf leaves sprig stalk rib head bunch handful knob splash pinch slice piece chunk crumb flake
-  stick sheet can tin package packet envelope jar breast thigh fillet chop mince cup s
+  stick sheet can tin package packet envelope jar breast thigh fillet chop mince s
   """
