@@ -578,3 +578,7 @@ test "a mark doesn't take in a word that belongs to the next amount" {
     :checked,
   ) == "Add butter (the one you checked) the flax egg (in place of about 2 eggs) at a time"
 }
+
+test "a kept line's name may start with an accent" {
+  expect corrected_step("Milk goes in.", "1 cup Álmond milk", none) == "Álmond milk goes in."
+}
