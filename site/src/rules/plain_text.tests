@@ -144,3 +144,28 @@ test "an adjusted line keeps every word but its amount, and no other measure sta
   expect (row.change == :adjusted) == (name is not none) and row.warning is none
   expect row.entries[0].name == (name else "1 cup water{remark}")
 }
+
+const scraps: List<Text> = [
+  "1", "½", "999999", "0.001", "a", "one", "half", "quarter", "cup", "c.", "oz", "kg", "can", "x",
+  "each", "of", "the", "about", "warm", "fresh", "Eggs", "yolk", "Milk", "Álmond milk", "ōat milk",
+  "cheddar", "Butter", "cream", "water", "cake", "Stork", "plus", "more", "for", "to", "serve",
+  "or", "and", "with", "(", ")", ",", ".", ":", "-", "°", "é", "\u{301}", "\n", "\n",
+]
+
+data Jumble { list: [u8; 10], method: [u8; 10], first_is: Ingredient?, owns: [Bool; 128] }
+
+test "any jumble of a list and a method comes out as a recipe" (drawn: Jumble) {
+  words = drawn.method.map(pick => scraps[pick % scraps.size]).join(" ")
+  var card = Card {
+    ingredients: drawn.list.map(pick => scraps[pick % scraps.size]).join(" "),
+    method: "{words}\nMilk, Butter, Eggs.",
+  }
+
+  if (card.recipe().lines().first(), drawn.first_is) is (some(line), some(ingredient)) {
+    card.corrections[line.correction_key] = ingredient
+  }
+
+  cupboard = holding(Ingredient.all.filter(one => drawn.owns[Int(one)]))
+  parts = rewrite(card.recipe(), answers_for(card.recipe(), :cake), cupboard)
+  expect plain_text(card, parts, cupboard).contains("\nMethod\n1. ")
+}
