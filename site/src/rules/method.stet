@@ -283,7 +283,8 @@ fn starts_clause(tokens: [Token], at: Size) -> Bool {
 fn cased_like(model: Str, words: Str) -> Text {
   claim is_spelled(result, words)
 
-  if model.get(0) is some('A'..='Z') { "{words[..1].upper_ascii()}{words[1..]}" } else { "{words}" }
+  if model.get(0) is not some('A'..='Z') or words.get(0) is not some('a'..='z') { return words }
+  "{words[..1].upper_ascii()}{words[1..]}"
 }
 
 // A step as plain text, for copying.
