@@ -583,3 +583,10 @@ test "cream that a cake is served with doesn't change the cake" {
   expect tab.texts(css(".tip")) == ["This isn't part of the mixture. Shake the can well."]
   expect tab.count(css(".tally")) == 0
 }
+
+test "a step doesn't go on asking for a brand that she has said is margarine" {
+  tab = at_editor("100 g Stork\n200 g flour", "Melt 100 g Stork.\nAdd the flour.")
+  correct(tab, "100 g Stork", :margarine)
+  finish_interview(tab, ["Baked until it rises", "Melted or stirred in"], ["vegetable oil"])
+  expect steps(tab) == ["Melt 100 g Stork (check the list).", "Add the flour."]
+}
