@@ -582,3 +582,36 @@ test "a mark doesn't take in a word that belongs to the next amount" {
 test "a kept line's name may start with an accent" {
   expect corrected_step("Milk goes in.", "1 cup Álmond milk", none) == "Álmond milk goes in."
 }
+
+test "whatever she has corrected a line to, her word for it is marked just when it isn't kept" (
+  meant: Ingredient,
+  wording: Wording,
+) {
+  (line, word) = each(
+    ("100 g Stork", "stork"),
+    ("1 box Bisquick", "Bisquick"),
+    ("1 cup béchamel", "bechamel"),
+    ("2 cups chicken gravy", "gravy"),
+    ("1 cup chicken stock", "stock"),
+    ("Stork, for the cake tin", "Stork"),
+  )
+
+  mark = if is_allowed(meant, [:egg, :dairy]) { "" } else { " (check the list)" }
+  step = "Add the {wording.before}{word}{wording.after}."
+  expect corrected_step(step, "{line}{wording.after}", meant)
+    == "Add the {wording.before}{word}{mark}{wording.after}."
+}
+
+test "her word for a line is marked among other edits, but not where it may be a verb" {
+  (line, step, becomes) = each(
+    ("baking spread", "Spread on the spread.", "Spread on the spread (check the list)."),
+    (
+      "Stork\n2 eggs",
+      "Stork, eggs, Stork.",
+      "Stork (check the list), flax egg, Stork (check the list).",
+    ),
+    ("butter mix", "Then mix in the butter.", "Then mix in the vegetable oil."),
+  )
+
+  expect corrected_step(step, "100 g {line}", :margarine) == becomes
+}
