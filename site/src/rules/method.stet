@@ -47,7 +47,30 @@ fn rewrite_step(step: Str, sources: [Source], avoided: [Food]) -> List<Piece> {
     edits.push(change)
   }
 
-  edited(step, edits)
+  marks = marks_for_her_words(step, tokens, sources, avoided)
+    .filter(mark => not edits.any(made => made.start < mark.start <= made.end))
+  edited(step, (edits + marks).sorted_by(change => (change.start, change.end)))
+}
+
+// Only she knows that Stork is margarine, so once that's replaced, her word for it gets a mark. It
+// isn't renamed, since a word such as "spread" may mean something else.
+fn marks_for_her_words(
+  step: Str,
+  tokens: [Token],
+  sources: [Source],
+  avoided: [Food],
+) -> List<Edit> {
+  words = sources.filter_map(source => source.her_word(avoided))
+  var marks = List<Edit>()
+  for at, token in tokens {
+    word = words.first_where(one => spelling(tokenize(one)) == spelling([token])) else continue
+    may_be_verb = word[0] is not 'A'..='Z' and opens_sentence(step, tokens, at)
+    if not may_be_verb {
+      marks.push(marked(token.end, token.end, :plain(""), "(check the list)"))
+    }
+  }
+
+  marks
 }
 
 // "Cheddar cheese" and "canola oil" each name one thing twice.

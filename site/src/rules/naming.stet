@@ -16,14 +16,24 @@ pub data Naming {
   goes_on: Bool,
   // This is the spelling of the line without its amount or a remark, with a space at each end.
   words: Text,
+  // This is the name's last telling word as she wrote it, as "Bisquick" is of "box Bisquick".
+  last_word: Text?,
 }
 
 pub fn naming_of(line: Line) -> Naming {
   all = tokenize(line.name)
   tokens = all[..remark_start(all)]
   words = " {spelling(tokens)} "
-  main = main_mention(tokens, find_mentions(tokens))
-    else return Naming { read_as: none, name: "", is_special: false, goes_on: false, words }
+  last_word = last_telling_word(tokens).map(word => "{line.name[word.start..word.end]}")
+  main = main_mention(tokens, find_mentions(tokens)) else return Naming {
+    read_as: none,
+    name: "",
+    is_special: false,
+    goes_on: false,
+    words,
+    last_word,
+  }
+
   name = line.name[tokens[main.first].start..tokens[main.last].end].lower_ascii()
   is_special = tokens[..main.first].any(token => token.is_word() and not is_plain_word(token))
   Naming {
@@ -32,7 +42,19 @@ pub fn naming_of(line: Line) -> Naming {
     is_special,
     goes_on: word_after(tokens, main) is not none,
     words,
+    last_word,
   }
+}
+
+// What follows a comma or a bracket says how to prepare a thing.
+fn last_telling_word(tokens: [Token]) -> Token? {
+  var last: Token? = none
+  for token in tokens {
+    if last is not none and token.text is "," | "(" { break }
+    if token.is_word() and not is_plain_word(token) { last = token }
+  }
+
+  last
 }
 
 // "Plus extra cheese" is more of her cheddar, but "plus extra feta" isn't, though the table has the

@@ -2,10 +2,12 @@
 
 import ./amounts { Amount }
 import ./balance { Item }
+import ./foods { Food }
 import ./ingredients { Ingredient }
 import ./lines { Line }
 import ./measures { Measure, Units, Volume }
 import ./mentions { find_mentions }
+import ./mixtures { is_allowed }
 import ./naming { Naming, naming_of }
 import ./plans { Plan }
 import ./rewrite { RewrittenPart }
@@ -101,6 +103,16 @@ pub fn sources_meant(
 // What a step calls the line if it's kept.
 pub fn Source.name(self) -> Text {
   if @line.is_corrected or @naming.read_as != @listed { @listed.label } else { @naming.name }
+}
+
+// What she calls a line that isn't kept, where only her correction says that it's an avoided food.
+pub fn Source.her_word(self, avoided: [Food]) -> Text? {
+  names_avoided = @naming.read_as is some(named) and not is_allowed(named, avoided)
+  if @line.is_corrected and @plan is not none and not names_avoided {
+    @naming.last_word
+  } else {
+    none
+  }
 }
 
 // It was replaced, or adjusted for balance.
