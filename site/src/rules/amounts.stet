@@ -65,8 +65,13 @@ pub fn read_amount(tokens: [Token], at: Size) -> Read<Amount>? {
 // Reads a number and its unit, if it has one.
 fn read_simple(tokens: [Token], at: Size) -> Read<Amount>? {
   number = try numbers.read_number(tokens, at)
-  one = read_unit(tokens, number.end)
-    else return Read { value: Amount { size: number.value, dimension: :count }, end: number.end }
+  one = read_unit(tokens, number.end) else {
+    // "A third egg" is a whole one.
+    words = (text_at(tokens, at), text_at(tokens, at + 1), text_at(tokens, at + 2))
+    count = if words.0 == "a" and words.1 == "third" and words.2 != "of" { 1000 } else { number.value }
+    return Read { value: Amount { size: count, dimension: :count }, end: number.end }
+  }
+
   part = fraction_after_unit(tokens, one.end)
   size = one.value.size * (number.value + (part?.value else 0)) / 1000
   if size > largest { return none }

@@ -71,6 +71,8 @@ test "weights and counts depend on the ingredient" {
   expect volume("1,000 g") == 1_000_000
   expect volume("2 (8 oz) packages") == 453_600 and volume("2 cans (8 oz each)") == 453_600
   expect volume("3 eggs", :egg) == 150_000 and volume("half an egg", :egg) == 25_000
+  expect volume("a third egg", :egg) == 50_000 and volume("a third of an egg", :egg) == 16_650
+  expect volume("a third cup") == volume("1/3 cup")
   expect volume("a dozen eggs", :egg) == 600_000
   expect volume("1 can milk", :milk) is none
 }
