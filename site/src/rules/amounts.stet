@@ -68,7 +68,12 @@ fn read_simple(tokens: [Token], at: Size) -> Read<Amount>? {
   one = read_unit(tokens, number.end) else {
     // "A third egg" is a whole one.
     words = (text_at(tokens, at), text_at(tokens, at + 1), text_at(tokens, at + 2))
-    count = if words.0 == "a" and words.1 == "third" and words.2 != "of" { 1000 } else { number.value }
+    count = if words.0 == "a" and words.1 == "third" and words.2 != "of" {
+      1000
+    } else {
+      number.value
+    }
+
     return Read { value: Amount { size: count, dimension: :count }, end: number.end }
   }
 

@@ -106,7 +106,7 @@ pub table other_names(ingredient: Ingredient) -> Str {
   :egg_free_mayonnaise => "vegan mayonnaise, vegan mayo, egg free mayo"
   :creamy_dressing     => "ranch, ranch dressing, caesar dressing"
   :plant_chocolate     => "vegan chocolate, vegan chocolate chip, dairy free chocolate chip"
-  :chocolate           => "milk chocolate, chocolate chip, hot cocoa"
+  :chocolate           => "milk chocolate, chocolate chip, milk chocolate chip, hot cocoa"
   :hazelnut_spread     => "nutella"
   :caramel             => "caramel, toffee, butterscotch, dulce de leche, fudge, buttercream"
   :custard             => "pudding, eggnog"

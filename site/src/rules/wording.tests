@@ -31,6 +31,7 @@ test "an ordinary line is replaced without a warning" {
     "1 (8 oz) package cream cheese",
     "1 cup 2% milk",
     "1 cup semi-sweet chocolate chips",
+    "1 cup milk chocolate chips",
     "2 cups shredded sharp cheddar cheese",
     "more butter for the pan",
     "1 cup warm (110°F) milk",
