@@ -8,8 +8,7 @@ import ./tokens { Read, Token, text_at }
 pub type Dimension = volume | weight | count
 
 // The size is in microliters, milligrams or thousandths of a thing. Spoons belong to neither system
-// of units, since every cook uses them.
-// `things` is any count that came with the size, in thousandths.
+// of units, since every cook uses them. `things` is the 3 of "3 (150 g)", in thousandths.
 pub data Amount { size: Volume, dimension: Dimension, units: Units? = none, things: Volume? = none }
 
 // This is 100 liters or kilograms. Anything larger is a slip of the keyboard.
@@ -66,14 +65,7 @@ pub fn read_amount(tokens: [Token], at: Size) -> Read<Amount>? {
 fn read_simple(tokens: [Token], at: Size) -> Read<Amount>? {
   number = try numbers.read_number(tokens, at)
   one = read_unit(tokens, number.end) else {
-    // "A third egg" is a whole one.
-    words = (text_at(tokens, at), text_at(tokens, at + 1), text_at(tokens, at + 2))
-    count = if words.0 == "a" and words.1 == "third" and words.2 != "of" {
-      1000
-    } else {
-      number.value
-    }
-
+    count = if is_ordinal(tokens, at) { 1000 } else { number.value }
     return Read { value: Amount { size: count, dimension: :count }, end: number.end }
   }
 
@@ -81,6 +73,13 @@ fn read_simple(tokens: [Token], at: Size) -> Read<Amount>? {
   size = one.value.size * (number.value + (part?.value else 0)) / 1000
   if size > largest { return none }
   Read { value: Amount { ..one.value, size }, end: part?.end else one.end }
+}
+
+// "A third egg" is a whole one.
+fn is_ordinal(tokens: [Token], at: Size) -> Bool {
+  text_at(tokens, at) == "a"
+    and text_at(tokens, at + 1) == "third"
+    and text_at(tokens, at + 2) != "of"
 }
 
 fn read_unit(tokens: [Token], from: Size) -> Read<Amount>? {
@@ -107,11 +106,12 @@ fn read_pack_count(tokens: [Token], at: Size) -> Read<Amount>? {
 
   // "1-1/2 lb" is one number.
   if number.value < 1000 { return none }
+  is_too_wide = number.value >= 4 * count * 1000
   next = text_at(tokens, one.end)
   is_packs = if containers.has(next) {
-    count == 1 or next.ends_with("s") or number.value >= count * 4000
+    count == 1 or next.ends_with("s") or is_too_wide
   } else {
-    one.value.dimension == :weight and number.value >= count * 4000
+    one.value.dimension == :weight and is_too_wide
   }
 
   if not is_packs { return none }

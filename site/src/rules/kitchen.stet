@@ -27,8 +27,7 @@ pub fn Card.is_blank(self) -> Bool {
   @title.is_blank() and @ingredients.is_blank() and @method.is_blank()
 }
 
-// A card that was emptied still has its answers and corrections, which mustn't pass to a new
-// recipe.
+// An emptied card still has its answers and corrections, which mustn't pass to a new recipe.
 fn Card.can_stand_for(self, new: Card) -> Bool {
   if new.is_blank() { return self == Card { ..new, id: @id } }
   @title == new.title and @ingredients == new.ingredients and @method == new.method

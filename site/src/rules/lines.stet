@@ -142,8 +142,7 @@ fn further_amount(name: Str) -> Text? {
   none
 }
 
-// A choice, a size and a temperature aren't more to go in. A bare number needs a word to join it
-// on.
+// A choice, a size or a temperature isn't more to go in, and a bare number has to be joined on.
 fn is_more(tokens: [Token], at: Size, end: Size) -> Bool {
   before = text_at(tokens, at - 1)
   is_size = text_at(tokens, end) is "each" | "-" | "inch" | "cm" | "min" | "minutes"

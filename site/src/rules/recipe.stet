@@ -23,7 +23,7 @@ pub fn read_recipe(text: Str, corrections: Map<Text, Ingredient> = Map()) -> Rec
     if heading is some(words) { parts.push(Part { heading: words, lines: [] }) }
     edit part = parts[parts.size - 1]
 
-    // A second use is whatever she has said that the first one is, unless it's corrected itself.
+    // A second use of a food is whatever she has said the first is, unless it's corrected itself.
     var correction: Ingredient? = none
     for (piece, joint) in split_line(rest) {
       key = next_key("{part.heading}/{piece}", edit times_seen)
@@ -116,8 +116,7 @@ fn cut_heading(line: Str) -> (Str?, Str) {
   if is_heading { (before.trim(), (after else "").trim()) } else { (none, line) }
 }
 
-// An amount or a dash comes before a food in "For the top a little butter" and "For the pan -
-// butter".
+// As "For the top a little butter" and "For the pan - butter" do.
 fn lists_food(line: Str, tokens: [Token]) -> Bool {
   food = find_mentions(tokens).last() else return false
   for at, token in tokens[..food.first] {

@@ -179,7 +179,7 @@ test "checking a line never checks a second use that names another food" {
   }
 }
 
-// These are all that a second use can name beside a first of the same kind.
+// The foods in each list are alike enough for one to be a second use of another.
 const alike: List<List<Text>> = [
   ["butter", "margarine", "ghee", "vegan butter"],
   ["milk", "skim milk", "soy milk"],
