@@ -23,6 +23,25 @@ To work on it, with Node 22.15 or later:
 
 Its screens have addresses such as /recipes/1, so a host should answer any path with index.html.
 
+## Open questions for the owner
+
+Each of these has been tried, and is as described today. The first three can leave egg or dairy on
+the sheet with no warning.
+
+1. **Should any unknown word on a line get a warning?** One after a comma or a bracket gets none, so
+   "broccoli, in béchamel" and "stock (contains dairy)" pass, and so does "Serve with camembert" in a
+   step. Warning of them all would flag most remarks on how to prepare a thing.
+2. **Should a correction keep the warning on a food in passing?** "Potato, mashed with milk" loses
+   it once it's corrected to vegetables. Keeping it would leave no way to quiet "egg-free pasta".
+3. **Should the table know more products?** "Fish sticks" pass as fish, and "coconut milk powder" as
+   coconut milk, though they often have egg or casein. That's for a dietitian to say.
+4. **Should an amount after a name in a step be marked?** "Add the cheese (2 cups)" becomes "Add the
+   nutritional yeast (2 cups)", which is three times too much.
+5. **Should a dish's or a tool's name be left alone?** With graham crackers left out, a step says
+   "Chill the cake (leave this out)", and "a butter knife" is taken for butter.
+6. **Should a weight stay a weight in a recipe that uses cups?** Its pasta, cheese and chocolate are
+   replaced by the cup, which is awkward for noodles.
+
 ## The rules that it keeps
 
 ### Proved
@@ -54,7 +73,9 @@ panics. They reach as far as the rows, losses and steps that a screen is given t
 - **The new list has a row for every line, and for each thing that's added.** A kept line is word
   for word as it was read, an adjusted one has its new amount, and a replaced one has each of its
   ingredients with its amount, and how to prepare them. A line that's read as an avoided ingredient
-  is never shown as kept. A kept line that names one in passing, or isn't understood, has a warning.
+  is never shown as kept. A kept line that names one in passing, or isn't understood, has a warning,
+  unless you've corrected it. So has a replaced line with an unknown word in its name, another kind
+  of food or a further amount. Finding those words, foods and amounts is only tested.
 - **A kept or adjusted line that you've corrected says so,** as in "You've said that this is soy
   milk." A checked line has its warning instead, and no other row has such a note. That your
   correction reaches its line, and a second use of it, is only tested.
@@ -76,6 +97,8 @@ panics. They reach as far as the rows, losses and steps that a screen is given t
   questions on cooking stop just when every avoided line has its answers.
 - **The correction box's matches come best first,** none that fits is missed, and "something whose
   label I've checked" is always among its choices. How well a name fits is only tested.
+- **A new recipe starts with no answers or corrections,** and one that's put back has all of its
+  own. That the buttons call those two functions is only tested.
 
 ### Only tested
 
@@ -85,9 +108,11 @@ Besides what's named above:
   knows for an avoided food is tried as a line, in passing on a line, and in a step.
 - That typing a name finds its ingredient first, which is tried for every name that the page knows.
   That Enter takes that one, and picks nothing when there's no match.
+- That your own word for a corrected line is marked in a step.
 - That the table has eggs and dairy in the right ingredients, and that the catalog's proportions are
   of a sensible size.
-- Which answers you're offered on how a line goes in, and that a glaze stays out of the balance.
+- Which answers you're offered on how a line goes in, and that a glaze or what's for serving stays
+  out of the balance.
 - That balancing makes the changes that it should, and that the page says if it falls well short.
 - That buying what a loss suggests would get its job back.
 - All that the screens draw, the copied text, and saving your answers. The last screen and the copy
@@ -101,6 +126,19 @@ no kitchen has tried them, and brands differ, so read your labels. The page show
 It reads English, and can only avoid what it recognizes. It warns of an unknown word in an
 ingredient's name, but not of one after a comma or a bracket, or in the method.
 
+## Reading amounts
+
+Fractions may be spelled out, as in "one-half cup" or "a stick and a half". "2-3 oz packages" and
+"1-8 oz" are packs, but "2-3 oz" and "6-8 oz tub" are ranges. In "3 (150 g) eggs" the count decides.
+A count that comes late, as in "yolks of 3 eggs", isn't read, so the replacement is "as needed". A
+remark doesn't change an amount, so "3 eggs, yolks only" is replaced as three whole eggs.
+
+A further amount that gets no line of its own, as in "1 cup milk plus 2 tbsp", isn't counted. If the
+line is replaced it says so, and if it's kept it isn't adjusted.
+
+"For the glaze" is a heading. Without a colon, it's a line instead if it has a digit or a comma, or
+if an amount or a dash comes before a food.
+
 ## Correcting a line
 
 The box offers the ingredient that has just the name that you've typed, then those with a name that
@@ -113,6 +151,10 @@ When nothing matches, the box says so. Then, as in an empty box, Enter does noth
 moved to a choice. "Something whose label I've checked" is always on offer, but it's a match only if
 you type the start of that, or of "label I've checked", "I've checked" or "checked". So a stray
 "thin" doesn't pick it.
+
+If only your correction makes a line an avoided food, a step marks the last word of your name for it,
+as in "Melt 100 g Stork (check the list)". A word that has no capital on your line isn't marked at
+the start of a sentence, where "Spread" may be a verb.
 
 ## A line with two uses
 
@@ -195,6 +237,7 @@ by the list:
 - Without a number and a unit that the page knows: "a few tbsp", "a knob of", "2 glasses of", "both
   eggs". Only eggs are counted without a unit.
 - Before a name or a describing word that the page doesn't know: "100 g Stork", "1 cup Jersey milk".
+  The Stork is marked once you've corrected its line.
   It knows common kitchen words, those that end in -ed or -ly, and those on the ingredient's line.
 - Of something made from the ingredient: "1 cup of the milk mixture", "2 cups cheese sauce".
 - With a point and then a capital, "1 c. Milk", which is read as two sentences. Names such as
@@ -220,12 +263,16 @@ as "then butter a tin", and "and cream together" is always taken for one.
 
 - The table takes the careful view. Bread, margarine and chocolate count as dairy, and oats as
   gluten. If your brand is fine, correct the line to "something whose label I've checked".
+- Pasta of any shape has egg if its line calls it fresh. A step's "fresh spaghetti" isn't reworded.
+- A recipe's oil, milk, flour, sugar and the like are taken to be in your cupboard. Cooking spray
+  doesn't count as oil for that, nor cashew milk as almond milk.
 - Refined vegetable oil counts as free of soy, though shortening and mayonnaise don't.
 - An avoided ingredient that has no stand-in, such as pesto, is left out, and its job is lost.
 - Your own lines stay as you wrote them unless they're adjusted or have two uses. A line with no
   usable amount gets its replacement "as needed". A range such as "2 to 3" is read as its lower end.
 - Each part of a recipe, such as a frosting, is asked about and balanced by itself. Glazes, foams,
-  toppings and what's for the pan aren't balanced.
+  toppings and what's for the pan aren't balanced, and nor is a line that's all "to serve", "for
+  drizzling" or the like.
 - A cup is 240 ml, and an egg is 50 g. New amounts are metric if most of the recipe's are.
 
 ## The code
