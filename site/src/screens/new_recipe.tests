@@ -590,3 +590,43 @@ test "a step doesn't go on asking for a brand that she has said is margarine" {
   finish_interview(tab, ["Baked until it rises", "Melted or stirred in"], ["vegetable oil"])
   expect steps(tab) == ["Melt 100 g Stork (check the list).", "Add the flour."]
 }
+
+// The warnings on the screen, which the copied text has to have too.
+fn warnings(tab: BrowserTab) -> List<Text> {
+  shown = tab.texts(css(".caution"))
+  text = copied(tab)
+  expect shown.all(words => text.contains("\n  {words}"))
+  shown
+}
+
+fn doubt_about(words: Str) -> Text { "The table doesn't know “{words}”, so check its label." }
+
+test "an unknown word in a remark gets a warning, and an ordinary remark doesn't" {
+  list = """
+    2 cups stock (contains dairy)
+    2 cups broccoli, in béchamel
+    2 chicken breasts, breaded
+    1 cup raisins (or Smarties)
+    1 onion, peeled and cut into rings
+    2 cups flour, sifted twice
+    1 can tomatoes, drained and rinsed
+    1 carrot, scrubbed and halved lengthwise
+    1 cup sugar, divided
+    Salt, to taste
+    Oil, for frying
+    1 cup water (110°F)
+    """
+  tab = at_recipe("1 egg\n{list}", ["Cooked as an egg dish", "Cooked by itself"], [])
+  expect tab.texts(css(".is-kept .entry")).join("\n") == list
+  expect warnings(tab)
+    == ["dairy", "béchamel", "breaded", "Smarties"].map(word => doubt_about(word))
+}
+
+test "a line with an unknown word in a remark is still adjusted" {
+  tab = at_recipe("2 eggs\n1/2 cup water, from Buxton\n1 cup sugar", stirred_into_cake, [
+    "applesauce", "vegetable oil",
+  ])
+
+  expect tab.texts(css(".is-adjusted .entry")) == ["¼ cup + 2 tbsp water, from Buxton"]
+  expect warnings(tab) == [doubt_about("Buxton")]
+}
