@@ -155,3 +155,18 @@ test "buying what it names does get a lost job back" (
       or choose(task.jobs, swaps_for(task), holding(owned + bought)).covers(job)
   }
 }
+
+test "an unknown word in a remark changes no amount and no question" (kitchen: Kitchen) {
+  lines = kitchen.picks.first_items(5).map(pick => stock_lines[pick % stock_lines.size])
+  owned = Ingredient.all.filter(ingredient => kitchen.owns[Int(ingredient)])
+  results = ["", ", from Buxton"].map(remark => {
+    text = lines.map(line => if line.ends_with(":") { line } else { line + remark }).join("\n")
+    recipe = read_recipe(text)
+    answers = answers_for(recipe, kitchen.dish, butter: kitchen.butter)
+    (questions, cupboard) =
+      interview(recipe, answers, cupboard_for(recipe, [:egg, :dairy], Map()), owned)
+    (questions, rewrite(recipe, answers, cupboard).map(done => done.items))
+  })
+
+  expect results[0] == results[1]
+}

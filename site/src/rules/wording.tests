@@ -1,5 +1,7 @@
 import ./balance { Item }
 import ./lines { read_line }
+import ./recipe { read_recipe }
+import ./tokens { tokenize }
 
 test "the reason for avoiding something says where a hidden food is" {
   expect why_avoided(:butter, [:egg, :dairy]) == "Contains dairy"
@@ -57,4 +59,72 @@ test "an adjustment is put as more or less of something" {
     == "2 tbsp more oat milk"
   expect adjustment_words(Adjustment { at: 0, was: 180_000, becomes }, :metric)
     == "60 ml less oat milk"
+}
+
+// Between them these have each sort of place that a word can stand in.
+const ordinary_lines: List<Text> = [
+  "2 cups flour, sifted twice",
+  "1 heaping cup (about 200 g) sugar, divided",
+  "one and a half cups minus 1 tbsp rice, rinsed well; drained",
+  "1 cup stock (240 ml), warmed through",
+  "1 cup water (110°F)",
+  "1 cup warm (40 to 45 degrees C) water",
+  "2 (14-ounce) cans tomatoes, drained [juices reserved]",
+  "2 cans (8 fl oz each) beans - drained, and rinsed",
+  "Carrots, 200g/7oz, scrubbed and halved lengthwise",
+  "Salt and pepper to taste",
+  "Oil for deep-frying",
+  "Parsley: a handful, to garnish (optional)",
+  "2 tbsp oil, plus more for greasing the pan",
+  "1 cup flour (spooned and leveled), plus extra for dusting",
+  "2 tbsp sugar, for the topping",
+  "3 bananas, mashed with a fork",
+  "2 apples, cored and cut into 1/2-inch cubes or wedges",
+  "1 lb shrimp, thawed if frozen, deveined and patted dry",
+  "4 chicken thighs (bone-in, skin-on), at room temperature",
+  "1 lemon, zested and juiced",
+  "1 cup beans, soaked overnight, or as needed",
+  "2 cups stock, preferably homemade (see note)",
+]
+
+fn warnings(list: Str) -> List<Text> {
+  read_recipe(list).lines().filter_map(line => warning(line, [:egg, :dairy]))
+}
+
+test "everyday words for measuring, preparing and serving bring no warning" {
+  line = each(ordinary_lines)
+  expect warnings(line) == []
+}
+
+test "a word that isn't known is quoted, wherever it's put on a kept line" {
+  line = each(ordinary_lines)
+  for place in [0] + tokenize(line).map(token => token.end) {
+    written = "{line[..place]} béchamel {line[place..]}"
+    expect (written, warnings(written).any(text => text.contains("béchamel"))) == (written, true)
+  }
+}
+
+const telling_words: List<Text> = [
+  "battered", "breaded", "coated", "creamed", "creamy", "crumbed", "dipped", "dressed", "filled",
+  "frosted", "glazed", "gratin", "marinated", "scalloped", "scrambled", "stuffed", "batter",
+  "crust", "dip", "dough", "dressing", "filling", "frosting", "glaze", "gravy", "icing", "mix",
+  "pâté", "rolls", "sauce", "spread", "topping", "dairy", "lactose",
+]
+
+test "a word that may stand for egg or dairy isn't an everyday one" {
+  word = each(telling_words)
+  remark = each(", {word}", ", in a white {word}", " (or {word})", ", to serve with {word}")
+  expect warnings("1 lb fish{remark}") == ["The table doesn't know “{word}”, so check its label."]
+}
+
+test "what would be a product in a line's name is one in a remark too" {
+  name = each("peanut butter cups", "onion rings", "chicken strips", "nut bars")
+  expect warnings("1 cup {name}").size == 1
+  expect warnings("1 cup raisins (or {name})") == warnings("1 cup {name}")
+}
+
+test "a food in passing doesn't take the place of an unknown word" {
+  expect warnings("2 cups potato, mashed with milk and Boursin") == [
+    "This line also names milk. Leave that out, or give it a line of its own to have it replaced. The table doesn't know “Boursin”, so check its label.",
+  ]
 }
