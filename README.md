@@ -28,9 +28,6 @@ Its screens have addresses such as /recipes/1, so a host should answer any path 
 Each of these has been tried, and is as described today. The first three can leave egg or dairy on
 the sheet with no warning.
 
-1. **Should any unknown word on a line get a warning?** One after a comma or a bracket gets none, so
-   "broccoli, in béchamel" and "stock (contains dairy)" pass, and so does "Serve with camembert" in a
-   step. Warning of them all would flag most remarks on how to prepare a thing.
 2. **Should a correction keep the warning on a food in passing?** "Potato, mashed with milk" loses
    it once it's corrected to vegetables. Keeping it would leave no way to quiet "egg-free pasta".
 3. **Should the table know more products?** "Fish sticks" pass as fish, and "coconut milk powder" as
@@ -73,7 +70,7 @@ panics. They reach as far as the rows, losses and steps that a screen is given t
 - **The new list has a row for every line, and for each thing that's added.** A kept line is word
   for word as it was read, an adjusted one has its new amount, and a replaced one has each of its
   ingredients with its amount, and how to prepare them. A line that's read as an avoided ingredient
-  is never shown as kept. A kept line that names one in passing, or isn't understood, has a warning,
+  is never shown as kept. A kept line that names one in passing, or has an unknown word, has a warning,
   unless you've corrected it. So has a replaced line with an unknown word in its name, another kind
   of food or a further amount. Finding those words, foods and amounts is only tested.
 - **A kept or adjusted line that you've corrected says so,** as in "You've said that this is soy
@@ -123,8 +120,21 @@ Besides what's named above:
 The ingredient table and the swaps are general kitchen knowledge. No dietitian has reviewed them and
 no kitchen has tried them, and brands differ, so read your labels. The page shows the whole table.
 
-It reads English, and can only avoid what it recognizes. It warns of an unknown word in an
-ingredient's name, but not of one after a comma or a bracket, or in the method.
+It reads English, and can only avoid what it recognizes.
+
+## Unknown words
+
+On a kept or adjusted line that you haven't corrected, an unknown word gets a warning wherever it
+stands, as in "broccoli, in béchamel". If the line names an avoided food too, the warning says both.
+In a remark, the page also knows everyday words for measuring, preparing and serving, so "peeled and
+cut into rings" is quiet. It leaves out those that may stand for a food, such as "breaded", and knows
+"sauce" or "glaze" only as a purpose, as in "for the sauce". An unknown word in a remark changes no
+amount and no question.
+
+**The limit is that a known word passes,** whatever it hides, as in "potatoes, mashed". The everyday
+words only count in a remark, which follows the name and a comma, a bracket, "for", "to" or "at". So
+"mashed potatoes" has a warning. A replaced line warns only of an unknown word in its name, and a
+step of none.
 
 ## Reading amounts
 

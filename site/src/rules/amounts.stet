@@ -35,6 +35,8 @@ table unit(word: Str) -> Amount? {
   _                                      => none
 }
 
+pub fn is_unit(word: Str) -> Bool { unit(word) is not none }
+
 fn customary(size: Volume, dimension: Dimension) -> Amount {
   Amount { size, dimension, units: :cups }
 }

@@ -6,6 +6,7 @@ import ./ingredients { Ingredient }
 import ./measures { Volume }
 import ./mentions { Mention, find_mentions, is_plain_word }
 import ./mixtures { is_allowed }
+import ./remarks { strange_words }
 import ./tokens { Token, text_at, tokenize }
 
 pub data Line {
@@ -24,6 +25,8 @@ pub data Line {
   others: List<Ingredient>,
   // These words might change what the line is, as "nuggets" does in "chicken nuggets".
   unknown_words: List<Text>,
+  // These stand anywhere else, as in "broccoli, in béchamel". All that they bring is a warning.
+  unknown_in_remarks: List<Text>,
   // It's for greasing, frying or serving, so it isn't part of the mixture.
   is_on_the_side: Bool,
   is_for_brushing: Bool,
@@ -38,6 +41,7 @@ pub fn read_line(text: Str, key: Str) -> Line {
   mentions = find_mentions(tokens)
   main = main_mention(tokens, mentions)
   name = if found is some(place) { without(words, tokens, place) } else { "{words}" }
+  unknown = unknown_words(without_bracket(name, is_temperature))
   Line {
     key,
     correction_key: key,
@@ -47,7 +51,8 @@ pub fn read_line(text: Str, key: Str) -> Line {
     further_amount: if found is none { none } else { further_amount(name) },
     ingredient: main.map(named => meant_by(named, tokens, mentions)),
     others: mentions.filter(mention => mention != main).map(mention => mention.ingredient),
-    unknown_words: unknown_words(without_bracket(name, is_temperature)),
+    unknown_words: unknown,
+    unknown_in_remarks: strange_words(words, tokens, mentions).filter(word => not unknown.has(word)),
     is_on_the_side: is_on_the_side(tokens),
     is_for_brushing: says_brushing(tokens),
     is_for_serving: says_serving(tokenize(name)),
@@ -79,7 +84,7 @@ pub fn Line.is_understood(self) -> Bool { @ingredient is not none and @unknown_w
 
 // The cook knows better than the vocabulary what a line is.
 pub fn Line.corrected_to(self, ingredient: Ingredient) -> Line {
-  Line { ..self, ingredient, others: [], unknown_words: [], is_corrected: true }
+  Line { ..self, ingredient, others: [], unknown_words: [], unknown_in_remarks: [], is_corrected: true }
 }
 
 // The 1 in "1) 2 eggs" isn't an amount.
@@ -179,7 +184,7 @@ pub fn is_adjective(token: Token) -> Bool {
   token.text == "-" or (is_plain_word(token) and not is_joint)
 }
 
-// What follows a comma or a bracket says how to prepare a thing, so it needn't be understood.
+// What follows a comma or a bracket says how to prepare a thing, so it's no part of the name.
 fn unknown_words(name: Str) -> List<Text> {
   tokens = tokenize(name)
   mentions = find_mentions(tokens)

@@ -149,3 +149,83 @@ pub const plain_words = """
   peel leaf leaves sprig stalk rib head bunch handful knob splash pinch slice piece chunk crumb flake
   stick sheet can tin package packet envelope jar breast thigh fillet chop mince s
   """
+
+// The lists below are for the rest of a line, where more words are harmless than in a name. They
+// leave out any that may stand for a food, such as "breaded", "creamed" or "glazed".
+pub const remark_words = """
+  above according across additional after again against ahead all almost along alongside also
+  although always another any anything apart are aside at available away be been before beforehand
+  below best better between both but by contain contains could depending desired do does down during
+  e eg either else enough especially etc even favorite favourite find first for from further get go
+  had has have here how however i ideally if in including inside instead into is it just keep last
+  later least left leftover like looks made make makes may maybe most much my near necessary need
+  needed no not off on once only onto other our out over own per plenty possible prefer preferably
+  preferred rather ready really recipe recommended regular remainder remaining required rest same
+  see should similar so still style substitute than that their them then these they this those
+  though through throughout till too total twice under underneath until up use used using usually
+  want way we well what whatever when where which whichever while will with without work works would
+  you your
+
+  add added adjust baked bashed blanched blended blitzed bloomed boil boned bottled braised break
+  brewed broil broiled broken brought browned bruised brushed burnt butterflied candied caramelised
+  caramelized charred chill cleaned combined cook cool cored covered cracked crush crystallised
+  crystallized cut debearded deboned defrosted deseeded destalked destemmed destoned deveined
+  diluted discard discarded dissolved divided drain dusted filleted filtered flattened fried
+  gathered grilled gutted halve halved heat heated hulled husked intact juiced julienned kept leave
+  loosened mashed measure measured melt microwaved milled mixed moistened parboiled pared patted
+  picked pickled pitted plumped poached pounded preheated prepared pressed pricked proofed pulled
+  pulsed pureed put quartered reconstituted refrigerated reheated rehydrated remove removed reserve
+  reserved riced rinse rinsed roasted rolled rubbed sauteed save saved scalded scooped scored
+  scraped scrubbed seared seasoned seeded segmented separated set shake shaken shaved shelled
+  shucked sieved sift simmered skimmed skinned slit slivered smashed snapped snipped soak soaked
+  sorted spiralized split spooned sprinkled spun squeeze steamed steeped stemmed stewed stirred
+  stoned strained stripped tailed tear thaw thawed thinned tied topped torn tossed trim trimmed
+  uncut undrained unpeeled unwaxed warmed wash washed weighed whipped whisk whizzed wilted wiped
+  wrapped zested
+
+  basting blanching blending browning brushing dabbing decorating decoration dipping dredging
+  drizzling dusting finish finishing flavor flavoring flavour flavouring flouring fry frying garnish
+  garnishing glazing grease greasing grilling kneading lining marinating mixing moisten oiling
+  poaching rimming rinsing roasting rolling sauteing scatter scattering searing season seasoning
+  serve served serving shaping simmering soaking spreading sprinkle sprinkling steaming steeping
+  stir stirring sweeten taste thicken thickening thinning top tossing whisking
+
+  al barely bigger bite bought clean completely cooler crisp crossways crosswise deep dente diagonal
+  diagonally equal evenly finer firm fully generously gently heavily homemade horizontally larger
+  lengthways lengthwise liberally long longer loose loosely mild nearly nice outer overnight partly
+  rough runny separately shallow short size sized slightly smaller smooth soften sour spicy stale
+  stiff tart tender tepid thicker thickly thinner thoroughly tight tightly tiny together tough
+  vertically warmer wet wide widthways woody young
+  """
+
+// These may be plurals too. Those above may not, since "crisps" and "sprinkles" are foods.
+pub const remark_nouns = """
+  angle bias blade blender bone bottom bowl brand bulb cap choice cob colander core day dice
+  direction dish end excess eye flesh foil fork fridge frond gill grain grate grater griddle grill
+  hand hole home hour husk instruction jacket kernel kind knife label layer length liquid mandoline
+  membrane microplane microwave min minute mixer mold moon mortar mould night note oven pan paper
+  part peak peeler pestle pin pip pit pith plate pod pot processor pulp rack ramekin root saucepan
+  segment shell shop side sieve skewer skillet skin sodium sort spoon stem stone store strainer
+  string surface tail tap temp thickness thumb time tip towel tray twine type variety vein wedge
+  width wok
+  """
+
+// These go with an amount, besides its unit.
+pub const measuring_words = """
+  one two three four five six seven eight nine ten eleven twelve couple quarter third fourth halves
+  approx approximately around each generous heaping less level leveled levelled minus rounded scant
+  to weight celsius degree f fahrenheit cm inch mm
+  """
+
+// These say how a thing is cut or packed.
+pub const shapes = """
+  ball bar baton bit bottle box coin cube disc disk drop floret glass julienne matchstick ribbon
+  ring round sachet shred sliver square strip
+  """
+
+// These are harmless only as what a line is for, as in "to glaze" or "for the sauce".
+pub const purposes = """
+  base baste batter blend brine brush coat coating cover crumble crust decorate deglaze dip dissolve
+  dough dredge dressing drizzle dust filling frosting glaze gravy icing knead line loaf loosen
+  marinade mix mixture muffin pie roll salad sauce soup spread streusel stuffing topping
+  """

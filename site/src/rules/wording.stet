@@ -49,7 +49,9 @@ pub fn adjustment_words(change: Adjustment, units: Units) -> Text {
 // What the cook has to check for herself about a line, if anything.
 pub fn warning(line: Line, avoided: [Food]) -> Text? {
   // A line that's kept goes without a warning just when all of it is known to be allowed.
-  spec is_known = line.ingredient is not none | some(:checked) and line.unknown_words.is_empty()
+  spec is_known = line.ingredient is not none | some(:checked)
+    and line.unknown_words.is_empty()
+    and line.unknown_in_remarks.is_empty()
   spec names_nothing_avoided = every other in line.others { is_allowed(other, avoided) }
   claim line.needs_replacing(avoided) or (result is none) == (is_known and names_nothing_avoided)
 
@@ -64,9 +66,12 @@ pub fn warning(line: Line, avoided: [Food]) -> Text? {
     return warning_if_replaced(line, ingredient)
   }
 
+  unknown = line.unknown_words + line.unknown_in_remarks
+  doubt = "The table doesn't know “{unknown.join(" ")}”, so check its label."
   stowaways = line.stowaways(avoided)
   if not stowaways.is_empty() {
-    return "This line also names {labels(stowaways)}. Leave that out, or give it a line of its own to have it replaced."
+    named = "This line also names {labels(stowaways)}. Leave that out, or give it a line of its own to have it replaced."
+    return if unknown.is_empty() { named } else { "{named} {doubt}" }
   }
 
   if line.ingredient is none {
@@ -77,8 +82,7 @@ pub fn warning(line: Line, avoided: [Food]) -> Text? {
     return "Only you have checked this, so look again if your diet changes."
   }
 
-  if line.is_understood() { return none }
-  "The table doesn't know “{line.unknown_words.join(" ")}”, so check its label."
+  if unknown.is_empty() { none } else { doubt }
 }
 
 // Replacing "butter or margarine" deals with both, but replacing "butter and sugar" loses the

@@ -108,7 +108,8 @@ const telling_words: List<Text> = [
   "battered", "breaded", "coated", "creamed", "creamy", "crumbed", "dipped", "dressed", "filled",
   "frosted", "glazed", "gratin", "marinated", "scalloped", "scrambled", "stuffed", "batter",
   "crust", "dip", "dough", "dressing", "filling", "frosting", "glaze", "gravy", "icing", "mix",
-  "pâté", "rolls", "sauce", "spread", "topping", "dairy", "lactose",
+  "pâté", "rolls", "sauce", "spread", "topping", "dairy", "lactose", "coating", "crisps",
+  "sprinkles", "tarts",
 ]
 
 test "a word that may stand for egg or dairy isn't an everyday one" {
