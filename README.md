@@ -134,7 +134,8 @@ amount and no question.
 **The limit is that a known word passes,** whatever it hides, as in "potatoes, mashed". The everyday
 words only count in a remark, which follows the name and a comma, a bracket, "for", "to" or "at". So
 "mashed potatoes" has a warning. A replaced line warns only of an unknown word in its name, and a
-step of none.
+step of none. So every method ends with the note "Only foods that this page knows were checked in
+these steps."
 
 ## Reading amounts
 

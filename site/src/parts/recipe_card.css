@@ -17,7 +17,7 @@ h2 { margin-top: .5rem; font-size: 1.15rem; }
 }
 
 .entry { font: 1.1rem/1.5 var(--font-heading); }
-.was, .tip { color: var(--muted-foreground); font-size: .85rem; }
+.was, .tip, .note { color: var(--muted-foreground); font-size: .85rem; }
 .correction { color: var(--primary-text); font-size: .9rem; font-weight: 600; }
 .tip, .correction, .ingredient :global(.caution) { flex-basis: 100%; }
 

@@ -2,7 +2,7 @@
 
 import ../rules/edits { Piece }
 import ../rules/kitchen { Card }
-import ../rules/method { rewrite_method }
+import ../rules/method { note_on_steps, rewrite_method }
 import ../rules/rewrite { RewrittenPart }
 import ../rules/rows { Row, rows }
 import ../rules/wording { diet_words }
@@ -28,6 +28,7 @@ pub view RecipeCard(card: Card, parts: [RewrittenPart]) {
       <ol class="method">
         for index, pieces in @steps key index { <li><Step pieces={pieces}/></li> }
       </ol>
+      <p class="note">{note_on_steps}</p>
     }
   </article>
 }

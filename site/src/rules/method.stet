@@ -16,6 +16,9 @@ import ./step_amounts { StepAmount, amount_before }
 import ./tokens { Token, are_in_order, starts_sentence, text_at, tokenize }
 import ./wording { avoided_words }
 
+// Every method ends with this, since an unknown word in a step gets no warning of its own.
+pub const note_on_steps = "Only foods that this page knows were checked in these steps."
+
 pub fn rewrite_method(method: Str, parts: [RewrittenPart], avoided: [Food]) -> List<List<Piece>> {
   claim result.size == steps_of(method).size
   claim every at, step in steps_of(method) {

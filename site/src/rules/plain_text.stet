@@ -3,7 +3,7 @@
 import ./cupboard { Cupboard }
 import ./differences { differences, losses }
 import ./kitchen { Card }
-import ./method { rewrite_method, step_words }
+import ./method { note_on_steps, rewrite_method, step_words }
 import ./rewrite { RewrittenPart }
 import ./rows { Row, rows }
 import ./wording { diet_words }
@@ -21,7 +21,7 @@ pub fn plain_text(card: Card, parts: [RewrittenPart], cupboard: Cupboard) -> Tex
     steps.push("{index + 1}. {step_words(pieces)}")
   }
 
-  if not steps.is_empty() { blocks.push(block("Method", steps)) }
+  if not steps.is_empty() { blocks.push(block("Method", steps + [note_on_steps])) }
 
   lost = losses(parts, cupboard).map(loss => "{loss.title()} {loss.job.if_lost}")
   expected = (lost + differences(parts)).map(sentence => "- {sentence}")

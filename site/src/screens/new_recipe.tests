@@ -121,6 +121,7 @@ test "the copy has everything that's needed to cook from it" {
 
     Method
     1. Add the flax egg.
+    Only foods that this page knows were checked in these steps.
 
     What to expect
     - Lost: the lift from “1 egg”. It will rise less, and be denser.
@@ -629,4 +630,20 @@ test "a line with an unknown word in a remark is still adjusted" {
 
   expect tab.texts(css(".is-adjusted .entry")) == ["¼ cup + 2 tbsp water, from Buxton"]
   expect warnings(tab) == [doubt_about("Buxton")]
+}
+
+const note = "Only foods that this page knows were checked in these steps."
+
+test "a method ends with a note that isn't a step, on the screen, in the copy and in print" {
+  tab = at_recipe("1 egg", stirred_into_cake, [], method: "Bake.\nServe with camembert.")
+  expect steps(tab) == ["Bake.", "Serve with camembert."] and warnings(tab).is_empty()
+  expect tab.texts(css(".method + .note")) == [note]
+  expect copied(tab).contains("\n2. Serve with camembert.\n{note}\n")
+  tab.set_printing(true)
+  expect tab.is_visible(note)
+}
+
+test "with no method there's no note on steps" {
+  tab = at_recipe("1 egg", stirred_into_cake, [], method: each("", " \n"))
+  expect not tab.screen().contains(note) and not copied(tab).contains(note)
 }
