@@ -647,3 +647,23 @@ test "with no method there's no note on steps" {
   tab = at_recipe("1 egg", stirred_into_cake, [], method: each("", " \n"))
   expect not tab.screen().contains(note) and not copied(tab).contains(note)
 }
+
+const names_milk =
+  "This line also names milk. Leave that out, or give it a line of its own to have it replaced."
+
+test "a correction keeps the warning on a food that a remark names, unless it's a check" {
+  (mash, pasta) = ("2 cups potato, mashed with milk", "8 oz egg-free pasta")
+  only_you = "Only you have checked this, so look again if your diet changes."
+  cases: List<(Text, Ingredient, List<Text>)> = [
+    (mash, :vegetables, ["You've said that this is vegetables.", names_milk]),
+    (mash, :checked, [only_you]),
+    (pasta, :pasta, ["You've said that this is dried pasta."]),
+  ]
+
+  (line, meant, notes) = each(cases)
+  tab = at_editor(line, "")
+  correct(tab, line, meant)
+  tab.visit("/recipes/1/new")
+  expect tab.texts(css(".ingredient small")) == notes
+  expect copied(tab).ends_with("- {line}\n  {notes.join("\n  ")}")
+}
