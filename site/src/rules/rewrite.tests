@@ -132,3 +132,11 @@ test "whatever is served with a dish, the mixture is as it would be without it" 
     expect done.tallies.map(grams) == alone.tallies.map(grams)
   }
 }
+
+test "a corrected line is adjusted, whatever a remark on it names" {
+  (text, cupboard) = ("4 eggs\n1 cup Oatly, in place of milk", holding([:flaxseed]))
+  keys = [read_recipe(text).lines()[1].correction_key]
+  recipe = read_recipe(text, Map.of(keys, key => (key, Ingredient.oat_milk)))
+  expect measured(rewrite(recipe, answers_for(recipe, :cake), cupboard)[0])
+    .has("¾ cup + 2 tbsp oat milk")
+}

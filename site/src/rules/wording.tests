@@ -1,5 +1,6 @@
 import ./balance { Item }
 import ./lines { read_line }
+import ./mentions { names_of }
 import ./recipe { read_recipe }
 import ./tokens { tokenize }
 
@@ -128,4 +129,68 @@ test "a food in passing doesn't take the place of an unknown word" {
   expect warnings("2 cups potato, mashed with milk and Boursin") == [
     "This line also names milk. Leave that out, or give it a line of its own to have it replaced. The table doesn't know “Boursin”, so check its label.",
   ]
+}
+
+fn warning_if_corrected(line: Str, meant: Ingredient, avoided: [Food]) -> Text? {
+  keys = [read_recipe(line).lines()[0].correction_key]
+  warning(read_recipe(line, Map.of(keys, key => (key, meant))).lines()[0], avoided)
+}
+
+// A comma ends a name on a line.
+const avoidable_names = Ingredient.all
+  .filter(one => not is_allowed(one, Food.all))
+  .flat_map(one => names_of(one).filter(name => not name.has(',')).map(name => (one, name)))
+
+const safe_for_all = Ingredient.all.filter(one => one != :checked and is_allowed(one, Food.all))
+
+// In the last few, the remark's food is the first that the page knows, or is inside the amount.
+table Remarked | before: Str                  | after: Str {
+  comma        | "2 cups potato, in "         | ""
+  bracket      | "2 cups potato (or "         | ")"
+  square       | "2 cups potato [or "         | "]"
+  past_bracket | "2 cups potato (hot) in "    | ""
+  joined       | "2 cups potato mashed with " | ""
+  name_first   | "Potato, 2 cups, in "        | ""
+  restated     | "2 cups potato (500 g, in "  | ")"
+  brand        | "2 cups Smash, "             | ""
+  brand_with   | "2 cups Smash with "         | ""
+  cut          | "2 fillets, "                | " on top"
+  in_amount    | "2 cups (500 g, in "         | ") potato"
+  leading      | "2 cups ("                   | ") potato"
+}
+
+test "no correction but a check hides an avoided food that a remark names" (name: u16, meant: u8) {
+  (food, words) = avoidable_names[name % avoidable_names.size]
+  for remark in Remarked.all {
+    line = "{remark.before}{words}{remark.after}"
+    said = warning_if_corrected(line, safe_for_all[meant % safe_for_all.size], Food.all)
+    expect (line, said?.starts_with("This line also names {food.label}.")) == (line, some(true))
+    expect warning_if_corrected(line, :checked, Food.all)
+      == "Only you have checked this, so look again if your diet changes."
+  }
+}
+
+test "a correction speaks for all of a line's name, whatever amount comes before it" (name: u16) {
+  words = avoidable_names[name % avoidable_names.size].1
+  for amount in [
+    "1 cup",
+    "1 cup (240 ml)",
+    "two (8 oz) packages",
+    "1 large box (about 3 oz)",
+    "1 cup cold, plain",
+    "1 cup warm (110°F)",
+    "1,000 g Acme",
+  ] {
+    for line in ["{amount} {words}", "{amount} {words}-free rice, from Buxton"] {
+      expect (line, warning_if_corrected(line, :rice, Food.all)) == (line, none)
+    }
+  }
+}
+
+test "a second use's purpose is a remark, though it's shown without her comma" {
+  line = "2 cups egg-free pasta, plus {each("more", "1 cup")} to serve in cream"
+  keys = [read_recipe(line).lines()[0].correction_key]
+  second = read_recipe(line, Map.of(keys, key => (key, Ingredient.pasta))).lines()[1]
+  expect second.is_corrected
+  expect warning(second, [:egg, :dairy])?.starts_with("This line also names cream.") == true
 }
