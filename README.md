@@ -28,8 +28,6 @@ Its screens have addresses such as /recipes/1, so a host should answer any path 
 Each of these has been tried, and is as described today. The first three can leave egg or dairy on
 the sheet with no warning.
 
-2. **Should a correction keep the warning on a food in passing?** "Potato, mashed with milk" loses
-   it once it's corrected to vegetables. Keeping it would leave no way to quiet "egg-free pasta".
 3. **Should the table know more products?** "Fish sticks" pass as fish, and "coconut milk powder" as
    coconut milk, though they often have egg or casein. That's for a dietitian to say.
 4. **Should an amount after a name in a step be marked?** "Add the cheese (2 cups)" becomes "Add the
@@ -71,7 +69,8 @@ panics. They reach as far as the rows, losses and steps that a screen is given t
   for word as it was read, an adjusted one has its new amount, and a replaced one has each of its
   ingredients with its amount, and how to prepare them. A line that's read as an avoided ingredient
   is never shown as kept. A kept line that names one in passing, or has an unknown word, has a warning,
-  unless you've corrected it. So has a replaced line with an unknown word in its name, another kind
+  unless you've corrected it. One whose remark names an avoided food has a warning whatever you've
+  corrected it to. So has a replaced line with an unknown word in its name, another kind
   of food or a further amount. Finding those words, foods and amounts is only tested.
 - **A kept or adjusted line that you've corrected says so,** as in "You've said that this is soy
   milk." A checked line has its warning instead, and no other row has such a note. That your
@@ -162,6 +161,13 @@ When nothing matches, the box says so. Then, as in an empty box, Enter does noth
 moved to a choice. "Something whose label I've checked" is always on offer, but it's a match only if
 you type the start of that, or of "label I've checked", "I've checked" or "checked". So a stray
 "thin" doesn't pick it.
+
+A correction speaks for a line's name, so it quiets "egg-free pasta". On a kept or adjusted line, an
+avoided food that's named after a comma, a bracket or "with" keeps its warning, as in "potato, mashed
+with milk". So does one in a second use's purpose. A comma or bracket among the amount and describing
+words that lead up to the name doesn't count, as in "1 cup (240 ml) milk". A checked line has only
+its own note. **The limit is that nothing else marks a remark,** so a correction quiets "potato
+mashed in milk", and only a check quiets "pasta (egg-free)".
 
 If only your correction makes a line an avoided food, a step marks the last word of your name for it,
 as in "Melt 100 g Stork (check the list)". A word that has no capital on your line isn't marked at

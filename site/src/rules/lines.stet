@@ -6,7 +6,7 @@ import ./ingredients { Ingredient }
 import ./measures { Volume }
 import ./mentions { Mention, find_mentions, is_plain_word }
 import ./mixtures { is_allowed }
-import ./remarks { strange_words }
+import ./remarks { named_in_remarks, strange_words }
 import ./tokens { Token, text_at, tokenize }
 
 pub data Line {
@@ -23,6 +23,8 @@ pub data Line {
   ingredient: Ingredient?,
   // These are named too, as the milk is in "mashed potato, made with milk".
   others: List<Ingredient>,
+  // These are named after a comma, a bracket or "with", so a correction doesn't speak for them.
+  named_in_remarks: List<Ingredient>,
   // These words might change what the line is, as "nuggets" does in "chicken nuggets".
   unknown_words: List<Text>,
   // These stand anywhere else, as in "broccoli, in béchamel". All that they bring is a warning.
@@ -34,7 +36,7 @@ pub data Line {
   is_corrected: Bool = false,
 }
 
-pub fn read_line(text: Str, key: Str) -> Line {
+pub fn read_line(text: Str, key: Str, is_second_use: Bool = false) -> Line {
   words = without_number(text)
   tokens = tokenize(words)
   found = find_amount(tokens)
@@ -51,6 +53,7 @@ pub fn read_line(text: Str, key: Str) -> Line {
     further_amount: if found is none { none } else { further_amount(name) },
     ingredient: main.map(named => meant_by(named, tokens, mentions)),
     others: mentions.filter(mention => mention != main).map(mention => mention.ingredient),
+    named_in_remarks: named_in_remarks(tokens, mentions, is_second_use),
     unknown_words: unknown,
     unknown_in_remarks: strange_words(words, tokens, mentions).filter(word => not unknown.has(word)),
     is_on_the_side: is_on_the_side(tokens),
@@ -75,7 +78,7 @@ pub fn Line.needs_replacing(self, avoided: [Food]) -> Bool {
   @ingredient is some(ingredient) and not is_allowed(ingredient, avoided)
 }
 
-// The avoided things that a line names in passing.
+// The avoided things that a line names in passing, unless she has corrected it.
 pub fn Line.stowaways(self, avoided: [Food]) -> List<Ingredient> {
   @others.filter(other => not is_allowed(other, avoided))
 }

@@ -33,7 +33,7 @@ pub fn read_recipe(text: Str, corrections: Map<Text, Ingredient> = Map()) -> Rec
       words = if first is some(line) { as_use_of(piece, line) } else { "{piece}" }
       if words == piece { correction = none }
       correction = corrections.get(key) else correction
-      uses = read_uses(words, key, part.heading, edit times_seen)
+      uses = read_uses(words, key, words != piece, part.heading, edit times_seen)
       for use in uses {
         // What she says of her margarine doesn't go for "plus extra butter for the pan".
         if correction is not none and not is_more_of(use, uses[0]) { correction = none }
@@ -67,10 +67,21 @@ fn next_key(place: Str, edit times_seen: Map<Text, Int>) -> Text {
 }
 
 // Each use has a key of its own, since an answer about the whole line could be about any of them.
-fn read_uses(words: Str, key: Str, heading: Str, edit times_seen: Map<Text, Int>) -> List<Line> {
+fn read_uses(
+  words: Str,
+  key: Str,
+  is_second_use: Bool,
+  heading: Str,
+  edit times_seen: Map<Text, Int>,
+) -> List<Line> {
   uses = uses_in(words)
-  if uses.size == 1 { return [read_line(words, key)] }
-  var lines = uses.map(use => read_line(use, next_key("{heading}/{use}/use", edit times_seen)))
+  if uses.size == 1 { return [read_line(words, key, is_second_use: is_second_use)] }
+  var lines = List<Line>()
+  for at, use in uses {
+    own_key = next_key("{heading}/{use}/use", edit times_seen)
+    lines.push(read_line(use, own_key, is_second_use: is_second_use or at > 0))
+  }
+
   lines[0].correction_key = key
   lines
 }

@@ -1,6 +1,7 @@
 // Reads what a line says besides its name, as "in béchamel" is in "2 cups broccoli, in béchamel".
 
 import ./amounts { containers, is_unit }
+import ./ingredients { Ingredient }
 import ./mentions { Mention, is_plain_word }
 import ./tokens { Token, text_at }
 import ./vocabulary
@@ -47,4 +48,31 @@ fn is_everyday(tokens: [Token], at: Size, latest: Mention?) -> Bool {
 // Straight after a food's name, such a word makes a product of it, as in "peanut butter cups".
 fn is_portion(token: Token) -> Bool {
   is_unit(token.text) or containers.has(token.text) or shapes.has(singular(token.text))
+}
+
+// The foods that are named after a comma, a bracket or "with". A second use has lost the comma
+// that she wrote before its purpose.
+pub fn named_in_remarks(
+  tokens: [Token],
+  mentions: [Mention],
+  is_second_use: Bool,
+) -> List<Ingredient> {
+  first = mentions.first() else return []
+
+  // The bracket in "1 cup (240 ml) milk" and the comma in "cold, unsalted butter" start no remark.
+  lead = tokens[..first.first].find_where(token => not only_leads_in(token)) else first.first
+  depth = tokens[..lead].count(token => token.text is "(" | "[")
+    - tokens[..lead].count(token => token.text is ")" | "]")
+  size = tokens[lead..].find_where(
+    token => token.text is "," | "(" | "[" | "with" or (is_second_use and token.text is "for" | "to")
+  )
+  start = if depth > 0 { lead } else { lead + (size else return []) }
+  mentions.filter(name => name.first >= start).map(name => name.ingredient)
+}
+
+// A cut of meat is a name by itself, as in "2 fillets, buttered".
+fn only_leads_in(token: Token) -> Bool {
+  word = singular(token.text)
+  if word is "breast" | "chop" | "fillet" | "mince" | "rib" | "thigh" { return false }
+  not token.is_word() or is_plain_word(token) or is_portion(token) or measuring_words.has(word)
 }

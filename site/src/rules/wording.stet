@@ -52,7 +52,8 @@ pub fn warning(line: Line, avoided: [Food]) -> Text? {
   spec is_known = line.ingredient is not none | some(:checked)
     and line.unknown_words.is_empty()
     and line.unknown_in_remarks.is_empty()
-  spec names_nothing_avoided = every other in line.others { is_allowed(other, avoided) }
+  spec names_nothing_avoided = (every other in line.others { is_allowed(other, avoided) })
+    and every food in line.named_in_remarks { not line.is_corrected or is_allowed(food, avoided) }
   claim line.needs_replacing(avoided) or (result is none) == (is_known and names_nothing_avoided)
 
   // One that's replaced goes without just when nothing else goes with it, known or not.
@@ -68,7 +69,13 @@ pub fn warning(line: Line, avoided: [Food]) -> Text? {
 
   unknown = line.unknown_words + line.unknown_in_remarks
   doubt = "The table doesn't know “{unknown.join(" ")}”, so check its label."
-  stowaways = line.stowaways(avoided)
+  remarked = if line.is_corrected and line.ingredient != :checked {
+    line.named_in_remarks
+  } else {
+    []
+  }
+
+  stowaways = line.stowaways(avoided) + remarked.filter(food => not is_allowed(food, avoided))
   if not stowaways.is_empty() {
     named = "This line also names {labels(stowaways)}. Leave that out, or give it a line of its own to have it replaced."
     return if unknown.is_empty() { named } else { "{named} {doubt}" }
@@ -83,6 +90,15 @@ pub fn warning(line: Line, avoided: [Food]) -> Text? {
   }
 
   if unknown.is_empty() { none } else { doubt }
+}
+
+// Whatever she says that a line is, it's replaced or has a warning if a remark names an avoided
+// food.
+pub proof fn corrections_hide_no_remark(line: Line, meant: Ingredient, avoided: [Food]) {
+  require any food in line.named_in_remarks { not is_allowed(food, avoided) }
+
+  spec corrected = line.corrected_to(meant)
+  claim corrected.needs_replacing(avoided) or warning(corrected, avoided) is not none
 }
 
 // Replacing "butter or margarine" deals with both, but replacing "butter and sugar" loses the

@@ -150,7 +150,7 @@ table Remarked | before: Str                  | after: Str {
   square       | "2 cups potato [or "         | "]"
   past_bracket | "2 cups potato (hot) in "    | ""
   joined       | "2 cups potato mashed with " | ""
-  name_first   | "Potato, 2 cups, in "        | ""
+  name_first   | "Potato (2 cups), in "       | ""
   restated     | "2 cups potato (500 g, in "  | ")"
   brand        | "2 cups Smash, "             | ""
   brand_with   | "2 cups Smash with "         | ""
