@@ -667,3 +667,12 @@ test "a correction keeps the warning on a food that a remark names, unless it's 
   expect tab.texts(css(".ingredient small")) == notes
   expect copied(tab).ends_with("- {line}\n  {notes.join("\n  ")}")
 }
+
+test "fish sticks and coconut milk powder get a warning, and other sticks and powders don't" {
+  list =
+    "8 fish sticks\n8 crab sticks\n2 tbsp coconut milk powder\n2 carrot sticks\n2 tbsp cocoa powder"
+  tab = at_editor(list, "")
+  tab.visit("/recipes/1/new")
+  expect tab.texts(css(".is-kept .entry")).join("\n") == list
+  expect warnings(tab) == ["sticks", "sticks", "powder"].map(word => doubt_about(word))
+}
