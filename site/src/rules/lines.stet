@@ -55,7 +55,8 @@ pub fn read_line(text: Str, key: Str, is_second_use: Bool = false) -> Line {
     others: mentions.filter(mention => mention != main).map(mention => mention.ingredient),
     named_in_remarks: named_in_remarks(tokens, mentions, is_second_use),
     unknown_words: unknown,
-    unknown_in_remarks: strange_words(words, tokens, mentions).filter(word => not unknown.has(word)),
+    unknown_in_remarks: strange_words(words, tokens, mentions)
+      .filter(word => not unknown.has(word)),
     is_on_the_side: is_on_the_side(tokens),
     is_for_brushing: says_brushing(tokens),
     is_for_serving: says_serving(tokenize(name)),
@@ -87,7 +88,14 @@ pub fn Line.is_understood(self) -> Bool { @ingredient is not none and @unknown_w
 
 // The cook knows better than the vocabulary what a line is.
 pub fn Line.corrected_to(self, ingredient: Ingredient) -> Line {
-  Line { ..self, ingredient, others: [], unknown_words: [], unknown_in_remarks: [], is_corrected: true }
+  Line {
+    ..self,
+    ingredient,
+    others: [],
+    unknown_words: [],
+    unknown_in_remarks: [],
+    is_corrected: true,
+  }
 }
 
 // The 1 in "1) 2 eggs" isn't an amount.

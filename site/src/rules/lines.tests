@@ -77,3 +77,26 @@ test "any pasta is egg pasta just when it's said to be fresh" {
 test "cups of anything, after its name, are something else" (ingredient: Ingredient) {
   expect not line("12 {ingredient.label} cups").is_understood()
 }
+
+const plant_milks: List<Ingredient> = [
+  :soy_milk, :oat_milk, :almond_milk, :rice_milk, :coconut_milk, :coconut_cream,
+]
+
+test "a stick is unknown just after a fish or meat, and a powder just after a plant milk" {
+  ingredient = each(Ingredient.all.filter(one => one != :checked))
+  for name in names_of(ingredient) {
+    for word in ["stick", "Sticks", "powder"] {
+      is_product = if word == "powder" { plant_milks.has(ingredient) } else { ingredient == :meat }
+      for text in ["{name} {word}", "{name}-{word}", "{name} ({word})", "rice (or {name} {word})"] {
+        read = line("100 g {text}")
+        expect (text, (read.unknown_words + read.unknown_in_remarks).has(word))
+          == (text, is_product)
+      }
+    }
+  }
+}
+
+test "such a product isn't taken for what it's named after, but meat may be cut into sticks" {
+  expect not line(each("1 cup soy milk powder", "8 chicken breast sticks")).is_understood()
+  expect line("8 oz ham, cut into thin sticks").unknown_in_remarks.is_empty()
+}
