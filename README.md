@@ -28,8 +28,6 @@ Its screens have addresses such as /recipes/1, so a host should answer any path 
 Each of these has been tried, and is as described today. The first three can leave egg or dairy on
 the sheet with no warning.
 
-3. **Should the table know more products?** "Fish sticks" pass as fish, and "coconut milk powder" as
-   coconut milk, though they often have egg or casein. That's for a dietitian to say.
 4. **Should an amount after a name in a step be marked?** "Add the cheese (2 cups)" becomes "Add the
    nutritional yeast (2 cups)", which is three times too much.
 5. **Should a dish's or a tool's name be left alone?** With graham crackers left out, a step says
@@ -130,7 +128,11 @@ cut into rings" is quiet. It leaves out those that may stand for a food, such as
 "sauce" or "glaze" only as a purpose, as in "for the sauce". An unknown word in a remark changes no
 amount and no question.
 
-**The limit is that a known word passes,** whatever it hides, as in "potatoes, mashed". The everyday
+"Stick" is an unknown word where the last food before it is a fish or a meat, unless that's cut "into"
+sticks. So is "powder" after a plant milk or cream.
+
+**The limit is that any other known word passes,** whatever it hides, as in "potatoes, mashed" or
+"powdered coconut milk". The everyday
 words only count in a remark, which follows the name and a comma, a bracket, "for", "to" or "at". So
 "mashed potatoes" has a warning. A replaced line warns only of an unknown word in its name, and a
 step of none. So every method ends with the note "Only foods that this page knows were checked in

@@ -6,7 +6,7 @@ import ./ingredients { Ingredient }
 import ./measures { Volume }
 import ./mentions { Mention, find_mentions, is_plain_word }
 import ./mixtures { is_allowed }
-import ./remarks { named_in_remarks, strange_words }
+import ./remarks { makes_a_product, named_in_remarks, strange_words }
 import ./tokens { Token, text_at, tokenize }
 
 pub data Line {
@@ -204,7 +204,8 @@ fn unknown_words(name: Str) -> List<Text> {
     is_named = mentions.any(mention => mention.first <= at <= mention.last)
     is_past_name = mentions.any(mention => mention.last < at)
     if is_past_name and token.text is "," | "(" | "for" | "to" | "at" { break }
-    if token.is_word() and not is_named and not is_plain_word(token) {
+    is_plain = is_plain_word(token) and not makes_a_product(tokens, at, mentions)
+    if token.is_word() and not is_named and not is_plain {
       unknown.push(name[token.start..token.end])
     }
   }

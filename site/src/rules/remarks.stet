@@ -3,6 +3,7 @@
 import ./amounts { containers, is_unit }
 import ./ingredients { Ingredient }
 import ./mentions { Mention, is_plain_word }
+import ./mixtures { contains }
 import ./tokens { Token, text_at }
 import ./vocabulary
 
@@ -23,12 +24,26 @@ pub fn strange_words(line: Str, tokens: [Token], mentions: [Mention]) -> List<Te
   for at, token in tokens {
     latest = latest_name(mentions, at)
     is_named = latest is some(name) and at <= name.last
-    if token.is_word() and not is_named and not is_everyday(tokens, at, latest) {
+    is_known = is_everyday(tokens, at, latest) and not makes_a_product(tokens, at, mentions)
+    if token.is_word() and not is_named and not is_known {
       strange.push(line[token.start..token.end])
     }
   }
 
   strange
+}
+
+// These two words are plain ones elsewhere, but fish sticks often have egg, and coconut milk powder
+// casein. Ham that's cut into sticks is still ham.
+pub fn makes_a_product(tokens: [Token], at: Size, mentions: [Mention]) -> Bool {
+  name = latest_name(mentions, at) else return false
+  match tokens[at].text {
+    "stick" | "sticks" =>
+      name.ingredient == :meat and not tokens[name.first..at].any(token => token.text == "into")
+    "powder" | "powders" =>
+      name.ingredient.kind is :milk | :cream and not contains(name.ingredient, :dairy)
+    else => false
+  }
 }
 
 // The last name that starts at or before a token.
