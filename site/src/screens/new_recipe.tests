@@ -676,3 +676,29 @@ test "fish sticks and coconut milk powder get a warning, and other sticks and po
   expect tab.texts(css(".is-kept .entry")).join("\n") == list
   expect warnings(tab) == ["sticks", "sticks", "powder"].map(word => doubt_about(word))
 }
+
+test "an amount in brackets after a name is its share of the list's, or is marked as old" {
+  tab = at_recipe(
+    "8 oz macaroni\n3 cups shredded cheddar\n1 cup milk",
+    ["Simmered, fried or roasted", "Cooked until it melts"],
+    ["nutritional yeast", "soy milk"],
+    method: "Add the cheese (2 cups).\nAdd the cheese (4 cups).\nAdd the milk (110°F).",
+  )
+
+  expect steps(tab) == [
+    "Add the nutritional yeast (⅔ cup).",
+    "Add the nutritional yeast (in place of 4 cups cheese).",
+    "Add the soy milk (110°F).",
+  ]
+}
+
+test "an amount in brackets follows a cut for balance" {
+  tab = at_recipe(
+    "2 eggs\n1/2 cup water, from Buxton\n1 cup sugar",
+    stirred_into_cake,
+    ["applesauce", "vegetable oil"],
+    method: "Add the water (1/2 cup).",
+  )
+
+  expect steps(tab) == ["Add the water (¼ cup + 2 tbsp)."]
+}
