@@ -82,26 +82,35 @@ test "a step's amount is its share of the list's, or else is marked as old" (dra
   owned = stand_ins.filter(one => stand_ins.find(one) is some(at) and drawn.owns[at])
   cupboard = holding(owned, avoided: each([Food.egg].list(), [:egg, :dairy]))
   parts = rewritten(text, :cake, cupboard)
-  asked = "{drawn.used}{unit} {link}{noun}"
-  step = step_words(rewrite_method("Add {asked} at 350°F.", parts, cupboard.avoided)[0])
+  (asked, bracketed) = ("{drawn.used}{unit} {link}{noun}", "the {noun} ({drawn.used}{unit})")
+  [step, after] = rewrite_method(
+    "Add {asked} at 350°F.\nAdd {bracketed} now.",
+    parts,
+    cupboard.avoided,
+  ).map(pieces => step_words(pieces)) else panic("there are two steps")
 
   all_rows = rows(parts[0], cupboard.avoided)
   meant = [0, 1, 2].filter(at => parts[0].part.lines[at].text.ends_with(noun))
   swap = parts[0].replacements[0]?.plan.swaps.first()
   if meant.all(at => all_rows[at].change == :kept) {
     expect step == "Add {asked} at 350°F."
+    expect after == "Add {bracketed} now."
   } else if all_rows[0].change == :left_out {
     expect step == "Add {asked} (leave this out) at 350°F."
+    expect after == "Add the {noun} (leave this out) ({drawn.used}{unit}) now."
   } else if meant.size == 1 and drawn.used <= drawn.listed and (swap?.portions.size else 1) == 1 {
     (entry, item) = (all_rows[0].entries[0], parts[0].items[0])
     share = item.volume() * drawn.used / drawn.listed
     rounded = nearest(share, item.ingredient, read_recipe(text).units).words()
     amount = if drawn.used == drawn.listed { entry.amount } else { rounded }
     expect step == "Add {amount} {link}{entry.name} at 350°F."
+    expect after == "Add the {entry.name} ({amount}) now."
   } else if swap is some(main) {
     expect step == "Add the {main.name} (in place of {asked}) at 350°F."
+    expect after == "Add the {main.name} (in place of {drawn.used}{unit} {noun}) now."
   } else {
     expect step == "Add {asked} (check the list) at 350°F."
+    expect after == "Add {bracketed} (check the list) now."
   }
 }
 
@@ -614,4 +623,51 @@ test "her word for a line is marked among other edits, but not where it may be a
   )
 
   expect corrected_step(step, "100 g {line}", :margarine) == becomes
+}
+
+test "a bracket is followed just when it has nothing but an amount" {
+  (step, becomes) = each(
+    ("Add half the milk (about 1 c.).", "Add half the oat milk (about 1 cup)."),
+    (
+      "Add the milk (240 ml/8 fl oz) and milk (½ cup).",
+      "Add the oat milk (1 cup) and oat milk (½ cup).",
+    ),
+    ("Add the milk [2 (4 fl oz) cartons].", "Add the oat milk [1 cup]."),
+    ("Add the milk (1 can).", "Add the oat milk (in place of 1 can milk)."),
+    ("Milk (about 3 cups) is next.", "Oat milk (in place of about 3 cups milk) is next."),
+    ("Add the milk (45 C).", "Add the oat milk (45 C)."),
+    ("Add the milk (2%).", "Add the oat milk (2%)."),
+    ("Boil the milk (2 minutes).", "Boil the oat milk (2 minutes)."),
+    ("Add the milk (half).", "Add the oat milk (half)."),
+    ("Add the milk (1 cup at a time).", "Add the oat milk (1 cup at a time)."),
+    ("Add the milk (1 cup", "Add the oat milk (1 cup"),
+    (
+      "Add the milk (1 cup/8 fl oz cream).",
+      "Add the oat milk (1 cup/8 fl oz cream (leave this out)).",
+    ),
+    (
+      "Add the milk (1 cup (8 fl oz cream)).",
+      "Add the oat milk (1 cup (8 fl oz cream (leave this out))).",
+    ),
+  )
+
+  expect one_step(step, "2 cups milk", [:oat_milk]) == becomes
+}
+
+test "an amount on each side of a name is marked as old, unless they agree" {
+  (step, becomes) = each(
+    ("Add 1 cup cheese (4 oz).", "Add ⅓ cup nutritional yeast."),
+    ("Add 1 cup cheese (1 lb).", "Add the nutritional yeast (in place of 1 cup cheese (1 lb))."),
+    (
+      "Add 2 slices cheese (50 g).",
+      "Add the nutritional yeast (in place of 2 slices cheese (50 g)).",
+    ),
+  )
+
+  expect one_step(step, "3 cups cheddar", [:nutritional_yeast]) == becomes
+}
+
+test "an amount in brackets follows her own safe form too" {
+  expect corrected_step("Add the milk (1 cup), then milk (2 cups).", "1 cup oat milk\n4 eggs", none)
+    == "Add the oat milk (¾ cup + 2 tbsp), then oat milk (2 cups) (check the list)."
 }
