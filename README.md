@@ -28,8 +28,6 @@ Its screens have addresses such as /recipes/1, so a host should answer any path 
 Each of these has been tried, and is as described today. The first three can leave egg or dairy on
 the sheet with no warning.
 
-4. **Should an amount after a name in a step be marked?** "Add the cheese (2 cups)" becomes "Add the
-   nutritional yeast (2 cups)", which is three times too much.
 5. **Should a dish's or a tool's name be left alone?** With graham crackers left out, a step says
    "Chill the cake (leave this out)", and "a butter knife" is taken for butter.
 6. **Should a weight stay a weight in a recipe that uses cups?** Its pasta, cheese and chocolate are
@@ -247,10 +245,17 @@ usable amount, when the step asks for more than the line has, or when several li
 It writes "the flax egg (in place of 2 eggs)", or for an adjusted line, "4 cups water (check the
 list)". Two lines of one ingredient always count as several, whatever their amounts.
 
+An amount that's alone in brackets straight after a name, with or without "about", follows the same
+rules and stays in its brackets. So "the cheese (2 cups)" becomes "the nutritional yeast (⅔ cup)", or
+with no share, "the nutritional yeast (in place of 4 cups cheese)" or "the water (4 cups) (check the
+list)". With an amount on each side, the bracket is dropped if they agree, and otherwise both are
+marked as old.
+
 **These ways of writing an amount aren't followed.** They stay as written and aren't marked, so go
 by the list:
 
-- After the name or away from it: "the milk (1 cup)", "add 1 cup of it", "the eggs, 2 at a time".
+- After the name in any other way, or away from it: "the milk (1 cup, warmed)", "add 1 cup of it",
+  "the eggs, 2 at a time".
 - One amount for several things, "1 cup each of milk and water", or the first of two amounts for one
   thing, "1 cup or 2 sticks butter". A range such as "2 to 3 tbsp" is followed, at its lower end.
 - Without a number and a unit that the page knows: "a few tbsp", "a knob of", "2 glasses of", "both

@@ -12,7 +12,7 @@ import ./recipe { without_bullet }
 import ./rewrite { RewrittenPart }
 import ./safe_steps { is_made_safe, is_new_name, is_spelled, keeps, needs_no_edit, suits, takes_in }
 import ./sources { Source, sources_meant, sources_named, sources_of }
-import ./step_amounts { StepAmount, amount_before }
+import ./step_amounts { StepAmount, amount_for }
 import ./tokens { Token, are_in_order, starts_sentence, text_at, tokenize }
 import ./wording { avoided_words }
 
@@ -146,18 +146,24 @@ fn edit_for(
     :plain(words)
   }
 
-  given = amount_before(step, tokens, unread, name, meant.flat_map(source => source.own_words))
+  given = amount_for(step, tokens, unread, name, meant.flat_map(source => source.own_words))
     else return Edit { start, end, pieces: [named] }
 
   // A line's new amount is no use beside the name of what was replaced.
   if meant is [source]
       and is_avoided == (source.plan is not none)
       and source.share(given.amount, name.ingredient) is some(measure) {
-    return with_new_amount(step, given, measure, start, named)
+    return with_new_amount(step, given, measure, start, end, named)
   }
 
-  new = new_name else return marked(start, end, named, "(check the list)")
-  in_place_of(step, tokens, given, new)
+  new = new_name else return with_old_amount(step, given, start, end, named)
+  if given.start < end { return in_place_of(step, tokens, given, new) }
+
+  // The bracket stays, and says what the replacement stands for.
+  amount = step[tokens[name.last + 2].start..given.end]
+  old_name = if opens_sentence(step, tokens, name.first) { words.lower_ascii() } else { "{words}" }
+  aside = " (in place of {amount} {old_name})"
+  Edit { start, end: given.phrase_end, pieces: [named, :plain(aside)] }
 }
 
 // The step has an avoided food's name, but it means one of these kept lines.
@@ -184,29 +190,43 @@ fn renamed(step: Str, tokens: [Token], unread: Size, name: Mention, kept: [Sourc
   named = Piece.reworded(cased_like(step[start..end], kept[0].name()))
   plainly = Edit { start, end, pieces: [named] }
   if not kept.any(source => source.is_changed()) { return plainly }
-  given = amount_before(step, tokens, unread, name, kept.flat_map(source => source.own_words))
+  given = amount_for(step, tokens, unread, name, kept.flat_map(source => source.own_words))
     else return plainly
   if kept is [source] and source.share(given.amount, name.ingredient) is some(measure) {
-    return with_new_amount(step, given, measure, start, named)
+    return with_new_amount(step, given, measure, start, end, named)
   }
 
-  marked(start, end, named, "(check the list)")
+  with_old_amount(step, given, start, end, named)
 }
 
 fn marked(start: Size, end: Size, named: Piece, mark: Str) -> Edit {
   Edit { start, end, pieces: [named, :plain(" "), :reworded(mark)] }
 }
 
-// `start` is the name's, and the words between the amount and the name stay.
+// `start` and `end` are the name's, and the words between the amount and the name stay.
 fn with_new_amount(
   step: Str,
   given: StepAmount,
   measure: Measure,
   start: Size,
+  end: Size,
   named: Piece,
 ) -> Edit {
-  amount: List<Piece> = [:reworded(measure.words()), :plain(step[given.end..start])]
-  Edit { start: given.start, end: given.phrase_end, pieces: amount + [named] }
+  amount = Piece.reworded(measure.words())
+  if given.start >= end {
+    return Edit { start, end: given.end, pieces: [named, :plain(step[end..given.start]), amount] }
+  }
+
+  pieces: List<Piece> = [amount, :plain(step[given.end..start]), named]
+  Edit { start: given.start, end: given.phrase_end, pieces }
+}
+
+// The mark follows both the name and the amount.
+fn with_old_amount(step: Str, given: StepAmount, start: Size, end: Size, named: Piece) -> Edit {
+  mark = "(check the list)"
+  if given.start < end { return marked(start, end, named, mark) }
+  bracket = Piece.plain(step[end..given.phrase_end])
+  Edit { start, end: given.phrase_end, pieces: [named, bracket, :plain(" "), :reworded(mark)] }
 }
 
 // "With custard" and "serve on toast" bring in something else, but "with the custard", "frosting on

@@ -635,6 +635,7 @@ test "a bracket is followed just when it has nothing but an amount" {
     ("Add the milk [2 (4 fl oz) cartons].", "Add the oat milk [1 cup]."),
     ("Add the milk (1 can).", "Add the oat milk (in place of 1 can milk)."),
     ("Milk (about 3 cups) is next.", "Oat milk (in place of about 3 cups milk) is next."),
+    ("Add the milk\u{A0}( 3 cups ).", "Add the oat milk (in place of 3 cups milk)."),
     ("Add the milk (45 C).", "Add the oat milk (45 C)."),
     ("Add the milk (2%).", "Add the oat milk (2%)."),
     ("Boil the milk (2 minutes).", "Boil the oat milk (2 minutes)."),

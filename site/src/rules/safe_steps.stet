@@ -67,7 +67,12 @@ pub spec fn keeps(change: Edit, step: Str, start: Int, end: Int, kept: [Source])
     [:reworded(new)] => is_kept_name(new, kept) or is_verb(new)
     [:reworded(first), :plain(between), :reworded(last)] => (is_kept_name(last, kept)
         and comes_before(between, start, step))
+      or (is_kept_name(first, kept) and comes_after(between, end, step))
       or (is_kept_name(first, kept) and between == " " and last == "(check the list)")
+    [:reworded(new), :plain(bracket), :plain(gap), :reworded(mark)] => is_kept_name(new, kept)
+      and comes_after(bracket, end, step)
+      and gap == " "
+      and mark == "(check the list)"
     [:plain(words), :plain(gap), :reworded(mark)] => words == old_words
       and gap == " "
       and if is_checked { mark == "(the one you checked)" } else { mark == "(check the list)" }
@@ -98,8 +103,11 @@ pub spec fn deals_with(change: Edit, step: Str, start: Int, end: Int, sources: [
   match change.pieces {
     [:forbidden(words)] => words == old_words
     [:reworded(new)] => is_new_name(new, sources)
-    [:reworded(_), :plain(between), :reworded(new)] =>
-      is_new_name(new, sources) and comes_before(between, start, step)
+    [:reworded(first), :plain(between), :reworded(last)] =>
+      (is_new_name(last, sources) and comes_before(between, start, step))
+        or (is_new_name(first, sources) and comes_after(between, end, step))
+    [:reworded(new), :plain(aside)] =>
+      is_new_name(new, sources) and aside.starts_with(" (in place of ") and aside.ends_with(")")
     [:plain(article), :reworded(new), :plain(aside)] => is_new_name(new, sources)
       and article is "The " | "the " | ""
       and aside == " (in place of ".bytes + old_words + ")".bytes
@@ -109,6 +117,10 @@ pub spec fn deals_with(change: Edit, step: Str, start: Int, end: Int, sources: [
 
 spec fn comes_before(words: Str, place: Int, step: Str) -> Bool {
   any to in words.size..=min(place, step.size) { words == step.bytes[to - words.size..to] }
+}
+
+spec fn comes_after(words: Str, place: Int, step: Str) -> Bool {
+  0 <= place <= step.size - words.size and words == step.bytes[place..place + words.size]
 }
 
 // It's the name of a swap that's in the list, or a verb, or it ends as "the butter replacement"

@@ -1,18 +1,39 @@
-// Reads the amount that a step of the method gives just before an ingredient's name.
+// Reads the amount that a step of the method gives just before an ingredient's name, or in
+// brackets just after it.
 
-import ./amounts { Amount, containers, read_amount }
+import ./amounts { Amount, containers, is_temperature, read_amount }
 import ./ingredients { Ingredient }
 import ./lines { is_adjective }
-import ./mentions { Mention }
+import ./mentions { Mention, find_mentions }
 import ./tokens { Token, are_in_order, starts_sentence, text_at }
 
 // `amount` is none where it has no known size, as in "2 slices". The rest are places in the step:
-// the amount's own words, and the end of the name with any bracket that says the amount again.
+// the amount's own words, and the end of the name with any bracket that has an amount.
 pub data StepAmount { amount: Amount?, start: Size, end: Size, phrase_end: Size }
 
 // It looks no further back than the token `from`. `own_words` describe the thing in the list, so
 // they may in a step too.
-pub fn amount_before(
+pub fn amount_for(
+  step: Str,
+  tokens: [Token],
+  from: Size,
+  name: Mention,
+  own_words: [Text],
+) -> StepAmount? {
+  proved require are_in_order(tokens) and name.first <= name.last < tokens.size
+
+  after = amount_after(tokens, name)
+  before = amount_before(step, tokens, from, name, own_words) else return after
+
+  // There's no telling which to go by in "1 cup cheese (1 lb)".
+  if after is some(other) and other.phrase_end > before.phrase_end {
+    return StepAmount { ..before, amount: none, phrase_end: other.phrase_end }
+  }
+
+  before
+}
+
+fn amount_before(
   step: Str,
   tokens: [Token],
   from: Size,
@@ -35,21 +56,9 @@ pub fn amount_before(
     between = before[found.end..]
     if not describes(between, own_words) { continue }
 
-    is_count = found.value.dimension == :count
-    is_portion = is_count and between.any(is_portion_word)
-    if is_count and not is_portion {
-      // Only eggs are counted, so "a cheese sauce" and "2 butter knives" aren't amounts.
-      if name.ingredient.kind != :egg { return none }
-
-      // "Half of the eggs" is as true of their replacement.
-      is_plural = tokens[name.last].text.ends_with("s")
-      if found.value.size < 1000 and (is_plural or between.any(word => word.text == "the")) {
-        return none
-      }
-    }
-
+    if not is_amount_of(found.value, between, tokens, name) { return none }
     return StepAmount {
-      amount: if is_portion { none } else { found.value },
+      amount: known_size(found.value, between),
       start: before[start].start,
       end: before[start + own_size(before[start..], found.end - start) - 1].end,
       phrase_end: tokens[phrase_last(tokens, name, found.value)].end,
@@ -57,6 +66,56 @@ pub fn amount_before(
   }
 
   none
+}
+
+// It has to be alone in its brackets, but for "about".
+fn amount_after(tokens: [Token], name: Mention) -> StepAmount? {
+  closing = try closing_bracket(tokens, name.last + 1)
+  words = tokens[name.last + if tokens[name.last + 2].text == "about" { 3 } else { 2 }..closing]
+  found = try read_amount(words, 0)
+  rest = words[found.end..]
+  is_alone = own_size(words, found.end) == words.size and find_mentions(words).is_empty()
+  if not is_alone or is_temperature(words, 0) or not is_amount_of(found.value, rest, tokens, name) {
+    return none
+  }
+
+  StepAmount {
+    amount: known_size(found.value, rest),
+    start: words[0].start,
+    end: tokens[closing - 1].end,
+    phrase_end: tokens[closing].end,
+  }
+}
+
+// This is none unless a bracket opens at that token.
+fn closing_bracket(tokens: [Token], opening: Size) -> Size? {
+  claim if result is some(at) { opening < at < tokens.size }
+
+  if text_at(tokens, opening) is not "(" | "[" { return none }
+  var depth = 1
+  for at in opening + 1..tokens.size {
+    if tokens[at].text is "(" | "[" { depth += 1 }
+    if tokens[at].text is ")" | "]" { depth -= 1 }
+    if depth == 0 { return at }
+  }
+
+  none
+}
+
+// `rest` has the words that follow the amount, and are said of the name.
+fn is_amount_of(amount: Amount, rest: [Token], tokens: [Token], name: Mention) -> Bool {
+  if amount.dimension != :count or rest.any(is_portion_word) { return true }
+
+  // Only eggs are counted, so "a cheese sauce" and "2 butter knives" aren't amounts.
+  if name.ingredient.kind != :egg { return false }
+
+  // "Half of the eggs" is as true of their replacement.
+  is_plural = tokens[name.last].text.ends_with("s")
+  amount.size >= 1000 or not (is_plural or rest.any(word => word.text == "the"))
+}
+
+fn known_size(amount: Amount, rest: [Token]) -> Amount? {
+  if amount.dimension == :count and rest.any(is_portion_word) { none } else { amount }
 }
 
 // "1 cup of the milk mixture" isn't a cup of milk, and nor is "a 1-quart milk pan" a quart of it.
