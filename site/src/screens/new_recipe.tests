@@ -702,3 +702,15 @@ test "an amount in brackets follows a cut for balance" {
 
   expect steps(tab) == ["Add the water (¼ cup + 2 tbsp)."]
 }
+
+const stirred_into_custard: List<Str> = ["Cooked gently until it sets", "Stirred or beaten in"]
+
+test "eggs that are yolks only are replaced as yolks" {
+  tab = at_recipe("3 eggs, yolks only\n1 cup sugar", stirred_into_custard, [
+    "cornstarch", "vegetable oil",
+  ])
+
+  expect tab.texts(css(".is-replaced .entry"))
+    == ["1 tbsp cornstarch", "2 tbsp water", "1½ tsp vegetable oil"]
+  expect warnings(tab).is_empty()
+}
