@@ -1,3 +1,4 @@
+import ./cooking { Dish }
 import ./foods { Food }
 import ./helpers { holding, rewritten }
 
@@ -306,4 +307,38 @@ test "a food with an amount is a line, whatever introduces it, and a food with n
   ] {
     expect outline("{heading}\n1 cup sugar") == ["{heading.trim_suffix(":")}: 1 cup sugar"]
   }
+}
+
+data EggParts { count: Few, is_yolk: Bool, dish: Dish, owns: [Bool; 128] }
+
+test "eggs with only one part used come out as that many of the part" (drawn: EggParts) {
+  (count, plural) = (drawn.count, if drawn.count == 1 { "" } else { "s" })
+  (eggs, part) = ("egg{plural}", "{if drawn.is_yolk { "yolk" } else { "white" }}{plural}")
+  cupboard = holding(Ingredient.all.filter(one => drawn.owns[Int(one)]))
+  wanted = rewritten("{count} egg {part}\n1 cup water", drawn.dish, cupboard)[0]
+  for line in [
+    "{count} {eggs}, {part} only",
+    "{count} large {eggs} ({part} only)",
+    "{count} {eggs}, separated, egg {part} only",
+    "{count} {eggs} (cold; use the {part} only)",
+    "{count} ({count * 50} g) {eggs} [{part} ONLY]",
+    "{count} {eggs} ({count * 50} g, {part} only)",
+    "Eggs ({part} only): {count}",
+  ] {
+    got = rewritten("{line}\n1 cup water", drawn.dish, cupboard)[0]
+    expect (line, got.replacements, got.items) == (line, wanted.replacements, wanted.items)
+    expect got.part.lines[0].others.is_empty()
+  }
+}
+
+test "yolks or whites that aren't said of all of a line's eggs leave it as it is" {
+  (line, ingredient) = each(
+    ("3 eggs, yolks and whites separated", Ingredient.egg),
+    ("2 eggs (plus 1, yolk only)", :egg),
+    ("2 eggs (or 4 whites only)", :egg),
+    ("2 leeks, whites only", :vegetables),
+    ("3 egg whites (not the yolks only)", :egg_white),
+  )
+
+  expect read_recipe(line).lines()[0].ingredient == ingredient
 }
