@@ -140,8 +140,11 @@ these steps."
 
 Fractions may be spelled out, as in "one-half cup" or "a stick and a half". "2-3 oz packages" and
 "1-8 oz" are packs, but "2-3 oz" and "6-8 oz tub" are ranges. In "3 (150 g) eggs" the count decides.
-A count that comes late, as in "yolks of 3 eggs", isn't read, so the replacement is "as needed". A
-remark doesn't change an amount, so "3 eggs, yolks only" is replaced as three whole eggs.
+A count that comes late, as in "yolks of 3 eggs", isn't read, so the replacement is "as needed".
+
+With "yolks only" or "whites only" after a comma or in brackets, eggs are that many yolks or whites,
+unless "or" or more eggs come first, as in "2 eggs (plus 1, yolk only)". **No other remark changes an
+amount,** so "3 eggs, just the yolks" is replaced as three whole eggs.
 
 A further amount that gets no line of its own, as in "1 cup milk plus 2 tbsp", isn't counted. If the
 line is replaced it says so, and if it's kept it isn't adjusted.

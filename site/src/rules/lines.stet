@@ -42,6 +42,8 @@ pub fn read_line(text: Str, key: Str, is_second_use: Bool = false) -> Line {
   found = find_amount(tokens)
   mentions = find_mentions(tokens)
   main = main_mention(tokens, mentions)
+  others = mentions.filter(mention => mention != main).map(mention => mention.ingredient)
+  part = only_part(tokens, main)
   name = if found is some(place) { without(words, tokens, place) } else { "{words}" }
   unknown = unknown_words(without_bracket(name, is_temperature))
   Line {
@@ -51,8 +53,8 @@ pub fn read_line(text: Str, key: Str, is_second_use: Bool = false) -> Line {
     name,
     amount: found?.amount,
     further_amount: if found is none { none } else { further_amount(name) },
-    ingredient: main.map(named => meant_by(named, tokens, mentions)),
-    others: mentions.filter(mention => mention != main).map(mention => mention.ingredient),
+    ingredient: part else main.map(named => meant_by(named, tokens, mentions)),
+    others: others.filter(other => part is none or other.kind != :egg),
     named_in_remarks: named_in_remarks(tokens, mentions, is_second_use),
     unknown_words: unknown,
     unknown_in_remarks: strange_words(words, tokens, mentions)
@@ -188,6 +190,27 @@ fn meant_by(main: Mention, tokens: [Token], mentions: [Mention]) -> Ingredient {
   fresh = tokens.find_where(token => token.text == "fresh") else return main.ingredient
   is_said_of_it = fresh < main.first or mentions.all(other => other.first < fresh)
   if main.ingredient == :pasta and is_said_of_it { :egg_pasta } else { main.ingredient }
+}
+
+// "3 eggs, yolks only" are three yolks, but "2 eggs (plus 1, yolk only)" aren't two.
+fn only_part(tokens: [Token], main: Mention?) -> Ingredient? {
+  eggs = try main
+  if eggs.ingredient != :egg { return none }
+  var is_remark = false
+  for at in eggs.last + 1..tokens.size {
+    is_other_eggs = read_amount(tokens, at) is some(found)
+      and found.value.dimension == :count
+      and is_more(tokens, at, found.end)
+    if is_other_eggs or tokens[at].text == "or" { return none }
+    match (tokens[at].text, text_at(tokens, at + 1)) {
+      ("," | "(" | "[", _) => is_remark = true
+      ("yolk" | "yolks", "only") if is_remark => return :egg_yolk
+      ("white" | "whites", "only") if is_remark => return :egg_white
+      else => {}
+    }
+  }
+
+  none
 }
 
 pub fn is_adjective(token: Token) -> Bool {

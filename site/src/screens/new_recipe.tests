@@ -703,14 +703,18 @@ test "an amount in brackets follows a cut for balance" {
   expect steps(tab) == ["Add the water (¼ cup + 2 tbsp)."]
 }
 
-const stirred_into_custard: List<Str> = ["Cooked gently until it sets", "Stirred or beaten in"]
+// The eggs and the cream are both stirred in.
+fn custard(eggs: Str, cream: Str) -> BrowserTab {
+  at_recipe(
+    "{eggs}\n1 cup sugar\n1 cup {cream}",
+    ["Cooked gently until it sets", "Stirred or beaten in", "Stirred or beaten in"],
+    ["cornstarch", "vegetable oil", "soy milk"],
+  )
+}
 
 test "eggs that are yolks only are replaced as yolks" {
-  tab = at_recipe("3 eggs, yolks only\n1 cup sugar", stirred_into_custard, [
-    "cornstarch", "vegetable oil",
-  ])
-
-  expect tab.texts(css(".is-replaced .entry"))
+  tab = custard("3 eggs, yolks only", "half-and-half")
+  expect tab.texts(css(".is-replaced:first-child .entry"))
     == ["1 tbsp cornstarch", "2 tbsp water", "1½ tsp vegetable oil"]
   expect warnings(tab).is_empty()
 }
