@@ -718,3 +718,7 @@ test "eggs that are yolks only are replaced as yolks" {
     == ["1 tbsp cornstarch", "2 tbsp water", "1½ tsp vegetable oil"]
   expect warnings(tab).is_empty()
 }
+
+test "the second half of half and half isn't a further amount" {
+  expect warnings(custard("3 eggs, yolks only", each("half and half", "half & half"))).is_empty()
+}
