@@ -1,6 +1,7 @@
 import ./cooking { Dish }
 import ./foods { Food }
 import ./helpers { holding, rewritten }
+import ./mentions { names_of }
 
 fn outline(text: Str) -> List<Text> {
   read_recipe(text).parts
@@ -341,4 +342,21 @@ test "yolks or whites that aren't said of all of a line's eggs leave it as it is
   )
 
   expect read_recipe(line).lines()[0].ingredient == ingredient
+}
+
+// Each line, as its text, its amount and any further one.
+fn amounts_in(list: Str) -> List<(Text, Int?, Text?)> {
+  read_recipe(list).lines().map(line => (line.text, line.amount?.size, line.further_amount))
+}
+
+test "no word within an ingredient's name is read as an amount, however the name is spelled" {
+  for name in names_of(each(Ingredient.all)) {
+    spaced = name.replace("-", " ")
+    for words in [name, spaced, spaced.replace(" and ", " & ")] {
+      expect amounts_in(words) == [(words, none, none)]
+      for line in ["1 cup {words}", "{words} (1 cup)", "1 cup {words}, for the custard"] {
+        expect amounts_in(line) == [(line, some(240_000), none)]
+      }
+    }
+  }
 }
