@@ -147,7 +147,8 @@ unless "or" or more eggs come first, as in "2 eggs (plus 1, yolk only)". **No ot
 amount,** so "3 eggs, just the yolks" is replaced as three whole eggs.
 
 A further amount that gets no line of its own, as in "1 cup milk plus 2 tbsp", isn't counted. If the
-line is replaced it says so, and if it's kept it isn't adjusted.
+line is replaced it says so, and if it's kept it isn't adjusted. A word within an ingredient's name,
+as in "half and half", is never an amount. That goes only for names that the page knows.
 
 "For the glaze" is a heading. Without a colon, it's a line instead if it has a digit or a comma, or
 if an amount or a dash comes before a food.

@@ -27,12 +27,20 @@ fn read_mixed(tokens: [Token], at: Size) -> Read<Size>? {
     return Read { value: 1000, end: at + 1 }
   }
 
-  if word == "half" and next is not "and" | "-" | "&" { return Read { value: 500, end: at + 1 } }
+  if word == "half" and next is not "and" | "-" | "&" and not ends_half_and_half(tokens, at) {
+    return Read { value: 500, end: at + 1 }
+  }
 
   whole = try decimal(word)
   part = read_fraction(tokens, if next is "-" | "and" | "&" { at + 2 } else { at + 1 })
     else return Read { value: whole, end: at + 1 }
   Read { value: whole + part.value, end: part.end }
+}
+
+// That's an ingredient's name, with or without its hyphens.
+fn ends_half_and_half(tokens: [Token], at: Size) -> Bool {
+  before = tokens[max(at - 4, 0)..at].map(token => token.text).filter(word => word != "-")
+  before is [.., "half", "and" | "&"]
 }
 
 // Reads "1/4", "¼", "one-fourth" or "a quarter".

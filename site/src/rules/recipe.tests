@@ -354,9 +354,13 @@ test "no word within an ingredient's name is read as an amount, however the name
     spaced = name.replace("-", " ")
     for words in [name, spaced, spaced.replace(" and ", " & ")] {
       expect amounts_in(words) == [(words, none, none)]
-      for line in ["1 cup {words}", "{words} (1 cup)", "1 cup {words}, for the custard"] {
+      for line in ["1 cup {words}", "1 cup {words}, for the custard"] {
         expect amounts_in(line) == [(line, some(240_000), none)]
       }
+
+      // An amount that follows "or" may be the other food's.
+      late = if words.contains(" or ") { none } else { some(240_000) }
+      expect amounts_in("{words} (1 cup)") == [("{words} (1 cup)", late, none)]
     }
   }
 }
