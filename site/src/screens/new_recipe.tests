@@ -722,3 +722,17 @@ test "eggs that are yolks only are replaced as yolks" {
 test "the second half of half and half isn't a further amount" {
   expect warnings(custard("3 eggs, yolks only", each("half and half", "half & half"))).is_empty()
 }
+
+test "pasta and cheese that were weighed come in grams, in a recipe that uses cups" {
+  tab = at_recipe(
+    "1 lb fettuccine\n1 cup peas\n1 cup carrots\n1 cup onion\n8 oz cheddar\n1 cup mozzarella",
+    ["Simmered, fried or roasted", "Cooked until it melts", "Cooked until it melts"],
+    ["dried pasta", "dairy-free cheese"],
+    method: "Boil 1 lb fettuccine.",
+  )
+
+  expect tab.texts(css(".is-replaced .entry"))
+    == ["455 g dried pasta", "225 g dairy-free cheese", "1 cup dairy-free cheese"]
+  expect copied(tab).contains("- 455 g dried pasta (was 1 lb fettuccine)")
+  expect steps(tab) == ["Boil 455 g dried pasta."]
+}
