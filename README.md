@@ -30,8 +30,6 @@ the sheet with no warning.
 
 5. **Should a dish's or a tool's name be left alone?** With graham crackers left out, a step says
    "Chill the cake (leave this out)", and "a butter knife" is taken for butter.
-6. **Should a weight stay a weight in a recipe that uses cups?** Its pasta, cheese and chocolate are
-   replaced by the cup, which is awkward for noodles.
 
 ## The rules that it keeps
 
@@ -149,6 +147,11 @@ amount,** so "3 eggs, just the yolks" is replaced as three whole eggs.
 A further amount that gets no line of its own, as in "1 cup milk plus 2 tbsp", isn't counted. If the
 line is replaced it says so, and if it's kept it isn't adjusted. A word within an ingredient's name,
 as in "half and half", is never an amount. That goes only for names that the page knows.
+
+For a line that gives a weight, pasta, noodles, dairy-free cheese and dairy-free chocolate come in
+grams, in the list and the steps, even in a recipe that uses cups. **The limit is that it's only those,
+and only where the weight is the line's first amount,** which it isn't in "1 cup (4 oz) cheddar".
+Under 12.5 g they come in spoons wherever the nearest 5 g would be over a fifth off.
 
 "For the glaze" is a heading. Without a colon, it's a line instead if it has a digit or a comma, or
 if an amount or a dash comes before a food.

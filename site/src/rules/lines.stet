@@ -3,7 +3,7 @@
 import ./amounts { Amount, is_temperature, past, read_amount }
 import ./foods { Food }
 import ./ingredients { Ingredient }
-import ./measures { Volume }
+import ./measures { Units, Volume }
 import ./mentions { Mention, find_mentions, is_plain_word }
 import ./mixtures { is_allowed }
 import ./remarks { makes_a_product, named_in_remarks, strange_words }
@@ -75,6 +75,12 @@ pub fn Line.volume(self) -> Volume? {
   claim (result else 0) == @microliters() and result != some(0)
 
   (try @amount).volume(try @ingredient)
+}
+
+// Nobody can measure noodles by the cup, so what stands in for a weight of them is weighed.
+pub fn Line.units_for(self, stand_in: Ingredient, usual: Units) -> Units {
+  is_weighed = stand_in.kind == :pasta or stand_in is :plant_cheese | :plant_chocolate
+  if is_weighed and @amount?.dimension == :weight { :grams } else { usual }
 }
 
 pub fn Line.needs_replacing(self, avoided: [Food]) -> Bool {

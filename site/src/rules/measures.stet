@@ -8,7 +8,9 @@ pub const tablespoon = 15_000
 pub const cup = 240_000
 
 pub type Volume = Int where it >= 0
-pub type Units = cups | metric
+
+// A recipe uses one of the first two. `Line.units_for` says which things come in grams even so.
+pub type Units = cups | metric | grams
 
 type Positive = Int where it >= 1
 type QuarterTeaspoons = Int where 1 <= it <= 11
@@ -71,12 +73,21 @@ pub spec fn is_rounded_from(volume: Int, exact: Int) -> Bool {
 pub fn nearest(volume: Volume, ingredient: Ingredient, units: Units) -> Measure {
   claim is_rounded_from(result.microliters(ingredient), volume)
 
+  // Under 12.5 g, the nearest 5 g may be too far off.
+  claim if units == :grams and volume * ingredient.cup >= 12_500 * 240 { result is :grams(_) }
+
   if units == :cups { return by_spoon_or_cup(volume) }
+  milligrams = milligrams_in(volume, ingredient)
+  if units == :grams {
+    weight = Measure.grams(max(to_five(milligrams), 5))
+    is_close = (weight.volume(ingredient) - volume).abs() * 5 <= volume
+    return if is_close { weight } else { by_spoon_or_cup(volume) }
+  }
+
   if is_poured(ingredient) {
     return if volume < 50_000 { by_spoon_or_cup(volume) } else { :milliliters(to_five(volume)) }
   }
 
-  milligrams = milligrams_in(volume, ingredient)
   if milligrams < 20_000 { by_spoon_or_cup(volume) } else { :grams(to_five(milligrams)) }
 }
 

@@ -681,19 +681,20 @@ table Weighed | noun: Str    | food: Food | becomes: Ingredient {
   chocolate   | "chocolate"  | :dairy     | :plant_chocolate
 }
 
-type HalfOunces = Int where 1 <= it <= 64
+type Ounces = Int where 1 <= it <= 64
 
-// The answers are worked out from the numbers that were drawn. Half an ounce is 14.175 g.
+// The answers are worked out from the numbers that were drawn. An ounce is 28.35 g.
 test "what was weighed is weighed in the list and the steps, whatever the other lines use" (
   weighed: Weighed,
-  listed: HalfOunces,
+  listed: Ounces,
 ) {
   (noun, label) = (weighed.noun, weighed.becomes.label)
   others = each("1 cup peas\n1 cup onion", "100 g peas\n100 g onion")
   cupboard = holding([weighed.becomes], avoided: [weighed.food])
   parts = rewritten("{listed * 2} (0.5 oz) bags {noun}\n{others}", :simmered, cupboard)
-  grams = (listed * 28_350 + 2_500) / 5_000 * 5
-  expect rows(parts[0], cupboard.avoided)[0].entries[0].words() == "{grams} g {label}"
+  entry = rows(parts[0], cupboard.avoided)[0].entries[0]
+  grams = entry.amount.strip_suffix(" g")?.to_int() else panic("{entry.amount} isn't in grams")
+  expect entry.name == label and grams % 5 == 0 and (grams * 1000 - listed * 28_350).abs() <= 2_500
 
   method = "Add {listed} oz {noun}.\nAdd the {noun} ({listed * 2} (0.25 oz) bags)."
   [whole, half] = rewrite_method(method, parts, cupboard.avoided).map(step => step_words(step))

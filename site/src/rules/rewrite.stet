@@ -364,7 +364,8 @@ fn items_for(done: Replacement, line: Line, at: Size, units: Units) -> List<Item
 
 fn scaled(portion: Portion, line: Line, units: Units) -> Quantity {
   original = line.volume() else return :as_needed
-  :measured(nearest(original * portion.per_cup / cup, portion.ingredient, units))
+  exact = original * portion.per_cup / cup
+  :measured(nearest(exact, portion.ingredient, line.units_for(portion.ingredient, units)))
 }
 
 // A line is only changed if the page is sure what it is and how much, and that it goes in the

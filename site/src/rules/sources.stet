@@ -130,7 +130,8 @@ pub fn Source.share(self, amount: Amount?, named: Ingredient) -> Measure? {
   // Thirds are read to three places, so "5 tbsp + 1 tsp" has to pass for all of "1/3 cup".
   is_all = (part - whole).abs() * 500 <= whole
   if part > whole and not is_all { return none }
-  measure.share(if is_all { whole } else { part }, whole, item.ingredient, @units)
+  units = @line.units_for(item.ingredient, @units)
+  measure.share(if is_all { whole } else { part }, whole, item.ingredient, units)
 }
 
 // A yolk is a part of a whole egg, and no part of a white.
