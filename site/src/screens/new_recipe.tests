@@ -736,3 +736,20 @@ test "pasta and cheese that were weighed come in grams, in a recipe that uses cu
   expect copied(tab).contains("- 455 g dried pasta (was 1 lb fettuccine)")
   expect steps(tab) == ["Boil 455 g dried pasta."]
 }
+
+fn crust_steps(method: Str) -> List<Text> {
+  answers: List<Str> = ["Not cooked at all", "Melted or stirred in"]
+  steps(
+    at_recipe(
+      "1 cup graham crackers\n2 tbsp butter",
+      answers,
+      ["dairy-free butter"],
+      method: method,
+    )
+  )
+}
+
+test "the cake isn't left out with the graham crackers" {
+  expect crust_steps("Crush the graham crackers.\nChill the cake.")
+    == ["Crush the graham crackers (leave this out).", "Chill the cake."]
+}
