@@ -716,3 +716,27 @@ test "other lines and other replacements keep the recipe's units, and a pinch is
   done = rewritten("{line}\n1 cup peas", :simmered, holding([owned]))[0]
   expect rows(done, [:egg, :dairy])[0].entries[0].words() == entry
 }
+
+test "cake and cookies are struck out just when a line that's left out has that word" {
+  name = each(names_of(:rich_baking))
+  for (word, singular) in [
+    ("cake", "cake"), ("Cakes", "cake"), ("cookies", "cookie"), ("cookie", "cookie"),
+  ] {
+    list = "1 cup {name}\n1 cup cake flour\n1 tbsp oil, for the cookie sheet"
+    steps = rewrite_words("Chill the {word}.\nServe with {word}.\nCrush the {name}.", list)
+    expect steps[2] == "Crush the {name} (leave this out)."
+    if name.contains(singular) {
+      expect steps[..2]
+        == ["Chill the {word} (leave this out).", "Serve with {word} (leave this out)."]
+    } else {
+      expect steps[..2] == ["Chill the {word}.", "Serve with {word} (check for egg and dairy)."]
+    }
+  }
+}
+
+test "the word may be anywhere on her line, and a longer name is struck out without it" {
+  expect rewrite_words("Crush the cookies.", "1 cup wafers, crushed to crumbs (or any cookie)")
+    == ["Crush the cookies (leave this out)."]
+  expect rewrite_words("Crush the wafer cookies.", "1 cup wafers")
+    == ["Crush the wafer cookies (leave this out)."]
+}
