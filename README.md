@@ -282,6 +282,11 @@ as in "Serve with custard (check for egg and dairy)", unless "the" or another wo
 or a describing word comes between. **Anywhere else it isn't marked,** as in "Pour eggnog over it".
 A checked line counts only under its own name, so a checked "cake mix" doesn't mark "bake the cake".
 
+"Cake" and "cookies" are renamed or struck out only if one of your lines for such baking has that
+word, so graham crackers or cake flour leave "Chill the cake" alone. **The limit is that only the word
+decides.** "Crush the cookies" stays when graham crackers are left out, and "Bake the cookies" is
+struck out when cookie crumbs are.
+
 ## "Cream" and "Butter" as verbs
 
 At the start of a sentence they're verbs, and become "Beat" and "Grease", unless the next thing is

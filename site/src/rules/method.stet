@@ -127,7 +127,8 @@ fn edit_for(
   }
 
   if is_avoided and new_name is none {
-    is_listed = sources_named(name.ingredient, sources).any(source => source.plan is not none)
+    is_listed = sources_named(name.ingredient, sources)
+      .any(source => source.plan is not none and source.answers_to(tokens, name))
     if is_listed or not is_dish(name.ingredient) {
       return Edit { start, end, pieces: [:forbidden(words)] }
     }

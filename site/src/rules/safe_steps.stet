@@ -32,7 +32,7 @@ pub spec fn needs_no_edit(
   avoided: [Food],
 ) -> Bool {
   named = name.ingredient
-  is_replaced = sources.any(source => source.listed == named and source.plan is not none)
+  is_replaced = sources.any(source => source.listed == named and source.plan is not none and source.answers_to(tokens, name))
   may_be_the_dish = named is :rich_baking | :bread | :pastry | :custard
     and not is_replaced
     and kept_lines_meant(tokens, name, sources).is_empty()

@@ -6,12 +6,12 @@ import ./foods { Food }
 import ./ingredients { Ingredient }
 import ./lines { Line }
 import ./measures { Measure, Units, Volume }
-import ./mentions { find_mentions }
+import ./mentions { Mention, find_mentions, stem }
 import ./mixtures { is_allowed }
 import ./naming { Naming, naming_of }
 import ./plans { Plan }
 import ./rewrite { RewrittenPart }
-import ./tokens { tokenize }
+import ./tokens { Token, tokenize }
 
 // A line of the old list, and what became of it.
 pub data Source {
@@ -113,6 +113,13 @@ pub fn Source.her_word(self, avoided: [Food]) -> Text? {
   } else {
     none
   }
+}
+
+// "Chill the cake" doesn't mean her graham crackers, though the table has the two as one.
+pub fn Source.answers_to(self, tokens: [Token], name: Mention) -> Bool {
+  word = tokens[name.first].text
+  if name.first != name.last or word is not "cake" | "cakes" | "cookie" | "cookies" { return true }
+  tokenize(@line.text).any(token => stem(token.text) == stem(word))
 }
 
 // It was replaced, or adjusted for balance.
