@@ -753,3 +753,8 @@ test "the cake isn't left out with the graham crackers" {
   expect crust_steps("Crush the graham crackers.\nChill the cake.")
     == ["Crush the graham crackers (leave this out).", "Chill the cake."]
 }
+
+test "a butter knife is no butter" {
+  expect crust_steps("Butter pan.\nRun a butter knife around it.")
+    == ["Grease pan.", "Run a butter knife around it."]
+}
