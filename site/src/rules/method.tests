@@ -740,3 +740,42 @@ test "the word may be anywhere on her line, and a longer name is struck out with
   expect rewrite_words("Crush the wafer cookies.", "1 cup wafers")
     == ["Crush the wafer cookies (leave this out)."]
 }
+
+const tool_words: List<Text> = [
+  "knife", "beater", "grater", "pan", "tin", "dish", "cutter", "slicer", "whisk", "brush", "jug",
+]
+
+test "any food's name stays between an article and a tool, and nowhere else" (pick: u16, tool: u8) {
+  (_, name) = avoidable_names[pick % avoidable_names.size]
+  if name == "buttered" { return }
+  (thing, all) = (tool_words[tool % tool_words.size], Food.all.list())
+  for correction in [none, some(Ingredient.checked), some(Ingredient.water)] {
+    for step in ["Use a {name} {thing}.", "An {name}-{thing} helps."] {
+      expect corrected_step(step, "1 cup {name}", correction, avoided: all) == step
+    }
+  }
+
+  for step in [
+    "Add the {name} {thing}.",
+    "Add a {name}, {thing} well.",
+    "Add a {name} - {thing} well.",
+    "Add a {name} {thing}-fried.",
+    "Add a {name} layer.",
+  ] {
+    expect corrected_step(step, "1 cup {name}", none, avoided: all) != step
+  }
+}
+
+test "a sheet, a plate or a bag of a food is that food, unless it's a tool that's known" {
+  list = "1 cup cookies\n1 cup cake\n1 cup pastry\n1 cup cheese\n8 oz lasagna"
+  for words in ["cookie sheet", "cake plate", "pastry bag"] {
+    expect rewrite_words("Use a {words}.", list) == ["Use a {words}."]
+  }
+
+  for words in ["pastry sheet", "lasagna sheet", "cheese plate", "cookie bag"] {
+    expect rewrite_words("Use a {words}.", list) != ["Use a {words}."]
+  }
+
+  expect rewrite_words("Use a buttered dish.\nLet an egg stand.", list)
+    == ["Use a greased dish.", "Let an egg (leave this out) stand."]
+}
