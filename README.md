@@ -28,8 +28,6 @@ Its screens have addresses such as /recipes/1, so a host should answer any path 
 Each of these has been tried, and is as described today. The first three can leave egg or dairy on
 the sheet with no warning.
 
-5. **Should a dish's or a tool's name be left alone?** With graham crackers left out, a step says
-   "Chill the cake (leave this out)", and "a butter knife" is taken for butter.
 
 ## The rules that it keeps
 
@@ -72,7 +70,7 @@ panics. They reach as far as the rows, losses and steps that a screen is given t
 - **An avoided food that's found in a step is renamed, struck out or marked.** Unless it's matched to
   a kept line, it's struck out, or its new name is that of a swap in the list, ends in "replacement",
   or is "beat", "grease" or "greased". The old words may follow, as "(in place of 2 eggs)". The
-  exception is a name that may be the dish itself (see below). Finding the names, picking the right
+  exceptions are a name that may be the dish itself, and one that's part of a tool's (see below). Finding the names, picking the right
   swap or verb, and leaving the rest of the step alone are only tested.
 - **An avoided food's name that's matched to kept lines is never struck out or given a swap's name.**
   It takes the name of one of those lines or one of those verbs, or else stays with a mark: "(the one
@@ -286,6 +284,15 @@ A checked line counts only under its own name, so a checked "cake mix" doesn't m
 word, so graham crackers or cake flour leave "Chill the cake" alone. **The limit is that only the word
 decides.** "Crush the cookies" stays when graham crackers are left out, and "Bake the cookies" is
 struck out when cookie crumbs are.
+
+## Tools that are named for a food
+
+A food's name stays when it's between "a" or "an" and a tool, such as a knife, beater, grater, pan,
+tin or dish. A sheet, plate, stand or bag counts only in such names as "a cookie sheet", since "a
+pastry sheet" is food. "A buttered dish" still becomes "a greased dish".
+
+**The limit is that nothing may come between,** so "the butter knife" and "a small butter knife" are
+still taken for butter. And "a cheese dish" stays even where it's something to eat.
 
 ## "Cream" and "Butter" as verbs
 

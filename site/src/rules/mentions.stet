@@ -69,6 +69,31 @@ pub fn names_a_tool(tokens: [Token], name: Mention) -> Bool {
   tools.has(text_at(tokens, name.last + 1).trim_suffix("s"))
 }
 
+// It's between "a" or "an" and a tool, as in "a butter knife". This lets any avoided food's name
+// stay, so it has to be surer than the test above.
+pub fn is_in_tools_name(tokens: [Token], name: Mention) -> Bool {
+  if text_at(tokens, name.first - 1) is not "a" | "an" { return false }
+  at = name.last + if is_hyphen(tokens, name.last + 1) { 2 } else { 1 }
+  is_tool(tokens[name.last].text, text_at(tokens, at)) and not is_hyphen(tokens, at + 1)
+}
+
+// A pastry sheet and a cheese plate are food, and an egg may be left to stand.
+table is_tool(food: Str, word: Str) -> Bool {
+  _ | "knife" or "beater" or "grater" or "pan" or "tin" or "dish" or "cutter" => true
+  _ | "blender" or "brush" or "scoop" or "tester" or "slicer" or "whisk" or "jug" => true
+  _ | "timer" or "frother" or "maker" or "machine" or "mold" or "mould" or "rack" => true
+  _ | "cloth" or "spatula" or "separator" or "poacher" or "saucepan" or "server" => true
+  "cookie" | "sheet" or "press" => true
+  "cake" | "plate" or "stand" => true
+  "pastry" | "bag" or "board" => true
+  _ | _ => false
+}
+
+// A dash is longer, or has spaces around it.
+fn is_hyphen(tokens: [Token], at: Size) -> Bool {
+  text_at(tokens, at) == "-" and tokens.get(at + 1)?.start == tokens[at - 1].end + 1
+}
+
 pub fn is_plain_word(token: Token) -> Bool { plain_stems.has(stem(token.text)) }
 
 // This is the same for words that differ only in capitals, accents, hyphens or plurals.

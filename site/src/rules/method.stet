@@ -6,7 +6,9 @@ import ./forms { is_dish }
 import ./ingredients { Ingredient }
 import ./kept_lines { kept_lines_meant, last_own_word, with_own_words }
 import ./measures { Measure }
-import ./mentions { Mention, find_mentions, is_plain_word, names_a_tool, spelling }
+import ./mentions {
+  Mention, find_mentions, is_in_tools_name, is_plain_word, names_a_tool, spelling,
+}
 import ./mixtures { contains, is_allowed }
 import ./recipe { without_bullet }
 import ./rewrite { RewrittenPart }
@@ -114,6 +116,8 @@ fn edit_for(
   if is_avoided and as_verb(step, tokens, name) is some(verb) {
     return Edit { start, end, pieces: [:reworded(cased_like(words, verb))] }
   }
+
+  if is_in_tools_name(tokens, name) { return none }
 
   kept = if is_avoided { kept_lines_meant(tokens, name, sources) } else { [] }
   if not kept.is_empty() { return edit_for_kept(step, tokens, unread, name, kept) }

@@ -4,7 +4,7 @@ import ./cooking { Answers }
 import ./edits { Edit, Piece, is_edited }
 import ./foods { Food }
 import ./kept_lines { kept_lines_meant }
-import ./mentions { Mention, find_mentions }
+import ./mentions { Mention, find_mentions, is_in_tools_name }
 import ./method { whole_names }
 import ./mixtures { is_allowed }
 import ./rewrite { RewrittenPart }
@@ -24,7 +24,7 @@ pub spec fn is_made_safe(pieces: [Piece], step: Str, sources: [Source], avoided:
   }
 }
 
-// She doesn't avoid it, or it has no line and may be the dish.
+// She doesn't avoid it, or it's part of a tool's name, or it has no line and may be the dish.
 pub spec fn needs_no_edit(
   name: Mention,
   tokens: [Token],
@@ -36,7 +36,7 @@ pub spec fn needs_no_edit(
   may_be_the_dish = named is :rich_baking | :bread | :pastry | :custard
     and not is_replaced
     and kept_lines_meant(tokens, name, sources).is_empty()
-  may_be_the_dish or is_allowed(named, avoided)
+  may_be_the_dish or is_in_tools_name(tokens, name) or is_allowed(named, avoided)
 }
 
 // An avoided food is renamed or struck out, unless it's matched to lines that the list keeps.
