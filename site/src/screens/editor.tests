@@ -213,3 +213,17 @@ test "fresh spaghetti and peanut butter cups don't pass as known and safe" {
   expect tab.texts(css(".avoided .text")) == ["500 g fresh spaghetti"]
   expect tab.texts(css(".caution")) == ["The table doesn't know “cups”, so check its label."]
 }
+
+test "words that are no name find what a line of them is read as" {
+  tab = at_editor(stork, "")
+  for (typed, label) in [("whole milk", "milk"), ("unsalted butter", "butter")] {
+    search_for(tab, stork, typed)
+    expect offered(tab) == [label, checked_label] and not tab.is_visible(nothing_found)
+    tab.press("enter")
+    expect read_as(tab) == [label]
+  }
+
+  search_for(tab, stork, "Jersey milk")
+  tab.press("enter")
+  expect tab.is_visible(nothing_found) and read_as(tab) == ["butter"]
+}
