@@ -78,3 +78,31 @@ test "a half-typed word isn't taken for another word's plural" {
 test "a stray key matches nothing" { expect matches_for(each("", " ", "-", "'")).is_empty() }
 
 test "any text can be searched for" (typed: Text) { _ = choices_for(typed) }
+
+test "a name with describing words finds its ingredient, unless there's more to it" {
+  ingredient = each(Ingredient.all.filter(one => one != :checked))
+  for name in names_of(ingredient) {
+    for typed in ["organic {name}", "2 cups Cold {name}, chopped"] {
+      expect (typed, matches_for(typed)) == (typed, [ingredient])
+    }
+
+    other = if ingredient == :salt { "sugar" } else { "salt" }
+    for typed in ["Jersey {name}", "cold {name}, from Jersey", "cold {name} and {other}"] {
+      expect (typed, matches_for(typed)) == (typed, [])
+    }
+  }
+}
+
+test "the box reads her words just as the list would, and two names for one food are one" {
+  cases: List<(Text, List<Ingredient>)> = [
+    ("fresh spaghetti", [:egg_pasta]),
+    ("eggs, yolks only", [:egg_yolk]),
+    ("cheddar cheese", [:cheese]),
+    ("cheddar or feta", []),
+    ("chicken stock", []),
+    ("fish sticks", []),
+    ("large", []),
+  ]
+
+  for (typed, found) in cases { expect (typed, matches_for(typed)) == (typed, found) }
+}
