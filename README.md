@@ -162,6 +162,10 @@ order, and Enter takes the first match unless you've moved to another. Capitals,
 and plurals don't matter. Only a word that the table has can be a plural, so "pas" is the start of
 "pasta".
 
+When no name matches, the box offers what a line of just those words is read as, and Enter takes it.
+So "whole milk" finds milk. **It doesn't if that line would have an unknown word or name a second
+food,** as "Jersey milk" and "chicken stock" would.
+
 When nothing matches, the box says so. Then, as in an empty box, Enter does nothing until you've
 moved to a choice. "Something whose label I've checked" is always on offer, but it's a match only if
 you type the start of that, or of "label I've checked", "I've checked" or "checked". So a stray

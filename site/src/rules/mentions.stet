@@ -45,6 +45,31 @@ pub fn find_mentions(tokens: [Token]) -> List<Mention> {
   found
 }
 
+// "Cheddar cheese" and "canola oil" each name one thing twice.
+pub fn whole_names(tokens: [Token]) -> List<Mention> {
+  claim every name in result { name.first <= name.last < tokens.size }
+  claim every mention in find_mentions(tokens) { result.any(name => takes_in(name, mention)) }
+
+  var names = List<Mention>()
+  for next in find_mentions(tokens) {
+    if edit names.last() is some(name)
+        and name.ingredient == next.ingredient
+        and name.last + 1 == next.first {
+      name.last = next.last
+    } else {
+      names.push(next)
+    }
+  }
+
+  names
+}
+
+pub spec fn takes_in(name: Mention, mention: Mention) -> Bool {
+  name.ingredient == mention.ingredient
+    and name.first <= mention.first
+    and mention.last <= name.last
+}
+
 pub fn longest_at(tokens: [Token], first: Size) -> Mention? {
   claim if result is some(mention) { mention.first <= mention.last < tokens.size }
 

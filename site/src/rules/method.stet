@@ -7,12 +7,12 @@ import ./ingredients { Ingredient }
 import ./kept_lines { kept_lines_meant, last_own_word, with_own_words }
 import ./measures { Measure }
 import ./mentions {
-  Mention, find_mentions, is_in_tools_name, is_plain_word, names_a_tool, spelling,
+  Mention, find_mentions, is_in_tools_name, is_plain_word, names_a_tool, spelling, whole_names,
 }
 import ./mixtures { contains, is_allowed }
 import ./recipe { without_bullet }
 import ./rewrite { RewrittenPart }
-import ./safe_steps { is_made_safe, is_new_name, is_spelled, keeps, needs_no_edit, suits, takes_in }
+import ./safe_steps { is_made_safe, is_new_name, is_spelled, keeps, needs_no_edit, suits }
 import ./sources { Source, sources_meant, sources_named, sources_of }
 import ./step_amounts { StepAmount, amount_for }
 import ./tokens { Token, are_in_order, starts_sentence, text_at, tokenize }
@@ -76,25 +76,6 @@ fn marks_for_her_words(
   }
 
   marks
-}
-
-// "Cheddar cheese" and "canola oil" each name one thing twice.
-pub fn whole_names(tokens: [Token]) -> List<Mention> {
-  claim every name in result { name.first <= name.last < tokens.size }
-  claim every mention in find_mentions(tokens) { result.any(name => takes_in(name, mention)) }
-
-  var names = List<Mention>()
-  for next in find_mentions(tokens) {
-    if edit names.last() is some(name)
-        and name.ingredient == next.ingredient
-        and name.last + 1 == next.first {
-      name.last = next.last
-    } else {
-      names.push(next)
-    }
-  }
-
-  names
 }
 
 // This is none where the words can stay as they are. The tokens before `unread` are dealt with.

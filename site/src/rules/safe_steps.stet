@@ -4,8 +4,7 @@ import ./cooking { Answers }
 import ./edits { Edit, Piece, is_edited }
 import ./foods { Food }
 import ./kept_lines { kept_lines_meant }
-import ./mentions { Mention, find_mentions, is_in_tools_name }
-import ./method { whole_names }
+import ./mentions { Mention, find_mentions, is_in_tools_name, takes_in, whole_names }
 import ./mixtures { is_allowed }
 import ./rewrite { RewrittenPart }
 import ./sources { Source, sources_of }
@@ -141,10 +140,4 @@ spec fn is_verb(words: Str) -> Bool {
 pub spec fn is_spelled(words: Str, model: Str) -> Bool {
   words == model
     or (model.size > 0 and words.bytes == model.bytes[..1].upper_ascii() + model.bytes[1..])
-}
-
-pub spec fn takes_in(name: Mention, mention: Mention) -> Bool {
-  name.ingredient == mention.ingredient
-    and name.first <= mention.first
-    and mention.last <= name.last
 }

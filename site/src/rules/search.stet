@@ -2,7 +2,8 @@
 
 import text_search
 import ./ingredients { Ingredient }
-import ./mentions { names_of, stem }
+import ./lines { read_line }
+import ./mentions { names_of, stem, whole_names }
 import ./tokens { tokenize }
 
 // How an ingredient's names fit what she has typed, from best to worst.
@@ -26,7 +27,21 @@ pub fn choices_for(typed: Str) -> List<Ingredient> {
   if matches.has(:checked) { matches } else { matches + [:checked] }
 }
 
-pub fn matches_for(typed: Str) -> List<Ingredient> { ranked(search_spelling(typed)) }
+pub fn matches_for(typed: Str) -> List<Ingredient> {
+  spec by_name = ranked(search_spelling(typed))
+  claim if by_name.is_empty() { result.size <= 1 } else { result == by_name }
+
+  found = ranked(search_spelling(typed))
+  if found.is_empty() and read_as(typed) is some(ingredient) { [ingredient] } else { found }
+}
+
+// What a line of these words is read as, if it has no unknown word and names one food.
+fn read_as(typed: Str) -> Ingredient? {
+  line = read_line(typed, "")
+  is_one_food = line.others.is_empty() or whole_names(tokenize(typed)).size == 1
+  is_known = line.is_understood() and line.unknown_in_remarks.is_empty()
+  if is_one_food and is_known { line.ingredient } else { none }
+}
 
 fn ranked(wanted: Str) -> List<Ingredient> {
   claim every one: Ingredient { result.has(one) == (fit(one, wanted) != :missing) }
