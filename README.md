@@ -97,8 +97,8 @@ Besides what's named above:
 - That typing a name finds its ingredient first, which is tried for every name that the page knows.
   That Enter takes that one, and picks nothing when there's no match.
 - That your own word for a corrected line is marked in a step.
-- That the table has eggs and dairy in the right ingredients, and that the catalog's proportions are
-  of a sensible size.
+- That the table has each of the eight foods in the right ingredients, which are listed by hand apart
+  from it, and that the catalog's proportions are of a sensible size.
 - Which answers you're offered on how a line goes in, and that a glaze or what's for serving stays
   out of the balance.
 - That balancing makes the changes that it should, and that the page says if it falls well short.

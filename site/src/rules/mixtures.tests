@@ -1,3 +1,5 @@
+import ./helpers { holding, rewritten }
+
 test "a food is found however deep it is in a mixture" {
   expect contains(:egg_yolk, :egg)
   expect contains(:mayonnaise, :egg) and not contains(:mayonnaise, :dairy)
@@ -30,22 +32,53 @@ test "everything that's named for a food contains it" {
 }
 
 // Every proof goes by the table, so these are written out by hand, apart from it.
-const with_egg: List<Ingredient> = [
-  :egg, :egg_yolk, :egg_white, :mayonnaise, :creamy_dressing, :custard, :ice_cream, :curd,
-  :egg_pasta, :filled_pasta, :rich_baking,
-]
+fn found_in(food: Food) -> List<Ingredient> {
+  match food {
+    :egg => [
+      :egg, :egg_yolk, :egg_white, :mayonnaise, :creamy_dressing, :custard, :ice_cream, :curd,
+      :egg_pasta, :filled_pasta, :rich_baking,
+    ]
+    :dairy => [
+      :milk, :skim_milk, :evaporated_milk, :half_and_half, :cream, :buttermilk, :butter, :ghee,
+      :yogurt, :sour_cream, :cream_cheese, :ricotta, :cheese, :parmesan, :milk_powder, :whey,
+      :casein, :margarine, :creamer, :condensed_milk, :creamy_dressing, :chocolate,
+      :hazelnut_spread, :caramel, :custard, :ice_cream, :curd, :filled_pasta, :bread, :breadcrumbs,
+      :rich_baking, :pastry, :cream_soup, :pesto,
+    ]
+    :soy => [
+      :soybeans, :soy_milk, :silken_tofu, :firm_tofu, :soy_yogurt, :shortening, :plant_butter,
+      :margarine, :plant_cream_cheese, :creamer, :mayonnaise, :egg_free_mayonnaise,
+      :creamy_dressing, :plant_chocolate, :chocolate, :hazelnut_spread, :bread, :breadcrumbs,
+      :rich_baking, :pastry, :cream_soup, :soy_sauce, :worcestershire,
+    ]
+    :gluten => [
+      :flour, :wheat, :oats, :self_rising_flour, :oat_milk, :pasta, :egg_pasta, :filled_pasta,
+      :bread, :breadcrumbs, :panko, :rich_baking, :pastry, :cream_soup, :soy_sauce, :worcestershire,
+    ]
+    :tree_nuts => [:nuts, :cashews, :almond_milk, :plant_cream_cheese, :hazelnut_spread, :pesto]
+    :peanuts => [:peanuts]
+    :coconut => [
+      :coconut_oil, :coconut, :coconut_milk, :coconut_cream, :coconut_yogurt, :plant_butter,
+      :plant_cheese, :plant_cream_cheese, :creamer,
+    ]
+    :pulses => [
+      :chickpeas, :beans, :chickpea_flour, :aquafaba, :plant_butter, :plant_cheese,
+      :egg_free_mayonnaise,
+    ]
+  }
+}
 
-const with_dairy: List<Ingredient> = [
-  :milk, :skim_milk, :evaporated_milk, :half_and_half, :cream, :buttermilk, :butter, :ghee, :yogurt,
-  :sour_cream, :cream_cheese, :ricotta, :cheese, :parmesan, :milk_powder, :whey, :casein,
-  :margarine, :creamer, :condensed_milk, :creamy_dressing, :chocolate, :hazelnut_spread, :caramel,
-  :custard, :ice_cream, :curd, :filled_pasta, :bread, :breadcrumbs, :rich_baking, :pastry,
-  :cream_soup, :pesto,
-]
+test "each food is in just these ingredients" {
+  food = each(Food.all)
+  expect Ingredient.all.filter(one => contains(one, food)) == found_in(food)
+}
 
-test "just these have egg, and just these have dairy" {
-  expect Ingredient.all.filter(one => contains(one, :egg)) == with_egg
-  expect Ingredient.all.filter(one => contains(one, :dairy)) == with_dairy
+test "a line of any ingredient is kept just when it's free of the one food that she avoids" {
+  food = each(Food.all)
+  for one in Ingredient.all {
+    done = rewritten("2 tbsp {one.label}", :simmered, holding([], avoided: [food]))[0]
+    expect (one, done.replacements[0] is none) == (one, not found_in(food).has(one))
+  }
 }
 
 test "the stand-ins that hide another avoided food are known to" {

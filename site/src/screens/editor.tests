@@ -227,3 +227,15 @@ test "words that are no name find what a line of them is read as" {
   tab.press("enter")
   expect tab.is_visible(nothing_found) and read_as(tab) == ["butter"]
 }
+
+test "a mixture is avoided for any one food that's inside it" {
+  (line, food) = each(
+    ("2 tbsp pesto", "Tree nuts"),
+    ("1 tbsp Worcestershire sauce", "Soy"),
+    ("8 oz egg noodles", "Gluten"),
+  )
+
+  tab = at_editor(line, "")
+  for label in ["Eggs", "Dairy", food] { tab.click(label) }
+  expect tab.texts(css("label.on")) == [food] and tab.texts(css(".avoided .text")) == [line]
+}
