@@ -104,14 +104,14 @@ pub fn is_in_tools_name(tokens: [Token], name: Mention) -> Bool {
 
 // A pastry sheet and a cheese plate are food, and an egg may be left to stand.
 table is_tool(food: Str, word: Str) -> Bool {
-  _ | "knife" or "beater" or "grater" or "pan" or "tin" or "dish" or "cutter" => true
-  _ | "blender" or "brush" or "scoop" or "tester" or "slicer" or "whisk" or "jug" => true
-  _ | "timer" or "frother" or "maker" or "machine" or "mold" or "mould" or "rack" => true
-  _ | "cloth" or "spatula" or "separator" or "poacher" or "saucepan" or "server" => true
+  _        | "knife" or "beater" or "grater" or "pan" or "tin" or "dish" or "cutter" => true
+  _        | "blender" or "brush" or "scoop" or "tester" or "slicer" or "whisk" or "jug" => true
+  _        | "timer" or "frother" or "maker" or "machine" or "mold" or "mould" or "rack" => true
+  _        | "cloth" or "spatula" or "separator" or "poacher" or "saucepan" or "server" => true
   "cookie" | "sheet" or "press" => true
-  "cake" | "plate" or "stand" => true
-  "pastry" | "bag" or "board" => true
-  _ | _ => false
+  "cake"   | "plate" or "stand" => true
+  "pastry" | "bag" or "board"   => true
+  _        | _                  => false
 }
 
 // A dash is longer, or has spaces around it.

@@ -143,7 +143,7 @@ fn edit_for(
   }
 
   new = new_name else return with_old_amount(step, given, start, end, named)
-  if given.start < end { return in_place_of(step, tokens, given, new) }
+  if not given.is_after_name { return in_place_of(step, tokens, given, new) }
 
   // The bracket stays, and says what the replacement stands for.
   amount = step[tokens[name.last + 2].start..given.end]
@@ -199,7 +199,7 @@ fn with_new_amount(
   named: Piece,
 ) -> Edit {
   amount = Piece.reworded(measure.words())
-  if given.start >= end {
+  if given.is_after_name {
     return Edit { start, end: given.end, pieces: [named, :plain(step[end..given.start]), amount] }
   }
 
@@ -210,7 +210,7 @@ fn with_new_amount(
 // The mark follows both the name and the amount.
 fn with_old_amount(step: Str, given: StepAmount, start: Size, end: Size, named: Piece) -> Edit {
   mark = "(check the list)"
-  if given.start < end { return marked(start, end, named, mark) }
+  if not given.is_after_name { return marked(start, end, named, mark) }
   bracket = Piece.plain(step[end..given.phrase_end])
   Edit { start, end: given.phrase_end, pieces: [named, bracket, :plain(" "), :reworded(mark)] }
 }

@@ -79,7 +79,8 @@ pub fn named_in_remarks(
   depth = tokens[..lead].count(token => token.text is "(" | "[")
     - tokens[..lead].count(token => token.text is ")" | "]")
   size = tokens[lead..].find_where(
-    token => token.text is "," | "(" | "[" | "with" or (is_second_use and token.text is "for" | "to")
+    token => token.text is "," | "(" | "[" | "with"
+      or (is_second_use and token.text is "for" | "to")
   )
   start = if depth > 0 { lead } else { lead + (size else return []) }
   mentions.filter(name => name.first >= start).map(name => name.ingredient)

@@ -31,7 +31,9 @@ pub spec fn needs_no_edit(
   avoided: [Food],
 ) -> Bool {
   named = name.ingredient
-  is_replaced = sources.any(source => source.listed == named and source.plan is not none and source.answers_to(tokens, name))
+  is_replaced = sources.any(
+    source => source.listed == named and source.plan is not none and source.answers_to(tokens, name)
+  )
   may_be_the_dish = named is :rich_baking | :bread | :pastry | :custard
     and not is_replaced
     and kept_lines_meant(tokens, name, sources).is_empty()
@@ -102,9 +104,9 @@ pub spec fn deals_with(change: Edit, step: Str, start: Int, end: Int, sources: [
   match change.pieces {
     [:forbidden(words)] => words == old_words
     [:reworded(new)] => is_new_name(new, sources)
-    [:reworded(first), :plain(between), :reworded(last)] =>
-      (is_new_name(last, sources) and comes_before(between, start, step))
-        or (is_new_name(first, sources) and comes_after(between, end, step))
+    [:reworded(first), :plain(between), :reworded(last)] => (is_new_name(last, sources)
+        and comes_before(between, start, step))
+      or (is_new_name(first, sources) and comes_after(between, end, step))
     [:reworded(new), :plain(aside)] =>
       is_new_name(new, sources) and aside.starts_with(" (in place of ") and aside.ends_with(")")
     [:plain(article), :reworded(new), :plain(aside)] => is_new_name(new, sources)

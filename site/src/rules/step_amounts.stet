@@ -7,9 +7,15 @@ import ./lines { is_adjective }
 import ./mentions { Mention, find_mentions }
 import ./tokens { Token, are_in_order, starts_sentence, text_at }
 
-// `amount` is none where it has no known size, as in "2 slices". The rest are places in the step:
+// `amount` is none where it has no known size, as in "2 slices". Then come places in the step:
 // the amount's own words, and the end of the name with any bracket that has an amount.
-pub data StepAmount { amount: Amount?, start: Size, end: Size, phrase_end: Size }
+pub data StepAmount {
+  amount: Amount?,
+  start: Size,
+  end: Size,
+  phrase_end: Size,
+  is_after_name: Bool = false,
+}
 
 // It looks no further back than the token `from`. `own_words` describe the thing in the list, so
 // they may in a step too.
@@ -21,6 +27,14 @@ pub fn amount_for(
   own_words: [Text],
 ) -> StepAmount? {
   proved require are_in_order(tokens) and name.first <= name.last < tokens.size
+  claim if result is some(given) {
+    tokens[name.last].end <= given.phrase_end
+      and if given.is_after_name {
+        tokens[name.last].end <= given.end
+      } else {
+        given.start <= tokens[name.first].start
+      }
+  }
 
   after = amount_after(tokens, name)
   before = amount_before(step, tokens, from, name, own_words) else return after
@@ -44,7 +58,9 @@ fn amount_before(
 
   // From the amount to the end of the phrase takes in the whole name.
   claim if result is some(given) {
-    given.start <= tokens[name.first].start and tokens[name.last].end <= given.phrase_end
+    given.start <= tokens[name.first].start
+      and tokens[name.last].end <= given.phrase_end
+      and not given.is_after_name
   }
 
   if other_things.has(text_at(tokens, name.last + 1)) { return none }
@@ -84,6 +100,7 @@ fn amount_after(tokens: [Token], name: Mention) -> StepAmount? {
     start: words[0].start,
     end: tokens[closing - 1].end,
     phrase_end: tokens[closing].end,
+    is_after_name: true,
   }
 }
 
