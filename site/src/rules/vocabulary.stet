@@ -202,12 +202,12 @@ pub const remark_words = """
 pub const remark_nouns = """
   angle bias blade blender bone bottom bowl brand bulb cap choice cob colander core day dice
   direction dish end excess eye flesh foil fork fridge frond gill grain grate grater griddle grill
-  hand hole home hour husk instruction jacket kernel kind knife label layer length liquid mandoline
-  membrane microplane microwave min minute mixer mold moon mortar mould night note oven pan paper
-  part peak peeler pestle pin pip pit pith plate pod pot processor pulp rack ramekin root saucepan
-  segment shell shop side sieve skewer skillet skin sodium sort spoon stem stone store strainer
-  string surface tail tap temp thickness thumb time tip towel tray twine type variety vein wedge
-  width wok
+  hand hole home hour husk ingredient instruction jacket kernel kind knife label layer length liquid
+  mandoline membrane microplane microwave min minute mixer mold moon mortar mould night note oven
+  pan paper part peak peeler pestle pin pip pit pith plate pod pot processor pulp rack ramekin root
+  saucepan segment shell shop side sieve skewer skillet skin sodium sort spoon steamer stem stone
+  store strainer string surface tail tap temp thickness thumb time tip towel tray twine type variety
+  vein wedge width wok
   """
 
 // These go with an amount, besides its unit.
