@@ -17,17 +17,11 @@ your browser.
 To work on it, with Node 22.15 or later:
 
     stet run --watch    # serves it at http://127.0.0.1:8080
-    stet test           # runs the tests, four of them in Chromium
+    stet test           # runs the tests, five of them in Chromium
     stet prove          # proves the claims
     stet release        # writes the site to site/dist
 
 Its screens have addresses such as /recipes/1, so a host should answer any path with index.html.
-
-## Open questions for the owner
-
-Each of these has been tried, and is as described today. The first three can leave egg or dairy on
-the sheet with no warning.
-
 
 ## The rules that it keeps
 
@@ -52,7 +46,7 @@ panics. They reach as far as the rows, losses and steps that a screen is given t
   Apart from rounding, nothing else is added or changed but by an adjustment that's recorded.
 - **Amounts can be measured.** The type that holds them has only spoons from ⅛ tsp, quarter and
   third cups, and multiples of 5 g or 5 ml. Rounding moves an amount by at most ⅛ tsp or a fifth,
-  whichever is more. Putting a measure into words is only tested.
+  whichever is more. Putting a measure into words, and which things come in grams, are only tested.
 - **No adjustment takes an amount below zero,** or even to zero. A cut stops at half, before it's
   rounded, and all that's ever added is water or oil. Each adjustment also brings its liquid or fat
   closer to its target, which is checked on every call: one that wouldn't isn't made. That the
@@ -62,16 +56,17 @@ panics. They reach as far as the rows, losses and steps that a screen is given t
   ingredients with its amount, and how to prepare them. A line that's read as an avoided ingredient
   is never shown as kept. A kept line that names one in passing, or has an unknown word, has a warning,
   unless you've corrected it. One whose remark names an avoided food has a warning whatever you've
-  corrected it to. So has a replaced line with an unknown word in its name, another kind
+  corrected it to. A replaced line has one for an unknown word in its name, another kind
   of food or a further amount. Finding those words, foods and amounts is only tested.
 - **A kept or adjusted line that you've corrected says so,** as in "You've said that this is soy
   milk." A checked line has its warning instead, and no other row has such a note. That your
   correction reaches its line, and a second use of it, is only tested.
-- **An avoided food that's found in a step is renamed, struck out or marked.** Unless it's matched to
-  a kept line, it's struck out, or its new name is that of a swap in the list, ends in "replacement",
-  or is "beat", "grease" or "greased". The old words may follow, as "(in place of 2 eggs)". The
-  exceptions are a name that may be the dish itself, and one that's part of a tool's (see below). Finding the names, picking the right
-  swap or verb, and leaving the rest of the step alone are only tested.
+- **An avoided food that's found in a step is renamed, struck out or marked.** Unless it's matched
+  to a kept line, it's struck out, or its new name is that of a swap in the list, ends in
+  "replacement", or is "beat", "grease" or "greased". The old words may follow, as "(in place of 2
+  eggs)". The exceptions are a name that may be the dish itself, and one that's part of a tool's
+  (see below). Finding the names, telling those exceptions, picking the right swap or verb, and
+  leaving the rest of the step alone are only tested.
 - **An avoided food's name that's matched to kept lines is never struck out or given a swap's name.**
   It takes the name of one of those lines or one of those verbs, or else stays with a mark: "(the one
   you checked)" if you've checked them all, and otherwise "(check the list)". A kept line's name is
@@ -84,7 +79,8 @@ panics. They reach as far as the rows, losses and steps that a screen is given t
   Once those questions stop, no line loses more jobs than if you'd listed your whole cupboard. The
   questions on cooking stop just when every avoided line has its answers.
 - **The correction box's matches come best first,** none that fits is missed, and "something whose
-  label I've checked" is always among its choices. How well a name fits is only tested.
+  label I've checked" is always among its choices. How well a name fits, and what your words are
+  read as when none does, are only tested.
 - **A new recipe starts with no answers or corrections,** and one that's put back has all of its
   own. That the buttons call those two functions is only tested.
 
@@ -96,6 +92,7 @@ Besides what's named above:
   knows for an avoided food is tried as a line, in passing on a line, and in a step.
 - That typing a name finds its ingredient first, which is tried for every name that the page knows.
   That Enter takes that one, and picks nothing when there's no match.
+- That an unknown word is found wherever it stands on a line, and that ordinary remarks are quiet.
 - That your own word for a corrected line is marked in a step.
 - That the table has each of the eight foods in the right ingredients, which are listed by hand apart
   from it, and that the catalog's proportions are of a sensible size.
@@ -126,11 +123,10 @@ amount and no question.
 sticks. So is "powder" after a plant milk or cream.
 
 **The limit is that any other known word passes,** whatever it hides, as in "potatoes, mashed" or
-"powdered coconut milk". The everyday
-words only count in a remark, which follows the name and a comma, a bracket, "for", "to" or "at". So
-"mashed potatoes" has a warning. A replaced line warns only of an unknown word in its name, and a
-step of none. So every method ends with the note "Only foods that this page knows were checked in
-these steps."
+"powdered coconut milk". The everyday words only count in a remark, which follows the name and a
+comma, a bracket, "for", "to" or "at". So "mashed potatoes" has a warning. A replaced line warns
+only of an unknown word in its name, and a step of none. So every method ends with the note "Only
+foods that this page knows were checked in these steps."
 
 ## Reading amounts
 
@@ -295,8 +291,8 @@ A food's name stays when it's between "a" or "an" and a tool, such as a knife, b
 tin or dish. A sheet, plate, stand or bag counts only in such names as "a cookie sheet", since "a
 pastry sheet" is food. "A buttered dish" still becomes "a greased dish".
 
-**The limit is that nothing may come between,** so "the butter knife" and "a small butter knife" are
-still taken for butter. And "a cheese dish" stays even where it's something to eat.
+**The limit is that no other word may come between,** so "the butter knife" and "a small butter
+knife" are still taken for butter. And "a cheese dish" stays even where it's something to eat.
 
 ## "Cream" and "Butter" as verbs
 
@@ -326,11 +322,12 @@ as "then butter a tin", and "and cream together" is always taken for one.
 
 site/src/rules has the rules, with no vars or views. Start at rewrite.stet, which calls tasks.stet
 for the jobs, plans.stet for the swaps and balance.stet for the liquid and fat. method.stet rewords
-the steps, with step_amounts.stet to read their amounts, and sources.stet and kept_lines.stet to find
-their lines. forms.stet has each food's forms, and safe_steps.stet spells out what's claimed of a
-step. rows.stet and differences.stet have what you read, and search.stet has the correction
-box's matches. site/src/screens has a file for each address, site/src/parts has the views that they
-draw, and saved.stet has the state.
+the steps, with step_amounts.stet to read their amounts, and sources.stet and kept_lines.stet to
+find their lines. lines.stet reads a line, with remarks.stet for what it says besides its name.
+forms.stet has each food's forms, and safe_steps.stet spells out what's claimed of a step. rows.stet
+and differences.stet have what you read, and search.stet has the correction box's matches.
+site/src/screens has a file for each address, site/src/parts has the views that they draw, and
+saved.stet has the state.
 
 The page uses Stet's look, icons, dialog, combobox, toasts and data table. It leaves three parts
 that might have fitted. The steps are links and not tabs, so that Back moves between them. The diet
