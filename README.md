@@ -10,7 +10,8 @@ your browser.
 2. **Say how it's cooked.** That tells the page whether each avoided ingredient binds, lifts,
    moistens, flavors or does something else.
 3. **Say what you have,** one item at a time. Replacements are combined where one can't do every
-   job, and your answers are remembered for the next recipe.
+   job, and your answers are remembered for the next recipe. For a ready-made thing such as bread,
+   you're first asked about its label.
 4. **Cook from the new recipe.** It has the liquid and fat rebalanced, the method reworded and the
    differences to expect, and you can print it or copy it.
 
@@ -109,6 +110,59 @@ The ingredient table and the swaps are general kitchen knowledge. No dietitian h
 no kitchen has tried them, and brands differ, so read your labels. The page shows the whole table.
 
 It reads English, and can only avoid what it recognizes.
+
+## Ready-made things
+
+These are the table's bread, pastry, "cookies, cake or brioche", cream soup, pesto, custard, ice
+cream, caramel, lemon curd, hazelnut spread, filled pasta and Worcestershire sauce. A line counts if
+it's read as one of them, or you've corrected it to one. One that must be replaced is kept if you've
+read its label, or else made from your cupboard, or else left out. Its loss then says what would get
+it back: a batch's missing ingredients, or else one with such a label. The copied text says so too.
+
+On a line that's read as ready-made, a size such as "9-inch" or "23 cm" and the words "unbaked",
+"shortcrust", "puff", "filo" and "condensed" aren't unknown.
+
+### A label that you've read
+
+Before any other question, the cupboard step quotes each such line and asks "Do you have this with no
+egg or dairy on its label?", naming every food that you avoid. It asks even if the line says "vegan".
+A second use shares the answer, unless it names another food.
+
+- With a yes, the line is kept word for word, loses nothing, and says "Use the one whose label shows
+  no egg or dairy." Steps treat it as a checked line.
+- A yes quiets unknown words in the line's name, which ends where a remark or "with" begins, and no
+  other warning. So "bread with Boursin" and "cheese tortellini" keep theirs. A name that's said
+  twice, as in "saltine crackers", isn't a second food.
+- The answer is saved with that line of that recipe, and you can see it and change it in the cupboard
+  step. Until you answer, it counts as no. If you reword the line, you're asked afresh. "Forget my
+  answers" is for the cupboard, and leaves it alone.
+- **A yes never covers a food that its question didn't name.** While you avoid one, the yes doesn't
+  count, and you're asked again. A new answer takes the old one's place. A no stands until you change
+  it.
+
+### A batch that you make
+
+| It's called | One batch replaces | It takes |
+|-|-|-|
+| homemade pie crust | one crust of any size, or 300 g | 1¼ cups flour or gluten-free flour blend; ½ cup butter or dairy-free butter, or 6 tbsp coconut oil, shortening or lard; 3 tbsp water |
+| homemade cream soup | one can of no stated size, or 300 g | 1 cup milk, or soy, oat, almond or rice milk; 2 tbsp vegetable oil; 3 tbsp flour or 2 tbsp cornstarch |
+| homemade custard | 1 cup | 1 cup of one of those milks; 2 tbsp cornstarch; 2 tbsp sugar |
+
+The crust is for pastry whose line says pie crust, pie shell, pie dough or shortcrust, and the custard
+for custard whose line says so. Those words don't count after "puff", "filo", "pudding" or "eggnog",
+unless "or" comes between. **The limit is that only the line's words decide.** Plain "pastry" isn't
+made, while "graham cracker pie crust" gets the plain crust, and "custard powder" is taken for custard.
+
+- **A batch is whole or isn't offered:** you have every part, and none contains a food that you avoid.
+- For each choice you get the first that you have and may eat. You're never asked for a choice that's
+  already filled, or for a batch that can't be finished.
+- Amounts follow the line's. A crust's size is never its count, and a pack's size may be in brackets
+  after the name. A count of anything but crusts or cans of soup, as in "2 sheets", isn't a usable
+  amount by itself. With none, you get one batch, and the row says how much that makes.
+- The row lists the ingredients. How to make it goes under "Make first", once for each kind, before
+  any method. The differences say how it will differ. It stays out of the balance of liquid and fat.
+- Steps use its name, but a step's "puff pastry" or "pudding" is never a batch, unless the batch's own
+  line has that word too.
 
 ## Unknown words
 
@@ -310,9 +364,10 @@ as "then butter a tin", and "and cream together" is always taken for one.
 - A recipe's oil, milk, flour, sugar and the like are taken to be in your cupboard. Cooking spray
   doesn't count as oil for that, nor cashew milk as almond milk.
 - Refined vegetable oil counts as free of soy, though shortening and mayonnaise don't.
-- An avoided ingredient that has no stand-in, such as pesto, is left out, and its job is lost.
+- An avoided ingredient that has no stand-in, such as whey, is left out, and its job is lost.
 - Your own lines stay as you wrote them unless they're adjusted or have two uses. A line with no
-  usable amount gets its replacement "as needed". A range such as "2 to 3" is read as its lower end.
+  usable amount gets its replacement "as needed", or one batch. A range such as "2 to 3" is read as
+  its lower end.
 - Each part of a recipe, such as a frosting, is asked about and balanced by itself. Glazes, foams,
   toppings and what's for the pan aren't balanced, and nor is a line that's all "to serve", "for
   drizzling" or the like.
