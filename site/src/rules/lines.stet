@@ -6,6 +6,7 @@ import ./ingredients { Ingredient }
 import ./measures { Units, Volume }
 import ./mentions { Mention, find_mentions, is_plain_word }
 import ./mixtures { is_allowed }
+import ./ready_made { is_ready_made, still_unknown }
 import ./remarks { makes_a_product, named_in_remarks, strange_words }
 import ./tokens { Token, text_at, tokenize }
 
@@ -45,7 +46,14 @@ pub fn read_line(text: Str, key: Str, is_second_use: Bool = false) -> Line {
   others = mentions.filter(mention => mention != main).map(mention => mention.ingredient)
   part = only_part(tokens, main)
   name = if found is some(place) { without(words, tokens, place) } else { "{words}" }
-  unknown = unknown_words(without_bracket(name, is_temperature))
+  ingredient = part else main.map(named => meant_by(named, tokens, mentions))
+  var unknown = unknown_words(without_bracket(name, is_temperature))
+  var strange = strange_words(words, tokens, mentions)
+  if ingredient is some(thing) and is_ready_made(thing) {
+    unknown = still_unknown(unknown, tokens)
+    strange = still_unknown(strange, tokens)
+  }
+
   Line {
     key,
     correction_key: key,
@@ -53,12 +61,11 @@ pub fn read_line(text: Str, key: Str, is_second_use: Bool = false) -> Line {
     name,
     amount: found?.amount,
     further_amount: if found is none { none } else { further_amount(name) },
-    ingredient: part else main.map(named => meant_by(named, tokens, mentions)),
+    ingredient,
     others: others.filter(other => part is none or other.kind != :egg),
     named_in_remarks: named_in_remarks(tokens, mentions, is_second_use),
     unknown_words: unknown,
-    unknown_in_remarks: strange_words(words, tokens, mentions)
-      .filter(word => not unknown.has(word)),
+    unknown_in_remarks: strange.filter(word => not unknown.has(word)),
     is_on_the_side: is_on_the_side(tokens),
     is_for_brushing: says_brushing(tokens),
     is_for_serving: says_serving(tokenize(name)),

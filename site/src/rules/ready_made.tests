@@ -1,0 +1,42 @@
+import ./lines { read_line }
+
+fn unknown(text: Str) -> List<Text> {
+  line = read_line(text, "")
+  line.unknown_words + line.unknown_in_remarks
+}
+
+test "twelve things are ready-made" {
+  expect Ingredient.all.filter(is_ready_made).map(one => "{one.label}").sorted() == [
+    "Worcestershire sauce", "bread", "canned cream soup", "caramel or toffee",
+    "chocolate hazelnut spread", "cookies, cake or brioche", "custard", "filled pasta", "ice cream",
+    "lemon curd", "pesto", "ready-made pastry",
+  ]
+}
+
+test "a size and five words are known on a ready-made line, and on no other" {
+  words = each("9-inch", "23 cm", "9 in.", "unbaked", "Shortcrust", "puff", "filo", "condensed")
+  for ingredient in Ingredient.all.filter(one => one != :checked) {
+    line = "1 {words} {ingredient.label}"
+    is_known = is_ready_made(ingredient) or (words == "condensed" and ingredient == :milk)
+    if words == "condensed" and ingredient == :milk_powder { continue }
+    expect (line, unknown(line).is_empty()) == (line, is_known)
+  }
+}
+
+test "they're known wherever they stand" {
+  line = each(
+    "9-inch pie crust",
+    "2-9 inch pie shells",
+    "1 (9 inch) unbaked pie crust",
+    "1 8- or 9-inch pie shell",
+    "1 9 by 13 in pastry",
+    "1 pie crust (9 inches), unbaked",
+  )
+
+  expect unknown(line) == []
+}
+
+test "other words on such a line are still unknown" {
+  expect unknown("1 9-inch Oreo pie crust, unbaked and glazed") == ["Oreo", "glazed"]
+  expect unknown("2 slices bread in gravy") == ["in", "gravy"]
+}
