@@ -18,8 +18,8 @@ h2 { margin-top: .5rem; font-size: 1.15rem; }
 
 .entry { font: 1.1rem/1.5 var(--font-heading); }
 .was, .tip, .note { color: var(--muted-foreground); font-size: .85rem; }
-.correction { color: var(--primary-text); font-size: .9rem; font-weight: 600; }
-.tip, .correction, .ingredient :global(.caution) { flex-basis: 100%; }
+.correction, .label-note { color: var(--primary-text); font-size: .9rem; font-weight: 600; }
+.tip, .correction, .label-note, .ingredient :global(.caution) { flex-basis: 100%; }
 
 .is-replaced { border-left-color: var(--herb); background: var(--herb-wash); }
 .is-adjusted, .is-added { border-left-color: var(--water); background: var(--water-wash); }

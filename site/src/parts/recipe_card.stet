@@ -61,6 +61,7 @@ view IngredientRow(row: Row) {
     }
     if not row.tips.is_empty() { <small class="tip">{row.tips.join(" ")}</small> }
     if row.correction is some(text) { <small class="correction">{text}</small> }
+    if row.label_note is some(text) { <small class="label-note">{text}</small> }
     if row.warning is some(text) { <Warning text={text}/> }
   </li>
 }

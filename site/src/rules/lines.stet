@@ -3,6 +3,7 @@
 import ./amounts { Amount, is_temperature, past, read_amount }
 import ./foods { Food }
 import ./ingredients { Ingredient }
+import ./labels { Label }
 import ./measures { Units, Volume }
 import ./mentions { Mention, find_mentions, is_plain_word }
 import ./mixtures { is_allowed }
@@ -15,6 +16,8 @@ pub data Line {
   key: Text,
   // So is her correction, except that a first use's is filed under the whole of what she wrote.
   correction_key: Text,
+  // And so is her answer about its label, which a second use shares with the first.
+  label_key: Text,
   text: Text,
   // This is the text without its amount.
   name: Text,
@@ -35,6 +38,7 @@ pub data Line {
   is_for_brushing: Bool,
   is_for_serving: Bool,
   is_corrected: Bool = false,
+  label: Label? = none,
 }
 
 pub fn read_line(text: Str, key: Str, is_second_use: Bool = false) -> Line {
@@ -57,6 +61,7 @@ pub fn read_line(text: Str, key: Str, is_second_use: Bool = false) -> Line {
   Line {
     key,
     correction_key: key,
+    label_key: key,
     text,
     name,
     amount: found?.amount,
@@ -90,13 +95,39 @@ pub fn Line.units_for(self, stand_in: Ingredient, usual: Units) -> Units {
   if is_weighed and @amount?.dimension == :weight { :grams } else { usual }
 }
 
-pub fn Line.needs_replacing(self, avoided: [Food]) -> Bool {
+pub fn Line.is_ready_made(self) -> Bool {
+  @ingredient is some(ingredient) and is_ready_made(ingredient)
+}
+
+// This is what the table says, whatever the label does.
+pub fn Line.is_avoided(self, avoided: [Food]) -> Bool {
   @ingredient is some(ingredient) and not is_allowed(ingredient, avoided)
+}
+
+pub fn Line.is_kept_by_label(self, avoided: [Food]) -> Bool {
+  @is_ready_made() and @is_avoided(avoided) and @label is some(label) and label.rules_out(avoided)
+}
+
+pub fn Line.needs_replacing(self, avoided: [Food]) -> Bool {
+  @is_avoided(avoided) and not @is_kept_by_label(avoided)
 }
 
 // The avoided things that a line names in passing, unless she has corrected it.
 pub fn Line.stowaways(self, avoided: [Food]) -> List<Ingredient> {
-  @others.filter(other => not is_allowed(other, avoided))
+  // The label speaks for both names in "saltine crackers".
+  is_kept = @is_kept_by_label(avoided)
+  @others.filter(other => {
+    is_own_name = is_kept and other == @ingredient and not @named_in_remarks.has(other)
+    not is_own_name and not is_allowed(other, avoided)
+  })
+}
+
+// A label speaks for a line's name, but not for what the thing comes with.
+pub fn Line.doubtful_words(self, avoided: [Food]) -> List<Text> {
+  if not @is_kept_by_label(avoided) { return @unknown_words + @unknown_in_remarks }
+  joint = @unknown_words.find_where(word => word.lower_ascii() == "with")
+    else return @unknown_in_remarks
+  @unknown_words[joint + 1..].list() + @unknown_in_remarks
 }
 
 pub fn Line.is_understood(self) -> Bool { @ingredient is not none and @unknown_words.is_empty() }

@@ -24,10 +24,10 @@ pub const note_on_steps = "Only foods that this page knows were checked in these
 pub fn rewrite_method(method: Str, parts: [RewrittenPart], avoided: [Food]) -> List<List<Piece>> {
   claim result.size == steps_of(method).size
   claim every at, step in steps_of(method) {
-    is_made_safe(result[at], step, sources_of(parts), avoided)
+    is_made_safe(result[at], step, sources_of(parts, avoided), avoided)
   }
 
-  sources = sources_of(parts)
+  sources = sources_of(parts, avoided)
   steps_of(method).map(step => rewrite_step(step, sources, avoided))
 }
 

@@ -42,6 +42,7 @@ fn row_lines(row: Row) -> List<Text> {
 
   var notes = copy row.tips
   if row.correction is some(text) { notes.push(text) }
+  if row.label_note is some(text) { notes.push(text) }
   if row.warning is some(text) { notes.push(text) }
   [first] + notes.map(note => "  {note}")
 }

@@ -2,20 +2,26 @@
 
 import ./amounts { read_amount }
 import ./ingredients { Ingredient, Kind }
+import ./labels { Label }
 import ./lines { Line, read_line, says_brushing }
 import ./measures { Units }
 import ./mentions { find_mentions }
 import ./naming { is_more_of }
 import ./numbers { read_fraction }
 import ./tokens { Token, text_at, tokenize }
-import ./uses { as_use_of, is_plus, second_uses, uses_in }
+import ./uses { as_use_of, is_plus, opens_use, second_uses, uses_in }
 
 // Each part is cooked in its own way and balanced by itself. The first may have no heading.
 pub data Part { heading: Text, lines: List<Line> }
 pub data Recipe { parts: List<Part>, units: Units }
 
-// `corrections` has what the cook has said that a line is, by its correction key.
-pub fn read_recipe(text: Str, corrections: Map<Text, Ingredient> = Map()) -> Recipe {
+// `corrections` has what the cook has said that a line is, by its correction key, and `labels`
+// what she has said of its label, by its label key.
+pub fn read_recipe(
+  text: Str,
+  corrections: Map<Text, Ingredient> = Map(),
+  labels: Map<Text, Label> = Map(),
+) -> Recipe {
   var parts: List<Part> = [Part { heading: "", lines: [] }]
   var times_seen = Map<Text, Int>()
   for written in text.lines() {
@@ -25,6 +31,7 @@ pub fn read_recipe(text: Str, corrections: Map<Text, Ingredient> = Map()) -> Rec
 
     // A second use of a food is whatever she has said the first is, unless it's corrected itself.
     var correction: Ingredient? = none
+    var first_use: Line? = none
     for (piece, joint) in split_line(rest) {
       key = next_key("{part.heading}/{piece}", edit times_seen)
 
@@ -32,6 +39,7 @@ pub fn read_recipe(text: Str, corrections: Map<Text, Ingredient> = Map()) -> Rec
       first = if is_plus(joint) { part.lines.last() } else { none }
       words = if first is some(line) { as_use_of(piece, line) } else { "{piece}" }
       if words == piece { correction = none }
+      if not (is_plus(joint) and opens_use(piece)) { first_use = none }
       correction = corrections.get(key) else correction
       uses = read_uses(words, key, words != piece, part.heading, edit times_seen)
       for use in uses {
@@ -51,6 +59,9 @@ pub fn read_recipe(text: Str, corrections: Map<Text, Ingredient> = Map()) -> Rec
           before.is_for_brushing = true
         }
 
+        line.label_key = label_key(line, first_use)
+        line.label = labels.get(line.label_key)
+        if first_use is none { first_use = line }
         part.lines.push(line)
       }
     }
@@ -58,6 +69,15 @@ pub fn read_recipe(text: Str, corrections: Map<Text, Ingredient> = Map()) -> Rec
 
   parts.retain(part => not part.lines.is_empty())
   Recipe { units: usual_units(parts), parts }
+}
+
+// More of the same thing comes out of the same packet.
+fn label_key(line: Line, first_use: Line?) -> Text {
+  if first_use is some(first) and first.is_ready_made() and is_more_of(line, first) {
+    return first.label_key
+  }
+
+  line.correction_key
 }
 
 // A key doesn't depend on a line's position, so answers survive edits to other lines.

@@ -9,19 +9,20 @@ import ./jobs { Role }
 import ./lines { Line }
 import ./mixtures { is_allowed }
 import ./rewrite { Replacement, RewrittenPart, on_line }
-import ./wording { warning }
+import ./wording { label_note, warning }
 
 pub type Change = kept | adjusted | replaced | left_out | added
 
 pub data Entry { amount: Text, name: Text }
 
 // `was` is the cook's own line, where that has changed. `correction` is what she has said that her
-// words stand for. `tips` say how to prepare a replacement.
+// words stand for, and `label_note` says which one to use. `tips` say how to prepare a replacement.
 pub data Row {
   change: Change,
   entries: List<Entry> = [],
   was: Text = "",
   correction: Text? = none,
+  label_note: Text? = none,
   tips: List<Text> = [],
   warning: Text? = none,
 }
@@ -43,7 +44,7 @@ pub fn rows(done: RewrittenPart, avoided: [Food]) -> List<Row> {
       own_row(line, items)
     }
 
-    written.push(Row { ..row, warning: warning(line, avoided) })
+    written.push(Row { ..row, label_note: label_note(line, avoided), warning: warning(line, avoided) })
   }
 
   added = done.items.filter(item => item.line is none)

@@ -88,7 +88,7 @@ spec fn is_kept_name(words: Str, kept: [Source]) -> Bool {
 // Given what `rewrite` claims, a kept line's name is never that of something that she avoids.
 pub proof fn kept_names_are_allowed(parts: [RewrittenPart], answers: Answers, avoided: [Food]) {
   require every done in parts { done.accounts_for_jobs(answers, avoided) }
-  claim every source in sources_of(parts) {
+  claim every source in sources_of(parts, avoided) {
     if source.plan is none {
       is_allowed(source.listed, avoided)
         and (source.name() == source.listed.label

@@ -16,6 +16,7 @@ import ./tokens { Token, tokenize }
 // A line of the old list, and what became of it.
 pub data Source {
   line: Line,
+  // This is :checked for a line that's kept because of its label.
   listed: Ingredient,
   // These come before the name on the line, as "chicken" does in "chicken stock".
   own_words: List<Text>,
@@ -27,13 +28,17 @@ pub data Source {
   units: Units,
 }
 
-pub fn sources_of(parts: [RewrittenPart]) -> List<Source> {
+pub fn sources_of(parts: [RewrittenPart], avoided: [Food]) -> List<Source> {
   // So the method can only name a swap that the list has.
   claim every source in result {
     any done in parts {
       any at, line in done.part.lines {
         line == source.line
-          and line.ingredient == source.listed
+          and if line.is_kept_by_label(avoided) {
+            source.listed == :checked
+          } else {
+            line.ingredient == source.listed
+          }
           and at < done.replacements.size
           and source.plan == done.replacements[at]?.plan
       }
@@ -43,10 +48,10 @@ pub fn sources_of(parts: [RewrittenPart]) -> List<Source> {
   var sources = List<Source>()
   for done in parts {
     for at, line in done.part.lines {
-      listed = line.ingredient else continue
+      ingredient = line.ingredient else continue
       sources.push(Source {
         line,
-        listed,
+        listed: if line.is_kept_by_label(avoided) { :checked } else { ingredient },
         own_words: words_before_name(line),
         naming: naming_of(line),
         plan: done.replacements[at]?.plan,

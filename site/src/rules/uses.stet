@@ -22,6 +22,9 @@ pub fn as_use_of(words: Str, first: Line) -> Text {
   if is_unnamed and short_name(first) is some(name) { with_name(words, name) } else { words }
 }
 
+// These words may follow the "plus" of a second use.
+pub fn opens_use(words: Str) -> Bool { read_opening(tokenize(words)) is not none }
+
 pub fn is_plus(word: Str) -> Bool { word is "plus" | "+" }
 
 // The position of each "plus" that brings a second use.

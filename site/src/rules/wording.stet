@@ -29,6 +29,14 @@ pub fn diet_words(avoided: [Food]) -> Text {
   }
 }
 
+// As in "no egg or dairy".
+pub fn none_of(foods: [Food]) -> Text { "no {avoided_words(foods, last_joint: "or")}" }
+
+pub fn label_note(line: Line, avoided: [Food]) -> Text? {
+  if not line.is_kept_by_label(avoided) { return none }
+  "Use the one whose label shows {none_of(avoided)}."
+}
+
 // Says which avoided foods an ingredient has, and where any hidden ones are.
 pub fn why_avoided(ingredient: Ingredient, avoided: [Food]) -> Text {
   foods = avoided.filter(food => contains(ingredient, food)).map(food => {
@@ -67,7 +75,7 @@ pub fn warning(line: Line, avoided: [Food]) -> Text? {
     return warning_if_replaced(line, ingredient)
   }
 
-  unknown = line.unknown_words + line.unknown_in_remarks
+  unknown = line.doubtful_words(avoided)
   doubt = "The table doesn't know “{unknown.join(" ")}”, so check its label."
   remarked = if line.is_corrected and line.ingredient != :checked {
     line.named_in_remarks

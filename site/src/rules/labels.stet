@@ -1,0 +1,13 @@
+// What the cook has said about the label of a ready-made thing.
+
+import json { Json }
+import ./foods { Food }
+
+// A yes keeps the foods that its question named, since her diet may change.
+pub type Label = no | yes(List<Food>)
+
+pub Label is Json
+
+pub fn Label.rules_out(self, avoided: [Food]) -> Bool {
+  self is :yes(named) and avoided.all(food => named.has(food))
+}
