@@ -6,6 +6,7 @@ import ./rules/cooking { Dish, Handling }
 import ./rules/foods { Food }
 import ./rules/ingredients { Ingredient }
 import ./rules/kitchen { Card, Kitchen }
+import ./rules/labels { Label }
 
 live slot = storage.slot("kitchen", Kitchen {})
 
@@ -34,7 +35,7 @@ pub fn change_card(id: Int, change: pure fn(edit Card)) {
   @slot.change(it => if edit it.card(id) is some(card) { change(edit card) })
 }
 
-// For these three, none takes back what the cook said.
+// For these four, none takes back what the cook said.
 pub fn correct_line(id: Int, key: Str, ingredient: Ingredient?) {
   change_card(id, card => put_or_remove(edit card.corrections, key, ingredient))
 }
@@ -45,6 +46,10 @@ pub fn answer_dish(id: Int, heading: Str, dish: Dish?) {
 
 pub fn answer_handling(id: Int, key: Str, handling: Handling?) {
   change_card(id, card => put_or_remove(edit card.answers.handlings, key, handling))
+}
+
+pub fn answer_label(id: Int, key: Str, label: Label?) {
+  change_card(id, card => put_or_remove(edit card.labels, key, label))
 }
 
 fn put_or_remove<T: Copy + Owned>(edit answers: Map<Text, T>, key: Str, answer: T?) {

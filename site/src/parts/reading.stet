@@ -7,7 +7,7 @@ import ../rules/ingredients { Ingredient }
 import ../rules/kitchen { Card }
 import ../rules/lines { Line }
 import ../rules/search { choices_for, matches_for }
-import ../rules/wording { warning, why_avoided }
+import ../rules/wording { label_note, warning, why_avoided }
 import ../saved
 import ./notes { Warning }
 
@@ -54,6 +54,7 @@ view ReadLine(line: Line, on.correct) {
         }
       </small>
     }
+    if label_note(line, saved.avoided) is some(text) { <small>{text}</small> }
     if warning(line, saved.avoided) is some(text) { <Warning text={text}/> }
   </li>
 }

@@ -4,6 +4,7 @@ import json { Json }
 import ./cooking { Answers }
 import ./foods { Food }
 import ./ingredients { Ingredient }
+import ./labels { Label }
 import ./recipe { Recipe, read_recipe }
 
 // A card has only what the cook typed and answered. The new recipe is worked out each time that
@@ -15,9 +16,12 @@ pub data Card is Json {
   method: Text = "",
   corrections: Map<Text, Ingredient> = Map(),
   answers: Answers = Answers {},
+  labels: Map<Text, Label> = Map(),
 }
 
-pub fn Card.recipe(self) -> Recipe { read_recipe(@ingredients, corrections: @corrections) }
+pub fn Card.recipe(self) -> Recipe {
+  read_recipe(@ingredients, corrections: @corrections, labels: @labels)
+}
 
 pub fn Card.name(self) -> Text {
   if @title.is_blank() { "Untitled recipe" } else { @title.trim() }

@@ -11,3 +11,10 @@ pub Label is Json
 pub fn Label.rules_out(self, avoided: [Food]) -> Bool {
   self is :yes(named) and avoided.all(food => named.has(food))
 }
+
+pub fn Label.new(has_it: Bool, named: [Food]) -> Label {
+  if has_it { :yes(named) } else { :no }
+}
+
+// A no stands, whatever she avoids.
+pub fn Label.stands_for(self, avoided: [Food]) -> Bool { self == :no or @rules_out(avoided) }

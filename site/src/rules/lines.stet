@@ -125,8 +125,8 @@ pub fn Line.stowaways(self, avoided: [Food]) -> List<Ingredient> {
 // A label speaks for a line's name, but not for what the thing comes with.
 pub fn Line.doubtful_words(self, avoided: [Food]) -> List<Text> {
   if not @is_kept_by_label(avoided) { return @unknown_words + @unknown_in_remarks }
-  joint = @unknown_words.find_where(word => word.lower_ascii() == "with")
-    else return @unknown_in_remarks
+  joint =
+    @unknown_words.find_where(word => word.lower_ascii() == "with") else return @unknown_in_remarks
   @unknown_words[joint + 1..].list() + @unknown_in_remarks
 }
 

@@ -44,7 +44,11 @@ pub fn rows(done: RewrittenPart, avoided: [Food]) -> List<Row> {
       own_row(line, items)
     }
 
-    written.push(Row { ..row, label_note: label_note(line, avoided), warning: warning(line, avoided) })
+    written.push(Row {
+      ..row,
+      label_note: label_note(line, avoided),
+      warning: warning(line, avoided),
+    })
   }
 
   added = done.items.filter(item => item.line is none)

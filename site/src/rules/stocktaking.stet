@@ -1,7 +1,8 @@
 // The second half of the interview, which asks about the cupboard one item at a time.
 //
 // It works out the best recipe that the cupboard might still allow, and asks about the first thing
-// in it that's in doubt. So it never asks about anything that it wouldn't use.
+// in it that's in doubt. So it never asks about anything that it wouldn't use. The labels of
+// ready-made things come before all of that, since a line that's kept needs nothing.
 
 import ./cooking { Answers }
 import ./catalog { swaps_for }
@@ -68,6 +69,23 @@ fn names_look_alike(line: Line) -> Bool {
 fn is_staple(ingredient: Ingredient) -> Bool {
   ingredient.kind is :oil | :milk | :flour
     or ingredient is :baking_powder | :baking_soda | :sugar | :cornstarch | :vinegar
+}
+
+// The lines that have a question about their label. A second use goes by the first's.
+pub fn labeled_lines(recipe: Recipe, avoided: [Food]) -> List<Line> {
+  recipe.lines().filter(
+    line => line.is_ready_made()
+      and line.is_avoided(avoided)
+      and line.label_key == line.correction_key
+  )
+}
+
+pub fn next_label(recipe: Recipe, avoided: [Food]) -> Line? {
+  labeled_lines(recipe, avoided).first_where(line => line.label?.stands_for(avoided) != true)
+}
+
+pub fn is_finished(recipe: Recipe, answers: Answers, cupboard: Cupboard) -> Bool {
+  next_label(recipe, cupboard.avoided) is none and next_question(recipe, answers, cupboard) is none
 }
 
 pub fn next_question(recipe: Recipe, answers: Answers, cupboard: Cupboard) -> Question? {

@@ -30,11 +30,13 @@ pub fn at_cupboard(ingredients: Str, answers: [Str], method: Str = "") -> Browse
   tab
 }
 
-// Answers every question about the cupboard, and returns what was asked for.
+// Answers every question about the cupboard, and returns what was asked for. A label goes by its
+// line, in quotes.
 pub fn own_only(tab: BrowserTab, owned: [Str]) -> List<Text> {
   var asked = List<Text>()
   while tab.is_visible("Yes, I do") {
-    item = "{tab.texts(css("h1"))[0].trim_prefix("Do you have any ").trim_suffix("?")}"
+    item = tab.texts(css(".eyebrow")).first()
+      else "{tab.texts(css("h1"))[0].trim_prefix("Do you have any ").trim_suffix("?")}"
     tab.click(if owned.has(item) { "Yes, I do" } else { "No" })
     asked.push(item)
   }
@@ -55,4 +57,20 @@ pub fn at_recipe(ingredients: Str, answers: [Str], owned: [Str], method: Str = "
   tab = at_editor(ingredients, method)
   finish_interview(tab, answers, owned)
   tab
+}
+
+// The steps on the screen, which the copied text has to have too.
+pub fn steps(tab: BrowserTab) -> List<Text> {
+  shown = tab.texts(css(".method li"))
+  tab.click("Copy as text")
+  for at, step in shown {
+    expect tab.copied()?.contains("\n{at + 1}. {step}\n") == true
+  }
+
+  shown
+}
+
+pub fn copied(tab: BrowserTab) -> Text {
+  tab.click("Copy as text")
+  tab.copied() else panic("nothing was copied")
 }

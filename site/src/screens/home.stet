@@ -57,11 +57,7 @@ fn next_step(card: Card) -> Step {
   if recipe.parts.is_empty() { return :recipe }
   if cooking.next_question(recipe, saved.avoided, card.answers) is not none { return :cooking }
   cupboard = stocktaking.cupboard_for(recipe, saved.avoided, saved.stock)
-  if stocktaking.next_question(recipe, card.answers, cupboard) is none {
-    :result
-  } else {
-    :cupboard
-  }
+  if stocktaking.is_finished(recipe, card.answers, cupboard) { :result } else { :cupboard }
 }
 
 view SavedCard(card: Card) {

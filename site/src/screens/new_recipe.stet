@@ -11,7 +11,7 @@ import ../rules/differences { Loss, differences, losses, score }
 import ../rules/kitchen { Card }
 import ../rules/plain_text { plain_text }
 import ../rules/rewrite { rewrite }
-import ../rules/stocktaking { cupboard_for, next_question }
+import ../rules/stocktaking { cupboard_for, is_finished }
 import ../rules/wording { labels }
 import ../saved
 
@@ -28,7 +28,7 @@ view Result(card: Card) {
   live mixtures = @parts.filter(done => done.has_new_mixture())
   live coverage = score(@parts)
 
-  if next_question(@recipe, card.answers, @cupboard) is not none {
+  if not is_finished(@recipe, card.answers, @cupboard) {
     <p class="unfinished">
       "This uses only what you've said that you have, and there may be something better. "
       <a href={address(card.id, :cupboard)}>"Go on with the cupboard"</a>

@@ -5,7 +5,8 @@ import ../rules/method { rewrite_method, step_words }
 import ../rules/recipe { read_recipe }
 import ../rules/rows { rows }
 import ./helpers {
-  at_cupboard, at_editor, at_recipe, finish_interview, own_only, search_for, stirred_into_cake,
+  at_cupboard, at_editor, at_recipe, copied, finish_interview, own_only, search_for, steps,
+  stirred_into_cake,
 }
 
 with test_tabs
@@ -88,6 +89,7 @@ test "a stricter diet takes a replacement out of a recipe that's already finishe
 
 test "what has no stand-in is left out, and what isn't known keeps its warning" {
   tab = at_cupboard("2 tbsp pesto\n1 sachet Sazón", ["Simmered, fried or roasted"])
+  tab.click("No")
   tab.click("See the recipe")
   expect tab.texts(css(".ingredient")) == [
     "Leave it out was 2 tbsp pesto",
@@ -137,17 +139,6 @@ test "a glaze says what it's for, and stays out of the balance" {
   expect tab.texts(css(".entry")) == ["3 tbsp + 1 tsp soy milk", "1 cup water"]
   expect tab.texts(css(".tip")) == ["This is for brushing on top."]
     and tab.count(css(".tally")) == 0
-}
-
-// The steps on the screen, which the copied text has to have too.
-fn steps(tab: BrowserTab) -> List<Text> {
-  shown = tab.texts(css(".method li"))
-  tab.click("Copy as text")
-  for at, step in shown {
-    expect tab.copied()?.contains("\n{at + 1}. {step}\n") == true
-  }
-
-  shown
 }
 
 test "a step that uses the whole of a line gives the list's amount" {
@@ -478,11 +469,6 @@ test "milk for the glaze isn't asked about, since that's often an icing" {
   tab.click("Start the interview")
   tab.click("Baked until it rises")
   expect tab.is_visible("Open the cupboard") and not tab.is_visible("Brushed on top")
-}
-
-fn copied(tab: BrowserTab) -> Text {
-  tab.click("Copy as text")
-  tab.copied() else panic("nothing was copied")
 }
 
 test "a line that she has typed margarine for is replaced" {

@@ -15,12 +15,27 @@
 
 .offer :global(svg) { grid-row: span 2; align-self: center; }
 .offer h1 { align-self: end; }
+.offer.reading { grid-template-columns: 1fr; }
 
 .answers { display: grid; grid-template-columns: 1fr 1fr; gap: .75rem; }
 .undo { display: inline-flex; align-items: center; justify-self: start; gap: .35rem; font-size: .9rem; }
 
 header { display: flex; align-items: center; justify-content: space-between; }
 .muted { margin-block: .2rem .5rem; font-size: .9rem; }
+
+.label-answer {
+  display: flex;
+  align-items: center;
+  justify-content: space-between;
+  gap: 1rem;
+  padding-block: .5rem;
+  border-top: 1px solid var(--border);
+  font-size: .9rem;
+  overflow-wrap: anywhere;
+}
+
+.label-answer strong { display: block; font-size: 1rem; }
+.label-answer button { flex: none; }
 
 /* A plank is drawn across each row, just under the jars. */
 .shelves {
