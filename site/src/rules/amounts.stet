@@ -12,7 +12,7 @@ pub type Dimension = volume | weight | count
 pub data Amount { size: Volume, dimension: Dimension, units: Units? = none, things: Volume? = none }
 
 // This is 100 liters or kilograms. Anything larger is a slip of the keyboard.
-const largest = 100_000_000
+pub const largest = 100_000_000
 
 table unit(word: Str) -> Amount? {
   "pinch" or "pinches" or "dash"         => Amount { size: teaspoon / 16, dimension: :volume }

@@ -1,6 +1,7 @@
 // Reads one line of an ingredient list.
 
 import ./amounts { Amount, is_temperature, past, read_amount }
+import ./batch_lines { Need, need_of }
 import ./foods { Food }
 import ./ingredients { Ingredient }
 import ./labels { Label }
@@ -25,6 +26,8 @@ pub data Line {
   // This is more that's measured, as "2 tbsp" is in "1 cup milk plus 2 tbsp".
   further_amount: Text?,
   ingredient: Ingredient?,
+  // This is what she'd have to make in its place, if it can be made.
+  need: Need?,
   // These are named too, as the milk is in "mashed potato, made with milk".
   others: List<Ingredient>,
   // These are named after a comma, a bracket or "with", so a correction doesn't speak for them.
@@ -67,6 +70,7 @@ pub fn read_line(text: Str, key: Str, is_second_use: Bool = false) -> Line {
     amount: found?.amount,
     further_amount: if found is none { none } else { further_amount(name) },
     ingredient,
+    need: if ingredient is some(thing) { need_of(thing, tokens) } else { none },
     others: others.filter(other => part is none or other.kind != :egg),
     named_in_remarks: named_in_remarks(tokens, mentions, is_second_use),
     unknown_words: unknown,
@@ -137,6 +141,7 @@ pub fn Line.corrected_to(self, ingredient: Ingredient) -> Line {
   Line {
     ..self,
     ingredient,
+    need: need_of(ingredient, tokenize(without_number(@text))),
     others: [],
     unknown_words: [],
     unknown_in_remarks: [],
@@ -150,10 +155,10 @@ fn without_number(text: Str) -> Str {
   if number.parse_digits(10) is none { text } else { rest.trim() }
 }
 
-data PlacedAmount { amount: Amount, start: Size, end: Size }
+pub data PlacedAmount { amount: Amount, start: Size, end: Size }
 
 // An amount usually starts its line, but it may come later, as in "Butter, 100 g" or "Eggs: 2".
-fn find_amount(tokens: [Token]) -> PlacedAmount? {
+pub fn find_amount(tokens: [Token]) -> PlacedAmount? {
   for start, token in tokens {
     if token.text is "with" | "plus" | "for" | "into" | "to" | "or" { return none }
     found = read_amount(tokens, start) else continue
