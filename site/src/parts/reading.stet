@@ -49,7 +49,7 @@ view ReadLine(line: Line, on.correct) {
     if line.ingredient is some(ingredient) and @is_avoided {
       <small class="why">
         "{why_avoided(ingredient, saved.avoided)}."
-        if line.volume() is none {
+        if line.volume_to_replace() is none {
           " Give it a weight or a measure, and its replacement will have one too."
         }
       </small>

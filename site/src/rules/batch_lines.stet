@@ -4,7 +4,7 @@ import ./amounts { Amount, containers, largest, past, read_amount }
 import ./batches { Batch }
 import ./ingredients { Ingredient }
 import ./lines { PlacedAmount, find_amount }
-import ./measures { Volume, cup, volume_of }
+import ./measures { Positive, Volume, cup, volume_of }
 import ./mentions { find_mentions, stem }
 import ./numbers { read_number }
 import ./ready_made { without_sizes }
@@ -12,13 +12,12 @@ import ./tokens { Token, text_at }
 
 // A swap's portions are for each cup of the original, so in `size` a whole batch counts as a cup.
 // It's none if the line has no usable amount.
-pub data Need { batch: Batch, size: Volume? }
+pub data Need { batch: Batch, size: Positive? }
 
 pub fn need_of(ingredient: Ingredient, tokens: [Token]) -> Need? {
   batch = try Batch.all.first_where(one => one.original == ingredient)
   if not is_said(batch, tokens) { return none }
-  size = size_of(batch, without_sizes(tokens))
-  Need { batch, size: if size == 0 { none } else { size } }
+  Need { batch, size: Positive.of(size_of(batch, without_sizes(tokens)) else 0) }
 }
 
 // These are filed with a batch's original, but can't be made.

@@ -9,6 +9,7 @@ import ./swaps { Swap, equal, per_cup, single }
 
 // They come best first. Some contain avoided foods, which plans.stet rules out.
 pub fn swaps_for(task: Task) -> List<Swap> {
+  if task.batch is some(batch) { return batch.swaps() }
   by_role(task.role).filter(swap => task.suits_fruit or not swap.is_fruit)
 }
 

@@ -41,6 +41,10 @@ pub fn Cupboard.can_make(self, swap: Swap) -> Bool {
   swap.portions.all(portion => @can_use(portion.ingredient))
 }
 
+pub fn Cupboard.unasked_in(self, swap: Swap) -> Size {
+  swap.portions.count(portion => @is_unasked(portion.ingredient))
+}
+
 pub fn Cupboard.needs_asking(self, swap: Swap) -> Bool {
   swap.portions.any(portion => @is_unasked(portion.ingredient))
 }

@@ -1,5 +1,7 @@
 // The jobs that an ingredient can do, and the roles that decide what can stand in for it.
 
+import ./batches { Batch }
+
 pub table Job | label: Str         | noun: Str    | if_lost: Str {
   bind        | "Binds"            | "binding"    | "It won't hold together as well, so handle it gently."
   lift        | "Lifts"            | "lift"       | "It will rise less, and be denser."
@@ -60,6 +62,8 @@ pub data Task {
   suits_fruit: Bool = false,
   // Cream that's poured over a cake has the role of any cream, but isn't in the batter.
   is_for_serving: Bool = false,
+  // A ready-made thing has no role, but she may be able to make her own.
+  batch: Batch? = none,
 }
 
 pub fn Task.is_mixed_in(self) -> Bool { @role.is_mixed_in and not @is_for_serving }

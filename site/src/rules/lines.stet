@@ -5,7 +5,7 @@ import ./batch_lines { Need, need_of }
 import ./foods { Food }
 import ./ingredients { Ingredient }
 import ./labels { Label }
-import ./measures { Units, Volume }
+import ./measures { Units, Volume, cup }
 import ./mentions { Mention, find_mentions, is_plain_word }
 import ./mixtures { is_allowed }
 import ./ready_made { is_ready_made, still_unknown }
@@ -91,6 +91,17 @@ pub fn Line.volume(self) -> Volume? {
   claim (result else 0) == @microliters() and result != some(0)
 
   (try @amount).volume(try @ingredient)
+}
+
+// What a swap's portions are in proportion to. With no usable amount, she makes one batch.
+pub spec fn Line.microliters_to_replace(self) -> Int {
+  if @need is some(need) { need.size else cup } else { @microliters() }
+}
+
+pub fn Line.volume_to_replace(self) -> Volume? {
+  claim (result else 0) == @microliters_to_replace() and result != some(0)
+
+  if @need is some(need) { need.size else cup } else { @volume() }
 }
 
 // Nobody can measure noodles by the cup, so what stands in for a weight of them is weighed.

@@ -12,7 +12,7 @@ pub type Volume = Int where it >= 0
 // A recipe uses one of the first two. `Line.units_for` says which things come in grams even so.
 pub type Units = cups | metric | grams
 
-type Positive = Int where it >= 1
+pub type Positive = Int where it >= 1
 type QuarterTeaspoons = Int where 1 <= it <= 11
 type UpToTwo = Int where 0 <= it <= 2
 type OneToThree = Int where 1 <= it <= 3

@@ -101,10 +101,12 @@ spec fn loses_no_more_than(
 }
 
 // Losing a job is worse than making do, and making do is worse than another question.
-fn drawbacks(plan: Plan, cupboard: Cupboard) -> (Int, Bool, Bool) {
-  main =
-    plan.swaps.first_where(swap => swap.rank != :helper) else return (plan.lost.size, true, true)
-  (plan.lost.size, main.rank == :makeshift, cupboard.needs_asking(main))
+fn drawbacks(plan: Plan, cupboard: Cupboard) -> (Int, Bool, Int) {
+  main = plan.swaps.first_where(swap => swap.rank != :helper) else return (plan.lost.size, true, 1)
+
+  // Each question about a batch counts, so that she isn't asked for a choice that she has filled.
+  unasked = cupboard.unasked_in(main)
+  (plan.lost.size, main.rank == :makeshift, if main.is_batch { unasked } else { min(unasked, 1) })
 }
 
 // Adds a helper for each job that's still undone, trying first those that she's known to have.

@@ -161,7 +161,7 @@ spec fn is_as_written(item: Item, line: Line, changes: [Adjustment]) -> Bool {
 // It's in proportion to the line's amount, or was adjusted from something that is.
 spec fn is_portion(item: Item, portion: Portion, line: Line, changes: [Adjustment]) -> Bool {
   if item.ingredient != portion.ingredient { return false }
-  written = line.microliters()
+  written = line.microliters_to_replace()
   if written == 0 { return item.quantity == :as_needed }
   exact = written * portion.per_cup / cup
   item.quantity is :measured(_)
@@ -363,7 +363,7 @@ fn items_for(done: Replacement, line: Line, at: Size, units: Units) -> List<Item
 }
 
 fn scaled(portion: Portion, line: Line, units: Units) -> Quantity {
-  original = line.volume() else return :as_needed
+  original = line.volume_to_replace() else return :as_needed
   exact = original * portion.per_cup / cup
   :measured(nearest(exact, portion.ingredient, line.units_for(portion.ingredient, units)))
 }

@@ -7,6 +7,7 @@ import ./foods { Food }
 import ./ingredients { Ingredient }
 import ./jobs { Role }
 import ./lines { Line }
+import ./measures { Units }
 import ./mixtures { is_allowed }
 import ./rewrite { Replacement, RewrittenPart, on_line }
 import ./wording { label_note, warning }
@@ -39,7 +40,7 @@ pub fn rows(done: RewrittenPart, avoided: [Food]) -> List<Row> {
 
     items = done.items.filter(item => item.line == some(at))
     row = if done.replacements[at] is some(replacement) {
-      replaced_row(line, replacement, items)
+      replaced_row(line, replacement, items, done.units)
     } else {
       own_row(line, items)
     }
@@ -173,17 +174,22 @@ fn correction_note(line: Line) -> Text? {
   "You've said that this is {try line.ingredient?.label}."
 }
 
-fn replaced_row(line: Line, replacement: Replacement, items: [Item]) -> Row {
+fn replaced_row(line: Line, replacement: Replacement, items: [Item], units: Units) -> Row {
   claim shows_swaps(result, line, replacement, items)
 
   tips = [purpose(replacement.task.role, replacement.task.is_for_serving)]
     + replacement.plan.swaps.map(swap => swap.how)
+    + [yield_note(line, units)]
   Row {
     change: if items.is_empty() { :left_out } else { :replaced },
     entries: items.map(entry),
     was: line.text,
     tips: if items.is_empty() { [] } else { tips.filter(tip => not tip.is_empty()) },
   }
+}
+
+fn yield_note(line: Line, units: Units) -> Text {
+  if line.need is some(need) and need.size is none { need.batch.yield_words(units) } else { "" }
 }
 
 // The words that said so were on the line that's been struck out.

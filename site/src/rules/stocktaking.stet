@@ -21,7 +21,10 @@ import ./vocabulary { look_alikes }
 
 pub data Question { ingredient: Ingredient, purpose: Purpose }
 
-pub type Purpose = stand_in(original: Text, jobs: List<Job>) | balance
+pub type Purpose =
+  | stand_in(original: Text, jobs: List<Job>)
+  | batch(original: Text, name: Text)
+  | balance
 
 // A recipe's staples are taken to be in the cupboard, unless she has said otherwise. That doesn't
 // go for things like bananas, of which she may have just enough.
@@ -203,6 +206,7 @@ fn purpose_of(ingredient: Ingredient, line: Size?, done: RewrittenPart) -> Purpo
   swap = try replacement.plan.swaps.first_where(
     swap => swap.portions.any(portion => portion.ingredient == ingredient)
   )
+  if swap.is_batch { return :batch(done.part.lines[at].text, swap.name) }
   :stand_in(done.part.lines[at].text, replacement.task.jobs.filter(job => swap.jobs.has(job)))
 }
 

@@ -11,7 +11,7 @@ import ./mixtures { is_allowed }
 // that's only used when no proper one does as much. Helpers are added for the jobs that are left.
 pub type Rank = main | makeshift | helper
 
-// `per_cup` is how much to use for each cup of the original.
+// `per_cup` is how much to use for each cup of the original, or for each batch.
 pub data Portion { ingredient: Ingredient, per_cup: Volume }
 
 pub data Swap {
@@ -24,6 +24,7 @@ pub data Swap {
   // This says how the dish will differ.
   effect: Text = "",
   is_fruit: Bool = false,
+  is_batch: Bool = false,
 }
 
 pub fn Swap.is_allowed(self, avoided: [Food]) -> Bool {

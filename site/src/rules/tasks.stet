@@ -14,7 +14,13 @@ pub fn task_of(line: Line, part: Part, answers: Answers) -> Task? {
   claim if result is some(found) { not found.jobs.is_empty() }
 
   dish = try answers.dish(part)
-  found = work_out(try line.ingredient, try answers.handling(line, dish), dish, part)
+  (ingredient, handling) = (try line.ingredient, try answers.handling(line, dish))
+  found = if line.is_ready_made() {
+    ready_made_task(line)
+  } else {
+    work_out(ingredient, handling, dish, part)
+  }
+
   Task {
     ..found,
     suits_fruit: dish is :cake | :cookies | :griddle and part.has_kind(:sweetener),
@@ -30,6 +36,13 @@ pub fn unknown_task() -> Task {
     [:body],
     "It's an ingredient in its own right, and the table has no stand-in for it.",
   )
+}
+
+fn ready_made_task(line: Line) -> Task {
+  batch = line.need?.batch
+  or_else = if batch is some(kind) { ", and so may a {kind.label}" } else { "" }
+  reason = "It's ready-made, so one with the right label will do{or_else}."
+  Task { role: :unknown, jobs: [:body], reason, batch }
 }
 
 fn work_out(ingredient: Ingredient, handling: Handling, dish: Dish, part: Part) -> Task {

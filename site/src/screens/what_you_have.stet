@@ -129,6 +129,7 @@ view ItemQuestion(question: Question) {
         :stand_in(original, jobs) => {
           "In place of “{original}”, it {listed(jobs.map(job => job.label.lower_ascii()))}."
         }
+        :batch(original, name) => "In place of “{original}”, it would go into a {name}."
         :balance => "It would make up for the fat that's been lost."
       }
       if not parts(@ingredient).is_empty() {

@@ -1,0 +1,152 @@
+import ./cooking { Dish }
+import ./cupboard { Cupboard }
+import ./foods { Food }
+import ./helpers { answers_for, holding, rewritten }
+import ./mixtures { is_allowed }
+import ./recipe { read_recipe }
+import ./rewrite { rewrite }
+import ./rows { Row, rows }
+import ./stocktaking { next_question }
+
+fn first_row(list: Str, cupboard: Cupboard) -> Row {
+  rows(rewritten(list, :simmered, cupboard)[0], cupboard.avoided)[0]
+}
+
+fn entries(list: Str, cupboard: Cupboard) -> List<Text> {
+  first_row(list, cupboard).entries.map(entry => entry.words())
+}
+
+// This is the ticket's table, written out apart from the code's: a line for one batch, and each
+// choice's ingredients with their amounts.
+fn model(batch: Batch) -> (Text, List<List<(Ingredient, Text)>>) {
+  milks: List<(Ingredient, Text)> = [
+    (:milk, "1 cup"), (:soy_milk, "1 cup"), (:oat_milk, "1 cup"), (:almond_milk, "1 cup"),
+    (:rice_milk, "1 cup"),
+  ]
+  fats: List<(Ingredient, Text)> = [
+    (:butter, "½ cup"), (:plant_butter, "½ cup"), (:coconut_oil, "¼ cup + 2 tbsp"),
+    (:shortening, "¼ cup + 2 tbsp"), (:lard, "¼ cup + 2 tbsp"),
+  ]
+  match batch {
+    :pie_crust => (
+      "1 pie crust",
+      [[(:flour, "1¼ cups"), (:gluten_free_flour, "1¼ cups")], fats, [(:water, "3 tbsp")]],
+    )
+    :cream_soup => (
+      "1 can cream of celery soup",
+      [milks, [(:oil, "2 tbsp")], [(:flour, "3 tbsp"), (:cornstarch, "2 tbsp")]],
+    )
+    :custard => ("1 cup custard", [milks, [(:cornstarch, "2 tbsp")], [(:sugar, "2 tbsp")]])
+  }
+}
+
+data Shelf { avoids: List<Food>, owns: [Bool; 128], has_answered: [Bool; 128] }
+
+fn Shelf.avoided(self, batch: Batch) -> List<Food> {
+  foods = @avoids.first_items(3).list()
+  if is_allowed(batch.original, foods) { foods + [:dairy] } else { foods }
+}
+
+test "for each choice she gets the first that she has and may eat, or else no batch" (
+  shelf: Shelf,
+) {
+  for batch in Batch.all {
+    (line, choices) = model(batch)
+    owned = Ingredient.all.filter(one => one == :water or shelf.owns[Int(one)])
+    picked = choices.filter_map(
+      choice => choice.first_where(
+        ((one, _)) => owned.has(one) and is_allowed(one, shelf.avoided(batch))
+      )
+    )
+
+    wanted = if picked.size == 3 {
+      picked.map(((one, amount)) => "{amount} {one.label}")
+    } else {
+      []
+    }
+
+    expect entries(line, holding(owned, avoided: shelf.avoided(batch))) == wanted
+  }
+}
+
+// The first unasked thing of the first choice that isn't filled, unless some choice can't be.
+fn modeled_question(batch: Batch, cupboard: Cupboard) -> Ingredient? {
+  var open = List<Ingredient>()
+  for choice in model(batch).1 {
+    allowed = choice.map(pair => pair.0).filter(one => is_allowed(one, cupboard.avoided))
+    if allowed.any(one => one == :water or cupboard.stock.get(one) == true) { continue }
+    open.push(try allowed.first_where(one => not cupboard.stock.has(one)))
+  }
+
+  open.first()
+}
+
+test "she's never asked for a choice that's filled, or a batch that can't be finished" (
+  shelf: Shelf,
+) {
+  for batch in Batch.all {
+    recipe = read_recipe(model(batch).0)
+    known = Ingredient.all.filter(one => shelf.has_answered[Int(one)])
+    var cupboard = Cupboard {
+      avoided: shelf.avoided(batch),
+      stock: Map.of(known, one => (one, shelf.owns[Int(one)])),
+    }
+
+    loop {
+      asked = next_question(recipe, answers_for(recipe, :simmered), cupboard)?.ingredient
+      expect asked == modeled_question(batch, cupboard)
+      ingredient = asked else break
+      cupboard.stock[ingredient] = shelf.owns[Int(ingredient)]
+    }
+  }
+}
+
+test "amounts follow the line's, in the recipe's units" {
+  cupboard = holding([:flour, :plant_butter, :soy_milk, :oil, :cornstarch, :sugar])
+  expect entries("600 g shortcrust pastry", cupboard)
+    == ["315 g flour", "225 g dairy-free butter", "90 ml water"]
+  expect entries("1/2 can cream of celery soup", cupboard)
+    == ["½ cup soy milk", "1 tbsp vegetable oil", "1 tbsp + 2 tsp flour"]
+  expect entries("600 ml custard", cupboard) == ["600 ml soy milk", "40 g cornstarch", "65 g sugar"]
+}
+
+test "with no usable amount she gets one batch, and is told how much that makes" {
+  cupboard = holding(Ingredient.all)
+  (batch, line, makes) = each(
+    (Batch.pie_crust, "2 sheets shortcrust pastry", "one crust, or about 300 g"),
+    (:cream_soup, "cream of celery soup", "one can, or about 300 g"),
+    (:custard, "Custard, to serve", "1 cup"),
+  )
+
+  expect entries(line, cupboard) == entries(model(batch).0, cupboard)
+  expect first_row(line, cupboard).tips.last() == "This is one batch, which makes {makes}."
+  expect first_row(model(batch).0, cupboard).tips == ["These are for the {batch.label}."]
+}
+
+test "whatever the dish, the mixture is as it would be without the batch" (
+  dish: Dish,
+  batch: Batch,
+  owns: [Bool; 128],
+) {
+  mixture = "2 eggs\n1/2 cup milk\n1/4 cup oil"
+  parts: List<Ingredient> = [:flour, :lard, :rice_milk, :oil, :cornstarch, :sugar]
+  cupboard = holding(Ingredient.all.filter(one => owns[Int(one)]) + parts)
+  alone = rewritten(mixture, dish, cupboard)[0]
+  done = rewritten("{mixture}\n{model(batch).0}", dish, cupboard)[0]
+  expect done.items.count(item => item.line == some(3)) == 3
+  expect done.items.filter(item => item.line != some(3)) == alone.items
+  expect done.tallies.map(tally => (tally.original, tally.balanced))
+    == alone.tallies.map(tally => (tally.original, tally.balanced))
+}
+
+test "the largest and smallest amounts can be made" {
+  line = each(
+    "99999 pie crusts",
+    "999999 (0.001 g) pie crusts",
+    "99999 cans cream of celery soup (100 kg each)",
+    "100 kg custard",
+    "0.001 g pie dough",
+  )
+
+  expect entries(line, holding(Ingredient.all)).size == 3
+}
