@@ -25,6 +25,7 @@ h2 { margin-top: .5rem; font-size: 1.15rem; }
 .is-adjusted, .is-added { border-left-color: var(--water); background: var(--water-wash); }
 .is-left_out { border-left-color: var(--primary); background: var(--paprika-wash); }
 
+.preparation { font: 1.1rem/1.55 var(--font-heading); break-inside: avoid; }
 .method { margin: 0; padding-left: 1.5rem; font: 1.1rem/1.55 var(--font-heading); }
 .method li { margin-block: 0 .6rem; padding-left: .3rem; }
 .method li::marker { color: var(--primary-text); font-weight: 700; }

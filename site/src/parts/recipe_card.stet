@@ -4,13 +4,14 @@ import ../rules/edits { Piece }
 import ../rules/kitchen { Card }
 import ../rules/method { note_on_steps, rewrite_method }
 import ../rules/rewrite { RewrittenPart }
-import ../rules/rows { Row, rows }
+import ../rules/rows { Row, preparations, rows }
 import ../rules/wording { diet_words }
 import ../saved
 import ./notes { Warning }
 
 pub view RecipeCard(card: Card, parts: [RewrittenPart]) {
   live steps = rewrite_method(card.method, parts, saved.avoided)
+  live first = preparations(parts)
 
   <article class="sheet-of-paper recipe">
     <header>
@@ -22,6 +23,12 @@ pub view RecipeCard(card: Card, parts: [RewrittenPart]) {
       <ul class="bare">
         for at, row in rows(done, saved.avoided) key at { <IngredientRow row={row}/> }
       </ul>
+    }
+    if not @first.is_empty() {
+      <h2>"Make first"</h2>
+      for one in @first key one.name {
+        <p class="preparation"><strong>"{one.title()} "</strong>{one.directions}</p>
+      }
     }
     if not @steps.is_empty() {
       <h2>"Method"</h2>

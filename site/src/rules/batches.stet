@@ -57,12 +57,37 @@ pub fn Batch.swaps(self) -> List<Swap> {
           how: "These are for the {@label}.",
           effect: effect(self),
           is_batch: true,
+          directions: directions(self, [first, second, third]),
         })
       }
     }
   }
 
   swaps
+}
+
+fn directions(batch: Batch, portions: [Portion; 3]) -> Text {
+  [first, second, third] =
+    portions.map(portion => portion.ingredient.label) else panic("a batch has three parts")
+  sentences: List<Text> = match batch {
+    :pie_crust => [
+      "Rub the cold {second} into the {first} until it looks like crumbs.",
+      "Stir in the {third}, press the dough together, and chill it for 30 minutes.",
+      "Roll it out, and if the recipe needs it baked, prick it and give it 15 minutes at 400°F (200°C).",
+    ]
+    :cream_soup => [
+      "Whisk the {third} into the cold {first} until it's smooth, and add the {second}.",
+      "Simmer it for about 5 minutes, stirring, until it's thick.",
+      "Use it as you would the soup from the can.",
+    ]
+    :custard => [
+      "Whisk the {second} and {third} into the cold {first} until it's smooth.",
+      "Bring it to a simmer, stirring, and cook it for 2 minutes.",
+      "If the recipe needs it cold, cover it and chill it.",
+    ]
+  }
+
+  sentences.join(" ")
 }
 
 table effect(batch: Batch) -> Str {

@@ -2,11 +2,13 @@ import ./cooking { Dish }
 import ./cupboard { Cupboard }
 import ./foods { Food }
 import ./helpers { answers_for, holding, rewritten }
+import ./mentions { find_mentions }
 import ./mixtures { is_allowed }
 import ./recipe { read_recipe }
 import ./rewrite { rewrite }
-import ./rows { Row, rows }
+import ./rows { Row, preparations, rows }
 import ./stocktaking { next_question }
+import ./tokens { tokenize }
 
 fn first_row(list: Str, cupboard: Cupboard) -> Row {
   rows(rewritten(list, :simmered, cupboard)[0], cupboard.avoided)[0]
@@ -149,4 +151,20 @@ test "the largest and smallest amounts can be made" {
   )
 
   expect entries(line, holding(Ingredient.all)).size == 3
+}
+
+test "each kind is explained once, in words that name just its own ingredients" (shelf: Shelf) {
+  list = "1 pie crust\n1 cup custard\n1 cup milk\nTop:\n2 pie shells\n1 can cream of celery soup"
+  owned = Ingredient.all.filter(one => shelf.owns[Int(one)] or shelf.has_answered[Int(one)])
+  cupboard = holding(owned, avoided: shelf.avoided(:custard) + [:dairy])
+  var wanted = List<(Text, Set<Ingredient>)>()
+  for batch in [Batch.pie_crust, :custard, :cream_soup] {
+    items = rewritten(model(batch).0, :simmered, cupboard)[0].items
+    if items.is_empty() { continue }
+    wanted.push((batch.label, Set.of(items.map(item => item.ingredient))))
+  }
+
+  expect wanted == preparations(rewritten(list, :simmered, cupboard)).map(
+    one => (one.name, Set.of(find_mentions(tokenize(one.directions)).map(name => name.ingredient)))
+  )
 }

@@ -5,7 +5,7 @@ import ./differences { differences, losses }
 import ./kitchen { Card }
 import ./method { note_on_steps, rewrite_method, step_words }
 import ./rewrite { RewrittenPart }
-import ./rows { Row, rows }
+import ./rows { Row, preparations, rows }
 import ./wording { diet_words }
 
 pub fn plain_text(card: Card, parts: [RewrittenPart], cupboard: Cupboard) -> Text {
@@ -15,6 +15,9 @@ pub fn plain_text(card: Card, parts: [RewrittenPart], cupboard: Cupboard) -> Tex
     heading = if done.part.heading.is_empty() { "Ingredients" } else { done.part.heading }
     blocks.push(block(heading, rows(done, avoided).flat_map(row_lines)))
   }
+
+  first = preparations(parts).map(one => "- {one.title()} {one.directions}")
+  if not first.is_empty() { blocks.push(block("Make first", first)) }
 
   var steps = List<Text>()
   for index, pieces in rewrite_method(card.method, parts, avoided) {

@@ -28,6 +28,23 @@ pub data Row {
   warning: Text? = none,
 }
 
+// How to make a batch, which goes under "Make first".
+pub data Preparation { name: Text, directions: Text }
+
+// There's one for each kind of batch, however many lines need it.
+pub fn preparations(parts: [RewrittenPart]) -> List<Preparation> {
+  var found = List<Preparation>()
+  for replacement in parts.flat_map(done => done.replacements) {
+    swap = replacement?.plan.swaps.first() else continue
+    preparation = Preparation { name: swap.name, directions: swap.directions }
+    if swap.is_batch and not found.has(preparation) { found.push(preparation) }
+  }
+
+  found
+}
+
+pub fn Preparation.title(self) -> Text { "For the {@name}:" }
+
 pub fn Entry.words(self) -> Text { "{"{@amount} {@name}".trim()}" }
 
 pub fn rows(done: RewrittenPart, avoided: [Food]) -> List<Row> {

@@ -25,6 +25,8 @@ pub data Swap {
   effect: Text = "",
   is_fruit: Bool = false,
   is_batch: Bool = false,
+  // These say how to make a batch, which takes too many words for its row.
+  directions: Text = "",
 }
 
 pub fn Swap.is_allowed(self, avoided: [Food]) -> Bool {

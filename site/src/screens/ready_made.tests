@@ -1,7 +1,7 @@
 // Ready-made things, from the first question to the copied text.
 
 import test_tabs { BrowserTab, css, open_tab }
-import ./helpers { at_cupboard, at_recipe, copied, own_only, steps }
+import ./helpers { at_cupboard, at_editor, at_recipe, copied, finish_interview, own_only, steps }
 
 with test_tabs
 
@@ -132,4 +132,126 @@ test "a recipe that was saved earlier opens, and has its label still to be asked
   tab.visit("/recipes/1/new")
   expect first_row(tab) == "Leave it out was 2 slices bread"
   expect tab.is_visible("Go on with the cupboard")
+}
+
+// Each replaced row's ingredients, which the copied text has to have too.
+fn made(tab: BrowserTab) -> List<Text> {
+  text = copied(tab)
+  var rows = List<Text>()
+  for at in 1..=tab.count(css(".ingredient")) {
+    entries = tab.texts(css(".is-replaced:nth-child({at}) .entry"))
+    if entries.is_empty() { continue }
+    expect text.contains("\n- {entries.join(", and ")} (was ")
+    rows.push(entries.join(", "))
+  }
+
+  rows
+}
+
+const until_set: List<Str> = ["Cooked gently until it sets"]
+const crust_directions = "For the homemade pie crust: Rub the cold dairy-free butter into the flour until it looks like crumbs."
+
+test "a crust is made first, from the first flour and fat that she has" {
+  tab = at_cupboard(
+    "1 9-inch pie crust\n2 cups pumpkin",
+    until_set,
+    method: "Line the dish with the pie crust.\nDot with butter.",
+  )
+
+  tab.click("No")
+  expect tab.texts(css(".lead"))
+    == ["In place of “1 9-inch pie crust”, it would go into a homemade pie crust."]
+  expect own_only(tab, ["flour", "dairy-free butter", "lard"]) == ["flour", "dairy-free butter"]
+  tab.click("See the recipe")
+  expect made(tab) == ["1¼ cups flour, ½ cup dairy-free butter, 3 tbsp water"]
+  expect tab.count(css(".caution, .loss, .tally")) == 0 and tab.is_visible("1 of 1 job covered")
+  expect tab.texts(css(".recipe h2")) == ["Make first", "Method"]
+  expect steps(tab)
+    == ["Line the dish with the homemade pie crust.", "Dot with butter (leave this out)."]
+  expect tab.texts(css(".differences li"))
+    == ["A homemade pie crust is crumblier than a bought one, and may shrink a little."]
+
+  [first] = tab.texts(css(".preparation")) else panic("there's one batch")
+  expect first.starts_with(crust_directions)
+  expect copied(tab).contains("\n\nMake first\n- {first}\n\nMethod\n")
+  tab.set_printing(true)
+  expect tab.is_visible("Make first") and tab.is_visible(first)
+}
+
+test "a weight of shortcrust is metric, and is made first though there's no method" {
+  tab = at_recipe("300 g shortcrust pastry", until_set, ["flour", "dairy-free butter", "lard"])
+  expect made(tab) == ["155 g flour, 115 g dairy-free butter, 3 tbsp water"]
+  expect tab.texts(css(".recipe h2")) == ["Make first"] and tab.count(css(".caution")) == 0
+  expect copied(tab).contains("\n\nMake first\n- {crust_directions}")
+}
+
+// She avoids dairy, soy, gluten and coconut.
+fn two_shells(owned: [Str]) -> BrowserTab {
+  tab = at_cupboard("2 unbaked pie shells", ["Rolled or patted, then baked"])
+  change_diet(tab, ["Eggs", "Soy", "Gluten", "Coconut"])
+  tab.click("Go on with the cupboard")
+  expect own_only(tab, owned) == ["“2 unbaked pie shells”", "gluten-free flour blend", "lard"]
+  tab.click("See the recipe")
+  tab
+}
+
+test "she's asked only for parts that she may eat" {
+  expect made(two_shells(["gluten-free flour blend", "lard"]))
+    == ["2½ cups gluten-free flour blend, ¾ cup lard, ¼ cup + 2 tbsp water"]
+}
+
+test "without one of its parts there's no batch" {
+  tab = two_shells(["gluten-free flour blend"])
+  expect first_row(tab) == "Leave it out was 2 unbaked pie shells"
+  expect not tab.is_visible("Make first") and not copied(tab).contains("Make first")
+}
+
+test "a can of soup is made, and nothing is added to balance it" {
+  tab = at_recipe(
+    "8 oz macaroni\n1 (10.5 oz) can cream of mushroom soup\n1/2 cup milk",
+    simmered,
+    ["soy milk", "vegetable oil", "cornstarch"],
+    method: "Stir in the cream of mushroom soup.",
+  )
+
+  expect made(tab) == ["1 cup soy milk, 2 tbsp vegetable oil, 2 tbsp cornstarch", "½ cup soy milk"]
+  expect tab.count(css(".is-added, .is-adjusted")) == 0
+  expect steps(tab) == ["Stir in the homemade cream soup."]
+}
+
+test "two cans are two batches, and with no oil only their label is asked about" {
+  line = "2 cans condensed cream of chicken soup"
+  tab = at_recipe(line, simmered, ["soy milk", "vegetable oil", "cornstarch", "flour"])
+  expect made(tab) == ["2 cups soy milk, ¼ cup vegetable oil, ¼ cup + 2 tbsp flour"]
+  expect tab.count(css(".caution")) == 0
+
+  tab.click("What you have")
+  tab.click("Forget my answers")
+  expect own_only(tab, ["soy milk"]) == ["soy milk", "vegetable oil"]
+  tab.click("I have soy milk")
+  expect own_only(at_cupboard(line, simmered), []) == ["“{line}”"]
+}
+
+// She avoids only eggs.
+fn trifle(list: Str) -> BrowserTab {
+  tab = at_editor(list, "Pour 1 cup custard over the ladyfingers.")
+  tab.click("Dairy")
+  finish_interview(tab, ["Not cooked at all"], ["milk", "cornstarch", "sugar", "“12 ladyfingers”"])
+  tab
+}
+
+test "a custard is made with her own milk, beside a line that's kept for its label" {
+  tab = trifle("2 cups custard\n12 ladyfingers")
+  expect made(tab) == ["2 cups milk, ¼ cup cornstarch, ¼ cup sugar"]
+  expect tab.texts(css(".is-kept")) == ["12 ladyfingers Use the one whose label shows no egg."]
+  expect steps(tab) == [
+    "Pour the homemade custard (in place of 1 cup custard) over the ladyfingers (the one you checked).",
+  ]
+}
+
+test "custard with no amount is one batch, and she's told how much that makes" {
+  tab = trifle("Custard, to serve")
+  expect made(tab) == ["1 cup milk, 2 tbsp cornstarch, 2 tbsp sugar"]
+  told = "This is one batch, which makes 1 cup."
+  expect first_row(tab).ends_with(told) and copied(tab).contains("\n  {told}\n")
 }
