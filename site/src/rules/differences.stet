@@ -2,18 +2,34 @@
 
 import ./amounts { large_egg }
 import ./cupboard { Cupboard }
+import ./foods { Food }
 import ./ingredients { Ingredient }
 import ./jobs { Job }
 import ./rewrite { RewrittenPart, Tally }
 import ./stocktaking { would_restore }
-import ./wording { listed }
+import ./wording { labels, listed, none_of }
 
 // A job that nothing does any more, for one line or several. `remedy` is what she could buy to get
 // it back.
-pub data Loss { originals: List<Text>, job: Job, remedy: List<Ingredient> }
+pub data Loss {
+  originals: List<Text>,
+  job: Job,
+  remedy: List<Ingredient>,
+  is_ready_made: Bool = false,
+}
 
 pub fn Loss.title(self) -> Text {
   "Lost: the {@job.noun} from {listed(@originals.map(text => "“{text}”"))}."
+}
+
+// This is empty if nothing would get the job back.
+pub fn Loss.remedy_words(self, avoided: [Food]) -> Text {
+  if not @remedy.is_empty() { return "With {labels(@remedy)}, you'd get it back." }
+  if @is_ready_made {
+    "With one whose label shows {none_of(avoided)}, you'd get it back."
+  } else {
+    ""
+  }
 }
 
 pub fn losses(parts: [RewrittenPart], cupboard: Cupboard) -> List<Loss> {
@@ -33,10 +49,10 @@ pub fn losses(parts: [RewrittenPart], cupboard: Cupboard) -> List<Loss> {
   }
 
   lost = parts.flat_map(done => lost_in(done, cupboard))
-  var originals_of = Map<(Job, List<Ingredient>), List<Text>>()
+  var originals_of = Map<(Job, List<Ingredient>, Bool), List<Text>>()
   for at, one in lost {
     invariant every earlier in lost[..at] {
-      originals_of.get((earlier.job, earlier.remedy)) is some(originals)
+      originals_of.get((earlier.job, earlier.remedy, earlier.is_ready_made)) is some(originals)
         and originals.has(earlier.original)
     }
 
@@ -44,13 +60,18 @@ pub fn losses(parts: [RewrittenPart], cupboard: Cupboard) -> List<Loss> {
       not originals.is_empty() and every text in originals { was_lost(key.0, text, parts) }
     }
 
-    originals_of.get_or_insert((one.job, one.remedy), []).push(one.original)
+    originals_of.get_or_insert((one.job, one.remedy, one.is_ready_made), []).push(one.original)
   }
 
-  originals_of.map((key, originals) => Loss { originals, job: key.0, remedy: key.1 })
+  originals_of.map((key, originals) => Loss {
+    originals,
+    job: key.0,
+    remedy: key.1,
+    is_ready_made: key.2,
+  })
 }
 
-data LostJob { original: Text, job: Job, remedy: List<Ingredient> }
+data LostJob { original: Text, job: Job, remedy: List<Ingredient>, is_ready_made: Bool }
 
 fn lost_in(done: RewrittenPart, cupboard: Cupboard) -> List<LostJob> {
   claim every at, line in done.part.lines {
@@ -70,6 +91,7 @@ fn lost_in(done: RewrittenPart, cupboard: Cupboard) -> List<LostJob> {
       original: line.text,
       job,
       remedy: would_restore(job, replacement.task, cupboard),
+      is_ready_made: line.is_ready_made(),
     }))
   }
 

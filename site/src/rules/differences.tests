@@ -28,3 +28,29 @@ test "each lost job is listed with what would bring it back" {
     Loss { originals: ["1 egg"], job: :lift, remedy: [:egg_replacer] },
   ]
 }
+
+test "a ready-made line's loss names a batch's missing parts, or else a label" {
+  cupboard = holding([:cornstarch, :rice_milk])
+  list = "1 pie crust\n1 cup custard\n1 cup pesto\n1 tbsp whey\n1 sheet puff pastry"
+  lost = losses(rewritten(list, :cake, cupboard), cupboard)
+  expect lost.map(loss => (loss.originals.join(" / "), loss.remedy_words(cupboard.avoided))) == [
+    ("1 pie crust", "With flour and dairy-free butter, you'd get it back."),
+    ("1 cup custard", "With sugar, you'd get it back."),
+    (
+      "1 cup pesto / 1 sheet puff pastry",
+      "With one whose label shows no egg or dairy, you'd get it back.",
+    ),
+    ("1 tbsp whey", ""),
+  ]
+}
+
+test "buying what a batch's loss names does get it made" (owns: [Bool; 128], others: List<Food>) {
+  (owned, avoided) = (Ingredient.all.filter(one => owns[Int(one)]), others + [:dairy])
+  for line in ["1 pie crust", "1 cup custard", "1 can cream of celery soup"] {
+    before = holding(owned, avoided: avoided)
+    bought = losses(rewritten(line, :cake, before), before).flat_map(loss => loss.remedy)
+    after = holding(owned + bought, avoided: avoided)
+    expect losses(rewritten(line, :cake, after), after).is_empty()
+    expect not bought.any(one => owned.has(one))
+  }
+}

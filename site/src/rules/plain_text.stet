@@ -1,7 +1,8 @@
 // The rewritten recipe as plain text, to paste into a message or a notebook.
 
 import ./cupboard { Cupboard }
-import ./differences { differences, losses }
+import ./differences { Loss, differences, losses }
+import ./foods { Food }
 import ./kitchen { Card }
 import ./method { note_on_steps, rewrite_method, step_words }
 import ./rewrite { RewrittenPart }
@@ -26,10 +27,15 @@ pub fn plain_text(card: Card, parts: [RewrittenPart], cupboard: Cupboard) -> Tex
 
   if not steps.is_empty() { blocks.push(block("Method", steps + [note_on_steps])) }
 
-  lost = losses(parts, cupboard).map(loss => "{loss.title()} {loss.job.if_lost}")
+  lost = losses(parts, cupboard).map(loss => loss_words(loss, avoided))
   expected = (lost + differences(parts)).map(sentence => "- {sentence}")
   if not expected.is_empty() { blocks.push(block("What to expect", expected)) }
   blocks.join("\n\n")
+}
+
+fn loss_words(loss: Loss, avoided: [Food]) -> Text {
+  words = "{loss.title()} {loss.job.if_lost}"
+  if loss.is_ready_made { "{words} {loss.remedy_words(avoided)}" } else { words }
 }
 
 fn block(heading: Str, lines: [Text]) -> Text { "{heading}\n{lines.join("\n")}" }

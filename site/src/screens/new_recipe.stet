@@ -12,7 +12,6 @@ import ../rules/kitchen { Card }
 import ../rules/plain_text { plain_text }
 import ../rules/rewrite { rewrite }
 import ../rules/stocktaking { cupboard_for, is_finished }
-import ../rules/wording { labels }
 import ../saved
 
 view NewRecipe(id: Int) at "/recipes/{id}/new" in Layout {
@@ -87,8 +86,7 @@ view Expectations(lost: [Loss], others: [Text]) {
     for index, loss in lost key index {
       <p class="loss">
         <strong>"{loss.title()} "</strong>
-        {loss.job.if_lost}
-        if not loss.remedy.is_empty() { " With {labels(loss.remedy)}, you'd get it back." }
+        "{loss.job.if_lost} {loss.remedy_words(saved.avoided)}"
       </p>
     }
     if not others.is_empty() {

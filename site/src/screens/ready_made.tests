@@ -1,6 +1,7 @@
 // Ready-made things, from the first question to the copied text.
 
 import test_tabs { BrowserTab, css, open_tab }
+import ../rules/ingredients { Ingredient }
 import ./helpers { at_cupboard, at_editor, at_recipe, copied, finish_interview, own_only, steps }
 
 with test_tabs
@@ -18,6 +19,16 @@ fn change_diet(tab: BrowserTab, foods: [Str]) {
   for food in foods { tab.click(food) }
   tab.click("Your new recipe")
 }
+
+// The losses on the screen, which the copied text has to have too.
+fn lost(tab: BrowserTab) -> List<Text> {
+  (shown, text) = (tab.texts(css(".loss")), copied(tab))
+  expect shown.all(words => text.contains("\n- {words}"))
+  shown
+}
+
+const missing = "A real part of the dish will be missing."
+const with_label = "With one whose label shows no egg or dairy, you'd get it back."
 
 fn first_row(tab: BrowserTab) -> Text { tab.texts(css(".ingredient"))[0] }
 
@@ -58,6 +69,8 @@ test "she can see her answer, change it, and take it back" {
   tab.click("See the recipe")
   expect first_row(tab) == "Leave it out was 8 slices bread"
   expect copied(tab).contains("\n- Leave out: 8 slices bread\n")
+  expect tab.texts(css(".loss"))[0]
+    == "Lost: the body from “8 slices bread”. {missing} {with_label}"
   tab.click("What you have")
   tab.click("Change to yes for “8 slices bread”")
   tab.click("See the recipe")
@@ -204,6 +217,8 @@ test "without one of its parts there's no batch" {
   tab = two_shells(["gluten-free flour blend"])
   expect first_row(tab) == "Leave it out was 2 unbaked pie shells"
   expect not tab.is_visible("Make first") and not copied(tab).contains("Make first")
+  expect lost(tab)
+    == ["Lost: the body from “2 unbaked pie shells”. {missing} With lard, you'd get it back."]
 }
 
 test "a can of soup is made, and nothing is added to balance it" {
@@ -254,4 +269,17 @@ test "custard with no amount is one batch, and she's told how much that makes" {
   expect made(tab) == ["1 cup milk, 2 tbsp cornstarch, 2 tbsp sugar"]
   told = "This is one batch, which makes 1 cup."
   expect first_row(tab).ends_with(told) and copied(tab).contains("\n  {told}\n")
+}
+
+test "what can't be made is left out, and its loss says that a label would get it back" {
+  tab = at_cupboard("1 sheet puff pastry\n1 cup pudding\n1/2 cup pesto", ["Not cooked at all"])
+  expect own_only(tab, Ingredient.all.map(one => one.label))
+    == ["“1 sheet puff pastry”", "“1 cup pudding”", "“1/2 cup pesto”"]
+  tab.click("See the recipe")
+  expect tab.count(css(".is-left_out")) == 3 and tab.count(css(".caution")) == 0
+  expect lost(tab) == [
+    "Lost: the body from “1 sheet puff pastry”, “1 cup pudding” and “1/2 cup pesto”. {missing} {with_label}",
+  ]
+  tab.set_printing(true)
+  expect tab.has_text(css(".loss"), with_label)
 }
