@@ -149,9 +149,10 @@ A second use shares the answer, unless it names another food.
 | homemade custard | 1 cup | 1 cup of one of those milks; 2 tbsp cornstarch; 2 tbsp sugar |
 
 The crust is for pastry whose line says pie crust, pie shell, pie dough or shortcrust, and the custard
-for custard whose line says so. Those words don't count after "puff", "filo", "pudding" or "eggnog",
-unless "or" comes between. **The limit is that only the line's words decide.** Plain "pastry" isn't
-made, while "graham cracker pie crust" gets the plain crust, and "custard powder" is taken for custard.
+for custard whose line says so. Those words don't count after "puff", "filo", "phyllo",
+"choux", "pudding" or "eggnog", unless "or" comes between. **The limit is that only the line's words
+decide.** Plain "pastry" isn't made, while "graham cracker pie crust" gets the plain crust, and "custard
+powder" is taken for custard.
 
 - **A batch is whole or isn't offered:** you have every part, and none contains a food that you avoid.
 - For each choice you get the first that you have and may eat. You're never asked for a choice that's

@@ -22,7 +22,7 @@ pub fn need_of(ingredient: Ingredient, tokens: [Token]) -> Need? {
 
 // These are filed with a batch's original, but can't be made.
 pub fn is_other_kind(word: Str) -> Bool {
-  word.trim_suffix("s") is "puff" | "filo" | "pudding" | "eggnog"
+  word.trim_suffix("s") is "puff" | "filo" | "phyllo" | "choux" | "pudding" | "eggnog"
 }
 
 // "Puff pastry for the pie crust" doesn't ask for the crust, but "puff or shortcrust pastry" does.

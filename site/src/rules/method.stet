@@ -1,9 +1,9 @@
 // Rewrites a recipe's method, so that it names the replacements and agrees with their amounts.
 
+import ./batches { Batch }
 import ./edits { Edit, Piece, edited }
 import ./foods { Food }
 import ./forms { is_dish }
-import ./ingredients { Ingredient }
 import ./kept_lines { kept_lines_meant, last_own_word, with_own_words }
 import ./measures { Measure }
 import ./mentions {
@@ -13,7 +13,7 @@ import ./mixtures { contains, is_allowed }
 import ./recipe { without_bullet }
 import ./rewrite { RewrittenPart }
 import ./safe_steps { is_made_safe, is_new_name, is_spelled, keeps, needs_no_edit, suits }
-import ./sources { Source, sources_meant, sources_named, sources_of }
+import ./sources { Source, sources_meant, sources_named, sources_of, sources_renaming }
 import ./step_amounts { StepAmount, amount_for }
 import ./tokens { Token, are_in_order, starts_sentence, text_at, tokenize }
 import ./wording { avoided_words }
@@ -106,7 +106,7 @@ fn edit_for(
   meant = sources_meant(name.ingredient, tokens[name.first].text, is_avoided, sources)
   is_changed = meant.any(source => source.is_changed())
   new_name = if is_avoided and is_changed {
-    new_name_for(words, name.ingredient, sources)
+    new_name_for(words, tokens, name, sources)
   } else {
     none
   }
@@ -126,6 +126,36 @@ fn edit_for(
   }
 
   if not is_changed { return none }
+  is_batch = Batch.all.any(batch => new_name == batch.label)
+  whole = if is_batch { with_kind(tokens, unread, name) } else { name }
+  edit_for_changed(step, tokens, unread, whole, new_name, is_avoided, meant)
+}
+
+// A batch's name takes the place of all of "shortcrust pastry".
+fn with_kind(tokens: [Token], unread: Size, name: Mention) -> Mention {
+  claim result.first <= name.first and result.last == name.last
+
+  var first = name.first
+  while first > unread and kind_words.has(tokens[first - 1].text) { first -= 1 }
+  Mention { ..name, first }
+}
+
+const kind_words: List<Text> = ["shortcrust", "puff", "filo", "condensed", "homemade"]
+
+// The name is that of lines that were replaced or adjusted.
+fn edit_for_changed(
+  step: Str,
+  tokens: [Token],
+  unread: Size,
+  name: Mention,
+  new_name: Text?,
+  is_avoided: Bool,
+  meant: [Source],
+) -> Edit {
+  proved require are_in_order(tokens) and name.first <= name.last < tokens.size
+
+  (start, end) = (tokens[name.first].start, tokens[name.last].end)
+  words = step[start..end]
   named: Piece = if new_name is some(new) {
     :reworded(cased_like(words, new))
   } else {
@@ -240,10 +270,10 @@ fn is_served_with(step: Str, tokens: [Token], name: Mention) -> Bool {
 }
 
 // This is none if nothing in the list replaces it.
-fn new_name_for(words: Str, named: Ingredient, sources: [Source]) -> Text? {
+fn new_name_for(words: Str, tokens: [Token], name: Mention, sources: [Source]) -> Text? {
   claim if result is some(new) { is_new_name(new, sources) }
 
-  plans = sources_named(named, sources).filter_map(source => source.plan)
+  plans = sources_renaming(tokens, name, sources).filter_map(source => source.plan)
   names = Set.of(plans.filter_map(plan => plan.swaps.first()?.name))
   if names.is_empty() { return none }
   if names.size > 1 or plans.any(plan => plan.swaps.is_empty()) { return "{words} replacement" }

@@ -1,5 +1,6 @@
 import ./cooking { Dish }
 import ./helpers { answers_for, holding, rewritten }
+import ./ingredients { Ingredient }
 import ./measures { nearest }
 import ./mentions { names_of }
 import ./recipe { read_recipe }
@@ -778,4 +779,47 @@ test "a sheet, a plate or a bag of a food is that food, unless it's a tool that'
 
   expect rewrite_words("Use a buttered dish.\nLet an egg stand.", list)
     == ["Use a greased dish.", "Let an egg (leave this out) stand."]
+}
+
+const for_batches: List<Ingredient> = [:flour, :lard, :soy_milk, :oil, :cornstarch, :sugar]
+
+test "a batch's name takes the place of the whole of the old one" {
+  (step, becomes) = each(
+    ("Roll out the shortcrust pastry.", "Roll out the homemade pie crust."),
+    ("Shortcrust pastry goes on top.", "Homemade pie crust goes on top."),
+    ("Prick the pastry.", "Prick the homemade pie crust."),
+    ("Fill a 9-inch pie shell.", "Fill a 9-inch homemade pie crust."),
+    (
+      "Roll 100 g shortcrust pastry.",
+      "Roll the homemade pie crust (in place of 100 g shortcrust pastry).",
+    ),
+    ("Add the condensed cream of chicken soup.", "Add the homemade cream soup."),
+    (
+      "Add the cream of chicken soup (1 can).",
+      "Add the homemade cream soup (in place of 1 can cream of chicken soup).",
+    ),
+    ("Serve with homemade custard.", "Serve with homemade custard."),
+    ("Whisk the flour into the milk.", "Whisk the flour into the milk (leave this out)."),
+  )
+
+  list = "300 g shortcrust pastry\n2 cans cream of chicken soup\n1 cup custard"
+  expect one_step(step, list, for_batches) == becomes
+}
+
+test "a batch isn't taken for what can't be made, nor that for the batch" {
+  list = "1 pie crust\n2 cups custard{each("", "\n1 sheet puff pastry\n1 cup pudding")}"
+  expect one_step(
+    "Fill the pie crust with custard and pudding, under puff pastry.",
+    list,
+    for_batches,
+  )
+    == "Fill the homemade pie crust with homemade custard and pudding (leave this out), under puff pastry (leave this out)."
+}
+
+test "a step's other word for a batch's own line is the batch, and plain pastry could be either" {
+  list = "300 g puff or shortcrust pastry\n1 cup custard or pudding"
+  expect one_step("Spread the pudding on the puff pastry.", list, for_batches)
+    == "Spread the homemade custard on the homemade pie crust."
+  expect one_step("Roll the pastry.", "1 pie crust\n1 sheet puff pastry", for_batches)
+    == "Roll the pastry replacement."
 }

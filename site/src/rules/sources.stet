@@ -2,6 +2,7 @@
 
 import ./amounts { Amount }
 import ./balance { Item }
+import ./batch_lines { is_other_kind, is_said }
 import ./foods { Food }
 import ./ingredients { Ingredient }
 import ./lines { Line }
@@ -76,6 +77,19 @@ pub fn sources_named(named: Ingredient, sources: [Source]) -> List<Source> {
   if exact.is_empty() { sources.filter(source => is_like(source.listed, named)) } else { exact }
 }
 
+// The lines whose replacement a name takes. The table has a pie crust and puff pastry as one, but
+// only the crust is made.
+pub fn sources_renaming(tokens: [Token], name: Mention, sources: [Source]) -> List<Source> {
+  claim every source in result { sources.has(source) }
+
+  named = sources_named(name.ingredient, sources)
+  batch = named.first_where(source => source.is_made())?.line.need?.batch else return named
+  phrase = tokens[max(name.first - 1, 0)..=name.last]
+  if is_said(batch, phrase) { return named.filter(source => source.is_made()) }
+  other = phrase.first_where(token => is_other_kind(token.text)) else return named
+  named.filter(source => not source.is_made() or source.naming.has([other]))
+}
+
 pub fn is_like(listed: Ingredient, named: Ingredient) -> Bool {
   (named == :cheese and listed.kind is :hard_cheese | :soft_cheese)
     or (named == :oil and listed == :coconut_oil)
@@ -126,6 +140,9 @@ pub fn Source.answers_to(self, tokens: [Token], name: Mention) -> Bool {
   if name.first != name.last or word is not "cake" | "cakes" | "cookie" | "cookies" { return true }
   tokenize(@line.text).any(token => stem(token.text) == stem(word))
 }
+
+// It was replaced by a batch.
+pub fn Source.is_made(self) -> Bool { @plan?.swaps.first()?.is_batch == true }
 
 // It was replaced, or adjusted for balance.
 pub fn Source.is_changed(self) -> Bool {
