@@ -18,7 +18,7 @@ your browser.
 To work on it, with Node 22.15 or later:
 
     stet run --watch    # serves it at http://127.0.0.1:8080
-    stet test           # runs the tests, five of them in Chromium
+    stet test           # runs the tests, a few of them in Chromium
     stet prove          # proves the claims
     stet release        # writes the site to site/dist
 
@@ -36,15 +36,23 @@ panics. They reach as far as the rows, losses and steps that a screen is given t
 - **Only what you have is used.** Each thing that's brought in is water, something that you've said
   yes to, or a staple of this recipe that you haven't answered for. Your "No" always stands. Which
   things count as staples is only tested.
-- **Every job is covered or listed as lost,** and never both. Each line that's read as an avoided
-  ingredient has at least one job. The list of losses has each lost job with its line, and no
+- **A yes about a label never covers a food that its question didn't name.** A line that's read as
+  an avoided ingredient is kept just when it's ready-made and has a yes that lists every food that you
+  avoid. It then has the note on its label, and no other row does. That the page saves the foods that
+  it named, and that the answer reaches its line and a second use of it, is only tested.
+- **A batch is whole or isn't offered.** A line that could be made gets nothing, or else one thing
+  from each of the batch's choices, which you have and may eat. That those choices are the ones below,
+  that you get the first, which lines can be made and how many batches they need are only tested.
+- **Every job is covered or listed as lost,** and never both. Each line that has to be replaced has
+  at least one job. The list of losses has each lost job with its line, and no
   others. Each swap's effect is among the differences. Which jobs a line has is only tested.
 - **A job isn't given up lightly.** Each avoided line of the recipe gets at most one main swap, plus
   helpers such as baking powder. No other such plan, from that line's swaps and what you have, would
   lose fewer jobs. Which swaps suit a line is only tested.
 - **Your other lines are kept, and a swap's amounts follow your line's.** A replaced line has just
-  its swaps' ingredients, in the catalog's proportions to its amount, or "as needed" if it has none.
-  Apart from rounding, nothing else is added or changed but by an adjustment that's recorded.
+  its swaps' ingredients, in the catalog's proportions to its amount. With none they're "as needed",
+  or one batch. Apart from rounding, nothing else is added or changed but by an adjustment that's
+  recorded.
 - **Amounts can be measured.** The type that holds them has only spoons from ⅛ tsp, quarter and
   third cups, and multiples of 5 g or 5 ml. Rounding moves an amount by at most ⅛ tsp or a fifth,
   whichever is more. Putting a measure into words, and which things come in grams, are only tested.
@@ -55,8 +63,8 @@ panics. They reach as far as the rows, losses and steps that a screen is given t
 - **The new list has a row for every line, and for each thing that's added.** A kept line is word
   for word as it was read, an adjusted one has its new amount, and a replaced one has each of its
   ingredients with its amount, and how to prepare them. A line that's read as an avoided ingredient
-  is never shown as kept. A kept line that names one in passing, or has an unknown word, has a warning,
-  unless you've corrected it. One whose remark names an avoided food has a warning whatever you've
+  is never shown as kept, but for its label. A kept line that names one in passing, or has an unknown
+  word, has a warning, unless you've corrected it or a yes speaks for those words of its name. One whose remark names an avoided food has a warning whatever you've
   corrected it to. A replaced line has one for an unknown word in its name, another kind
   of food or a further amount. Finding those words, foods and amounts is only tested.
 - **A kept or adjusted line that you've corrected says so,** as in "You've said that this is soy
@@ -78,7 +86,8 @@ panics. They reach as far as the rows, losses and steps that a screen is given t
   and that the step shows the result are only tested.
 - **You're never asked** whether you have something that you avoid, or that you've answered for.
   Once those questions stop, no line loses more jobs than if you'd listed your whole cupboard. The
-  questions on cooking stop just when every avoided line has its answers.
+  questions on cooking stop just when every line that has to be replaced has its answers. Those on
+  labels stop just when each such ready-made line, second uses apart, has your no.
 - **The correction box's matches come best first,** none that fits is missed, and "something whose
   label I've checked" is always among its choices. How well a name fits, and what your words are
   read as when none does, are only tested.
@@ -101,6 +110,8 @@ Besides what's named above:
   out of the balance.
 - That balancing makes the changes that it should, and that the page says if it falls well short.
 - That buying what a loss suggests would get its job back.
+- That you're asked nothing for a batch's filled choice, or for a batch that can't be finished. That a
+  batch stays out of the balance, and what "Make first" says.
 - All that the screens draw, the copied text, and saving your answers. The last screen and the copy
   are compared with the proved rows, losses and steps.
 
@@ -120,7 +131,9 @@ read its label, or else made from your cupboard, or else left out. Its loss then
 it back: a batch's missing ingredients, or else one with such a label. The copied text says so too.
 
 On a line that's read as ready-made, a size such as "9-inch" or "23 cm" and the words "unbaked",
-"shortcrust", "puff", "filo" and "condensed" aren't unknown.
+"shortcrust", "puff", "filo" and "condensed" aren't unknown. **They don't make a line ready-made,** so
+"300 g shortcrust" is still unknown and "all-butter puff pastry" is still read as butter. Each has a
+warning, and you can correct it to pastry.
 
 ### A label that you've read
 
@@ -168,7 +181,7 @@ powder" is taken for custard.
 ## Unknown words
 
 On a kept or adjusted line that you haven't corrected, an unknown word gets a warning wherever it
-stands, as in "broccoli, in béchamel". If the line names an avoided food too, the warning says both.
+stands, as in "broccoli, in béchamel", unless a yes about its label quiets it (see above). If the line names an avoided food too, the warning says both.
 In a remark, the page also knows everyday words for measuring, preparing and serving, so "peeled and
 cut into rings" is quiet. It leaves out those that may stand for a food, such as "breaded", and knows
 "sauce" or "glaze" only as a purpose, as in "for the sauce". An unknown word in a remark changes no
@@ -380,6 +393,8 @@ site/src/rules has the rules, with no vars or views. Start at rewrite.stet, whic
 for the jobs, plans.stet for the swaps and balance.stet for the liquid and fat. method.stet rewords
 the steps, with step_amounts.stet to read their amounts, and sources.stet and kept_lines.stet to
 find their lines. lines.stet reads a line, with remarks.stet for what it says besides its name.
+ready_made.stet lists the ready-made things, labels.stet has an answer about one, batches.stet the
+batches, and batch_lines.stet reads which a line needs.
 forms.stet has each food's forms, and safe_steps.stet spells out what's claimed of a step. rows.stet
 and differences.stet have what you read, and search.stet has the correction box's matches.
 site/src/screens has a file for each address, site/src/parts has the views that they draw, and

@@ -44,6 +44,8 @@ pub fn Batch.choices(self) -> Choices {
 
 // Each way to make it is a swap, and those with earlier choices come first.
 pub fn Batch.swaps(self) -> List<Swap> {
+  claim every swap in result { swap.rank == :main and takes_one_of_each(swap, @choices()) }
+
   choices = @choices()
   var swaps = List<Swap>()
   for first in choices.first {
@@ -64,6 +66,11 @@ pub fn Batch.swaps(self) -> List<Swap> {
   }
 
   swaps
+}
+
+spec fn takes_one_of_each(swap: Swap, choices: Choices) -> Bool {
+  [first, second, third] = swap.portions else return false
+  choices.first.has(first) and choices.second.has(second) and choices.third.has(third)
 }
 
 fn directions(batch: Batch, portions: [Portion; 3]) -> Text {

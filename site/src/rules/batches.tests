@@ -5,7 +5,6 @@ import ./helpers { answers_for, holding, rewritten }
 import ./mentions { find_mentions }
 import ./mixtures { is_allowed }
 import ./recipe { read_recipe }
-import ./rewrite { rewrite }
 import ./rows { Row, preparations, rows }
 import ./stocktaking { next_question }
 import ./tokens { tokenize }

@@ -13,6 +13,9 @@ pub fn Label.rules_out(self, avoided: [Food]) -> Bool {
 }
 
 pub fn Label.new(has_it: Bool, named: [Food]) -> Label {
+  // A yes covers the foods that were named, and no others.
+  claim every food: Food { result.rules_out([food]) == (has_it and named.has(food)) }
+
   if has_it { :yes(named) } else { :no }
 }
 

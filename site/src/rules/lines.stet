@@ -119,7 +119,14 @@ pub fn Line.is_avoided(self, avoided: [Food]) -> Bool {
   @ingredient is some(ingredient) and not is_allowed(ingredient, avoided)
 }
 
+// She has said yes about its label, to a question that named every food that she now avoids.
+pub spec fn Line.has_yes_for(self, avoided: [Food]) -> Bool {
+  @label is some(:yes(named)) and every food in avoided { named.has(food) }
+}
+
 pub fn Line.is_kept_by_label(self, avoided: [Food]) -> Bool {
+  claim result == (@is_ready_made() and @is_avoided(avoided) and @has_yes_for(avoided))
+
   @is_ready_made() and @is_avoided(avoided) and @label is some(label) and label.rules_out(avoided)
 }
 

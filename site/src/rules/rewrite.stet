@@ -54,20 +54,23 @@ pub fn RewrittenPart.has_new_mixture(self) -> Bool {
   is_measured and @replacements.any(replacement => replacement?.task.is_mixed_in() == true)
 }
 
-// Nothing in the new recipe contains an avoided food, and each thing is either in the cupboard or
-// was on the same line of the old recipe.
+// Each thing in the new recipe is either in the cupboard or was on the same line of the old recipe.
+// None contains an avoided food, unless it's a line that's kept because its label rules them out.
 pub spec fn RewrittenPart.is_safe(self, cupboard: Cupboard) -> Bool {
   @items.all(item => belongs(item, @part, cupboard))
 }
 
 spec fn belongs(item: Item, part: Part, cupboard: Cupboard) -> Bool {
-  is_her_own =
-    item.line is some(at) and at < part.lines.size and part.lines[at].ingredient == item.ingredient
-  is_allowed(item.ingredient, cupboard.avoided)
-    and (is_her_own or cupboard.can_use(item.ingredient))
+  is_allowed_here = is_allowed(item.ingredient, cupboard.avoided)
+  is_her_own = item.line is some(at)
+    and at < part.lines.size
+    and part.lines[at].ingredient == item.ingredient
+    and (is_allowed_here or part.lines[at].is_kept_by_label(cupboard.avoided))
+  is_her_own or (is_allowed_here and cupboard.can_use(item.ingredient))
 }
 
-// Just the lines with an avoided food are replaced, and each of their jobs is covered or lost.
+// Just the lines with an avoided food and no label to clear them are replaced, and each of their
+// jobs is covered or lost.
 pub spec fn RewrittenPart.accounts_for_jobs(self, answers: Answers, avoided: [Food]) -> Bool {
   if @replacements.size != @part.lines.size { return false }
   every at, line in @part.lines {
@@ -123,6 +126,28 @@ pub proof fn has_every_portion(done: RewrittenPart, at: Size, made: Replacement)
       done.items.any(item => item.line == some(at) and item.ingredient == portion.ingredient)
     }
   }
+}
+
+// A line that could be made has nothing at all, or else one thing from each of its batch's choices,
+// which she has and may eat.
+pub proof fn batch_is_whole(done: RewrittenPart, at: Size, made: Replacement, cupboard: Cupboard) {
+  require done.follows_lines() and done.has_best_plans(cupboard) and not cupboard.is_hopeful
+  require at < done.part.lines.size and done.replacements.get(at) == some(some(made))
+
+  spec items = on_line(done.items, at)
+  claim if made.task.batch is some(batch) and not items.is_empty() {
+    items.size == 3
+      and fills(items[0], batch.choices().first, cupboard)
+      and fills(items[1], batch.choices().second, cupboard)
+      and fills(items[2], batch.choices().third, cupboard)
+  }
+}
+
+spec fn fills(item: Item, choice: [Portion], cupboard: Cupboard) -> Bool {
+  ingredient = item.ingredient
+  choice.any(portion => portion.ingredient == ingredient)
+    and (ingredient == :water or cupboard.stock.get(ingredient) == true)
+    and is_allowed(ingredient, cupboard.avoided)
 }
 
 pub spec fn on_line(items: [Item], at: Int) -> [Item] {

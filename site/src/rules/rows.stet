@@ -9,6 +9,7 @@ import ./jobs { Role }
 import ./lines { Line }
 import ./measures { Units }
 import ./mixtures { is_allowed }
+import ./ready_made { is_ready_made }
 import ./rewrite { Replacement, RewrittenPart, on_line }
 import ./wording { label_note, warning }
 
@@ -86,6 +87,7 @@ pub spec fn are_rows_of(shown: [Row], done: RewrittenPart, avoided: [Food]) -> B
     } else {
       row.change == :added
         and row.correction is none
+        and row.label_note is none
         and row.entries.size == 1
         and tells(row.entries[0], added[at - count])
     }
@@ -96,7 +98,9 @@ spec fn is_row_of(row: Row, done: RewrittenPart, at: Int, avoided: [Food]) -> Bo
   if not (0 <= at < done.part.lines.size and at < done.replacements.size) { return false }
   (line, items) = (done.part.lines[at], on_line(done.items, at))
   has_warning = row.warning == warning(line, avoided)
-  has_warning and match done.replacements[at] {
+  has_note = row.label_note == label_note(line, avoided)
+    and (row.label_note is not none) == line.is_kept_by_label(avoided)
+  has_warning and has_note and match done.replacements[at] {
     some(replacement) => shows_swaps(row, line, replacement, items)
     none => shows_her_own(row, line, items)
   }
@@ -144,7 +148,8 @@ spec fn tells(shown: Entry, item: Item) -> Bool {
 }
 
 // Given what `rewrite` and `rows` claim, a line with an avoided food is never shown as one to cook
-// with, and all that's written in its place, or added, is something that she can use.
+// with, unless it's ready-made, her yes covers all that she avoids, and it says which one to use.
+// All that's written in its place, or added, is something that she can use.
 pub proof fn shows_nothing_avoided(
   shown: [Row],
   done: RewrittenPart,
@@ -158,8 +163,12 @@ pub proof fn shows_nothing_avoided(
 
 spec fn is_harmless(row: Row, line: Line?, cupboard: Cupboard) -> Bool {
   if row.change is :kept | :adjusted {
-    return line is some(own)
-      and if own.ingredient is some(ingredient) { is_allowed(ingredient, cupboard.avoided) }
+    own = line else return false
+    ingredient = own.ingredient else return true
+    return is_allowed(ingredient, cupboard.avoided)
+      or (is_ready_made(ingredient)
+        and own.has_yes_for(cupboard.avoided)
+        and row.label_note is not none)
   }
 
   every shown in row.entries {

@@ -84,6 +84,16 @@ pub fn labeled_lines(recipe: Recipe, avoided: [Food]) -> List<Line> {
 }
 
 pub fn next_label(recipe: Recipe, avoided: [Food]) -> Line? {
+  // She's asked about just the lines that must be replaced and have no answer that stands.
+  claim if result is some(line) {
+    line.is_ready_made() and line.needs_replacing(avoided) and line.label != some(:no)
+  } else {
+    every line in recipe.lines() {
+      is_asked = line.is_ready_made() and line.label_key == line.correction_key
+      if is_asked and line.needs_replacing(avoided) { line.label == some(:no) }
+    }
+  }
+
   labeled_lines(recipe, avoided).first_where(line => line.label?.stands_for(avoided) != true)
 }
 
@@ -112,11 +122,10 @@ pub fn next_question(recipe: Recipe, answers: Answers, cupboard: Cupboard) -> Qu
 }
 
 fn question_about(done: RewrittenPart, cupboard: Cupboard) -> Question? {
-  proved require done.follows_lines()
+  proved require done.follows_lines() and done.is_safe(Cupboard { ..cupboard, is_hopeful: true })
   proved require done.has_best_plans(Cupboard { ..cupboard, is_hopeful: true })
   claim if result is some(question) {
-    cupboard.is_unasked(question.ingredient)
-      and done.items.any(item => item.ingredient == question.ingredient)
+    cupboard.is_unasked(question.ingredient) and is_allowed(question.ingredient, cupboard.avoided)
   } else {
     has_swaps_for(done, cupboard)
   }
@@ -199,7 +208,7 @@ spec fn is_from_swap(ingredient: Ingredient, line: Size?, done: RewrittenPart) -
 
 // This is none for a line that's kept, since that's hers already.
 fn purpose_of(ingredient: Ingredient, line: Size?, done: RewrittenPart) -> Purpose? {
-  claim if is_from_swap(ingredient, line, done) { result is not none }
+  claim (result is not none) == (line is none or is_from_swap(ingredient, line, done))
 
   at = line else return :balance
   replacement = try done.replacements[at]

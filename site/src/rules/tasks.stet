@@ -13,6 +13,8 @@ pub fn task_of(line: Line, part: Part, answers: Answers) -> Task? {
   // With no jobs, a line could be left out and nothing be listed as lost.
   claim if result is some(found) { not found.jobs.is_empty() }
 
+  claim if result is some(found) and line.is_ready_made() { found.batch == line.need?.batch }
+
   dish = try answers.dish(part)
   (ingredient, handling) = (try line.ingredient, try answers.handling(line, dish))
   found = if line.is_ready_made() {

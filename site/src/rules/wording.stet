@@ -33,6 +33,8 @@ pub fn diet_words(avoided: [Food]) -> Text {
 pub fn none_of(foods: [Food]) -> Text { "no {avoided_words(foods, last_joint: "or")}" }
 
 pub fn label_note(line: Line, avoided: [Food]) -> Text? {
+  claim (result is not none) == line.is_kept_by_label(avoided)
+
   if not line.is_kept_by_label(avoided) { return none }
   "Use the one whose label shows {none_of(avoided)}."
 }
@@ -57,11 +59,20 @@ pub fn adjustment_words(change: Adjustment, units: Units) -> Text {
 // What the cook has to check for herself about a line, if anything.
 pub fn warning(line: Line, avoided: [Food]) -> Text? {
   // A line that's kept goes without a warning just when all of it is known to be allowed.
+  // A label that she has read speaks for the words of its name, and for that name said twice.
+  spec by_label = line.is_kept_by_label(avoided)
+  spec goes_on = any at in 0..line.unknown_words.size - 1 {
+    line.unknown_words[at].lower_ascii() == "with"
+  }
+
   spec is_known = line.ingredient is not none | some(:checked)
-    and line.unknown_words.is_empty()
+    and (line.unknown_words.is_empty() or (by_label and not goes_on))
     and line.unknown_in_remarks.is_empty()
-  spec names_nothing_avoided = (every other in line.others { is_allowed(other, avoided) })
-    and every food in line.named_in_remarks { not line.is_corrected or is_allowed(food, avoided) }
+  spec names_nothing_avoided = (every other in line.others {
+    is_allowed(other, avoided)
+      or (by_label and other == line.ingredient and not line.named_in_remarks.has(other))
+  }) and every food in line.named_in_remarks { not line.is_corrected or is_allowed(food, avoided) }
+
   claim line.needs_replacing(avoided) or (result is none) == (is_known and names_nothing_avoided)
 
   // One that's replaced goes without just when nothing else goes with it, known or not.
@@ -105,8 +116,11 @@ pub fn warning(line: Line, avoided: [Food]) -> Text? {
 pub proof fn corrections_hide_no_remark(line: Line, meant: Ingredient, avoided: [Food]) {
   require any food in line.named_in_remarks { not is_allowed(food, avoided) }
 
-  spec corrected = line.corrected_to(meant)
-  claim corrected.needs_replacing(avoided) or warning(corrected, avoided) is not none
+  claim if line.corrected_to(meant) returns corrected {
+    if warning(corrected, avoided) returns said {
+      corrected.needs_replacing(avoided) or said is not none
+    }
+  }
 }
 
 // Replacing "butter or margarine" deals with both, but replacing "butter and sugar" loses the
