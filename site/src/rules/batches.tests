@@ -2,8 +2,10 @@ import ./cooking { Dish }
 import ./cupboard { Cupboard }
 import ./foods { Food }
 import ./helpers { answers_for, holding, rewritten }
+import ./kitchen { Card }
 import ./mentions { find_mentions }
 import ./mixtures { is_allowed }
+import ./plain_text { plain_text }
 import ./recipe { read_recipe }
 import ./rows { Row, preparations, rows }
 import ./stocktaking { next_question }
@@ -166,4 +168,50 @@ test "each kind is explained once, in words that name just its own ingredients" 
   expect wanted == preparations(rewritten(list, :simmered, cupboard)).map(
     one => (one.name, Set.of(find_mentions(tokenize(one.directions)).map(name => name.ingredient)))
   )
+}
+
+const scraps: List<Text> = [
+  "1",
+  "½",
+  "9",
+  "999999",
+  "a",
+  "inch",
+  "in",
+  "\"",
+  "x",
+  "-",
+  "(",
+  ")",
+  ",",
+  ".",
+  "oz",
+  "cup",
+  "can",
+  "each",
+  "or",
+  "plus",
+  "more",
+  "for",
+  "with",
+  "puff",
+  "shortcrust",
+  "homemade",
+  "pastry",
+  "pie crust",
+  "custard",
+  "pudding",
+  "cream of celery soup",
+  "é",
+]
+
+test "any jumble of such words comes out as a recipe" (list: [u8; 8], method: [u8; 8]) {
+  (line, step) = (
+    list.map(pick => scraps[pick % scraps.size]).join(" "),
+    method.map(pick => scraps[pick % scraps.size]).join(" "),
+  )
+  card = Card { ingredients: "{line}\n1 pie crust\n1 cup custard", method: "Add {step}" }
+  cupboard = holding(Ingredient.all)
+  expect plain_text(card, rewritten(card.ingredients, :cake, cupboard), cupboard)
+    .contains("\nMake first\n")
 }

@@ -8,7 +8,7 @@ import ./labels { Label }
 import ./measures { Units, Volume, cup }
 import ./mentions { Mention, find_mentions, is_plain_word }
 import ./mixtures { is_allowed }
-import ./ready_made { is_ready_made, still_unknown }
+import ./ready_made { is_ready_made, still_unknown, without_sizes }
 import ./remarks { makes_a_product, named_in_remarks, strange_words }
 import ./tokens { Token, text_at, tokenize }
 
@@ -56,7 +56,8 @@ pub fn read_line(text: Str, key: Str, is_second_use: Bool = false) -> Line {
   ingredient = part else main.map(named => meant_by(named, tokens, mentions))
   var unknown = unknown_words(without_bracket(name, is_temperature))
   var strange = strange_words(words, tokens, mentions)
-  if ingredient is some(thing) and is_ready_made(thing) {
+  has_sizes = ingredient is some(thing) and is_ready_made(thing)
+  if has_sizes {
     unknown = still_unknown(unknown, tokens)
     strange = still_unknown(strange, tokens)
   }
@@ -68,7 +69,7 @@ pub fn read_line(text: Str, key: Str, is_second_use: Bool = false) -> Line {
     text,
     name,
     amount: found?.amount,
-    further_amount: if found is none { none } else { further_amount(name) },
+    further_amount: if found is none { none } else { further_amount(name, has_sizes) },
     ingredient,
     need: if ingredient is some(thing) { need_of(thing, tokens) } else { none },
     others: others.filter(other => part is none or other.kind != :egg),
@@ -212,8 +213,8 @@ fn is_measure(tokens: [Token], at: Size) -> Bool {
 }
 
 // Its words run on to the next comma or bracket.
-fn further_amount(name: Str) -> Text? {
-  tokens = tokenize(name)
+fn further_amount(name: Str, has_sizes: Bool) -> Text? {
+  tokens = if has_sizes { without_sizes(tokenize(name)) } else { tokenize(name) }
   var read_to = 0
   for at, token in tokens {
     if at < read_to { continue }

@@ -40,3 +40,8 @@ test "other words on such a line are still unknown" {
   expect unknown("1 9-inch Oreo pie crust, unbaked and glazed") == ["Oreo", "glazed"]
   expect unknown("2 slices bread in gravy") == ["in", "gravy"]
 }
+
+test "a size isn't a further amount" {
+  expect read_line("1 pie crust, {each("9 inches", "9 in.", "9\"")}", "").further_amount is none
+  expect read_line("1 9-inch pie crust plus 100 g", "").further_amount == "100 g"
+}
