@@ -44,8 +44,8 @@ panics. They reach as far as the rows, losses and steps that a screen is given t
   from each of the batch's choices, which you have and may eat. That those choices are the ones below,
   that you get the first, which lines can be made and how many batches they need are only tested.
 - **Every job is covered or listed as lost,** and never both. Each line that has to be replaced has
-  at least one job. The list of losses has each lost job with its line, and no
-  others. Each swap's effect is among the differences. Which jobs a line has is only tested.
+  at least one job. The list of losses has each lost job with its line, and no others. Each swap's
+  effect is among the differences. Which jobs a line has is only tested.
 - **A job isn't given up lightly.** Each avoided line of the recipe gets at most one main swap, plus
   helpers such as baking powder. No other such plan, from that line's swaps and what you have, would
   lose fewer jobs. Which swaps suit a line is only tested.
@@ -63,10 +63,11 @@ panics. They reach as far as the rows, losses and steps that a screen is given t
 - **The new list has a row for every line, and for each thing that's added.** A kept line is word
   for word as it was read, an adjusted one has its new amount, and a replaced one has each of its
   ingredients with its amount, and how to prepare them. A line that's read as an avoided ingredient
-  is never shown as kept, but for its label. A kept line that names one in passing, or has an unknown
-  word, has a warning, unless you've corrected it or a yes speaks for those words of its name. One whose remark names an avoided food has a warning whatever you've
-  corrected it to. A replaced line has one for an unknown word in its name, another kind
-  of food or a further amount. Finding those words, foods and amounts is only tested.
+  is never shown as kept, but for its label. A kept line that names one in passing, or has an
+  unknown word, has a warning, unless you've corrected it or a yes speaks for those words of its
+  name. One whose remark names an avoided food has a warning whatever you've corrected it to. A
+  replaced line has one for an unknown word in its name, another kind of food or a further amount.
+  Finding those words, foods and amounts is only tested.
 - **A kept or adjusted line that you've corrected says so,** as in "You've said that this is soy
   milk." A checked line has its warning instead, and no other row has such a note. That your
   correction reaches its line, and a second use of it, is only tested.
@@ -161,11 +162,11 @@ A second use shares the answer, unless it names another food.
 | homemade cream soup | one can of no stated size, or 300 g | 1 cup milk, or soy, oat, almond or rice milk; 2 tbsp vegetable oil; 3 tbsp flour or 2 tbsp cornstarch |
 | homemade custard | 1 cup | 1 cup of one of those milks; 2 tbsp cornstarch; 2 tbsp sugar |
 
-The crust is for pastry whose line says pie crust, pie shell, pie dough or shortcrust, and the custard
-for custard whose line says so. Those words don't count after "puff", "filo", "phyllo",
+The crust is for pastry whose line says pie crust, pie shell, pie dough or shortcrust, and the
+custard for custard whose line says so. Those words don't count after "puff", "filo", "phyllo",
 "choux", "pudding" or "eggnog", unless "or" comes between. **The limit is that only the line's words
-decide.** Plain "pastry" isn't made, while "graham cracker pie crust" gets the plain crust, and "custard
-powder" is taken for custard.
+decide.** Plain "pastry" isn't made, while "graham cracker pie crust" gets the plain crust, and
+"custard powder" is taken for custard.
 
 - **A batch is whole or isn't offered:** you have every part, and none contains a food that you avoid.
 - For each choice you get the first that you have and may eat. You're never asked for a choice that's
@@ -181,11 +182,11 @@ powder" is taken for custard.
 ## Unknown words
 
 On a kept or adjusted line that you haven't corrected, an unknown word gets a warning wherever it
-stands, as in "broccoli, in béchamel", unless a yes about its label quiets it (see above). If the line names an avoided food too, the warning says both.
-In a remark, the page also knows everyday words for measuring, preparing and serving, so "peeled and
-cut into rings" is quiet. It leaves out those that may stand for a food, such as "breaded", and knows
-"sauce" or "glaze" only as a purpose, as in "for the sauce". An unknown word in a remark changes no
-amount and no question.
+stands, as in "broccoli, in béchamel", unless a yes about its label quiets it (see above). If the
+line names an avoided food too, the warning says both. In a remark, the page also knows everyday
+words for measuring, preparing and serving, so "peeled and cut into rings" is quiet. It leaves out
+those that may stand for a food, such as "breaded", and knows "sauce" or "glaze" only as a purpose,
+as in "for the sauce". An unknown word in a remark changes no amount and no question.
 
 "Stick" is an unknown word where the last food before it is a fish or a meat, unless that's cut "into"
 sticks. So is "powder" after a plant milk or cream.
@@ -394,11 +395,10 @@ for the jobs, plans.stet for the swaps and balance.stet for the liquid and fat. 
 the steps, with step_amounts.stet to read their amounts, and sources.stet and kept_lines.stet to
 find their lines. lines.stet reads a line, with remarks.stet for what it says besides its name.
 ready_made.stet lists the ready-made things, labels.stet has an answer about one, batches.stet the
-batches, and batch_lines.stet reads which a line needs.
-forms.stet has each food's forms, and safe_steps.stet spells out what's claimed of a step. rows.stet
-and differences.stet have what you read, and search.stet has the correction box's matches.
-site/src/screens has a file for each address, site/src/parts has the views that they draw, and
-saved.stet has the state.
+batches, and batch_lines.stet reads which a line needs. forms.stet has each food's forms, and
+safe_steps.stet spells out what's claimed of a step. rows.stet and differences.stet have what you
+read, and search.stet has the correction box's matches. site/src/screens has a file for each
+address, site/src/parts has the views that they draw, and saved.stet has the state.
 
 The page uses Stet's look, icons, dialog, combobox, toasts and data table. It leaves three parts
 that might have fitted. The steps are links and not tabs, so that Back moves between them. The diet
