@@ -132,9 +132,10 @@ read its label, or else made from your cupboard, or else left out. Its loss then
 it back: a batch's missing ingredients, or else one with such a label. The copied text says so too.
 
 On a line that's read as ready-made, a size such as "9-inch" or "23 cm" and the words "unbaked",
-"shortcrust", "puff", "filo" and "condensed" aren't unknown. **They don't make a line ready-made,** so
-"300 g shortcrust" is still unknown and "all-butter puff pastry" is still read as butter. Each has a
-warning, and you can correct it to pastry.
+"shortcrust", "puff", "filo" and "condensed" aren't unknown. "Shortcrust" alone and "all-butter puff
+pastry" are pastry, "cream of potato soup" is cream soup, and "hazelnut spread" is hazelnut spread.
+**The other words don't make a line ready-made,** so "300 g filo" is unknown. It has a warning, and you
+can correct it to pastry.
 
 ### A label that you've read
 
@@ -178,6 +179,28 @@ decide.** Plain "pastry" isn't made, while "graham cracker pie crust" gets the p
   any method. The differences say how it will differ. It stays out of the balance of liquid and fat.
 - Steps use its name, but a step's "puff pastry" or "pudding" is never a batch, unless the batch's own
   line has that word too.
+
+## Sweetened plant milk
+
+The cupboard step has a tick box, "My plant milk is sweetened". It starts unticked, and is remembered
+for every recipe, even after "Forget my answers". It changes no question, swap, liquid or fat. While
+it's ticked:
+
+- **In each part, 2 tsp of sugar comes off for each cup** of soy, oat, almond or rice milk that the
+  page mixes in, going by the new list's amounts. Your own kept milk doesn't count, even if it's
+  adjusted. Nor does a batch, a glaze or anything else that stays out of the balance.
+- It comes off that part's largest line of sugar, or the first of equals. Syrup, honey, and sugar that
+  stays out of the balance or has no usable amount are left alone.
+- That line is an adjusted line like any other, in the list and the steps. **So the cut stops at half
+  of it,** and the rest comes off no other line. And a line that the page never adjusts is passed over
+  for the next largest: one with a further amount, or with an unknown word in its name or an avoided
+  food in passing. "1 cup muscovado sugar" is such a line until you correct it to sugar.
+- If rounding leaves no less, the line stays as you wrote it. A tenth of a milliliter doesn't count as
+  less, so "2/3 cup" is never adjusted to ⅔ cup.
+- If sugar comes off a part, the differences say "There's less sugar, since your plant milk is
+  sweetened." If such milk goes into a part, even "as needed", and none comes off, they say "Your
+  sweetened plant milk will make this a little sweeter." A recipe with a part of each sort has both,
+  and neither is said twice.
 
 ## Unknown words
 
