@@ -99,7 +99,7 @@ fn directions(batch: Batch, portions: [Portion; 3]) -> Text {
 
 table effect(batch: Batch) -> Str {
   :pie_crust  => "A homemade pie crust is crumblier than a bought one, and may shrink a little."
-  :cream_soup => "Homemade cream soup is plainer and much less salty, with no mushroom, chicken or celery."
+  :cream_soup => "Homemade cream soup is plainer and much less salty, with no mushroom, chicken, celery or potato."
   :custard    => "Homemade custard has no egg, so it's paler and less rich."
 }
 

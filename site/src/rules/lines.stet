@@ -48,7 +48,7 @@ pub fn read_line(text: Str, key: Str, is_second_use: Bool = false) -> Line {
   words = without_number(text)
   tokens = tokenize(words)
   found = find_amount(tokens)
-  mentions = find_mentions(tokens)
+  mentions = names_on_line(tokens)
   main = main_mention(tokens, mentions)
   others = mentions.filter(mention => mention != main).map(mention => mention.ingredient)
   part = only_part(tokens, main)
@@ -236,6 +236,15 @@ fn is_more(tokens: [Token], at: Size, end: Size) -> Bool {
   is_measure(tokens, at)
     or before is "plus" | "+" | "and" | "&" | "less" | "minus"
     or (before is "," | ";" | "with" and not tokens[at].is_word())
+}
+
+// "Shortcrust" is a name by itself, but in "1 pie crust (shortcrust)" it's no second food.
+fn names_on_line(tokens: [Token]) -> List<Mention> {
+  all = find_mentions(tokens)
+  thing = main_mention(tokens, all)?.ingredient else return all
+  if not is_ready_made(thing) { return all }
+  rest = all.filter(name => tokens[name.first].text != "shortcrust")
+  if main_mention(tokens, rest)?.ingredient == thing { rest } else { all }
 }
 
 // A line is about the first thing that it names. Where names run together, the last one says what

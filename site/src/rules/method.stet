@@ -131,7 +131,7 @@ fn edit_for(
   edit_for_changed(step, tokens, unread, whole, new_name, is_avoided, meant)
 }
 
-// A batch's name takes the place of all of "shortcrust pastry".
+// A batch's name takes the place of all of "homemade custard".
 fn with_kind(tokens: [Token], unread: Size, name: Mention) -> Mention {
   claim result.first <= name.first and result.last == name.last
 
@@ -140,7 +140,7 @@ fn with_kind(tokens: [Token], unread: Size, name: Mention) -> Mention {
   Mention { ..name, first }
 }
 
-const kind_words: List<Text> = ["shortcrust", "puff", "filo", "condensed", "homemade"]
+const kind_words: List<Text> = ["puff", "filo", "condensed", "homemade"]
 
 // The name is that of lines that were replaced or adjusted.
 fn edit_for_changed(

@@ -786,6 +786,8 @@ const for_batches: List<Ingredient> = [:flour, :lard, :soy_milk, :oil, :cornstar
 test "a batch's name takes the place of the whole of the old one" {
   (step, becomes) = each(
     ("Roll out the shortcrust pastry.", "Roll out the homemade pie crust."),
+    ("Roll out the shortcrust.", "Roll out the homemade pie crust."),
+    ("Add the all-butter puff pastry.", "Add the all-butter puff pastry (leave this out)."),
     ("Shortcrust pastry goes on top.", "Homemade pie crust goes on top."),
     ("Prick the pastry.", "Prick the homemade pie crust."),
     ("Fill a 9-inch pie shell.", "Fill a 9-inch homemade pie crust."),

@@ -13,13 +13,43 @@ test "twelve things are ready-made" {
   ]
 }
 
-test "a size and five words are known on a ready-made line, and on no other" {
-  words = each("9-inch", "23 cm", "9 in.", "unbaked", "Shortcrust", "puff", "filo", "condensed")
+test "a size and four words are known on a ready-made line, and on no other" {
+  words = each("9-inch", "23 cm", "9 in.", "unbaked", "puff", "filo", "condensed")
   for ingredient in Ingredient.all.filter(one => one != :checked) {
     line = "1 {words} {ingredient.label}"
     is_known = is_ready_made(ingredient) or (words == "condensed" and ingredient == :milk)
     if words == "condensed" and ingredient == :milk_powder { continue }
     expect (line, unknown(line).is_empty()) == (line, is_known)
+  }
+}
+
+test "four more names are ready-made things, with nothing unknown and nothing in passing" {
+  (text, ingredient) = each(
+    ("300 g shortcrust", Ingredient.pastry),
+    ("300 g Shortcrust, for the cake tin", :pastry),
+    ("320 g all-butter puff pastry", :pastry),
+    ("1 sheet All Butter puff pastry, thawed", :pastry),
+    ("1 can condensed cream of potato soup", :cream_soup),
+    ("120 g hazelnut spread", :hazelnut_spread),
+  )
+
+  line = read_line(text, "")
+  expect line.ingredient == ingredient and unknown(text) == []
+  expect line.others == if text.contains("cake") { [Ingredient.rich_baking] } else { [] }
+}
+
+test "shortcrust only describes a ready-made thing, and is pastry in passing on any other line" {
+  for ingredient in Ingredient.all.filter(one => one != :checked and not one.label.has(',')) {
+    for text in ["1 Shortcrust {ingredient.label}", "1 {ingredient.label} (shortcrust)"] {
+      line = read_line(text, "")
+      var named: List<Ingredient> = [ingredient]
+      if not is_ready_made(ingredient) { named.push(:pastry) }
+
+      // A spice never takes over from the name before it, as in "garlic cloves".
+      if ingredient == :seasoning and text.contains("Shortcrust") { named.reverse() }
+      expect (text, line.ingredient, line.others, unknown(text))
+        == (text, some(named[0]), named[1..].list(), [])
+    }
   }
 }
 

@@ -107,7 +107,7 @@ pub table other_names(ingredient: Ingredient) -> Str {
   :creamy_dressing     => "ranch, ranch dressing, caesar dressing"
   :plant_chocolate     => "vegan chocolate, vegan chocolate chip, dairy free chocolate chip"
   :chocolate           => "milk chocolate, chocolate chip, milk chocolate chip, hot cocoa"
-  :hazelnut_spread     => "nutella"
+  :hazelnut_spread     => "nutella, hazelnut spread"
   :caramel             => "caramel, toffee, butterscotch, dulce de leche, fudge, buttercream"
   :custard             => "pudding, eggnog"
   :ice_cream           => "gelato"
@@ -120,8 +120,10 @@ pub table other_names(ingredient: Ingredient) -> Str {
   :breadcrumbs         => "bread crumb"
   :panko               => "panko, panko breadcrumb, panko bread crumb"
   :rich_baking         => "cookie, cake, graham cracker, brioche, challah, biscuit, ladyfinger, croissant, wafer"
-  :pastry              => "pastry, pie crust, pie shell, pie dough"
-  :cream_soup          => "cream of mushroom soup, cream of chicken soup, cream of celery soup"
+  :pastry              => "pastry, pie crust, pie shell, pie dough, shortcrust, all butter puff pastry"
+  :cream_soup          => """
+    cream of mushroom soup, cream of chicken soup, cream of celery soup, cream of potato soup
+    """
   :soy_sauce           => "soya sauce"
   :worcestershire      => "worcestershire"
   :ketchup             => "catsup"

@@ -283,3 +283,33 @@ test "what can't be made is left out, and its loss says that a label would get i
   tab.set_printing(true)
   expect tab.has_text(css(".loss"), with_label)
 }
+
+test "shortcrust, all-butter puff pastry, potato soup and hazelnut spread are ready-made" {
+  lines: List<Str> = [
+    "300 g shortcrust",
+    "320 g all-butter puff pastry",
+    "1 can cream of potato soup",
+    "120 g hazelnut spread",
+  ]
+  tab = at_cupboard(
+    lines.join("\n"),
+    simmered,
+    method: "Fill the shortcrust with the cream of potato soup.\nAdd the hazelnut spread.",
+  )
+
+  asked = own_only(tab, ["soy milk", "flour", "dairy-free butter", "vegetable oil"])
+  expect asked.filter(item => item.starts_with("“")) == lines.map(line => "“{line}”")
+  tab.click("See the recipe")
+  expect made(tab) == [
+    "155 g flour, 115 g dairy-free butter, 3 tbsp water",
+    "240 ml soy milk, 2 tbsp vegetable oil, 25 g flour",
+  ]
+  expect tab.texts(css(".preparation strong"))
+    == ["For the homemade pie crust:", "For the homemade cream soup:"]
+  expect tab.texts(css(".is-left_out del")) == ["{lines[1]}", "{lines[3]}"]
+  expect tab.count(css(".caution")) == 0
+  expect steps(tab) == [
+    "Fill the homemade pie crust with the homemade cream soup.",
+    "Add the hazelnut spread (leave this out).",
+  ]
+}
