@@ -65,9 +65,9 @@ panics. They reach as far as the rows, losses and steps that a screen is given t
   ingredients with its amount, and how to prepare them. A line that's read as an avoided ingredient
   is never shown as kept, but for its label. A kept line that names one in passing, or has an
   unknown word, has a warning, unless you've corrected it or a yes speaks for those words of its
-  name. One whose remark names an avoided food has a warning whatever you've corrected it to. A
-  replaced line has one for an unknown word in its name, another kind of food or a further amount.
-  Finding those words, foods and amounts is only tested.
+  name. One whose remark names an avoided food has a warning whatever you've corrected it to, and
+  correcting a line never panics or hangs. A replaced line has one for an unknown word in its name,
+  another kind of food or a further amount. Finding those words, foods and amounts is only tested.
 - **A kept or adjusted line that you've corrected says so,** as in "You've said that this is soy
   milk." A checked line has its warning instead, and no other row has such a note. That your
   correction reaches its line, and a second use of it, is only tested.

@@ -14,6 +14,10 @@ pub data Amount { size: Volume, dimension: Dimension, units: Units? = none, thin
 // This is 100 liters or kilograms. Anything larger is a slip of the keyboard.
 pub const largest = 100_000_000
 
+pub spec fn Amount.is_in_range(self) -> Bool {
+  @size <= largest and (@things else 0) <= numbers.largest_number
+}
+
 table unit(word: Str) -> Amount? {
   "pinch" or "pinches" or "dash"         => Amount { size: teaspoon / 16, dimension: :volume }
   "t" or "tsp" or "tsps" or "teaspoon" or "teaspoons" => Amount { size: teaspoon, dimension: :volume }
@@ -52,6 +56,8 @@ pub const containers: List<Text> = [
 
 // Reads the amount that starts at a token, with anything after it that only says it again.
 pub fn read_amount(tokens: [Token], at: Size) -> Read<Amount>? {
+  claim if result is some(found) { found.value.is_in_range() }
+
   first = try (read_pack_count(tokens, at) else read_simple(tokens, at))
   whole = if first.value.dimension == :count {
     with_size_of_each(tokens, first)
@@ -65,6 +71,11 @@ pub fn read_amount(tokens: [Token], at: Size) -> Read<Amount>? {
 
 // Reads a number and its unit, if it has one.
 fn read_simple(tokens: [Token], at: Size) -> Read<Amount>? {
+  claim if result is some(found) {
+    limit = if found.value.dimension == :count { numbers.largest_number } else { largest }
+    found.value.size <= limit and found.value.things is none and at < found.end <= tokens.size
+  }
+
   number = try numbers.read_number(tokens, at)
   one = read_unit(tokens, number.end) else {
     count = if is_ordinal(tokens, at) { 1000 } else { number.value }
@@ -122,6 +133,8 @@ fn read_pack_count(tokens: [Token], at: Size) -> Read<Amount>? {
 
 // "2 (8 oz) packages" and "2 cans (8 oz each)" are both 16 oz.
 fn with_size_of_each(tokens: [Token], count: Read<Amount>) -> Read<Amount> {
+  proved require count.value.size <= numbers.largest_number
+
   size_at = past(tokens, count.end, containers + ["(", "x"])
   each_one = read_simple(tokens, size_at) else return count
   if each_one.value.dimension == :count { return count }

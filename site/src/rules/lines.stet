@@ -157,6 +157,10 @@ pub fn Line.is_understood(self) -> Bool { @ingredient is not none and @unknown_w
 
 // The cook knows better than the vocabulary what a line is.
 pub fn Line.corrected_to(self, ingredient: Ingredient) -> Line {
+  // A crash here would hide the line's warning along with the rest of the page.
+  claim never panics
+  claim terminates
+
   Line {
     ..self,
     ingredient,

@@ -6,8 +6,13 @@ const spelled: List<Text> = [
   "one", "two", "three", "four", "five", "six", "seven", "eight", "nine", "ten", "eleven", "twelve",
 ]
 
+// A number has at most six digits before its point, so sums and products of them can't overflow.
+pub const largest_number = 1_000_001_000
+
 // A range such as "2 to 3" is read as its lower end.
 pub fn read_number(tokens: [Token], at: Size) -> Read<Size>? {
+  claim if result is some(found) { found.value <= largest_number and at < found.end <= tokens.size }
+
   low = try read_mixed(tokens, at)
   if low.value == 0 or text_at(tokens, low.end) == "%" { return none }
   if text_at(tokens, low.end) is "-" | "to" | "or"
@@ -20,6 +25,8 @@ pub fn read_number(tokens: [Token], at: Size) -> Read<Size>? {
 
 // Reads a number with any fraction that follows it, as in "1 1/2", "1-1/2" or "one and a half".
 fn read_mixed(tokens: [Token], at: Size) -> Read<Size>? {
+  claim if result is some(found) { found.value <= largest_number and at < found.end <= tokens.size }
+
   if read_fraction(tokens, at) is some(found) { return found }
   (word, next) = (text_at(tokens, at), text_at(tokens, at + 1))
   if word is "a" | "an" {
@@ -45,6 +52,8 @@ fn ends_half_and_half(tokens: [Token], at: Size) -> Bool {
 
 // Reads "1/4", "¼", "one-fourth" or "a quarter".
 pub fn read_fraction(tokens: [Token], at: Size) -> Read<Size>? {
+  claim if result is some(found) { found.value <= 1000 and at < found.end <= tokens.size }
+
   word = text_at(tokens, at)
   if fraction(word) is some(value) { return Read { value, end: at + 1 } }
   last = if text_at(tokens, at + 1) == "-" { at + 2 } else { at + 1 }
@@ -82,6 +91,8 @@ table spelled_with_stroke(word: Str) -> Str {
 
 // A comma separates the thousands in "1,000", and is a decimal point in "1,5" and "0,125".
 fn decimal(word: Str) -> Size? {
+  claim if result is some(value) { value < 1_000_000_000 and not word.is_empty() }
+
   if word.is_empty() or word is "." | "," { return none }
   if spelled.find_where(name => name == word) is some(index) { return (index + 1) * 1000 }
   (before, after) = word.cut(',')
@@ -92,6 +103,8 @@ fn decimal(word: Str) -> Size? {
 }
 
 fn digits(word: Str) -> Size? {
+  claim if result is some(value) { value < 1_000_000 and (word.size > 3 or value < 1000) }
+
   if word.size > 6 { return none }
   Size.of(try word.parse_digits(10))
 }

@@ -29,6 +29,8 @@ pub fn still_unknown(words: [Text], line: [Token]) -> List<Text> {
 pub fn without_sizes(tokens: [Token]) -> List<Token> {
   var rest = List<Token>(), at = 0
   while at < tokens.size {
+    decreases tokens.size - at
+
     if size_end(tokens, at) is some(end) {
       at = end
     } else {

@@ -116,11 +116,8 @@ pub fn warning(line: Line, avoided: [Food]) -> Text? {
 pub proof fn corrections_hide_no_remark(line: Line, meant: Ingredient, avoided: [Food]) {
   require any food in line.named_in_remarks { not is_allowed(food, avoided) }
 
-  claim if line.corrected_to(meant) returns corrected {
-    if warning(corrected, avoided) returns said {
-      corrected.needs_replacing(avoided) or said is not none
-    }
-  }
+  spec corrected = line.corrected_to(meant)
+  claim corrected.needs_replacing(avoided) or warning(corrected, avoided) is not none
 }
 
 // Replacing "butter or margarine" deals with both, but replacing "butter and sugar" loses the
