@@ -1,4 +1,5 @@
-// Rewrites a recipe: replaces each avoided line, and then balances the fat and the liquid.
+// Rewrites a recipe: replaces each avoided line, and then balances the fat and the liquid. Last of
+// all it takes sugar off, if her plant milk is sweetened.
 
 import ./balance { Adjustment, Item, Quantity, Standing, Substance, find_adjustment, total }
 import ./catalog { swaps_for }
@@ -11,6 +12,7 @@ import ./measures { Units, cup, is_rounded_from, nearest }
 import ./mixtures { is_allowed }
 import ./plans { Plan, choose }
 import ./recipe { Part, Recipe }
+import ./sugar { Sweetness, sweetness_of }
 import ./swaps { Portion, Swap }
 import ./tasks { task_of, unknown_task }
 
@@ -33,9 +35,15 @@ pub data RewrittenPart {
   items: List<Item>,
   tallies: List<Tally>,
   units: Units,
+  sweetness: Sweetness = :as_usual,
 }
 
-pub fn rewrite(recipe: Recipe, answers: Answers, cupboard: Cupboard) -> List<RewrittenPart> {
+pub fn rewrite(
+  recipe: Recipe,
+  answers: Answers,
+  cupboard: Cupboard,
+  is_milk_sweetened: Bool = false,
+) -> List<RewrittenPart> {
   claim result.size == recipe.parts.size
   claim every at, done in result { done.part == recipe.parts[at] }
   claim every done in result {
@@ -46,7 +54,10 @@ pub fn rewrite(recipe: Recipe, answers: Answers, cupboard: Cupboard) -> List<Rew
   claim every done in result { done.follows_lines() }
   claim every done in result { done.is_balanced_modestly() }
 
-  recipe.parts.map(part => rewrite_part(part, answers, cupboard, recipe.units))
+  recipe.parts.map(part => {
+    done = rewrite_part(part, answers, cupboard, recipe.units)
+    if is_milk_sweetened { with_sweetened_milk(done) } else { done }
+  })
 }
 
 pub fn RewrittenPart.has_new_mixture(self) -> Bool {
@@ -288,6 +299,16 @@ fn balanced(
   })
 
   (items, tallies)
+}
+
+// Sugar holds no liquid or fat, so the tallies stand.
+fn with_sweetened_milk(done: RewrittenPart) -> RewrittenPart {
+  brought_in =
+    done.items.filter(item => item.line is some(at) and done.replacements[at] is not none)
+  sweetness = sweetness_of(done.items, brought_in, done.units)
+  var items = copy done.items
+  if sweetness is :less_sugar(cut) and cut.at is some(at) { items[at] = cut.becomes }
+  RewrittenPart { ..done, items, sweetness }
 }
 
 fn replacement_for(line: Line, part: Part, answers: Answers, cupboard: Cupboard) -> Replacement? {

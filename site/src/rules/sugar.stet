@@ -1,0 +1,41 @@
+// Takes some sugar off for the sweetened plant milk that the page mixes in.
+
+import ./balance { Adjustment, Item }
+import ./measures { Units, Volume, cup, nearest, teaspoon }
+
+// What sweetened milk does to a part. It's as usual if none goes in.
+pub type Sweetness = as_usual | sweeter | less_sugar(Adjustment)
+
+const sugar_per_cup = 2 * teaspoon
+
+// Thirds are read to three places, which makes "2/3 cup" 80 µl more than ⅔ cup.
+const reading_error = 100
+
+// `brought_in` has those of a part's items that stand in for her lines.
+pub fn sweetness_of(items: [Item], brought_in: [Item], units: Units) -> Sweetness {
+  milks = brought_in.filter(is_mixed_in_plant_milk)
+  if milks.is_empty() { return :as_usual }
+  excess = milks.sum(milk => milk.volume()) * sugar_per_cup / cup
+  :less_sugar(cut_sugar(items, excess, units) else return :sweeter)
+}
+
+fn is_mixed_in_plant_milk(item: Item) -> Bool {
+  item.ingredient is :soy_milk | :oat_milk | :almond_milk | :rice_milk
+    and item.standing != :set_aside
+}
+
+// Like any cut, it stops at half. This is none if it would leave no less.
+fn cut_sugar(items: [Item], excess: Volume, units: Units) -> Adjustment? {
+  at = try items.find_max_by(spare_sugar)
+  was = spare_sugar(items[at])
+  if was == 0 or excess == 0 { return none }
+  measure = nearest(max(was - excess, was / 2), :sugar, units)
+  if measure.volume(:sugar) >= was - reading_error { return none }
+  Adjustment { at, was, becomes: Item { ..items[at], quantity: :measured(measure) } }
+}
+
+// This is 0 for anything but a line of sugar that may be adjusted.
+fn spare_sugar(item: Item) -> Volume {
+  :as_written(volume) = item.quantity else return 0
+  if item.ingredient == :sugar and item.standing == :adjustable { volume } else { 0 }
+}
