@@ -7,6 +7,7 @@ import ./ingredients { Ingredient }
 import ./jobs { Job }
 import ./rewrite { RewrittenPart, Tally }
 import ./stocktaking { would_restore }
+import ./sugar { Sweetness }
 import ./wording { labels, listed, none_of }
 
 // A job that nothing does any more, for one line or several. `remedy` is what she could buy to get
@@ -138,7 +139,8 @@ pub fn differences(parts: [RewrittenPart]) -> List<Text> {
     effects = done.replacements
       .flat_map(replacement => replacement?.plan.swaps else [])
       .map(swap => swap.effect)
-    cautions = done.tallies.map(tally => imbalance(tally, done.part.heading)) + [egg_caution(done)]
+    cautions = done.tallies.map(tally => imbalance(tally, done.part.heading))
+      + [egg_caution(done), sweetness_words(done.sweetness)]
     for sentence in effects + cautions {
       if not sentence.is_empty() and not said.has(sentence) { said.push(sentence) }
     }
@@ -172,4 +174,10 @@ fn egg_caution(done: RewrittenPart) -> Text {
 
   if volume <= 3 * large_egg { return "" }
   "With more than three eggs, a batter leans on them for its structure. Try a small batch first."
+}
+
+table sweetness_words(sweetness: Sweetness) -> Text {
+  :as_usual      => ""
+  :sweeter       => "Your sweetened plant milk will make this a little sweeter."
+  :less_sugar(_) => "There's less sugar, since your plant milk is sweetened."
 }

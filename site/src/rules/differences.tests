@@ -1,4 +1,6 @@
-import ./helpers { holding, rewritten }
+import ./helpers { answers_for, holding, rewritten }
+import ./recipe { read_recipe }
+import ./rewrite { rewrite }
 
 test "an effect that two lines share is said once" {
   parts = rewritten("1 cup milk\nSauce:\n1 cup milk", :cake, holding([:oat_milk]))
@@ -53,4 +55,24 @@ test "buying what a batch's loss names does get it made" (owns: [Bool; 128], oth
     expect losses(rewritten(line, :cake, after), after).is_empty()
     expect not bought.any(one => owned.has(one))
   }
+}
+
+test "each part has its say on sweetened milk, and neither sentence comes twice" {
+  recipe = read_recipe(
+    "A:\n1 cup milk\nB:\n3 cups milk\n1 cup sugar\nC:\n2 cups milk\nD:\n3 cups milk\n1 cup sugar"
+  )
+  is_milk_sweetened = each(true, false)
+  parts = rewrite(
+    recipe,
+    answers_for(recipe, :cake),
+    holding([:oat_milk, :oil]),
+    is_milk_sweetened: is_milk_sweetened,
+  )
+  said: List<Text> = [
+    "Oat milk is slightly sweeter than milk.",
+    "Your sweetened plant milk will make this a little sweeter.",
+    "There's less sugar, since your plant milk is sweetened.",
+  ]
+
+  expect differences(parts) == said[..if is_milk_sweetened { 3 } else { 1 }]
 }
