@@ -12,6 +12,7 @@ live slot = storage.slot("kitchen", Kitchen {})
 
 pub live avoided = @slot.value.avoided
 pub live stock = @slot.value.stock
+pub live is_milk_sweetened = @slot.value.is_milk_sweetened
 pub live cards = @slot.value.cards
 
 pub fn set_avoided(food: Food, is_avoided: Bool) {
@@ -27,6 +28,10 @@ pub fn set_stock(ingredient: Ingredient, has_it: Bool?) {
 }
 
 pub fn forget_stock() { @slot.change(it => it.stock.clear()) }
+
+pub fn set_milk_sweetened(is_sweetened: Bool) {
+  @slot.change(it => it.is_milk_sweetened = is_sweetened)
+}
 
 pub fn add_card(card: Card) -> Int { @slot.change(it => it.add(card)) }
 

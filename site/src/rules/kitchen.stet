@@ -40,6 +40,7 @@ fn Card.can_stand_for(self, new: Card) -> Bool {
 pub data Kitchen is Json {
   avoided: List<Food> = [:egg, :dairy],
   stock: Map<Ingredient, Bool> = Map(),
+  is_milk_sweetened: Bool = false,
   cards: List<Card> = [],
   next_id: Int = 1,
 }

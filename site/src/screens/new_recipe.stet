@@ -23,7 +23,7 @@ view NewRecipe(id: Int) at "/recipes/{id}/new" in Layout {
 view Result(card: Card) {
   live recipe = card.recipe()
   live cupboard = cupboard_for(@recipe, saved.avoided, saved.stock)
-  live parts = rewrite(@recipe, card.answers, @cupboard)
+  live parts = rewrite(@recipe, card.answers, @cupboard, is_milk_sweetened: saved.is_milk_sweetened)
   live mixtures = @parts.filter(done => done.has_new_mixture())
   live coverage = score(@parts)
 

@@ -81,6 +81,7 @@ view Interview(card: Card) {
           </button>
         }
       </section>
+      <SweetenedMilk/>
       <Labels id={card.id} lines={labeled_lines(@recipe, saved.avoided)}/>
       <Shelves
         cupboard={@cupboard}
@@ -135,6 +136,22 @@ view ItemQuestion(question: Question) {
       if not parts(@ingredient).is_empty() {
         " Check that your brand has {none_of(saved.avoided)}."
       }
+    </p>
+  </div>
+}
+
+view SweetenedMilk() {
+  <div>
+    <label>
+      <input
+        type="checkbox"
+        checked={saved.is_milk_sweetened}
+        on.change={saved.set_milk_sweetened(checked)}
+      />
+      "My plant milk is sweetened"
+    </label>
+    <p class="muted">
+      "If it's mixed in as a replacement, some sugar comes off. This goes for every recipe."
     </p>
   </div>
 }
