@@ -11,7 +11,7 @@ your browser.
    moistens, flavors or does something else.
 3. **Say what you have,** one item at a time. Replacements are combined where one can't do every
    job, and your answers are remembered for the next recipe. For a ready-made thing such as bread,
-   you're first asked about its label.
+   you're first asked about its label. You can also say that your plant milk is sweetened.
 4. **Cook from the new recipe.** It has the liquid and fat rebalanced, the method reworded and the
    differences to expect, and you can print it or copy it.
 
@@ -57,9 +57,18 @@ panics. They reach as far as the rows, losses and steps that a screen is given t
   third cups, and multiples of 5 g or 5 ml. Rounding moves an amount by at most ⅛ tsp or a fifth,
   whichever is more. Putting a measure into words, and which things come in grams, are only tested.
 - **No adjustment takes an amount below zero,** or even to zero. A cut stops at half, before it's
-  rounded, and all that's ever added is water or oil. Each adjustment also brings its liquid or fat
-  closer to its target, which is checked on every call: one that wouldn't isn't made. That the
+  rounded, and all that's ever added is water or oil. Each adjustment of liquid or fat also brings
+  it closer to its target, which is checked on every call: one that wouldn't isn't made. That the
   target is the original's is only tested.
+- **With "My plant milk is sweetened" unticked, no sugar is ever taken off.** That the box is saved,
+  and reaches the recipe, is only tested.
+- **Ticking it changes no amount in the list but that of one line of sugar in each part,** and no
+  swap, liquid or fat. If a line changes, it's the largest that may be adjusted, or the first of
+  equals, and it loses 2 tsp for each cup of milk that counts, or else half, before it's rounded. That
+  it ends up less is checked on every call. A part with such milk has its sentence among the
+  differences, where none is said twice. Which milk counts, which lines may be adjusted, that sugar
+  comes off whenever it should, that no other part brings a sentence, and the steps' amounts are only
+  tested.
 - **The new list has a row for every line, and for each thing that's added.** A kept line is word
   for word as it was read, an adjusted one has its new amount, and a replaced one has each of its
   ingredients with its amount, and how to prepare them. A line that's read as an avoided ingredient
@@ -414,9 +423,10 @@ as "then butter a tin", and "and cream together" is always taken for one.
 ## The code
 
 site/src/rules has the rules, with no vars or views. Start at rewrite.stet, which calls tasks.stet
-for the jobs, plans.stet for the swaps and balance.stet for the liquid and fat. method.stet rewords
-the steps, with step_amounts.stet to read their amounts, and sources.stet and kept_lines.stet to
-find their lines. lines.stet reads a line, with remarks.stet for what it says besides its name.
+for the jobs, plans.stet for the swaps, balance.stet for the liquid and fat, and sugar.stet for
+sweetened milk. method.stet rewords the steps, with step_amounts.stet to read their amounts, and
+sources.stet and kept_lines.stet to find their lines. lines.stet reads a line, with remarks.stet for
+what it says besides its name.
 ready_made.stet lists the ready-made things, labels.stet has an answer about one, batches.stet the
 batches, and batch_lines.stet reads which a line needs. forms.stet has each food's forms, and
 safe_steps.stet spells out what's claimed of a step. rows.stet and differences.stet have what you

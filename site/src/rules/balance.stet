@@ -108,9 +108,11 @@ pub spec fn Adjustment.is_modest(self, substance: Substance) -> Bool {
     return @becomes.ingredient == substance.filler and @becomes.standing == :fixed
   }
 
-  keeps_half =
-    @becomes.microliters() >= @was / 2 or is_rounded_from(@becomes.microliters(), @was / 2)
-  is_source(@becomes.ingredient, substance) and @was > 0 and keeps_half
+  is_source(@becomes.ingredient, substance) and @was > 0 and @keeps_half()
+}
+
+pub spec fn Adjustment.keeps_half(self) -> Bool {
+  @becomes.microliters() >= @was / 2 or is_rounded_from(@becomes.microliters(), @was / 2)
 }
 
 fn Adjustment.gain(self, items: [Item], substance: Substance) -> Int {

@@ -134,6 +134,12 @@ pub fn differences(parts: [RewrittenPart]) -> List<Text> {
     }
   }
 
+  claim every done in parts {
+    done.sweetness == :as_usual or result.has(sweetness_words(done.sweetness))
+  }
+
+  claim every later, sentence in result { not result[..later].has(sentence) }
+
   var said = List<Text>()
   for done in parts {
     effects = done.replacements

@@ -11,7 +11,9 @@ pub const largest_number = 1_000_001_000
 
 // A range such as "2 to 3" is read as its lower end.
 pub fn read_number(tokens: [Token], at: Size) -> Read<Size>? {
-  claim if result is some(found) { found.value <= largest_number and at < found.end <= tokens.size }
+  claim if result is some(found) {
+    found.value <= largest_number and at < found.end <= tokens.size
+  }
 
   low = try read_mixed(tokens, at)
   if low.value == 0 or text_at(tokens, low.end) == "%" { return none }
@@ -25,7 +27,9 @@ pub fn read_number(tokens: [Token], at: Size) -> Read<Size>? {
 
 // Reads a number with any fraction that follows it, as in "1 1/2", "1-1/2" or "one and a half".
 fn read_mixed(tokens: [Token], at: Size) -> Read<Size>? {
-  claim if result is some(found) { found.value <= largest_number and at < found.end <= tokens.size }
+  claim if result is some(found) {
+    found.value <= largest_number and at < found.end <= tokens.size
+  }
 
   if read_fraction(tokens, at) is some(found) { return found }
   (word, next) = (text_at(tokens, at), text_at(tokens, at + 1))

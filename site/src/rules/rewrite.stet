@@ -9,10 +9,12 @@ import ./foods { Food }
 import ./jobs { Task }
 import ./lines { Line }
 import ./measures { Units, cup, is_rounded_from, nearest }
-import ./mixtures { is_allowed }
+import ./mixtures { allowed_if_its_parts_are, is_allowed }
 import ./plans { Plan, choose }
 import ./recipe { Part, Recipe }
-import ./sugar { Sweetness, sweetness_of }
+import ./sugar {
+  Sweetness, is_mixed_in_plant_milk, is_of_largest_sugar, makes_up_for, sweetness_of,
+}
 import ./swaps { Portion, Swap }
 import ./tasks { task_of, unknown_task }
 
@@ -53,6 +55,7 @@ pub fn rewrite(
   claim every done in result { done.has_best_plans(cupboard) }
   claim every done in result { done.follows_lines() }
   claim every done in result { done.is_balanced_modestly() }
+  claim is_milk_sweetened or every done in result { done.has_all_its_sugar() }
 
   recipe.parts.map(part => {
     done = rewrite_part(part, answers, cupboard, recipe.units)
@@ -105,17 +108,60 @@ pub spec fn RewrittenPart.has_best_plans(self, cupboard: Cupboard) -> Bool {
 
 // Each adjustment is a modest one, and leaves something to measure.
 pub spec fn RewrittenPart.is_balanced_modestly(self) -> Bool {
-  every tally in @tallies {
+  has_modest_tallies = every tally in @tallies {
     if tally.adjustment is some(change) {
       change.is_modest(tally.substance) and change.becomes.microliters() > 0
     }
   }
+
+  has_modest_tallies
+    and if @sweetness is :less_sugar(cut) {
+      cut.at is not none and cut.keeps_half() and cut.becomes.microliters() > 0
+    }
+}
+
+spec fn RewrittenPart.changes(self) -> [Adjustment] {
+  balancing = @tallies.filter_map(tally => tally.adjustment)
+  if @sweetness is :less_sugar(cut) { balancing + [cut] } else { balancing }
+}
+
+// No sugar is adjusted, so each line of it has the amount that she wrote.
+spec fn RewrittenPart.has_all_its_sugar(self) -> Bool {
+  @sweetness == :as_usual
+    and @changes().all(change => change.becomes.ingredient != :sugar)
+    and every at, line in @part.lines {
+      if line.ingredient == :sugar { stand_for(on_line(@items, at), line, none, []) }
+    }
+}
+
+// Ticking the box changes no swap, no tally, and no amount but that of one line of sugar in a part.
+pub proof fn ticking_changes_only_sugar(recipe: Recipe, answers: Answers, cupboard: Cupboard) {
+  spec unticked = rewrite(recipe, answers, cupboard)
+  claim every at, done in rewrite(recipe, answers, cupboard, is_milk_sweetened: true) {
+    done.is_sweetened_from(unticked[at])
+  }
+}
+
+spec fn RewrittenPart.is_sweetened_from(self, plain: RewrittenPart) -> Bool {
+  if not identical(self, RewrittenPart { ..plain, items: @items, sweetness: @sweetness }) {
+    return false
+  }
+
+  milks = plain.items.filter(item => plain.brings_in(item)).filter(is_mixed_in_plant_milk)
+  if (@sweetness == :as_usual) != milks.is_empty() { return false }
+  :less_sugar(cut) = @sweetness else return @items == plain.items
+  is_of_largest_sugar(cut, plain.items)
+    and makes_up_for(cut, milks.sum(milk => milk.microliters()))
+    and @items.size == plain.items.size
+    and every at, item in @items {
+      item == if cut.at == some(at) { cut.becomes } else { plain.items[at] }
+    }
 }
 
 // Nothing goes missing from the new recipe, and nothing gets in or changes without being reported.
 pub spec fn RewrittenPart.follows_lines(self) -> Bool {
   if @replacements.size != @part.lines.size { return false }
-  changes = @tallies.filter_map(tally => tally.adjustment)
+  changes = @changes()
   has_lines = every at, line in @part.lines {
     stand_for(on_line(@items, at), line, @replacements[at], changes)
   }
@@ -252,6 +298,7 @@ fn rewrite_part(part: Part, answers: Answers, cupboard: Cupboard, units: Units) 
   claim result.has_best_plans(cupboard)
   claim result.follows_lines()
   claim result.is_balanced_modestly()
+  claim result.has_all_its_sugar()
 
   replacements = part.lines.map(line => replacement_for(line, part, answers, cupboard))
   (originals, swapped) = before_and_after(part, replacements, answers.dish(part), cupboard, units)
@@ -263,6 +310,10 @@ fn rewrite_part(part: Part, answers: Answers, cupboard: Cupboard, units: Units) 
   } by {
     balancing_keeps_lines(items, swapped, changes, at)
   }
+
+  prove every change in changes { change.becomes.ingredient != :sugar }
+  proof allowed_if_its_parts_are(:sugar, cupboard.avoided)
+  prove every at, line in part.lines { line.ingredient != :sugar or replacements[at] is none }
 
   RewrittenPart { part, replacements, items, tallies, units }
 }
@@ -303,12 +354,19 @@ fn balanced(
 
 // Sugar holds no liquid or fat, so the tallies stand.
 fn with_sweetened_milk(done: RewrittenPart) -> RewrittenPart {
-  brought_in =
-    done.items.filter(item => item.line is some(at) and done.replacements[at] is not none)
+  proved require done.follows_lines() and done.sweetness == :as_usual
+  claim result.is_sweetened_from(done) and result.follows_lines()
+
+  brought_in = done.items.filter(item => done.brings_in(item))
   sweetness = sweetness_of(done.items, brought_in, done.units)
   var items = copy done.items
   if sweetness is :less_sugar(cut) and cut.at is some(at) { items[at] = cut.becomes }
   RewrittenPart { ..done, items, sweetness }
+}
+
+// It stands in for one of her lines.
+fn RewrittenPart.brings_in(self, item: Item) -> Bool {
+  item.line is some(at) and @replacements.get(at) is some(some(_))
 }
 
 fn replacement_for(line: Line, part: Part, answers: Answers, cupboard: Cupboard) -> Replacement? {
