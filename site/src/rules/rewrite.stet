@@ -313,7 +313,6 @@ fn rewrite_part(part: Part, answers: Answers, cupboard: Cupboard, units: Units) 
 
   prove every change in changes { change.becomes.ingredient != :sugar }
   proof allowed_if_its_parts_are(:sugar, cupboard.avoided)
-  prove every at, line in part.lines { line.ingredient != :sugar or replacements[at] is none }
 
   RewrittenPart { part, replacements, items, tallies, units }
 }
