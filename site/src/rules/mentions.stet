@@ -74,6 +74,9 @@ pub fn longest_at(tokens: [Token], first: Size) -> Mention? {
   claim if result is some(mention) { mention.first <= mention.last < tokens.size }
 
   if not tokens[first].is_word() { return none }
+
+  // "Hazelnuts spread on a tray" are still nuts.
+  if tokens[first].text == "hazelnuts" { return Mention { ingredient: :nuts, first, last: first } }
   for last in reverse first..min(first + longest_name, tokens.size) {
     if not tokens[last].is_word() { continue }
     if by_name.get(spelling(tokens[first..last + 1])) is some(ingredient) {

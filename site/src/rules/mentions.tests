@@ -18,6 +18,11 @@ test "things that only sound like eggs or dairy aren't taken for them" {
   expect named("white sugar") == [:sugar]
 }
 
+test "hazelnuts that are spread on a tray aren't hazelnut spread" {
+  expect named("Roast the hazelnuts spread on a tray") == [:nuts]
+  expect named("hazelnut spreads") == [:hazelnut_spread]
+}
+
 test "a name doesn't run across a comma" { expect named("peanut, butter") == [:peanuts, :butter] }
 
 test "capitals, accents, hyphens and plurals don't matter" {
