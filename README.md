@@ -67,8 +67,8 @@ panics. They reach as far as the rows, losses and steps that a screen is given t
   equals, and it loses 2 tsp for each cup of milk that counts, or else half, before it's rounded. That
   it ends up less is checked on every call. A part with such milk has its sentence among the
   differences, where none is said twice. Which milk counts, which lines may be adjusted, that sugar
-  comes off whenever it should, that no other part brings a sentence, and the steps' amounts are only
-  tested.
+  comes off whenever it should, that neither sentence appears otherwise, and the steps' amounts are
+  only tested.
 - **The new list has a row for every line, and for each thing that's added.** A kept line is word
   for word as it was read, an adjusted one has its new amount, and a replaced one has each of its
   ingredients with its amount, and how to prepare them. A line that's read as an avoided ingredient
@@ -142,9 +142,9 @@ it back: a batch's missing ingredients, or else one with such a label. The copie
 
 On a line that's read as ready-made, a size such as "9-inch" or "23 cm" and the words "unbaked",
 "shortcrust", "puff", "filo" and "condensed" aren't unknown. "Shortcrust" alone and "all-butter puff
-pastry" are pastry, "cream of potato soup" is cream soup, and "hazelnut spread" is hazelnut spread.
-**The other words don't make a line ready-made,** so "300 g filo" is unknown. It has a warning, and you
-can correct it to pastry.
+pastry" are pastry, "cream of potato soup" is cream soup, and "hazelnut spread" is hazelnut spread,
+though "hazelnuts spread on a tray" are nuts. **The other words don't make a line ready-made,** so
+"300 g filo" is unknown. It has a warning, and you can correct it to pastry.
 
 ### A label that you've read
 
