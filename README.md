@@ -28,81 +28,112 @@ Its screens have addresses such as /recipes/1, so a host should answer any path 
 
 ### Proved
 
-These hold for every recipe as it has been read, every diet and every cupboard, unless the page
-panics. They reach as far as the rows, losses and steps that a screen is given to draw.
+A line of your recipe is *kept* as you wrote it, *adjusted* to a new amount, or *replaced* by one or
+more *swaps*. It's *checked* if you've corrected it to "something whose label I've checked". The
+sections further down explain ready-made things, batches, remarks and second uses.
+
+The rules hold for every recipe, diet and cupboard, with three limits that they all share:
+
+- They go by what the page has read each line as. Reading is only tested, and so is finding the foods,
+  amounts and unknown words in a line or a step.
+- Amounts go by the table, which has one weight per cup for each ingredient. Powdered sugar is weighed
+  as granulated, so a change between grams and cups can be far more than a rule allows.
+- They cover what a screen is given to draw, as long as the page doesn't crash. Drawing it, and saving
+  your answers and getting them to the right line, are only tested.
+
+**Replacements**
 
 - **No replacement contains an avoided food, according to the ingredient table.** Nor does anything
   that's added for balance. That covers the parts of a mixture, and their parts, however deep.
 - **Only what you have is used.** Each thing that's brought in is water, something that you've said
   yes to, or a staple of this recipe that you haven't answered for. Your "No" always stands. Which
   things count as staples is only tested.
-- **A yes about a label never covers a food that its question didn't name.** A line that's read as
-  an avoided ingredient is kept just when it's ready-made and has a yes that lists every food that you
-  avoid. It then has the note on its label, and no other row does. That the page saves the foods that
-  it named, and that the answer reaches its line and a second use of it, is only tested.
-- **A batch is whole or isn't offered.** A line that could be made gets nothing, or else one thing
-  from each of the batch's choices, which you have and may eat. That those choices are the ones below,
-  that you get the first, which lines can be made and how many batches they need are only tested.
 - **Every job is covered or listed as lost,** and never both. Each line that has to be replaced has
   at least one job. The list of losses has each lost job with its line, and no others. Each swap's
   effect is among the differences. Which jobs a line has is only tested.
-- **A job isn't given up lightly.** Each avoided line of the recipe gets at most one main swap, plus
-  helpers such as baking powder. No other such plan, from that line's swaps and what you have, would
-  lose fewer jobs. Which swaps suit a line is only tested.
+- **A job isn't given up lightly.** Each replaced line gets at most one main swap, plus helpers such
+  as baking powder. No other such choice, from that line's swaps and what you have, would lose fewer
+  jobs. Which swaps suit a line is only tested.
+- **A yes about a label never covers a food that its question didn't name.** An avoided ingredient is
+  kept just when it's ready-made and your yes lists every food that you avoid. Its row then says to
+  use the one with that label, and no other row does.
+- **A batch is whole or isn't offered.** A line that could be made at home gets nothing, or else one
+  thing from each of the batch's choices, which you have and may eat. The choices themselves, that you
+  get the first, which lines can be made and how many batches they need are only tested.
+
+**Amounts**
+
 - **Your other lines are kept, and a swap's amounts follow your line's.** A replaced line has just
-  its swaps' ingredients, in the catalog's proportions to its amount. With none they're "as needed",
-  or one batch. Apart from rounding, nothing else is added or changed but by an adjustment that's
-  recorded.
-- **Amounts can be measured.** The type that holds them has only spoons from ⅛ tsp, quarter and
-  third cups, and multiples of 5 g or 5 ml. Rounding moves an amount by at most ⅛ tsp or a fifth,
-  whichever is more. Putting a measure into words, and which things come in grams, are only tested.
+  its swaps' ingredients, in proportion to its amount. If it has no amount, they're "as needed", or
+  one batch. Apart from rounding, anything else that's added or changed is recorded as an adjustment.
+- **Amounts can be measured.** Each new one is in spoons from ⅛ tsp, quarter and third cups, or
+  multiples of 5 g or 5 ml. Rounding moves an amount by at most ⅛ tsp or a fifth, whichever is more.
+  Putting an amount into words, and which things come in grams, are only tested.
 - **No adjustment takes an amount below zero,** or even to zero. A cut stops at half, before it's
-  rounded, and all that's ever added is water or oil. Each adjustment of liquid or fat also brings
-  it closer to its target, which is checked on every call: one that wouldn't isn't made. That the
-  target is the original's is only tested.
-- **With "My plant milk is sweetened" unticked, no sugar is ever taken off.** That the box is saved,
-  and reaches the recipe, is only tested.
+  rounded. Balancing adds no new ingredient but water or vegetable oil. It may also increase a liquid
+  or a fat that's in the list, such as any oil of yours, and no limit on that is proved.
+- **Each adjustment of liquid or fat brings it closer to its target.** That's checked on every call,
+  and one that wouldn't isn't made. That the target is the original recipe's, and which lines stay
+  out of the balance, are only tested.
+
+**Sweetened plant milk**
+
+- **With "My plant milk is sweetened" unticked, no sugar is ever taken off** in the list.
 - **Ticking it changes no amount in the list but that of one line of sugar in each part,** and no
   swap, liquid or fat. If a line changes, it's the largest that may be adjusted, or the first of
-  equals, and it loses 2 tsp for each cup of milk that counts, or else half, before it's rounded. That
-  it ends up less is checked on every call. A part with such milk has its sentence among the
-  differences, where none is said twice. Which milk counts, which lines may be adjusted, that sugar
-  comes off whenever it should, that neither sentence appears otherwise, and the steps' amounts are
-  only tested.
-- **The new list has a row for every line, and for each thing that's added.** A kept line is word
-  for word as it was read, an adjusted one has its new amount, and a replaced one has each of its
-  ingredients with its amount, and how to prepare them. A line that's read as an avoided ingredient
-  is never shown as kept, but for its label. A kept line that names one in passing, or has an
-  unknown word, has a warning, unless you've corrected it or a yes speaks for those words of its
-  name. One whose remark names an avoided food has a warning whatever you've corrected it to, and
-  correcting a line never panics or hangs. A replaced line has one for an unknown word in its name,
-  another kind of food or a further amount. Finding those words, foods and amounts is only tested.
+  equals. Before rounding, it loses 2 tsp for each cup of milk that counts, but never more than half.
+  That it ends up less is checked on every call.
+- **If milk that counts goes in, the differences say so,** and they say nothing twice.
+
+Which milk counts, which lines may be adjusted, that sugar comes off whenever it should, which
+sentence you get or that you get none, and the sugar in the steps are only tested.
+
+**The new list**
+
+- **It has a row for every line, and for each thing that's added.** A kept line is word for word as
+  it was read, and an adjusted one has its new amount. A replaced one has each of its ingredients with
+  its amount, and how to prepare them. An avoided ingredient is never shown as kept, unless you've
+  said yes about its label.
+- **A kept or adjusted line has a warning if it names an avoided food in passing, or has an unknown
+  word.** Correcting the line quiets that, and a yes about its label quiets it for the words of its
+  name.
+- **No correction hides a remark.** If a remark names an avoided food, the line is replaced or has a
+  warning, whatever you've corrected it to. Applying a correction to a line never crashes or hangs,
+  though that isn't proved of rewriting the recipe afterwards.
+- **A replaced line has a warning** for an unknown word in its name, another kind of food, or a
+  further amount. Correcting the line quiets the first two.
 - **A kept or adjusted line that you've corrected says so,** as in "You've said that this is soy
-  milk." A checked line has its warning instead, and no other row has such a note. That your
-  correction reaches its line, and a second use of it, is only tested.
-- **An avoided food that's found in a step is renamed, struck out or marked.** Unless it's matched
-  to a kept line, it's struck out, or its new name is that of a swap in the list, ends in
-  "replacement", or is "beat", "grease" or "greased". The old words may follow, as "(in place of 2
-  eggs)". The exceptions are a name that may be the dish itself, and one that's part of a tool's
-  (see below). Finding the names, telling those exceptions, picking the right swap or verb, and
-  leaving the rest of the step alone are only tested.
-- **An avoided food's name that's matched to kept lines is never struck out or given a swap's name.**
-  It takes the name of one of those lines or one of those verbs, or else stays with a mark: "(the one
-  you checked)" if you've checked them all, and otherwise "(check the list)". A kept line's name is
-  that of an ingredient that you don't avoid, or words of yours that were read as one. Which lines
-  are matched, finding those words, and when to rename rather than mark are only tested.
-- **A share of one of the list's amounts is never more than that amount,** is rounded as above, and
-  is exactly that amount if it's the whole. Which line a step means, how large a share it asks for,
-  and that the step shows the result are only tested.
-- **You're never asked** whether you have something that you avoid, or that you've answered for.
-  Once those questions stop, no line loses more jobs than if you'd listed your whole cupboard. The
-  questions on cooking stop just when every line that has to be replaced has its answers. Those on
-  labels stop just when each such ready-made line, second uses apart, has your no.
+  milk." A checked line has its warning instead, and no other row has such a note.
+
+**The method**
+
+- **An avoided food that's found in a step is renamed, struck out or marked.** There are two
+  exceptions: bread, cake, pastry or custard that may be the dish itself, and a tool such as "a butter
+  knife". Telling those exceptions, and leaving the rest of the step alone, are only tested.
+- **Unless it's matched to a kept line, it's struck out or renamed.** Its new name is that of a swap
+  in the list, ends in "replacement", or is the verb "beat", "grease" or "greased". The old words may
+  follow, as "(in place of 2 eggs)". Picking the right swap or verb is only tested.
+- **If it's matched to kept lines, it's never struck out or given a swap's name.** It becomes one of
+  those verbs, or takes the name of one of those lines, which is never an ingredient that you avoid.
+  Or else it stays with a mark: "(the one you checked)" if you've checked them all or said yes about
+  their labels, and otherwise "(check the list)". Which lines are matched, and when to rename rather
+  than mark, are only tested.
+- **A step's share of one of the list's amounts is never more than that amount.** It's rounded as
+  above, and is exactly that amount if it's the whole. Which line a step means, how large a share it
+  asks for, and that the step shows the result are only tested.
+
+**Questions and saved recipes**
+
+- **You're never asked whether you have something that you avoid,** or that you've answered for. Once
+  those questions stop, no line loses more jobs than if you'd listed your whole cupboard.
+- **The other questions stop just when they're all answered.** Those on cooking need answers for every
+  line that has to be replaced. Those on labels need a no, or a yes that covers your diet, for each
+  avoided ready-made line but a second use.
 - **The correction box's matches come best first,** none that fits is missed, and "something whose
   label I've checked" is always among its choices. How well a name fits, and what your words are
   read as when none does, are only tested.
-- **A new recipe starts with no answers or corrections,** and one that's put back has all of its
-  own. That the buttons call those two functions is only tested.
+- **A new recipe starts with no answers or corrections,** and one that's put back with Undo has all of
+  its own. That the buttons do this is only tested.
 
 ### Only tested
 
