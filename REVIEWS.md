@@ -94,3 +94,101 @@ These aren't named, but an owner could have wanted them.
   can come off the wrong one. Each has only the warning for an unknown ingredient.
 - A double click on "No" also answers the next question, and that's remembered for every recipe. One
   on "Yes, I do" counts once.
+
+## 2027-01-09, a second look, at 4d140be
+
+I looked where the review above didn't: printing in light and dark mode, a 320 px screen, full or
+damaged storage, the other six foods, editing a recipe after answering, and pasted methods. I also
+tried about 150 more lines and 50 whole recipes. The print was sound, no screen ran too wide, and
+nothing panicked. Full storage gets a notice, and damaged data is set aside. The code hasn't
+changed, so the six bugs above are still open.
+
+Each bug was seen on the built page in Chromium. The inputs are written as above.
+
+### Bugs, worst first
+
+1. **Sourdough starter is kept for someone who avoids gluten.**
+   - Input: "2 cups flour / 1 cup sourdough starter / 1 cup water", kneaded. She avoids gluten too,
+     and has gluten-free flour blend.
+   - Right: the starter is left out or has a warning, since it's half wheat flour. The page knows the
+     name, and README.md says that the table takes the careful view.
+   - Got: "1 cup sourdough starter" under "Rewritten to avoid egg, dairy and gluten", with no warning
+     in the list or the step.
+
+2. **A step says to leave out the milk that the list has just replaced.**
+   - Input: "1 can (15 oz) pumpkin / 3/4 cup sugar / 1 can (12 oz) evaporated milk", cooked gently
+     until it sets, with the step "Gradually stir in the milk." She has canned coconut milk.
+   - Right: the step names the coconut milk, or is marked. README.md strikes out a food that has no
+     line, but this has one, and it's the pie's only liquid.
+   - Got: 1⅓ cups canned coconut milk in the list, and "Gradually stir in the milk (leave this out)."
+     The same goes for "the milk" beside condensed milk or buttermilk, and "the cream" beside sour
+     cream.
+
+3. **Separated eggs lose a job that's neither covered nor listed.**
+   - Input: "1 cup sugar / 1 1/2 cups water / 1/2 cup lemon juice / 3 eggs, separated", cooked gently
+     until it sets, with the steps "Stir in the yolks and cook until thick. / Beat the whites until
+     stiff." She has cornstarch, liquid from canned chickpeas, and vegetable oil.
+   - Right: the yolks' thickening and the whites' foam are each covered or listed as lost, as SPEC.md
+     says. At the least, she's told to give them a line each.
+   - Got: one question, which takes one answer. "Stirred or beaten in" gives "Beat the cornstarch
+     slurry until stiff" and "2 of 2 jobs covered". "Whipped until it holds peaks" gives "Stir in the
+     chickpea liquid and cook until thick" and "1 of 1 job covered", with nothing to set the filling.
+     Neither has a loss or a warning.
+
+4. **Editing one line drops or swaps what she has said of another.**
+   - Input: "8 oz spaghetti / 2 tbsp olive oil". She corrects the spaghetti to egg pasta, and then
+     types "Pasta:" on a line above it.
+   - Right: it's still egg pasta, since she hasn't touched that line.
+   - Got: it's dried pasta again, with no notice. The new recipe keeps it, and says "None of the lines
+     needed replacing". Rewording a heading drops a correction too.
+   - In "2 cups flour / 1 egg / 1/2 cup sugar / 1 egg", baked until it rises, she says that the first
+     egg is stirred in and the second brushed on top. She has ground flaxseed and soy milk. Once she
+     changes the first to "2 eggs", the glaze becomes a flax egg in the batter, and she isn't asked.
+
+5. **A cup of crumbs becomes a cup of butter.**
+   - Input: "2 cups broccoli / 1 cup buttered crumbs", simmered, fried or roasted, with the crumbs
+     added at the end. She has dairy-free butter and plain panko.
+   - Right: she gets crumbs, or a warning, as "1 cup buttered bread crumbs" has.
+   - Got: "1 cup dairy-free butter. This goes on at the end", no crumbs, no warning, and "2 of 2 jobs
+     covered". "Top with the buttered crumbs" becomes "Top with the greased crumbs".
+
+6. **A method that's pasted with line breaks loses its oven temperature.**
+   - Input: "1 cup flour / 1/2 cup butter", baked flat, with the butter beaten with sugar, and the
+     method "Bake for 10 minutes at / 350. Cool on a rack." She has dairy-free butter.
+   - Right: the 350 stays, as README.md says that temperatures do.
+   - Got: "Bake for 10 minutes at" and "Cool on a rack." The 350 is nowhere in the new recipe.
+   - Other breaks change the sense. "Beat the / butter until soft" gives "grease until soft", and
+     "peanut / butter" gives "peanut" and "dairy-free butter".
+
+7. **A British pint comes out short, though the line gives its milliliters.**
+   - Input: "60 g rice / 1 pint/600ml milk / 50 g sugar", cooked gently until it sets, with soy milk.
+   - Right: 600 ml soy milk, which is how "600ml/1 pint milk" is read.
+   - Got: "480 ml soy milk", a fifth less, with no warning. "1 pint (568 ml) milk" gets 480 ml too.
+
+8. **Two parts with the same heading share one answer on how they're cooked.**
+   - Input: "Topping: / 1/2 cup flour / 1/4 cup butter / Topping: / 1/2 cup butter / 2 cups powdered
+     sugar". The first is baked flat, with its butter rubbed in. The second is a frosting, with its
+     butter beaten with sugar. She has vegetable oil and baking powder.
+   - Right: she's asked about each part by itself, as README.md says.
+   - Got: she's asked once. The frosting is taken to be baked, and gets oil, water and ½ tsp baking
+     powder. Its lost body isn't listed.
+
+### For the owner to decide
+
+README.md names these gaps. I tried each, and each could hurt.
+
+- **An avoided food with no mark.** "Brush with the white" stays beside "1 egg, separated", and "Knead
+  on a floured board" stays when she avoids gluten. "1 cup herb crumbs" is kept with no warning,
+  though breadcrumbs count as dairy.
+- **A verb that's taken for food.** Beside a line of cream, "In a large bowl cream the butter" becomes
+  "In a large bowl canned coconut milk the dairy-free butter". With bread left out, "Toast the pecans"
+  becomes "Toast (leave this out) the pecans".
+- **The wrong swap in a step.** In a custard with "4 egg yolks" and "1 egg, for brushing", "Whisk the
+  eggs with the milk" becomes "Whisk the soy milk with the soy milk".
+
+These aren't named, but an owner could have wanted them.
+
+- Changing only a line's amount, from "8 oz spaghetti" to "12 oz spaghetti", drops its correction to
+  egg pasta with no notice.
+- "2 1/4-lb sticks butter" is read as 2¼ lb, and gets 4½ cups with no warning. It may mean 1 cup.
+- "2 eggs 2 yolks", with no comma, is replaced as two eggs, with no word of the yolks.
