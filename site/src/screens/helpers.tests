@@ -74,3 +74,22 @@ pub fn copied(tab: BrowserTab) -> Text {
   tab.click("Copy as text")
   tab.copied() else panic("nothing was copied")
 }
+
+// The new list on the screen, which the copied text has to have too.
+pub fn entries(tab: BrowserTab) -> List<Text> {
+  (shown, text) = (tab.texts(css(".entry")), copied(tab))
+  for entry in shown {
+    expect text.contains(if entry == "Leave it out" { "\n- Leave out: " } else { " {entry}" })
+  }
+
+  shown
+}
+
+pub fn prints_as_shown(tab: BrowserTab) -> Bool {
+  recipe = css(".ingredient, .method li, .loss, .differences li")
+  shown = tab.texts(recipe)
+  tab.set_printing(true)
+  printed = tab.texts(recipe)
+  tab.set_printing(false)
+  printed == shown
+}
