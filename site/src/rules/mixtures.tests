@@ -1,4 +1,5 @@
 import ./helpers { holding, rewritten }
+import ./mentions { names_of }
 
 test "a food is found however deep it is in a mixture" {
   expect contains(:egg_yolk, :egg)
@@ -29,6 +30,32 @@ test "everything that's named for a food contains it" {
       if ingredient.label.contains(word) { expect contains(ingredient, food) }
     }
   }
+}
+
+// A name has the food if one of its words starts like this, unless it has one of the exceptions.
+table signs_of(food: Food) -> (Str, Str) {
+  :egg       => ("egg yolk meringue albumen mayo custard", "eggplant replacer flax chia free vegan")
+  :dairy     => ("buttermilk cheese ghee whey casein", "free vegan")
+  :soy       => ("soy tofu miso tempeh edamame tamari", "")
+  :gluten    => ("wheat barley rye spelt semolina malt beer sourdough bread pastry cake oat", "")
+  :tree_nuts => ("almond cashew walnut pecan hazelnut pistachio macadamia marzipan nutella", "")
+  :peanuts   => ("peanut", "")
+  :coconut   => ("coconut", "")
+  :pulses    => ("chickpea garbanzo lentil besan aquafaba", "")
+}
+
+// A name takes the foods of the ingredient that it's filed under, which may only do the same work.
+test "a line under any name that tells of a food isn't kept if she avoids that food" {
+  food = each(Food.all)
+  (signs, exceptions) = signs_of(food)
+  kept = Ingredient.all.flat_map(names_of)
+    .filter(name => signs.words().list().any(sign => " {name}".contains(" {sign}")))
+    .filter(name => not exceptions.words().list().any(word => name.contains(word)))
+    .filter(name => {
+      rewritten("1 cup {name}", :bread, holding([], avoided: [food]))[0].replacements[0] is none
+    })
+
+  expect kept == []
 }
 
 // Every proof goes by the table, so these are written out by hand, apart from it.
