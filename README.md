@@ -146,7 +146,8 @@ Besides what's named above:
 - That an unknown word is found wherever it stands on a line, and that ordinary remarks are quiet.
 - That your own word for a corrected line is marked in a step.
 - That the table has each of the eight foods in the right ingredients, which are listed by hand apart
-  from it, and that the catalog's proportions are of a sensible size.
+  from it, and that no name with a word such as "malt" or "soy" lacks that word's food.
+- That the catalog's proportions are of a sensible size.
 - Which answers you're offered on how a line goes in, and that a glaze or what's for serving stays
   out of the balance.
 - That balancing makes the changes that it should, and that the page says if it falls well short.
@@ -438,6 +439,10 @@ as "then butter a tin", and "and cream together" is always taken for one.
 
 - The table takes the careful view. Bread, margarine and chocolate count as dairy, and oats as
   gluten. If your brand is fine, correct the line to "something whose label I've checked".
+- Sourdough starter and malted milk have gluten. If you avoid it they're left out, and struck out in
+  the steps, and the starter's lift is listed as lost. **The limit is that only the full name is
+  known,** so a line of "starter" just has a warning, and a step's "the starter" isn't marked. The
+  starter's water isn't counted in the balance.
 - Pasta of any shape has egg if its line calls it fresh. A step's "fresh spaghetti" isn't reworded.
 - A recipe's oil, milk, flour, sugar and the like are taken to be in your cupboard. Cooking spray
   doesn't count as oil for that, nor cashew milk as almond milk.

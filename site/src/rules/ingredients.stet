@@ -122,6 +122,7 @@ pub table Ingredient | label: Str | kind: Kind | food: Food? | cup: Grams | liqu
 
   // Mixtures
   baking_powder       | "baking powder"                      | :leavening      | none       | 220 | 0   | 0
+  sourdough_starter   | "sourdough starter"                  | :leavening      | none       | 240 | 0   | 0
   self_rising_flour   | "self-rising flour"                  | :flour          | none       | 125 | 0   | 0
   gluten_free_flour   | "gluten-free flour blend"            | :flour          | none       | 140 | 0   | 0
   chickpea_flour      | "chickpea flour"                     | :other          | none       | 92  | 0   | 0
@@ -144,6 +145,7 @@ pub table Ingredient | label: Str | kind: Kind | food: Food? | cup: Grams | liqu
   plant_cream_cheese  | "dairy-free cream cheese"            | :soft_cheese    | none       | 232 | 60  | 25
   creamer             | "non-dairy creamer"                  | :cream          | none       | 240 | 77  | 10
   condensed_milk      | "condensed milk"                     | :condensed_milk | none       | 306 | 27  | 9
+  malted_milk         | "malted milk"                        | :other          | :dairy     | 120 | 0   | 0
   mayonnaise          | "mayonnaise"                         | :mayonnaise     | none       | 220 | 20  | 75
   egg_free_mayonnaise | "egg-free mayonnaise"                | :mayonnaise     | none       | 220 | 28  | 65
   creamy_dressing     | "creamy dressing"                    | :mayonnaise     | none       | 240 | 45  | 45

@@ -9,6 +9,7 @@ pub table parts(mixture: Ingredient) -> List<Ingredient> {
   claim every part in result { Int(part) < Int(mixture) }
 
   :baking_powder                            => [:baking_soda, :cream_of_tartar, :cornstarch]
+  :sourdough_starter                        => [:flour, :water, :yeast]
   :self_rising_flour                        => [:flour, :baking_powder, :salt]
   :gluten_free_flour                        => [:rice, :starch]
   :chickpea_flour                           => [:chickpeas]
@@ -28,6 +29,7 @@ pub table parts(mixture: Ingredient) -> List<Ingredient> {
   :plant_cream_cheese                       => [:coconut_oil, :cashews, :silken_tofu]
   :creamer                                  => [:water, :sugar, :coconut_oil, :soybeans, :casein]
   :condensed_milk                           => [:milk, :sugar]
+  :malted_milk                              => [:milk_powder, :wheat]
   :mayonnaise                               => [:oil, :soybeans, :egg_yolk, :vinegar, :mustard]
   :egg_free_mayonnaise                      => [:oil, :soybeans, :aquafaba, :vinegar, :mustard]
   :creamy_dressing                          => [:mayonnaise, :buttermilk, :seasoning]

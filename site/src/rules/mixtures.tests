@@ -68,7 +68,7 @@ fn found_in(food: Food) -> List<Ingredient> {
     :dairy => [
       :milk, :skim_milk, :evaporated_milk, :half_and_half, :cream, :buttermilk, :butter, :ghee,
       :yogurt, :sour_cream, :cream_cheese, :ricotta, :cheese, :parmesan, :milk_powder, :whey,
-      :casein, :margarine, :creamer, :condensed_milk, :creamy_dressing, :chocolate,
+      :casein, :margarine, :creamer, :condensed_milk, :malted_milk, :creamy_dressing, :chocolate,
       :hazelnut_spread, :caramel, :custard, :ice_cream, :curd, :filled_pasta, :bread, :breadcrumbs,
       :rich_baking, :pastry, :cream_soup, :pesto,
     ]
@@ -79,8 +79,9 @@ fn found_in(food: Food) -> List<Ingredient> {
       :rich_baking, :pastry, :cream_soup, :soy_sauce, :worcestershire,
     ]
     :gluten => [
-      :flour, :wheat, :oats, :self_rising_flour, :oat_milk, :pasta, :egg_pasta, :filled_pasta,
-      :bread, :breadcrumbs, :panko, :rich_baking, :pastry, :cream_soup, :soy_sauce, :worcestershire,
+      :flour, :wheat, :oats, :sourdough_starter, :self_rising_flour, :oat_milk, :malted_milk,
+      :pasta, :egg_pasta, :filled_pasta, :bread, :breadcrumbs, :panko, :rich_baking, :pastry,
+      :cream_soup, :soy_sauce, :worcestershire,
     ]
     :tree_nuts => [:nuts, :cashews, :almond_milk, :plant_cream_cheese, :hazelnut_spread, :pesto]
     :peanuts => [:peanuts]

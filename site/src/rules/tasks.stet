@@ -82,7 +82,9 @@ fn work_out(ingredient: Ingredient, handling: Handling, dish: Dish, part: Part) 
       task(:flour, [:body, :lift], "It's flour with baking powder in it.")
     :flour => task(:flour, [:body], "It's the bulk of the mixture.")
     :crumbs => task(:crumbs, [:body], "It soaks up juices, or makes a crust.")
-    :oil | :liquid | :sweetener | :leavening | :other => unknown_task()
+    :leavening =>
+      task(:unknown, [:lift], "It's there to make it rise, and the table has no stand-in for it.")
+    :oil | :liquid | :sweetener | :other => unknown_task()
   }
 }
 

@@ -73,6 +73,7 @@ test "each kind of dairy, and each mixture that has a stand-in, has its own jobs
     ("condensed milk", :custard, :stirred, [:body, :sweeten]),
     ("chocolate", :cookies, :stirred, [:flavor, :body]),
     ("self-rising flour", :cake, :stirred, [:body, :lift]),
+    ("sourdough starter", :bread, :stirred, [:lift]),
     ("butter", :simmered, :frying, [:grease, :flavor]),
     ("butter", :simmered, :topping, [:enrich, :flavor]),
     ("butter", :uncooked, :melted, [:bind, :enrich, :flavor]),

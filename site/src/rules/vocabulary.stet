@@ -23,7 +23,7 @@ pub table other_names(ingredient: Ingredient) -> Str {
     halloumi, gorgonzola, stilton, fontina, queso, velveeta, burrata, colby, swiss, goat cheese
     """
   :parmesan            => "parmesan cheese, parmigiano, reggiano, pecorino, romano, romano cheese, grana padano, asiago"
-  :milk_powder         => "powdered milk, dry milk, dried milk, malted milk, milk solids, buttermilk powder"
+  :milk_powder         => "powdered milk, dry milk, dried milk, milk solids, buttermilk powder"
   :casein              => "caseinate"
   :stock               => "broth"
   :juice               => "orange juice, apple juice, pineapple juice, cider"
@@ -56,7 +56,6 @@ pub table other_names(ingredient: Ingredient) -> Str {
   :sugar               => "icing sugar"
   :syrup               => "syrup, honey, maple syrup, corn syrup, molasses, treacle, agave, jam"
   :baking_soda         => "bicarbonate of soda, bicarbonate, bicarb, soda"
-  :yeast               => "sourdough starter"
   :cocoa               => "cacao, cocoa butter"
   :vanilla             => "vanilla bean, vanilla pod"
   :gelatin             => "gelatine"
