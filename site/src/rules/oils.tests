@@ -1,0 +1,71 @@
+import ./helpers { answers_for, holding }
+import ./ingredients { Ingredient }
+import ./mentions { names_of }
+import ./method { rewrite_method, step_words }
+import ./mixtures { is_allowed }
+import ./recipe { read_recipe }
+import ./rewrite { RewrittenPart, rewrite }
+import ./rows { rows }
+import ./stocktaking { cupboard_for }
+
+// The eggs lose their fat, so the largest oil that may be adjusted is. She may have corrected the
+// first line.
+fn sponge(oils: Str, first_is: Ingredient? = none) -> List<RewrittenPart> {
+  list = "{oils}\n3 eggs"
+  var corrections = Map<Text, Ingredient>()
+  if first_is is some(meant) {
+    corrections[read_recipe(list).lines()[0].correction_key] = meant
+  }
+
+  recipe = read_recipe(list, corrections)
+  rewrite(recipe, answers_for(recipe, :cake), holding([:aquafaba, :oil], avoided: [:egg]))
+}
+
+fn adjusted(parts: [RewrittenPart]) -> List<Text> {
+  rows(parts[0], [:egg]).filter(row => row.change == :adjusted).map(row => row.entries[0].words())
+}
+
+fn reworded(step: Str, parts: [RewrittenPart]) -> Text {
+  step_words(rewrite_method(step, parts, [:egg])[0])
+}
+
+const cooking_kinds: List<Text> = [
+  "vegetable", "canola", "rapeseed", "sunflower", "corn", "peanut", "avocado", "olive", "coconut",
+]
+
+// These are all the other foods that the page knows, and a few that it doesn't.
+const other_kinds: List<Text> = Ingredient.all
+    .filter(one => one != :checked and is_allowed(one, [:egg]))
+    .flat_map(names_of)
+    .filter(name => not name.ends_with("oil") and not cooking_kinds.has(name.trim_suffix("s")))
+  + ["truffle", "peppermint", "grapeseed"]
+
+test "an oil of anything else stays as written, and doesn't show that she has vegetable oil" {
+  kind = each(other_kinds)
+  for name in ["{kind} oil", "oil of {kind}", "pure {kind} olive oil", "{kind} peanut oil"] {
+    expect (name, adjusted(sponge("1/2 cup {name}"))) == (name, [])
+    expect not cupboard_for(read_recipe("1/2 cup {name}"), [:egg], Map()).has(:oil)
+
+    beside = sponge("1/2 cup {name}\n1 tbsp oil")
+    expect (name, adjusted(beside)) == (name, ["2 tbsp oil"])
+    step = "Add 1/2 cup {name}, or the {name} (1 tsp)."
+    expect reworded(step, beside) == step
+  }
+}
+
+test "a cooking oil makes up the fat in the list and the steps, however it's described" {
+  kind = each([""] + cooking_kinds.map(word => "{word} "))
+  for name in ["{kind}oil", "neutral {kind}oil", "extra-virgin {kind}oil"] {
+    for remark in [
+      "",
+      ", melted",
+      " (such as canola)",
+      " or applesauce",
+      ", mixed with the sugar",
+    ] {
+      parts = sponge("1/4 cup {name}{remark}")
+      expect adjusted(parts) == ["⅓ cup {name}{remark}"]
+      expect reworded("Add 1/4 cup {name}.", parts) == "Add ⅓ cup {name}."
+    }
+  }
+}
