@@ -71,7 +71,7 @@ The rules hold for every recipe, diet and cupboard, with three limits that they 
   Putting an amount into words, and which things come in grams, are only tested.
 - **No adjustment takes an amount below zero,** or even to zero. A cut stops at half, before it's
   rounded. Balancing adds no new ingredient but water or vegetable oil. It may also increase a liquid
-  or a fat that's in the list, such as any oil of yours, and no limit on that is proved.
+  or a fat that's in the list, such as your cooking oil, and no limit on that is proved.
 - **Each adjustment of liquid or fat brings it closer to its target.** That's checked on every call,
   and one that wouldn't isn't made. That the target is the original recipe's, and which lines stay
   out of the balance, are only tested.
@@ -242,6 +242,22 @@ it's ticked:
   sweetened." If such milk goes into a part, even "as needed", and none comes off, they say "Your
   sweetened plant milk will make this a little sweeter." A recipe with a part of each sort has both,
   and neither is said twice.
+
+## Oils
+
+**Only a cooking oil is adjusted.** Its line calls it just oil, or vegetable, canola, rapeseed,
+sunflower, corn, peanut, avocado, olive or coconut oil, or you've corrected the line to one of the
+table's oils. Describing words such as "neutral" don't matter.
+
+Any other oil stays as you wrote it, in the list and the steps, and doesn't show that you have
+vegetable oil. That's so for "orange oil", "lemon olive oil", "oil of cloves", "oil (sesame)", "olive
+oil or walnut oil" and cooking spray. Its fat still counts. What's lost is made up without it, or
+you're told that there's less, if that's enough to notice.
+
+**The limit is that only the words decide.** Walnut oil isn't adjusted even by the cup, while "hot
+oil" is. An unknown word in a remark changes no amount, so "oil (peppermint)" has a warning but is
+adjusted. Beside a cooking oil that's adjusted, a step's amount of plain "oil" could be either, and
+gets "(check the list)".
 
 ## Unknown words
 

@@ -8,6 +8,7 @@ import ./labels { Label }
 import ./measures { Units, Volume, cup }
 import ./mentions { Mention, find_mentions, is_plain_word }
 import ./mixtures { is_allowed }
+import ./oils { is_oil, names_other_oil }
 import ./ready_made { is_ready_made, still_unknown, without_sizes }
 import ./remarks { makes_a_product, named_in_remarks, strange_words }
 import ./tokens { Token, text_at, tokenize }
@@ -36,6 +37,8 @@ pub data Line {
   unknown_words: List<Text>,
   // These stand anywhere else, as in "broccoli, in béchamel". All that they bring is a warning.
   unknown_in_remarks: List<Text>,
+  // It's an oil but no cooking oil, as "orange oil" is.
+  is_other_oil: Bool,
   // It's for greasing, frying or serving, so it isn't part of the mixture.
   is_on_the_side: Bool,
   is_for_brushing: Bool,
@@ -76,6 +79,7 @@ pub fn read_line(text: Str, key: Str, is_second_use: Bool = false) -> Line {
     named_in_remarks: named_in_remarks(tokens, mentions, is_second_use),
     unknown_words: unknown,
     unknown_in_remarks: strange.filter(word => not unknown.has(word)),
+    is_other_oil: ingredient is some(thing) and is_oil(thing) and names_other_oil(tokenize(name)),
     is_on_the_side: is_on_the_side(tokens),
     is_for_brushing: says_brushing(tokens),
     is_for_serving: says_serving(tokenize(name)),
@@ -168,6 +172,7 @@ pub fn Line.corrected_to(self, ingredient: Ingredient) -> Line {
     others: [],
     unknown_words: [],
     unknown_in_remarks: [],
+    is_other_oil: false,
     is_corrected: true,
   }
 }

@@ -103,7 +103,7 @@ fn edit_for(
   kept = if is_avoided { kept_lines_meant(tokens, name, sources) } else { [] }
   if not kept.is_empty() { return edit_for_kept(step, tokens, unread, name, kept) }
 
-  meant = sources_meant(name.ingredient, tokens[name.first].text, is_avoided, sources)
+  meant = sources_meant(tokens, name, is_avoided, sources)
   is_changed = meant.any(source => source.is_changed())
   new_name = if is_avoided and is_changed {
     new_name_for(words, tokens, name, sources)

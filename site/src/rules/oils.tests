@@ -69,3 +69,36 @@ test "a cooking oil makes up the fat in the list and the steps, however it's des
     }
   }
 }
+
+test "a flavor may follow in a remark, or be a second choice, but another fat isn't one" {
+  other = each(
+    "oil (orange)",
+    "oil, toasted sesame",
+    "oil, such as lemon or lime",
+    "olive oil or walnut oil",
+    "lime coconut oil",
+    "cooking spray",
+  )
+
+  expect adjusted(sponge("1/4 cup {other}")) == []
+  expect adjusted(sponge("1/4 cup oil, butter or lard")) == ["⅓ cup oil, butter or lard"]
+}
+
+test "an oil that she has corrected to a cooking oil is one, in the list and the steps" {
+  name = each("walnut oil", "grapeseed oil")
+  parts = sponge("1/4 cup {name}", first_is: each(Ingredient.oil, :olive_oil))
+  expect adjusted(parts) == ["⅓ cup {name}"]
+  expect reworded("Add 1/4 cup {name} and the orange oil (1 tsp).", parts)
+    == "Add ⅓ cup {name} and the orange oil (1 tsp)."
+}
+
+test "another oil's fat is counted, and a step's plain oil could be either" {
+  parts = sponge("1 tsp orange oil\n1 tbsp oil")
+  expect parts[0].tallies.any(tally => tally.substance == :fat and tally.original / 1000 == 33)
+  expect reworded("Add 1 tsp oil.", parts) == "Add 1 tsp oil (check the list)."
+}
+
+test "a food that a step lists beside the oil is no flavor of it" {
+  expect reworded("Add the salt, oil (1 tbsp), lemon and pepper.", sponge("1 tbsp oil"))
+    == "Add the salt, oil (2 tbsp), lemon and pepper."
+}

@@ -472,12 +472,13 @@ fn scaled(portion: Portion, line: Line, units: Units) -> Quantity {
 }
 
 // A line is only changed if the page is sure what it is and how much, and that it goes in the
-// mixture. With meatballs or fritters, the oil is for the pan and the stock for the sauce.
+// mixture. With meatballs or fritters, the oil is for the pan and the stock for the sauce. An oil
+// that's no cooking oil may be far too strong to increase.
 fn standing_of(line: Line, dish: Dish?, avoided: [Food]) -> Standing {
   if line.is_on_the_side or (dish == :patties and line.ingredient?.kind is not some(:milk | :egg)) {
     return :set_aside
   }
 
-  is_sure = line.is_understood() and line.further_amount is none
+  is_sure = line.is_understood() and line.further_amount is none and not line.is_other_oil
   if is_sure and line.stowaways(avoided).is_empty() { :adjustable } else { :fixed }
 }

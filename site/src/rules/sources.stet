@@ -10,6 +10,7 @@ import ./measures { Measure, Units, Volume }
 import ./mentions { Mention, find_mentions, stem }
 import ./mixtures { is_allowed }
 import ./naming { Naming, naming_of }
+import ./oils { flavors_of, is_oil }
 import ./plans { Plan }
 import ./rewrite { RewrittenPart }
 import ./tokens { Token, tokenize }
@@ -67,7 +68,10 @@ pub fn sources_of(parts: [RewrittenPart], avoided: [Food]) -> List<Source> {
 
 fn words_before_name(line: Line) -> List<Text> {
   tokens = tokenize(line.name)
-  name = find_mentions(tokens).first_where(one => one.ingredient == line.ingredient) else return []
+  is_an_oil = line.ingredient is some(listed) and is_oil(listed)
+  name = find_mentions(tokens).first_where(
+    one => one.ingredient == line.ingredient or (is_an_oil and is_oil(one.ingredient))
+  ) else return []
   tokens[..name.first].map(token => token.text).filter(word => word is not "," | "and" | "or")
 }
 
@@ -96,13 +100,27 @@ pub fn is_like(listed: Ingredient, named: Ingredient) -> Bool {
     or (listed.kind == named.kind and named.kind != :other)
 }
 
-// The lines that an amount could be drawn from. `word` is the first of the name in the step.
+// The lines that an amount could be drawn from.
 pub fn sources_meant(
-  named: Ingredient,
-  word: Str,
+  tokens: [Token],
+  name: Mention,
   is_avoided: Bool,
   sources: [Source],
 ) -> List<Source> {
+  (named, word) = (name.ingredient, tokens[name.first].text)
+
+  // "Orange oil" is never one of the cooking oils, unless she has said that hers is.
+  if is_oil(named) and not is_avoided {
+    oils = sources.filter(source => is_oil(source.listed))
+    flavors =
+      flavors_of(tokens, name, unknown_words: oils.flat_map(source => source.line.unknown_words))
+    if not flavors.is_empty() {
+      return oils.filter(
+        source => source.line.is_corrected and flavors.all(one => source.naming.has([one]))
+      )
+    }
+  }
+
   // Any cheese could be "the cheese", but "the cheddar" isn't the mozzarella.
   if word is "cheese" | "oil" {
     return sources.filter(source => is_like(source.listed, named))
