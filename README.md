@@ -72,6 +72,8 @@ The rules hold for every recipe, diet and cupboard, with three limits that they 
 - **No adjustment takes an amount below zero,** or even to zero. A cut stops at half, before it's
   rounded. Balancing adds no new ingredient but water or vegetable oil. It may also increase a liquid
   or a fat that's in the list, such as your cooking oil, and no limit on that is proved.
+- **A kept line that's read as an oil of another food, such as orange oil, keeps its amount** in the
+  list. Telling it from a cooking oil, leaving an unknown oil alone, and the steps are only tested.
 - **Each adjustment of liquid or fat brings it closer to its target.** That's checked on every call,
   and one that wouldn't isn't made. That the target is the original recipe's, and which lines stay
   out of the balance, are only tested.

@@ -185,6 +185,15 @@ pub proof fn has_every_portion(done: RewrittenPart, at: Size, made: Replacement)
   }
 }
 
+// An oil that's no cooking oil is never given a new amount, unless she avoids it and it's replaced.
+pub proof fn other_oil_stays(done: RewrittenPart, at: Size) {
+  require done.follows_lines() and at < done.part.lines.size
+  require done.part.lines[at].is_other_oil and done.replacements.get(at) == some(none)
+  claim every item in on_line(done.items, at) {
+    item.quantity is not :measured(_) and item.microliters() == done.part.lines[at].microliters()
+  }
+}
+
 // A line that could be made has nothing at all, or else one thing from each of its batch's choices,
 // which she has and may eat.
 pub proof fn batch_is_whole(done: RewrittenPart, at: Size, made: Replacement, cupboard: Cupboard) {
@@ -230,13 +239,15 @@ spec fn are_portions(items: [Item], swaps: [Swap], line: Line, changes: [Adjustm
     and every at, item in items { is_portion(item, portions[at], line, changes) }
 }
 
-// It has the line's amount, unless it was adjusted from that.
+// It has the line's amount, unless it may be adjusted and was adjusted from that.
 spec fn is_as_written(item: Item, line: Line, changes: [Adjustment]) -> Bool {
   if line.ingredient != item.ingredient { return false }
+  if line.is_other_oil and item.standing == :adjustable { return false }
   written = line.microliters()
   if written == 0 { return item.quantity == :as_needed }
   (item.quantity is :as_written(volume) and volume == written)
     or (item.quantity is :measured(_)
+      and item.standing == :adjustable
       and changes.any(change => change.becomes == item and change.was == written))
 }
 
@@ -262,6 +273,7 @@ spec fn comes_from(item: Item, was: Item, changes: [Adjustment]) -> Bool {
     or (item == Item { ..was, quantity: item.quantity }
       and item.quantity is :measured(_)
       and was.quantity != :as_needed
+      and was.standing == :adjustable
       and changes.any(change => change.becomes == item and change.was == was.microliters()))
 }
 
