@@ -825,3 +825,41 @@ test "a step's other word for a batch's own line is the batch, and plain pastry 
   expect one_step("Roll the pastry.", "1 pie crust\n1 sheet puff pastry", for_batches)
     == "Roll the pastry replacement."
 }
+
+// `word` is what a step calls the line for short.
+table Fuller | name: Str         | word: Str {
+  evaporated | "evaporated milk" | "milk"
+  condensed  | "condensed milk"  | "milk"
+  buttermilk | "buttermilk"      | "milk"
+  sour_cream | "sour cream"      | "cream"
+  fraiche    | "crème fraîche"   | "cream"
+}
+
+// None of these is what a step would mean by "milk" or "cream".
+const bystanders: List<Text> = ["4 eggs", "1 cup yogurt", "1 cup butter", "1 cup milk powder"]
+
+data ShortName {
+  fuller: Fuller,
+  listed: Few,
+  used: Few,
+  link: Link,
+  bystander: u8,
+  avoids_dairy: Bool,
+  owns: [Bool; 128],
+}
+
+test "a step with a line's short name reads as it would with the full one" (drawn: ShortName) {
+  owned = Ingredient.all.filter(one => drawn.owns[Int(one)])
+  avoided: List<Food> = if drawn.avoids_dairy { [:egg, :dairy] } else { [:egg] }
+  (name, word) = (drawn.fuller.name, drawn.fuller.word)
+  list = "{drawn.listed} cups {name}\n{bystanders[drawn.bystander % bystanders.size]}\n3 eggs"
+  for step in [
+    "Stir in the #.",
+    "Add {drawn.used} cups {drawn.link.words}#.",
+    "Add the # ({drawn.used} cups).",
+  ] {
+    in_full = one_step(step.replace("#", name), list, owned, avoided: avoided)
+    expect one_step(step.replace("#", word), list, owned, avoided: avoided)
+      == in_full.replace(name, word)
+  }
+}
