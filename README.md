@@ -118,8 +118,10 @@ sentence you get or that you get none, and the sugar in the steps are only teste
 - **If it's matched to kept lines, it's never struck out or given a swap's name.** It becomes one of
   those verbs, or takes the name of one of those lines, which is never an ingredient that you avoid.
   Or else it stays with a mark: "(the one you checked)" if you've checked them all or said yes about
-  their labels, and otherwise "(check the list)". Which lines are matched, and when to rename rather
-  than mark, are only tested.
+  their labels, unless the name is only short for theirs, and otherwise "(check the list)". Which
+  lines are matched, and when to rename rather than mark, are only tested.
+- **A "milk" or "cream" that's short for a line with a replacement is never struck out.** Finding
+  those lines is only tested.
 - **A step's share of one of the list's amounts is never more than that amount.** It's rounded as
   above, and is exactly that amount if it's the whole. Which line a step means, how large a share it
   asks for, and that the step shows the result are only tested.
@@ -370,14 +372,27 @@ out, and a word for a food that you don't avoid stays.
 | pasta or noodles | dried pasta, egg pasta or rice noodles |
 | breadcrumbs | panko |
 
-**The limit is that nothing else counts,** however it sounds and whatever it's there for. "The
-butter" is struck out beside peanut butter, shortening or oil, and "the cream" beside coconut milk.
-Nor can the page tell uses apart, so "serve with milk" takes the batter's almond milk too.
+**The limit is that nothing else counts,** however it sounds and whatever it's there for, but for the
+short names below. "The butter" is struck out beside peanut butter, shortening or oil, and "the
+cream" beside coconut milk. Nor can the page tell uses apart, so "serve with milk" takes the batter's
+almond milk too.
 
 Of several lines, a step means those that have the most of its words in a row, so beside vegan
 butter and ghee, "the butter" is the vegan butter. A line's amount or purpose never decides it. If a
 line that's replaced or left out fits as well as any, no kept line is matched, and the name is given
 a replacement's or struck out.
+
+## "Milk" and "cream" as short names
+
+Where a step's plain "milk" has no line of its own, it means a line of evaporated milk, condensed
+milk or buttermilk, as that was written or as corrected. Plain "cream" means sour cream in the same
+way. The step then reads as though it had given the full name, amounts included, though any of your
+words that stay are as you wrote them.
+
+If several such lines have different replacements, it says "the milk replacement". If you've checked
+each such line, it says "the milk (check the list)". With no such line, it's struck out. So are
+"skim milk" and "whipped cream", which aren't plain. **The limit is that the page can't tell uses
+apart,** so "serve with milk" takes the buttermilk's replacement too.
 
 ## A line whose label you've checked
 

@@ -23,6 +23,13 @@ table forms_of(named: Ingredient) -> List<Ingredient> {
   _                     => []
 }
 
+// A step may shorten these to one word, as in "stir in the milk".
+pub table fuller_names(named: Ingredient) -> List<Ingredient> {
+  :milk  => [:evaporated_milk, :condensed_milk, :buttermilk]
+  :cream => [:sour_cream]
+  _      => []
+}
+
 // "Mayo" is mayonnaise, but feta isn't cheddar, though each pair is one ingredient in the table.
 pub fn has_varieties(ingredient: Ingredient) -> Bool {
   is_dish(ingredient)

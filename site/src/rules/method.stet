@@ -4,7 +4,7 @@ import ./batches { Batch }
 import ./edits { Edit, Piece, edited }
 import ./foods { Food }
 import ./forms { is_dish }
-import ./kept_lines { kept_lines_meant, last_own_word, with_own_words }
+import ./kept_lines { fuller_lines, kept_lines_meant, last_own_word, with_own_words }
 import ./measures { Measure }
 import ./mentions {
   Mention, find_mentions, is_in_tools_name, is_plain_word, names_a_tool, spelling, whole_names,
@@ -100,13 +100,17 @@ fn edit_for(
 
   if is_in_tools_name(tokens, name) { return none }
 
+  fuller = fuller_lines(tokens, name, sources)
+  is_short = not fuller.is_empty()
   kept = if is_avoided { kept_lines_meant(tokens, name, sources) } else { [] }
-  if not kept.is_empty() { return edit_for_kept(step, tokens, unread, name, kept) }
+  if not kept.is_empty() {
+    return edit_for_kept(step, tokens, unread, name, kept, is_short)
+  }
 
-  meant = sources_meant(tokens, name, is_avoided, sources)
+  meant = if is_short { copy fuller } else { sources_meant(tokens, name, is_avoided, sources) }
   is_changed = meant.any(source => source.is_changed())
   new_name = if is_avoided and is_changed {
-    new_name_for(words, tokens, name, sources)
+    new_name_for(words, if is_short { fuller } else { sources_renaming(tokens, name, sources) })
   } else {
     none
   }
@@ -182,10 +186,18 @@ fn edit_for_changed(
   Edit { start, end: given.phrase_end, pieces: [named, :plain(aside)] }
 }
 
-// The step has an avoided food's name, but it means one of these kept lines.
-fn edit_for_kept(step: Str, tokens: [Token], unread: Size, name: Mention, kept: [Source]) -> Edit {
+// The step has an avoided food's name, but it means one of these kept lines. If the name is only
+// short for theirs, it isn't what she has checked.
+fn edit_for_kept(
+  step: Str,
+  tokens: [Token],
+  unread: Size,
+  name: Mention,
+  kept: [Source],
+  is_short: Bool,
+) -> Edit {
   proved require are_in_order(tokens) and name.first <= name.last < tokens.size
-  claim keeps(result, step, tokens[name.first].start, tokens[name.last].end, kept)
+  claim keeps(result, step, tokens[name.first].start, tokens[name.last].end, kept, is_short)
 
   names = Set.of(kept.map(source => spelling(tokenize(source.name()))))
   if names.size == 1 and kept[0].listed != :checked {
@@ -193,7 +205,7 @@ fn edit_for_kept(step: Str, tokens: [Token], unread: Size, name: Mention, kept: 
   }
 
   (start, end) = (tokens[name.first].start, tokens[last_own_word(tokens, name, kept[0])].end)
-  is_checked = kept.all(source => source.listed == :checked)
+  is_checked = kept.all(source => source.listed == :checked) and not is_short
   mark = if is_checked { "(the one you checked)" } else { "(check the list)" }
   marked(start, end, :plain(step[start..end]), mark)
 }
@@ -269,11 +281,12 @@ fn is_served_with(step: Str, tokens: [Token], name: Mention) -> Bool {
   true
 }
 
-// This is none if nothing in the list replaces it.
-fn new_name_for(words: Str, tokens: [Token], name: Mention, sources: [Source]) -> Text? {
+// This is none if nothing replaces any of these lines.
+fn new_name_for(words: Str, sources: [Source]) -> Text? {
   claim if result is some(new) { is_new_name(new, sources) }
+  claim result is not none or not sources.any(source => source.has_swap())
 
-  plans = sources_renaming(tokens, name, sources).filter_map(source => source.plan)
+  plans = sources.filter_map(source => source.plan)
   names = Set.of(plans.filter_map(plan => plan.swaps.first()?.name))
   if names.is_empty() { return none }
   if names.size > 1 or plans.any(plan => plan.swaps.is_empty()) { return "{words} replacement" }

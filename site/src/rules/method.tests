@@ -863,3 +863,43 @@ test "a step with a line's short name reads as it would with the full one" (draw
       == in_full.replace(name, word)
   }
 }
+
+test "a short name for several lines takes their one replacement, or names none" {
+  (list, becomes) = each(
+    ("1 cup buttermilk\n1 cup evaporated milk", "oat milk"),
+    ("1 cup buttermilk\n1 cup condensed milk", "milk replacement"),
+    ("1 cup condensed milk\n1 cup condensed milk", "milk (leave this out)"),
+  )
+
+  expect one_step("Add the milk.", list, [:oat_milk]) == "Add the {becomes}."
+  list_of_two = "1 cup buttermilk\n1 cup evaporated milk"
+  expect one_step("Add 1 cup milk.", list_of_two, [:oat_milk, :coconut_milk])
+    == "Add the milk replacement (in place of 1 cup milk)."
+}
+
+test "a name isn't short for another if it has a line of its own, or isn't plain" {
+  (list, words, becomes) = each(
+    ("1 cup condensed milk\n1 cup skim milk", "1 cup milk", "1 cup oat milk"),
+    ("1 cup buttermilk\n1 cup coconut milk", "milk", "coconut milk"),
+    ("1 cup sour cream\n1 cup cream", "cream", "oat milk"),
+    ("1 cup sour cream\n1 cup coconut milk", "cream", "soy yogurt"),
+    ("1 cup buttermilk", "goat milk", "goat milk (leave this out)"),
+    ("1 cup buttermilk", "skim milk", "skim milk (leave this out)"),
+    ("1 cup buttermilk", "cream", "cream (leave this out)"),
+    ("1 cup sour cream", "whipped cream", "whipped cream (leave this out)"),
+  )
+
+  expect one_step("Add {words}.", list, [:oat_milk, :soy_yogurt]) == "Add {becomes}."
+}
+
+test "a line has its short name as it was written or as it's corrected" {
+  (list, meant, words, becomes) = each(
+    ("1 cup sour cream", Ingredient.soy_yogurt, "cream", "soy yogurt"),
+    ("1 cup Carnation", :evaporated_milk, "milk", "water"),
+    ("1 cup milk", :evaporated_milk, "milk", "water"),
+    ("1 cup sour cream", :checked, "1 cup cream", "1 cup cream (check the list)"),
+    ("1 cup condensed milk\n1 cup buttermilk", :checked, "milk", "water"),
+  )
+
+  expect corrected_step("Add {words}.", list, meant) == "Add {becomes}."
+}

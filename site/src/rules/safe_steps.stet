@@ -3,7 +3,7 @@
 import ./cooking { Answers }
 import ./edits { Edit, Piece, is_edited }
 import ./foods { Food }
-import ./kept_lines { kept_lines_meant }
+import ./kept_lines { fuller_lines, kept_lines_meant }
 import ./mentions { Mention, find_mentions, is_in_tools_name, takes_in, whole_names }
 import ./mixtures { is_allowed }
 import ./rewrite { RewrittenPart }
@@ -40,7 +40,8 @@ pub spec fn needs_no_edit(
   may_be_the_dish or is_in_tools_name(tokens, name) or is_allowed(named, avoided)
 }
 
-// An avoided food is renamed or struck out, unless it's matched to lines that the list keeps.
+// An avoided food is renamed or struck out, unless it's matched to lines that the list keeps. It's
+// never struck out if it's short for a line that has a replacement.
 pub spec fn suits(
   change: Edit,
   name: Mention,
@@ -51,19 +52,21 @@ pub spec fn suits(
   if not (name.first <= name.last < tokens.size) { return false }
   (start, end) = (tokens[name.first].start, tokens[name.last].end)
   kept = kept_lines_meant(tokens, name, sources)
+  fuller = fuller_lines(tokens, name, sources)
   if kept.is_empty() {
-    deals_with(change, step, start, end, sources)
+    has_swap = fuller.any(source => source.has_swap())
+    deals_with(change, step, start, end, sources) and not (has_swap and change.pieces is [:forbidden(_)])
   } else {
-    keeps(change, step, start, end, kept)
+    keeps(change, step, start, end, kept, not fuller.is_empty())
   }
 }
 
 // Nothing is struck out, and no swap is named. The words take a kept line's name, or stay with a
-// mark, which says that she has checked it just when she has.
-pub spec fn keeps(change: Edit, step: Str, start: Int, end: Int, kept: [Source]) -> Bool {
+// mark, which says that she has checked it just when she has, and the name isn't only short for it.
+pub spec fn keeps(change: Edit, step: Str, start: Int, end: Int, kept: [Source], is_short: Bool) -> Bool {
   if not (change.start <= start <= end <= change.end) { return false }
   old_words = step.bytes[min(change.start, step.size)..min(change.end, step.size)]
-  is_checked = kept.all(source => source.listed == :checked)
+  is_checked = kept.all(source => source.listed == :checked) and not is_short
   match change.pieces {
     [:reworded(new)] => is_kept_name(new, kept) or is_verb(new)
     [:reworded(first), :plain(between), :reworded(last)] => (is_kept_name(last, kept)

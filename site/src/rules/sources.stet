@@ -159,6 +159,9 @@ pub fn Source.answers_to(self, tokens: [Token], name: Mention) -> Bool {
   tokenize(@line.text).any(token => stem(token.text) == stem(word))
 }
 
+// It was replaced, and not left out.
+pub spec fn Source.has_swap(self) -> Bool { @plan is some(plan) and not plan.swaps.is_empty() }
+
 // It was replaced by a batch.
 pub fn Source.is_made(self) -> Bool { @plan?.swaps.first()?.is_batch == true }
 
