@@ -1,6 +1,6 @@
 // Finds the kept lines that a step means by an avoided food's name, as "the milk" may mean her
-// almond milk, or the milk whose label she has checked. With no line of its own, it may be short for
-// her buttermilk.
+// almond milk, or the milk whose label she has checked. With no line of its own, it may be short
+// for her buttermilk.
 
 import ./forms { fuller_names, has_varieties, is_dish, is_form_of }
 import ./mentions { Mention, is_plain_word, longest_at, names_a_tool, spelling }
@@ -23,12 +23,14 @@ pub fn fuller_lines(tokens: [Token], name: Mention, sources: [Source]) -> List<S
   claim every source in result { sources.has(source) }
 
   if name.first != name.last { return [] }
-  fuller = sources.filter(source => fuller_names(name.ingredient).any(
-    full => source.listed == full or source.naming.read_as == full
-  ))
+  fuller = sources.filter(
+    source => fuller_names(name.ingredient)
+      .any(full => source.listed == full or source.naming.read_as == full)
+  )
   if fuller.is_empty() { return [] }
-  has_own = sources.any(source => source.plan is not none and is_like(source.listed, name.ingredient))
-    or not own_kept_lines(tokens, name, sources).is_empty()
+  has_own = sources.any(
+    source => source.plan is not none and is_like(source.listed, name.ingredient)
+  ) or not own_kept_lines(tokens, name, sources).is_empty()
   if has_own { [] } else { fuller }
 }
 

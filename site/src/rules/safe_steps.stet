@@ -55,7 +55,8 @@ pub spec fn suits(
   fuller = fuller_lines(tokens, name, sources)
   if kept.is_empty() {
     has_swap = fuller.any(source => source.has_swap())
-    deals_with(change, step, start, end, sources) and not (has_swap and change.pieces is [:forbidden(_)])
+    deals_with(change, step, start, end, sources)
+      and not (has_swap and change.pieces is [:forbidden(_)])
   } else {
     keeps(change, step, start, end, kept, not fuller.is_empty())
   }
@@ -63,7 +64,14 @@ pub spec fn suits(
 
 // Nothing is struck out, and no swap is named. The words take a kept line's name, or stay with a
 // mark, which says that she has checked it just when she has, and the name isn't only short for it.
-pub spec fn keeps(change: Edit, step: Str, start: Int, end: Int, kept: [Source], is_short: Bool) -> Bool {
+pub spec fn keeps(
+  change: Edit,
+  step: Str,
+  start: Int,
+  end: Int,
+  kept: [Source],
+  is_short: Bool,
+) -> Bool {
   if not (change.start <= start <= end <= change.end) { return false }
   old_words = step.bytes[min(change.start, step.size)..min(change.end, step.size)]
   is_checked = kept.all(source => source.listed == :checked) and not is_short
