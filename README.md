@@ -104,6 +104,9 @@ sentence you get or that you get none, and the sugar in the steps are only teste
   though that isn't proved of rewriting the recipe afterwards.
 - **A replaced line has a warning** for an unknown word in its name, another kind of food, or a
   further amount. Correcting the line quiets the first two.
+- **Separating eggs loses no warning.** The yolks and the whites each have the line's count, and a
+  warning if it would have had one. Which lines are separated, and the warnings where that word is in
+  square brackets, are only tested.
 - **A kept or adjusted line that you've corrected says so,** as in "You've said that this is soy
   milk." A checked line has its warning instead, and no other row has such a note.
 
@@ -289,7 +292,8 @@ A count that comes late, as in "yolks of 3 eggs", isn't read, so the replacement
 
 With "yolks only" or "whites only" after a comma or in brackets, eggs are that many yolks or whites,
 unless "or" or more eggs come first, as in "2 eggs (plus 1, yolk only)". **No other remark changes an
-amount,** so "3 eggs, just the yolks" is replaced as three whole eggs.
+amount,** apart from "separated" (see below), so "3 eggs, just the yolks" is replaced as three whole
+eggs.
 
 A further amount that gets no line of its own, as in "1 cup milk plus 2 tbsp", isn't counted. If the
 line is replaced it says so, and if it's kept it isn't adjusted. A word within an ingredient's name,
@@ -342,6 +346,17 @@ A correction to the first use goes for the second too, unless that has its own o
 food. So it doesn't reach the butter in "margarine, plus extra butter for the pan", or the feta in
 "cheddar, plus extra feta for the top". Describing words don't count, so dark chocolate does cover
 "extra white chocolate".
+
+## Separated eggs
+
+Where a count of whole eggs has "separated" straight after it, following a comma or in brackets, it's
+read as two lines, whatever you avoid. So "3 eggs, separated" is "3 egg yolks" and then "3 egg
+whites". Each has its own question, jobs, replacement and correction, and any warning for the rest of
+the line. In the steps they count as two lines too, so "the eggs" may become "the eggs replacement".
+
+**The limit is that no other wording counts.** "3 eggs, 1 separated", "3 separated eggs" and "150 g
+eggs, separated" are one line of whole eggs. A saved recipe's line that you had corrected to anything
+but egg stays one line, until you undo that.
 
 ## Milk for brushing
 
@@ -481,9 +496,9 @@ as "then butter a tin", and "and cream together" is always taken for one.
   doesn't count as oil for that, nor cashew milk as almond milk.
 - Refined vegetable oil counts as free of soy, though shortening and mayonnaise don't.
 - An avoided ingredient that has no stand-in, such as whey, is left out, and its job is lost.
-- Your own lines stay as you wrote them unless they're adjusted or have two uses. A line with no
-  usable amount gets its replacement "as needed", or one batch. A range such as "2 to 3" is read as
-  its lower end.
+- Your own lines stay as you wrote them unless they're adjusted, have two uses or are separated eggs.
+  A line with no usable amount gets its replacement "as needed", or one batch. A range such as "2 to
+  3" is read as its lower end.
 - Each part of a recipe, such as a frosting, is asked about and balanced by itself. Glazes, foams,
   toppings and what's for the pan aren't balanced, and nor is a line that's all "to serve", "for
   drizzling" or the like.

@@ -207,7 +207,7 @@ fn without(text: Str, tokens: [Token], place: PlacedAmount) -> Text {
 }
 
 // Drops the first bracket, if it starts with a figure of that sort.
-fn without_bracket(name: Str, is_dropped: fn([Token], Size) -> Bool) -> Text {
+pub fn without_bracket(name: Str, is_dropped: fn([Token], Size) -> Bool) -> Text {
   (before, some(rest)) = name.cut('(') else return name
   (inside, some(after)) = rest.cut(')') else return name
   tokens = tokenize(inside)
@@ -216,7 +216,7 @@ fn without_bracket(name: Str, is_dropped: fn([Token], Size) -> Bool) -> Text {
 }
 
 // The bracket in "1 cup milk (240 ml)" would be wrong once the milk had been adjusted.
-fn is_measure(tokens: [Token], at: Size) -> Bool {
+pub fn is_measure(tokens: [Token], at: Size) -> Bool {
   read_amount(tokens, at)?.value.dimension is some(:volume | :weight)
     and not is_temperature(tokens, at)
 }

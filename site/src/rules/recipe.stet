@@ -8,6 +8,7 @@ import ./measures { Units }
 import ./mentions { find_mentions }
 import ./naming { is_more_of }
 import ./numbers { read_fraction }
+import ./separated_eggs { yolks_and_whites }
 import ./tokens { Token, text_at, tokenize }
 import ./uses { as_use_of, is_plus, opens_use, second_uses, uses_in }
 
@@ -68,7 +69,25 @@ pub fn read_recipe(
   }
 
   parts.retain(part => not part.lines.is_empty())
-  Recipe { units: usual_units(parts), parts }
+  units = usual_units(parts)
+
+  // This comes last, so that a second use is of the whole eggs.
+  for edit part in parts {
+    part.lines = part.lines.flat_map(line => separated(line, corrections))
+  }
+
+  Recipe { units, parts }
+}
+
+// The yolks and the whites are each corrected by themselves.
+fn separated(line: Line, corrections: Map<Text, Ingredient>) -> List<Line> {
+  parts = yolks_and_whites(line)
+  if parts.size == 1 { return parts }
+  parts.map(part => if corrections.get(part.correction_key) is some(meant) {
+    part.corrected_to(meant)
+  } else {
+    part
+  })
 }
 
 // More of the same thing comes out of the same packet.

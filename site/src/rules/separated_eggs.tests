@@ -75,3 +75,48 @@ test "the yolks and the whites each have the warning that the line would unsepar
   expect warnings(line.replace("#", each(Separated.all).words), avoided).map(said => said is none)
     == [whole is none, whole is none]
 }
+
+fn texts(list: Str) -> Text { read_recipe(list).lines().map(line => line.text).join(" / ") }
+
+test "each part has the rest of her words" {
+  (line, becomes) = each(
+    ("1 large egg, separated", "1 large egg yolk / 1 large egg white"),
+    ("3 (150 g) eggs (separated), cold", "3 egg yolks, cold / 3 egg whites, cold"),
+    ("2 eggs (separated, cold)", "2 egg yolks (separated, cold) / 2 egg whites (separated, cold)"),
+    ("2 eggs, separated, plus 1 yolk", "2 egg yolks / 2 egg whites / 1 yolk"),
+    ("2 eggs, separated, plus 1 to glaze", "2 egg yolks / 2 egg whites / 1 egg to glaze"),
+    (
+      "2 eggs, separated, plus 1 for the pastry",
+      "2 egg yolks / 2 egg whites / 1 egg for the pastry",
+    ),
+  )
+
+  expect texts(line) == becomes
+}
+
+test "other wordings stay one line" {
+  line = each(
+    "3 eggs, 1 separated",
+    "3 eggs separated",
+    "3 separated eggs",
+    "3 eggs, cold, separated",
+    "3 eggs, not separated",
+    "3 eggs, separated, yolks only",
+    "3 egg whites, separated",
+    "3 powdered eggs, separated",
+    "150 g eggs, separated",
+    "eggs, separated",
+    "3 leeks, separated",
+  )
+
+  expect texts(line) == line
+}
+
+test "each part has its own key, and its own correction" {
+  list = "3 eggs, separated\n3 eggs, separated\n3 egg yolks"
+  keys = read_recipe(list).lines().map(line => line.correction_key)
+  at = each(0..5)
+  corrected = read_recipe(list, Map.of([keys[at]], key => (key, Ingredient.checked))).lines()
+  expect Set.of(corrected.map(line => line.key)).size == 5
+  expect corrected.filter(line => line.is_corrected).map(line => line.key) == [keys[at]]
+}
