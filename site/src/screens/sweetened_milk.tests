@@ -1,7 +1,7 @@
 // Sweetened plant milk, from the tick box to the copied text.
 
 import test_tabs { BrowserTab, css, open_tab }
-import ./helpers { at_cupboard, at_recipe, copied, own_only, steps }
+import ./helpers { at_cupboard, at_recipe, copied, own_only, prints_as_shown, steps }
 
 with test_tabs
 
@@ -144,4 +144,32 @@ test "a recipe that was saved earlier opens, with the box unticked" {
   expect tab.texts(css(".entry")) == ["3 cups soy milk", "1/2 cup sugar"] and told(tab) == []
   tab.click("What you have")
   expect not tab.is_checked(box)
+}
+
+test "a pound of powdered sugar is 3¾ cups" {
+  list = "1 lb powdered sugar\n1/2 cup butter\n1/4 cup milk"
+  answers: List<Str> = ["Not cooked at all", "Beaten with sugar"]
+  tab = ticked(list, answers, owned: ["soy milk", "dairy-free butter"])
+  expect sugars(tab) == ["3¾ cups powdered sugar adjusted from 1 lb powdered sugar"]
+}
+
+test "two cups of icing sugar are 240 g, in the list and the steps" {
+  expect sugars(ticked("300 g flour\n2 cups icing sugar\n250 ml milk", until_risen))
+    == ["235 g icing sugar adjusted from 2 cups icing sugar"]
+  list = "2 cups flour\n240 g icing sugar\n3 cups milk"
+  tab = ticked(list, until_risen, method: "Add 1 cup icing sugar.")
+  expect sugars(tab) == ["1¾ cups + 2 tbsp icing sugar adjusted from 240 g icing sugar"]
+  expect steps(tab) == ["Add 1 cup minus 1 tbsp icing sugar."] and prints_as_shown(tab)
+}
+
+test "the largest line of sugar is the heaviest" {
+  list = "2 cups flour\n1 cup sugar\n1 1/2 cups powdered sugar\n1 1/2 cups milk"
+  expect sugars(ticked(list, until_risen))
+    == ["1 cup minus 1 tbsp sugar adjusted from 1 cup sugar", "1 1/2 cups powdered sugar"]
+}
+
+test "a step's icing sugar is no share of the batter's sugar" {
+  step = "Dust with 2 tbsp icing sugar."
+  tab = ticked("2 cups flour\n1 1/2 cups milk\n1/4 cup sugar", until_risen, method: step)
+  expect sugars(tab) == ["3 tbsp sugar adjusted from 1/4 cup sugar"] and steps(tab) == [step]
 }
