@@ -155,3 +155,51 @@ test "ticking the box changes just the line that a plain model does" (drawn: Dra
   expect rows(ticked, cupboard.avoided) == wanted
   expect ticked.tallies == plain.tallies and ticked.replacements == plain.replacements
 }
+
+// These weights are written out by hand, apart from the ingredient table.
+table Sugar | name: Str                         | grams_a_cup: Int {
+  white     | "sugar"                           | 200
+  caster    | "caster sugar"                    | 200
+  brown     | "light brown sugar"               | 200
+  powdered  | "powdered sugar"                  | 120
+  icing     | "sifted icing sugar"              | 120
+  bare      | "confectioners sugar"             | 120
+  plural    | "Confectioners' sugar"            | 120
+  singular  | "confectioner’s sugar"            | 120
+  described | "powdered white sugar"            | 120
+  explained | "confectioners' (powdered) sugar" | 120
+  remarked  | "sugar, powdered"                 | 120
+}
+
+type Few = Int where 1 <= it <= 16
+
+// It's that many quarter cups, or that many times 30 g.
+data SugarLine { sugar: Sugar, size: Few, is_weighed: Bool }
+
+fn SugarLine.text(self) -> Text {
+  "{if @is_weighed { "{@size * 30} g" } else { "{@size * 4} tbsp" }} {@sugar.name}"
+}
+
+// This is in milligrams, and goes by the words that she's shown.
+fn weight_of(line: Str, sugar: Sugar) -> Int {
+  amount = read_recipe(line).lines()[0].amount else panic("{line} has no amount")
+  if amount.dimension == :weight { amount.size } else { amount.size * sugar.grams_a_cup / 240 }
+}
+
+test "the heaviest sugar loses 2 tsp of itself a cup, and never weighs more or under half" (
+  lines: [SugarLine; 2],
+  cups: Few,
+) {
+  milk = each("{cups} cups milk", "{cups * 240} ml milk")
+  done = sweetened("{lines[0].text()} / {lines[1].text()} / {milk}")
+  weights = lines.map(line => weight_of(line.text(), line.sugar))
+  at = if weights[1] > weights[0] { 1 } else { 0 }
+  (shown, sugar, was) = (rows(done, [:egg, :dairy]), lines[at].sugar, weights[at])
+  expect shown[1 - at].change == :kept
+
+  // Rounding moves these amounts by half a tablespoon at most.
+  rounding = sugar.grams_a_cup * 1000 / 32
+  wanted = max(was - cups * sugar.grams_a_cup * 1000 / 24, was / 2)
+  now = weight_of(shown[at].entries[0].words(), sugar)
+  expect now <= was and (now - wanted).abs() <= rounding
+}
