@@ -36,8 +36,8 @@ The rules hold for every recipe, diet and cupboard, with three limits that they 
 
 - They go by what the page has read each line as. Reading is only tested, and so is finding the foods,
   amounts and unknown words in a line or a step.
-- Amounts go by the table, which has one weight per cup for each ingredient. Powdered sugar is weighed
-  as granulated, so a change between grams and cups can be far more than a rule allows.
+- Amounts go by the table, which has one weight per cup for each ingredient. Brown sugar is weighed as
+  white, for one, so a change between grams and cups can be more than a rule allows.
 - They cover what a screen is given to draw, as long as the page doesn't crash. Drawing it, and saving
   your answers and getting them to the right line, are only tested.
 
@@ -82,7 +82,7 @@ The rules hold for every recipe, diet and cupboard, with three limits that they 
 
 - **With "My plant milk is sweetened" unticked, no sugar is ever taken off** in the list.
 - **Ticking it changes no amount in the list but that of one line of sugar in each part,** and no
-  swap, liquid or fat. If a line changes, it's the largest that may be adjusted, or the first of
+  swap, liquid or fat. If a line changes, it's the heaviest that may be adjusted, or the first of
   equals. Before rounding, it loses 2 tsp for each cup of milk that counts, but never more than half.
   That it ends up less is checked on every call.
 - **If milk that counts goes in, the differences say so,** and they say nothing twice.
@@ -237,12 +237,17 @@ it's ticked:
 - **In each part, 2 tsp of sugar comes off for each cup** of soy, oat, almond or rice milk that the
   page mixes in, going by the new list's amounts. Your own kept milk doesn't count, even if it's
   adjusted. Nor does a batch, a glaze or anything else that stays out of the balance.
-- It comes off that part's largest line of sugar, or the first of equals. Syrup, honey, and sugar that
+- It comes off that part's heaviest line of sugar, or the first of equals. Syrup, honey, and sugar that
   stays out of the balance or has no usable amount are left alone.
 - That line is an adjusted line like any other, in the list and the steps. **So the cut stops at half
   of it,** and the rest comes off no other line. And a line that the page never adjusts is passed over
-  for the next largest: one with a further amount, or with an unknown word in its name or an avoided
+  for the next heaviest: one with a further amount, or with an unknown word in its name or an avoided
   food in passing. "1 cup muscovado sugar" is such a line until you correct it to sugar.
+- **Powdered, icing and confectioners' sugar weigh 120 g a cup,** in the list and the steps, where other
+  sugar weighs 200 g. The 2 tsp are of the line's own sugar. A step's amount of powdered sugar is
+  never a share of another sugar's line. Otherwise it's sugar, so a step's plain "sugar" may mean it,
+  and correcting it to sugar leaves it powdered. **The limit is that only those three words tell,** so
+  "10X sugar" is weighed as granulated until you correct it to powdered sugar.
 - If rounding leaves no less, the line stays as you wrote it. A tenth of a milliliter doesn't count as
   less, so "2/3 cup" is never adjusted to ⅔ cup.
 - If sugar comes off a part, the differences say "There's less sugar, since your plant milk is

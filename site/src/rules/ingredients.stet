@@ -99,6 +99,7 @@ pub table Ingredient | label: Str | kind: Kind | food: Food? | cup: Grams | liqu
 
   // The baking shelf
   sugar               | "sugar"                              | :sweetener      | none       | 200 | 0   | 0
+  powdered_sugar      | "powdered sugar"                     | :sweetener      | none       | 120 | 0   | 0
   syrup               | "syrup or honey"                     | :sweetener      | none       | 330 | 22  | 0
   baking_soda         | "baking soda"                        | :leavening      | none       | 220 | 0   | 0
   yeast               | "yeast"                              | :leavening      | none       | 150 | 0   | 0
@@ -176,3 +177,6 @@ pub table Ingredient | label: Str | kind: Kind | food: Food? | cup: Grams | liqu
 }
 
 pub Ingredient is Json
+
+// Powdered sugar has a row of its own for its weight, and is otherwise sugar.
+pub fn Ingredient.is_sugar(self) -> Bool { self is :sugar | :powdered_sugar }

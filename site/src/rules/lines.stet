@@ -165,9 +165,11 @@ pub fn Line.corrected_to(self, ingredient: Ingredient) -> Line {
   claim never panics
   claim terminates
 
+  // Powdered sugar is sugar too, so saying that doesn't change its weight.
+  is_powdered = ingredient == :sugar and @ingredient == :powdered_sugar
   Line {
     ..self,
-    ingredient,
+    ingredient: if is_powdered { :powdered_sugar } else { ingredient },
     need: need_of(ingredient, tokenize(without_number(@text))),
     others: [],
     unknown_words: [],
@@ -273,9 +275,17 @@ pub fn main_mention(tokens: [Token], mentions: [Mention]) -> Mention? {
 
 // "Fresh" adds nothing to most names, but fresh spaghetti has egg in it.
 fn meant_by(main: Mention, tokens: [Token], mentions: [Mention]) -> Ingredient {
+  if main.ingredient == :sugar and is_powdered_after(tokens, main) { return :powdered_sugar }
   fresh = tokens.find_where(token => token.text == "fresh") else return main.ingredient
   is_said_of_it = fresh < main.first or mentions.all(other => other.first < fresh)
   if main.ingredient == :pasta and is_said_of_it { :egg_pasta } else { main.ingredient }
+}
+
+// As in "sugar, powdered" and "sugar (confectioner's)", but not "sugar, powdered ginger".
+fn is_powdered_after(tokens: [Token], name: Mention) -> Bool {
+  at = past(tokens, name.last + 1, [",", "(", "["])
+  text_at(tokens, at) is "powdered" | "confectioner" | "confectioners"
+    and tokens.get(at + 1)?.is_word() != true
 }
 
 // "3 eggs, yolks only" are three yolks, but "2 eggs (plus 1, yolk only)" aren't two.

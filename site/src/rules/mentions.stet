@@ -1,5 +1,6 @@
 // Finds the ingredients that a text names.
 
+import ./amounts { past }
 import ./ingredients { Ingredient }
 import ./tokens { Token, text_at, tokenize }
 import ./vocabulary
@@ -77,6 +78,10 @@ pub fn longest_at(tokens: [Token], first: Size) -> Mention? {
 
   // "Hazelnuts spread on a tray" are still nuts.
   if tokens[first].text == "hazelnuts" { return Mention { ingredient: :nuts, first, last: first } }
+  if powdered_sugar_end(tokens, first) is some(last) {
+    return Mention { ingredient: :powdered_sugar, first, last }
+  }
+
   for last in reverse first..min(first + longest_name, tokens.size) {
     if not tokens[last].is_word() { continue }
     if by_name.get(spelling(tokens[first..last + 1])) is some(ingredient) {
@@ -85,6 +90,16 @@ pub fn longest_at(tokens: [Token], first: Size) -> Mention? {
   }
 
   none
+}
+
+const powder_words: List<Text> = ["powdered", "icing", "confectioner", "confectioners"]
+const before_sugar: List<Text> = powder_words + ["white", "'", "’", "s", "-", "/", "(", ")"]
+
+// There are too many ways to list, such as "confectioner's sugar" and "icing (powdered) sugar".
+fn powdered_sugar_end(tokens: [Token], first: Size) -> Size? {
+  if not powder_words.has(tokens[first].text) { return none }
+  last = past(tokens, first + 1, before_sugar)
+  if (try tokens.get(last)).text == "sugar" { last } else { none }
 }
 
 const tools: List<Text> = [

@@ -13,7 +13,7 @@ import ./mixtures { allowed_if_its_parts_are, is_allowed }
 import ./plans { Plan, choose }
 import ./recipe { Part, Recipe }
 import ./sugar {
-  Sweetness, is_mixed_in_plant_milk, is_of_largest_sugar, makes_up_for, sweetness_of,
+  Sweetness, is_mixed_in_plant_milk, is_of_heaviest_sugar, makes_up_for, sweetness_of,
 }
 import ./swaps { Portion, Swap }
 import ./tasks { task_of, unknown_task }
@@ -128,9 +128,11 @@ spec fn RewrittenPart.changes(self) -> [Adjustment] {
 // No sugar is adjusted, so each line of it has the amount that she wrote.
 spec fn RewrittenPart.has_all_its_sugar(self) -> Bool {
   @sweetness == :as_usual
-    and @changes().all(change => change.becomes.ingredient != :sugar)
+    and @changes().all(change => not change.becomes.ingredient.is_sugar())
     and every at, line in @part.lines {
-      if line.ingredient == :sugar { stand_for(on_line(@items, at), line, none, []) }
+      if line.ingredient is some(ingredient) and ingredient.is_sugar() {
+        stand_for(on_line(@items, at), line, none, [])
+      }
     }
 }
 
@@ -150,7 +152,7 @@ spec fn RewrittenPart.is_sweetened_from(self, plain: RewrittenPart) -> Bool {
   milks = plain.items.filter(item => plain.brings_in(item)).filter(is_mixed_in_plant_milk)
   if (@sweetness == :as_usual) != milks.is_empty() { return false }
   :less_sugar(cut) = @sweetness else return @items == plain.items
-  is_of_largest_sugar(cut, plain.items)
+  is_of_heaviest_sugar(cut, plain.items)
     and makes_up_for(cut, milks.sum(milk => milk.microliters()))
     and @items.size == plain.items.size
     and every at, item in @items {
@@ -323,8 +325,9 @@ fn rewrite_part(part: Part, answers: Answers, cupboard: Cupboard, units: Units) 
     balancing_keeps_lines(items, swapped, changes, at)
   }
 
-  prove every change in changes { change.becomes.ingredient != :sugar }
+  prove every change in changes { not change.becomes.ingredient.is_sugar() }
   proof allowed_if_its_parts_are(:sugar, cupboard.avoided)
+  proof allowed_if_its_parts_are(:powdered_sugar, cupboard.avoided)
 
   RewrittenPart { part, replacements, items, tallies, units }
 }

@@ -126,6 +126,9 @@ pub fn sources_meant(
     return sources.filter(source => is_like(source.listed, named))
   }
 
+  // And any sugar could be "the sugar", but "the icing sugar" is only that.
+  if named == :sugar { return sources.filter(source => source.listed.is_sugar()) }
+
   found = sources_named(named, sources)
   if named == :cheese {
     by_variety = found.filter(source => tokenize(source.line.name).any(one => one.text == word))

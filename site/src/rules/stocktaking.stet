@@ -43,7 +43,7 @@ pub fn cupboard_for(recipe: Recipe, avoided: List<Food>, stock: Map<Ingredient, 
 
   var known = copy stock
   for line in recipe.lines() {
-    ingredient = line.ingredient else continue
+    ingredient = shelved_as(line.ingredient else continue)
     if is_staple(ingredient)
         and line.is_understood()
         and line.others.is_empty()
@@ -58,10 +58,16 @@ pub fn cupboard_for(recipe: Recipe, avoided: List<Food>, stock: Map<Ingredient, 
 
 spec fn is_plainly_staple(line: Line, ingredient: Ingredient) -> Bool {
   names_nothing_else = line.others.is_empty() and line.unknown_words.is_empty()
-  line.ingredient == ingredient
+  line.ingredient is some(listed)
+    and shelved_as(listed) == ingredient
     and is_staple(ingredient)
     and names_nothing_else
     and not names_look_alike(line)
+}
+
+// Powdered sugar shows that she has sugar.
+fn shelved_as(listed: Ingredient) -> Ingredient {
+  if listed.is_sugar() { :sugar } else { listed }
 }
 
 fn names_look_alike(line: Line) -> Bool {

@@ -114,13 +114,48 @@ test "peanut oil in a recipe isn't taken to mean that she has vegetable oil" {
 
 // Written out by hand, so that a name that's added to the table has to be thought about.
 const staple_names: List<Text> = [
-  "milk", "sweet milk", "skim milk", "skimmed milk", "nonfat milk", "fat free milk", "vinegar",
-  "vegetable oil", "oil", "canola", "rapeseed oil", "sunflower oil", "olive oil", "flour",
-  "all purpose flour", "bread flour", "cake flour", "pastry flour", "wheat flour", "cornstarch",
-  "cornflour", "corn starch", "sugar", "icing sugar", "baking soda", "bicarbonate of soda",
-  "bicarbonate", "bicarb", "soda", "baking powder", "self-rising flour", "self raising flour",
-  "gluten-free flour blend", "gluten free flour", "soy milk", "soya milk", "soymilk", "oat milk",
-  "almond milk", "rice milk",
+  "milk",
+  "sweet milk",
+  "skim milk",
+  "skimmed milk",
+  "nonfat milk",
+  "fat free milk",
+  "vinegar",
+  "vegetable oil",
+  "oil",
+  "canola",
+  "rapeseed oil",
+  "sunflower oil",
+  "olive oil",
+  "flour",
+  "all purpose flour",
+  "bread flour",
+  "cake flour",
+  "pastry flour",
+  "wheat flour",
+  "cornstarch",
+  "cornflour",
+  "corn starch",
+  "sugar",
+  "powdered sugar",
+  "icing sugar",
+  "confectioners sugar",
+  "baking soda",
+  "bicarbonate of soda",
+  "bicarbonate",
+  "bicarb",
+  "soda",
+  "baking powder",
+  "self-rising flour",
+  "self raising flour",
+  "gluten-free flour blend",
+  "gluten free flour",
+  "soy milk",
+  "soya milk",
+  "soymilk",
+  "oat milk",
+  "almond milk",
+  "rice milk",
 ]
 
 test "she's only taken to have a staple under a name that does mean it" {

@@ -16,7 +16,7 @@ pub fn sweetness_of(items: [Item], brought_in: [Item], units: Units) -> Sweetnes
   spec counted = brought_in.filter(is_mixed_in_plant_milk)
   claim (result == :as_usual) == counted.is_empty()
   claim if result is :less_sugar(cut) {
-    is_of_largest_sugar(cut, items) and makes_up_for(cut, counted.sum(milk => milk.microliters()))
+    is_of_heaviest_sugar(cut, items) and makes_up_for(cut, counted.sum(milk => milk.microliters()))
   }
 
   milks = brought_in.filter(is_mixed_in_plant_milk)
@@ -25,9 +25,9 @@ pub fn sweetness_of(items: [Item], brought_in: [Item], units: Units) -> Sweetnes
   :less_sugar(cut_sugar(items, excess, units) else return :sweeter)
 }
 
-// It changes only the amount of the largest line of sugar that may be adjusted, or the first of
+// It changes only the amount of the heaviest line of sugar that may be adjusted, or the first of
 // equals.
-pub spec fn is_of_largest_sugar(cut: Adjustment, items: [Item]) -> Bool {
+pub spec fn is_of_heaviest_sugar(cut: Adjustment, items: [Item]) -> Bool {
   at = cut.at else return false
   at < items.size
     and is_her_sugar(items[at])
@@ -36,13 +36,16 @@ pub spec fn is_of_largest_sugar(cut: Adjustment, items: [Item]) -> Bool {
     and cut.becomes.quantity is :measured(_)
     and every other, item in items {
       not is_her_sugar(item)
-        or item.microliters() < cut.was
-        or (item.microliters() == cut.was and other >= at)
+        or weight(item) < weight(items[at])
+        or (weight(item) == weight(items[at]) and other >= at)
     }
 }
 
+// This is in 240ths of a milligram.
+spec fn weight(item: Item) -> Int { item.microliters() * item.ingredient.cup }
+
 spec fn is_her_sugar(item: Item) -> Bool {
-  item.ingredient == :sugar and item.standing == :adjustable and item.quantity is :as_written(_)
+  item.ingredient.is_sugar() and item.standing == :adjustable and item.quantity is :as_written(_)
 }
 
 // A cup is 48 teaspoons, so two of them are a 24th. There's always less, and always some left.
@@ -58,16 +61,16 @@ pub fn is_mixed_in_plant_milk(item: Item) -> Bool {
 
 // Like any cut, it stops at half. This is none if it would leave no less.
 fn cut_sugar(items: [Item], excess: Volume, units: Units) -> Adjustment? {
-  at = try items.find_max_by(spare_sugar)
-  was = spare_sugar(items[at])
+  at = try items.find_max_by(item => spare_sugar(item) * item.ingredient.cup)
+  (sugar, was) = (items[at].ingredient, spare_sugar(items[at]))
   if was == 0 or excess == 0 { return none }
-  measure = nearest(max(was - excess, was / 2), :sugar, units)
-  if measure.volume(:sugar) >= was - reading_error { return none }
+  measure = nearest(max(was - excess, was / 2), sugar, units)
+  if measure.volume(sugar) >= was - reading_error { return none }
   Adjustment { at, was, becomes: Item { ..items[at], quantity: :measured(measure) } }
 }
 
 // This is 0 for anything but a line of sugar that may be adjusted.
 fn spare_sugar(item: Item) -> Volume {
   :as_written(volume) = item.quantity else return 0
-  if item.ingredient == :sugar and item.standing == :adjustable { volume } else { 0 }
+  if item.ingredient.is_sugar() and item.standing == :adjustable { volume } else { 0 }
 }

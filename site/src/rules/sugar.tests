@@ -2,9 +2,11 @@ import ./cooking { Dish }
 import ./helpers { answers_for, holding }
 import ./ingredients { Ingredient }
 import ./measures { nearest }
+import ./method { rewrite_method, step_words }
 import ./recipe { read_recipe }
 import ./rewrite { RewrittenPart, rewrite }
 import ./rows { Entry, rows }
+import ./stocktaking { cupboard_for }
 
 fn sweetened(list: Str, dish: Dish = :cake, has: [Ingredient] = [:soy_milk]) -> RewrittenPart {
   recipe = read_recipe(list.replace(" / ", "\n"))
@@ -202,4 +204,32 @@ test "the heaviest sugar loses 2 tsp of itself a cup, and never weighs more or u
   wanted = max(was - cups * sugar.grams_a_cup * 1000 / 24, was / 2)
   now = weight_of(shown[at].entries[0].words(), sugar)
   expect now <= was and (now - wanted).abs() <= rounding
+}
+
+test "a step's powdered sugar follows only its own line, but plain sugar may be any" {
+  (lines, step, becomes) = each(
+    ("1/2 cup icing sugar", "1/2 cup sugar", "¼ cup + 2 tbsp sugar"),
+    ("1/2 cup icing sugar", "60 g confectioner's sugar", "¼ cup + 2 tbsp confectioner's sugar"),
+    ("1/2 cup icing sugar / 1 tbsp sugar", "1/2 cup icing sugar", "¼ cup + 2 tbsp icing sugar"),
+    ("1/2 cup sugar / 1/4 cup icing sugar", "1/4 cup icing sugar", "1/4 cup icing sugar"),
+    ("1/2 cup sugar / 1/4 cup icing sugar", "1/2 cup sugar", "1/2 cup sugar (check the list)"),
+    ("1/2 cup sugar", "the powdered sugar (1/4 cup)", "the powdered sugar (1/4 cup)"),
+  )
+
+  parts = [sweetened("3 cups milk / {lines}")]
+  expect step_words(rewrite_method("Add {step}.", parts, [:dairy])[0]) == "Add {becomes}."
+}
+
+test "powdered sugar keeps its weight once she has said that it's sugar" {
+  keys: List<Text> = ["/1 lb Domino powdered sugar/1"]
+  corrections = Map.of(keys, key => (key, Ingredient.sugar))
+  recipe = read_recipe("1/4 cup milk\n1 lb Domino powdered sugar", corrections)
+  parts = rewrite(recipe, answers_for(recipe, :cake), holding([:soy_milk]), is_milk_sweetened: true)
+  expect adjusted(parts[0]) == ["3¾ cups Domino powdered sugar"]
+}
+
+test "any sugar shows that she has sugar, and another powdered thing doesn't make it powdered" {
+  expect cupboard_for(read_recipe("1 cup {each(Sugar.all).name}"), [], Map()).stock.keys()
+    == [:sugar]
+  expect read_recipe("1 cup sugar, powdered ginger").lines()[0].ingredient == :sugar
 }

@@ -53,7 +53,7 @@ pub table other_names(ingredient: Ingredient) -> Str {
   :flaxseed            => "flax, flaxseed, flax seed, linseed, flax egg"
   :chia                => "chia, chia egg"
   :seeds               => "sesame, tahini, sunflower seed, poppy seed, pumpkin seed"
-  :sugar               => "icing sugar"
+  :powdered_sugar      => "icing sugar, confectioners sugar"
   :syrup               => "syrup, honey, maple syrup, corn syrup, molasses, treacle, agave, jam"
   :baking_soda         => "bicarbonate of soda, bicarbonate, bicarb, soda"
   :cocoa               => "cacao, cocoa butter"
