@@ -39,7 +39,7 @@ fn is_flavor_after(tokens: [Token], oil: Mention, next: Mention) -> Bool {
 // orange". They name a food, or are among `unknown_words`.
 pub fn flavors_of(tokens: [Token], oil: Mention, unknown_words: [Text] = []) -> List<Token> {
   var first = max(oil.first - 1, 0), last = oil.last
-  while first > 0 and adds_nothing(tokens[first]) { first -= 1 }
+  while first > 0 and adds_nothing(tokens[first]) and tokens[first].text != "the" { first -= 1 }
   if text_at(tokens, last + 1) == "of" and last + 2 < tokens.size {
     last += 2
     while last + 1 < tokens.size and adds_nothing(tokens[last]) { last += 1 }

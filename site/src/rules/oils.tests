@@ -101,4 +101,6 @@ test "another oil's fat is counted, and a step's plain oil could be either" {
 test "a food that a step lists beside the oil is no flavor of it" {
   expect reworded("Add the salt, oil (1 tbsp), lemon and pepper.", sponge("1 tbsp oil"))
     == "Add the salt, oil (2 tbsp), lemon and pepper."
+  expect reworded("Beat into the sugar the oil (1 tbsp).", sponge("1 tbsp oil"))
+    == "Beat into the sugar the oil (2 tbsp)."
 }
