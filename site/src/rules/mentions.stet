@@ -12,7 +12,7 @@ const by_name = index_names()
 const plain_stems = Set.of(stems(tokenize(vocabulary.plain_words)))
 
 // No name has more tokens than this, counting its hyphens.
-const longest_name = 7
+pub const longest_name = 7
 
 pub fn names_of(ingredient: Ingredient) -> List<Text> {
   others = vocabulary.other_names(ingredient).split(',').list().map(name => "{name.trim()}")

@@ -3,7 +3,7 @@
 
 import ./ingredients { Ingredient }
 import ./lines { is_adjective }
-import ./mentions { Mention, find_mentions, spelling, stem }
+import ./mentions { Mention, find_mentions, longest_name, spelling, stem }
 import ./tokens { Token, text_at, tokenize }
 
 const cooking_words = [
@@ -45,11 +45,14 @@ pub fn flavors_of(tokens: [Token], oil: Mention, unknown_words: [Text] = []) -> 
     while last + 1 < tokens.size and adds_nothing(tokens[last]) { last += 1 }
   }
 
-  foods = find_mentions(tokens).filter(name => not is_cooking_name(tokens, name))
+  // A step may be long, so this reads no further than a name could reach.
+  start = max(first - longest_name, 0)
+  near = tokens[start..min(last + longest_name, tokens.size)]
+  foods = find_mentions(near).filter(name => not is_cooking_name(near, name))
   unknown = unknown_words.map(word => spelling(tokenize(word)))
   var flavors = List<Token>()
   for at in first..=last {
-    is_food = foods.any(name => name.first <= at <= name.last)
+    is_food = foods.any(name => name.first <= at - start <= name.last)
     if is_food or unknown.has(stem(tokens[at].text)) { flavors.push(tokens[at]) }
   }
 

@@ -104,3 +104,8 @@ test "a food that a step lists beside the oil is no flavor of it" {
   expect reworded("Beat into the sugar the oil (1 tbsp).", sponge("1 tbsp oil"))
     == "Beat into the sugar the oil (2 tbsp)."
 }
+
+test "a step with thousands of oils is rewritten without delay" {
+  step = "Add the orange oil (1 tsp). ".repeat(3000).trim()
+  expect reworded(step, sponge("1 tbsp oil")) == step
+}
