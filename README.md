@@ -243,12 +243,12 @@ it's ticked:
   of it,** and the rest comes off no other line. And a line that the page never adjusts is passed over
   for the next heaviest: one with a further amount, or with an unknown word in its name or an avoided
   food in passing. "1 cup muscovado sugar" is such a line until you correct it to sugar.
-- **Powdered, icing and confectioners' sugar weigh 120 g a cup,** in the list and the steps, where other
-  sugar weighs 200 g. The 2 tsp are of the line's own sugar. A step's amount of powdered sugar is
-  never a share of another sugar's line. Otherwise it's sugar, so a step's plain "sugar" may mean it,
-  and correcting it to sugar leaves it powdered. **The limit is that only those three words tell,** and
-  only beside "sugar" or "white sugar". So "10X sugar" and "powdered vanilla sugar" are weighed as
-  granulated until you correct them to powdered sugar.
+- **Powdered, icing and confectioners' sugar weigh 120 g a cup,** in the list and the steps, where
+  other sugar weighs 200 g. The 2 tsp are of the line's own sugar. A step's amount of powdered sugar
+  is never a share of another sugar's line. Otherwise it's sugar, so a step's plain "sugar" may mean
+  it, and correcting it to sugar leaves it powdered. **The limit is that only those three words
+  tell,** and only beside "sugar" or "white sugar". So "10X sugar" and "powdered vanilla sugar" are
+  weighed as granulated until you correct them to powdered sugar.
 - If rounding leaves no less, the line stays as you wrote it. A tenth of a milliliter doesn't count as
   less, so "2/3 cup" is never adjusted to ⅔ cup.
 - If sugar comes off a part, the differences say "There's less sugar, since your plant milk is
@@ -516,12 +516,13 @@ site/src/rules has the rules, with no vars or views. Start at rewrite.stet, whic
 for the jobs, plans.stet for the swaps, balance.stet for the liquid and fat, and sugar.stet for
 sweetened milk. method.stet rewords the steps, with step_amounts.stet to read their amounts, and
 sources.stet and kept_lines.stet to find their lines. lines.stet reads a line, with remarks.stet for
-what it says besides its name and oils.stet for its kind of oil. separated_eggs.stet makes two of one.
-ready_made.stet lists the ready-made things, labels.stet has an answer about one, batches.stet the
-batches, and batch_lines.stet reads which a line needs. forms.stet has each food's forms, and
-safe_steps.stet spells out what's claimed of a step. rows.stet and differences.stet have what you
-read, and search.stet has the correction box's matches. site/src/screens has a file for each
-address, site/src/parts has the views that they draw, and saved.stet has the state.
+what it says besides its name and oils.stet for its kind of oil. separated_eggs.stet gives yolks and
+whites a line each. ready_made.stet lists the ready-made things, labels.stet has an answer about
+one, batches.stet the batches, and batch_lines.stet reads which a line needs. forms.stet has each
+food's forms, and safe_steps.stet spells out what's claimed of a step. rows.stet and
+differences.stet have what you read, and search.stet has the correction box's matches.
+site/src/screens has a file for each address, site/src/parts has the views that they draw, and
+saved.stet has the state.
 
 The page uses Stet's look, icons, dialog, combobox, toasts and data table. It leaves three parts
 that might have fitted. The steps are links and not tabs, so that Back moves between them. The diet
