@@ -1,4 +1,5 @@
 import test_tabs { BrowserTab, css, open_tab }
+import ../rules/ingredients { Ingredient }
 
 // Enters a recipe, and stays in the editor.
 pub fn at_editor(ingredients: Str, method: Str) -> BrowserTab {
@@ -15,6 +16,11 @@ pub const search_field = "Search the ingredient table"
 pub fn search_for(tab: BrowserTab, line: Str, typed: Str) {
   tab.click("Change how “{line}” is read")
   tab.type(search_field, typed)
+}
+
+pub fn correct(tab: BrowserTab, line: Str, ingredient: Ingredient) {
+  search_for(tab, line, ingredient.label)
+  tab.click(css("[role=option]", text: ingredient.label))
 }
 
 fn say_how_cooked(tab: BrowserTab, answers: [Str]) {
@@ -82,6 +88,14 @@ pub fn entries(tab: BrowserTab) -> List<Text> {
     expect text.contains(if entry == "Leave it out" { "\n- Leave out: " } else { " {entry}" })
   }
 
+  shown
+}
+
+// The warnings on the screen, which the copied text has to have too.
+pub fn warnings(tab: BrowserTab) -> List<Text> {
+  shown = tab.texts(css(".caution"))
+  text = copied(tab)
+  expect shown.all(words => text.contains("\n  {words}"))
   shown
 }
 

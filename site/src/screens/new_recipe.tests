@@ -5,8 +5,8 @@ import ../rules/method { rewrite_method, step_words }
 import ../rules/recipe { read_recipe }
 import ../rules/rows { rows }
 import ./helpers {
-  at_cupboard, at_editor, at_recipe, copied, finish_interview, own_only, search_for, steps,
-  stirred_into_cake,
+  at_cupboard, at_editor, at_recipe, copied, correct, finish_interview, own_only, search_for, steps,
+  stirred_into_cake, warnings,
 }
 
 with test_tabs
@@ -377,11 +377,6 @@ test "gluten-free flour is a form of flour, and coconut milk of milk" {
   expect steps(tab) == ["Sift the gluten-free flour.", "Add the coconut milk."]
 }
 
-fn correct(tab: BrowserTab, line: Str, ingredient: Ingredient) {
-  search_for(tab, line, ingredient.label)
-  tab.click(css("[role=option]", text: ingredient.label))
-}
-
 test "a corrected line gives its ingredient's name, and a food with no safe form is struck out" {
   tab = at_editor(
     "1 egg\n2 cups flour\n1 cup plant milk\n1 tsp cream of tartar\n1/2 cup shortening",
@@ -576,14 +571,6 @@ test "a step doesn't go on asking for a brand that she has said is margarine" {
   correct(tab, "100 g Stork", :margarine)
   finish_interview(tab, ["Baked until it rises", "Melted or stirred in"], ["vegetable oil"])
   expect steps(tab) == ["Melt 100 g Stork (check the list).", "Add the flour."]
-}
-
-// The warnings on the screen, which the copied text has to have too.
-fn warnings(tab: BrowserTab) -> List<Text> {
-  shown = tab.texts(css(".caution"))
-  text = copied(tab)
-  expect shown.all(words => text.contains("\n  {words}"))
-  shown
 }
 
 fn doubt_about(words: Str) -> Text { "The table doesn't know “{words}”, so check its label." }
