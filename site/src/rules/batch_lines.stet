@@ -3,7 +3,7 @@
 import ./amounts { Amount, containers, largest, past, read_amount }
 import ./batches { Batch }
 import ./ingredients { Ingredient }
-import ./lines { PlacedAmount, find_amount }
+import ./line_amounts { PlacedAmount, find_amount }
 import ./measures { Positive, Volume, cup, volume_of }
 import ./mentions { find_mentions, stem }
 import ./numbers { read_number }

@@ -5,11 +5,15 @@ import ./batch_lines { Need, need_of }
 import ./foods { Food }
 import ./ingredients { Ingredient }
 import ./labels { Label }
+import ./line_amounts {
+  find_amount, further_amount, is_more, without_amount, without_bracket, without_number,
+}
 import ./measures { Units, Volume, cup }
-import ./mentions { Mention, find_mentions, is_plain_word }
+import ./mentions { Mention, find_mentions, is_plain_word, main_mention }
 import ./mixtures { is_allowed }
 import ./oils { is_oil, names_other_oil }
-import ./ready_made { is_ready_made, still_unknown, without_sizes }
+import ./purposes { is_on_the_side, says_brushing, says_serving }
+import ./ready_made { is_ready_made, still_unknown }
 import ./remarks { makes_a_product, named_in_remarks, strange_words }
 import ./tokens { Token, text_at, tokenize }
 
@@ -55,7 +59,7 @@ pub fn read_line(text: Str, key: Str, is_second_use: Bool = false) -> Line {
   main = main_mention(tokens, mentions)
   others = mentions.filter(mention => mention != main).map(mention => mention.ingredient)
   part = only_part(tokens, main)
-  name = if found is some(place) { without(words, tokens, place) } else { "{words}" }
+  name = if found is some(place) { without_amount(words, tokens, place) } else { "{words}" }
   ingredient = part else main.map(named => meant_by(named, tokens, mentions))
   var unknown = unknown_words(without_bracket(name, is_temperature))
   var strange = strange_words(words, tokens, mentions)
@@ -179,76 +183,6 @@ pub fn Line.corrected_to(self, ingredient: Ingredient) -> Line {
   }
 }
 
-// The 1 in "1) 2 eggs" isn't an amount.
-fn without_number(text: Str) -> Str {
-  (number, some(rest)) = text.cut(')') else return text
-  if number.parse_digits(10) is none { text } else { rest.trim() }
-}
-
-pub data PlacedAmount { amount: Amount, start: Size, end: Size }
-
-// An amount usually starts its line, but it may come later, as in "Butter, 100 g" or "Eggs: 2".
-pub fn find_amount(tokens: [Token]) -> PlacedAmount? {
-  for start, token in tokens {
-    if token.text is "with" | "plus" | "for" | "into" | "to" | "or" { return none }
-    found = read_amount(tokens, start) else continue
-    if start == 0 or found.value.dimension != :count or found.end == tokens.size {
-      return PlacedAmount { amount: found.value, start, end: found.end }
-    }
-  }
-
-  none
-}
-
-const separators = ascii_set(" ,:-(")
-
-fn without(text: Str, tokens: [Token], place: PlacedAmount) -> Text {
-  before = text[..tokens[place.start].start].trim_end_chars(separators)
-  after = text[tokens[place.end - 1].end..].trim_prefix(")")
-  without_bracket("{before}{after}".trim_chars(separators), is_measure)
-}
-
-// Drops the first bracket, if it starts with a figure of that sort.
-pub fn without_bracket(name: Str, is_dropped: fn([Token], Size) -> Bool) -> Text {
-  (before, some(rest)) = name.cut('(') else return name
-  (inside, some(after)) = rest.cut(')') else return name
-  tokens = tokenize(inside)
-  start = past(tokens, 0, ["about", "approx", "approximately", "around", "roughly", "~", "."])
-  if is_dropped(tokens, start) { "{before.trim_end()}{after}" } else { name }
-}
-
-// The bracket in "1 cup milk (240 ml)" would be wrong once the milk had been adjusted.
-pub fn is_measure(tokens: [Token], at: Size) -> Bool {
-  read_amount(tokens, at)?.value.dimension is some(:volume | :weight)
-    and not is_temperature(tokens, at)
-}
-
-// Its words run on to the next comma or bracket.
-fn further_amount(name: Str, has_sizes: Bool) -> Text? {
-  tokens = if has_sizes { without_sizes(tokenize(name)) } else { tokenize(name) }
-  var read_to = 0
-  for at, token in tokens {
-    if at < read_to { continue }
-    found = read_amount(tokens, at) else continue
-    read_to = found.end
-    if not is_more(tokens, at, found.end) { continue }
-    stop = tokens[at..].first_where(other => other.text is "," | ";" | "(" | ")")
-    return name[token.start..(stop?.start else name.size)].trim()
-  }
-
-  none
-}
-
-// A choice, a size or a temperature isn't more to go in, and a bare number has to be joined on.
-fn is_more(tokens: [Token], at: Size, end: Size) -> Bool {
-  before = text_at(tokens, at - 1)
-  is_size = text_at(tokens, end) is "each" | "-" | "inch" | "cm" | "min" | "minutes"
-  if before is "or" | "into" or is_size or is_temperature(tokens, at) { return false }
-  is_measure(tokens, at)
-    or before is "plus" | "+" | "and" | "&" | "less" | "minus"
-    or (before is "," | ";" | "with" and not tokens[at].is_word())
-}
-
 // "Shortcrust" is a name by itself, but in "1 pie crust (shortcrust)" it's no second food.
 fn names_on_line(tokens: [Token]) -> List<Mention> {
   all = find_mentions(tokens)
@@ -256,21 +190,6 @@ fn names_on_line(tokens: [Token]) -> List<Mention> {
   if not is_ready_made(thing) { return all }
   rest = all.filter(name => tokens[name.first].text != "shortcrust")
   if main_mention(tokens, rest)?.ingredient == thing { rest } else { all }
-}
-
-// A line is about the first thing that it names. Where names run together, the last one says what
-// that is, so "vanilla Greek yogurt" is yogurt and "chicken stock" is stock.
-pub fn main_mention(tokens: [Token], mentions: [Mention]) -> Mention? {
-  var main = try mentions.first()
-  for next in mentions[1..] {
-    between = tokens[main.last + 1..next.first]
-    if not between.all(is_adjective) { break }
-
-    // "Garlic cloves" are still garlic.
-    if next.ingredient != :seasoning { main = next }
-  }
-
-  main
 }
 
 // "Fresh" adds nothing to most names, but fresh spaghetti has egg in it.
@@ -309,11 +228,6 @@ fn only_part(tokens: [Token], main: Mention?) -> Ingredient? {
   none
 }
 
-pub fn is_adjective(token: Token) -> Bool {
-  is_joint = token.text is "and" | "&" | "or" | "of" | "plus" | "such" | "as"
-  token.text == "-" or (is_plain_word(token) and not is_joint)
-}
-
 // What follows a comma or a bracket says how to prepare a thing, so it's no part of the name.
 fn unknown_words(name: Str) -> List<Text> {
   tokens = tokenize(name)
@@ -331,42 +245,3 @@ fn unknown_words(name: Str) -> List<Text> {
 
   unknown
 }
-
-const side_uses: List<Text> = ["serve", "taste", "fry", "grease", "brush", "glaze", "boil", "cover"]
-
-fn is_on_the_side(tokens: [Token]) -> Bool {
-  for at, token in tokens {
-    if token.text == "for" or (token.text == "to" and side_uses.has(text_at(tokens, at + 1))) {
-      return true
-    }
-  }
-
-  false
-}
-
-// "For the glaze" doesn't count, since that's often an icing.
-pub fn says_brushing(tokens: [Token]) -> Bool {
-  for at, token in tokens {
-    words = (token.text, text_at(tokens, at + 1))
-    if words is ("for", "brushing" | "glazing") | ("to", "brush" | "glaze") { return true }
-  }
-
-  false
-}
-
-// All of it has to be for that, which isn't so in "1 cup cream (save some for serving)".
-fn says_serving(name: [Token]) -> Bool {
-  at = name.find_where(token => token.text is "for" | "to") else return false
-  remark = name[..at].find_where(token => token.text is "," | "(" | "plus" | "+") else at
-  is_shared = name[remark..at].any(token => sharing_words.has(token.text))
-    or any place in remark..at { read_amount(name, place) is not none }
-  serving_words.has(text_at(name, at + 1)) and not is_shared
-}
-
-const serving_words: List<Text> = [
-  "serve", "serving", "garnish", "garnishing", "drizzle", "drizzling", "top", "topping", "dipping",
-]
-
-const sharing_words: List<Text> = [
-  "plus", "+", "more", "extra", "some", "little", "rest", "divided", "save", "reserve",
-]

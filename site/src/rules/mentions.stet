@@ -71,6 +71,21 @@ pub spec fn takes_in(name: Mention, mention: Mention) -> Bool {
     and mention.last <= name.last
 }
 
+// A line is about the first thing that it names. Where names run together, the last one says what
+// that is, so "vanilla Greek yogurt" is yogurt and "chicken stock" is stock.
+pub fn main_mention(tokens: [Token], mentions: [Mention]) -> Mention? {
+  var main = try mentions.first()
+  for next in mentions[1..] {
+    between = tokens[main.last + 1..next.first]
+    if not between.all(is_adjective) { break }
+
+    // "Garlic cloves" are still garlic.
+    if next.ingredient != :seasoning { main = next }
+  }
+
+  main
+}
+
 pub fn longest_at(tokens: [Token], first: Size) -> Mention? {
   claim if result is some(mention) { mention.first <= mention.last < tokens.size }
 
@@ -138,6 +153,11 @@ fn is_hyphen(tokens: [Token], at: Size) -> Bool {
 }
 
 pub fn is_plain_word(token: Token) -> Bool { plain_stems.has(stem(token.text)) }
+
+pub fn is_adjective(token: Token) -> Bool {
+  is_joint = token.text is "and" | "&" | "or" | "of" | "plus" | "such" | "as"
+  token.text == "-" or (is_plain_word(token) and not is_joint)
+}
 
 // This is the same for words that differ only in capitals, accents, hyphens or plurals.
 pub fn spelling(tokens: [Token]) -> Text { stems(tokens).join(" ") }

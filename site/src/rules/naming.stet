@@ -2,8 +2,8 @@
 
 import ./forms { has_varieties }
 import ./ingredients { Ingredient }
-import ./lines { Line, main_mention }
-import ./mentions { Mention, find_mentions, is_plain_word, spelling }
+import ./lines { Line }
+import ./mentions { Mention, find_mentions, is_plain_word, main_mention, spelling }
 import ./tokens { Token, text_at, tokenize }
 
 pub data Naming {

@@ -2,8 +2,7 @@
 // oil, since it holds as much fat, but a spoonful more of it would be unsafe to eat.
 
 import ./ingredients { Ingredient }
-import ./lines { is_adjective }
-import ./mentions { Mention, find_mentions, longest_name, spelling, stem }
+import ./mentions { Mention, find_mentions, is_adjective, longest_name, spelling, stem }
 import ./tokens { Token, text_at, tokenize }
 
 const cooking_words = [

@@ -3,11 +3,12 @@
 import ./amounts { read_amount }
 import ./ingredients { Ingredient, Kind }
 import ./labels { Label }
-import ./lines { Line, read_line, says_brushing }
+import ./lines { Line, read_line }
 import ./measures { Units }
 import ./mentions { find_mentions }
 import ./naming { is_more_of }
 import ./numbers { read_fraction }
+import ./purposes { says_brushing }
 import ./separated_eggs { yolks_and_whites }
 import ./tokens { Token, text_at, tokenize }
 import ./uses { as_use_of, is_plus, opens_use, second_uses, uses_in }

@@ -4,10 +4,11 @@
 import ./amounts { past }
 import ./foods { Food }
 import ./ingredients { Ingredient }
-import ./lines { Line, is_measure, main_mention, read_line, without_bracket }
-import ./mentions { find_mentions }
+import ./line_amounts { is_measure, without_bracket }
+import ./lines { Line, read_line }
+import ./mentions { find_mentions, main_mention }
 import ./mixtures { contains }
-import ./tokens { Token, text_at, tokenize }
+import ./tokens { text_at, tokenize }
 import ./wording { warning }
 
 // Any other line stays whole. So does one that she corrected to another food as a whole.

@@ -3,8 +3,7 @@
 
 import ./amounts { Amount, containers, is_temperature, read_amount }
 import ./ingredients { Ingredient }
-import ./lines { is_adjective }
-import ./mentions { Mention, find_mentions }
+import ./mentions { Mention, find_mentions, is_adjective }
 import ./tokens { Token, are_in_order, starts_sentence, text_at }
 
 // `amount` is none where it has no known size, as in "2 slices". Then come places in the step:

@@ -3,8 +3,8 @@
 
 import ./amounts { past, read_amount }
 import ./ingredients { Ingredient }
-import ./lines { Line, is_adjective, main_mention, read_line }
-import ./mentions { Mention, find_mentions }
+import ./lines { Line, read_line }
+import ./mentions { Mention, find_mentions, is_adjective, main_mention }
 import ./tokens { Token, text_at, tokenize }
 
 pub fn uses_in(line: Str) -> List<Text> {
