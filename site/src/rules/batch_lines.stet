@@ -5,7 +5,8 @@ import ./batches { Batch }
 import ./ingredients { Ingredient }
 import ./line_amounts { PlacedAmount, find_amount }
 import ./measures { Positive, Volume, cup, volume_of }
-import ./mentions { find_mentions, stem }
+import ./mentions { stem }
+import ./name_ends { end_for_batch }
 import ./numbers { read_number }
 import ./ready_made { without_sizes }
 import ./tokens { Token, text_at }
@@ -54,7 +55,7 @@ const other_packs: List<Text> = [
 
 fn size_of(batch: Batch, tokens: [Token]) -> Volume? {
   found = try find_amount(tokens)
-  name = tokens[..name_end(tokens)].map(token => stem(token.text))
+  name = tokens[..end_for_batch(tokens)].map(token => stem(token.text))
   is_packed = (containers + other_packs).any(pack => name.has(stem(pack)))
   is_of_crusts = batch == :pie_crust and not is_packed
 
@@ -71,14 +72,6 @@ fn size_of(batch: Batch, tokens: [Token]) -> Volume? {
 
   whole = if batch == :custard { cup } else { volume_of(300_000, batch.original) }
   ((try amount.volume(batch.original)) * cup + whole / 2) / whole
-}
-
-// The box in "2 pie crusts (1 box)" isn't what's counted.
-fn name_end(tokens: [Token]) -> Size {
-  from = find_mentions(tokens).first()?.last else 0
-  size = tokens[from..].find_where(token => token.text is "," | "(" | "for" | "to" | "or")
-    else return tokens.size
-  from + size
 }
 
 // This is the 2 of "2 (6 oz)", "2 x 200 g" or "2 6-oz", in thousandths.

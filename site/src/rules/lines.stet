@@ -9,13 +9,14 @@ import ./line_amounts {
   find_amount, further_amount, is_more, without_amount, without_bracket, without_number,
 }
 import ./measures { Units, Volume, cup }
-import ./mentions { Mention, find_mentions, is_plain_word, main_mention }
+import ./mentions { Mention, find_mentions, main_mention }
 import ./mixtures { is_allowed }
+import ./name_ends { end_for_correction, end_for_label }
 import ./oils { is_oil, names_other_oil }
 import ./purposes { is_on_the_side, says_brushing, says_serving }
 import ./ready_made { is_ready_made, still_unknown }
-import ./remarks { makes_a_product, named_in_remarks, strange_words }
 import ./tokens { Token, text_at, tokenize }
+import ./unknown_words { unknown_anywhere, unknown_in_name }
 
 pub data Line {
   // The cook's answers about a line are filed under its key.
@@ -35,9 +36,9 @@ pub data Line {
   need: Need?,
   // These are named too, as the milk is in "mashed potato, made with milk".
   others: List<Ingredient>,
-  // These are named after a comma, a bracket or "with", so a correction doesn't speak for them.
-  named_in_remarks: List<Ingredient>,
-  // These words might change what the line is, as "nuggets" does in "chicken nuggets".
+  // These are what the thing comes with, so neither a correction nor a label speaks for them.
+  accompaniments: List<Ingredient>,
+  // These are in its name, so they might change what it is, as "nuggets" does in "chicken nuggets".
   unknown_words: List<Text>,
   // These stand anywhere else, as in "broccoli, in béchamel". All that they bring is a warning.
   unknown_in_remarks: List<Text>,
@@ -61,8 +62,8 @@ pub fn read_line(text: Str, key: Str, is_second_use: Bool = false) -> Line {
   part = only_part(tokens, main)
   name = if found is some(place) { without_amount(words, tokens, place) } else { "{words}" }
   ingredient = part else main.map(named => meant_by(named, tokens, mentions))
-  var unknown = unknown_words(without_bracket(name, is_temperature))
-  var strange = strange_words(words, tokens, mentions)
+  var unknown = unknown_in_name(without_bracket(name, is_temperature))
+  var strange = unknown_anywhere(words, tokens, mentions)
   has_sizes = ingredient is some(thing) and is_ready_made(thing)
   if has_sizes {
     unknown = still_unknown(unknown, tokens)
@@ -80,7 +81,7 @@ pub fn read_line(text: Str, key: Str, is_second_use: Bool = false) -> Line {
     ingredient,
     need: if ingredient is some(thing) { need_of(thing, tokens) } else { none },
     others: others.filter(other => part is none or other.kind != :egg),
-    named_in_remarks: named_in_remarks(tokens, mentions, is_second_use),
+    accompaniments: accompaniments(tokens, mentions, is_second_use),
     unknown_words: unknown,
     unknown_in_remarks: strange.filter(word => not unknown.has(word)),
     is_other_oil: ingredient is some(thing) and is_oil(thing) and names_other_oil(tokenize(name)),
@@ -148,7 +149,7 @@ pub fn Line.stowaways(self, avoided: [Food]) -> List<Ingredient> {
   // The label speaks for both names in "saltine crackers".
   is_kept = @is_kept_by_label(avoided)
   @others.filter(other => {
-    is_own_name = is_kept and other == @ingredient and not @named_in_remarks.has(other)
+    is_own_name = is_kept and other == @ingredient and not @accompaniments.has(other)
     not is_own_name and not is_allowed(other, avoided)
   })
 }
@@ -156,8 +157,7 @@ pub fn Line.stowaways(self, avoided: [Food]) -> List<Ingredient> {
 // A label speaks for a line's name, but not for what the thing comes with.
 pub fn Line.doubtful_words(self, avoided: [Food]) -> List<Text> {
   if not @is_kept_by_label(avoided) { return @unknown_words + @unknown_in_remarks }
-  joint =
-    @unknown_words.find_where(word => word.lower_ascii() == "with") else return @unknown_in_remarks
+  joint = end_for_label(@unknown_words) else return @unknown_in_remarks
   @unknown_words[joint + 1..].list() + @unknown_in_remarks
 }
 
@@ -190,6 +190,11 @@ fn names_on_line(tokens: [Token]) -> List<Mention> {
   if not is_ready_made(thing) { return all }
   rest = all.filter(name => tokens[name.first].text != "shortcrust")
   if main_mention(tokens, rest)?.ingredient == thing { rest } else { all }
+}
+
+fn accompaniments(tokens: [Token], mentions: [Mention], is_second_use: Bool) -> List<Ingredient> {
+  name_end = end_for_correction(tokens, mentions, is_second_use)
+  mentions.filter(name => name.first >= name_end).map(name => name.ingredient)
 }
 
 // "Fresh" adds nothing to most names, but fresh spaghetti has egg in it.
@@ -226,22 +231,4 @@ fn only_part(tokens: [Token], main: Mention?) -> Ingredient? {
   }
 
   none
-}
-
-// What follows a comma or a bracket says how to prepare a thing, so it's no part of the name.
-fn unknown_words(name: Str) -> List<Text> {
-  tokens = tokenize(name)
-  mentions = find_mentions(tokens)
-  var unknown = List<Text>()
-  for at, token in tokens {
-    is_named = mentions.any(mention => mention.first <= at <= mention.last)
-    is_past_name = mentions.any(mention => mention.last < at)
-    if is_past_name and token.text is "," | "(" | "for" | "to" | "at" { break }
-    is_plain = is_plain_word(token) and not makes_a_product(tokens, at, mentions)
-    if token.is_word() and not is_named and not is_plain {
-      unknown.push(name[token.start..token.end])
-    }
-  }
-
-  unknown
 }

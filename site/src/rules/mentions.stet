@@ -154,6 +154,8 @@ fn is_hyphen(tokens: [Token], at: Size) -> Bool {
 
 pub fn is_plain_word(token: Token) -> Bool { plain_stems.has(stem(token.text)) }
 
+pub fn is_telling_word(token: Token) -> Bool { token.is_word() and not is_plain_word(token) }
+
 pub fn is_adjective(token: Token) -> Bool {
   is_joint = token.text is "and" | "&" | "or" | "of" | "plus" | "such" | "as"
   token.text == "-" or (is_plain_word(token) and not is_joint)

@@ -3,7 +3,8 @@
 import ./forms { has_varieties }
 import ./ingredients { Ingredient }
 import ./lines { Line }
-import ./mentions { Mention, find_mentions, is_plain_word, main_mention, spelling }
+import ./mentions { Mention, find_mentions, is_telling_word, main_mention, spelling }
+import ./name_ends { end_for_her_word, end_for_steps }
 import ./tokens { Token, text_at, tokenize }
 
 pub data Naming {
@@ -14,7 +15,7 @@ pub data Naming {
   is_special: Bool,
   // Another word follows the name, as in "cake mix".
   goes_on: Bool,
-  // This is the spelling of the line without its amount or a remark, with a space at each end.
+  // This is the spelling of the words that a step is matched to, with a space at each end.
   words: Text,
   // This is the name's last telling word as she wrote it, as "Bisquick" is of "box Bisquick".
   last_word: Text?,
@@ -22,9 +23,10 @@ pub data Naming {
 
 pub fn naming_of(line: Line) -> Naming {
   all = tokenize(line.name)
-  tokens = all[..remark_start(all)]
+  tokens = all[..end_for_steps(all)]
   words = " {spelling(tokens)} "
-  last_word = last_telling_word(tokens).map(word => "{line.name[word.start..word.end]}")
+  last_word = tokens[..end_for_her_word(tokens)].last_where(is_telling_word)
+    .map(word => "{line.name[word.start..word.end]}")
   main = main_mention(tokens, find_mentions(tokens)) else return Naming {
     read_as: none,
     name: "",
@@ -35,7 +37,7 @@ pub fn naming_of(line: Line) -> Naming {
   }
 
   name = line.name[tokens[main.first].start..tokens[main.last].end].lower_ascii()
-  is_special = tokens[..main.first].any(token => token.is_word() and not is_plain_word(token))
+  is_special = tokens[..main.first].any(is_telling_word)
   Naming {
     read_as: main.ingredient,
     name,
@@ -46,39 +48,18 @@ pub fn naming_of(line: Line) -> Naming {
   }
 }
 
-// What follows a comma or a bracket says how to prepare a thing.
-fn last_telling_word(tokens: [Token]) -> Token? {
-  var last: Token? = none
-  for token in tokens {
-    if last is not none and token.text is "," | "(" { break }
-    if token.is_word() and not is_plain_word(token) { last = token }
-  }
-
-  last
-}
-
 // "Plus extra cheese" is more of her cheddar, but "plus extra feta" isn't, though the table has the
 // two as one ingredient. A first use that isn't known has only lent the second its name.
 pub fn is_more_of(second: Line, first: Line) -> Bool {
   ingredient = first.ingredient else return true
   (all, naming) = (tokenize(second.name), naming_of(first))
-  tokens = all[..remark_start(all)]
+  tokens = all[..end_for_steps(all)]
   has_loose_label = ingredient == :cheese or not has_varieties(ingredient)
   second.ingredient == ingredient and find_mentions(tokens).all(name => {
     words = tokens[name.first..=name.last]
     naming.has(words)
       or (has_loose_label and spelling(words) == spelling(tokenize(ingredient.label)))
   })
-}
-
-// A remark is about something else, as in "margarine, for the cake tin". It follows the name, so
-// "cup-for-cup flour" has none, but the name may be unknown, as in "Stork, for the cake tin".
-fn remark_start(tokens: [Token]) -> Size {
-  first_known = find_mentions(tokens).first()?.first else 0
-  from = if tokens[..first_known].any(token => token.text == "the") { 0 } else { first_known }
-  size = tokens[from..].find_where(token => token.text is "for" | "to" | "with" | "without" | "no")
-    else return tokens.size
-  from + size
 }
 
 // The position of a word that may be more of the name, as "chunks" is in "chocolate chunks".

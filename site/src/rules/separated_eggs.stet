@@ -28,7 +28,7 @@ pub fn yolks_and_whites(line: Line) -> List<Line> {
 pub spec fn is_part_of(part: Line, eggs: Line, ingredient: Ingredient) -> Bool {
   (eggs.ingredient, part.ingredient) == (some(:egg), some(ingredient))
     and (part.amount, part.further_amount) == (eggs.amount, eggs.further_amount)
-    and (part.others, part.named_in_remarks) == (eggs.others, eggs.named_in_remarks)
+    and (part.others, part.accompaniments) == (eggs.others, eggs.accompaniments)
     and part.unknown_words == eggs.unknown_words.filter(word => not is_separated(word))
     and part.unknown_in_remarks == eggs.unknown_in_remarks
     and part.is_corrected == eggs.is_corrected

@@ -5,6 +5,7 @@ import ./amounts { past, read_amount }
 import ./ingredients { Ingredient }
 import ./lines { Line, read_line }
 import ./mentions { Mention, find_mentions, is_adjective, main_mention }
+import ./name_ends { end_for_second_use }
 import ./tokens { Token, text_at, tokenize }
 
 pub fn uses_in(line: Str) -> List<Text> {
@@ -12,14 +13,14 @@ pub fn uses_in(line: Str) -> List<Text> {
   if not tokens.any(token => is_plus(token.text)) { return [line] }
   (first, others) = cut_at(line, tokens, second_uses(tokens, find_mentions(tokens)))
   if others.is_empty() { return [line] }
-  name = short_name(read_line(first, "")) else return [line]
+  name = name_to_lend(read_line(first, "")) else return [line]
   [first] + others.map(words => with_name(words, name))
 }
 
 // Writes out a second use that has been cut from the line `first` already.
 pub fn as_use_of(words: Str, first: Line) -> Text {
   is_unnamed = read_opening(tokenize(words)) is some(opening) and opening.named is none
-  if is_unnamed and short_name(first) is some(name) { with_name(words, name) } else { words }
+  if is_unnamed and name_to_lend(first) is some(name) { with_name(words, name) } else { words }
 }
 
 // These words may follow the "plus" of a second use.
@@ -124,14 +125,10 @@ fn read_opening(tokens: [Token]) -> Opening? {
   }
 }
 
-// A line's name without how it's prepared or what it's for. It's none if the line has no name.
-fn short_name(line: Line) -> Text? {
+// What a second use is written out with. It's none if the line has no name.
+fn name_to_lend(line: Line) -> Text? {
   tokens = tokenize(line.name)
-  from = main_mention(tokens, find_mentions(tokens))?.last else 0
-  size = tokens[from..].find_where(
-    token => token.text is "," | ";" | "(" | "[" | "for" | "to" or is_plus(token.text)
-  )
-  end = if size is some(found) { from + found } else { tokens.size }
+  end = end_for_second_use(tokens)
   words = tokens[past(tokens[..end], 0, more_words)..end]
   line.name[(try words.first()).start..(try words.last()).end]
 }

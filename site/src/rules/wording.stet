@@ -70,8 +70,8 @@ pub fn warning(line: Line, avoided: [Food]) -> Text? {
     and line.unknown_in_remarks.is_empty()
   spec names_nothing_avoided = (every other in line.others {
     is_allowed(other, avoided)
-      or (by_label and other == line.ingredient and not line.named_in_remarks.has(other))
-  }) and every food in line.named_in_remarks { not line.is_corrected or is_allowed(food, avoided) }
+      or (by_label and other == line.ingredient and not line.accompaniments.has(other))
+  }) and every food in line.accompaniments { not line.is_corrected or is_allowed(food, avoided) }
 
   claim line.needs_replacing(avoided) or (result is none) == (is_known and names_nothing_avoided)
 
@@ -88,13 +88,13 @@ pub fn warning(line: Line, avoided: [Food]) -> Text? {
 
   unknown = line.doubtful_words(avoided)
   doubt = "The table doesn't know “{unknown.join(" ")}”, so check its label."
-  remarked = if line.is_corrected and line.ingredient != :checked {
-    line.named_in_remarks
+  uncorrected = if line.is_corrected and line.ingredient != :checked {
+    line.accompaniments
   } else {
     []
   }
 
-  stowaways = line.stowaways(avoided) + remarked.filter(food => not is_allowed(food, avoided))
+  stowaways = line.stowaways(avoided) + uncorrected.filter(food => not is_allowed(food, avoided))
   if not stowaways.is_empty() {
     named = "This line also names {labels(stowaways)}. Leave that out, or give it a line of its own to have it replaced."
     return if unknown.is_empty() { named } else { "{named} {doubt}" }
@@ -111,10 +111,10 @@ pub fn warning(line: Line, avoided: [Food]) -> Text? {
   if unknown.is_empty() { none } else { doubt }
 }
 
-// Whatever she says that a line is, it's replaced or has a warning if a remark names an avoided
+// Whatever she says that a line is, it's replaced or has a warning if it comes with an avoided
 // food.
-pub proof fn corrections_hide_no_remark(line: Line, meant: Ingredient, avoided: [Food]) {
-  require any food in line.named_in_remarks { not is_allowed(food, avoided) }
+pub proof fn corrections_hide_no_accompaniment(line: Line, meant: Ingredient, avoided: [Food]) {
+  require any food in line.accompaniments { not is_allowed(food, avoided) }
 
   spec corrected = line.corrected_to(meant)
   claim corrected.needs_replacing(avoided) or warning(corrected, avoided) is not none
