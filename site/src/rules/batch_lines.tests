@@ -1,4 +1,4 @@
-import ./lines { read_line }
+import ./line_reader { read_line }
 
 test "a line's words decide which batch it can be" {
   (line, batch): (Str, Batch?) = each(

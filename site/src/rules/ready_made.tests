@@ -1,4 +1,4 @@
-import ./lines { read_line }
+import ./line_reader { read_line }
 
 fn unknown(text: Str) -> List<Text> {
   line = read_line(text, "")

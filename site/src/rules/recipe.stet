@@ -3,7 +3,8 @@
 import ./amounts { read_amount }
 import ./ingredients { Ingredient, Kind }
 import ./labels { Label }
-import ./lines { Line, read_line }
+import ./line_reader { read_line }
+import ./lines { Line }
 import ./measures { Units }
 import ./mentions { find_mentions }
 import ./naming { is_more_of }

@@ -2,7 +2,7 @@
 
 import text_search
 import ./ingredients { Ingredient }
-import ./lines { read_line }
+import ./line_reader { read_line }
 import ./mentions { names_of, stem, whole_names }
 import ./tokens { tokenize }
 

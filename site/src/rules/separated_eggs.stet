@@ -5,7 +5,8 @@ import ./amounts { past }
 import ./foods { Food }
 import ./ingredients { Ingredient }
 import ./line_amounts { is_measure, without_bracket }
-import ./lines { Line, read_line }
+import ./line_reader { read_line }
+import ./lines { Line }
 import ./mentions { find_mentions, main_mention }
 import ./mixtures { contains }
 import ./tokens { text_at, tokenize }

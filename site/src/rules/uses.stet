@@ -3,7 +3,8 @@
 
 import ./amounts { past, read_amount }
 import ./ingredients { Ingredient }
-import ./lines { Line, read_line }
+import ./line_reader { read_line }
+import ./lines { Line }
 import ./mentions { Mention, find_mentions, is_adjective, main_mention }
 import ./name_ends { end_for_second_use }
 import ./tokens { Token, text_at, tokenize }

@@ -1,5 +1,5 @@
 import ./balance { Item }
-import ./lines { read_line }
+import ./line_reader { read_line }
 import ./mentions { names_of }
 import ./recipe { read_recipe }
 import ./tokens { tokenize }
