@@ -3,6 +3,7 @@
 import icons { Icon }
 import widgets/combobox
 import widgets/dialog
+import ../rules/avoided_lines { needs_replacing }
 import ../rules/ingredients { Ingredient }
 import ../rules/kitchen { Card }
 import ../rules/lines { Line }
@@ -32,7 +33,7 @@ pub view Reading(card: Card) {
 }
 
 view ReadLine(line: Line, on.correct) {
-  live is_avoided = line.needs_replacing(saved.avoided)
+  live is_avoided = needs_replacing(line, saved.avoided)
 
   <li class.avoided={@is_avoided}>
     <div class="line">

@@ -1,6 +1,7 @@
 // The first half of the interview: how each part is cooked, and how each avoided thing goes in.
 
 import json { Json }
+import ./avoided_lines { needs_replacing }
 import ./foods { Food }
 import ./ingredients { Kind }
 import ./lines { Line }
@@ -92,14 +93,14 @@ pub fn next_question(recipe: Recipe, avoided: [Food], answers: Answers) -> Quest
   // The questions stop just when every avoided line has the answers that its jobs depend on.
   claim (result is none) == every part in recipe.parts {
     every line in part.lines {
-      not line.needs_replacing(avoided) or answers.settle(line, part)
+      not needs_replacing(line, avoided) or answers.settle(line, part)
     }
   }
 
   for part in recipe.parts {
     for line in part.lines {
       ingredient = line.ingredient else continue
-      if not line.needs_replacing(avoided) { continue }
+      if not needs_replacing(line, avoided) { continue }
       dish = answers.dish(part) else return :dish(part.heading)
       if answers.handling(line, dish) is none {
         return :handling(line, choices_for(line, ingredient.kind, dish))

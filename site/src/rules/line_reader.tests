@@ -1,3 +1,4 @@
+import ./avoided_lines { needs_replacing, stowaways }
 import ./mentions { names_of }
 
 fn line(text: Str) -> Line { read_line(text, "") }
@@ -30,8 +31,8 @@ test "where names run together, the last says what the line is" {
 
 test "an avoided food that's named in passing is noticed" {
   mash = line("2 cups mashed potato (made with milk)")
-  expect not mash.needs_replacing([:dairy]) and mash.stowaways([:dairy]) == [:milk]
-  expect line("2 tbsp peanut oil").stowaways([:peanuts]) == [:peanuts]
+  expect not needs_replacing(mash, [:dairy]) and stowaways(mash, [:dairy]) == [:milk]
+  expect stowaways(line("2 tbsp peanut oil"), [:peanuts]) == [:peanuts]
 }
 
 test "a line isn't understood just because one of its words is" {

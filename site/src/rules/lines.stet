@@ -2,13 +2,10 @@
 
 import ./amounts { Amount }
 import ./batch_lines { Need, need_of }
-import ./foods { Food }
 import ./ingredients { Ingredient }
 import ./labels { Label }
 import ./line_amounts { without_number }
 import ./measures { Units, Volume, cup }
-import ./mixtures { is_allowed }
-import ./name_ends { end_for_label }
 import ./ready_made { is_ready_made }
 import ./tokens { tokenize }
 
@@ -77,43 +74,6 @@ pub fn Line.units_for(self, stand_in: Ingredient, usual: Units) -> Units {
 
 pub fn Line.is_ready_made(self) -> Bool {
   @ingredient is some(ingredient) and is_ready_made(ingredient)
-}
-
-// This is what the table says, whatever the label does.
-pub fn Line.is_avoided(self, avoided: [Food]) -> Bool {
-  @ingredient is some(ingredient) and not is_allowed(ingredient, avoided)
-}
-
-// She has said yes about its label, to a question that named every food that she now avoids.
-pub spec fn Line.has_yes_for(self, avoided: [Food]) -> Bool {
-  @label is some(:yes(named)) and every food in avoided { named.has(food) }
-}
-
-pub fn Line.is_kept_by_label(self, avoided: [Food]) -> Bool {
-  claim result == (@is_ready_made() and @is_avoided(avoided) and @has_yes_for(avoided))
-
-  @is_ready_made() and @is_avoided(avoided) and @label is some(label) and label.rules_out(avoided)
-}
-
-pub fn Line.needs_replacing(self, avoided: [Food]) -> Bool {
-  @is_avoided(avoided) and not @is_kept_by_label(avoided)
-}
-
-// The avoided things that a line names in passing, unless she has corrected it.
-pub fn Line.stowaways(self, avoided: [Food]) -> List<Ingredient> {
-  // The label speaks for both names in "saltine crackers".
-  is_kept = @is_kept_by_label(avoided)
-  @others.filter(other => {
-    is_own_name = is_kept and other == @ingredient and not @accompaniments.has(other)
-    not is_own_name and not is_allowed(other, avoided)
-  })
-}
-
-// A label speaks for a line's name, but not for what the thing comes with.
-pub fn Line.doubtful_words(self, avoided: [Food]) -> List<Text> {
-  if not @is_kept_by_label(avoided) { return @unknown_words + @unknown_in_remarks }
-  joint = end_for_label(@unknown_words) else return @unknown_in_remarks
-  @unknown_words[joint + 1..].list() + @unknown_in_remarks
 }
 
 pub fn Line.is_understood(self) -> Bool { @ingredient is not none and @unknown_words.is_empty() }

@@ -1,3 +1,4 @@
+import ./avoided_lines { needs_replacing }
 import ./cooking { Dish }
 import ./foods { Food }
 import ./helpers { holding, rewritten }
@@ -292,8 +293,10 @@ test "a food with an amount is a line, whatever introduces it, and a food with n
       "For the top ", "For the top, ", "For the top - ", "For the top: ", "For the top (",
     ] {
       list = "2 cups flour\n{opening}{amount} {food}{rest}"
-      expect (list, read_recipe(list).lines().get(1)?.needs_replacing([:egg, :dairy]))
-        == (list, some(true))
+      expect (
+        list,
+        read_recipe(list).lines().get(1).map(line => needs_replacing(line, [:egg, :dairy])),
+      ) == (list, some(true))
     }
   }
 

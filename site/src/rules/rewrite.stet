@@ -1,6 +1,7 @@
 // Rewrites a recipe: replaces each avoided line, and then balances the fat and the liquid. Last of
 // all it takes sugar off, if her plant milk is sweetened.
 
+import ./avoided_lines { is_kept_by_label, needs_replacing, stowaways }
 import ./balance { Adjustment, Item, Quantity, Standing, Substance, find_adjustment, total }
 import ./catalog { swaps_for }
 import ./cooking { Answers, Dish }
@@ -79,7 +80,7 @@ spec fn belongs(item: Item, part: Part, cupboard: Cupboard) -> Bool {
   is_her_own = item.line is some(at)
     and at < part.lines.size
     and part.lines[at].ingredient == item.ingredient
-    and (is_allowed_here or part.lines[at].is_kept_by_label(cupboard.avoided))
+    and (is_allowed_here or is_kept_by_label(part.lines[at], cupboard.avoided))
   is_her_own or (is_allowed_here and cupboard.can_use(item.ingredient))
 }
 
@@ -89,8 +90,8 @@ pub spec fn RewrittenPart.accounts_for_jobs(self, answers: Answers, avoided: [Fo
   if @replacements.size != @part.lines.size { return false }
   every at, line in @part.lines {
     match @replacements[at] {
-      none => not line.needs_replacing(avoided)
-      some(done) => line.needs_replacing(avoided)
+      none => not needs_replacing(line, avoided)
+      some(done) => needs_replacing(line, avoided)
         and done.task == (task_of(line, @part, answers) else unknown_task())
         and done.plan.accounts_for(done.task.jobs)
     }
@@ -389,13 +390,13 @@ fn replacement_for(line: Line, part: Part, answers: Answers, cupboard: Cupboard)
     done.plan.is_best_of(swaps_for(done.task), done.task.jobs, cupboard)
   }
 
-  if not line.needs_replacing(cupboard.avoided) { return none }
+  if not needs_replacing(line, cupboard.avoided) { return none }
   task = task_of(line, part, answers) else unknown_task()
   Replacement { plan: choose(task.jobs, swaps_for(task), cupboard), task }
 }
 
 spec fn is_usable(replacement: Replacement?, line: Line, cupboard: Cupboard) -> Bool {
-  done = replacement else return not line.needs_replacing(cupboard.avoided)
+  done = replacement else return not needs_replacing(line, cupboard.avoided)
   line.ingredient is not none and done.plan.swaps.all(swap => cupboard.can_make(swap))
 }
 
@@ -495,5 +496,5 @@ fn standing_of(line: Line, dish: Dish?, avoided: [Food]) -> Standing {
   }
 
   is_sure = line.is_understood() and line.further_amount is none and not line.is_other_oil
-  if is_sure and line.stowaways(avoided).is_empty() { :adjustable } else { :fixed }
+  if is_sure and stowaways(line, avoided).is_empty() { :adjustable } else { :fixed }
 }

@@ -1,5 +1,6 @@
 // Puts a rewritten ingredient list into words.
 
+import ./avoided_lines { has_yes_for, is_kept_by_label }
 import ./balance { Item }
 import ./cooking { Answers }
 import ./cupboard { Cupboard }
@@ -99,7 +100,7 @@ spec fn is_row_of(row: Row, done: RewrittenPart, at: Int, avoided: [Food]) -> Bo
   (line, items) = (done.part.lines[at], on_line(done.items, at))
   has_warning = row.warning == warning(line, avoided)
   has_note = row.label_note == label_note(line, avoided)
-    and (row.label_note is not none) == line.is_kept_by_label(avoided)
+    and (row.label_note is not none) == is_kept_by_label(line, avoided)
   has_warning and has_note and match done.replacements[at] {
     some(replacement) => shows_swaps(row, line, replacement, items)
     none => shows_her_own(row, line, items)
@@ -167,7 +168,7 @@ spec fn is_harmless(row: Row, line: Line?, cupboard: Cupboard) -> Bool {
     ingredient = own.ingredient else return true
     return is_allowed(ingredient, cupboard.avoided)
       or (is_ready_made(ingredient)
-        and own.has_yes_for(cupboard.avoided)
+        and has_yes_for(own, cupboard.avoided)
         and row.label_note is not none)
   }
 

@@ -2,6 +2,7 @@
 // "3 eggs, separated" becomes "3 egg yolks" and "3 egg whites".
 
 import ./amounts { past }
+import ./avoided_lines { needs_replacing }
 import ./foods { Food }
 import ./ingredients { Ingredient }
 import ./line_amounts { is_measure, without_bracket }
@@ -47,7 +48,7 @@ pub proof fn separating_loses_no_warning(
   claim warning(part, avoided) is not none
 
   prove every food: Food { contains(ingredient, food) == contains(:egg, food) }
-  prove part.needs_replacing(avoided) == eggs.needs_replacing(avoided)
+  prove needs_replacing(part, avoided) == needs_replacing(eggs, avoided)
   prove part.unknown_words.size == eggs.unknown_words.size
 }
 

@@ -1,6 +1,7 @@
 // Finds the lines of the ingredient list that a name in the method stands for.
 
 import ./amounts { Amount }
+import ./avoided_lines { is_kept_by_label }
 import ./balance { Item }
 import ./batch_lines { is_other_kind, is_said }
 import ./foods { Food }
@@ -36,7 +37,7 @@ pub fn sources_of(parts: [RewrittenPart], avoided: [Food]) -> List<Source> {
     any done in parts {
       any at, line in done.part.lines {
         line == source.line
-          and if line.is_kept_by_label(avoided) {
+          and if is_kept_by_label(line, avoided) {
             source.listed == :checked
           } else {
             line.ingredient == source.listed
@@ -53,7 +54,7 @@ pub fn sources_of(parts: [RewrittenPart], avoided: [Food]) -> List<Source> {
       ingredient = line.ingredient else continue
       sources.push(Source {
         line,
-        listed: if line.is_kept_by_label(avoided) { :checked } else { ingredient },
+        listed: if is_kept_by_label(line, avoided) { :checked } else { ingredient },
         own_words: words_before_name(line),
         naming: naming_of(line),
         plan: done.replacements[at]?.plan,

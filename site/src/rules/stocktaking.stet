@@ -4,8 +4,9 @@
 // in it that's in doubt. So it never asks about anything that it wouldn't use. The labels of
 // ready-made things come before all of that, since a line that's kept needs nothing.
 
-import ./cooking { Answers }
+import ./avoided_lines { is_avoided, needs_replacing }
 import ./catalog { swaps_for }
+import ./cooking { Answers }
 import ./cupboard { Cupboard }
 import ./foods { Food }
 import ./ingredients { Ingredient }
@@ -84,7 +85,7 @@ fn is_staple(ingredient: Ingredient) -> Bool {
 pub fn labeled_lines(recipe: Recipe, avoided: [Food]) -> List<Line> {
   recipe.lines().filter(
     line => line.is_ready_made()
-      and line.is_avoided(avoided)
+      and is_avoided(line, avoided)
       and line.label_key == line.correction_key
   )
 }
@@ -92,11 +93,11 @@ pub fn labeled_lines(recipe: Recipe, avoided: [Food]) -> List<Line> {
 pub fn next_label(recipe: Recipe, avoided: [Food]) -> Line? {
   // She's asked about just the lines that must be replaced and have no answer that stands.
   claim if result is some(line) {
-    line.is_ready_made() and line.needs_replacing(avoided) and line.label != some(:no)
+    line.is_ready_made() and needs_replacing(line, avoided) and line.label != some(:no)
   } else {
     every line in recipe.lines() {
       is_asked = line.is_ready_made() and line.label_key == line.correction_key
-      if is_asked and line.needs_replacing(avoided) { line.label == some(:no) }
+      if is_asked and needs_replacing(line, avoided) { line.label == some(:no) }
     }
   }
 

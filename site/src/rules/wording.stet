@@ -1,5 +1,6 @@
 // Sentences about lines and ingredients, which several screens share.
 
+import ./avoided_lines { doubtful_words, is_kept_by_label, needs_replacing, stowaways }
 import ./balance { Adjustment }
 import ./foods { Food }
 import ./ingredients { Ingredient }
@@ -33,9 +34,9 @@ pub fn diet_words(avoided: [Food]) -> Text {
 pub fn none_of(foods: [Food]) -> Text { "no {avoided_words(foods, last_joint: "or")}" }
 
 pub fn label_note(line: Line, avoided: [Food]) -> Text? {
-  claim (result is not none) == line.is_kept_by_label(avoided)
+  claim (result is not none) == is_kept_by_label(line, avoided)
 
-  if not line.is_kept_by_label(avoided) { return none }
+  if not is_kept_by_label(line, avoided) { return none }
   "Use the one whose label shows {none_of(avoided)}."
 }
 
@@ -60,7 +61,7 @@ pub fn adjustment_words(change: Adjustment, units: Units) -> Text {
 pub fn warning(line: Line, avoided: [Food]) -> Text? {
   // A line that's kept goes without a warning just when all of it is known to be allowed.
   // A label that she has read speaks for the words of its name, and for that name said twice.
-  spec by_label = line.is_kept_by_label(avoided)
+  spec by_label = is_kept_by_label(line, avoided)
   spec goes_on = any at in 0..line.unknown_words.size - 1 {
     line.unknown_words[at].lower_ascii() == "with"
   }
@@ -73,20 +74,20 @@ pub fn warning(line: Line, avoided: [Food]) -> Text? {
       or (by_label and other == line.ingredient and not line.accompaniments.has(other))
   }) and every food in line.accompaniments { not line.is_corrected or is_allowed(food, avoided) }
 
-  claim line.needs_replacing(avoided) or (result is none) == (is_known and names_nothing_avoided)
+  claim needs_replacing(line, avoided) or (result is none) == (is_known and names_nothing_avoided)
 
   // One that's replaced goes without just when nothing else goes with it, known or not.
   spec names_one_kind = every other in line.others { other.kind == line.ingredient?.kind }
-  claim if line.needs_replacing(avoided) {
+  claim if needs_replacing(line, avoided) {
     (result is none)
       == (line.unknown_words.is_empty() and names_one_kind and line.further_amount is none)
   }
 
-  if line.needs_replacing(avoided) and line.ingredient is some(ingredient) {
+  if needs_replacing(line, avoided) and line.ingredient is some(ingredient) {
     return warning_if_replaced(line, ingredient)
   }
 
-  unknown = line.doubtful_words(avoided)
+  unknown = doubtful_words(line, avoided)
   doubt = "The table doesn't know “{unknown.join(" ")}”, so check its label."
   uncorrected = if line.is_corrected and line.ingredient != :checked {
     line.accompaniments
@@ -94,9 +95,9 @@ pub fn warning(line: Line, avoided: [Food]) -> Text? {
     []
   }
 
-  stowaways = line.stowaways(avoided) + uncorrected.filter(food => not is_allowed(food, avoided))
-  if not stowaways.is_empty() {
-    named = "This line also names {labels(stowaways)}. Leave that out, or give it a line of its own to have it replaced."
+  in_passing = stowaways(line, avoided) + uncorrected.filter(food => not is_allowed(food, avoided))
+  if not in_passing.is_empty() {
+    named = "This line also names {labels(in_passing)}. Leave that out, or give it a line of its own to have it replaced."
     return if unknown.is_empty() { named } else { "{named} {doubt}" }
   }
 
@@ -117,7 +118,7 @@ pub proof fn corrections_hide_no_accompaniment(line: Line, meant: Ingredient, av
   require any food in line.accompaniments { not is_allowed(food, avoided) }
 
   spec corrected = line.corrected_to(meant)
-  claim corrected.needs_replacing(avoided) or warning(corrected, avoided) is not none
+  claim needs_replacing(corrected, avoided) or warning(corrected, avoided) is not none
 }
 
 // Replacing "butter or margarine" deals with both, but replacing "butter and sugar" loses the

@@ -4,6 +4,7 @@ import icons { Icon }
 import ../parts/job_chips { JobChips }
 import ../parts/layout { Layout }
 import ../parts/steps { Steps, address }
+import ../rules/avoided_lines { needs_replacing }
 import ../rules/cooking { Dish, Handling, next_question }
 import ../rules/kitchen { Card }
 import ../rules/lines { Line }
@@ -20,7 +21,7 @@ view HowCooked(id: Int) at "/recipes/{id}/cooking" in Layout {
 view Interview(card: Card) {
   live recipe = card.recipe()
   live affected =
-    @recipe.parts.filter(part => part.lines.any(line => line.needs_replacing(saved.avoided)))
+    @recipe.parts.filter(part => part.lines.any(line => needs_replacing(line, saved.avoided)))
   live question = next_question(@recipe, saved.avoided, card.answers)
 
   <div class="spread">
@@ -118,7 +119,7 @@ view Findings(card: Card, part: Part) {
       }
     </div>
   }
-  for line in part.lines if line.needs_replacing(saved.avoided) key line.key {
+  for line in part.lines if needs_replacing(line, saved.avoided) key line.key {
     <div class="finding">
       <strong>{line.text}</strong>
       if task_of(line, part, card.answers) is some(found) {

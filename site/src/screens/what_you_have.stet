@@ -5,6 +5,7 @@ import ../parts/coverage { Coverage }
 import ../parts/jar { Jar }
 import ../parts/layout { Layout }
 import ../parts/steps { Steps, address }
+import ../rules/avoided_lines { is_kept_by_label, needs_replacing }
 import ../rules/cupboard { Cupboard }
 import ../rules/ingredients { Ingredient }
 import ../rules/kitchen { Card }
@@ -91,7 +92,7 @@ view Interview(card: Card) {
         }
       />
     </div>
-    if @recipe.lines().any(line => line.needs_replacing(saved.avoided)) {
+    if @recipe.lines().any(line => needs_replacing(line, saved.avoided)) {
       <section class="sheet-of-paper">
         <h2>"Jobs to fill"</h2>
         <Coverage parts={@rewritten} is_final={@is_final}/>
@@ -166,7 +167,7 @@ view Labels(id: Int, lines: [Line]) {
       <p class="muted">"Brands differ, so these answers are only for this recipe."</p>
       <ul class="bare">
         for line in @answered key line.key {
-          has_it = line.is_kept_by_label(saved.avoided)
+          has_it = is_kept_by_label(line, saved.avoided)
           other = if has_it { "no" } else { "yes" }
           <li class="label-answer">
             <p>
