@@ -1,3 +1,4 @@
+import ./corrections { corrected_to }
 import ./line_reader { read_line }
 
 test "a line's words decide which batch it can be" {
@@ -23,12 +24,12 @@ test "a line's words decide which batch it can be" {
 }
 
 test "a correction decides what a line is, and its words still decide the batch" {
-  expect read_line("600 g shortcrust", "").corrected_to(:pastry).need
+  expect corrected_to(read_line("600 g shortcrust", ""), :pastry).need
     == Need { batch: :pie_crust, size: 2 * cup }
-  expect read_line("2 cans Campbell's", "").corrected_to(:cream_soup).need
+  expect corrected_to(read_line("2 cans Campbell's", ""), :cream_soup).need
     == Need { batch: :cream_soup, size: 2 * cup }
-  expect read_line("300 g Jus-Rol", "").corrected_to(:pastry).need is none
-  expect read_line("1 pie crust", "").corrected_to(:rich_baking).need is none
+  expect corrected_to(read_line("300 g Jus-Rol", ""), :pastry).need is none
+  expect corrected_to(read_line("1 pie crust", ""), :rich_baking).need is none
 }
 
 // In hundredths of a batch.

@@ -1,13 +1,11 @@
 // What the page knows of one line of an ingredient list. line_reader.stet reads it from her words.
 
 import ./amounts { Amount }
-import ./batch_lines { Need, need_of }
+import ./batch_lines { Need }
 import ./ingredients { Ingredient }
 import ./labels { Label }
-import ./line_amounts { without_number }
 import ./measures { Units, Volume, cup }
 import ./ready_made { is_ready_made }
-import ./tokens { tokenize }
 
 pub data Line {
   // The cook's answers about a line are filed under its key.
@@ -77,23 +75,3 @@ pub fn Line.is_ready_made(self) -> Bool {
 }
 
 pub fn Line.is_understood(self) -> Bool { @ingredient is not none and @unknown_words.is_empty() }
-
-// The cook knows better than the vocabulary what a line is.
-pub fn Line.corrected_to(self, ingredient: Ingredient) -> Line {
-  // A crash here would hide the line's warning along with the rest of the page.
-  claim never panics
-  claim terminates
-
-  // Powdered sugar is sugar too, so saying that doesn't change its weight.
-  is_powdered = ingredient == :sugar and @ingredient == :powdered_sugar
-  Line {
-    ..self,
-    ingredient: if is_powdered { :powdered_sugar } else { ingredient },
-    need: need_of(ingredient, tokenize(without_number(@text))),
-    others: [],
-    unknown_words: [],
-    unknown_in_remarks: [],
-    is_other_oil: false,
-    is_corrected: true,
-  }
-}

@@ -1,18 +1,16 @@
 // Reads a whole ingredient list, which may be in parts such as a cake and its frosting.
 
 import ./amounts { read_amount }
+import ./clauses { Clause, Keys, read_clauses }
+import ./corrections { as_she_has_said }
 import ./ingredients { Ingredient, Kind }
 import ./labels { Label }
-import ./line_reader { read_line }
 import ./lines { Line }
 import ./measures { Units }
 import ./mentions { find_mentions }
-import ./naming { is_more_of }
 import ./numbers { read_fraction }
 import ./purposes { says_brushing }
-import ./separated_eggs { yolks_and_whites }
-import ./tokens { Token, text_at, tokenize }
-import ./uses { as_use_of, is_plus, opens_use, second_uses, uses_in }
+import ./tokens { Token, tokenize }
 
 // Each part is cooked in its own way and balanced by itself. The first may have no heading.
 pub data Part { heading: Text, lines: List<Line> }
@@ -25,106 +23,15 @@ pub fn read_recipe(
   corrections: Map<Text, Ingredient> = Map(),
   labels: Map<Text, Label> = Map(),
 ) -> Recipe {
-  var parts: List<Part> = [Part { heading: "", lines: [] }]
-  var times_seen = Map<Text, Int>()
-  for written in text.lines() {
-    (heading, rest) = cut_heading(without_bullet(written))
-    if heading is some(words) { parts.push(Part { heading: words, lines: [] }) }
-    edit part = parts[parts.size - 1]
-
-    // A second use of a food is whatever she has said the first is, unless it's corrected itself.
-    var correction: Ingredient? = none
-    var first_use: Line? = none
-    for (piece, joint) in split_line(rest) {
-      key = next_key("{part.heading}/{piece}", edit times_seen)
-
-      // "2 tbsp for brushing the pastry" has been cut off already, since it names a food.
-      first = if is_plus(joint) { part.lines.last() } else { none }
-      words = if first is some(line) { as_use_of(piece, line) } else { "{piece}" }
-      if words == piece { correction = none }
-      if not (is_plus(joint) and opens_use(piece)) { first_use = none }
-      correction = corrections.get(key) else correction
-      uses = read_uses(words, key, words != piece, part.heading, edit times_seen)
-      for use in uses {
-        // What she says of her margarine doesn't go for "plus extra butter for the pan".
-        if correction is not none and not is_more_of(use, uses[0]) { correction = none }
-        is_really = corrections.get(use.correction_key) else correction
-        var line = if is_really is some(ingredient) { use.corrected_to(ingredient) } else { use }
-
-        // The water in "1 egg beaten with 1 tbsp water" goes wherever the egg does.
-        if joint == "with" { line.is_on_the_side = true }
-
-        // The milk has been cut off from its purpose in "For brushing: milk", and in "milk with
-        // 1 tsp sugar, for brushing".
-        if heading is some(label) and says_brushing(tokenize(label)) { line.is_for_brushing = true }
-        is_mixed_with = joint == "with" and use.correction_key == key
-        if is_mixed_with and line.is_for_brushing and edit part.lines.last() is some(before) {
-          before.is_for_brushing = true
-        }
-
-        line.label_key = label_key(line, first_use)
-        line.label = labels.get(line.label_key)
-        if first_use is none { first_use = line }
-        part.lines.push(line)
-      }
-    }
+  written = read_parts(text)
+  units = usual_units(written)
+  var parts = List<Part>()
+  for part in take written {
+    WrittenPart { heading, clauses } = take part
+    parts.push(Part { heading, lines: as_she_has_said(clauses, corrections, labels) })
   }
 
-  parts.retain(part => not part.lines.is_empty())
-  units = usual_units(parts)
-
-  // This comes last, so that a second use is of the whole eggs.
-  for edit part in parts {
-    part.lines = part.lines.flat_map(line => separated(line, corrections))
-  }
-
-  Recipe { units, parts }
-}
-
-// The yolks and the whites are each corrected by themselves.
-fn separated(line: Line, corrections: Map<Text, Ingredient>) -> List<Line> {
-  parts = yolks_and_whites(line)
-  if parts.size == 1 { return parts }
-  parts.map(part => if corrections.get(part.correction_key) is some(meant) {
-    part.corrected_to(meant)
-  } else {
-    part
-  })
-}
-
-// More of the same thing comes out of the same packet.
-fn label_key(line: Line, first_use: Line?) -> Text {
-  if first_use is some(first) and first.is_ready_made() and is_more_of(line, first) {
-    return first.label_key
-  }
-
-  line.correction_key
-}
-
-// A key doesn't depend on a line's position, so answers survive edits to other lines.
-fn next_key(place: Str, edit times_seen: Map<Text, Int>) -> Text {
-  times_seen.get_or_insert(place, 0) += 1
-  "{place}/{times_seen[place]}"
-}
-
-// Each use has a key of its own, since an answer about the whole line could be about any of them.
-fn read_uses(
-  words: Str,
-  key: Str,
-  is_second_use: Bool,
-  heading: Str,
-  edit times_seen: Map<Text, Int>,
-) -> List<Line> {
-  uses = uses_in(words)
-  if uses.size == 1 { return [read_line(words, key, is_second_use: is_second_use)] }
-  var lines = List<Line>()
-  for at, use in uses {
-    own_key = next_key("{heading}/{use}/use", edit times_seen)
-    lines.push(read_line(use, own_key, is_second_use: is_second_use or at > 0))
-  }
-
-  lines[0].correction_key = key
-  lines
+  Recipe { parts, units }
 }
 
 pub fn Recipe.lines(self) -> List<Line> { @parts.flat_map(part => part.lines) }
@@ -135,8 +42,36 @@ pub fn Part.has(self, ingredient: Ingredient) -> Bool {
 
 pub fn Part.has_kind(self, kind: Kind) -> Bool { @lines.any(line => line.ingredient?.kind == kind) }
 
-fn usual_units(parts: [Part]) -> Units {
-  units = parts.flat_map(part => part.lines.filter_map(line => line.amount?.units))
+// A part as her words alone give it, before anything that she has said of them.
+data WrittenPart { heading: Text, clauses: List<Clause> }
+
+fn read_parts(text: Str) -> List<WrittenPart> {
+  var parts: List<WrittenPart> = [WrittenPart { heading: "", clauses: [] }], keys = Keys()
+  for written in text.lines() {
+    (heading, rest) = cut_heading(without_bullet(written))
+    if heading is some(words) { parts.push(WrittenPart { heading: words, clauses: [] }) }
+    edit part = parts[parts.size - 1]
+    var clauses = read_clauses(rest, part.heading, edit keys)
+    if heading is some(words) { take_purpose_from(words, edit clauses) }
+    part.clauses.append(clauses)
+  }
+
+  parts.retain(part => not part.clauses.is_empty())
+  parts
+}
+
+// The milk has been cut off from its purpose in "For brushing: milk".
+fn take_purpose_from(heading: Str, edit clauses: [Clause]) {
+  if clauses.is_empty() or not says_brushing(tokenize(heading)) { return }
+  for edit clause in clauses {
+    for edit use in clause.uses { use.is_for_brushing = true }
+  }
+}
+
+fn usual_units(parts: [WrittenPart]) -> Units {
+  units = parts.flat_map(
+    part => part.clauses.flat_map(clause => clause.uses.filter_map(use => use.amount?.units))
+  )
   if units.count(each_one => each_one == :metric) * 2 > units.size { :metric } else { :cups }
 }
 
@@ -177,36 +112,4 @@ fn lists_food(line: Str, tokens: [Token]) -> Bool {
   }
 
   false
-}
-
-// "2 eggs plus 1 yolk" is two lines, but "1 cup buttermilk, or 1 cup milk plus 1 tbsp vinegar" is
-// one.
-// Each piece comes with the word before it, such as "with".
-fn split_line(line: Str) -> List<(Str, Text)> {
-  if line.is_blank() { return [] }
-  tokens = tokenize(line)
-  mentions = find_mentions(tokens)
-  pluses = second_uses(tokens, mentions)
-  var pieces = List<(Str, Text)>(), first = 0
-  for at, token in tokens {
-    if token.text is "(" | "or" { break }
-    if token.text is not "and" | "plus" | "with" | "+" | "&" | "," | ";" { continue }
-    if read_amount(tokens, at + 1) is none { continue }
-    is_after_name = mentions.any(mention => first <= mention.first < at)
-    is_after_use =
-      pluses.any(plus => plus + 1 == first) and (read_amount(tokens, first)?.end else first) <= at
-    if not (is_after_name or is_after_use) { continue }
-
-    // In "Butter, 100 g, plus more for the cake tin", the 100 g isn't of cake.
-    end = pluses.first_where(plus => token.text == "," and plus > at) else tokens.size
-    if not mentions.any(mention => at < mention.first < end) { continue }
-
-    piece = line[tokens[first].start..token.start].trim().trim_suffix(",")
-    pieces.push((piece, text_at(tokens, first - 1)))
-    first = at + 1
-  }
-
-  last = tokens.get(first) else return pieces
-  pieces.push((line[last.start..], text_at(tokens, first - 1)))
-  pieces
 }

@@ -18,10 +18,11 @@ pub fn uses_in(line: Str) -> List<Text> {
   [first] + others.map(words => with_name(words, name))
 }
 
-// Writes out a second use that has been cut from the line `first` already.
-pub fn as_use_of(words: Str, first: Line) -> Text {
-  is_unnamed = read_opening(tokenize(words)) is some(opening) and opening.named is none
-  if is_unnamed and name_to_lend(first) is some(name) { with_name(words, name) } else { words }
+// Writes out a second use that has been cut from the line `first` already. It's none if the use has
+// a name of its own, or the line has none to lend.
+pub fn as_use_of(words: Str, first: Line) -> Text? {
+  opening = try read_opening(tokenize(words))
+  if opening.named is none { with_name(words, try name_to_lend(first)) } else { none }
 }
 
 // These words may follow the "plus" of a second use.

@@ -2,6 +2,7 @@
 
 import ./avoided_lines { doubtful_words, is_kept_by_label, needs_replacing, stowaways }
 import ./balance { Adjustment }
+import ./corrections { corrected_to }
 import ./foods { Food }
 import ./ingredients { Ingredient }
 import ./lines { Line }
@@ -117,7 +118,7 @@ pub fn warning(line: Line, avoided: [Food]) -> Text? {
 pub proof fn corrections_hide_no_accompaniment(line: Line, meant: Ingredient, avoided: [Food]) {
   require any food in line.accompaniments { not is_allowed(food, avoided) }
 
-  spec corrected = line.corrected_to(meant)
+  spec corrected = corrected_to(line, meant)
   claim needs_replacing(corrected, avoided) or warning(corrected, avoided) is not none
 }
 
