@@ -23,6 +23,13 @@ table forms_of(named: Ingredient) -> List<Ingredient> {
   _                     => []
 }
 
+// This is looser than a form, and takes in whatever does the same work.
+pub fn is_like(listed: Ingredient, named: Ingredient) -> Bool {
+  (named == :cheese and listed.kind is :hard_cheese | :soft_cheese)
+    or (named == :oil and listed == :coconut_oil)
+    or (listed.kind == named.kind and named.kind != :other)
+}
+
 // A step may shorten these to one word, as in "stir in the milk".
 pub table fuller_names(named: Ingredient) -> List<Ingredient> {
   :milk  => [:evaporated_milk, :condensed_milk, :buttermilk]

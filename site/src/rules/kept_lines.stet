@@ -1,41 +1,14 @@
 // Finds the kept lines that a step means by an avoided food's name, as "the milk" may mean her
-// almond milk, or the milk whose label she has checked. With no line of its own, it may be short
-// for her buttermilk.
+// almond milk, or the milk whose label she has checked.
 
-import ./forms { fuller_names, has_varieties, is_dish, is_form_of }
+import ./forms { has_varieties, is_dish, is_form_of, is_like }
 import ./mentions { Mention, is_plain_word, longest_at, names_a_tool, spelling }
 import ./naming { Naming, word_after }
-import ./sources { Source, is_like }
+import ./sources { Source }
 import ./tokens { Token, tokenize }
 
-// There are none if one of the lines that are meant isn't kept.
-pub fn kept_lines_meant(tokens: [Token], name: Mention, sources: [Source]) -> List<Source> {
-  claim every source in result { source.plan is none and sources.has(source) }
-
-  fuller = fuller_lines(tokens, name, sources)
-  if fuller.is_empty() { return own_kept_lines(tokens, name, sources) }
-  if fuller.all(source => source.plan is none) { fuller } else { [] }
-}
-
-// The lines, kept or not, that a plain "milk" or "cream" is short for. There are none if it has a
-// line of its own.
-pub fn fuller_lines(tokens: [Token], name: Mention, sources: [Source]) -> List<Source> {
-  claim every source in result { sources.has(source) }
-
-  if name.first != name.last { return [] }
-  fuller = sources.filter(
-    source => fuller_names(name.ingredient)
-      .any(full => source.listed == full or source.naming.read_as == full)
-  )
-  if fuller.is_empty() { return [] }
-  has_own = sources.any(
-    source => source.plan is not none and is_like(source.listed, name.ingredient)
-  ) or not own_kept_lines(tokens, name, sources).is_empty()
-  if has_own { [] } else { fuller }
-}
-
 // These are the lines that fit the name best. There are none if one of those isn't kept.
-fn own_kept_lines(tokens: [Token], name: Mention, sources: [Source]) -> List<Source> {
+pub fn own_kept_lines(tokens: [Token], name: Mention, sources: [Source]) -> List<Source> {
   claim every source in result { source.plan is none and sources.has(source) }
 
   possible = sources.filter(source => could_mean(tokens, name, source))

@@ -3,20 +3,18 @@
 import ./batches { Batch }
 import ./edits { Edit, Piece, edited }
 import ./foods { Food }
-import ./forms { is_dish }
-import ./kept_lines { fuller_lines, kept_lines_meant, last_own_word, with_own_words }
+import ./kept_lines { last_own_word, with_own_words }
+import ./meanings { meaning_of }
 import ./measures { Measure }
-import ./mentions {
-  Mention, find_mentions, is_in_tools_name, is_plain_word, names_a_tool, spelling, whole_names,
-}
-import ./mixtures { contains, is_allowed }
+import ./mentions { Mention, spelling, whole_names }
+import ./mixtures { contains }
 import ./recipe { without_bullet }
 import ./rewrite { RewrittenPart }
 import ./safe_steps { is_made_safe, is_new_name, is_spelled, keeps, needs_no_edit, suits }
-import ./sources { Source, sources_meant, sources_named, sources_of, sources_renaming }
+import ./sources { Source, sources_of }
 import ./step_amounts { StepAmount, amount_for }
 import ./tokens { Token, are_in_order, starts_sentence, text_at, tokenize }
-import ./verbs { as_verb, opens_sentence }
+import ./verbs { opens_sentence }
 import ./wording { avoided_words }
 
 // Every method ends with this, since an unknown word in a step gets no warning of its own.
@@ -94,46 +92,24 @@ fn edit_for(
 
   (start, end) = (tokens[name.first].start, tokens[name.last].end)
   words = step[start..end]
-  is_avoided = not is_allowed(name.ingredient, avoided)
-  if is_avoided and as_verb(step, tokens, name) is some(verb) {
-    return Edit { start, end, pieces: [:reworded(cased_like(words, verb))] }
-  }
-
-  if is_in_tools_name(tokens, name) { return none }
-
-  fuller = fuller_lines(tokens, name, sources)
-  is_short = not fuller.is_empty()
-  kept = if is_avoided { kept_lines_meant(tokens, name, sources) } else { [] }
-  if not kept.is_empty() {
-    return edit_for_kept(step, tokens, unread, name, kept, is_short)
-  }
-
-  meant = if is_short { copy fuller } else { sources_meant(tokens, name, is_avoided, sources) }
-  is_changed = meant.any(source => source.is_changed())
-  new_name = if is_avoided and is_changed {
-    new_name_for(words, if is_short { fuller } else { sources_renaming(tokens, name, sources) })
-  } else {
-    none
-  }
-
-  if is_avoided and new_name is none {
-    is_listed = sources_named(name.ingredient, sources)
-      .any(source => source.plan is not none and source.answers_to(tokens, name))
-    if is_listed or not is_dish(name.ingredient) {
-      return Edit { start, end, pieces: [:forbidden(words)] }
+  match meaning_of(step, tokens, name, sources, avoided) {
+    :as_written => none
+    :verb(verb) => Edit { start, end, pieces: [:reworded(cased_like(words, verb))] }
+    :changed(lines) => edit_for_changed(step, tokens, unread, name, none, lines)
+    :kept(lines, is_short) => edit_for_kept(step, tokens, unread, name, lines, is_short)
+    :replaced(lines, renaming) => {
+      new_name = new_name_for(words, renaming)
+      is_batch = Batch.all.any(batch => new_name == batch.label)
+      whole = if is_batch { with_kind(tokens, unread, name) } else { name }
+      edit_for_changed(step, tokens, unread, whole, new_name, lines)
     }
-
-    if not is_served_with(step, tokens, name) { return none }
-
+    :left_out => Edit { start, end, pieces: [:forbidden(words)] }
     // It isn't struck out, since it may be another part of this recipe.
-    foods = avoided_words(avoided.filter(food => contains(name.ingredient, food)))
-    return marked(start, end, :plain(words), "(check for {foods})")
+    :served_with => {
+      foods = avoided_words(avoided.filter(food => contains(name.ingredient, food)))
+      marked(start, end, :plain(words), "(check for {foods})")
+    }
   }
-
-  if not is_changed { return none }
-  is_batch = Batch.all.any(batch => new_name == batch.label)
-  whole = if is_batch { with_kind(tokens, unread, name) } else { name }
-  edit_for_changed(step, tokens, unread, whole, new_name, is_avoided, meant)
 }
 
 // A batch's name takes the place of all of "homemade custard".
@@ -147,14 +123,13 @@ fn with_kind(tokens: [Token], unread: Size, name: Mention) -> Mention {
 
 const kind_words: List<Text> = ["puff", "filo", "condensed", "homemade"]
 
-// The name is that of lines that were replaced or adjusted.
+// The name is that of lines that were replaced or adjusted. It has a new one if she avoids it.
 fn edit_for_changed(
   step: Str,
   tokens: [Token],
   unread: Size,
   name: Mention,
   new_name: Text?,
-  is_avoided: Bool,
   meant: [Source],
 ) -> Edit {
   proved require are_in_order(tokens) and name.first <= name.last < tokens.size
@@ -172,7 +147,7 @@ fn edit_for_changed(
 
   // A line's new amount is no use beside the name of what was replaced.
   if meant is [source]
-      and is_avoided == (source.plan is not none)
+      and (new_name is not none) == (source.plan is not none)
       and source.share(given.amount, name.ingredient) is some(measure) {
     return with_new_amount(step, given, measure, start, end, named)
   }
@@ -187,8 +162,7 @@ fn edit_for_changed(
   Edit { start, end: given.phrase_end, pieces: [named, :plain(aside)] }
 }
 
-// The step has an avoided food's name, but it means one of these kept lines. If the name is only
-// short for theirs, it isn't what she has checked.
+// The step has an avoided food's name, but it means one of these kept lines.
 fn edit_for_kept(
   step: Str,
   tokens: [Token],
@@ -258,40 +232,13 @@ fn with_old_amount(step: Str, given: StepAmount, start: Size, end: Size, named: 
   Edit { start, end: given.phrase_end, pieces: [named, bracket, :plain(" "), :reworded(mark)] }
 }
 
-// "With custard" and "serve on toast" bring in something else, but "with the custard", "frosting on
-// cake" and "with a cookie cutter" don't.
-fn is_served_with(step: Str, tokens: [Token], name: Mention) -> Bool {
-  if names_a_tool(tokens, name) { return false }
-  var first = name.first
-  while not starts_sentence(step, tokens, first) { first -= 1 }
-  before = tokens[first..name.first]
-  joint = before.find_last_where(token => token.text is "with" | "on" | "over") else return false
-  if before[joint].text != "with" and not before.any(token => token.text == "serve") {
-    return false
-  }
+// Lines with different replacements, or with one that's left out, have no one name.
+fn new_name_for(words: Str, renaming: [Source]) -> Text {
+  claim is_new_name(result, renaming)
 
-  // Other things may be listed first, as in "with fruit or warm custard".
-  between = before[joint + 1..]
-  others = find_mentions(between)
-  for at, token in between {
-    is_named = others.any(other => other.first <= at <= other.last)
-    is_listing = token.text is "," | "-" or (is_plain_word(token) and token.text != "the")
-    if not (is_named or is_listing) { return false }
-  }
-
-  true
-}
-
-// This is none if nothing replaces any of these lines.
-fn new_name_for(words: Str, sources: [Source]) -> Text? {
-  claim if result is some(new) { is_new_name(new, sources) }
-  claim result is not none or not sources.any(source => source.has_swap())
-
-  plans = sources.filter_map(source => source.plan)
-  names = Set.of(plans.filter_map(plan => plan.swaps.first()?.name))
-  if names.is_empty() { return none }
-  if names.size > 1 or plans.any(plan => plan.swaps.is_empty()) { return "{words} replacement" }
-  plans[0].swaps[0].name
+  names = renaming.filter(source => source.plan is not none).map(source => source.new_name())
+  if names.first() is some(some(name)) and names.all(other => other == name) { return name }
+  "{words} replacement"
 }
 
 // Gives a replacement no amount, and says what it stands for.

@@ -2,7 +2,8 @@ import ./cooking { Dish }
 import ./helpers { answers_for, holding, rewritten }
 import ./ingredients { Ingredient }
 import ./measures { nearest }
-import ./mentions { names_of }
+import ./mentions { find_mentions, names_of }
+import ./mixtures { is_allowed }
 import ./recipe { read_recipe }
 import ./rewrite { rewrite }
 import ./rows { rows }

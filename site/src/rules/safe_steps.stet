@@ -3,7 +3,8 @@
 import ./cooking { Answers }
 import ./edits { Edit, Piece, is_edited }
 import ./foods { Food }
-import ./kept_lines { fuller_lines, kept_lines_meant }
+import ./kept_lines { own_kept_lines }
+import ./meanings { fuller_lines }
 import ./mentions { Mention, find_mentions, is_in_tools_name, takes_in, whole_names }
 import ./mixtures { is_allowed }
 import ./rewrite { RewrittenPart }
@@ -36,8 +37,18 @@ pub spec fn needs_no_edit(
   )
   may_be_the_dish = named is :rich_baking | :bread | :pastry | :custard
     and not is_replaced
-    and kept_lines_meant(tokens, name, sources).is_empty()
+    and kept_lines_matched(tokens, name, sources).is_empty()
   may_be_the_dish or is_in_tools_name(tokens, name) or is_allowed(named, avoided)
+}
+
+// These are the lines that the name is short for, or else its own. There are none unless all are
+// kept.
+spec fn kept_lines_matched(tokens: [Token], name: Mention, sources: [Source]) -> [Source] {
+  claim every source in result { source.plan is none and sources.has(source) }
+
+  fuller = fuller_lines(tokens, name, sources)
+  if fuller.is_empty() { return own_kept_lines(tokens, name, sources) }
+  if fuller.all(source => source.plan is none) { fuller } else { [] }
 }
 
 // An avoided food is renamed or struck out, unless it's matched to lines that the list keeps. It's
@@ -51,7 +62,7 @@ pub spec fn suits(
 ) -> Bool {
   if not (name.first <= name.last < tokens.size) { return false }
   (start, end) = (tokens[name.first].start, tokens[name.last].end)
-  kept = kept_lines_meant(tokens, name, sources)
+  kept = kept_lines_matched(tokens, name, sources)
   fuller = fuller_lines(tokens, name, sources)
   if kept.is_empty() {
     has_swap = fuller.any(source => source.has_swap())

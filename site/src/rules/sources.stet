@@ -1,9 +1,8 @@
-// Finds the lines of the ingredient list that a name in the method stands for.
+// The lines of the ingredient list as the method sees them, each with what became of it.
 
 import ./amounts { Amount }
 import ./avoided_lines { is_kept_by_label }
 import ./balance { Item }
-import ./batch_lines { is_other_kind, is_said }
 import ./foods { Food }
 import ./ingredients { Ingredient }
 import ./lines { Line }
@@ -11,7 +10,7 @@ import ./measures { Measure, Units, Volume }
 import ./mentions { Mention, find_mentions, stem }
 import ./mixtures { is_allowed }
 import ./naming { Naming, naming_of }
-import ./oils { flavors_of, is_oil }
+import ./oils { is_oil }
 import ./plans { Plan }
 import ./rewrite { RewrittenPart }
 import ./tokens { Token, tokenize }
@@ -76,71 +75,6 @@ fn words_before_name(line: Line) -> List<Text> {
   tokens[..name.first].map(token => token.text).filter(word => word is not "," | "and" | "or")
 }
 
-// A method is loose with names, and says "the eggs" for yolks or "the cheese" for parmesan.
-pub fn sources_named(named: Ingredient, sources: [Source]) -> List<Source> {
-  exact = sources.filter(source => source.listed == named)
-  if exact.is_empty() { sources.filter(source => is_like(source.listed, named)) } else { exact }
-}
-
-// The lines whose replacement a name takes. The table has a pie crust and puff pastry as one, but
-// only the crust is made.
-pub fn sources_renaming(tokens: [Token], name: Mention, sources: [Source]) -> List<Source> {
-  claim every source in result { sources.has(source) }
-
-  named = sources_named(name.ingredient, sources)
-  batch = named.first_where(source => source.is_made())?.line.need?.batch else return named
-  phrase = tokens[max(name.first - 1, 0)..=name.last]
-  if is_said(batch, phrase) { return named.filter(source => source.is_made()) }
-  other = phrase.first_where(token => is_other_kind(token.text)) else return named
-  named.filter(source => not source.is_made() or source.naming.has([other]))
-}
-
-pub fn is_like(listed: Ingredient, named: Ingredient) -> Bool {
-  (named == :cheese and listed.kind is :hard_cheese | :soft_cheese)
-    or (named == :oil and listed == :coconut_oil)
-    or (listed.kind == named.kind and named.kind != :other)
-}
-
-// The lines that an amount could be drawn from.
-pub fn sources_meant(
-  tokens: [Token],
-  name: Mention,
-  is_avoided: Bool,
-  sources: [Source],
-) -> List<Source> {
-  (named, word) = (name.ingredient, tokens[name.first].text)
-
-  // "Orange oil" is never one of the cooking oils, unless she has said that hers is.
-  if is_oil(named) and not is_avoided {
-    oils = sources.filter(source => is_oil(source.listed))
-    flavors =
-      flavors_of(tokens, name, unknown_words: oils.flat_map(source => source.line.unknown_words))
-    if not flavors.is_empty() {
-      return oils.filter(
-        source => source.line.is_corrected and flavors.all(one => source.naming.has([one]))
-      )
-    }
-  }
-
-  // Any cheese could be "the cheese", but "the cheddar" isn't the mozzarella.
-  if word is "cheese" | "oil" {
-    return sources.filter(source => is_like(source.listed, named))
-  }
-
-  // And any sugar could be "the sugar", but "the icing sugar" is only that.
-  if named == :sugar { return sources.filter(source => source.listed.is_sugar()) }
-
-  found = sources_named(named, sources)
-  if named == :cheese {
-    by_variety = found.filter(source => tokenize(source.line.name).any(one => one.text == word))
-    return if by_variety.is_empty() { found } else { by_variety }
-  }
-
-  // "The milk" may be oat milk, but "the water" isn't the stock.
-  if is_avoided or word is "milk" | "butter" { return found }
-  found.filter(source => source.listed == named)
-}
-
 // What a step calls the line if it's kept.
 pub fn Source.name(self) -> Text {
   if @line.is_corrected or @naming.read_as != @listed { @listed.label } else { @naming.name }
@@ -165,6 +99,13 @@ pub fn Source.answers_to(self, tokens: [Token], name: Mention) -> Bool {
 
 // It was replaced, and not left out.
 pub spec fn Source.has_swap(self) -> Bool { @plan is some(plan) and not plan.swaps.is_empty() }
+
+// What a step calls its replacement. It's none if the line is kept or left out.
+pub fn Source.new_name(self) -> Text? {
+  claim (result is not none) == @has_swap()
+
+  @plan?.swaps.first()?.name
+}
 
 // It was replaced by a batch.
 pub fn Source.is_made(self) -> Bool { @plan?.swaps.first()?.is_batch == true }
