@@ -5,7 +5,8 @@ import ../rules/cooking { Answers, Dish, Handling }
 import ../rules/cupboard { Cupboard }
 import ../rules/foods { Food }
 import ../rules/recipe { read_recipe }
-import ../rules/rewrite { RewrittenPart, rewrite }
+import ../rules/rewrite { rewrite }
+import ../rules/rewritten { RewrittenPart }
 import ../rules/rows { rows }
 import ../saved
 import ./jar { Jar }

@@ -5,7 +5,7 @@ import ./cupboard { Cupboard }
 import ./foods { Food }
 import ./ingredients { Ingredient }
 import ./jobs { Job }
-import ./rewrite { RewrittenPart, Tally }
+import ./rewritten { RewrittenPart, Tally }
 import ./stocktaking { would_restore }
 import ./sugar { Sweetness }
 import ./wording { labels, listed, none_of }

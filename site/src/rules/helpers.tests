@@ -3,7 +3,8 @@ import ./cupboard { Cupboard }
 import ./foods { Food }
 import ./ingredients { Ingredient }
 import ./recipe { Recipe, read_recipe }
-import ./rewrite { RewrittenPart, rewrite }
+import ./rewrite { rewrite }
+import ./rewritten { RewrittenPart }
 
 // Says that every part is one dish, that cheese melts, and that eggs and milk are stirred in.
 pub fn answers_for(recipe: Recipe, dish: Dish, butter: Handling = :melted) -> Answers {

@@ -1,10 +1,10 @@
 import ./helpers { answers_for, holding }
-import ./ingredients { Ingredient }
 import ./mentions { names_of }
 import ./method { rewrite_method, step_words }
 import ./mixtures { is_allowed }
 import ./recipe { read_recipe }
-import ./rewrite { RewrittenPart, rewrite }
+import ./rewrite { rewrite }
+import ./rewritten { RewrittenPart }
 import ./rows { rows }
 import ./stocktaking { cupboard_for }
 

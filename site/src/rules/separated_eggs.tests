@@ -1,10 +1,8 @@
 import ./cooking { Dish, Handling }
-import ./foods { Food }
 import ./helpers { answers_for, holding }
-import ./ingredients { Ingredient }
 import ./recipe { read_recipe }
-import ./rewrite { RewrittenPart, rewrite }
-import ./wording { warning }
+import ./rewrite { rewrite }
+import ./rewritten { RewrittenPart }
 
 table Count | words: Str       | eggs: Int {
   one       | "1 egg"          | 1

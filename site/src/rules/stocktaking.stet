@@ -16,7 +16,8 @@ import ./mixtures { is_allowed }
 import ./naming { naming_of }
 import ./plans { choose, no_plan_loses_fewer }
 import ./recipe { Recipe }
-import ./rewrite { RewrittenPart, has_every_portion, rewrite }
+import ./rewrite { rewrite }
+import ./rewritten { RewrittenPart, has_every_portion }
 import ./tokens { tokenize }
 import ./vocabulary { look_alikes }
 

@@ -1,10 +1,10 @@
 import ./cooking { Dish }
 import ./helpers { answers_for, holding }
 import ./ingredients { Ingredient }
-import ./measures { nearest }
 import ./method { rewrite_method, step_words }
 import ./recipe { read_recipe }
-import ./rewrite { RewrittenPart, rewrite }
+import ./rewrite { rewrite }
+import ./rewritten { RewrittenPart }
 import ./rows { Entry, rows }
 import ./stocktaking { cupboard_for }
 
