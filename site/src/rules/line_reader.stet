@@ -1,13 +1,13 @@
 // Reads one line of an ingredient list.
 
-import ./amounts { is_temperature, past, read_amount }
+import ./amounts { is_temperature, read_amount }
 import ./batch_lines { need_of }
 import ./ingredients { Ingredient }
 import ./line_amounts {
   find_amount, further_amount, is_more, without_amount, without_bracket, without_number,
 }
 import ./lines { Line }
-import ./mentions { Mention, find_mentions, main_mention }
+import ./mentions { Mention, find_mentions, is_powdered_after, main_mention }
 import ./name_ends { end_for_correction }
 import ./oils { is_oil, names_other_oil }
 import ./purposes { is_on_the_side, says_brushing, says_serving }
@@ -74,13 +74,6 @@ fn meant_by(main: Mention, tokens: [Token], mentions: [Mention]) -> Ingredient {
   fresh = tokens.find_where(token => token.text == "fresh") else return main.ingredient
   is_said_of_it = fresh < main.first or mentions.all(other => other.first < fresh)
   if main.ingredient == :pasta and is_said_of_it { :egg_pasta } else { main.ingredient }
-}
-
-// As in "sugar, powdered" and "sugar (confectioner's)", but not "sugar, powdered ginger".
-fn is_powdered_after(tokens: [Token], name: Mention) -> Bool {
-  at = past(tokens, name.last + 1, [",", "(", "["])
-  text_at(tokens, at) is "powdered" | "confectioner" | "confectioners"
-    and tokens.get(at + 1)?.is_word() != true
 }
 
 // "3 eggs, yolks only" are three yolks, but "2 eggs (plus 1, yolk only)" aren't two.

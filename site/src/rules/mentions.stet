@@ -90,14 +90,12 @@ pub fn longest_at(tokens: [Token], first: Size) -> Mention? {
   claim if result is some(mention) { mention.first <= mention.last < tokens.size }
 
   if not tokens[first].is_word() { return none }
-
-  // "Hazelnuts spread on a tray" are still nuts.
-  if tokens[first].text == "hazelnuts" { return Mention { ingredient: :nuts, first, last: first } }
   if powdered_sugar_end(tokens, first) is some(last) {
     return Mention { ingredient: :powdered_sugar, first, last }
   }
 
-  for last in reverse first..min(first + longest_name, tokens.size) {
+  reach = if vocabulary.lone_words.has(tokens[first].text) { 1 } else { longest_name }
+  for last in reverse first..min(first + reach, tokens.size) {
     if not tokens[last].is_word() { continue }
     if by_name.get(spelling(tokens[first..last + 1])) is some(ingredient) {
       return Mention { ingredient, first, last }
@@ -107,14 +105,18 @@ pub fn longest_at(tokens: [Token], first: Size) -> Mention? {
   none
 }
 
-const powder_words: List<Text> = ["powdered", "icing", "confectioner", "confectioners"]
-const before_sugar: List<Text> = powder_words + ["white", "'", "’", "s", "-", "/", "(", ")"]
-
-// There are too many ways to list, such as "confectioner's sugar" and "icing (powdered) sugar".
+// As in "confectioner's sugar".
 fn powdered_sugar_end(tokens: [Token], first: Size) -> Size? {
-  if not powder_words.has(tokens[first].text) { return none }
-  last = past(tokens, first + 1, before_sugar)
+  if not vocabulary.powder_before_sugar.has(tokens[first].text) { return none }
+  last = past(tokens, first + 1, vocabulary.between_powder_and_sugar)
   if (try tokens.get(last)).text == "sugar" { last } else { none }
+}
+
+// As in "sugar, powdered" and "sugar (confectioner's)", but not "sugar, powdered ginger". Only a
+// line is read this way, and not a step.
+pub fn is_powdered_after(tokens: [Token], name: Mention) -> Bool {
+  at = past(tokens, name.last + 1, [",", "(", "["])
+  vocabulary.powder_after_sugar.has(text_at(tokens, at)) and tokens.get(at + 1)?.is_word() != true
 }
 
 const tools: List<Text> = [

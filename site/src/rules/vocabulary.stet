@@ -1,5 +1,6 @@
 // What recipes call each ingredient. Capitals, accents, hyphens and plurals don't matter, and the
-// longest name wins, which keeps "peanut butter" and "cream of tartar" out of the dairy.
+// longest name wins, which keeps "peanut butter" and "cream of tartar" out of the dairy. The
+// exceptions follow the table.
 
 import ./ingredients { Ingredient }
 
@@ -128,6 +129,18 @@ pub table other_names(ingredient: Ingredient) -> Str {
   :ketchup             => "catsup"
   _                    => ""
 }
+
+// These begin no longer name, so "hazelnuts spread on a tray" are nuts, and not hazelnut spread.
+pub const lone_words: List<Text> = ["hazelnuts"]
+
+// Powdered sugar has more names than its row could list, such as "icing (powdered) sugar". So
+// "sugar" is powdered if one of these words comes after it or before it.
+pub const powder_after_sugar: List<Text> = ["powdered", "confectioner", "confectioners"]
+pub const powder_before_sugar: List<Text> = powder_after_sugar + ["icing"]
+
+// These may come between such a word and the "sugar" that follows it.
+pub const between_powder_and_sugar: List<Text> =
+  powder_before_sugar + ["white", "'", "’", "s", "-", "/", "(", ")"]
 
 // These are filed under a staple, but having one isn't having that staple.
 pub const look_alikes: List<Text> = [
