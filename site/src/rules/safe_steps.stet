@@ -37,18 +37,8 @@ pub spec fn needs_no_edit(
   )
   may_be_the_dish = named is :rich_baking | :bread | :pastry | :custard
     and not is_replaced
-    and kept_lines_matched(tokens, name, sources).is_empty()
+    and own_kept_lines(tokens, name, sources).is_empty()
   may_be_the_dish or is_in_tools_name(tokens, name) or is_allowed(named, avoided)
-}
-
-// These are the lines that the name is short for, or else its own. There are none unless all are
-// kept.
-spec fn kept_lines_matched(tokens: [Token], name: Mention, sources: [Source]) -> [Source] {
-  claim every source in result { source.plan is none and sources.has(source) }
-
-  fuller = fuller_lines(tokens, name, sources)
-  if fuller.is_empty() { return own_kept_lines(tokens, name, sources) }
-  if fuller.all(source => source.plan is none) { fuller } else { [] }
 }
 
 // An avoided food is renamed or struck out, unless it's matched to lines that the list keeps. It's
@@ -62,15 +52,20 @@ pub spec fn suits(
 ) -> Bool {
   if not (name.first <= name.last < tokens.size) { return false }
   (start, end) = (tokens[name.first].start, tokens[name.last].end)
-  kept = kept_lines_matched(tokens, name, sources)
   fuller = fuller_lines(tokens, name, sources)
-  if kept.is_empty() {
-    has_swap = fuller.any(source => source.has_swap())
-    deals_with(change, step, start, end, sources)
-      and not (has_swap and change.pieces is [:forbidden(_)])
-  } else {
-    keeps(change, step, start, end, kept, not fuller.is_empty())
+  if fuller.is_empty() {
+    kept = own_kept_lines(tokens, name, sources)
+    if kept.is_empty() { return deals_with(change, step, start, end, sources) }
+    return keeps(change, step, start, end, kept, false)
   }
+
+  if fuller.all(source => source.plan is none) {
+    return keeps(change, step, start, end, fuller, true)
+  }
+
+  has_swap = fuller.any(source => source.has_swap())
+  deals_with(change, step, start, end, sources)
+    and not (has_swap and change.pieces is [:forbidden(_)])
 }
 
 // Nothing is struck out, and no swap is named. The words take a kept line's name, or stay with a
