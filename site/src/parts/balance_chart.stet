@@ -1,7 +1,7 @@
 // Bars that compare a part's liquid and fat before the swaps, after them, and after balancing.
 
 import ../rules/measures { Units }
-import ../rules/rewritten { RewrittenPart }
+import ../rules/rewritten_parts { RewrittenPart }
 import ../rules/wording { adjustment_words }
 
 pub view BalanceChart(done: RewrittenPart, units: Units) {

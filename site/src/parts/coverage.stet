@@ -3,7 +3,7 @@
 import icons { Icon }
 import ../rules/jobs { Job }
 import ../rules/plans { Plan }
-import ../rules/rewritten { RewrittenPart }
+import ../rules/rewritten_parts { RewrittenPart }
 import ./job_chips { JobIcon }
 
 // While there are questions left, a job that nothing does yet is open, and not lost.

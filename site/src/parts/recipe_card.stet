@@ -3,7 +3,7 @@
 import ../rules/edits { Piece }
 import ../rules/kitchen { Card }
 import ../rules/method { note_on_steps, rewrite_method }
-import ../rules/rewritten { RewrittenPart }
+import ../rules/rewritten_parts { RewrittenPart }
 import ../rules/rows { Row, preparations, rows }
 import ../rules/wording { diet_words }
 import ../saved

@@ -6,7 +6,7 @@ import ../rules/cupboard { Cupboard }
 import ../rules/foods { Food }
 import ../rules/recipe { read_recipe }
 import ../rules/rewrite { rewrite }
-import ../rules/rewritten { RewrittenPart }
+import ../rules/rewritten_parts { RewrittenPart }
 import ../rules/rows { rows }
 import ../saved
 import ./jar { Jar }

@@ -5,7 +5,7 @@ import ./cupboard { Cupboard }
 import ./foods { Food }
 import ./ingredients { Ingredient }
 import ./jobs { Job }
-import ./rewritten { RewrittenPart, Tally }
+import ./rewritten_parts { RewrittenPart, Tally }
 import ./stocktaking { would_restore }
 import ./sugar { Sweetness }
 import ./wording { labels, listed, none_of }

@@ -4,7 +4,7 @@ import ./foods { Food }
 import ./ingredients { Ingredient }
 import ./recipe { Recipe, read_recipe }
 import ./rewrite { rewrite }
-import ./rewritten { RewrittenPart }
+import ./rewritten_parts { RewrittenPart }
 
 // Says that every part is one dish, that cheese melts, and that eggs and milk are stirred in.
 pub fn answers_for(recipe: Recipe, dish: Dish, butter: Handling = :melted) -> Answers {

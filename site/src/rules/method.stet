@@ -9,7 +9,7 @@ import ./measures { Measure }
 import ./mentions { Mention, spelling, whole_names }
 import ./mixtures { contains }
 import ./recipe { without_bullet }
-import ./rewritten { RewrittenPart }
+import ./rewritten_parts { RewrittenPart }
 import ./safe_steps { is_made_safe, is_new_name, is_spelled, keeps, needs_no_edit, suits }
 import ./sources { Source, sources_of }
 import ./step_amounts { StepAmount, amount_for }

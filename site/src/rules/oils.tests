@@ -4,7 +4,7 @@ import ./method { rewrite_method, step_words }
 import ./mixtures { is_allowed }
 import ./recipe { read_recipe }
 import ./rewrite { rewrite }
-import ./rewritten { RewrittenPart }
+import ./rewritten_parts { RewrittenPart }
 import ./rows { rows }
 import ./stocktaking { cupboard_for }
 

@@ -5,7 +5,7 @@ import ./differences { Loss, differences, losses }
 import ./foods { Food }
 import ./kitchen { Card }
 import ./method { note_on_steps, rewrite_method, step_words }
-import ./rewritten { RewrittenPart }
+import ./rewritten_parts { RewrittenPart }
 import ./rows { Row, preparations, rows }
 import ./wording { diet_words }
 

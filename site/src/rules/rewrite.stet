@@ -1,5 +1,6 @@
 // Rewrites a recipe: replaces each avoided line, and then balances the fat and the liquid. Last of
-// all it takes sugar off, if her plant milk is sweetened. rewritten.stet spells out the claims.
+// all it takes sugar off, if her plant milk is sweetened. rewritten_parts.stet spells out the
+// claims.
 
 import ./avoided_lines { needs_replacing, stowaways }
 import ./balance { Adjustment, Item, Quantity, Standing, Substance, find_adjustment, total }
@@ -12,7 +13,7 @@ import ./measures { Units, cup, nearest }
 import ./mixtures { allowed_if_its_parts_are }
 import ./plans { choose }
 import ./recipe { Part, Recipe }
-import ./rewritten {
+import ./rewritten_parts {
   Replacement, RewrittenPart, Tally, are_portions, balancing_keeps_lines, belongs, is_balanced_from,
   is_usable, on_line, stand_for,
 }

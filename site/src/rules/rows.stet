@@ -11,7 +11,7 @@ import ./lines { Line }
 import ./measures { Units }
 import ./mixtures { is_allowed }
 import ./ready_made { is_ready_made }
-import ./rewritten { Replacement, RewrittenPart, on_line }
+import ./rewritten_parts { Replacement, RewrittenPart, on_line }
 import ./wording { label_note, warning }
 
 pub type Change = kept | adjusted | replaced | left_out | added

@@ -7,7 +7,7 @@ import ./kept_lines { own_kept_lines }
 import ./meanings { fuller_lines }
 import ./mentions { Mention, find_mentions, is_in_tools_name, takes_in, whole_names }
 import ./mixtures { is_allowed }
-import ./rewritten { RewrittenPart }
+import ./rewritten_parts { RewrittenPart }
 import ./sources { Source, sources_of }
 import ./tokens { Token, tokenize }
 

@@ -2,7 +2,7 @@ import ./cooking { Dish, Handling }
 import ./helpers { answers_for, holding }
 import ./recipe { read_recipe }
 import ./rewrite { rewrite }
-import ./rewritten { RewrittenPart }
+import ./rewritten_parts { RewrittenPart }
 
 table Count | words: Str       | eggs: Int {
   one       | "1 egg"          | 1

@@ -12,7 +12,7 @@ import ./mixtures { is_allowed }
 import ./naming { Naming, naming_of }
 import ./oils { is_oil }
 import ./plans { Plan }
-import ./rewritten { RewrittenPart }
+import ./rewritten_parts { RewrittenPart }
 import ./tokens { Token, tokenize }
 
 // A line of the old list, and what became of it.

@@ -17,7 +17,7 @@ import ./naming { naming_of }
 import ./plans { choose, no_plan_loses_fewer }
 import ./recipe { Recipe }
 import ./rewrite { rewrite }
-import ./rewritten { RewrittenPart, has_every_portion }
+import ./rewritten_parts { RewrittenPart, has_every_portion }
 import ./tokens { tokenize }
 import ./vocabulary { look_alikes }
 

@@ -4,7 +4,7 @@ import ./ingredients { Ingredient }
 import ./method { rewrite_method, step_words }
 import ./recipe { read_recipe }
 import ./rewrite { rewrite }
-import ./rewritten { RewrittenPart }
+import ./rewritten_parts { RewrittenPart }
 import ./rows { Entry, rows }
 import ./stocktaking { cupboard_for }
 
