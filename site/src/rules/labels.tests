@@ -1,25 +1,26 @@
-import ./helpers { answers_for, holding }
+import ./helpers { answers_for, holding, new_method, of_first_line }
 import ./ingredients { Ingredient }
 import ./mentions { names_of }
-import ./method { rewrite_method, step_words }
 import ./mixtures { is_allowed }
 import ./ready_made { is_ready_made }
 import ./recipe { Recipe, read_recipe }
 import ./rewrite { rewrite }
+import ./rewritten_parts { RewrittenPart }
 import ./rows { Row, rows }
 
 const usual: List<Food> = [:egg, :dairy]
 
 // She has said yes to the first line's label, when the question named these foods.
 fn with_yes(list: Str, named: List<Food> = usual, first_is: Ingredient? = none) -> Recipe {
-  key = read_recipe(list).lines()[0].correction_key
-  var corrections = Map<Text, Ingredient>()
-  if first_is is some(ingredient) { corrections[key] = ingredient }
-  read_recipe(list, corrections, Map.of([key], one => (one, Label.yes(named))))
+  read_recipe(list, of_first_line(list, first_is), of_first_line(list, some(Label.yes(named))))
+}
+
+fn cake_of(recipe: Recipe, avoided: List<Food>) -> List<RewrittenPart> {
+  rewrite(recipe, answers_for(recipe, :cake), holding([], avoided: avoided))
 }
 
 fn rows_of(recipe: Recipe, avoided: List<Food> = usual) -> List<Row> {
-  rows(rewrite(recipe, answers_for(recipe, :cake), holding([], avoided: avoided))[0], avoided)
+  rows(cake_of(recipe, avoided)[0], avoided)
 }
 
 test "a yes keeps just a ready-made line, and only while it names all that she avoids" (
@@ -94,15 +95,12 @@ test "a second use shares the answer, unless it names another food" {
   expect shown[1..].all(row => row.change == if is_shared { :kept } else { :left_out })
 }
 
-fn steps_of(method: Str, recipe: Recipe) -> List<Text> {
-  parts = rewrite(recipe, answers_for(recipe, :cake), holding([], avoided: Food.all.list()))
-  rewrite_method(method, parts, Food.all).map(step => step_words(step))
-}
-
 test "steps treat it as a checked line" (first: u8, second: u8) {
   names = Ingredient.all.filter(is_ready_made).flat_map(names_of).filter(name => not name.has(','))
   (name, other) = (names[first % names.size], names[second % names.size])
   (list, method) = ("1 cup {name}\n2 cups {other}", "Add 1 cup {name}.\nServe with {other}.")
-  expect steps_of(method, with_yes(list, named: Food.all.list()))
-    == steps_of(method, with_yes(list, first_is: :checked))
+  all = Food.all.list()
+  (said_yes, checked) = (with_yes(list, named: all), with_yes(list, first_is: :checked))
+  expect new_method(method, cake_of(said_yes, all), all)
+    == new_method(method, cake_of(checked, all), all)
 }

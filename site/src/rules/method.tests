@@ -1,41 +1,39 @@
-import ./cooking { Dish }
-import ./helpers { answers_for, holding, rewritten }
+import ./helpers { avoidable_names, basics, holding, new_method, reworded, rewritten }
 import ./ingredients { Ingredient }
 import ./measures { nearest }
 import ./mentions { find_mentions, names_of }
 import ./mixtures { is_allowed }
 import ./recipe { read_recipe }
-import ./rewrite { rewrite }
 import ./rows { rows }
 
-fn rewrite_words(method: Str, ingredients: Str, dish: Dish = :cake) -> List<Text> {
-  cupboard = holding([:flaxseed, :coconut_oil, :oat_milk, :nutritional_yeast, :silken_tofu])
-  rewrite_method(method, rewritten(ingredients, dish, cupboard), cupboard.avoided)
-    .map(step => step_words(step))
-}
+const pantry: List<Ingredient> = [
+  :flaxseed, :coconut_oil, :oat_milk, :nutritional_yeast, :silken_tofu,
+]
 
 test "replaced ingredients are renamed, and nothing else changes" {
   method = "1. Beat the eggs and peanut butter.\n\n2. Milk goes in last, at 20°C."
-  expect rewrite_words(method, "2 egg yolks\n1 cup milk")
+  expect reworded(method, "2 egg yolks\n1 cup milk", owned: pantry).lines()
     == ["Beat the flax egg and peanut butter.", "Oat milk goes in last, at 20°C."]
-  expect rewrite_words("Stir in the cheese", "1 cup parmesan") == ["Stir in the nutritional yeast"]
+  expect reworded("Stir in the cheese", "1 cup parmesan", owned: pantry)
+    == "Stir in the nutritional yeast"
 }
 
 test "cream and butter can be verbs" {
   method = "Butter a tin, then cream the butter. Use a buttered knife."
-  expect rewrite_words(method, "1 cup butter")
-    == ["Grease a tin, then beat the coconut oil. Use a greased knife."]
-  expect rewrite_words("Add the cream a little at a time", "1 cup cream")
-    == ["Add the oat milk a little at a time"]
+  expect reworded(method, "1 cup butter", owned: pantry)
+    == "Grease a tin, then beat the coconut oil. Use a greased knife."
+  expect reworded("Add the cream a little at a time", "1 cup cream", owned: pantry)
+    == "Add the oat milk a little at a time"
 }
 
 test "an avoided food that only the method names is struck out, but the dish itself isn't" {
-  expect rewrite_words("Serve the cake with ice cream or cheese.", "1 egg")
-    == ["Serve the cake with ice cream (leave this out) or cheese (leave this out)."]
+  expect reworded("Serve the cake with ice cream or cheese.", "1 egg", owned: pantry)
+    == "Serve the cake with ice cream (leave this out) or cheese (leave this out)."
 }
 
 test "something that was left out of the list is left out of the method" {
-  expect rewrite_words("Add the pesto", "1 tbsp pesto") == ["Add the pesto (leave this out)"]
+  expect reworded("Add the pesto", "1 tbsp pesto", owned: pantry)
+    == "Add the pesto (leave this out)"
 }
 
 test "any text comes through unchanged when nothing is avoided" (method: Text) {
@@ -46,8 +44,7 @@ test "any text comes through unchanged when nothing is avoided" (method: Text) {
 test "an ingredient that was replaced in two ways isn't given just one of their names" {
   cupboard = holding([:plant_butter, :oil])
   parts = rewritten("butter", :cake, cupboard) + rewritten("butter", :cake, holding([:oil]))
-  expect step_words(rewrite_method("Add the butter", parts, [:dairy])[0])
-    == "Add the butter replacement"
+  expect new_method("Add the butter", parts, [:dairy]) == "Add the butter replacement"
 }
 
 table Staple | unit: Str | noun: Str {
@@ -85,11 +82,9 @@ test "a step's amount is its share of the list's, or else is marked as old" (dra
   cupboard = holding(owned, avoided: each([Food.egg].list(), [:egg, :dairy]))
   parts = rewritten(text, :cake, cupboard)
   (asked, bracketed) = ("{drawn.used}{unit} {link}{noun}", "the {noun} ({drawn.used}{unit})")
-  [step, after] = rewrite_method(
-    "Add {asked} at 350°F.\nAdd {bracketed} now.",
-    parts,
-    cupboard.avoided,
-  ).map(pieces => step_words(pieces)) else panic("there are two steps")
+  [step, after] = new_method("Add {asked} at 350°F.\nAdd {bracketed} now.", parts, cupboard.avoided)
+      .lines()
+    else panic("there are two steps")
 
   all_rows = rows(parts[0], cupboard.avoided)
   meant = [0, 1, 2].filter(at => parts[0].part.lines[at].text.ends_with(noun))
@@ -116,72 +111,67 @@ test "a step's amount is its share of the list's, or else is marked as old" (dra
   }
 }
 
-fn one_step(
-  step: Str,
-  ingredients: Str,
-  owned: [Ingredient],
-  avoided: List<Food> = [:egg, :dairy],
-) -> Text {
-  cupboard = holding(owned, avoided: avoided)
-  step_words(rewrite_method(step, rewritten(ingredients, :cake, cupboard), avoided)[0])
-}
-
 test "a share is worked out across units, and the whole is exactly the list's amount" {
-  expect one_step("Melt 4 tbsp butter", "1 stick butter", [:plant_butter])
+  expect reworded("Melt 4 tbsp butter", "1 stick butter", owned: [:plant_butter])
     == "Melt ¼ cup dairy-free butter"
-  expect one_step("Melt 4 oz of butter", "1 stick butter", [:oil])
+  expect reworded("Melt 4 oz of butter", "1 stick butter", owned: [:oil])
     == "Melt ½ cup minus 1 tbsp of vegetable oil"
-  expect one_step("Add 5 tbsp + 1 tsp milk", "1/3 cup milk", [:oat_milk]) == "Add ⅓ cup oat milk"
-  expect one_step("Add 1 cup milk (240 ml).", "2 cups milk", [:oat_milk]) == "Add 1 cup oat milk."
-  expect one_step("Add 1 cup milk (45 C).", "2 cups milk", [:oat_milk])
+  expect reworded("Add 5 tbsp + 1 tsp milk", "1/3 cup milk", owned: [:oat_milk])
+    == "Add ⅓ cup oat milk"
+  expect reworded("Add 1 cup milk (240 ml).", "2 cups milk", owned: [:oat_milk])
+    == "Add 1 cup oat milk."
+  expect reworded("Add 1 cup milk (45 C).", "2 cups milk", owned: [:oat_milk])
     == "Add 1 cup oat milk (45 C)."
-  expect one_step("Add 90000 eggs", "99999 eggs", [:silken_tofu]) == "Add 22500 cups silken tofu"
+  expect reworded("Add 90000 eggs", "99999 eggs", owned: [:silken_tofu])
+    == "Add 22500 cups silken tofu"
 }
 
 test "yolks and whites share out whole eggs" {
-  expect one_step("Beat 3 yolks, then 3 whites", "3 eggs", [:silken_tofu])
+  expect reworded("Beat 3 yolks, then 3 whites", "3 eggs", owned: [:silken_tofu])
     == "Beat ¼ cup silken tofu, then ½ cup silken tofu"
-  expect one_step("Beat 2 eggs", "4 yolks", [:silken_tofu]) == "Beat 2 tbsp + 2 tsp silken tofu"
-  expect one_step("Beat 2 whites", "4 yolks", [:silken_tofu])
+  expect reworded("Beat 2 eggs", "4 yolks", owned: [:silken_tofu])
+    == "Beat 2 tbsp + 2 tsp silken tofu"
+  expect reworded("Beat 2 whites", "4 yolks", owned: [:silken_tofu])
     == "Beat the silken tofu (in place of 2 whites)"
 }
 
 test "an amount isn't guessed at when the line has none, or several lines could be meant" {
   list = each("butter", "1 knob butter", "1 cup butter\nFrosting:\n2 tbsp butter", "1 tbsp butter")
-  expect one_step("Add 2 tbsp soft butter.", list, [:oil])
+  expect reworded("Add 2 tbsp soft butter.", list, owned: [:oil])
     == "Add the vegetable oil (in place of 2 tbsp soft butter)."
 }
 
 test "a cheese that's named is one line's, but plain cheese could be any" {
   list = "3 cups cheddar\n1 cup {each("mozzarella", "parmesan")}"
-  expect one_step("Add 1 1/2 cups cheddar cheese, then 1 cup cheese", list, [:nutritional_yeast])
-    == "Add ½ cup nutritional yeast, then the nutritional yeast (in place of 1 cup cheese)"
+  expect reworded("Add 1 1/2 cups cheddar cheese, then 1 cup cheese", list, owned: [
+    :nutritional_yeast,
+  ]) == "Add ½ cup nutritional yeast, then the nutritional yeast (in place of 1 cup cheese)"
 }
 
 test "what stands in for an old amount fits its sentence" {
-  expect one_step("Add about 2 eggs", "2 eggs", [:flaxseed])
+  expect reworded("Add about 2 eggs", "2 eggs", owned: [:flaxseed])
     == "Add the flax egg (in place of about 2 eggs)"
-  expect one_step("2 eggs go in. Add the remaining 1 egg, or an egg.", "3 eggs", [:flaxseed])
+  expect reworded("2 eggs go in. Add the remaining 1 egg, or an egg.", "3 eggs", owned: [:flaxseed])
     == "The flax egg (in place of 2 eggs) go in. Add the remaining flax egg (in place of 1 egg), or the flax egg (in place of an egg)."
 }
 
 test "an adjusted line is followed under a looser name, but not under another thing's" {
   cut = "¼ cup + 2 tbsp"
-  expect one_step(
+  expect reworded(
     "Add 1/2 cup milk",
     "2 eggs\n1/2 cup skim milk\n1 cup sugar",
-    [:applesauce],
+    owned: [:applesauce],
     avoided: [:egg],
   ) == "Add {cut} milk"
-  expect one_step(
+  expect reworded(
     "Add 1/2 cup chicken broth, and boil 1/2 cup water",
     "2 eggs\n1/2 cup chicken stock\n1 cup sugar",
-    [:applesauce],
+    owned: [:applesauce],
   ) == "Add {cut} chicken broth, and boil 1/2 cup water"
 }
 
 test "an amount is marked if its line was replaced and the step's name for it wasn't" {
-  expect one_step("Add 1 cup milk", "1 cup soy milk", [:oat_milk], avoided: [:soy])
+  expect reworded("Add 1 cup milk", "1 cup soy milk", owned: [:oat_milk], avoided: [:soy])
     == "Add 1 cup milk (check the list)"
 }
 
@@ -199,28 +189,29 @@ test "cream and butter start a sentence as verbs, whatever they're done to" (
     .join(" ")
   before = each("", "Step 1: ", "2) ", "2 ", "Sift. ", "Heat to 180 C. ", "Be quick! ")
   (verb, instead) = each(("Cream", "Beat"), ("Butter", "Grease"))
-  expect one_step("{before}{verb} {object}.", "1 cup butter", [:oil])
+  expect reworded("{before}{verb} {object}.", "1 cup butter", owned: [:oil])
     == "{before}{instead} {object}."
 }
 
 test "butter is never a verb where it's a thing to be added" {
   before = each("Add", "Add 1 c.", "Add 16 Tbsp.", "Beat sugar and", "Mix flour,")
   after = each("slowly", "to bowl", "and sugar", "together", "a little at a time")
-  expect one_step("{before} butter {after}.", "1 cup butter", [:plant_butter])
+  expect reworded("{before} butter {after}.", "1 cup butter", owned: [:plant_butter])
     .ends_with(" dairy-free butter {after}.")
 }
 
 test "a sentence may still be about the butter, or start with cream cheese" {
   list = "1 cup butter\n8 oz cream cheese"
   owned: List<Ingredient> = [:plant_butter, :plant_cream_cheese]
-  expect one_step(
+  expect reworded(
     "Butter should be soft. Cream cheese goes on top. Cream, if you like.",
     list,
-    owned,
+    owned: owned,
   )
     == "Dairy-free butter should be soft. Dairy-free cream cheese goes on top. Cream (leave this out), if you like."
-  expect one_step("heat to 180c. butter 2 tins", list, owned) == "heat to 180c. grease 2 tins"
-  expect one_step("Cream 1/2 c. butter. Cream butter and sugar.", list, owned)
+  expect reworded("heat to 180c. butter 2 tins", list, owned: owned)
+    == "heat to 180c. grease 2 tins"
+  expect reworded("Cream 1/2 c. butter. Cream butter and sugar.", list, owned: owned)
     == "Beat ½ cup dairy-free butter. Beat dairy-free butter and sugar."
 }
 
@@ -231,22 +222,21 @@ const scraps: List<Text> = [
 ]
 
 test "a bracket that names something else isn't dropped with the old amount" {
-  expect one_step("Add 1 cup milk (240 ml (1 cup cream))", "1 cup milk", [:oat_milk])
+  expect reworded("Add 1 cup milk (240 ml (1 cup cream))", "1 cup milk", owned: [:oat_milk])
     == "Add 1 cup oat milk (240 ml (1 cup cream (leave this out)))"
 }
 
 test "any jumble of method words can be rewritten" (picks: List<u8>) {
   step = "Add {picks.map(pick => scraps[pick % scraps.size]).join(" ")}"
   list = "2 eggs\n1 cup milk\n2 cups cheddar\n1 cup water\nbutter"
-  expect one_step(step, list, [:flaxseed, :oil, :nutritional_yeast]).starts_with("Add")
+  expect reworded(step, list, owned: [:flaxseed, :oil, :nutritional_yeast]).starts_with("Add")
 }
 
 test "custard, bread or cookies that a dish is served with aren't taken for the dish" {
-  expect rewrite_words("Serve with custard.\nServe hot on toast.", "1 egg")
+  expect reworded("Serve with custard.\nServe hot on toast.", "1 egg", owned: pantry).lines()
     == ["Serve with custard (check for egg and dairy).", "Serve hot on toast (check for dairy)."]
-  expect rewrite_words("Top with nuts, crushed cookies or a few croutons", "1 egg") == [
-    "Top with nuts, crushed cookies (check for egg and dairy) or a few croutons (check for dairy)",
-  ]
+  expect reworded("Top with nuts, crushed cookies or a few croutons", "1 egg", owned: pantry)
+    == "Top with nuts, crushed cookies (check for egg and dairy) or a few croutons (check for dairy)"
 }
 
 test "the dish itself, and the tools that are named for it, aren't marked" {
@@ -259,24 +249,13 @@ test "the dish itself, and the tools that are named for it, aren't marked" {
     "Toast the nuts.",
   )
 
-  expect rewrite_words(step, "1 egg") == [step]
+  expect reworded(step, "1 egg", owned: pantry) == step
 }
 
 test "an avoided cheese takes the name of its kept line, even if another is replaced" {
   list = "1 cup vegan cheese or cheddar{each("", "\n1/2 cup parmesan")}"
-  expect one_step("Top with cheddar.", list, [:nutritional_yeast]) == "Top with vegan cheese."
-}
-
-// Rewrites a cake whose first line she may have corrected.
-fn corrected_cake(list: Str, first_is: Ingredient?, avoided: List<Food>) -> List<RewrittenPart> {
-  var corrections = Map<Text, Ingredient>()
-  if first_is is some(ingredient) {
-    corrections[read_recipe(list).lines()[0].correction_key] = ingredient
-  }
-
-  recipe = read_recipe(list, corrections)
-  cupboard = holding([:flaxseed, :oil, :nutritional_yeast], avoided: avoided)
-  rewrite(recipe, answers_for(recipe, :cake), cupboard)
+  expect reworded("Top with cheddar.", list, owned: [:nutritional_yeast])
+    == "Top with vegan cheese."
 }
 
 // `word` is what a step would call the safe thing, and has the food in it.
@@ -329,9 +308,14 @@ test "a step names the safe form that the list keeps, with the list's amount" (d
     list = "{drawn.listed} cups {drawn.wording.before}{written}{drawn.wording.after}"
     wet = if form.food == :egg { "" } else { "\n8 eggs" }
     avoided: List<Food> = [:egg, form.food]
-    parts = corrected_cake(list + wet, if drawn.is_corrected { ingredient } else { none }, avoided)
+    parts = rewritten(
+      list + wet,
+      :cake,
+      holding(basics, avoided: avoided),
+      first_is: if drawn.is_corrected { ingredient } else { none },
+    )
     (asked, link, item) = ("{drawn.used} cups", drawn.link.words, parts[0].items[0])
-    step = step_words(rewrite_method("Add {asked} {link}{form.word}.", parts, avoided)[0])
+    step = new_method("Add {asked} {link}{form.word}.", parts, avoided)
     if item.quantity is not :measured(_) {
       expect step == "Add {asked} {link}{name}."
     } else if drawn.used > drawn.listed {
@@ -343,15 +327,6 @@ test "a step names the safe form that the list keeps, with the list's amount" (d
       expect step == "Add {share.words()} {link}{name}."
     }
   }
-}
-
-fn corrected_step(
-  step: Str,
-  list: Str,
-  first_is: Ingredient?,
-  avoided: List<Food> = [:egg, :dairy],
-) -> Text {
-  step_words(rewrite_method(step, corrected_cake(list, first_is, avoided), avoided)[0])
 }
 
 test "what only sounds like a food, or does its work, isn't a form of it" {
@@ -369,7 +344,7 @@ test "what only sounds like a food, or does its work, isn't a form of it" {
     ("vegan mayo", "ranch"),
   )
 
-  expect corrected_step("Add {word}.", "1 cup {line}", none) == "Add {word} (leave this out)."
+  expect reworded("Add {word}.", "1 cup {line}") == "Add {word} (leave this out)."
 }
 
 test "a name that could as well mean a line that isn't kept goes with that line" {
@@ -384,49 +359,55 @@ test "a name that could as well mean a line that isn't kept goes with that line"
   )
 
   list = each("1 cup {kept}\n1 cup {other}", "1 cup {other}\nTopping:\n1 cup {kept}")
-  expect corrected_step("Add the {word}.", list, none) == "Add the {becomes}."
+  expect reworded("Add the {word}.", list) == "Add the {becomes}."
 }
 
 test "a safe form isn't given the replacement of a line that fits the step less well" {
-  expect corrected_step("Melt the butter and ghee.", "1 cup vegan butter\n1 tbsp ghee", none)
+  expect reworded("Melt the butter and ghee.", "1 cup vegan butter\n1 tbsp ghee")
     == "Melt the vegan butter and vegetable oil."
-  expect corrected_step("Add the plant milk, then the milk.", "plant milk\n1 cup milk", :oat_milk)
-    == "Add the oat milk, then the water."
+  expect reworded(
+    "Add the plant milk, then the milk.",
+    "plant milk\n1 cup milk",
+    first_is: :oat_milk,
+  ) == "Add the oat milk, then the water."
 }
 
 test "a form that she avoids too is never named, and may be what the step means" {
   list = "1 cup coconut milk{each("", "\n1 cup oat milk")}"
-  expect corrected_step("Add the milk.", list, none, avoided: [:dairy, :coconut])
+  expect reworded("Add the milk.", list, avoided: [:dairy, :coconut])
     == "Add the milk (leave this out)."
 }
 
 test "kept lines of one name give that name, but an amount isn't shared out between them" {
   list = "1 cup Oat Milk\nGlaze:\n2 tbsp warm oat-milk"
-  expect corrected_step("Milk is last. Add 1 cup milk.", list, none)
-    == "Oat milk is last. Add 1 cup oat milk."
-  expect corrected_step("Add 1 cup milk.", "4 eggs\n{list}", none)
-    == "Add 1 cup oat milk (check the list)."
+  expect reworded("Milk is last. Add 1 cup milk.", list) == "Oat milk is last. Add 1 cup oat milk."
+  expect reworded("Add 1 cup milk.", "4 eggs\n{list}") == "Add 1 cup oat milk (check the list)."
 }
 
 test "neither an amount nor a describing word picks between two safe forms" {
-  expect corrected_step("Add 1 cup warm milk.", "1 cup warm oat milk\n2 cups soymilk", none)
+  expect reworded("Add 1 cup warm milk.", "1 cup warm oat milk\n2 cups soymilk")
     == "Add 1 cup warm milk (check the list)."
-  expect corrected_step("Add the milk.", "1 cup Oatly\n2 cups soy milk", :oat_milk)
+  expect reworded("Add the milk.", "1 cup Oatly\n2 cups soy milk", first_is: :oat_milk)
     == "Add the milk (check the list)."
 }
 
 test "a corrected line's ingredient takes the place of the whole of her name for it" {
-  expect corrected_step("Add 1 cup warm plant milk.", "1 cup warm plant milk\n4 eggs", :oat_milk)
-    == "Add ¾ cup + 2 tbsp warm oat milk."
-  expect corrected_step("Vegan parmesan goes on.", "vegan parmesan", :plant_cheese)
+  expect reworded(
+    "Add 1 cup warm plant milk.",
+    "1 cup warm plant milk\n4 eggs",
+    first_is: :oat_milk,
+  ) == "Add ¾ cup + 2 tbsp warm oat milk."
+  expect reworded("Vegan parmesan goes on.", "vegan parmesan", first_is: :plant_cheese)
     == "Dairy-free cheese goes on."
-  expect corrected_step("Melt the butter.", "1 cup butter", :coconut_oil) == "Melt the coconut oil."
-  expect corrected_step("Add the milk.", "1 cup nut milk", :almond_milk) == "Add the almond milk."
+  expect reworded("Melt the butter.", "1 cup butter", first_is: :coconut_oil)
+    == "Melt the coconut oil."
+  expect reworded("Add the milk.", "1 cup nut milk", first_is: :almond_milk)
+    == "Add the almond milk."
 }
 
 test "a step's word for a food that she doesn't avoid stays, whatever form the list has" {
   list = "1 cup almond milk{each("", "\n1 cup soy milk")}"
-  expect corrected_step("Add 1 cup milk.", list, none, avoided: [:egg]) == "Add 1 cup milk."
+  expect reworded("Add 1 cup milk.", list, avoided: [:egg]) == "Add 1 cup milk."
 }
 
 // These are replaced, and there's one of each kind that a step's name could be mistaken for.
@@ -448,7 +429,7 @@ test "whatever she has checked is marked as that, whatever else is replaced" (dr
   // "Buttered" is always taken for the verb.
   becomes = if name == "buttered" { "greased" } else { "{name} (the one you checked)" }
   asked = "Add {drawn.used} cups {drawn.link.words}"
-  expect corrected_step("{asked}{name}.", list, :checked, avoided: Food.all.list())
+  expect reworded("{asked}{name}.", list, avoided: Food.all.list(), first_is: :checked)
     == "{asked}{becomes}."
 }
 
@@ -456,14 +437,9 @@ test "a checked line's remark about any food changes no step" (pick: u16) {
   (_, name) = avoidable_names[pick % avoidable_names.size]
   remark = each("for the", "to line the", "made with salt or", "without salt or", "no salt or")
   (step, avoided) = ("Add the {name} layer.", Food.all.list())
-  expect corrected_step(step, "1 cup sugar, {remark} {name} layer", :checked, avoided: avoided)
-    == corrected_step(step, "1 cup sugar", :checked, avoided: avoided)
+  expect reworded(step, "1 cup sugar, {remark} {name} layer", avoided: avoided, first_is: :checked)
+    == reworded(step, "1 cup sugar", avoided: avoided, first_is: :checked)
 }
-
-// A comma ends a name on a line.
-const avoidable_names = Ingredient.all
-  .filter(one => not is_allowed(one, Food.all))
-  .flat_map(one => names_of(one).filter(name => not name.has(',')).map(name => (one, name)))
 
 test "a checked line is known by another name for it, or by a looser one" {
   (line, words) = each(
@@ -485,8 +461,12 @@ test "a checked line is known by another name for it, or by a looser one" {
     ("margarine, plus more for the pan", "margarine"),
   )
 
-  expect corrected_step("Add the {words}.", "1 cup {line}", :checked, avoided: [:dairy, :gluten])
-    == "Add the {words} (the one you checked)."
+  expect reworded(
+    "Add the {words}.",
+    "1 cup {line}",
+    avoided: [:dairy, :gluten],
+    first_is: :checked,
+  ) == "Add the {words} (the one you checked)."
 }
 
 test "what she hasn't checked is never said to be checked" {
@@ -500,7 +480,7 @@ test "what she hasn't checked is never said to be checked" {
     ("Stork", "butter"),
   )
 
-  expect corrected_step("Add {words}.", "1 cup {line}", :checked, avoided: [:dairy, :tree_nuts])
+  expect reworded("Add {words}.", "1 cup {line}", avoided: [:dairy, :tree_nuts], first_is: :checked)
     == "Add {words} (leave this out)."
 }
 
@@ -521,19 +501,19 @@ test "a checked line is meant just when it fits the step's words better than a r
     ("butter extract", "butter", "butter extract", "butter extract (the one you checked)"),
   )
 
-  expect corrected_step("Add the {words}.", "1 cup {checked}\n1/2 cup {other}", :checked)
+  expect reworded("Add the {words}.", "1 cup {checked}\n1/2 cup {other}", first_is: :checked)
     == "Add the {becomes}."
 }
 
 test "an amount doesn't pick the checked line over a replaced one" {
-  expect corrected_step("Add 1 cup of butter.", "1 cup of butter\n2 tbsp butter", :checked)
+  expect reworded("Add 1 cup of butter.", "1 cup of butter\n2 tbsp butter", first_is: :checked)
     == "Add the vegetable oil (in place of 1 cup of butter)."
 }
 
 test "beside a safe form, a checked line is only meant if it has the plain name" {
-  expect corrected_step("Add the milk.", "1 cup whole milk\n1 cup coconut milk", :checked)
+  expect reworded("Add the milk.", "1 cup whole milk\n1 cup coconut milk", first_is: :checked)
     == "Add the milk (the one you checked)."
-  expect corrected_step("Add the milk.", "1 cup hemp milk\n1 cup oat milk", :checked)
+  expect reworded("Add the milk.", "1 cup hemp milk\n1 cup oat milk", first_is: :checked)
     == "Add the milk (check the list)."
 }
 
@@ -545,22 +525,23 @@ test "a checked line brings no mark to the dish itself, to a tool or to a food t
     ("1 cup flour", "Add 1 cup flour."),
   )
 
-  expect corrected_step(step, line, :checked) == step
+  expect reworded(step, line, first_is: :checked) == step
 }
 
 test "any jumble of method words can be rewritten beside a corrected line" (picks: List<u8>) {
   words = picks.map(pick => scraps[pick % scraps.size])
   list = "1 cup plant {words.first_items(5).join(" ")} milk\n2 eggs\n1 cup vegan cheese"
-  expect corrected_step("Add {words.join(" ")}", list, each(Ingredient.checked, :oat_milk))
+  expect reworded("Add {words.join(" ")}", list, first_is: each(Ingredient.checked, :oat_milk))
     .starts_with("Add")
 }
 
 test "what a line is for, or is made without, is no part of its name" {
   step = "Grease the cake tin."
-  expect corrected_step(step, "{each("margarine", "Stork")}, for the cake tin", :checked) == step
-  expect corrected_step("Add an egg.", "wafers, made without milk or eggs", :checked)
+  expect reworded(step, "{each("margarine", "Stork")}, for the cake tin", first_is: :checked)
+    == step
+  expect reworded("Add an egg.", "wafers, made without milk or eggs", first_is: :checked)
     == "Add an egg (leave this out)."
-  expect corrected_step("Melt the butter.", "vegan butter, for the butter sauce\nbutter", none)
+  expect reworded("Melt the butter.", "vegan butter, for the butter sauce\nbutter")
     == "Melt the vegetable oil."
 }
 
@@ -573,7 +554,8 @@ test "whatever a step is renamed to, it names nothing that she avoids" (
 ) {
   avoided = Food.all.filter(food => avoids[Int(food)])
   written = avoidable_names[line % avoidable_names.size].1
-  parts = corrected_cake("1 cup {written}", correction, avoided)
+  parts =
+    rewritten("1 cup {written}", :cake, holding(basics, avoided: avoided), first_is: correction)
   step = "Add {written}, {SafeForm.all[word % SafeForm.all.size].word}."
   for piece in rewrite_method(step, parts, avoided)[0] {
     :reworded(words) = piece else continue
@@ -583,15 +565,15 @@ test "whatever a step is renamed to, it names nothing that she avoids" (
 }
 
 test "a mark doesn't take in a word that belongs to the next amount" {
-  expect corrected_step(
+  expect reworded(
     "Add butter about 2 eggs at a time",
     "butter about room temperature\n4 eggs",
-    :checked,
+    first_is: :checked,
   ) == "Add butter (the one you checked) the flax egg (in place of about 2 eggs) at a time"
 }
 
 test "a kept line's name may start with an accent" {
-  expect corrected_step("Milk goes in.", "1 cup Álmond milk", none) == "Álmond milk goes in."
+  expect reworded("Milk goes in.", "1 cup Álmond milk") == "Álmond milk goes in."
 }
 
 test "whatever she has corrected a line to, her word for it is marked just when it isn't kept" (
@@ -609,7 +591,7 @@ test "whatever she has corrected a line to, her word for it is marked just when 
 
   mark = if is_allowed(meant, [:egg, :dairy]) { "" } else { " (check the list)" }
   step = "Add the {wording.before}{word}{wording.after}."
-  expect corrected_step(step, "{line}{wording.after}", meant)
+  expect reworded(step, "{line}{wording.after}", first_is: meant)
     == "Add the {wording.before}{word}{mark}{wording.after}."
 }
 
@@ -624,7 +606,7 @@ test "her word for a line is marked among other edits, but not where it may be a
     ("butter mix", "Then mix in the butter.", "Then mix in the vegetable oil."),
   )
 
-  expect corrected_step(step, "100 g {line}", :margarine) == becomes
+  expect reworded(step, "100 g {line}", first_is: :margarine) == becomes
 }
 
 test "a bracket is followed just when it has nothing but an amount" {
@@ -654,7 +636,7 @@ test "a bracket is followed just when it has nothing but an amount" {
     ),
   )
 
-  expect one_step(step, "2 cups milk", [:oat_milk]) == becomes
+  expect reworded(step, "2 cups milk", owned: [:oat_milk]) == becomes
 }
 
 test "an amount on each side of a name is marked as old, unless they agree" {
@@ -667,11 +649,11 @@ test "an amount on each side of a name is marked as old, unless they agree" {
     ),
   )
 
-  expect one_step(step, "3 cups cheddar", [:nutritional_yeast]) == becomes
+  expect reworded(step, "3 cups cheddar", owned: [:nutritional_yeast]) == becomes
 }
 
 test "an amount in brackets follows her own safe form too" {
-  expect corrected_step("Add the milk (1 cup), then milk (2 cups).", "1 cup oat milk\n4 eggs", none)
+  expect reworded("Add the milk (1 cup), then milk (2 cups).", "1 cup oat milk\n4 eggs")
     == "Add the oat milk (¾ cup + 2 tbsp), then oat milk (2 cups) (check the list)."
 }
 
@@ -699,8 +681,8 @@ test "what was weighed is weighed in the list and the steps, whatever the other 
   expect entry.name == label and grams % 5 == 0 and (grams * 1000 - listed * 28_350).abs() <= 2_500
 
   method = "Add {listed} oz {noun}.\nAdd the {noun} ({listed * 2} (0.25 oz) bags)."
-  [whole, half] = rewrite_method(method, parts, cupboard.avoided).map(step => step_words(step))
-    else panic("there are two steps")
+  [whole, half] =
+    new_method(method, parts, cupboard.avoided).lines() else panic("there are two steps")
   expect whole == "Add {grams} g {label}."
   expect [grams / 10 * 5, (grams + 5) / 10 * 5].any(share => half == "Add the {label} ({share} g).")
 }
@@ -725,7 +707,11 @@ test "cake and cookies are struck out just when a line that's left out has that 
     ("cake", "cake"), ("Cakes", "cake"), ("cookies", "cookie"), ("cookie", "cookie"),
   ] {
     list = "1 cup {name}\n1 cup cake flour\n1 tbsp oil, for the cookie sheet"
-    steps = rewrite_words("Chill the {word}.\nServe with {word}.\nCrush the {name}.", list)
+    steps = reworded(
+      "Chill the {word}.\nServe with {word}.\nCrush the {name}.",
+      list,
+      owned: pantry,
+    ).lines()
     expect steps[2] == "Crush the {name} (leave this out)."
     if name.contains(singular) {
       expect steps[..2]
@@ -737,10 +723,13 @@ test "cake and cookies are struck out just when a line that's left out has that 
 }
 
 test "the word may be anywhere on her line, and a longer name is struck out without it" {
-  expect rewrite_words("Crush the cookies.", "1 cup wafers, crushed to crumbs (or any cookie)")
-    == ["Crush the cookies (leave this out)."]
-  expect rewrite_words("Crush the wafer cookies.", "1 cup wafers")
-    == ["Crush the wafer cookies (leave this out)."]
+  expect reworded(
+    "Crush the cookies.",
+    "1 cup wafers, crushed to crumbs (or any cookie)",
+    owned: pantry,
+  ) == "Crush the cookies (leave this out)."
+  expect reworded("Crush the wafer cookies.", "1 cup wafers", owned: pantry)
+    == "Crush the wafer cookies (leave this out)."
 }
 
 const tool_words: List<Text> = [
@@ -753,7 +742,7 @@ test "any food's name stays between an article and a tool, and nowhere else" (pi
   (thing, all) = (tool_words[tool % tool_words.size], Food.all.list())
   for correction in [none, some(Ingredient.checked), some(Ingredient.water)] {
     for step in ["Use a {name} {thing}.", "An {name}-{thing} helps."] {
-      expect corrected_step(step, "1 cup {name}", correction, avoided: all) == step
+      expect reworded(step, "1 cup {name}", avoided: all, first_is: correction) == step
     }
   }
 
@@ -764,21 +753,21 @@ test "any food's name stays between an article and a tool, and nowhere else" (pi
     "Add a {name} {thing}-fried.",
     "Add a {name} layer.",
   ] {
-    expect corrected_step(step, "1 cup {name}", none, avoided: all) != step
+    expect reworded(step, "1 cup {name}", avoided: all) != step
   }
 }
 
 test "a sheet, a plate or a bag of a food is that food, unless it's a tool that's known" {
   list = "1 cup cookies\n1 cup cake\n1 cup pastry\n1 cup cheese\n8 oz lasagna"
   for words in ["cookie sheet", "cake plate", "pastry bag"] {
-    expect rewrite_words("Use a {words}.", list) == ["Use a {words}."]
+    expect reworded("Use a {words}.", list, owned: pantry) == "Use a {words}."
   }
 
   for words in ["pastry sheet", "lasagna sheet", "cheese plate", "cookie bag"] {
-    expect rewrite_words("Use a {words}.", list) != ["Use a {words}."]
+    expect reworded("Use a {words}.", list, owned: pantry) != "Use a {words}."
   }
 
-  expect rewrite_words("Use a buttered dish.\nLet an egg stand.", list)
+  expect reworded("Use a buttered dish.\nLet an egg stand.", list, owned: pantry).lines()
     == ["Use a greased dish.", "Let an egg (leave this out) stand."]
 }
 
@@ -806,24 +795,24 @@ test "a batch's name takes the place of the whole of the old one" {
   )
 
   list = "300 g shortcrust pastry\n2 cans cream of chicken soup\n1 cup custard"
-  expect one_step(step, list, for_batches) == becomes
+  expect reworded(step, list, owned: for_batches) == becomes
 }
 
 test "a batch isn't taken for what can't be made, nor that for the batch" {
   list = "1 pie crust\n2 cups custard{each("", "\n1 sheet puff pastry\n1 cup pudding")}"
-  expect one_step(
+  expect reworded(
     "Fill the pie crust with custard and pudding, under puff pastry.",
     list,
-    for_batches,
+    owned: for_batches,
   )
     == "Fill the homemade pie crust with homemade custard and pudding (leave this out), under puff pastry (leave this out)."
 }
 
 test "a step's other word for a batch's own line is the batch, and plain pastry could be either" {
   list = "300 g puff or shortcrust pastry\n1 cup custard or pudding"
-  expect one_step("Spread the pudding on the puff pastry.", list, for_batches)
+  expect reworded("Spread the pudding on the puff pastry.", list, owned: for_batches)
     == "Spread the homemade custard on the homemade pie crust."
-  expect one_step("Roll the pastry.", "1 pie crust\n1 sheet puff pastry", for_batches)
+  expect reworded("Roll the pastry.", "1 pie crust\n1 sheet puff pastry", owned: for_batches)
     == "Roll the pastry replacement."
 }
 
@@ -859,8 +848,8 @@ test "a step with a line's short name reads as it would with the full one" (draw
     "Add {drawn.used} cups {drawn.link.words}#.",
     "Add the # ({drawn.used} cups).",
   ] {
-    in_full = one_step(step.replace("#", name), list, owned, avoided: avoided)
-    expect one_step(step.replace("#", word), list, owned, avoided: avoided)
+    in_full = reworded(step.replace("#", name), list, owned: owned, avoided: avoided)
+    expect reworded(step.replace("#", word), list, owned: owned, avoided: avoided)
       == in_full.replace(name, word)
   }
 }
@@ -872,9 +861,9 @@ test "a short name for several lines takes their one replacement, or names none"
     ("1 cup condensed milk\n1 cup condensed milk", "milk (leave this out)"),
   )
 
-  expect one_step("Add the milk.", list, [:oat_milk]) == "Add the {becomes}."
+  expect reworded("Add the milk.", list, owned: [:oat_milk]) == "Add the {becomes}."
   list_of_two = "1 cup buttermilk\n1 cup evaporated milk"
-  expect one_step("Add 1 cup milk.", list_of_two, [:oat_milk, :coconut_milk])
+  expect reworded("Add 1 cup milk.", list_of_two, owned: [:oat_milk, :coconut_milk])
     == "Add the milk replacement (in place of 1 cup milk)."
 }
 
@@ -890,7 +879,7 @@ test "a name isn't short for another if it has a line of its own, or isn't plain
     ("1 cup sour cream", "whipped cream", "whipped cream (leave this out)"),
   )
 
-  expect one_step("Add {words}.", list, [:oat_milk, :soy_yogurt]) == "Add {becomes}."
+  expect reworded("Add {words}.", list, owned: [:oat_milk, :soy_yogurt]) == "Add {becomes}."
 }
 
 test "a line has its short name as it was written or as it's corrected" {
@@ -902,5 +891,5 @@ test "a line has its short name as it was written or as it's corrected" {
     ("1 cup condensed milk\n1 cup buttermilk", :checked, "milk", "water"),
   )
 
-  expect corrected_step("Add {words}.", list, meant) == "Add {becomes}."
+  expect reworded("Add {words}.", list, first_is: meant) == "Add {becomes}."
 }

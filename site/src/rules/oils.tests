@@ -1,32 +1,18 @@
-import ./helpers { answers_for, holding }
+import ./helpers { adjusted, holding, new_method, rewritten }
 import ./mentions { names_of }
-import ./method { rewrite_method, step_words }
 import ./mixtures { is_allowed }
 import ./recipe { read_recipe }
-import ./rewrite { rewrite }
 import ./rewritten_parts { RewrittenPart }
-import ./rows { rows }
 import ./stocktaking { cupboard_for }
 
-// The eggs lose their fat, so the largest oil that may be adjusted is. She may have corrected the
-// first line.
+// The eggs lose their fat, so the largest oil that may be adjusted is.
 fn sponge(oils: Str, first_is: Ingredient? = none) -> List<RewrittenPart> {
-  list = "{oils}\n3 eggs"
-  var corrections = Map<Text, Ingredient>()
-  if first_is is some(meant) {
-    corrections[read_recipe(list).lines()[0].correction_key] = meant
-  }
-
-  recipe = read_recipe(list, corrections)
-  rewrite(recipe, answers_for(recipe, :cake), holding([:aquafaba, :oil], avoided: [:egg]))
-}
-
-fn adjusted(parts: [RewrittenPart]) -> List<Text> {
-  rows(parts[0], [:egg]).filter(row => row.change == :adjusted).map(row => row.entries[0].words())
-}
-
-fn reworded(step: Str, parts: [RewrittenPart]) -> Text {
-  step_words(rewrite_method(step, parts, [:egg])[0])
+  rewritten(
+    "{oils}\n3 eggs",
+    :cake,
+    holding([:aquafaba, :oil], avoided: [:egg]),
+    first_is: first_is,
+  )
 }
 
 const cooking_kinds: List<Text> = [
@@ -43,13 +29,13 @@ const other_kinds: List<Text> = Ingredient.all
 test "an oil of anything else stays as written, and doesn't show that she has vegetable oil" {
   kind = each(other_kinds)
   for name in ["{kind} oil", "oil of {kind}", "pure {kind} olive oil", "{kind} peanut oil"] {
-    expect (name, adjusted(sponge("1/2 cup {name}"))) == (name, [])
+    expect (name, adjusted(sponge("1/2 cup {name}")[0])) == (name, [])
     expect not cupboard_for(read_recipe("1/2 cup {name}"), [:egg], Map()).has(:oil)
 
     beside = sponge("1/2 cup {name}\n1 tbsp oil")
-    expect (name, adjusted(beside)) == (name, ["2 tbsp oil"])
+    expect (name, adjusted(beside[0])) == (name, ["2 tbsp oil"])
     step = "Add 1/2 cup {name}, or the {name} (1 tsp)."
-    expect reworded(step, beside) == step
+    expect new_method(step, beside, [:egg]) == step
   }
 }
 
@@ -64,8 +50,8 @@ test "a cooking oil makes up the fat in the list and the steps, however it's des
       ", mixed with the sugar",
     ] {
       parts = sponge("1/4 cup {name}{remark}")
-      expect adjusted(parts) == ["⅓ cup {name}{remark}"]
-      expect reworded("Add 1/4 cup {name}.", parts) == "Add ⅓ cup {name}."
+      expect adjusted(parts[0]) == ["⅓ cup {name}{remark}"]
+      expect new_method("Add 1/4 cup {name}.", parts, [:egg]) == "Add ⅓ cup {name}."
     }
   }
 }
@@ -80,32 +66,32 @@ test "a flavor may follow in a remark, or be a second choice, but another fat is
     "cooking spray",
   )
 
-  expect adjusted(sponge("1/4 cup {other}")) == []
-  expect adjusted(sponge("1/4 cup oil, butter or lard")) == ["⅓ cup oil, butter or lard"]
+  expect adjusted(sponge("1/4 cup {other}")[0]) == []
+  expect adjusted(sponge("1/4 cup oil, butter or lard")[0]) == ["⅓ cup oil, butter or lard"]
 }
 
 test "an oil that she has corrected to a cooking oil is one, in the list and the steps" {
   name = each("walnut oil", "grapeseed oil")
   parts = sponge("1/4 cup {name}", first_is: each(Ingredient.oil, :olive_oil))
-  expect adjusted(parts) == ["⅓ cup {name}"]
-  expect reworded("Add 1/4 cup {name} and the orange oil (1 tsp).", parts)
+  expect adjusted(parts[0]) == ["⅓ cup {name}"]
+  expect new_method("Add 1/4 cup {name} and the orange oil (1 tsp).", parts, [:egg])
     == "Add ⅓ cup {name} and the orange oil (1 tsp)."
 }
 
 test "another oil's fat is counted, and a step's plain oil could be either" {
   parts = sponge("1 tsp orange oil\n1 tbsp oil")
   expect parts[0].tallies.any(tally => tally.substance == :fat and tally.original / 1000 == 33)
-  expect reworded("Add 1 tsp oil.", parts) == "Add 1 tsp oil (check the list)."
+  expect new_method("Add 1 tsp oil.", parts, [:egg]) == "Add 1 tsp oil (check the list)."
 }
 
 test "a food that a step lists beside the oil is no flavor of it" {
-  expect reworded("Add the salt, oil (1 tbsp), lemon and pepper.", sponge("1 tbsp oil"))
+  expect new_method("Add the salt, oil (1 tbsp), lemon and pepper.", sponge("1 tbsp oil"), [:egg])
     == "Add the salt, oil (2 tbsp), lemon and pepper."
-  expect reworded("Beat into the sugar the oil (1 tbsp).", sponge("1 tbsp oil"))
+  expect new_method("Beat into the sugar the oil (1 tbsp).", sponge("1 tbsp oil"), [:egg])
     == "Beat into the sugar the oil (2 tbsp)."
 }
 
 test "a step with thousands of oils is rewritten without delay" {
   step = "Add the orange oil (1 tsp). ".repeat(3000).trim()
-  expect reworded(step, sponge("1 tbsp oil")) == step
+  expect new_method(step, sponge("1 tbsp oil"), [:egg]) == step
 }

@@ -1,7 +1,7 @@
 import ./avoided_lines { needs_replacing }
 import ./cooking { Dish }
 import ./foods { Food }
-import ./helpers { holding, rewritten }
+import ./helpers { holding, of_first_line, rewritten }
 import ./mentions { names_of }
 
 fn outline(text: Str) -> List<Text> {
@@ -158,8 +158,7 @@ test "a second use whose purpose names a food is corrected with the first too" {
 
 // Checks the first use of a line, and returns what each use then is.
 fn with_first_checked(line: Str) -> List<Ingredient?> {
-  keys = [read_recipe(line).lines()[0].correction_key]
-  read_recipe(line, Map.of(keys, key => (key, Ingredient.checked)))
+  read_recipe(line, of_first_line(line, some(Ingredient.checked)))
     .lines()
     .map(use => use.ingredient)
 }
@@ -202,8 +201,7 @@ test "any correction goes for a second use just when that names the same food" (
     for first in names {
       for other in names {
         line = "1 cup {first}{joint.opening}{more.words} {other} for the top{joint.closing}"
-        keys = [read_recipe(line).lines()[0].correction_key]
-        second = read_recipe(line, Map.of(keys, key => (key, meant))).lines()[1]
+        second = read_recipe(line, of_first_line(line, some(meant))).lines()[1]
 
         // With an amount and a name, it's read as a line of its own, which she corrects by itself.
         if first == other and more is not :more | :extra { continue }

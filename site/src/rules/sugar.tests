@@ -1,7 +1,6 @@
 import ./cooking { Dish }
-import ./helpers { answers_for, holding }
+import ./helpers { adjusted, answers_for, holding, new_method }
 import ./ingredients { Ingredient }
-import ./method { rewrite_method, step_words }
 import ./recipe { read_recipe }
 import ./rewrite { rewrite }
 import ./rewritten_parts { RewrittenPart }
@@ -11,12 +10,6 @@ import ./stocktaking { cupboard_for }
 fn sweetened(list: Str, dish: Dish = :cake, has: [Ingredient] = [:soy_milk]) -> RewrittenPart {
   recipe = read_recipe(list.replace(" / ", "\n"))
   rewrite(recipe, answers_for(recipe, dish), holding(has), is_milk_sweetened: true)[0]
-}
-
-fn adjusted(done: RewrittenPart) -> List<Text> {
-  rows(done, [:egg, :dairy])
-    .filter(row => row.change == :adjusted)
-    .map(row => row.entries[0].words())
 }
 
 test "two teaspoons come off for each cup of any of the four milks, and none for another" {
@@ -217,7 +210,7 @@ test "a step's powdered sugar follows only its own line, but plain sugar may be 
   )
 
   parts = [sweetened("3 cups milk / {lines}")]
-  expect step_words(rewrite_method("Add {step}.", parts, [:dairy])[0]) == "Add {becomes}."
+  expect new_method("Add {step}.", parts, [:dairy]) == "Add {becomes}."
 }
 
 test "powdered sugar keeps its weight once she has said that it's sugar" {

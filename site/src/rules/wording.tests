@@ -1,6 +1,6 @@
 import ./balance { Item }
+import ./helpers { avoidable_names, of_first_line }
 import ./line_reader { read_line }
-import ./mentions { names_of }
 import ./recipe { read_recipe }
 import ./tokens { tokenize }
 
@@ -132,14 +132,8 @@ test "a food in passing doesn't take the place of an unknown word" {
 }
 
 fn warning_if_corrected(line: Str, meant: Ingredient, avoided: [Food]) -> Text? {
-  keys = [read_recipe(line).lines()[0].correction_key]
-  warning(read_recipe(line, Map.of(keys, key => (key, meant))).lines()[0], avoided)
+  warning(read_recipe(line, of_first_line(line, some(meant))).lines()[0], avoided)
 }
-
-// A comma ends a name on a line.
-const avoidable_names = Ingredient.all
-  .filter(one => not is_allowed(one, Food.all))
-  .flat_map(one => names_of(one).filter(name => not name.has(',')).map(name => (one, name)))
 
 const safe_for_all = Ingredient.all.filter(one => one != :checked and is_allowed(one, Food.all))
 
@@ -189,8 +183,7 @@ test "a correction speaks for all of a line's name, whatever amount comes before
 
 test "a second use's purpose is a remark, though it's shown without her comma" {
   line = "2 cups egg-free pasta, plus {each("more", "1 cup")} to serve in cream"
-  keys = [read_recipe(line).lines()[0].correction_key]
-  second = read_recipe(line, Map.of(keys, key => (key, Ingredient.pasta))).lines()[1]
+  second = read_recipe(line, of_first_line(line, some(Ingredient.pasta))).lines()[1]
   expect second.is_corrected
   expect warning(second, [:egg, :dairy])?.starts_with("This line also names cream.") == true
 }
