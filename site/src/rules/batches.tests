@@ -1,7 +1,7 @@
 import ./cooking { Dish }
 import ./cupboard { Cupboard }
 import ./foods { Food }
-import ./helpers { answers_for, holding, rewritten }
+import ./helpers { Selection, answers_for, holding, rewritten }
 import ./kitchen { Card }
 import ./mentions { find_mentions }
 import ./mixtures { is_allowed }
@@ -19,8 +19,8 @@ fn entries(list: Str, cupboard: Cupboard) -> List<Text> {
   first_row(list, cupboard).entries.map(entry => entry.words())
 }
 
-// This is the ticket's table, written out apart from the code's: a line for one batch, and each
-// choice's ingredients with their amounts.
+// This is README.md's table of batches, written out apart from the code's: a line for one batch,
+// and each choice's ingredients with their amounts.
 fn model(batch: Batch) -> (Text, List<List<(Ingredient, Text)>>) {
   milks: List<(Ingredient, Text)> = [
     (:milk, "1 cup"), (:soy_milk, "1 cup"), (:oat_milk, "1 cup"), (:almond_milk, "1 cup"),
@@ -43,7 +43,7 @@ fn model(batch: Batch) -> (Text, List<List<(Ingredient, Text)>>) {
   }
 }
 
-data Shelf { avoids: List<Food>, owns: [Bool; 128], has_answered: [Bool; 128] }
+data Shelf { avoids: List<Food>, owns: Selection, has_answered: Selection }
 
 fn Shelf.avoided(self, batch: Batch) -> List<Food> {
   foods = @avoids.first_items(3).list()
@@ -55,7 +55,7 @@ test "for each choice she gets the first that she has and may eat, or else no ba
 ) {
   for batch in Batch.all {
     (line, choices) = model(batch)
-    owned = Ingredient.all.filter(one => one == :water or shelf.owns[Int(one)])
+    owned = Ingredient.all.filter(one => one == :water or shelf.owns.has(one))
     picked = choices.filter_map(
       choice => choice.first_where(
         ((one, _)) => owned.has(one) and is_allowed(one, shelf.avoided(batch))
@@ -89,17 +89,17 @@ test "she's never asked for a choice that's filled, or a batch that can't be fin
 ) {
   for batch in Batch.all {
     recipe = read_recipe(model(batch).0)
-    known = Ingredient.all.filter(one => shelf.has_answered[Int(one)])
+    known = shelf.has_answered.list()
     var cupboard = Cupboard {
       avoided: shelf.avoided(batch),
-      stock: Map.of(known, one => (one, shelf.owns[Int(one)])),
+      stock: Map.of(known, one => (one, shelf.owns.has(one))),
     }
 
     loop {
       asked = next_question(recipe, answers_for(recipe, :simmered), cupboard)?.ingredient
       expect asked == modeled_question(batch, cupboard)
       ingredient = asked else break
-      cupboard.stock[ingredient] = shelf.owns[Int(ingredient)]
+      cupboard.stock[ingredient] = shelf.owns.has(ingredient)
     }
   }
 }
@@ -129,11 +129,11 @@ test "with no usable amount she gets one batch, and is told how much that makes"
 test "whatever the dish, the mixture is as it would be without the batch" (
   dish: Dish,
   batch: Batch,
-  owns: [Bool; 128],
+  owns: Selection,
 ) {
   mixture = "2 eggs\n1/2 cup milk\n1/4 cup oil"
   parts: List<Ingredient> = [:flour, :lard, :rice_milk, :oil, :cornstarch, :sugar]
-  cupboard = holding(Ingredient.all.filter(one => owns[Int(one)]) + parts)
+  cupboard = holding(owns.list() + parts)
   alone = rewritten(mixture, dish, cupboard)[0]
   done = rewritten("{mixture}\n{model(batch).0}", dish, cupboard)[0]
   expect done.items.count(item => item.line == some(3)) == 3
@@ -156,7 +156,7 @@ test "the largest and smallest amounts can be made" {
 
 test "each kind is explained once, in words that name just its own ingredients" (shelf: Shelf) {
   list = "1 pie crust\n1 cup custard\n1 cup milk\nTop:\n2 pie shells\n1 can cream of celery soup"
-  owned = Ingredient.all.filter(one => shelf.owns[Int(one)] or shelf.has_answered[Int(one)])
+  owned = Ingredient.all.filter(one => shelf.owns.has(one) or shelf.has_answered.has(one))
   cupboard = holding(owned, avoided: shelf.avoided(:custard) + [:dairy])
   var wanted = List<(Text, Set<Ingredient>)>()
   for batch in [Batch.pie_crust, :custard, :cream_soup] {

@@ -1,4 +1,4 @@
-import ./helpers { answers_for, holding, rewritten }
+import ./helpers { Selection, answers_for, holding, rewritten }
 import ./recipe { read_recipe }
 import ./rewrite { rewrite }
 
@@ -46,8 +46,8 @@ test "a ready-made line's loss names a batch's missing parts, or else a label" {
   ]
 }
 
-test "buying what a batch's loss names does get it made" (owns: [Bool; 128], others: List<Food>) {
-  (owned, avoided) = (Ingredient.all.filter(one => owns[Int(one)]), others + [:dairy])
+test "buying what a batch's loss names does get it made" (owns: Selection, others: List<Food>) {
+  (owned, avoided) = (owns.list(), others + [:dairy])
   for line in ["1 pie crust", "1 cup custard", "1 can cream of celery soup"] {
     before = holding(owned, avoided: avoided)
     bought = losses(rewritten(line, :cake, before), before).flat_map(loss => loss.remedy)

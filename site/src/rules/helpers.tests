@@ -34,6 +34,13 @@ pub fn holding(has: [Ingredient], avoided: List<Food> = [:egg, :dairy]) -> Cupbo
   Cupboard { avoided, stock: Map.of(has, ingredient => (ingredient, true)) }
 }
 
+// Any of the table's ingredients, for a test to draw a cupboard from.
+pub data Selection { is_picked: [Bool; Ingredient.all.size] }
+
+pub fn Selection.has(self, ingredient: Ingredient) -> Bool { @is_picked[Int(ingredient)] }
+
+pub fn Selection.list(self) -> List<Ingredient> { Ingredient.all.filter(one => @has(one)) }
+
 // Files an answer under a list's first line, as her correction or as what she says of its label.
 pub fn of_first_line<T: Copy + Owned>(list: Str, answer: T?) -> Map<Text, T> {
   var filed = Map<Text, T>()

@@ -25,7 +25,7 @@ fn rows_of(recipe: Recipe, avoided: List<Food> = usual) -> List<Row> {
 
 test "a yes keeps just a ready-made line, and only while it names all that she avoids" (
   ingredient: Ingredient,
-  was_named: [Bool; 8],
+  was_named: [Bool; Food.all.size],
   changed: List<Food>,
 ) {
   named = Food.all.filter(food => was_named[Int(food)])

@@ -1,4 +1,4 @@
-import ./helpers { avoidable_names, basics, holding, new_method, reworded, rewritten }
+import ./helpers { Selection, avoidable_names, basics, holding, new_method, reworded, rewritten }
 import ./ingredients { Ingredient }
 import ./measures { nearest }
 import ./mentions { find_mentions, names_of }
@@ -550,7 +550,7 @@ test "whatever a step is renamed to, it names nothing that she avoids" (
   line: u16,
   word: u16,
   correction: Ingredient?,
-  avoids: [Bool; 8],
+  avoids: [Bool; Food.all.size],
 ) {
   avoided = Food.all.filter(food => avoids[Int(food)])
   written = avoidable_names[line % avoidable_names.size].1
@@ -835,11 +835,11 @@ data ShortName {
   link: Link,
   bystander: u8,
   avoids_dairy: Bool,
-  owns: [Bool; 128],
+  owns: Selection,
 }
 
 test "a step with a line's short name reads as it would with the full one" (drawn: ShortName) {
-  owned = Ingredient.all.filter(one => drawn.owns[Int(one)])
+  owned = drawn.owns.list()
   avoided: List<Food> = if drawn.avoids_dairy { [:egg, :dairy] } else { [:egg] }
   (name, word) = (drawn.fuller.name, drawn.fuller.word)
   list = "{drawn.listed} cups {name}\n{bystanders[drawn.bystander % bystanders.size]}\n3 eggs"

@@ -1,6 +1,5 @@
 import ./cooking { Dish, Handling }
-import ./foods { Food }
-import ./helpers { answers_for, holding, rewritten }
+import ./helpers { Selection, answers_for, holding, rewritten }
 import ./ingredients { Ingredient }
 import ./mentions { names_of }
 import ./mixtures { contains, is_allowed }
@@ -45,12 +44,12 @@ const pantry_lines: List<Text> = [
   "Topping:",
 ]
 
-data Drawn { picks: [u8; 5], dish: Dish, butter: Handling, owns: [Bool; 128] }
+data Drawn { picks: [u8; 5], dish: Dish, butter: Handling, owns: Selection }
 
 test "the copy has every row, step, loss and difference" (drawn: Drawn) {
   list = drawn.picks.map(pick => pantry_lines[pick % pantry_lines.size]).join("\n")
   card = Card { ingredients: list, method: "Beat 1 egg into the milk.\nServe with ice cream." }
-  cupboard = holding(Ingredient.all.filter(one => drawn.owns[Int(one)]))
+  cupboard = holding(drawn.owns.list())
   parts = rewritten(list, drawn.dish, cupboard, butter: drawn.butter)
 
   // Each is looked for after the one before, so a repeated line has to be there twice.
@@ -152,7 +151,7 @@ const scraps: List<Text> = [
   "or", "and", "with", "(", ")", ",", ".", ":", "-", "°", "é", "\u{301}", "\n", "\n",
 ]
 
-data Jumble { list: [u8; 10], method: [u8; 10], first_is: Ingredient?, owns: [Bool; 128] }
+data Jumble { list: [u8; 10], method: [u8; 10], first_is: Ingredient?, owns: Selection }
 
 test "any jumble of a list and a method comes out as a recipe" (drawn: Jumble) {
   words = drawn.method.map(pick => scraps[pick % scraps.size]).join(" ")
@@ -165,7 +164,7 @@ test "any jumble of a list and a method comes out as a recipe" (drawn: Jumble) {
     card.corrections[line.correction_key] = ingredient
   }
 
-  cupboard = holding(Ingredient.all.filter(one => drawn.owns[Int(one)]))
+  cupboard = holding(drawn.owns.list())
   parts = rewrite(card.recipe(), answers_for(card.recipe(), :cake), cupboard)
   expect plain_text(card, parts, cupboard).contains("\nMethod\n1. ")
 }

@@ -1,7 +1,7 @@
 import ./avoided_lines { needs_replacing }
 import ./cooking { Dish }
 import ./foods { Food }
-import ./helpers { holding, of_first_line, rewritten }
+import ./helpers { Selection, holding, of_first_line, rewritten }
 import ./mentions { names_of }
 
 fn outline(text: Str) -> List<Text> {
@@ -311,12 +311,12 @@ test "a food with an amount is a line, whatever introduces it, and a food with n
   }
 }
 
-data EggParts { count: Few, is_yolk: Bool, dish: Dish, owns: [Bool; 128] }
+data EggParts { count: Few, is_yolk: Bool, dish: Dish, owns: Selection }
 
 test "eggs with only one part used come out as that many of the part" (drawn: EggParts) {
   (count, plural) = (drawn.count, if drawn.count == 1 { "" } else { "s" })
   (eggs, part) = ("egg{plural}", "{if drawn.is_yolk { "yolk" } else { "white" }}{plural}")
-  cupboard = holding(Ingredient.all.filter(one => drawn.owns[Int(one)]))
+  cupboard = holding(drawn.owns.list())
   wanted = rewritten("{count} egg {part}\n1 cup water", drawn.dish, cupboard)[0]
   for line in [
     "{count} {eggs}, {part} only",

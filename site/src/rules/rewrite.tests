@@ -1,5 +1,5 @@
 import ./cooking { Handling }
-import ./helpers { answers_for, holding, rewritten }
+import ./helpers { Selection, answers_for, holding, rewritten }
 import ./ingredients { Ingredient }
 import ./recipe { read_recipe }
 
@@ -117,11 +117,11 @@ table Serving | words: Str {
   dipping     | ", for dipping"
 }
 
-data Served { serving: Serving, dish: Dish, handling: Handling, owns: [Bool; 128] }
+data Served { serving: Serving, dish: Dish, handling: Handling, owns: Selection }
 
 test "whatever is served with a dish, the mixture is as it would be without it" (drawn: Served) {
   mixture = "2 eggs\n1/2 cup water\n1/4 cup oil"
-  cupboard = holding(Ingredient.all.filter(one => drawn.owns[Int(one)]))
+  cupboard = holding(drawn.owns.list())
   alone = rewritten(mixture, drawn.dish, cupboard)[0]
   for name in ["milk", "buttermilk", "cream", "yogurt", "butter", "egg yolk", "oat milk"] {
     recipe = read_recipe("{mixture}\n1 cup {name}{drawn.serving.words}")

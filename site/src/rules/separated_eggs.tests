@@ -1,5 +1,5 @@
 import ./cooking { Dish, Handling }
-import ./helpers { answers_for, holding }
+import ./helpers { Selection, answers_for, holding }
 import ./recipe { read_recipe }
 import ./rewrite { rewrite }
 import ./rewritten_parts { RewrittenPart }
@@ -31,7 +31,7 @@ data Drawn {
   yolks: Handling,
   whites: Handling,
   avoids_eggs: Bool,
-  owns: [Bool; 128],
+  owns: Selection,
 }
 
 // The yolks are the first line, and the whites the second.
@@ -41,7 +41,7 @@ fn outcome(eggs: Str, drawn: Drawn) -> RewrittenPart {
   answers.handlings[recipe.lines()[0].key] = drawn.yolks
   answers.handlings[recipe.lines()[1].key] = drawn.whites
   avoided: List<Food> = if drawn.avoids_eggs { [:egg, :dairy] } else { [:dairy] }
-  owned = Ingredient.all.filter(one => drawn.owns[Int(one)])
+  owned = drawn.owns.list()
   rewrite(recipe, answers, holding(owned, avoided: avoided))[0]
 }
 

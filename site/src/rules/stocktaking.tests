@@ -1,5 +1,5 @@
 import ./cooking { Dish, Handling }
-import ./helpers { answers_for, holding }
+import ./helpers { Selection, answers_for, holding }
 import ./jobs { Role }
 import ./mentions { names_of }
 import ./recipe { read_recipe }
@@ -67,7 +67,7 @@ data Kitchen {
   dish: Dish,
   butter: Handling,
   also_avoided: List<Food>,
-  owns: [Bool; 128],
+  owns: Selection,
 }
 
 // Runs the whole interview, and returns what she's given and what she'd get by listing all she
@@ -78,7 +78,7 @@ fn outcomes(kitchen: Kitchen) -> (List<RewrittenPart>, List<RewrittenPart>) {
   )
   answers = answers_for(recipe, kitchen.dish, butter: kitchen.butter)
   avoided: List<Food> = [:egg, :dairy] + kitchen.also_avoided.first_items(2).list()
-  owned = Ingredient.all.filter(ingredient => kitchen.owns[Int(ingredient)])
+  owned = kitchen.owns.list()
   (_, cupboard) = interview(recipe, answers, holding([], avoided: avoided), owned)
   (rewrite(recipe, answers, cupboard), rewrite(recipe, answers, holding(owned, avoided: avoided)))
 }
@@ -174,7 +174,7 @@ test "her no stands, even for a staple that the recipe has" {
 test "buying what it names does get a lost job back" (
   role: Role,
   left_out: List<Job>,
-  owns: [Bool; 128],
+  owns: Selection,
 ) {
   doable = swaps_for(Task { role, jobs: [], reason: "" }).flat_map(swap => swap.jobs)
   task = Task {
@@ -183,7 +183,7 @@ test "buying what it names does get a lost job back" (
     reason: "",
   }
 
-  owned = Ingredient.all.filter(ingredient => owns[Int(ingredient)])
+  owned = owns.list()
   for job in choose(task.jobs, swaps_for(task), holding(owned)).lost {
     bought = would_restore(job, task, holding(owned))
     expect bought.is_empty()
@@ -193,7 +193,7 @@ test "buying what it names does get a lost job back" (
 
 test "an unknown word in a remark changes no amount and no question" (kitchen: Kitchen) {
   lines = kitchen.picks.first_items(5).map(pick => stock_lines[pick % stock_lines.size])
-  owned = Ingredient.all.filter(ingredient => kitchen.owns[Int(ingredient)])
+  owned = kitchen.owns.list()
   results = ["", ", from Buxton"].map(remark => {
     text = lines.map(line => if line.ends_with(":") { line } else { line + remark }).join("\n")
     recipe = read_recipe(text)

@@ -1,5 +1,5 @@
 import ./cooking { Dish }
-import ./helpers { adjusted, answers_for, holding, new_method }
+import ./helpers { Selection, adjusted, answers_for, holding, new_method }
 import ./ingredients { Ingredient }
 import ./recipe { read_recipe }
 import ./rewrite { rewrite }
@@ -115,13 +115,13 @@ table Listed  | words: Str                  | teaspoons: Size | is_mixed_in: Boo
   honey       | "3 cups honey"              | 0               | false
 }
 
-data Drawn { lines: [Listed; 6], owns: [Bool; 128], surely_has: u8 }
+data Drawn { lines: [Listed; 6], owns: Selection, surely_has: u8 }
 
 const plant_milks: List<Ingredient> = [:soy_milk, :oat_milk, :almond_milk, :rice_milk]
 
 test "ticking the box changes just the line that a plain model does" (drawn: Drawn) {
   recipe = read_recipe(drawn.lines.map(line => line.words).join("\n"))
-  owned = Ingredient.all.filter(one => drawn.owns[Int(one)]) + [plant_milks[drawn.surely_has % 4]]
+  owned = drawn.owns.list() + [plant_milks[drawn.surely_has % 4]]
   (answers, cupboard) = (answers_for(recipe, :cake), holding(owned))
   plain = rewrite(recipe, answers, cupboard)[0]
   ticked = rewrite(recipe, answers, cupboard, is_milk_sweetened: true)[0]
