@@ -75,6 +75,11 @@ pub fn new_method(method: Str, parts: [RewrittenPart], avoided: [Food]) -> Text 
 // These replace eggs, butter and cheese, and leave only water for milk.
 pub const basics: List<Ingredient> = [:flaxseed, :oil, :nutritional_yeast]
 
+// These replace eggs, butter, milk, cream and cheese.
+pub const pantry: List<Ingredient> = [
+  :flaxseed, :coconut_oil, :oat_milk, :nutritional_yeast, :silken_tofu,
+]
+
 // The new method of a cake with this list.
 pub fn reworded(
   method: Str,
@@ -95,3 +100,21 @@ pub fn reworded(
 pub const avoidable_names = Ingredient.all
   .filter(one => not is_allowed(one, Food.all))
   .flat_map(one => names_of(one).filter(name => not name.has(',')).map(name => (one, name)))
+
+pub type Few = Int where 1 <= it <= 8
+
+// What comes between a step's amount and the name.
+pub table Link | words: Str {
+  nothing      | ""
+  of           | "of "
+  of_the       | "of the "
+  warm         | "warm "
+}
+
+// What a line or a step has around a name.
+pub table Wording | before: Str | after: Str {
+  bare            | ""          | ""
+  described       | "warm "     | ""
+  prepared        | "organic "  | ", chilled"
+  remarked        | ""          | " (any brand)"
+}
