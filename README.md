@@ -1,21 +1,17 @@
 # What Can I Use Instead
 
-A page that rewrites a family recipe without eggs or dairy, using what's already in the cupboard.
-It's written in Stet, whose pages are experimental. It has no server, and what you enter stays in
-your browser.
+This page is for someone who has been told to avoid eggs or dairy, and wants to keep making family
+recipes. It works out what each avoided ingredient does in a recipe, replaces it with things that
+you already have, and rebalances the liquid and fat. It rewords the method to match, and tells you
+what differences to expect. You can also avoid soy, gluten, tree nuts, peanuts, coconut, and peas
+and beans.
 
-1. **Tick what you avoid,** and type or paste a recipe, or open a sample. Besides eggs and dairy,
-   you can rule out soy, gluten, tree nuts, peanuts, coconut, and peas and beans. The page shows how
-   it has read each line, and you can correct it.
-2. **Say how it's cooked.** That tells the page whether each avoided ingredient binds, lifts,
-   moistens, flavors or does something else.
-3. **Say what you have,** one item at a time. Replacements are combined where one can't do every
-   job, and your answers are remembered for the next recipe. For a ready-made thing such as bread,
-   you're first asked about its label. You can also say that your plant milk is sweetened.
-4. **Cook from the new recipe.** It has the liquid and fat rebalanced, the method reworded and the
-   differences to expect, and you can print it or copy it.
+It has no server, so what you enter stays in your browser. It's written in Stet, whose pages are
+experimental.
 
-To work on it, with Node 22.15 or later:
+## Running it
+
+You need Stet, and Node 22.15 or later.
 
     stet run --watch    # serves it at http://127.0.0.1:8080
     stet test           # runs the tests, a few of them in Chromium
@@ -23,6 +19,62 @@ To work on it, with Node 22.15 or later:
     stet release        # writes the site to site/dist
 
 Its screens have addresses such as /recipes/1, so a host should answer any path with index.html.
+
+## Rewriting a recipe
+
+This example starts in a browser that hasn't used the page, where eggs and dairy are already ticked.
+You could open one of the samples instead.
+
+1. Press "Enter a recipe", name it Muffins, and type these ingredients. The page shows how it has
+   read each line, and you can correct it.
+
+       2 cups flour
+       1/2 cup sugar
+       2 tsp baking powder
+       1 egg
+       1 cup milk
+       1/2 cup butter
+
+   Type this method too.
+
+       Beat the egg with the butter and 1 cup milk.
+       Stir in the rest, and bake for 20 minutes.
+
+2. Press "Start the interview". Answer "Baked until it rises" for the dish, "Stirred or beaten in"
+   for the egg, and "Melted or stirred in" for the butter. That tells the page whether each one
+   binds, lifts, moistens, flavors or does some other job.
+3. Press "Open the cupboard", and you're asked about one item at a time. Say yes to ground flaxseed,
+   no to soy milk, yes to oat milk, no to dairy-free butter, and yes to vegetable oil. These answers
+   are remembered for the next recipe.
+4. Press "See the recipe". You can print it, or press "Copy as text" to get this.
+
+       Muffins
+       Rewritten to avoid egg and dairy
+
+       Ingredients
+       - 2 cups flour
+       - 1/2 cup sugar
+       - 2 tsp baking powder
+       - 1 tbsp ground flaxseed, and 3 tbsp water, and ½ tsp baking powder (was 1 egg)
+         Stir the ground flaxseed into the water, and wait 10 minutes for it to gel.
+         Add the extra baking powder with the flour.
+       - 1 cup oat milk (was 1 cup milk)
+       - ½ cup minus 1 tbsp vegetable oil (was 1/2 cup butter)
+
+       Method
+       1. Beat the flax egg with the vegetable oil and 1 cup oat milk.
+       2. Stir in the rest, and bake for 20 minutes.
+       Only foods that this page knows were checked in these steps.
+
+       What to expect
+       - Lost: the flavor from “1/2 cup butter”. It will taste plainer.
+       - Flax leaves brown flecks and a faintly nutty taste.
+       - Baking powder lifts without an egg's strength, so the top may be flatter.
+       - Oat milk is slightly sweeter than milk.
+       - With oil it stays moist for longer, but browns less.
+
+A flax egg can't lift, so it's combined with baking powder. Nothing in this cupboard tastes of
+butter, so that job is listed as lost.
 
 ## The rules that it keeps
 

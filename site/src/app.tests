@@ -1,7 +1,51 @@
 import test_tabs { css, open_tab }
-import ./screens/helpers { at_editor, search_for }
+import ./screens/helpers { at_editor, copied, own_only, search_for }
 
 with test_tabs
+
+test "the example in README.md runs as shown" {
+  tab = at_editor(
+    "2 cups flour\n1/2 cup sugar\n2 tsp baking powder\n1 egg\n1 cup milk\n1/2 cup butter",
+    "Beat the egg with the butter and 1 cup milk.\nStir in the rest, and bake for 20 minutes.",
+  )
+
+  tab.type("Name", "Muffins")
+  tab.click("Start the interview")
+  for answer in ["Baked until it rises", "Stirred or beaten in", "Melted or stirred in"] {
+    tab.click(answer)
+  }
+
+  tab.click("Open the cupboard")
+  expect own_only(tab, ["ground flaxseed", "oat milk", "vegetable oil"])
+    == ["ground flaxseed", "soy milk", "oat milk", "dairy-free butter", "vegetable oil"]
+  tab.click("See the recipe")
+  expect copied(tab) == """
+    Muffins
+    Rewritten to avoid egg and dairy
+
+    Ingredients
+    - 2 cups flour
+    - 1/2 cup sugar
+    - 2 tsp baking powder
+    - 1 tbsp ground flaxseed, and 3 tbsp water, and ½ tsp baking powder (was 1 egg)
+      Stir the ground flaxseed into the water, and wait 10 minutes for it to gel.
+      Add the extra baking powder with the flour.
+    - 1 cup oat milk (was 1 cup milk)
+    - ½ cup minus 1 tbsp vegetable oil (was 1/2 cup butter)
+
+    Method
+    1. Beat the flax egg with the vegetable oil and 1 cup oat milk.
+    2. Stir in the rest, and bake for 20 minutes.
+    Only foods that this page knows were checked in these steps.
+
+    What to expect
+    - Lost: the flavor from “1/2 cup butter”. It will taste plainer.
+    - Flax leaves brown flecks and a faintly nutty taste.
+    - Baking powder lifts without an egg's strength, so the top may be flatter.
+    - Oat milk is slightly sweeter than milk.
+    - With oil it stays moist for longer, but browns less.
+    """
+}
 
 test "a recipe and a diet are kept after a reload" {
   tab = open_tab("/")
