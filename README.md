@@ -216,12 +216,58 @@ Besides what's named above:
 - All that the screens draw, the copied text, and saving your answers. The last screen and the copy
   are compared with the proved rows, losses and steps.
 
-### Neither
+## Known limits
 
 The ingredient table and the swaps are general kitchen knowledge. No dietitian has reviewed them and
-no kitchen has tried them, and brands differ, so read your labels. The page shows the whole table.
+no kitchen has tried them, and brands differ, so read your labels. The page reads English, and can
+only avoid what it recognizes. Each rule further down says where it stops, and these are the cases
+that are known to hurt.
 
-It reads English, and can only avoid what it recognizes.
+**An avoided food can pass with no warning.**
+
+- "Whole or almond milk", "heavy or coconut cream" and "unsalted or vegan butter" are kept, though
+  their first choice is dairy.
+- Changing a line's amount, or adding or rewording the heading above it, drops its correction with
+  no notice. So spaghetti that you had corrected to egg pasta is kept again. Of two lines that read
+  the same, editing the first hands its answers to the second.
+- Known words can hide a food, as in "potatoes, mashed", "powdered coconut milk" and "herb crumbs".
+  So can "potato mashed in milk", once you've corrected it to vegetables.
+- These steps aren't marked: "Pour eggnog over it", "Brush with béchamel", "Boil the fresh
+  spaghetti", "Brush with the white" and, if you avoid gluten, "Knead on a floured board".
+
+**A replacement or an amount can be wrong.**
+
+- "1/4 tsp oil (peppermint)" can be increased like a cooking oil, with only the warning on its
+  unknown word.
+- "1 cup buttered crumbs" is taken for a cup of butter.
+- "Skim milk powder", "powdered buttermilk" and "instant espresso powder" are taken for liquids.
+- A kept line that's "to dust", "to drizzle", "to garnish", "to top" or "to sprinkle" counts as part
+  of the mixture. So it may be adjusted, or lose the sugar that the batter should have lost.
+- A pint is always 480 ml, even in "1 pint/600ml milk". "1/2 pkg (4 oz)" is read as 2 oz, and "2
+  1/4-lb sticks" as 2¼ lb.
+- "3 eggs, just the yolks" is replaced as three whole eggs, and "2 eggs 2 yolks" as two.
+- "Custard powder" gets made custard, and "graham cracker pie crust" gets the plain crust.
+- Two parts with the same heading share one answer on how they're cooked. "1st layer:" and "2nd
+  layer:" don't start parts, so the layers are balanced as one.
+- A last line such as "For the topping whipped cream" is taken for a heading, and vanishes.
+
+**A step can be garbled, or disagree with the list.**
+
+- Each line of a method is a step, even in the middle of a sentence, and loses any number that it
+  starts with. So if "350. Cool on a rack." has a line to itself, the temperature is lost. A line
+  that starts "butter until soft" becomes "grease until soft".
+- A step may strike out what you're making, such as buttercream, fudge or caramel. It may also take
+  other words for a food, as in "a Swiss roll tin" and "the scallion whites".
+- A verb may be taken for a food, as in "In a large bowl cream the butter", or "Toast the pecans"
+  when bread is left out. And "Butter and eggs should be cold" is taken for an order to grease.
+- Beside "4 egg yolks" and "1 egg, for brushing", a step's "the eggs" gets the glaze's replacement.
+- "Add the sugar (1 cup, sifted)" keeps its old amount, unmarked.
+
+**A question can misbehave.**
+
+- If you correct separated yolks to a ready-made thing, such as custard, the question on its label
+  keeps coming back, whatever you answer.
+- A double click on "No" also answers the next question, and that's remembered for every recipe.
 
 ## Ready-made things
 
@@ -481,8 +527,8 @@ no name that the page knows, such as "100 g Stork", is never matched, so "the bu
 ## Amounts in the method
 
 An amount just before the name of a replaced or adjusted ingredient becomes the same share of what
-the new list gives. "Of", "of the" and describing words such as "warm" may come between. Times,
-temperatures, pan sizes, other ingredients' amounts and shares such as "half the butter" stay.
+the new list gives. "Of", "of the" and describing words such as "warm" may come between. A time, a
+temperature, a pan size or a share such as "half the butter" isn't taken for its amount.
 
 The page doesn't guess a share when the replacement is a mixture, when the line or the step has no
 usable amount, when the step asks for more than the line has, or when several lines could be meant.
@@ -557,9 +603,9 @@ as "then butter a tin", and "and cream together" is always taken for one.
 - Your own lines stay as you wrote them unless they're adjusted, have two uses or are separated eggs.
   A line with no usable amount gets its replacement "as needed", or one batch. A range such as "2 to
   3" is read as its lower end.
-- Each part of a recipe, such as a frosting, is asked about and balanced by itself. Glazes, foams,
-  toppings and what's for the pan aren't balanced, and nor is a line that's all "to serve", "for
-  drizzling" or the like.
+- Each part of a recipe, such as a frosting, is balanced by itself, and you're asked once for each
+  heading how it's cooked. Glazes, foams, toppings and what's for the pan aren't balanced. In a dish
+  that's shaped by hand, nor are your kept lines, apart from milk and egg.
 - A cup is 240 ml, and an egg is 50 g. New amounts are metric if most of the recipe's are.
 
 ## The code
