@@ -1,14 +1,18 @@
 // Applies what the cook has said of her lines: what each one is, and what its label shows.
 
+import ./avoided_lines { needs_replacing }
 import ./batch_lines { need_of }
 import ./clauses { Clause }
+import ./foods { Food }
 import ./ingredients { Ingredient }
 import ./labels { Label }
 import ./line_amounts { without_number }
 import ./lines { Line }
+import ./mixtures { is_allowed }
 import ./naming { is_more_of }
 import ./separated_eggs { yolks_and_whites }
 import ./tokens { tokenize }
+import ./wording { warning }
 
 // The order matters. Only a line that's ready-made once it's corrected shares its label, and eggs
 // that she has corrected to another food aren't separated.
@@ -81,6 +85,15 @@ pub fn corrected_to(take line: Line, ingredient: Ingredient) -> Line {
     is_other_oil: false,
     is_corrected: true,
   }
+}
+
+// Whatever she says that a line is, it's replaced or has a warning if it comes with an avoided
+// food.
+pub proof fn corrections_hide_no_accompaniment(line: Line, meant: Ingredient, avoided: [Food]) {
+  require any food in line.accompaniments { not is_allowed(food, avoided) }
+
+  spec corrected = corrected_to(line, meant)
+  claim needs_replacing(corrected, avoided) or warning(corrected, avoided) is not none
 }
 
 fn add_labels(edit clauses: [Clause], labels: Map<Text, Label>) {

@@ -2,7 +2,6 @@
 
 import ./avoided_lines { doubtful_words, is_kept_by_label, needs_replacing, stowaways }
 import ./balance { Adjustment }
-import ./corrections { corrected_to }
 import ./foods { Food }
 import ./ingredients { Ingredient }
 import ./lines { Line }
@@ -111,15 +110,6 @@ pub fn warning(line: Line, avoided: [Food]) -> Text? {
   }
 
   if unknown.is_empty() { none } else { doubt }
-}
-
-// Whatever she says that a line is, it's replaced or has a warning if it comes with an avoided
-// food.
-pub proof fn corrections_hide_no_accompaniment(line: Line, meant: Ingredient, avoided: [Food]) {
-  require any food in line.accompaniments { not is_allowed(food, avoided) }
-
-  spec corrected = corrected_to(line, meant)
-  claim needs_replacing(corrected, avoided) or warning(corrected, avoided) is not none
 }
 
 // Replacing "butter or margarine" deals with both, but replacing "butter and sugar" loses the
